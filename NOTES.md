@@ -1,0 +1,16 @@
+# Notes
+
+## Open questions about the spec
+- **Who decides that lanes must appear at once?** Here the caller does, by `tie`. Lanes aren't tied just because they update the same cell, since a keystroke would then wait for the filter.
+- **How long does a tie last?** Here it ends when the tied lanes are shown, so that one tie doesn't slow a lane down for good. Lanes that must always appear together should be one lane.
+- **Does overdue work go ahead of a keystroke?** Here it does, since otherwise steady typing could hold it back forever.
+
+## Rules that must always hold
+1. When all lanes finish, every cell equals its updates applied in the order that I issued them.
+2. An update that I've been shown is in every later version.
+3. I never see interrupted work. A lane's waiting updates appear all at once, in all of their cells.
+4. My keystroke doesn't wait for less urgent work, unless that's overdue or I tied them together.
+5. Lanes that I tied appear in the same version.
+6. Overdue work goes first, and is never interrupted.
+
+## Other rules
