@@ -1,0 +1,79 @@
+const fast = 0
+const slow = 1
+const slowest = 2
+
+// The value spells out which updates were applied, and in what order.
+fn append(edit text: Text, letter: Char) { text.push_char(letter) }
+
+// Builds and shows a lane, and returns how many updates that applied.
+fn finish(edit cell: Cell<Text, Char>, lane: Size) -> Int {
+  var steps = 0
+  while cell.ready_lane() != lane {
+    cell.step(lane, append)
+    steps += 1
+  }
+
+  cell.show(lane)
+  steps
+}
+
+test "an update that was shown early is replayed over the one that it overtook" {
+  var cell = Cell<Text, Char>.new(">")
+  cell.file(slow, 'a')
+  cell.file(fast, 'b')
+  _ = finish(edit cell, fast)
+  expect cell.shown == ">b" and not cell.is_settled()
+  _ = finish(edit cell, slow)
+  expect cell.shown == ">ab" and cell.is_settled()
+}
+
+test "a shown update stays while an older one is still skipped" {
+  var cell = Cell<Text, Char>.new("")
+  cell.file(slowest, 'a')
+  cell.file(slow, 'b')
+  cell.file(fast, 'c')
+  _ = finish(edit cell, fast)
+  _ = finish(edit cell, slow)
+  expect cell.shown == "bc"
+  _ = finish(edit cell, slowest)
+  expect cell.shown == "abc"
+}
+
+test "updates before the first skipped one are dropped, and never applied again" {
+  var cell = Cell<Text, Char>.new("")
+  cell.file(fast, 'a')
+  cell.file(slow, 'b')
+  cell.file(fast, 'c')
+  expect finish(edit cell, fast) == 2 and cell.queue.size == 2
+  expect finish(edit cell, slow) == 2 and cell.shown == "abc"
+  expect cell.queue.is_empty() and cell.base is none
+}
+
+test "each keystroke takes one step, however many are kept for replay" {
+  var cell = Cell<Text, Char>.new("")
+  cell.file(slow, 'a')
+  for _ in 0..5 {
+    cell.file(fast, 'k')
+    expect finish(edit cell, fast) == 1
+  }
+
+  expect finish(edit cell, slow) == 6 and cell.shown == "akkkkk"
+}
+
+test "a draft isn't visible, and another lane's draft takes nothing from it" {
+  var cell = Cell<Text, Char>.new("")
+  cell.file(slow, 'a')
+  cell.step(slow, append)
+  expect cell.ready_lane() == slow and cell.shown == ""
+  cell.file(fast, 'b')
+  _ = finish(edit cell, fast)
+  expect cell.shown == "b" and cell.ready_lane() is none
+}
+
+test "a draft carries on when its lane gets another update" {
+  var cell = Cell<Text, Char>.new("")
+  cell.file(slow, 'a')
+  cell.step(slow, append)
+  cell.file(slow, 'b')
+  expect finish(edit cell, slow) == 1 and cell.shown == "ab"
+}
