@@ -14,3 +14,5 @@
 6. Overdue work goes first, and is never interrupted.
 
 ## Other rules
+- An update that's filed to a lane whose work is paused joins that work, and appears with it.
+- Of two lanes with the same priority, the one with the oldest waiting update goes first.

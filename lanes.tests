@@ -1,0 +1,102 @@
+// A value spells out which updates were applied, and in what order.
+fn append(edit text: Text, letter: Char) { text.push_char(letter) }
+
+type App { state: Scheduler<Text, Char>, typing: Lane, filter: Lane, sync: Lane, cells: List<Cell> }
+
+// Three empty cells, and three lanes from the most urgent to the least.
+fn App.new() -> App {
+  var state = Scheduler<Text, Char>.new(append)
+  typing = state.add_lane(priority: 3)
+  filter = state.add_lane(priority: 2)
+  sync = state.add_lane(priority: 1)
+  cells = [state.add_cell(""), state.add_cell(""), state.add_cell("")].list()
+  App { state, typing, filter, sync, cells }
+}
+
+fn App.file(edit self, cell: Size, lane: Lane, letter: Char) {
+  @state.file(@cells[cell], lane, letter)
+}
+
+fn App.file_everywhere(edit self, lane: Lane, letter: Char) {
+  for cell in 0..@cells.size { @file(cell, lane, letter) }
+}
+
+// The shortest slice that there can be.
+fn App.step(edit self) -> Outcome { @state.work(() => true) }
+
+// Works without pausing, and returns the lanes that were shown.
+fn App.show_next(edit self) -> List<Lane> {
+  :shown(version) = @state.work(() => false) else return []
+  version.lanes
+}
+
+fn App.screen(self) -> Text { @cells.map(cell => copy @state.get(cell)).join("|") }
+
+test "with nothing filed, there's nothing to do" {
+  var app = App.new()
+  expect app.step() == :idle and app.screen() == "||"
+  expect Scheduler<Text, Char>.new(append).work(() => true) == :idle
+}
+
+test "a keystroke appears ahead of an earlier filter, and ends up after it" {
+  var app = App.new()
+  app.file_everywhere(app.filter, 'f')
+  app.file(0, app.typing, 'k')
+  expect app.screen() == "||"
+
+  expect app.step() == :shown(Version { lanes: [app.typing], cells: [app.cells[0]] })
+  expect app.screen() == "k||"
+  expect app.state.is_waiting(app.filter) and not app.state.is_waiting(app.typing)
+  expect not app.state.is_settled(app.cells[0])
+
+  expect app.show_next() == [app.filter] and app.screen() == "fk|f|f"
+  expect app.step() == :idle and app.cells.all(cell => app.state.is_settled(cell))
+}
+
+test "paused work isn't visible until all of its cells are ready" {
+  var app = App.new()
+  app.file_everywhere(app.filter, 'f')
+  expect app.step() == :paused and app.screen() == "||"
+  expect app.step() == :paused and app.screen() == "||"
+  expect app.step() == :shown(Version { lanes: [app.filter], cells: app.cells })
+  expect app.screen() == "f|f|f"
+}
+
+test "a keystroke interrupts work, whichever cell it's in" {
+  var app = App.new()
+  cell = each(0..3)
+  app.file_everywhere(app.filter, 'f')
+  for _ in 0..each(1, 2) { expect app.step() == :paused }
+  app.file(cell, app.typing, 'k')
+  expect app.step() is :shown(_) and app.screen() == ["k||", "|k|", "||k"][cell]
+  expect app.show_next() == [app.filter] and app.screen() == ["fk|f|f", "f|fk|f", "f|f|fk"][cell]
+}
+
+test "interrupted work is kept in the cells that the keystroke didn't touch" {
+  var app = App.new()
+  app.file(1, app.filter, 'f')
+  app.file(2, app.filter, 'f')
+  expect app.step() == :paused
+  app.file(0, app.typing, 'k')
+  expect app.step() is :shown(_)
+  expect app.step() is :shown(_) and app.screen() == "k|f|f"
+}
+
+test "updates that join a paused lane appear with it, in every cell" {
+  var app = App.new()
+  app.file_everywhere(app.filter, 'a')
+  expect app.step() == :paused
+  app.file_everywhere(app.filter, 'b')
+  expect app.state.work(() => false) == :shown(Version { lanes: [app.filter], cells: app.cells })
+  expect app.screen() == "ab|ab|ab"
+}
+
+test "of two lanes with one priority, the one that has waited longer goes first" {
+  var app = App.new()
+  twin = app.state.add_lane(priority: 2)
+  app.file(0, twin, 'a')
+  app.file(0, app.filter, 'b')
+  app.file(0, twin, 'c')
+  expect app.show_next() == [twin] and app.screen() == "ac||"
+  expect app.show_next() == [app.filter] and app.screen() == "abc||"
+}
