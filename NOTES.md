@@ -16,3 +16,5 @@
 ## Other rules
 - An update that's filed to a lane whose work is paused joins that work, and appears with it.
 - Of two lanes with the same priority, the one with the oldest waiting update goes first.
+- Tied lanes have the highest priority among those of them that have an update waiting.
+- A tie between lanes that have nothing waiting lasts until one of them has had an update shown.

@@ -57,14 +57,38 @@ pub fn Cell.ready_lane(self) -> Size? {
 pub fn Cell.file(edit self, lane: Size, take update: Update) {
   @queue.push(Entry { update, lane })
   end = @queue.size
-  if @spans.find_where(span => span.lane == lane) is some(index) {
-    @spans[index].end = end
-  } else {
-    @spans.push(Span { lane, start: end - 1, end })
-  }
+  add_span(edit @spans, Span { lane, start: end - 1, end })
 
   // The new update comes after all that a draft has applied, so no work is lost.
   if edit @draft is some(draft) and draft.lane == lane { draft.end = end }
+}
+
+// Moves all that waits in one lane to another. A draft for either would be incomplete, so it goes.
+pub fn Cell.move(edit self, source: Size, target: Size) {
+  require @is_waiting_in(source) and source != target
+
+  span = @span_of(source)
+  relabel(edit @queue, span, target)
+  @spans.retain(other => other.lane != source)
+  add_span(edit @spans, Span { ..span, lane: target })
+  if @draft is some(draft) and (draft.lane == source or draft.lane == target) { @draft = none }
+}
+
+// Widens the lane's span to cover this one, or adds it if the lane has none.
+fn add_span(edit spans: List<Span>, span: Span) {
+  if edit spans.first_where(other => other.lane == span.lane) is some(known) {
+    known.start = min(known.start, span.start)
+    known.end = max(known.end, span.end)
+  } else {
+    spans.push(span)
+  }
+}
+
+// Changes the lane of every update that waits in the span's lane.
+fn relabel<Update: Owned>(edit queue: List<Entry<Update>>, span: Span, lane: Size?) {
+  for at in span.start..span.end {
+    if queue[at].lane == span.lane { queue[at].lane = lane }
+  }
 }
 
 // Applies one update to the lane's draft. If the draft is another lane's, it's replaced.
@@ -114,10 +138,7 @@ pub fn Cell.show(edit self, lane: Size) {
   require @ready_lane() == lane
 
   Draft { value, end, settled, next_base, .. } = @draft.take() else panic("the draft is ready")
-  span = @span_of(lane)
-  for edit entry in @queue[span.start..span.end] {
-    if entry.lane == lane { entry.lane = none }
-  }
+  relabel(edit @queue, @span_of(lane), none)
 
   previous = replace(edit @shown, value)
   if settled > 0 { @base = next_base } else if @base is none { @base = previous }

@@ -77,3 +77,15 @@ test "a draft carries on when its lane gets another update" {
   cell.file(slow, 'b')
   expect finish(edit cell, slow) == 1 and cell.shown == "ab"
 }
+
+test "updates that move to another lane are shown with it, in their own order" {
+  var cell = Cell<Text, Char>.new("")
+  cell.file(slow, 'a')
+  cell.file(slowest, 'b')
+  cell.file(fast, 'c')
+  cell.step(each(fast, slow), append)
+  cell.move(slow, fast)
+  expect cell.ready_lane() is none and not cell.is_waiting_in(slow)
+  _ = finish(edit cell, fast)
+  expect cell.shown == "ac"
+}

@@ -16,13 +16,17 @@ Cell is Equal
 pub type Lane { index: Size }
 Lane is Equal
 
-// What a new version changed. `cells` has each cell that got an update, once.
+// What a new version changed: a lane with any that were tied to it, and each cell that got an
+// update. Neither list has repeats, or any set order.
 pub data Version { lanes: List<Lane>, cells: List<Cell> }
 
 pub type Outcome = idle | paused | shown(Version)
 
-// The updates that wait in a lane, which will all appear in one version.
+// The updates that wait in a lane and in those tied to it, which will all appear in one version.
 type Batch {
+  // The other lanes that file their updates here.
+  followers: List<Lane> = [],
+
   // This is none while nothing is waiting.
   rank: Rank? = none,
   cells: List<Cell> = [],
@@ -31,7 +35,9 @@ type Batch {
   unready: List<Cell> = [],
 }
 
-type LaneState { priority: Int, batch: Batch = Batch {} }
+// Tied lanes all use the batch of one of them, their leader. Any other lane is its own leader.
+// Cells only ever hear of leaders.
+type LaneState { priority: Int, leader: Size, batch: Batch = Batch {} }
 
 pub type Scheduler<Value: Owned + Copy, Update: Owned> {
   apply: fn(edit Value, Update),
@@ -53,7 +59,7 @@ pub fn Scheduler.add_cell(edit self, take initial: Value) -> Cell {
 
 // A lane with a higher priority goes first.
 pub fn Scheduler.add_lane(edit self, priority: Int) -> Lane {
-  @lanes.push(LaneState { priority })
+  @lanes.push(LaneState { priority, leader: @lanes.size })
   Lane { index: @lanes.size - 1 }
 }
 
@@ -63,18 +69,54 @@ pub fn Scheduler.get(self, cell: Cell) -> read Value { @cells[cell.index].shown 
 // Whether every update that was filed to this cell has been shown.
 pub fn Scheduler.is_settled(self, cell: Cell) -> Bool { @cells[cell.index].is_settled() }
 
-// Whether the lane has anything left to show.
-pub fn Scheduler.is_waiting(self, lane: Lane) -> Bool { @lanes[lane.index].batch.rank is not none }
+// Whether the lane, or one that's tied to it, has anything left to show.
+pub fn Scheduler.is_waiting(self, lane: Lane) -> Bool {
+  @lanes[@leader_of(lane)].batch.rank is not none
+}
+
+fn Scheduler.leader_of(self, lane: Lane) -> Size { @lanes[lane.index].leader }
 
 // Queues an update. Nothing is applied or shown until `work` gets to its lane.
 pub fn Scheduler.file(edit self, cell: Cell, lane: Lane, take update: Update) {
   rank = Rank { priority: @lanes[lane.index].priority, filed_after: @filed_count }
+  leader = @leader_of(lane)
   edit state = @cells[cell.index]
-  edit batch = @lanes[lane.index].batch
+  edit batch = @lanes[leader].batch
   batch.add_rank(rank)
-  batch.add_cell(cell, state.is_waiting_in(lane.index), state.ready_lane() == lane.index)
-  state.file(lane.index, update)
+  batch.add_cell(cell, state.is_waiting_in(leader), state.ready_lane() == leader)
+  state.file(leader, update)
   @filed_count += 1
+}
+
+// Makes two lanes appear in the same version, along with any that are already tied to either. That
+// covers what's waiting now and what's filed before they're shown, and then the tie ends.
+pub fn Scheduler.tie(edit self, a: Lane, b: Lane) {
+  first = @leader_of(a)
+  second = @leader_of(b)
+  if first == second { return }
+
+  // The batch that moves loses its drafts, so move the smaller.
+  if @lanes[first].batch.cells.size < @lanes[second].batch.cells.size {
+    @move_batch(first, second)
+  } else {
+    @move_batch(second, first)
+  }
+}
+
+fn Scheduler.move_batch(edit self, source: Size, target: Size) {
+  moved = replace(edit @lanes[source].batch, Batch {})
+  for lane in moved.followers + [Lane { index: source }] {
+    @lanes[lane.index].leader = target
+    @lanes[target].batch.followers.push(lane)
+  }
+
+  edit batch = @lanes[target].batch
+  if moved.rank is some(rank) { batch.add_rank(rank) }
+  for cell in moved.cells {
+    edit state = @cells[cell.index]
+    batch.add_cell(cell, state.is_waiting_in(target), state.ready_lane() == target)
+    state.move(source, target)
+  }
 }
 
 fn Batch.add_rank(edit self, rank: Rank) {
@@ -115,5 +157,6 @@ fn Scheduler.step(edit self, lane: Size) {
 fn Scheduler.show(edit self, lane: Size) -> Version {
   batch = replace(edit @lanes[lane].batch, Batch {})
   for cell in batch.cells { @cells[cell.index].show(lane) }
-  Version { lanes: [Lane { index: lane }], cells: batch.cells }
+  for follower in batch.followers { @lanes[follower.index].leader = follower.index }
+  Version { lanes: [Lane { index: lane }] + batch.followers, cells: batch.cells }
 }

@@ -24,10 +24,10 @@ fn App.file_everywhere(edit self, lane: Lane, letter: Char) {
 // The shortest slice that there can be.
 fn App.step(edit self) -> Outcome { @state.work(() => true) }
 
-// Works without pausing, and returns the lanes that were shown.
+// Works without pausing, and returns the lanes that were shown, in the order they were added.
 fn App.show_next(edit self) -> List<Lane> {
   :shown(version) = @state.work(() => false) else return []
-  version.lanes
+  version.lanes.sorted_by(lane => lane.index)
 }
 
 fn App.screen(self) -> Text { @cells.map(cell => copy @state.get(cell)).join("|") }
@@ -99,4 +99,59 @@ test "of two lanes with one priority, the one that has waited longer goes first"
   app.file(0, twin, 'c')
   expect app.show_next() == [twin] and app.screen() == "ac||"
   expect app.show_next() == [app.filter] and app.screen() == "abc||"
+}
+
+test "tied lanes appear together, at the more urgent one's priority" {
+  var app = App.new()
+  is_tied_first = each(true, false)
+  if is_tied_first { app.state.tie(app.sync, app.typing) }
+  app.file(0, app.sync, 's')
+  app.file(0, app.filter, 'f')
+  app.file(1, app.typing, 'k')
+  if not is_tied_first { app.state.tie(app.sync, app.typing) }
+  expect app.step() == :paused and app.screen() == "||"
+  expect app.show_next() == [app.typing, app.sync] and app.screen() == "s|k|"
+  expect app.show_next() == [app.filter] and app.screen() == "sf|k|"
+}
+
+test "ties are transitive, and repeating one changes nothing" {
+  var app = App.new()
+  app.file(0, app.sync, 's')
+  app.file(0, app.typing, 'k')
+  app.state.tie(app.typing, app.filter)
+  app.state.tie(app.filter, app.sync)
+  app.state.tie(app.sync, app.typing)
+  app.state.tie(app.sync, app.sync)
+  expect app.state.is_waiting(app.filter)
+  expect app.show_next() == [app.typing, app.filter, app.sync] and app.screen() == "sk||"
+}
+
+test "a tie that's made in the middle of work holds that work back" {
+  var app = App.new()
+  app.file_everywhere(app.sync, 's')
+  app.file_everywhere(app.filter, 'f')
+  expect app.step() == :paused and app.step() == :paused
+  (a, b) = each((app.filter, app.sync), (app.sync, app.filter))
+  app.state.tie(a, b)
+  expect app.step() == :paused and app.screen() == "||"
+  expect app.show_next() == [app.filter, app.sync] and app.screen() == "sf|sf|sf"
+}
+
+test "a tie ends when its lanes are shown" {
+  var app = App.new()
+  app.state.tie(app.typing, app.filter)
+  expect app.step() == :idle
+  app.file(0, app.filter, 'a')
+  expect app.show_next() == [app.typing, app.filter]
+  app.file(0, app.filter, 'b')
+  app.file(0, app.typing, 'k')
+  expect app.show_next() == [app.typing] and app.screen() == "ak||"
+}
+
+test "an urgent lane with nothing waiting doesn't hurry one that's tied to it" {
+  var app = App.new()
+  app.file(0, app.sync, 's')
+  app.file(0, app.filter, 'f')
+  app.state.tie(app.typing, app.sync)
+  expect app.show_next() == [app.filter]
 }
