@@ -18,3 +18,6 @@
 - Of two lanes with the same priority, the one with the oldest waiting update goes first.
 - Tied lanes have the highest priority among those of them that have an update waiting.
 - A tie between lanes that have nothing waiting lasts until one of them has had an update shown.
+- A lane is overdue from the moment that any of its updates has waited for `max_wait`. Tied lanes are overdue if any of them is.
+- Among overdue lanes, the one that the last slice paused goes first, and then the earliest deadline, whatever their priorities.
+- Only the `now` that `work` is given says what's overdue. A deadline that passes during a slice takes effect in the next one.

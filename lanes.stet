@@ -37,13 +37,16 @@ type Batch {
 
 // Tied lanes all use the batch of one of them, their leader. Any other lane is its own leader.
 // Cells only ever hear of leaders.
-type LaneState { priority: Int, leader: Size, batch: Batch = Batch {} }
+type LaneState { priority: Int, max_wait: Duration, leader: Size, batch: Batch = Batch {} }
 
 pub type Scheduler<Value: Owned + Copy, Update: Owned> {
   apply: fn(edit Value, Update),
   cells: List<cells.Cell<Value, Update>> = [],
   lanes: List<LaneState> = [],
   filed_count: Size = 0,
+
+  // The lane that the last slice left unfinished.
+  paused: Lane? = none,
 }
 
 // `apply` says what an update does to a cell's value. It may be called several times for one
@@ -57,9 +60,10 @@ pub fn Scheduler.add_cell(edit self, take initial: Value) -> Cell {
   Cell { index: @cells.size - 1 }
 }
 
-// A lane with a higher priority goes first.
-pub fn Scheduler.add_lane(edit self, priority: Int) -> Lane {
-  @lanes.push(LaneState { priority, leader: @lanes.size })
+// A lane with a higher priority goes first. Once one of its updates has waited for `max_wait`, a
+// lane is overdue: it goes ahead of all that aren't, and can't be interrupted.
+pub fn Scheduler.add_lane(edit self, priority: Int, max_wait: Duration) -> Lane {
+  @lanes.push(LaneState { priority, max_wait, leader: @lanes.size })
   Lane { index: @lanes.size - 1 }
 }
 
@@ -77,8 +81,9 @@ pub fn Scheduler.is_waiting(self, lane: Lane) -> Bool {
 fn Scheduler.leader_of(self, lane: Lane) -> Size { @lanes[lane.index].leader }
 
 // Queues an update. Nothing is applied or shown until `work` gets to its lane.
-pub fn Scheduler.file(edit self, cell: Cell, lane: Lane, take update: Update) {
-  rank = Rank { priority: @lanes[lane.index].priority, filed_after: @filed_count }
+pub fn Scheduler.file(edit self, cell: Cell, lane: Lane, take update: Update, now: MonotonicTime) {
+  LaneState { priority, max_wait, .. } = @lanes[lane.index]
+  rank = Rank { priority, deadline: now + max_wait, filed_after: @filed_count }
   leader = @leader_of(lane)
   edit state = @cells[cell.index]
   edit batch = @lanes[leader].batch
@@ -131,14 +136,21 @@ fn Batch.add_cell(edit self, cell: Cell, was_waiting: Bool, was_ready: Bool) {
 
 // Does one slice of work on the lane that should go next, and shows at most one version.
 //
-// It asks `should_pause` between updates, so it always applies at least one. Work that's paused is
-// kept, except in the cells that another lane works on meanwhile.
-pub fn Scheduler.work(edit self, should_pause: fn() -> Bool) -> Outcome {
-  lane = rank.next(@lanes.map(state => state.batch.rank)) else return :idle
+// It asks `should_pause` between updates, so it always applies at least one, and it never asks if
+// the lane is overdue at `now`. Work that's paused is kept, except in the cells that another lane
+// works on meanwhile.
+pub fn Scheduler.work(edit self, now: MonotonicTime, should_pause: fn() -> Bool) -> Outcome {
+  ranks = @lanes.map(state => state.batch.rank)
+  lane = rank.next(ranks, @paused.map(paused => @leader_of(paused)), now) else return :idle
+  is_overdue = ranks[lane] is some(chosen) and chosen.is_overdue(now)
+  @paused = none
   loop {
     @step(lane)
     if @lanes[lane].batch.unready.is_empty() { return :shown(@show(lane)) }
-    if should_pause() { return :paused }
+    if not is_overdue and should_pause() {
+      @paused = Lane { index: lane }
+      return :paused
+    }
   }
 }
 

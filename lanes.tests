@@ -1,20 +1,27 @@
 // A value spells out which updates were applied, and in what order.
 fn append(edit text: Text, letter: Char) { text.push_char(letter) }
 
-type App { state: Scheduler<Text, Char>, typing: Lane, filter: Lane, sync: Lane, cells: List<Cell> }
+type App {
+  state: Scheduler<Text, Char>,
+  typing: Lane,
+  filter: Lane,
+  sync: Lane,
+  cells: List<Cell>,
+  now: MonotonicTime,
+}
 
 // Three empty cells, and three lanes from the most urgent to the least.
 fn App.new() -> App {
   var state = Scheduler<Text, Char>.new(append)
-  typing = state.add_lane(priority: 3)
-  filter = state.add_lane(priority: 2)
-  sync = state.add_lane(priority: 1)
+  typing = state.add_lane(priority: 3, max_wait: 100ms)
+  filter = state.add_lane(priority: 2, max_wait: 1s)
+  sync = state.add_lane(priority: 1, max_wait: 5s)
   cells = [state.add_cell(""), state.add_cell(""), state.add_cell("")].list()
-  App { state, typing, filter, sync, cells }
+  App { state, typing, filter, sync, cells, now: Clock.monotonic() }
 }
 
 fn App.file(edit self, cell: Size, lane: Lane, letter: Char) {
-  @state.file(@cells[cell], lane, letter)
+  @state.file(@cells[cell], lane, letter, @now)
 }
 
 fn App.file_everywhere(edit self, lane: Lane, letter: Char) {
@@ -22,11 +29,11 @@ fn App.file_everywhere(edit self, lane: Lane, letter: Char) {
 }
 
 // The shortest slice that there can be.
-fn App.step(edit self) -> Outcome { @state.work(() => true) }
+fn App.step(edit self) -> Outcome { @state.work(@now, () => true) }
 
 // Works without pausing, and returns the lanes that were shown, in the order they were added.
 fn App.show_next(edit self) -> List<Lane> {
-  :shown(version) = @state.work(() => false) else return []
+  :shown(version) = @state.work(@now, () => false) else return []
   version.lanes.sorted_by(lane => lane.index)
 }
 
@@ -35,7 +42,7 @@ fn App.screen(self) -> Text { @cells.map(cell => copy @state.get(cell)).join("|"
 test "with nothing filed, there's nothing to do" {
   var app = App.new()
   expect app.step() == :idle and app.screen() == "||"
-  expect Scheduler<Text, Char>.new(append).work(() => true) == :idle
+  expect Scheduler<Text, Char>.new(append).work(app.now, () => true) == :idle
 }
 
 test "a keystroke appears ahead of an earlier filter, and ends up after it" {
@@ -87,13 +94,14 @@ test "updates that join a paused lane appear with it, in every cell" {
   app.file_everywhere(app.filter, 'a')
   expect app.step() == :paused
   app.file_everywhere(app.filter, 'b')
-  expect app.state.work(() => false) == :shown(Version { lanes: [app.filter], cells: app.cells })
+  expect app.state.work(app.now, () => false)
+    == :shown(Version { lanes: [app.filter], cells: app.cells })
   expect app.screen() == "ab|ab|ab"
 }
 
 test "of two lanes with one priority, the one that has waited longer goes first" {
   var app = App.new()
-  twin = app.state.add_lane(priority: 2)
+  twin = app.state.add_lane(priority: 2, max_wait: 2s)
   app.file(0, twin, 'a')
   app.file(0, app.filter, 'b')
   app.file(0, twin, 'c')
@@ -154,4 +162,82 @@ test "an urgent lane with nothing waiting doesn't hurry one that's tied to it" {
   app.file(0, app.filter, 'f')
   app.state.tie(app.typing, app.sync)
   expect app.show_next() == [app.filter]
+}
+
+test "work can be interrupted until its deadline, and not from then on" {
+  var app = App.new()
+  app.file_everywhere(app.filter, 'f')
+  app.now += 1s - 1us
+  expect app.step() == :paused
+  app.now += 1us
+  app.file(0, app.typing, 'k')
+  expect app.step() is :shown(_) and app.screen() == "f|f|f"
+  expect app.step() is :shown(_) and app.screen() == "fk|f|f"
+}
+
+test "steady typing can't hold a lane back past its deadline, nor can its own later updates" {
+  var app = App.new()
+  start = app.now
+  loop {
+    app.file(0, app.typing, 'k')
+    app.file_everywhere(app.filter, 'f')
+    :shown(version) = app.step() else panic("a keystroke takes one step")
+    if version.lanes == [app.filter] { break }
+    app.now += 50ms
+  }
+
+  expect app.now - start == 1s
+}
+
+test "an urgent lane that's always overdue doesn't starve the rest" {
+  var app = App.new()
+  instant = app.state.add_lane(priority: 9, max_wait: 0s)
+  app.file(0, app.sync, 's')
+  app.now += 5s
+  app.file(0, instant, 'k')
+  expect app.show_next() == [app.sync]
+}
+
+test "paused work that has become overdue isn't interrupted even by an earlier deadline" {
+  var app = App.new()
+  app.file_everywhere(app.filter, 'f')
+  expect app.step() == :paused
+  app.file(0, app.typing, 'k')
+  if each(true, false) {
+    app.file_everywhere(app.sync, 's')
+    app.state.tie(app.sync, app.filter)
+  }
+
+  app.now += 1s
+  expect app.step() is :shown(version) and version.lanes.has(app.filter)
+}
+
+test "a lane that's tied to an overdue one can't be interrupted either" {
+  var app = App.new()
+  app.file_everywhere(app.sync, 's')
+  app.file(0, app.typing, 'k')
+  app.state.tie(app.sync, app.typing)
+  app.now += 100ms
+  expect app.step() is :shown(_) and app.screen() == "sk|s|s"
+}
+
+test "a lane's wait starts again after it's shown" {
+  var app = App.new()
+  app.file(0, app.filter, 'a')
+  expect app.step() is :shown(_)
+  app.now += 1h
+  app.file_everywhere(app.filter, 'b')
+  expect app.step() == :paused
+}
+
+test "extreme waits and priorities don't overflow" {
+  var app = App.new()
+  forever = Duration.from_seconds(Int.max_value())
+  patient = app.state.add_lane(priority: Int.max_value(), max_wait: forever)
+  late = app.state.add_lane(priority: Int.min_value(), max_wait: -forever)
+  app.file_everywhere(patient, 'p')
+  app.file_everywhere(late, 'l')
+  app.now += 24h * 365 * 1000
+  expect app.step() is :shown(_) and app.screen() == "l|l|l"
+  expect app.step() == :paused
 }

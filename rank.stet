@@ -4,6 +4,9 @@
 pub data Rank {
   priority: Int,
 
+  // When the first of these becomes overdue.
+  deadline: MonotonicTime,
+
   // How many updates had been filed before the oldest of these.
   filed_after: Size,
 }
@@ -12,22 +15,34 @@ pub data Rank {
 pub fn Rank.joined(self, other: Rank) -> Rank {
   Rank {
     priority: max(@priority, other.priority),
+    deadline: min(@deadline, other.deadline),
     filed_after: min(@filed_after, other.filed_after),
   }
 }
 
-// Among equals the older goes first, so that they don't keep interrupting each other.
-fn Rank.goes_before(self, other: Rank) -> Bool {
-  if @priority != other.priority { return @priority > other.priority }
+pub fn Rank.is_overdue(self, now: MonotonicTime) -> Bool { now >= @deadline }
+
+// Overdue work goes by deadline and not by priority, or an urgent lane that's always overdue would
+// starve the rest. Among equals the older goes first, so they don't keep interrupting each other.
+fn Rank.goes_before(self, other: Rank, now: MonotonicTime) -> Bool {
+  if @is_overdue(now) or other.is_overdue(now) {
+    if @deadline != other.deadline { return @deadline < other.deadline }
+  } else if @priority != other.priority {
+    return @priority > other.priority
+  }
+
   @filed_after < other.filed_after
 }
 
-// Returns the position of the lane to work on. A lane with nothing waiting has no rank.
-pub fn next(ranks: [Rank?]) -> Size? {
+// Returns the position of the lane to work on. A lane with nothing waiting has no rank. `paused` is
+// the lane that the last slice left unfinished, which keeps its turn if it's now overdue.
+pub fn next(ranks: [Rank?], paused: Size?, now: MonotonicTime) -> Size? {
+  if paused is some(lane) and ranks[lane] is some(rank) and rank.is_overdue(now) { return lane }
+
   var best: (Size, Rank)? = none
   for lane, waiting in ranks {
     rank = waiting else continue
-    if best is some((_, leader)) and not rank.goes_before(leader) { continue }
+    if best is some((_, leader)) and not rank.goes_before(leader, now) { continue }
     best = (lane, rank)
   }
 
