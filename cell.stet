@@ -65,7 +65,7 @@ pub fn Cell.file(edit self, lane: Size, take update: Update) {
 
 // Moves all that waits in one lane to another. A draft for either would be incomplete, so it goes.
 pub fn Cell.move(edit self, source: Size, target: Size) {
-  require @is_waiting_in(source) and source != target
+  require source != target
 
   span = @span_of(source)
   relabel(edit @queue, span, target)
@@ -93,7 +93,7 @@ fn relabel<Update: Owned>(edit queue: List<Entry<Update>>, span: Span, lane: Siz
 
 // Applies one update to the lane's draft. If the draft is another lane's, it's replaced.
 pub fn Cell.step(edit self, lane: Size, apply: Apply<Value, Update>) {
-  require @is_waiting_in(lane) and @ready_lane() != lane
+  require @ready_lane() != lane
 
   if @draft?.lane != lane { @draft = @new_draft(lane) }
   edit draft = @draft else panic("the cell has just been given a draft")

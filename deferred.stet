@@ -101,7 +101,7 @@ pub fn Scheduler.tie(edit self, a: Lane, b: Lane) {
   if first == second { return }
 
   // The batch that moves loses its drafts, so move the smaller.
-  if @lanes[first].batch.cells.size < @lanes[second].batch.cells.size {
+  if @lanes[first].batch.size() < @lanes[second].batch.size() {
     @move_batch(first, second)
   } else {
     @move_batch(second, first)
@@ -123,6 +123,8 @@ fn Scheduler.move_batch(edit self, source: Size, target: Size) {
     state.move(source, target)
   }
 }
+
+fn Batch.size(self) -> Int { @cells.size + @followers.size }
 
 fn Batch.add_rank(edit self, rank: Rank) {
   @rank = if @rank is some(current) { current.joined(rank) } else { rank }
