@@ -1,11 +1,7 @@
 // One cell: the value that it shows, the updates that it may still have to replay, and at most one
 // working version of that value. It knows a lane only as a number, and nothing of priorities.
 
-// The caller's rule for what an update does to a value.
-pub type Apply<Value, Update> = fn(edit Value, Update)
-
-// `lane` is the lane that the update waits in, and is none once the update has been shown.
-type Entry<Update: Owned> { update: Update, lane: Size? }
+import ./history { Rule, Entry, is_included, is_relabeled, replayed, same_updates, skipped_updates }
 
 // The part of the queue from a lane's first waiting update to its last.
 type Span { lane: Size, start: Size, end: Size }
@@ -26,6 +22,15 @@ type Draft<Value: Owned> {
   next_base: Value? = none,
 }
 
+// What only proofs remember of a cell.
+pub spec data Past<Value: Owned + Copy, Update: Owned> {
+  rule: Rule<Value, Update>,
+  initial: Value,
+
+  // The entries that have left the queue.
+  dropped: List<Entry<Update>> = [],
+}
+
 pub type Cell<Value: Owned + Copy, Update: Owned> {
   pub readonly shown: Value,
 
@@ -36,18 +41,41 @@ pub type Cell<Value: Owned + Copy, Update: Owned> {
   // The value before the queue. It's none while that's the same as `shown`, to save a copy.
   base: Value? = none,
 
-  // No entry from here on has been shown.
+  // Where the last shown entry of the queue ends, or 0 if there is none.
   shown_end: Size = 0,
   spans: List<Span> = [],
   draft: Draft<Value>? = none,
+  pub readonly past: ProofOnly<Past<Value, Update>>,
+}
+  // The cell shows just the updates that have been shown, applied in issue order.
+  claim identical(@shown, @past.value_after(@queue, @queue.size, none))
+  claim identical(@base else @shown, @past.value_after(@queue, 0, none))
+  claim every entry in @past.dropped { entry.lane is none }
+  claim @shown_end <= @queue.size
+    and every i in @shown_end..@queue.size { @queue[i].lane is not none }
+  claim @shown_end == 0 or @queue.get(@shown_end - 1) is some(entry) and entry.lane is none
+  claim are_spans_of(@spans, @queue)
+  claim if @draft is some(draft) { draft.is_sound(@past, @queue) }
+
+pub fn Cell.new(take initial: Value, rule: ProofOnly<Rule<Value, Update>>) -> Cell<Value, Update> {
+  claim identical(result.past.rule, rule) and identical(result.past.initial, old initial)
+  claim result.history().size == 0
+
+  Cell { past: proof_only(Past { rule, initial }), shown: initial }
 }
 
-pub fn Cell.new(take initial: Value) -> Cell<Value, Update> { Cell { shown: initial } }
-
 // Whether every update that was filed has been shown.
-pub fn Cell.is_settled(self) -> Bool { @spans.is_empty() }
+pub fn Cell.is_settled(self) -> Bool {
+  claim result == every entry in @history() { entry.lane is none }
 
-pub fn Cell.is_waiting_in(self, lane: Size) -> Bool { @spans.any(span => span.lane == lane) }
+  @spans.is_empty()
+}
+
+pub fn Cell.is_waiting_in(self, lane: Size) -> Bool {
+  claim result == any entry in @history() { entry.lane == lane }
+
+  @spans.any(span => span.lane == lane)
+}
 
 // The lane whose draft is ready to be shown, if there is one.
 pub fn Cell.ready_lane(self) -> Size? {
@@ -55,28 +83,52 @@ pub fn Cell.ready_lane(self) -> Size? {
 }
 
 pub fn Cell.file(edit self, lane: Size, take update: Update) {
+  claim identical(@history(), (old self).history() + [Entry { update: old update, lane }])
+  claim identical(@shown, old @shown) and identical(@past, old @past)
+
   @queue.push(Entry { update, lane })
   end = @queue.size
   add_span(edit @spans, Span { lane, start: end - 1, end })
 
   // The new update comes after all that a draft has applied, so no work is lost.
   if edit @draft is some(draft) and draft.lane == lane { draft.end = end }
+
+  proof {
+    @past.same_value(old @queue, none, @queue, none, old @queue.size)
+    @past.same_value(old @queue, none, @queue, none, 0)
+    if @draft is some(draft) {
+      @past.same_value(old @queue, draft.lane, @queue, draft.lane, draft.at)
+      @past.same_value(old @queue, draft.lane, @queue, draft.lane, draft.settled)
+    }
+  }
 }
 
 // Moves all that waits in one lane to another. A draft for either would be incomplete, so it goes.
 pub fn Cell.move(edit self, source: Size, target: Size) {
   require source != target
+  claim is_relabeled((old self).history(), @history(), source, target)
+  claim identical(@shown, old @shown) and identical(@past, old @past)
 
   span = @span_of(source)
   relabel(edit @queue, span, target)
   @spans.retain(other => other.lane != source)
   add_span(edit @spans, Span { ..span, lane: target })
   if @draft is some(draft) and (draft.lane == source or draft.lane == target) { @draft = none }
+
+  proof {
+    @past.same_value(old @queue, none, @queue, none, @queue.size)
+    @past.same_value(old @queue, none, @queue, none, 0)
+    if @draft is some(draft) {
+      @past.same_value(old @queue, draft.lane, @queue, draft.lane, draft.at)
+      @past.same_value(old @queue, draft.lane, @queue, draft.lane, draft.settled)
+    }
+  }
 }
 
 // Widens the lane's span to cover this one, or adds it if the lane has none.
 fn add_span(edit spans: List<Span>, span: Span) {
-  if edit spans.first_where(other => other.lane == span.lane) is some(known) {
+  if spans.find_where(other => other.lane == span.lane) is some(index) {
+    edit known = spans[index]
     known.start = min(known.start, span.start)
     known.end = max(known.end, span.end)
   } else {
@@ -86,34 +138,56 @@ fn add_span(edit spans: List<Span>, span: Span) {
 
 // Changes the lane of every update that waits in the span's lane.
 fn relabel<Update: Owned>(edit queue: List<Entry<Update>>, span: Span, lane: Size?) {
+  proved require span.covers(queue)
+  claim is_relabeled(old queue, queue, span.lane, lane)
+
   for at in span.start..span.end {
+    invariant queue.size == old queue.size
+    invariant every i in 0..queue.size {
+      identical(queue[i].update, (old queue)[i].update)
+        and queue[i].lane
+          == if i < at and (old queue)[i].lane == span.lane { lane } else { (old queue)[i].lane }
+    }
+
     if queue[at].lane == span.lane { queue[at].lane = lane }
   }
 }
 
 // Applies one update to the lane's draft. If the draft is another lane's, it's replaced.
-pub fn Cell.step(edit self, lane: Size, apply: Apply<Value, Update>) {
+pub fn Cell.step(edit self, lane: Size, rule: Rule<Value, Update>) {
   require @ready_lane() != lane
+  proved require identical(rule, @past.rule)
+  claim identical(self, Cell { ..old self, draft: @draft })
 
   if @draft?.lane != lane { @draft = @new_draft(lane) }
   edit draft = @draft else panic("the cell has just been given a draft")
-  draft.advance(@queue, apply)
+  draft.advance(@queue, rule, @past)
 }
 
 fn Cell.new_draft(self, lane: Size) -> Draft<Value> {
+  claim result.lane == lane and result.at < result.end and result.is_sound(@past, @queue)
+
   span = @span_of(lane)
 
   // If nothing has overtaken the lane, its updates can go on top of what's shown. That keeps the
   // cost of a keystroke the same however many came before it.
   if span.start >= @shown_end {
+    proof {
+      @past.skip_to(@queue, span.start, @queue.size, none)
+      @past.same_value(@queue, none, @queue, lane, span.start)
+    }
+
     return Draft { lane, value: @shown, at: span.start, end: span.end }
   }
 
   base = @base else panic("a cell keeps its base while its queue has a shown update")
+  proof @past.same_value(@queue, none, @queue, lane, 0)
   Draft { lane, value: base, at: 0, end: max(span.end, @shown_end) }
 }
 
 fn Cell.span_of(self, lane: Size) -> Span {
+  claim result.lane == lane and result.covers(@queue) and @spans.has(result)
+
   @spans.first_where(span => span.lane == lane) else panic("the lane has an update in this cell")
 }
 
@@ -121,14 +195,20 @@ fn Cell.span_of(self, lane: Size) -> Span {
 fn Draft.advance<Value: Owned + Copy, Update: Owned>(
   edit self,
   queue: [Entry<Update>],
-  apply: Apply<Value, Update>,
+  rule: Rule<Value, Update>,
+  past: ProofOnly<Past<Value, Update>>,
 ) {
+  proved require identical(rule, past.rule) and @is_sound(past, queue) and @at < @end
+  claim @is_sound(past, queue)
+
   while queue[@at].lane is some(other) and other != @lane {
+    invariant @is_sound(past, queue) and @at < @end
+
     if 0 < @settled == @at { @next_base = @value }
     @at += 1
   }
 
-  apply(edit @value, queue[@at].update)
+  rule.apply(edit @value, queue[@at].update)
   if @settled == @at { @settled += 1 }
   @at += 1
 }
@@ -136,18 +216,115 @@ fn Draft.advance<Value: Owned + Copy, Update: Owned>(
 // Makes the lane's draft the value that's shown.
 pub fn Cell.show(edit self, lane: Size) {
   require @ready_lane() == lane
+  claim is_relabeled((old self).history(), @history(), lane, none)
+  claim identical(@past, Past { ..old @past, dropped: @past.dropped })
 
   Draft { value, end, settled, next_base, .. } = @draft.take() else panic("the draft is ready")
   relabel(edit @queue, @span_of(lane), none)
+  spec marked = @queue
+  proof {
+    @past.skip_to(old @queue, end, @queue.size, lane)
+    @past.same_value(old @queue, lane, @queue, none, @queue.size)
+    @past.same_value(old @queue, lane, @queue, none, settled)
+    @past.same_value(old @queue, none, @queue, none, 0)
+  }
 
   previous = replace(edit @shown, value)
   if settled > 0 { @base = next_base } else if @base is none { @base = previous }
 
+  @past = proof_only(Past { ..@past, dropped: @past.dropped + @queue[..settled] })
   @queue.remove_range(0, settled)
+  prove identical(@past.dropped + @queue, old @past.dropped + marked)
   @shown_end = end - settled
   @spans.retain(other => other.lane != lane)
-  for edit other in @spans {
+  spec kept = @spans
+  for done, edit other in @spans {
+    invariant @spans.size == kept.size
+    invariant every i in 0..kept.size {
+      shift = if i < done { settled } else { 0 }
+      @spans[i].lane == kept[i].lane
+        and @spans[i].start == kept[i].start - shift
+        and @spans[i].end == kept[i].end - shift
+    }
+
     other.start -= settled
     other.end -= settled
   }
+}
+
+// Every update that was ever filed to the cell, in issue order.
+pub spec fn Cell.history(self) -> [Entry<Update>] { @past.dropped + @queue }
+
+// The value in a lane's version, after what was dropped and the first `count` entries of the queue.
+spec fn Past.value_after(self, queue: [Entry<Update>], count: Int, lane: Size?) -> Value {
+  replayed(@rule, @initial, @dropped + queue, @dropped.size + count, lane)
+}
+
+spec fn Span.covers<Update: Owned>(self, queue: [Entry<Update>]) -> Bool {
+  @start < @end <= queue.size
+    and queue[@start].lane == @lane
+    and queue[@end - 1].lane == @lane
+    and every i in 0..queue.size {
+      if queue[i].lane == @lane { @start <= i < @end }
+    }
+}
+
+// Each lane that has an update waiting has one span, and no other lane has any.
+spec fn are_spans_of<Update: Owned>(spans: [Span], queue: [Entry<Update>]) -> Bool {
+  (every span in spans { span.covers(queue) })
+    and (every j in 0..spans.size {
+      every i in 0..j { spans[i].lane != spans[j].lane }
+    })
+    and every entry in queue {
+      if entry.lane is some(lane) {
+        any span in spans { span.lane == lane }
+      }
+    }
+}
+
+spec fn Draft.is_sound<Value: Owned + Copy, Update: Owned>(
+  self,
+  past: Past<Value, Update>,
+  queue: [Entry<Update>],
+) -> Bool {
+  @settled <= @at <= @end <= queue.size
+    and @end > 0
+    and is_included(queue[@end - 1], @lane)
+    and (every i in 0..@settled { is_included(queue[i], @lane) })
+    and (every i in @end..queue.size { not is_included(queue[i], @lane) })
+    and identical(@value, past.value_after(queue, @at, @lane))
+    and (@next_base is not none) == (0 < @settled < @at)
+    and if @next_base is some(base) { identical(base, past.value_after(queue, @settled, @lane)) }
+}
+
+proof fn Past.same_value(
+  self,
+  a: [Entry<Update>],
+  a_lane: Size?,
+  b: [Entry<Update>],
+  b_lane: Size?,
+  count: Int,
+) {
+  require 0 <= count <= a.size, count <= b.size, every entry in @dropped { entry.lane is none }
+  require every i in 0..count {
+    identical(a[i].update, b[i].update) and is_included(a[i], a_lane) == is_included(b[i], b_lane)
+  }
+
+  claim identical(@value_after(a, count, a_lane), @value_after(b, count, b_lane))
+
+  same_updates(@rule, @initial, @dropped.size + count, @dropped + a, a_lane, @dropped + b, b_lane)
+}
+
+proof fn Past.skip_to(self, queue: [Entry<Update>], start: Int, end: Int, lane: Size?) {
+  require 0 <= start <= end <= queue.size, every i in start..end { not is_included(queue[i], lane) }
+  claim identical(@value_after(queue, start, lane), @value_after(queue, end, lane))
+
+  skipped_updates(
+    @rule,
+    @initial,
+    @dropped + queue,
+    @dropped.size + start,
+    @dropped.size + end,
+    lane,
+  )
 }

@@ -5,11 +5,17 @@ const slowest = 2
 // The value spells out which updates were applied, and in what order.
 fn append(edit text: Text, letter: Char) { text.push_char(letter) }
 
+fn spelling() -> Rule<Text, Char> { Rule { apply: append } }
+
+fn new_cell(initial: Str) -> Cell<Text, Char> {
+  Cell<Text, Char>.new(initial, proof_only(spelling()))
+}
+
 // Builds and shows a lane, and returns how many updates that applied.
 fn finish(edit cell: Cell<Text, Char>, lane: Size) -> Int {
   var steps = 0
   while cell.ready_lane() != lane {
-    cell.step(lane, append)
+    cell.step(lane, spelling())
     steps += 1
   }
 
@@ -18,7 +24,7 @@ fn finish(edit cell: Cell<Text, Char>, lane: Size) -> Int {
 }
 
 test "an update that was shown early is replayed over the one that it overtook" {
-  var cell = Cell<Text, Char>.new(">")
+  var cell = new_cell(">")
   cell.file(slow, 'a')
   cell.file(fast, 'b')
   _ = finish(edit cell, fast)
@@ -28,7 +34,7 @@ test "an update that was shown early is replayed over the one that it overtook" 
 }
 
 test "a shown update stays while an older one is still skipped" {
-  var cell = Cell<Text, Char>.new("")
+  var cell = new_cell("")
   cell.file(slowest, 'a')
   cell.file(slow, 'b')
   cell.file(fast, 'c')
@@ -40,7 +46,7 @@ test "a shown update stays while an older one is still skipped" {
 }
 
 test "updates before the first skipped one are dropped, and never applied again" {
-  var cell = Cell<Text, Char>.new("")
+  var cell = new_cell("")
   cell.file(fast, 'a')
   cell.file(slow, 'b')
   cell.file(fast, 'c')
@@ -50,7 +56,7 @@ test "updates before the first skipped one are dropped, and never applied again"
 }
 
 test "each keystroke takes one step, however many are kept for replay" {
-  var cell = Cell<Text, Char>.new("")
+  var cell = new_cell("")
   cell.file(slow, 'a')
   for _ in 0..5 {
     cell.file(fast, 'k')
@@ -61,9 +67,9 @@ test "each keystroke takes one step, however many are kept for replay" {
 }
 
 test "a draft isn't visible, and another lane's draft takes nothing from it" {
-  var cell = Cell<Text, Char>.new("")
+  var cell = new_cell("")
   cell.file(slow, 'a')
-  cell.step(slow, append)
+  cell.step(slow, spelling())
   expect cell.ready_lane() == slow and cell.shown == ""
   cell.file(fast, 'b')
   _ = finish(edit cell, fast)
@@ -71,19 +77,19 @@ test "a draft isn't visible, and another lane's draft takes nothing from it" {
 }
 
 test "a draft carries on when its lane gets another update" {
-  var cell = Cell<Text, Char>.new("")
+  var cell = new_cell("")
   cell.file(slow, 'a')
-  cell.step(slow, append)
+  cell.step(slow, spelling())
   cell.file(slow, 'b')
   expect finish(edit cell, slow) == 1 and cell.shown == "ab"
 }
 
 test "updates that move to another lane are shown with it, in their own order" {
-  var cell = Cell<Text, Char>.new("")
+  var cell = new_cell("")
   cell.file(slow, 'a')
   cell.file(slowest, 'b')
   cell.file(fast, 'c')
-  cell.step(each(fast, slow), append)
+  cell.step(each(fast, slow), spelling())
   cell.move(slow, fast)
   expect cell.ready_lane() is none and not cell.is_waiting_in(slow)
   _ = finish(edit cell, fast)

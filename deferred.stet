@@ -7,6 +7,7 @@
 pub module
 
 import ./cell as cells
+import ./history { Rule }
 import ./rank { Rank }
 
 // A Cell or a Lane only means something to the Scheduler that returned it.
@@ -40,7 +41,7 @@ type Batch {
 type LaneState { priority: Int, max_wait: Duration, leader: Size, batch: Batch = Batch {} }
 
 pub type Scheduler<Value: Owned + Copy, Update: Owned> {
-  apply: fn(edit Value, Update),
+  rule: Rule<Value, Update>,
   cells: List<cells.Cell<Value, Update>> = [],
   lanes: List<LaneState> = [],
   filed_count: Size = 0,
@@ -48,15 +49,16 @@ pub type Scheduler<Value: Owned + Copy, Update: Owned> {
   // The lane that the last slice left unfinished.
   paused: Lane? = none,
 }
+  claim every state in @cells { identical(state.past.rule, @rule) }
 
 // `apply` says what an update does to a cell's value. It may be called several times for one
 // update, on different values.
 pub fn Scheduler.new(take apply: fn(edit Value, Update)) -> Scheduler<Value, Update> {
-  Scheduler { apply }
+  Scheduler { rule: Rule { apply } }
 }
 
 pub fn Scheduler.add_cell(edit self, take initial: Value) -> Cell {
-  @cells.push(cells.Cell<Value, Update>.new(initial))
+  @cells.push(cells.Cell<Value, Update>.new(initial, proof_only(@rule)))
   Cell { index: @cells.size - 1 }
 }
 
@@ -164,7 +166,7 @@ fn Scheduler.step(edit self, lane: Size) {
   // A cell has room for one draft, so another lane that had finished here has to come back.
   if state.ready_lane() is some(other) { @lanes[other].batch.unready.push(cell) }
 
-  state.step(lane, @apply)
+  state.step(lane, @rule)
   if state.ready_lane() == lane { _ = @lanes[lane].batch.unready.pop() }
 }
 

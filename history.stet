@@ -1,0 +1,99 @@
+// What a cell's value should be, given every update that was ever filed to it. The claims are
+// written in these terms, and none of the spec functions is compiled.
+
+// The caller's rule for what an update does to a value.
+pub data Rule<Value, Update> { apply: fn(edit Value, Update) }
+
+// `lane` is the lane that the update waits in, and is none once the update has been shown.
+pub data Entry<Update: Owned> { update: Update, lane: Size? }
+
+fn applied<Value: Owned + Copy, Update: Owned>(
+  rule: Rule<Value, Update>,
+  value: Value,
+  update: Update,
+) -> Value {
+  var next = copy value
+  rule.apply(edit next, update)
+  next
+}
+
+// A working version has the updates that were shown and those of one lane. With no lane, this
+// describes the version that's shown.
+pub spec fn is_included<Update: Owned>(entry: Entry<Update>, lane: Size?) -> Bool {
+  entry.lane is none or entry.lane == lane
+}
+
+// The value after the first `count` entries, skipping those that the version doesn't include.
+pub spec fn replayed<Value: Owned + Copy, Update: Owned>(
+  rule: Rule<Value, Update>,
+  initial: Value,
+  entries: [Entry<Update>],
+  count: Int,
+  lane: Size?,
+) -> Value {
+  decreases count
+
+  if not 0 < count <= entries.size { return initial }
+  before = replayed(rule, initial, entries, count - 1, lane)
+  entry = entries[count - 1]
+  if is_included(entry, lane) { applied(rule, before, entry.update) } else { before }
+}
+
+// Two versions that include the same updates have the same value.
+pub proof fn same_updates<Value: Owned + Copy, Update: Owned>(
+  rule: Rule<Value, Update>,
+  initial: Value,
+  count: Int,
+  a: [Entry<Update>],
+  a_lane: Size?,
+  b: [Entry<Update>],
+  b_lane: Size?,
+) {
+  require 0 <= count <= a.size, count <= b.size
+  require every i in 0..count {
+    identical(a[i].update, b[i].update) and is_included(a[i], a_lane) == is_included(b[i], b_lane)
+  }
+
+  claim identical(
+    replayed(rule, initial, a, count, a_lane),
+    replayed(rule, initial, b, count, b_lane),
+  )
+  decreases count
+
+  if count > 0 { same_updates(rule, initial, count - 1, a, a_lane, b, b_lane) }
+}
+
+// Entries that a version skips make no difference to it.
+pub proof fn skipped_updates<Value: Owned + Copy, Update: Owned>(
+  rule: Rule<Value, Update>,
+  initial: Value,
+  entries: [Entry<Update>],
+  start: Int,
+  end: Int,
+  lane: Size?,
+) {
+  require 0 <= start <= end <= entries.size
+  require every i in start..end { not is_included(entries[i], lane) }
+  claim identical(
+    replayed(rule, initial, entries, start, lane),
+    replayed(rule, initial, entries, end, lane),
+  )
+  decreases end
+
+  if start < end {
+    skipped_updates(rule, initial, entries, start, end - 1, lane)
+  }
+}
+
+// `after` has the same updates as `before`, and just those in the source lane have changed lanes.
+pub spec fn is_relabeled<Update: Owned>(
+  before: [Entry<Update>],
+  after: [Entry<Update>],
+  source: Size,
+  target: Size?,
+) -> Bool {
+  after.size == before.size and every i in 0..before.size {
+    identical(after[i].update, before[i].update)
+      and after[i].lane == if before[i].lane == source { target } else { before[i].lane }
+  }
+}
