@@ -72,7 +72,7 @@ pub fn Cell.is_settled(self) -> Bool {
 }
 
 pub fn Cell.is_waiting_in(self, lane: Size) -> Bool {
-  claim result == any entry in @history() { entry.lane == lane }
+  claim result == @waits_in(lane)
 
   @spans.any(span => span.lane == lane)
 }
@@ -84,6 +84,10 @@ pub fn Cell.ready_lane(self) -> Size? {
 
 pub fn Cell.file(edit self, lane: Size, take update: Update) {
   claim identical(@history(), (old self).history() + [Entry { update: old update, lane }])
+  claim every other: Size {
+    @waits_in(other) == (other == lane or (old self).waits_in(other))
+  }
+
   claim identical(@shown, old @shown) and identical(@past, old @past)
 
   @queue.push(Entry { update, lane })
@@ -106,8 +110,7 @@ pub fn Cell.file(edit self, lane: Size, take update: Update) {
 // Moves all that waits in one lane to another. A draft for either would be incomplete, so it goes.
 pub fn Cell.move(edit self, source: Size, target: Size) {
   require source != target
-  claim is_relabeled((old self).history(), @history(), source, target)
-  claim identical(@shown, old @shown) and identical(@past, old @past)
+  claim @is_moved_from(old self, source, target)
 
   span = @span_of(source)
   relabel(edit @queue, span, target)
@@ -157,7 +160,7 @@ fn relabel<Update: Owned>(edit queue: List<Entry<Update>>, span: Span, lane: Siz
 pub fn Cell.step(edit self, lane: Size, rule: Rule<Value, Update>) {
   require @ready_lane() != lane
   proved require identical(rule, @past.rule)
-  claim identical(self, Cell { ..old self, draft: @draft })
+  claim @looks_like(old self)
 
   if @draft?.lane != lane { @draft = @new_draft(lane) }
   edit draft = @draft else panic("the cell has just been given a draft")
@@ -216,8 +219,7 @@ fn Draft.advance<Value: Owned + Copy, Update: Owned>(
 // Makes the lane's draft the value that's shown.
 pub fn Cell.show(edit self, lane: Size) {
   require @ready_lane() == lane
-  claim is_relabeled((old self).history(), @history(), lane, none)
-  claim identical(@past, Past { ..old @past, dropped: @past.dropped })
+  claim @is_moved_from(old self, lane, none)
 
   Draft { value, end, settled, next_base, .. } = @draft.take() else panic("the draft is ready")
   relabel(edit @queue, @span_of(lane), none)
@@ -254,6 +256,37 @@ pub fn Cell.show(edit self, lane: Size) {
 
 // Every update that was ever filed to the cell, in issue order.
 pub spec fn Cell.history(self) -> [Entry<Update>] { @past.dropped + @queue }
+
+pub spec fn Cell.waits_in(self, lane: Size) -> Bool {
+  claim result == any entry in @history() { entry.lane == lane }
+
+  any span in @spans { span.lane == lane }
+}
+
+// All that waited in the source lane now waits in the target, or has been shown if there's none.
+pub spec fn Cell.is_moved_from(
+  self,
+  before: Cell<Value, Update>,
+  source: Size,
+  target: Size?,
+) -> Bool {
+  is_relabeled(before.history(), @history(), source, target)
+    and identical(@past.rule, before.past.rule)
+    and identical(@past.initial, before.past.initial)
+    and (target is none or identical(@shown, before.shown))
+    and every lane: Size {
+      @waits_in(lane)
+        == (lane != source and before.waits_in(lane) or target == lane and before.waits_in(source))
+    }
+}
+
+// The two are alike, apart from any working version.
+pub spec fn Cell.looks_like(self, other: Cell<Value, Update>) -> Bool {
+  identical(@shown, other.shown)
+    and identical(@past, other.past)
+    and identical(@queue, other.queue)
+    and @spans == other.spans
+}
 
 // The value in a lane's version, after what was dropped and the first `count` entries of the queue.
 spec fn Past.value_after(self, queue: [Entry<Update>], count: Int, lane: Size?) -> Value {

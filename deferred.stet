@@ -6,9 +6,11 @@
 
 pub module
 
+part terms
+
 import ./cell as cells
-import ./history { Rule }
-import ./rank { Rank }
+import ./history { Entry, Rule, in_issue_order, replayed }
+import ./rank { Rank, is_fair_choice, is_late }
 
 // A Cell or a Lane only means something to the Scheduler that returned it.
 pub type Cell { index: Size }
@@ -50,6 +52,15 @@ pub type Scheduler<Value: Owned + Copy, Update: Owned> {
   paused: Lane? = none,
 }
   claim every state in @cells { identical(state.past.rule, @rule) }
+  claim are_ties_sound(@lanes)
+  // No waiting update is forgotten: its cell is in the batch of the lane that it waits in.
+  claim every index, state in @cells {
+    every lane: Size {
+      if state.waits_in(lane) {
+        lane < @lanes.size and @lanes[lane].batch.holds(Cell { index })
+      }
+    }
+  }
 
 // `apply` says what an update does to a cell's value. It may be called several times for one
 // update, on different values.
@@ -58,6 +69,9 @@ pub fn Scheduler.new(take apply: fn(edit Value, Update)) -> Scheduler<Value, Upd
 }
 
 pub fn Scheduler.add_cell(edit self, take initial: Value) -> Cell {
+  claim result.index == old @cells.size and identical(@cells[..result.index], old @cells)
+  claim identical(@cells[result.index].past.initial, old initial) and @history(result).size == 0
+
   @cells.push(cells.Cell<Value, Update>.new(initial, proof_only(@rule)))
   Cell { index: @cells.size - 1 }
 }
@@ -70,7 +84,20 @@ pub fn Scheduler.add_lane(edit self, priority: Int, max_wait: Duration) -> Lane 
 }
 
 // The cell's value in the latest version that was shown.
-pub fn Scheduler.get(self, cell: Cell) -> read Value { @cells[cell.index].shown }
+pub fn Scheduler.get(self, cell: Cell) -> read Value {
+  spec all = @history(cell)
+  spec past = @cells[cell.index].past
+
+  // It's the updates that have been shown, applied in issue order.
+  claim identical(result, replayed(past.rule, past.initial, all, all.size, none))
+
+  // Once none is waiting, that's all of them.
+  claim if @is_settled(cell) {
+    identical(result, in_issue_order(past.rule, past.initial, all, all.size))
+  }
+
+  @cells[cell.index].shown
+}
 
 // Whether every update that was filed to this cell has been shown.
 pub fn Scheduler.is_settled(self, cell: Cell) -> Bool { @cells[cell.index].is_settled() }
@@ -84,6 +111,19 @@ fn Scheduler.leader_of(self, lane: Lane) -> Size { @lanes[lane.index].leader }
 
 // Queues an update. Nothing is applied or shown until `work` gets to its lane.
 pub fn Scheduler.file(edit self, cell: Cell, lane: Lane, take update: Update, now: MonotonicTime) {
+  // The update goes at the end of its cell's history, waiting, and no other history changes.
+  claim identical(
+    @history(cell),
+    (old self).history(cell) + [Entry { update: old update, lane: @leader_of(lane) }],
+  )
+
+  claim every index, state in @cells {
+    index == cell.index or identical(state, (old @cells)[index])
+  }
+
+  claim shows_the_same(old @cells, @cells)
+  claim every index, state in @lanes { state.leader == (old @lanes)[index].leader }
+
   LaneState { priority, max_wait, .. } = @lanes[lane.index]
   rank = Rank { priority, deadline: now + max_wait, filed_after: @filed_count }
   leader = @leader_of(lane)
@@ -98,6 +138,15 @@ pub fn Scheduler.file(edit self, cell: Cell, lane: Lane, take update: Update, no
 // Makes two lanes appear in the same version, along with any that are already tied to either. That
 // covers what's waiting now and what's filed before they're shown, and then the tie ends.
 pub fn Scheduler.tie(edit self, a: Lane, b: Lane) {
+  spec first_before = (old self).leader_of(a)
+  spec second_before = (old self).leader_of(b)
+
+  // The two end up with one leader, which takes over the other's followers and waiting updates.
+  claim @leader_of(a) == @leader_of(b)
+  claim first_before == second_before and identical(self, old self)
+    or is_merge_after(old self, self, first_before, second_before)
+    or is_merge_after(old self, self, second_before, first_before)
+
   first = @leader_of(a)
   second = @leader_of(b)
   if first == second { return }
@@ -111,17 +160,50 @@ pub fn Scheduler.tie(edit self, a: Lane, b: Lane) {
 }
 
 fn Scheduler.move_batch(edit self, source: Size, target: Size) {
-  moved = replace(edit @lanes[source].batch, Batch {})
-  for lane in moved.followers + [Lane { index: source }] {
-    @lanes[lane.index].leader = target
-    @lanes[target].batch.followers.push(lane)
-  }
+  proved require source != target and source < @lanes.size and target < @lanes.size
+  proved require @lanes[source].leader == source and @lanes[target].leader == target
+  claim is_merge_after(old self, self, source, target)
 
+  moved = replace(edit @lanes[source].batch, Batch {})
+  joining = moved.followers + [Lane { index: source }]
+  lead(edit @lanes, joining, target)
   edit batch = @lanes[target].batch
+  batch.followers.extend(joining)
   if moved.rank is some(rank) { batch.add_rank(rank) }
-  for cell in moved.cells {
-    edit state = @cells[cell.index]
-    batch.add_cell(cell, state.is_waiting_in(target), state.ready_lane() == target)
+  batch.move_cells(edit @cells, moved.cells, source, target)
+}
+
+// Gives each of the members a leader, which is itself if there's none.
+fn lead(edit lanes: List<LaneState>, members: [Lane], leader: Size?) {
+  claim has_new_leaders(old lanes, lanes, members, leader)
+
+  for done, lane in members {
+    invariant has_new_leaders(old lanes, lanes, members[..done], leader)
+
+    lanes[lane.index].leader = leader else lane.index
+  }
+}
+
+fn Batch.move_cells<Value: Owned + Copy, Update: Owned>(
+  edit self,
+  edit states: List<cells.Cell<Value, Update>>,
+  moved: [Cell],
+  source: Size,
+  target: Size,
+) {
+  proved require lists_all_waiting(moved, states, source)
+    and lists_all_waiting(@cells, states, target)
+  claim @rank == old @rank and @followers == old @followers
+  claim lists_all_waiting(@cells, states, target)
+  claim are_moved(old states, states, source, target)
+
+  for done, cell in moved {
+    invariant @rank == old @rank and @followers == old @followers
+    invariant lists_all_waiting(@cells, states, target)
+    invariant are_partly_moved(old states, states, moved[..done], source, target)
+
+    edit state = states[cell.index]
+    @add_cell(cell, state.is_waiting_in(target), state.ready_lane() == target)
     state.move(source, target)
   }
 }
@@ -144,11 +226,40 @@ fn Batch.add_cell(edit self, cell: Cell, was_waiting: Bool, was_ready: Bool) {
 // the lane is overdue at `now`. Work that's paused is kept, except in the cells that another lane
 // works on meanwhile.
 pub fn Scheduler.work(edit self, now: MonotonicTime, should_pause: fn() -> Bool) -> Outcome {
+  spec ranks_before = (old @lanes).map(state => state.batch.rank)
+
+  // It's only idle when every update has been shown.
+  claim if result is :idle {
+    every state in @cells { state.is_settled() }
+  }
+
+  // Unfinished work is never visible.
+  claim if result is not :shown(_) { differs_only_in_drafts(old self, self) }
+
+  // A version adds all that waits in one lane and those tied to it, in every cell, and takes
+  // nothing away. That lane had the best right to go next.
+  claim if result is :shown(version) {
+    is_version_after(old self, self, version)
+      and is_fair_choice(ranks_before, version.lanes[0].index, now)
+  }
+
+  claim if result is :paused {
+    @paused is some(lane) and is_fair_choice(ranks_before, lane.index, now)
+  }
+
+  // Overdue work is never paused, or set aside for another lane.
+  claim if ranks_before.any(rank => is_late(rank, now)) { result is :shown(_) }
+  claim if old @paused is some(lane) and is_late(ranks_before[(old self).leader_of(lane)], now) {
+    result is :shown(version) and version.lanes.has(lane)
+  }
+
   ranks = @lanes.map(state => state.batch.rank)
   lane = rank.next(ranks, @paused.map(paused => @leader_of(paused)), now) else return :idle
   is_overdue = ranks[lane] is some(chosen) and chosen.is_overdue(now)
   @paused = none
   loop {
+    invariant differs_only_in_drafts(old self, self)
+
     @step(lane)
     if @lanes[lane].batch.unready.is_empty() { return :shown(@show(lane)) }
     if not is_overdue and should_pause() {
@@ -160,6 +271,8 @@ pub fn Scheduler.work(edit self, now: MonotonicTime, should_pause: fn() -> Bool)
 
 // Applies one update to the lane's working version.
 fn Scheduler.step(edit self, lane: Size) {
+  claim differs_only_in_drafts(old self, self)
+
   cell = @lanes[lane].batch.unready.last() else panic("a batch is shown as soon as it's ready")
   edit state = @cells[cell.index]
 
@@ -171,8 +284,26 @@ fn Scheduler.step(edit self, lane: Size) {
 }
 
 fn Scheduler.show(edit self, lane: Size) -> Version {
+  proved require lane < @lanes.size and @lanes[lane].leader == lane
+  claim is_version_after(old self, self, result) and result.lanes[0].index == lane
+
   batch = replace(edit @lanes[lane].batch, Batch {})
-  for cell in batch.cells { @cells[cell.index].show(lane) }
-  for follower in batch.followers { @lanes[follower.index].leader = follower.index }
+  show_cells(edit @cells, batch.cells, lane)
+  lead(edit @lanes, batch.followers, none)
   Version { lanes: [Lane { index: lane }] + batch.followers, cells: batch.cells }
+}
+
+fn show_cells<Value: Owned + Copy, Update: Owned>(
+  edit states: List<cells.Cell<Value, Update>>,
+  shown: [Cell],
+  lane: Size,
+) {
+  proved require lists_all_waiting(shown, states, lane)
+  claim are_moved(old states, states, lane, none)
+
+  for done, cell in shown {
+    invariant are_partly_moved(old states, states, shown[..done], lane, none)
+
+    states[cell.index].show(lane)
+  }
 }

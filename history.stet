@@ -39,6 +39,23 @@ pub spec fn replayed<Value: Owned + Copy, Update: Owned>(
   if is_included(entry, lane) { applied(rule, before, entry.update) } else { before }
 }
 
+// The value after the first `count` entries, whatever their lanes.
+pub spec fn in_issue_order<Value: Owned + Copy, Update: Owned>(
+  rule: Rule<Value, Update>,
+  initial: Value,
+  entries: [Entry<Update>],
+  count: Int,
+) -> Value {
+  claim if every entry in entries { entry.lane is none } {
+    identical(result, replayed(rule, initial, entries, count, none))
+  }
+
+  decreases count
+
+  if not 0 < count <= entries.size { return initial }
+  applied(rule, in_issue_order(rule, initial, entries, count - 1), entries[count - 1].update)
+}
+
 // Two versions that include the same updates have the same value.
 pub proof fn same_updates<Value: Owned + Copy, Update: Owned>(
   rule: Rule<Value, Update>,

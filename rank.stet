@@ -37,14 +37,41 @@ fn Rank.goes_before(self, other: Rank, now: MonotonicTime) -> Bool {
 // Returns the position of the lane to work on. A lane with nothing waiting has no rank. `paused` is
 // the lane that the last slice left unfinished, which keeps its turn if it's now overdue.
 pub fn next(ranks: [Rank?], paused: Size?, now: MonotonicTime) -> Size? {
+  claim (result is none) == ranks.all(rank => rank is none)
+  claim if result is some(lane) { is_fair_choice(ranks, lane, now) }
+  claim if paused is some(lane) and is_late(ranks[lane], now) { result == lane }
+
   if paused is some(lane) and ranks[lane] is some(rank) and rank.is_overdue(now) { return lane }
 
   var best: (Size, Rank)? = none
   for lane, waiting in ranks {
+    invariant (best is none) == every i in 0..lane { ranks[i] is none }
+    invariant if best is some((at, chosen)) {
+      at < lane
+        and ranks[at] == chosen
+        and every i in 0..lane { may_wait_for(ranks[i], chosen, now) }
+    }
+
     rank = waiting else continue
     if best is some((_, leader)) and not rank.goes_before(leader, now) { continue }
     best = (lane, rank)
   }
 
   best?.0
+}
+
+pub spec fn is_late(waiting: Rank?, now: MonotonicTime) -> Bool {
+  waiting is some(rank) and rank.deadline <= now
+}
+
+// Nothing goes ahead of overdue work unless it's overdue too, and nor does anything go ahead of
+// work with a higher priority.
+pub spec fn may_wait_for(waiting: Rank?, chosen: Rank, now: MonotonicTime) -> Bool {
+  if waiting is some(rank) and now < chosen.deadline {
+    now < rank.deadline and rank.priority <= chosen.priority
+  }
+}
+
+pub spec fn is_fair_choice(ranks: [Rank?], lane: Size, now: MonotonicTime) -> Bool {
+  ranks.get(lane) is some(some(chosen)) and every rank in ranks { may_wait_for(rank, chosen, now) }
 }
