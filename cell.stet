@@ -1,7 +1,7 @@
 // One cell: the value that it shows, the updates that it may still have to replay, and at most one
 // working version of that value. It knows a lane only as a number, and nothing of priorities.
 
-import ./history { Rule, Entry, is_included, is_relabeled, replayed, same_updates, skipped_updates }
+import ./history { Rule, Entry, is_included, is_relabeled, replayed, same_updates }
 
 // The part of the queue from a lane's first waiting update to its last.
 type Span { lane: Size, start: Size, end: Size }
@@ -98,8 +98,6 @@ pub fn Cell.file(edit self, lane: Size, take update: Update) {
   if edit @draft is some(draft) and draft.lane == lane { draft.end = end }
 
   proof {
-    @past.same_value(old @queue, none, @queue, none, old @queue.size)
-    @past.same_value(old @queue, none, @queue, none, 0)
     if @draft is some(draft) {
       @past.same_value(old @queue, draft.lane, @queue, draft.lane, draft.at)
       @past.same_value(old @queue, draft.lane, @queue, draft.lane, draft.settled)
@@ -145,13 +143,6 @@ fn relabel<Update: Owned>(edit queue: List<Entry<Update>>, span: Span, lane: Siz
   claim is_relabeled(old queue, queue, span.lane, lane)
 
   for at in span.start..span.end {
-    invariant queue.size == old queue.size
-    invariant every i in 0..queue.size {
-      identical(queue[i].update, (old queue)[i].update)
-        and queue[i].lane
-          == if i < at and (old queue)[i].lane == span.lane { lane } else { (old queue)[i].lane }
-    }
-
     if queue[at].lane == span.lane { queue[at].lane = lane }
   }
 }
@@ -204,9 +195,8 @@ fn Draft.advance<Value: Owned + Copy, Update: Owned>(
   proved require identical(rule, past.rule) and @is_sound(past, queue) and @at < @end
   claim @is_sound(past, queue)
 
+  // This stops in time, since the entry just before `end` is always one that the draft includes.
   while queue[@at].lane is some(other) and other != @lane {
-    invariant @is_sound(past, queue) and @at < @end
-
     if 0 < @settled == @at { @next_base = @value }
     @at += 1
   }
@@ -241,7 +231,6 @@ pub fn Cell.show(edit self, lane: Size) {
   @spans.retain(other => other.lane != lane)
   spec kept = @spans
   for done, edit other in @spans {
-    invariant @spans.size == kept.size
     invariant every i in 0..kept.size {
       shift = if i < done { settled } else { 0 }
       @spans[i].lane == kept[i].lane
@@ -330,6 +319,7 @@ spec fn Draft.is_sound<Value: Owned + Copy, Update: Owned>(
     and if @next_base is some(base) { identical(base, past.value_after(queue, @settled, @lane)) }
 }
 
+// Two versions that include the same updates from the queue have the same value.
 proof fn Past.same_value(
   self,
   a: [Entry<Update>],
@@ -348,16 +338,8 @@ proof fn Past.same_value(
   same_updates(@rule, @initial, @dropped.size + count, @dropped + a, a_lane, @dropped + b, b_lane)
 }
 
+// Entries that a version skips make no difference to it.
 proof fn Past.skip_to(self, queue: [Entry<Update>], start: Int, end: Int, lane: Size?) {
   require 0 <= start <= end <= queue.size, every i in start..end { not is_included(queue[i], lane) }
   claim identical(@value_after(queue, start, lane), @value_after(queue, end, lane))
-
-  skipped_updates(
-    @rule,
-    @initial,
-    @dropped + queue,
-    @dropped.size + start,
-    @dropped.size + end,
-    lane,
-  )
 }

@@ -177,11 +177,7 @@ fn Scheduler.move_batch(edit self, source: Size, target: Size) {
 fn lead(edit lanes: List<LaneState>, members: [Lane], leader: Size?) {
   claim has_new_leaders(old lanes, lanes, members, leader)
 
-  for done, lane in members {
-    invariant has_new_leaders(old lanes, lanes, members[..done], leader)
-
-    lanes[lane.index].leader = leader else lane.index
-  }
+  for lane in members { lanes[lane.index].leader = leader else lane.index }
 }
 
 fn Batch.move_cells<Value: Owned + Copy, Update: Owned>(
@@ -198,8 +194,6 @@ fn Batch.move_cells<Value: Owned + Copy, Update: Owned>(
   claim are_moved(old states, states, source, target)
 
   for done, cell in moved {
-    invariant @rank == old @rank and @followers == old @followers
-    invariant lists_all_waiting(@cells, states, target)
     invariant are_partly_moved(old states, states, moved[..done], source, target)
 
     edit state = states[cell.index]

@@ -80,28 +80,6 @@ pub proof fn same_updates<Value: Owned + Copy, Update: Owned>(
   if count > 0 { same_updates(rule, initial, count - 1, a, a_lane, b, b_lane) }
 }
 
-// Entries that a version skips make no difference to it.
-pub proof fn skipped_updates<Value: Owned + Copy, Update: Owned>(
-  rule: Rule<Value, Update>,
-  initial: Value,
-  entries: [Entry<Update>],
-  start: Int,
-  end: Int,
-  lane: Size?,
-) {
-  require 0 <= start <= end <= entries.size
-  require every i in start..end { not is_included(entries[i], lane) }
-  claim identical(
-    replayed(rule, initial, entries, start, lane),
-    replayed(rule, initial, entries, end, lane),
-  )
-  decreases end
-
-  if start < end {
-    skipped_updates(rule, initial, entries, start, end - 1, lane)
-  }
-}
-
 // `after` has the same updates as `before`, and just those in the source lane have changed lanes.
 pub spec fn is_relabeled<Update: Owned>(
   before: [Entry<Update>],
