@@ -71,6 +71,7 @@ pub fn Scheduler.new(take apply: fn(edit Value, Update)) -> Scheduler<Value, Upd
 pub fn Scheduler.add_cell(edit self, take initial: Value) -> Cell {
   claim result.index == old @cells.size and identical(@cells[..result.index], old @cells)
   claim identical(@cells[result.index].past.initial, old initial) and @history(result).size == 0
+  claim identical(@lanes, old @lanes)
 
   @cells.push(cells.Cell<Value, Update>.new(initial, proof_only(@rule)))
   Cell { index: @cells.size - 1 }
@@ -79,6 +80,9 @@ pub fn Scheduler.add_cell(edit self, take initial: Value) -> Cell {
 // A lane with a higher priority goes first. Once one of its updates has waited for `max_wait`, a
 // lane is overdue: it goes ahead of all that aren't, and can't be interrupted.
 pub fn Scheduler.add_lane(edit self, priority: Int, max_wait: Duration) -> Lane {
+  claim result.index == old @lanes.size and identical(@lanes[..result.index], old @lanes)
+  claim @leader_of(result) == result.index and identical(@cells, old @cells)
+
   @lanes.push(LaneState { priority, max_wait, leader: @lanes.size })
   Lane { index: @lanes.size - 1 }
 }
@@ -124,6 +128,10 @@ pub fn Scheduler.file(edit self, cell: Cell, lane: Lane, take update: Update, no
   claim shows_the_same(old @cells, @cells)
   claim every index, state in @lanes { state.leader == (old @lanes)[index].leader }
 
+  // Its lane will be overdue once it has waited for `max_wait`, if not before.
+  claim is_late(@lanes[@leader_of(lane)].batch.rank, now + @lanes[lane.index].max_wait)
+  claim postpones_nothing(old self, self)
+
   LaneState { priority, max_wait, .. } = @lanes[lane.index]
   rank = Rank { priority, deadline: now + max_wait, filed_after: @filed_count }
   leader = @leader_of(lane)
@@ -147,6 +155,8 @@ pub fn Scheduler.tie(edit self, a: Lane, b: Lane) {
     or is_merge_after(old self, self, first_before, second_before)
     or is_merge_after(old self, self, second_before, first_before)
 
+  claim postpones_nothing(old self, self)
+
   first = @leader_of(a)
   second = @leader_of(b)
   if first == second { return }
@@ -162,7 +172,7 @@ pub fn Scheduler.tie(edit self, a: Lane, b: Lane) {
 fn Scheduler.move_batch(edit self, source: Size, target: Size) {
   proved require source != target and source < @lanes.size and target < @lanes.size
   proved require @lanes[source].leader == source and @lanes[target].leader == target
-  claim is_merge_after(old self, self, source, target)
+  claim is_merge_after(old self, self, source, target) and postpones_nothing(old self, self)
 
   moved = replace(edit @lanes[source].batch, Batch {})
   joining = moved.followers + [Lane { index: source }]

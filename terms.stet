@@ -48,7 +48,7 @@ spec fn differs_only_in_drafts<Value: Owned + Copy, Update: Owned>(
 }
 
 // The version's lanes are a leader and just those tied to it. All that waited under that leader has
-// been shown, and nothing else has. Their tie has ended, and no other has.
+// been shown, and nothing else has. Their tie has ended, and every other lane is as it was.
 spec fn is_version_after<Value: Owned + Copy, Update: Owned>(
   before: Scheduler<Value, Update>,
   after: Scheduler<Value, Update>,
@@ -61,7 +61,20 @@ spec fn is_version_after<Value: Owned + Copy, Update: Owned>(
     and every index, was in before.lanes {
       version.lanes.has(Lane { index }) == (was.leader == leader.index)
         and after.lanes[index].leader == if was.leader == leader.index { index } else { was.leader }
+        and (index == leader.index or after.lanes[index].batch.rank == was.batch.rank)
     }
+}
+
+// Every lane that was waiting still is, and its deadline is no later.
+spec fn postpones_nothing<Value: Owned + Copy, Update: Owned>(
+  before: Scheduler<Value, Update>,
+  after: Scheduler<Value, Update>,
+) -> Bool {
+  after.lanes.size == before.lanes.size and every index, was in before.lanes {
+    if before.lanes[was.leader].batch.rank is some(rank) {
+      is_late(after.lanes[after.lanes[index].leader].batch.rank, rank.deadline)
+    }
+  }
 }
 
 // The target now leads the source's lanes, and all that waited under the source waits under it.
