@@ -1,5 +1,5 @@
-// A search box above a long list. A filter is queued for every row, and the user types while it's
-// being applied.
+// A search box above a long list. A filter is queued for every row, and the keys that the user
+// types after that appear first.
 import deferred { Cell, Scheduler }
 
 const row_count = 300_000
@@ -33,7 +33,7 @@ fn main() {
   }
 
   // This is the event loop. It takes any input, and then works for a slice of 2 ms.
-  var keys: List<Char> = ['a', 'e', 't']
+  var keys = "tea".char_list().reversed()
   loop {
     now = Clock.monotonic()
     if keys.pop() is some(key) { state.file(search_box, typing, :append(key), now) }
