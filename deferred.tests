@@ -241,3 +241,24 @@ test "extreme waits and priorities don't overflow" {
   expect app.step() is :shown(_) and app.screen() == "l|l|l"
   expect app.step() == :paused
 }
+
+test "a lane that may not wait at all goes first, and is never interrupted" {
+  var app = App.new()
+  instant = app.state.add_lane(priority: 0, max_wait: 0s)
+  app.file(0, app.typing, 'k')
+  app.file_everywhere(instant, 'i')
+  expect app.step() is :shown(_) and app.screen() == "i|i|i"
+  expect app.show_next() == [app.typing] and app.screen() == "ki|i|i"
+}
+
+test "a cell and a lane that are added during a pause can join the paused work" {
+  var app = App.new()
+  app.file_everywhere(app.filter, 'f')
+  expect app.step() == :paused
+  app.cells.push(app.state.add_cell(">"))
+  late = app.state.add_lane(priority: 0, max_wait: 1h)
+  app.file(3, late, 'l')
+  app.state.tie(late, app.filter)
+  expect app.step() == :paused and app.screen() == "|||>"
+  expect app.show_next() == [app.filter, late] and app.screen() == "f|f|f|>l"
+}

@@ -7,7 +7,7 @@ import random
 data Terms { priority: Int, max_wait: Duration }
 
 // Two share a priority, two share a wait, and the waits aren't in order of priority.
-const terms: List<Terms> = [
+const usual_terms: List<Terms> = [
   Terms { priority: 3, max_wait: 40ms },
   Terms { priority: 2, max_wait: 90ms },
   Terms { priority: 2, max_wait: 20ms },
@@ -15,25 +15,41 @@ const terms: List<Terms> = [
   Terms { priority: 0, max_wait: 1h },
 ]
 
-const cell_count = 3
+// A lane with either of the first two is overdue as soon as anything is filed to it.
+const waits: List<Duration> = [0s, -10ms, 10ms, 20ms, 90ms, 1h]
 
-type CellNumber = Int where 0 <= it < cell_count
-type LaneNumber = Int where 0 <= it < 5
+// This is taken modulo the number of cells, lanes or waits that there are.
+type Pick = Int where 0 <= it < 12
+type Priority = Int where -1 <= it <= 4
 type Few = Int where 1 <= it <= 4
-type Action = file(CellNumber, LaneNumber) | tie(LaneNumber, LaneNumber) | work(Few) | wait(Few)
+
+// Callers supply the time, and one that passes an event's timestamp can make it go back.
+type Action =
+  | add_cell
+  | add_lane(Priority, Pick)
+  | file(Pick, Pick)
+  | tie(Pick, Pick)
+  | work(Few)
+  | wait(Few)
+  | go_back(Few)
 
 data Filed { number: Int, cell: Int, lane: Int, deadline: MonotonicTime, is_shown: Bool = false }
 
 type Model {
+  terms: List<Terms> = [],
   updates: List<Filed> = [],
 
   // For each lane, all the lanes that have to appear with it, in order.
-  groups: List<List<Int>> = List.filled_by(terms.size, lane => [lane]),
+  groups: List<List<Int>> = [],
   paused: Int? = none,
 }
 
+// Each cell starts with a value of its own, which no update has.
+fn initial_value(cell: Int) -> List<Int> { [-1 - cell] }
+
 fn Model.value(self, cell: Int) -> List<Int> {
-  @updates.filter(update => update.cell == cell and update.is_shown).map(update => update.number)
+  shown = @updates.filter(update => update.cell == cell and update.is_shown)
+  initial_value(cell) + shown.map(update => update.number)
 }
 
 fn Model.waiting(self, lane: Int) -> List<Filed> {
@@ -55,9 +71,9 @@ fn Model.next(self, now: MonotonicTime) -> Int? {
     })?.lane
   }
 
-  highest = try waiting.map(update => terms[update.lane].priority).max()
+  highest = try waiting.map(update => @terms[update.lane].priority).max()
   waiting.first_where(update => {
-    @waiting(update.lane).any(other => terms[other.lane].priority == highest)
+    @waiting(update.lane).any(other => @terms[other.lane].priority == highest)
   })?.lane
 }
 
@@ -81,32 +97,52 @@ fn record(edit numbers: List<Int>, number: Int) { numbers.push(number) }
 
 type Trial {
   real: Scheduler<List<Int>, Int>,
-  cells: List<Cell>,
-  lanes: List<Lane>,
+  cells: List<Cell> = [],
+  lanes: List<Lane> = [],
   now: MonotonicTime,
   model: Model = Model {},
 }
 
-fn Trial.new() -> Trial {
-  var real = Scheduler<List<Int>, Int>.new(record)
-  cells = List.filled_by(cell_count, _ => real.add_cell([]))
-  added = terms.map(lane => real.add_lane(lane.priority, lane.max_wait))
-  Trial { real, cells, lanes: added, now: Clock.monotonic() }
+fn Trial.empty() -> Trial {
+  Trial { real: Scheduler<List<Int>, Int>.new(record), now: Clock.monotonic() }
+}
+
+// Three cells and five lanes.
+fn Trial.usual() -> Trial {
+  var trial = Trial.empty()
+  for _ in 0..3 { trial.act(:add_cell) }
+  for terms in usual_terms { trial.add_lane(terms) }
+  trial
+}
+
+fn Trial.add_lane(edit self, terms: Terms) {
+  @model.groups.push([@lanes.size])
+  @model.terms.push(terms)
+  @lanes.push(@real.add_lane(terms.priority, terms.max_wait))
+}
+
+fn Trial.file(edit self, cell: Int, lane: Int) {
+  number = @model.updates.size
+  @real.file(@cells[cell], @lanes[lane], number, @now)
+  @model.updates.push(Filed { number, cell, lane, deadline: @now + @model.terms[lane].max_wait })
+}
+
+fn Trial.tie(edit self, a: Int, b: Int) {
+  @real.tie(@lanes[a], @lanes[b])
+  @model.tie(a, b)
 }
 
 fn Trial.act(edit self, action: Action) {
   match action {
-    :file(cell, lane) => {
-      number = @model.updates.size
-      @real.file(@cells[cell], @lanes[lane], number, @now)
-      @model.updates.push(Filed { number, cell, lane, deadline: @now + terms[lane].max_wait })
+    :add_cell => @cells.push(@real.add_cell(initial_value(@cells.size)))
+    :add_lane(priority, wait) => @add_lane(Terms { priority, max_wait: waits[wait % waits.size] })
+    :file(cell, lane) => if @cells.size > 0 and @lanes.size > 0 {
+      @file(cell % @cells.size, lane % @lanes.size)
     }
-    :tie(a, b) => {
-      @real.tie(@lanes[a], @lanes[b])
-      @model.tie(a, b)
-    }
+    :tie(a, b) => if @lanes.size > 0 { @tie(a % @lanes.size, b % @lanes.size) }
     :work(steps) => @work(steps)
     :wait(ticks) => @now += 10ms * ticks
+    :go_back(ticks) => @now -= 10ms * ticks
   }
 
   for number, cell in @cells {
@@ -151,34 +187,67 @@ fn has_just<T: Owned + Copy + Key>(found: [T], wanted: [T]) -> Bool {
 
 // Finishes in the shortest slices. No lane needs more of them than there are updates.
 fn Trial.finish(edit self) {
-  for _ in 0..terms.size * @model.updates.size {
+  for _ in 0..@lanes.size * @model.updates.size {
     if @model.next(@now) is none { break }
     @act(:work(1))
   }
 
   expect @real.work(@now, () => true) == :idle
   for number, cell in @cells {
-    expect @real.get(cell) == @model.updates.filter(it => it.cell == number).map(it => it.number)
+    issued = @model.updates.filter(it => it.cell == number).map(it => it.number)
+    expect @real.get(cell) == initial_value(number) + issued
   }
 }
 
 test "every version is the one that the model gives" (actions: List<Action>) {
-  var trial = Trial.new()
+  var trial = each(Trial.usual(), Trial.empty())
   for action in actions { trial.act(action) }
   trial.finish()
 }
 
 // In the lists above, time passes and lanes are tied so often that little is left to interrupt.
 test "long runs with many interruptions agree with the model" (seed: Int) {
-  var rng = random.new(seed), trial = Trial.new()
+  var rng = random.new(seed), trial = Trial.usual()
   for _ in 0..120 {
     trial.act(match rng.below(32) {
-      0 => :tie(rng.below(terms.size), rng.below(terms.size))
+      0 => :tie(rng.below(5), rng.below(5))
       1 => :wait(1 + rng.below(2))
       2..=17 => :work(1 + rng.below(3))
-      else => :file(rng.below(cell_count), rng.below(terms.size))
+      else => :file(rng.below(3), rng.below(5))
     })
   }
 
+  trial.finish()
+}
+
+test "long runs that add lanes and cells as they go agree with the model" (seed: Int) {
+  var rng = random.new(seed), trial = Trial.empty()
+  for _ in 0..120 {
+    trial.act(match rng.below(32) {
+      0..=1 => :add_cell
+      2..=4 => :add_lane(rng.below(6) - 1, rng.below(12))
+      5..=6 => :tie(rng.below(12), rng.below(12))
+      7 => :wait(1 + rng.below(4))
+      8 => :go_back(1)
+      9..=18 => :work(1 + rng.below(2))
+      else => :file(rng.below(12), rng.below(12))
+    })
+  }
+
+  trial.finish()
+}
+
+// It only matters which lane was paused once that's overdue and another has an earlier deadline,
+// which few generated runs get to.
+test "whatever is done during a pause, the paused lane keeps its turn once it's overdue" {
+  var trial = Trial.usual()
+  if each(true, false) { trial.act(:tie(1, 3)) }
+  for cell in 0..3 { trial.act(:file(cell, 1)) }
+  trial.act(:work(1))
+  trial.act(:file(0, 0))
+  meanwhile: List<Action> = [:add_cell, :add_lane(4, 0), :file(3, 5), :tie(4, 1), :tie(2, 4)]
+  for _ in 0..2 { trial.act(meanwhile[each(0..meanwhile.size)]) }
+  for _ in 0..3 { trial.act(:wait(3)) }
+  expect trial.model.next(trial.now) == 1
   trial.finish()
 }
