@@ -61,6 +61,11 @@ pub type Scheduler<Value: Owned + Copy, Update: Owned> {
       }
     }
   }
+  // The paused lane has work left, and only `work` changes which lane that is.
+  claim if @paused is some(lane) {
+    lane.index < @lanes.size and @lanes[@lanes[lane.index].leader].batch.rank is not none
+  }
+  claim every pub method except [work] { @paused == old @paused }
 
 // `apply` says what an update does to a cell's value. It may be called several times for one
 // update, on different values.
@@ -247,9 +252,8 @@ pub fn Scheduler.work(edit self, now: MonotonicTime, should_pause: fn() -> Bool)
       and is_fair_choice(ranks_before, version.lanes[0].index, now)
   }
 
-  claim if result is :paused {
-    @paused is some(lane) and is_fair_choice(ranks_before, lane.index, now)
-  }
+  claim (result is :paused) == (@paused is not none)
+  claim if @paused is some(lane) { is_fair_choice(ranks_before, lane.index, now) }
 
   // Overdue work is never paused, or set aside for another lane.
   claim if ranks_before.any(rank => is_late(rank, now)) { result is :shown(_) }
@@ -262,7 +266,7 @@ pub fn Scheduler.work(edit self, now: MonotonicTime, should_pause: fn() -> Bool)
   is_overdue = ranks[lane] is some(chosen) and chosen.is_overdue(now)
   @paused = none
   loop {
-    invariant differs_only_in_drafts(old self, self)
+    invariant differs_only_in_drafts(old self, self) and @paused is none
 
     @step(lane)
     if @lanes[lane].batch.unready.is_empty() { return :shown(@show(lane)) }
@@ -275,7 +279,7 @@ pub fn Scheduler.work(edit self, now: MonotonicTime, should_pause: fn() -> Bool)
 
 // Applies one update to the lane's working version.
 fn Scheduler.step(edit self, lane: Size) {
-  claim differs_only_in_drafts(old self, self)
+  claim differs_only_in_drafts(old self, self) and @paused == old @paused
 
   cell = @lanes[lane].batch.unready.last() else panic("a batch is shown as soon as it's ready")
   edit state = @cells[cell.index]
@@ -288,7 +292,7 @@ fn Scheduler.step(edit self, lane: Size) {
 }
 
 fn Scheduler.show(edit self, lane: Size) -> Version {
-  proved require lane < @lanes.size and @lanes[lane].leader == lane
+  proved require lane < @lanes.size and @lanes[lane].leader == lane and @paused is none
   claim is_version_after(old self, self, result) and result.lanes[0].index == lane
 
   batch = replace(edit @lanes[lane].batch, Batch {})
