@@ -10,7 +10,7 @@ part terms
 
 import ./cell as cells
 import ./history { Entry, Rule, in_issue_order, replayed }
-import ./rank { Rank, is_fair_choice, is_late }
+import ./rank { Rank, is_fair_choice, is_first_in_line, is_late }
 
 // A Cell or a Lane only means something to the Scheduler that returned it.
 pub type Cell { index: Size }
@@ -50,6 +50,9 @@ pub type Scheduler<Value: Owned + Copy, Update: Owned> {
 
   // The lane that the last slice left unfinished.
   paused: Lane? = none,
+
+  // Every update that has been filed and not yet shown.
+  waiting: ProofOnly<List<Filing>> = proof_only([]),
 }
   claim every state in @cells { identical(state.past.rule, @rule) }
   claim are_ties_sound(@lanes)
@@ -66,10 +69,19 @@ pub type Scheduler<Value: Owned + Copy, Update: Owned> {
     lane.index < @lanes.size and @lanes[@lanes[lane.index].leader].batch.rank is not none
   }
   claim every pub method except [work] { @paused == old @paused }
+  // A batch's rank is just the highest priority, the earliest deadline and the oldest of its
+  // updates.
+  claim ranks_cover(@lanes, @waiting) and ranks_are_earned(@lanes, @waiting)
+  claim are_numbered(@waiting, @filed_count)
+  claim every method { keeps_terms(old @lanes, @lanes) }
+  claim every pub method except [file, work] { @waiting == old @waiting }
 
 // `apply` says what an update does to a cell's value. It may be called several times for one
 // update, on different values.
 pub fn Scheduler.new(take apply: fn(edit Value, Update)) -> Scheduler<Value, Update> {
+  claim identical(result.rule, Rule { apply: old apply })
+  claim result.cells.size == 0 and result.lanes.size == 0 and result.waiting.size == 0
+
   Scheduler { rule: Rule { apply } }
 }
 
@@ -87,6 +99,7 @@ pub fn Scheduler.add_cell(edit self, take initial: Value) -> Cell {
 pub fn Scheduler.add_lane(edit self, priority: Int, max_wait: Duration) -> Lane {
   claim result.index == old @lanes.size and identical(@lanes[..result.index], old @lanes)
   claim @leader_of(result) == result.index and identical(@cells, old @cells)
+  claim @lanes[result.index].priority == priority and @lanes[result.index].max_wait == max_wait
 
   @lanes.push(LaneState { priority, max_wait, leader: @lanes.size })
   Lane { index: @lanes.size - 1 }
@@ -113,6 +126,8 @@ pub fn Scheduler.is_settled(self, cell: Cell) -> Bool { @cells[cell.index].is_se
 
 // Whether the lane, or one that's tied to it, has anything left to show.
 pub fn Scheduler.is_waiting(self, lane: Lane) -> Bool {
+  claim result == any filing in @waiting { @are_tied(filing.lane, lane) }
+
   @lanes[@leader_of(lane)].batch.rank is not none
 }
 
@@ -133,11 +148,15 @@ pub fn Scheduler.file(edit self, cell: Cell, lane: Lane, take update: Update, no
   claim shows_the_same(old @cells, @cells)
   claim every index, state in @lanes { state.leader == (old @lanes)[index].leader }
 
+  // It waits with its lane's priority, until a deadline that's just `max_wait` away.
+  claim @waiting == old @waiting + [(old self).filing(lane, now)]
+
   // Its lane will be overdue once it has waited for `max_wait`, if not before.
   claim is_late(@lanes[@leader_of(lane)].batch.rank, now + @lanes[lane.index].max_wait)
   claim postpones_nothing(old self, self)
 
   LaneState { priority, max_wait, .. } = @lanes[lane.index]
+  spec filing = @filing(lane, now)
   rank = Rank { priority, deadline: now + max_wait, filed_after: @filed_count }
   leader = @leader_of(lane)
   edit state = @cells[cell.index]
@@ -146,6 +165,7 @@ pub fn Scheduler.file(edit self, cell: Cell, lane: Lane, take update: Update, no
   batch.add_cell(cell, state.is_waiting_in(leader), state.ready_lane() == leader)
   state.file(leader, update)
   @filed_count += 1
+  @waiting = proof_only(@waiting + [filing])
 }
 
 // Makes two lanes appear in the same version, along with any that are already tied to either. That
@@ -178,6 +198,7 @@ fn Scheduler.move_batch(edit self, source: Size, target: Size) {
   proved require source != target and source < @lanes.size and target < @lanes.size
   proved require @lanes[source].leader == source and @lanes[target].leader == target
   claim is_merge_after(old self, self, source, target) and postpones_nothing(old self, self)
+  claim @waiting == old @waiting
 
   moved = replace(edit @lanes[source].batch, Batch {})
   joining = moved.followers + [Lane { index: source }]
@@ -190,7 +211,7 @@ fn Scheduler.move_batch(edit self, source: Size, target: Size) {
 
 // Gives each of the members a leader, which is itself if there's none.
 fn lead(edit lanes: List<LaneState>, members: [Lane], leader: Size?) {
-  claim has_new_leaders(old lanes, lanes, members, leader)
+  claim has_new_leaders(old lanes, lanes, members, leader) and keeps_terms(old lanes, lanes)
 
   for lane in members { lanes[lane.index].leader = leader else lane.index }
 }
@@ -261,9 +282,21 @@ pub fn Scheduler.work(edit self, now: MonotonicTime, should_pause: fn() -> Bool)
     result is :shown(version) and version.lanes.has(lane)
   }
 
+  // The same, of the updates themselves and not the ranks that are kept for them.
+  claim if @worked_on(result) is some(lane) { (old self).has_best_right(lane, now) }
+  claim if (old self).has_overdue(now) { result is :shown(_) }
+  claim (result is :idle) == (old @waiting.size == 0)
+  claim if result is :shown(version) { @waiting == filed_elsewhere(old @waiting, version.lanes) }
+
+  // Among equals, the lane with the oldest update goes first.
+  claim if @worked_on(result) is some(lane) and not (old self).is_paused_and_overdue(now) {
+    is_first_in_line(ranks_before, lane.index, now)
+  }
+
   ranks = @lanes.map(state => state.batch.rank)
   lane = rank.next(ranks, @paused.map(paused => @leader_of(paused)), now) else return :idle
-  is_overdue = ranks[lane] is some(chosen) and chosen.is_overdue(now)
+  proof @ranks_speak_for_updates(ranks, lane, now)
+  is_overdue = ranks[lane] is some(best) and best.is_overdue(now)
   @paused = none
   loop {
     invariant differs_only_in_drafts(old self, self) and @paused is none
@@ -294,11 +327,16 @@ fn Scheduler.step(edit self, lane: Size) {
 fn Scheduler.show(edit self, lane: Size) -> Version {
   proved require lane < @lanes.size and @lanes[lane].leader == lane and @paused is none
   claim is_version_after(old self, self, result) and result.lanes[0].index == lane
+  claim @waiting == filed_elsewhere(old @waiting, result.lanes)
 
   batch = replace(edit @lanes[lane].batch, Batch {})
   show_cells(edit @cells, batch.cells, lane)
   lead(edit @lanes, batch.followers, none)
-  Version { lanes: [Lane { index: lane }] + batch.followers, cells: batch.cells }
+  shown = [Lane { index: lane }] + batch.followers
+  @waiting = proof_only(filed_elsewhere(@waiting, shown))
+  prove every index, was in old @lanes { shown.has(Lane { index }) == (was.leader == lane) }
+  proof keeps_other_ranks(old @lanes, old @waiting, @lanes, @waiting, lane)
+  Version { lanes: shown, cells: batch.cells }
 }
 
 fn show_cells<Value: Owned + Copy, Update: Owned>(

@@ -39,7 +39,11 @@ fn Rank.goes_before(self, other: Rank, now: MonotonicTime) -> Bool {
 pub fn next(ranks: [Rank?], paused: Size?, now: MonotonicTime) -> Size? {
   claim (result is none) == ranks.all(rank => rank is none)
   claim if result is some(lane) { is_fair_choice(ranks, lane, now) }
-  claim if paused is some(lane) and is_late(ranks[lane], now) { result == lane }
+  claim if paused is some(lane) and is_late(ranks[lane], now) {
+    result == lane
+  } else {
+    if result is some(best) { is_first_in_line(ranks, best, now) }
+  }
 
   if paused is some(lane) and ranks[lane] is some(rank) and rank.is_overdue(now) { return lane }
 
@@ -49,7 +53,8 @@ pub fn next(ranks: [Rank?], paused: Size?, now: MonotonicTime) -> Size? {
     invariant if best is some((at, chosen)) {
       at < lane
         and ranks[at] == chosen
-        and every i in 0..lane { may_wait_for(ranks[i], chosen, now) }
+        and (every i in 0..lane { may_wait_for(ranks[i], chosen, now) })
+        and every i in 0..lane { is_behind(ranks[i], chosen, now) }
     }
 
     rank = waiting else continue
@@ -74,4 +79,20 @@ pub spec fn may_wait_for(waiting: Rank?, chosen: Rank, now: MonotonicTime) -> Bo
 
 pub spec fn is_fair_choice(ranks: [Rank?], lane: Size, now: MonotonicTime) -> Bool {
   ranks.get(lane) is some(some(chosen)) and every rank in ranks { may_wait_for(rank, chosen, now) }
+}
+
+// The whole order: overdue work by deadline, then the rest by priority, and equals by age.
+spec fn is_behind(waiting: Rank?, chosen: Rank, now: MonotonicTime) -> Bool {
+  rank = waiting else return true
+  is_younger = rank.filed_after >= chosen.filed_after
+  if chosen.deadline <= now {
+    rank.deadline > chosen.deadline or rank.deadline == chosen.deadline and is_younger
+  } else {
+    now < rank.deadline
+      and (rank.priority < chosen.priority or rank.priority == chosen.priority and is_younger)
+  }
+}
+
+pub spec fn is_first_in_line(ranks: [Rank?], lane: Size, now: MonotonicTime) -> Bool {
+  ranks.get(lane) is some(some(chosen)) and every rank in ranks { is_behind(rank, chosen, now) }
 }

@@ -5,6 +5,152 @@ part of deferred
 // Every update that was ever filed to the cell, in issue order.
 spec fn Scheduler.history(self, cell: Cell) -> [Entry<Update>] { @cells[cell.index].history() }
 
+// An update that's waiting: the lane that it was filed to, and the rank that it would have alone.
+spec data Filing { lane: Lane, rank: Rank }
+
+spec fn Scheduler.filing(self, lane: Lane, now: MonotonicTime) -> Filing {
+  require lane.index < @lanes.size
+
+  terms = @lanes[lane.index]
+  rank = Rank {
+    priority: terms.priority,
+    deadline: now + terms.max_wait,
+    filed_after: @filed_count,
+  }
+
+  Filing { lane, rank }
+}
+
+spec fn is_led_by(lanes: [LaneState], lane: Lane, leader: Int) -> Bool {
+  lane.index < lanes.size and lanes[lane.index].leader == leader
+}
+
+// A lane counts as tied to itself.
+spec fn Scheduler.are_tied(self, a: Lane, b: Lane) -> Bool {
+  b.index < @lanes.size and is_led_by(@lanes, a, @lanes[b.index].leader)
+}
+
+// The lane that the last slice worked on, given how it ended.
+spec fn Scheduler.worked_on(self, outcome: Outcome) -> Lane? {
+  if outcome is :shown(version) { version.lanes.first() } else { @paused }
+}
+
+spec fn filed_elsewhere(waiting: [Filing], lanes: [Lane]) -> [Filing] {
+  waiting.filter(filing => not lanes.has(filing.lane))
+}
+
+spec fn Scheduler.has_overdue(self, now: MonotonicTime) -> Bool {
+  any filing in @waiting { filing.rank.deadline <= now }
+}
+
+spec fn Scheduler.is_paused_and_overdue(self, now: MonotonicTime) -> Bool {
+  @paused is some(lane)
+    and any filing in @waiting { @are_tied(filing.lane, lane) and filing.rank.deadline <= now }
+}
+
+// Paused work that's now overdue keeps its turn. Otherwise the lane, or one that's tied to it, has
+// an update with the earliest deadline if anything is overdue, and the highest priority if not.
+spec fn Scheduler.has_best_right(self, lane: Lane, now: MonotonicTime) -> Bool {
+  opaque
+
+  if @is_paused_and_overdue(now) { return @paused is some(paused) and @are_tied(paused, lane) }
+  any best in @waiting {
+    @are_tied(best.lane, lane) and every other in @waiting {
+      if @has_overdue(now) {
+        best.rank.deadline <= other.rank.deadline
+      } else {
+        best.rank.priority >= other.rank.priority
+      }
+    }
+  }
+}
+
+// No update is worse off in its batch than it would be alone.
+spec fn ranks_cover(lanes: [LaneState], waiting: [Filing]) -> Bool {
+  every filing in waiting {
+    lanes.get(filing.lane.index) is some(state)
+      and lanes.get(state.leader) is some(leader)
+      and leader.batch.rank is some(rank)
+      and rank.priority >= filing.rank.priority
+      and rank.deadline <= filing.rank.deadline
+      and rank.filed_after <= filing.rank.filed_after
+  }
+}
+
+// Each part of a batch's rank comes from one of its updates.
+spec fn ranks_are_earned(lanes: [LaneState], waiting: [Filing]) -> Bool {
+  every index, state in lanes {
+    if state.batch.rank is some(rank) {
+      (any filing in waiting {
+        is_led_by(lanes, filing.lane, index) and filing.rank.priority == rank.priority
+      })
+        and (any filing in waiting {
+          is_led_by(lanes, filing.lane, index) and filing.rank.deadline == rank.deadline
+        })
+        and any filing in waiting {
+          is_led_by(lanes, filing.lane, index) and filing.rank.filed_after == rank.filed_after
+        }
+    }
+  }
+}
+
+// What holds of the ranks that the lane was chosen by also holds of the updates behind them.
+proof fn Scheduler.ranks_speak_for_updates(self, ranks: [Rank?], lane: Size, now: MonotonicTime) {
+  require ranks.size == @lanes.size,
+    every index, state in @lanes { ranks[index] == state.batch.rank }
+  require is_fair_choice(ranks, lane, now)
+  require if @paused is some(paused) and is_late(ranks[@leader_of(paused)], now) {
+    lane == @leader_of(paused)
+  } else {
+    is_first_in_line(ranks, lane, now)
+  }
+
+  claim @has_best_right(Lane { index: lane }, now)
+  claim @has_overdue(now) == is_late(ranks[lane], now)
+  claim @is_paused_and_overdue(now)
+    == (@paused is some(paused) and is_late(ranks[@leader_of(paused)], now))
+
+  prove @has_overdue(now) == is_late(ranks[lane], now)
+  prove @is_paused_and_overdue(now)
+    == (@paused is some(paused) and is_late(ranks[@leader_of(paused)], now))
+
+  unfold @has_best_right(Lane { index: lane }, now)
+}
+
+// Showing one batch leaves the others with the updates that gave them their ranks.
+proof fn keeps_other_ranks(
+  before: [LaneState],
+  waited: [Filing],
+  after: [LaneState],
+  waiting: [Filing],
+  shown: Size,
+) {
+  require ranks_are_earned(before, waited) and after.size == before.size
+  require every filing in waited { is_led_by(before, filing.lane, shown) or waiting.has(filing) }
+  require every index, was in before {
+    (was.leader == shown or after[index].leader == was.leader)
+      and after[index].batch.rank == if index == shown { none } else { was.batch.rank }
+  }
+
+  claim ranks_are_earned(after, waiting)
+}
+
+// Each update has a number of its own, and the next one's will be higher.
+spec fn are_numbered(waiting: [Filing], count: Int) -> Bool {
+  every a in waiting {
+    a.rank.filed_after < count and every b in waiting {
+      if a.rank.filed_after == b.rank.filed_after { a == b }
+    }
+  }
+}
+
+// Each lane still has the priority and the `max_wait` that it was given.
+spec fn keeps_terms(before: [LaneState], after: [LaneState]) -> Bool {
+  after.size >= before.size and every index, was in before {
+    after[index].priority == was.priority and after[index].max_wait == was.max_wait
+  }
+}
+
 spec fn Batch.holds(self, cell: Cell) -> Bool { @rank is not none and @cells.has(cell) }
 
 // Leaders and followers agree, and only a leader's batch is in use.
@@ -37,6 +183,7 @@ spec fn differs_only_in_drafts<Value: Owned + Copy, Update: Owned>(
 ) -> Bool {
   after.cells.size == before.cells.size
     and after.lanes.size == before.lanes.size
+    and after.waiting == before.waiting
     and (every index, state in after.cells { state.looks_like(before.cells[index]) })
     and every index, state in after.lanes {
       was = before.lanes[index]
