@@ -55,7 +55,10 @@ pub type Cell<Value: Owned + Copy, Update: Owned> {
     and every i in @shown_end..@queue.size { @queue[i].lane is not none }
   claim @shown_end == 0 or @queue.get(@shown_end - 1) is some(entry) and entry.lane is none
   claim are_spans_of(@spans, @queue)
-  claim if @draft is some(draft) { draft.is_sound(@past, @queue) }
+  claim @shown_end == 0 or @base is not none
+  claim if @draft is some(draft) {
+    draft.is_sound(@past, @queue) and any span in @spans { span.lane == draft.lane }
+  }
 
 pub fn Cell.new(take initial: Value, rule: ProofOnly<Rule<Value, Update>>) -> Cell<Value, Update> {
   claim identical(result.past.rule, rule) and identical(result.past.initial, old initial)
@@ -79,6 +82,8 @@ pub fn Cell.is_waiting_in(self, lane: Size) -> Bool {
 
 // The lane whose draft is ready to be shown, if there is one.
 pub fn Cell.ready_lane(self) -> Size? {
+  claim if result is some(lane) { @waits_in(lane) }
+
   if @draft is some(draft) and draft.at == draft.end { draft.lane } else { none }
 }
 
@@ -89,6 +94,8 @@ pub fn Cell.file(edit self, lane: Size, take update: Update) {
   }
 
   claim identical(@shown, old @shown) and identical(@past, old @past)
+  claim @ready_lane()
+    == if (old self).ready_lane() == lane { none } else { (old self).ready_lane() }
 
   @queue.push(Entry { update, lane })
   end = @queue.size
@@ -108,7 +115,9 @@ pub fn Cell.file(edit self, lane: Size, take update: Update) {
 // Moves all that waits in one lane to another. A draft for either would be incomplete, so it goes.
 pub fn Cell.move(edit self, source: Size, target: Size) {
   require source != target
+  proved require @waits_in(source)
   claim @is_moved_from(old self, source, target)
+  claim @ready_lane() != target and @is_as_ready_as(old self, source, target)
 
   span = @span_of(source)
   relabel(edit @queue, span, target)
@@ -150,8 +159,9 @@ fn relabel<Update: Owned>(edit queue: List<Entry<Update>>, span: Span, lane: Siz
 // Applies one update to the lane's draft. If the draft is another lane's, it's replaced.
 pub fn Cell.step(edit self, lane: Size, rule: Rule<Value, Update>) {
   require @ready_lane() != lane
-  proved require identical(rule, @past.rule)
+  proved require identical(rule, @past.rule) and @waits_in(lane)
   claim @looks_like(old self)
+  claim @ready_lane() is none or @ready_lane() == lane
 
   if @draft?.lane != lane { @draft = @new_draft(lane) }
   edit draft = @draft else panic("the cell has just been given a draft")
@@ -159,6 +169,7 @@ pub fn Cell.step(edit self, lane: Size, rule: Rule<Value, Update>) {
 }
 
 fn Cell.new_draft(self, lane: Size) -> Draft<Value> {
+  proved require @waits_in(lane)
   claim result.lane == lane and result.at < result.end and result.is_sound(@past, @queue)
 
   span = @span_of(lane)
@@ -180,6 +191,7 @@ fn Cell.new_draft(self, lane: Size) -> Draft<Value> {
 }
 
 fn Cell.span_of(self, lane: Size) -> Span {
+  proved require @waits_in(lane)
   claim result.lane == lane and result.covers(@queue) and @spans.has(result)
 
   @spans.first_where(span => span.lane == lane) else panic("the lane has an update in this cell")
@@ -194,6 +206,7 @@ fn Draft.advance<Value: Owned + Copy, Update: Owned>(
 ) {
   proved require identical(rule, past.rule) and @is_sound(past, queue) and @at < @end
   claim @is_sound(past, queue)
+  claim @lane == old @lane
 
   // This stops in time, since the entry just before `end` is always one that the draft includes.
   while queue[@at].lane is some(other) and other != @lane {
@@ -209,7 +222,7 @@ fn Draft.advance<Value: Owned + Copy, Update: Owned>(
 // Makes the lane's draft the value that's shown.
 pub fn Cell.show(edit self, lane: Size) {
   require @ready_lane() == lane
-  claim @is_moved_from(old self, lane, none)
+  claim @is_moved_from(old self, lane, none) and @ready_lane() is none
 
   Draft { value, end, settled, next_base, .. } = @draft.take() else panic("the draft is ready")
   relabel(edit @queue, @span_of(lane), none)
@@ -252,6 +265,11 @@ pub spec fn Cell.waits_in(self, lane: Size) -> Bool {
   any span in @spans { span.lane == lane }
 }
 
+// The lane has updates here that its draft hasn't got to.
+pub spec fn Cell.is_unready_in(self, lane: Size) -> Bool {
+  @waits_in(lane) and @ready_lane() != lane
+}
+
 // All that waited in the source lane now waits in the target, or has been shown if there's none.
 pub spec fn Cell.is_moved_from(
   self,
@@ -267,6 +285,12 @@ pub spec fn Cell.is_moved_from(
       @waits_in(lane)
         == (lane != source and before.waits_in(lane) or target == lane and before.waits_in(source))
     }
+}
+
+// Every lane but these two is ready if it was before, and not otherwise.
+pub spec fn Cell.is_as_ready_as(self, before: Cell<Value, Update>, a: Size, b: Size?) -> Bool {
+  was = before.ready_lane()
+  @ready_lane() == was or @ready_lane() is none and (was == a or was == b)
 }
 
 // The two are alike, apart from any working version.

@@ -64,6 +64,7 @@ pub type Scheduler<Value: Owned + Copy, Update: Owned> {
       }
     }
   }
+  claim every lane, state in @lanes { state.batch.is_accurate(@cells, lane) }
   // The paused lane has work left, and only `work` changes which lane that is.
   claim if @paused is some(lane) {
     lane.index < @lanes.size and @lanes[@lanes[lane.index].leader].batch.rank is not none
@@ -225,12 +226,16 @@ fn Batch.move_cells<Value: Owned + Copy, Update: Owned>(
 ) {
   proved require lists_all_waiting(moved, states, source)
     and lists_all_waiting(@cells, states, target)
+  proved require lists_only_waiting(moved, states, source) and @is_accurate(states, target)
+  claim @is_accurate(states, target)
   claim @rank == old @rank and @followers == old @followers
   claim lists_all_waiting(@cells, states, target)
   claim are_moved(old states, states, source, target)
+  claim every index, state in states { state.is_as_ready_as((old states)[index], source, target) }
 
   for done, cell in moved {
     invariant are_partly_moved(old states, states, moved[..done], source, target)
+    invariant lists_all_waiting(@cells, states, target) and @is_accurate(states, target)
 
     edit state = states[cell.index]
     @add_cell(cell, state.is_waiting_in(target), state.ready_lane() == target)
@@ -312,6 +317,7 @@ pub fn Scheduler.work(edit self, now: MonotonicTime, should_pause: fn() -> Bool)
 
 // Applies one update to the lane's working version.
 fn Scheduler.step(edit self, lane: Size) {
+  proved require lane < @lanes.size
   claim differs_only_in_drafts(old self, self) and @paused == old @paused
 
   cell = @lanes[lane].batch.unready.last() else panic("a batch is shown as soon as it's ready")
@@ -345,7 +351,9 @@ fn show_cells<Value: Owned + Copy, Update: Owned>(
   lane: Size,
 ) {
   proved require lists_all_waiting(shown, states, lane)
+  proved require lists_only_waiting(shown, states, lane)
   claim are_moved(old states, states, lane, none)
+  claim every index, state in states { state.is_as_ready_as((old states)[index], lane, none) }
 
   for done, cell in shown {
     invariant are_partly_moved(old states, states, shown[..done], lane, none)

@@ -153,6 +153,28 @@ spec fn keeps_terms(before: [LaneState], after: [LaneState]) -> Bool {
 
 spec fn Batch.holds(self, cell: Cell) -> Bool { @rank is not none and @cells.has(cell) }
 
+// The batch lists only cells that wait in its lane, and as unready just those that are.
+spec fn Batch.is_accurate<Value: Owned + Copy, Update: Owned>(
+  self,
+  states: [cells.Cell<Value, Update>],
+  lane: Size,
+) -> Bool {
+  lists_only_waiting(@cells, states, lane)
+    and has_no_repeats(@unready)
+    and (every cell in @unready {
+      cell.index < states.size and states[cell.index].is_unready_in(lane)
+    })
+    and every index, state in states {
+      if state.is_unready_in(lane) { @unready.has(Cell { index }) }
+    }
+}
+
+spec fn has_no_repeats<T: Exact + Equal>(items: [T]) -> Bool {
+  every j in 0..items.size {
+    every i in 0..j { items[i] != items[j] }
+  }
+}
+
 // Leaders and followers agree, and only a leader's batch is in use.
 spec fn are_ties_sound(lanes: [LaneState]) -> Bool {
   every index, state in lanes {
@@ -204,6 +226,7 @@ spec fn is_version_after<Value: Owned + Copy, Update: Owned>(
   leader = version.lanes.first() else return false
   are_moved(before.cells, after.cells, leader.index, none)
     and lists_all_waiting(version.cells, before.cells, leader.index)
+    and lists_only_waiting(version.cells, before.cells, leader.index)
     and after.lanes.size == before.lanes.size
     and every index, was in before.lanes {
       version.lanes.has(Lane { index }) == (was.leader == leader.index)
@@ -261,6 +284,16 @@ spec fn lists_all_waiting<Value: Owned + Copy, Update: Owned>(
   }
 }
 
+spec fn lists_only_waiting<Value: Owned + Copy, Update: Owned>(
+  listed: [Cell],
+  states: [cells.Cell<Value, Update>],
+  lane: Size,
+) -> Bool {
+  has_no_repeats(listed) and every cell in listed {
+    cell.index < states.size and states[cell.index].waits_in(lane)
+  }
+}
+
 spec fn are_moved<Value: Owned + Copy, Update: Owned>(
   before: [cells.Cell<Value, Update>],
   after: [cells.Cell<Value, Update>],
@@ -281,6 +314,7 @@ spec fn are_partly_moved<Value: Owned + Copy, Update: Owned>(
   after.size == before.size and every index, state in after {
     if done.has(Cell { index }) {
       state.is_moved_from(before[index], source, target)
+        and state.is_as_ready_as(before[index], source, target)
     } else {
       identical(state, before[index])
     }
