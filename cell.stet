@@ -1,5 +1,8 @@
 // One cell: the value that it shows, the updates that it may still have to replay, and at most one
 // working version of that value. It knows a lane only as a number, and nothing of priorities.
+//
+// The functions that have a `proved require` are `internal`. If they were `pub`, every importer's
+// release would have to prove much of the package again.
 
 import ./history { Rule, Entry, is_included, is_relabeled, replayed, same_updates }
 
@@ -113,7 +116,7 @@ pub fn Cell.file(edit self, lane: Size, take update: Update) {
 }
 
 // Moves all that waits in one lane to another. A draft for either would be incomplete, so it goes.
-pub fn Cell.move(edit self, source: Size, target: Size) {
+internal fn Cell.move(edit self, source: Size, target: Size) {
   require source != target
   proved require @waits_in(source)
   claim @is_moved_from(old self, source, target)
@@ -157,7 +160,7 @@ fn relabel<Update: Owned>(edit queue: List<Entry<Update>>, span: Span, lane: Siz
 }
 
 // Applies one update to the lane's draft. If the draft is another lane's, it's replaced.
-pub fn Cell.step(edit self, lane: Size, rule: Rule<Value, Update>) {
+internal fn Cell.step(edit self, lane: Size, rule: Rule<Value, Update>) {
   require @ready_lane() != lane
   proved require identical(rule, @past.rule) and @waits_in(lane)
   claim @looks_like(old self)

@@ -12,6 +12,9 @@ import ./cell as cells
 import ./history { Entry, Rule, in_issue_order, replayed }
 import ./rank { Rank, is_fair_choice, is_first_in_line, is_late }
 
+// This is as far as a Size counts. It would take centuries to file so many updates.
+const max_filed_count = 1 << 56
+
 // A Cell or a Lane only means something to the Scheduler that returned it.
 pub type Cell { index: Size }
 Cell is Equal
@@ -80,6 +83,7 @@ pub type Scheduler<Value: Owned + Copy, Update: Owned> {
 // `apply` says what an update does to a cell's value. It may be called several times for one
 // update, on different values.
 pub fn Scheduler.new(take apply: fn(edit Value, Update)) -> Scheduler<Value, Update> {
+  claim never panics
   claim identical(result.rule, Rule { apply: old apply })
   claim result.cells.size == 0 and result.lanes.size == 0 and result.waiting.size == 0
 
@@ -87,6 +91,7 @@ pub fn Scheduler.new(take apply: fn(edit Value, Update)) -> Scheduler<Value, Upd
 }
 
 pub fn Scheduler.add_cell(edit self, take initial: Value) -> Cell {
+  claim never panics
   claim result.index == old @cells.size and identical(@cells[..result.index], old @cells)
   claim identical(@cells[result.index].past.initial, old initial) and @history(result).size == 0
   claim identical(@lanes, old @lanes)
@@ -98,6 +103,7 @@ pub fn Scheduler.add_cell(edit self, take initial: Value) -> Cell {
 // A lane with a higher priority goes first. Once one of its updates has waited for `max_wait`, a
 // lane is overdue: it goes ahead of all that aren't, and can't be interrupted.
 pub fn Scheduler.add_lane(edit self, priority: Int, max_wait: Duration) -> Lane {
+  claim never panics
   claim result.index == old @lanes.size and identical(@lanes[..result.index], old @lanes)
   claim @leader_of(result) == result.index and identical(@cells, old @cells)
   claim @lanes[result.index].priority == priority and @lanes[result.index].max_wait == max_wait
@@ -108,6 +114,8 @@ pub fn Scheduler.add_lane(edit self, priority: Int, max_wait: Duration) -> Lane 
 
 // The cell's value in the latest version that was shown.
 pub fn Scheduler.get(self, cell: Cell) -> read Value {
+  require cell.index < @cells.size
+  claim never panics
   spec all = @history(cell)
   spec past = @cells[cell.index].past
 
@@ -123,19 +131,33 @@ pub fn Scheduler.get(self, cell: Cell) -> read Value {
 }
 
 // Whether every update that was filed to this cell has been shown.
-pub fn Scheduler.is_settled(self, cell: Cell) -> Bool { @cells[cell.index].is_settled() }
+pub fn Scheduler.is_settled(self, cell: Cell) -> Bool {
+  require cell.index < @cells.size
+  claim never panics
+
+  @cells[cell.index].is_settled()
+}
 
 // Whether the lane, or one that's tied to it, has anything left to show.
 pub fn Scheduler.is_waiting(self, lane: Lane) -> Bool {
+  require lane.index < @lanes.size
+  claim never panics
   claim result == any filing in @waiting { @are_tied(filing.lane, lane) }
 
   @lanes[@leader_of(lane)].batch.rank is not none
 }
 
-fn Scheduler.leader_of(self, lane: Lane) -> Size { @lanes[lane.index].leader }
+fn Scheduler.leader_of(self, lane: Lane) -> Size {
+  require lane.index < @lanes.size
+
+  @lanes[lane.index].leader
+}
 
 // Queues an update. Nothing is applied or shown until `work` gets to its lane.
 pub fn Scheduler.file(edit self, cell: Cell, lane: Lane, take update: Update, now: MonotonicTime) {
+  require cell.index < @cells.size, lane.index < @lanes.size, @filed_count < max_filed_count
+  claim never panics
+
   // The update goes at the end of its cell's history, waiting, and no other history changes.
   claim identical(
     @history(cell),
@@ -172,6 +194,8 @@ pub fn Scheduler.file(edit self, cell: Cell, lane: Lane, take update: Update, no
 // Makes two lanes appear in the same version, along with any that are already tied to either. That
 // covers what's waiting now and what's filed before they're shown, and then the tie ends.
 pub fn Scheduler.tie(edit self, a: Lane, b: Lane) {
+  require a.index < @lanes.size, b.index < @lanes.size
+  claim never panics
   spec first_before = (old self).leader_of(a)
   spec second_before = (old self).leader_of(b)
 
@@ -212,6 +236,7 @@ fn Scheduler.move_batch(edit self, source: Size, target: Size) {
 
 // Gives each of the members a leader, which is itself if there's none.
 fn lead(edit lanes: List<LaneState>, members: [Lane], leader: Size?) {
+  proved require every lane in members { lane.index < lanes.size }
   claim has_new_leaders(old lanes, lanes, members, leader) and keeps_terms(old lanes, lanes)
 
   for lane in members { lanes[lane.index].leader = leader else lane.index }
@@ -224,6 +249,7 @@ fn Batch.move_cells<Value: Owned + Copy, Update: Owned>(
   source: Size,
   target: Size,
 ) {
+  proved require source != target
   proved require lists_all_waiting(moved, states, source)
     and lists_all_waiting(@cells, states, target)
   proved require lists_only_waiting(moved, states, source) and @is_accurate(states, target)
@@ -261,6 +287,8 @@ fn Batch.add_cell(edit self, cell: Cell, was_waiting: Bool, was_ready: Bool) {
 // the lane is overdue at `now`. Work that's paused is kept, except in the cells that another lane
 // works on meanwhile.
 pub fn Scheduler.work(edit self, now: MonotonicTime, should_pause: fn() -> Bool) -> Outcome {
+  claim never panics
+
   spec ranks_before = (old @lanes).map(state => state.batch.rank)
 
   // It's only idle when every update has been shown.
@@ -298,29 +326,42 @@ pub fn Scheduler.work(edit self, now: MonotonicTime, should_pause: fn() -> Bool)
     is_first_in_line(ranks_before, lane.index, now)
   }
 
-  ranks = @lanes.map(state => state.batch.rank)
-  lane = rank.next(ranks, @paused.map(paused => @leader_of(paused)), now) else return :idle
-  proof @ranks_speak_for_updates(ranks, lane, now)
-  is_overdue = ranks[lane] is some(best) and best.is_overdue(now)
+  lane = @next_lane(now) else return :idle
+  is_overdue = @is_overdue(lane, now)
   @paused = none
-  loop {
+  while @lanes[lane].batch.unready.last() is some(cell) {
     invariant differs_only_in_drafts(old self, self) and @paused is none
 
-    @step(lane)
-    if @lanes[lane].batch.unready.is_empty() { return :shown(@show(lane)) }
-    if not is_overdue and should_pause() {
+    @step(lane, cell)
+    if not @lanes[lane].batch.unready.is_empty() and not is_overdue and should_pause() {
       @paused = Lane { index: lane }
       return :paused
     }
   }
+
+  :shown(@show(lane))
+}
+
+// The leader of the lanes that should go next, if anything is waiting.
+fn Scheduler.next_lane(self, now: MonotonicTime) -> Size? {
+  ranks = @lanes.map(state => state.batch.rank)
+  paused = if @paused is some(lane) { @leader_of(lane) } else { none }
+  next = try rank.next(ranks, paused, now)
+  proof @ranks_speak_for_updates(ranks, next, now)
+  next
+}
+
+fn Scheduler.is_overdue(self, lane: Size, now: MonotonicTime) -> Bool {
+  proved require lane < @lanes.size
+
+  @lanes[lane].batch.rank is some(rank) and rank.is_overdue(now)
 }
 
 // Applies one update to the lane's working version.
-fn Scheduler.step(edit self, lane: Size) {
-  proved require lane < @lanes.size
+fn Scheduler.step(edit self, lane: Size, cell: Cell) {
+  proved require lane < @lanes.size and @lanes[lane].batch.unready.last() == cell
   claim differs_only_in_drafts(old self, self) and @paused == old @paused
 
-  cell = @lanes[lane].batch.unready.last() else panic("a batch is shown as soon as it's ready")
   edit state = @cells[cell.index]
 
   // A cell has room for one draft, so another lane that had finished here has to come back.
@@ -332,6 +373,7 @@ fn Scheduler.step(edit self, lane: Size) {
 
 fn Scheduler.show(edit self, lane: Size) -> Version {
   proved require lane < @lanes.size and @lanes[lane].leader == lane and @paused is none
+  proved require @lanes[lane].batch.unready.is_empty()
   claim is_version_after(old self, self, result) and result.lanes[0].index == lane
   claim @waiting == filed_elsewhere(old @waiting, result.lanes)
 
@@ -352,6 +394,7 @@ fn show_cells<Value: Owned + Copy, Update: Owned>(
 ) {
   proved require lists_all_waiting(shown, states, lane)
   proved require lists_only_waiting(shown, states, lane)
+  proved require every state in states { not state.is_unready_in(lane) }
   claim are_moved(old states, states, lane, none)
   claim every index, state in states { state.is_as_ready_as((old states)[index], lane, none) }
 

@@ -37,6 +37,7 @@ fn Rank.goes_before(self, other: Rank, now: MonotonicTime) -> Bool {
 // Returns the position of the lane to work on. A lane with nothing waiting has no rank. `paused` is
 // the lane that the last slice left unfinished, which keeps its turn if it's now overdue.
 pub fn next(ranks: [Rank?], paused: Size?, now: MonotonicTime) -> Size? {
+  require if paused is some(lane) { lane < ranks.size }
   claim (result is none) == ranks.all(rank => rank is none)
   claim if result is some(lane) { is_fair_choice(ranks, lane, now) }
   claim if paused is some(lane) and is_late(ranks[lane], now) {
