@@ -165,6 +165,7 @@ internal fn Cell.step(edit self, lane: Size, rule: Rule<Value, Update>) {
   proved require identical(rule, @past.rule) and @waits_in(lane)
   claim @looks_like(old self)
   claim @ready_lane() is none or @ready_lane() == lane
+  claim @steps_left(lane) < (old self).steps_left(lane) and apply_update.calls.size == 1
 
   if @draft?.lane != lane { @draft = @new_draft(lane) }
   edit draft = @draft else panic("the cell has just been given a draft")
@@ -209,7 +210,7 @@ fn Draft.advance<Value: Owned + Copy, Update: Owned>(
 ) {
   proved require identical(rule, past.rule) and @is_sound(past, queue) and @at < @end
   claim @is_sound(past, queue)
-  claim @lane == old @lane
+  claim @lane == old @lane and @at > old @at and apply_update.calls.size == 1
 
   // This stops in time, since the entry just before `end` is always one that the draft includes.
   while queue[@at].lane is some(other) and other != @lane {
@@ -217,9 +218,18 @@ fn Draft.advance<Value: Owned + Copy, Update: Owned>(
     @at += 1
   }
 
-  rule.apply(edit @value, queue[@at].update)
+  apply_update(rule, edit @value, queue[@at].update)
   if @settled == @at { @settled += 1 }
   @at += 1
+}
+
+// Claims can count the calls of a named function, but not of one that's stored.
+internal fn apply_update<Value: Owned + Copy, Update: Owned>(
+  rule: Rule<Value, Update>,
+  edit value: Value,
+  update: Update,
+) {
+  rule.apply(edit value, update)
 }
 
 // Makes the lane's draft the value that's shown.
@@ -271,6 +281,14 @@ pub spec fn Cell.waits_in(self, lane: Size) -> Bool {
 // The lane has updates here that its draft hasn't got to.
 pub spec fn Cell.is_unready_in(self, lane: Size) -> Bool {
   @waits_in(lane) and @ready_lane() != lane
+}
+
+// The lane's draft will be ready in at most this many steps, unless another lane's replaces it.
+pub spec fn Cell.steps_left(self, lane: Size) -> Int {
+  claim 0 <= result <= @queue.size
+
+  if not @waits_in(lane) { return 0 }
+  @queue.size - if @draft is some(draft) and draft.lane == lane { draft.at } else { 0 }
 }
 
 // All that waited in the source lane now waits in the target, or has been shown if there's none.

@@ -326,14 +326,37 @@ pub fn Scheduler.work(edit self, now: MonotonicTime, should_pause: fn() -> Bool)
     is_first_in_line(ranks_before, lane.index, now)
   }
 
+  // It pauses just when it's told to, and by then it has got further with the lane.
+  claim (result is :paused) == (wants_pause returned true)
+  claim if @paused is some(lane) { @steps_left(lane.index) < (old self).steps_left(lane.index) }
+
+  // It asks between every two updates, and applies no more once the answer is yes. If anything is
+  // overdue, it never asks.
+  claim before cells.apply_update {
+    not wants_pause returned true
+      and ((old self).has_overdue(now) or wants_pause.calls.size == cells.apply_update.calls.size)
+  }
+
+  claim if (old self).has_overdue(now) { wants_pause never called }
+
   lane = @next_lane(now) else return :idle
   is_overdue = @is_overdue(lane, now)
   @paused = none
   while @lanes[lane].batch.unready.last() is some(cell) {
     invariant differs_only_in_drafts(old self, self) and @paused is none
+    invariant @steps_left(lane) <= (old self).steps_left(lane)
+    invariant not wants_pause returned true
+    invariant if is_overdue {
+      wants_pause never called
+    } else {
+      wants_pause.calls.size == cells.apply_update.calls.size
+        or @lanes[lane].batch.unready.is_empty()
+    }
+
+    decreases @steps_left(lane)
 
     @step(lane, cell)
-    if not @lanes[lane].batch.unready.is_empty() and not is_overdue and should_pause() {
+    if not @lanes[lane].batch.unready.is_empty() and not is_overdue and wants_pause(should_pause) {
       @paused = Lane { index: lane }
       return :paused
     }
@@ -341,6 +364,9 @@ pub fn Scheduler.work(edit self, now: MonotonicTime, should_pause: fn() -> Bool)
 
   :shown(@show(lane))
 }
+
+// Claims can name the calls of this function, but not those of a parameter.
+fn wants_pause(should_pause: fn() -> Bool) -> Bool { should_pause() }
 
 // The leader of the lanes that should go next, if anything is waiting.
 fn Scheduler.next_lane(self, now: MonotonicTime) -> Size? {
@@ -361,6 +387,7 @@ fn Scheduler.is_overdue(self, lane: Size, now: MonotonicTime) -> Bool {
 fn Scheduler.step(edit self, lane: Size, cell: Cell) {
   proved require lane < @lanes.size and @lanes[lane].batch.unready.last() == cell
   claim differs_only_in_drafts(old self, self) and @paused == old @paused
+  claim @steps_left(lane) < (old self).steps_left(lane) and cells.apply_update.calls.size == 1
 
   edit state = @cells[cell.index]
 

@@ -5,6 +5,13 @@ part of deferred
 // Every update that was ever filed to the cell, in issue order.
 spec fn Scheduler.history(self, cell: Cell) -> [Entry<Update>] { @cells[cell.index].history() }
 
+// A limit on the updates that still have to be applied before the leader's lanes can be shown.
+spec fn Scheduler.steps_left(self, leader: Size) -> Int {
+  claim result >= 0
+
+  @cells.sum(state => state.steps_left(leader))
+}
+
 // An update that's waiting: the lane that it was filed to, and the rank that it would have alone.
 spec data Filing { lane: Lane, rank: Rank }
 
