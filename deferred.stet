@@ -319,7 +319,9 @@ pub fn Scheduler.work(edit self, now: MonotonicTime, should_pause: fn() -> Bool)
   claim if @worked_on(result) is some(lane) { (old self).has_best_right(lane, now) }
   claim if (old self).has_overdue(now) { result is :shown(_) }
   claim (result is :idle) == (old @waiting.size == 0)
-  claim if result is :shown(version) { @waiting == filed_elsewhere(old @waiting, version.lanes) }
+  claim if result is :shown(version) {
+    @waiting == filed_elsewhere(old @waiting, version.lanes) and @waiting.size < old @waiting.size
+  }
 
   // Among equals, the lane with the oldest update goes first.
   claim if @worked_on(result) is some(lane) and not (old self).is_paused_and_overdue(now) {
@@ -329,6 +331,7 @@ pub fn Scheduler.work(edit self, now: MonotonicTime, should_pause: fn() -> Bool)
   // It pauses just when it's told to, and by then it has got further with the lane.
   claim (result is :paused) == (wants_pause returned true)
   claim if @paused is some(lane) { @steps_left(lane.index) < (old self).steps_left(lane.index) }
+  claim @will_resume()
 
   // It asks between every two updates, and applies no more once the answer is yes. If anything is
   // overdue, it never asks.
@@ -403,6 +406,7 @@ fn Scheduler.show(edit self, lane: Size) -> Version {
   proved require @lanes[lane].batch.unready.is_empty()
   claim is_version_after(old self, self, result) and result.lanes[0].index == lane
   claim @waiting == filed_elsewhere(old @waiting, result.lanes)
+  claim if (old @lanes)[lane].batch.rank is not none { @waiting.size < old @waiting.size }
 
   batch = replace(edit @lanes[lane].batch, Batch {})
   show_cells(edit @cells, batch.cells, lane)

@@ -72,6 +72,48 @@ spec fn Scheduler.has_best_right(self, lane: Lane, now: MonotonicTime) -> Bool {
   }
 }
 
+// The laws in proved.stet can't read a Scheduler's fields, so they use these.
+
+internal spec fn Scheduler.waiting_count(self) -> Int { @waiting.size }
+
+internal spec fn Scheduler.is_paused(self) -> Bool { @paused is not none }
+
+internal spec fn Scheduler.paused_steps_left(self) -> Int {
+  if @paused is some(lane) { @steps_left(lane.index) } else { 0 }
+}
+
+// If a lane is paused, it's the one that goes next for as long as nothing is overdue.
+internal spec fn Scheduler.will_resume(self) -> Bool {
+  if @paused is some(lane) {
+    @lanes[lane.index].batch.rank is some(own) and every index, state in @lanes {
+      if index != lane.index and state.batch.rank is some(other) {
+        other.priority < own.priority
+          or other.priority == own.priority and other.filed_after > own.filed_after
+      }
+    }
+  }
+}
+
+// Every cell equals all of its updates, applied in issue order.
+internal spec fn Scheduler.is_in_issue_order(self) -> Bool {
+  every state in @cells {
+    all = state.history()
+    identical(state.shown, in_issue_order(@rule, state.past.initial, all, all.size))
+  }
+}
+
+// The two have the same cells, with the same first values and updates, shown or not.
+internal spec fn Scheduler.has_updates_of(self, other: Scheduler<Value, Update>) -> Bool {
+  identical(@rule, other.rule)
+    and @cells.size == other.cells.size
+    and every index, state in @cells {
+      was = other.cells[index]
+      identical(state.past.initial, was.past.initial)
+        and state.history().size == was.history().size
+        and every at, entry in state.history() { identical(entry.update, was.history()[at].update) }
+    }
+}
+
 // No update is worse off in its batch than it would be alone.
 spec fn ranks_cover(lanes: [LaneState], waiting: [Filing]) -> Bool {
   every filing in waiting {
