@@ -134,6 +134,7 @@ pub fn Scheduler.get(self, cell: Cell) -> read Value {
 pub fn Scheduler.is_settled(self, cell: Cell) -> Bool {
   require cell.index < @cells.size
   claim never panics
+  claim result == every entry in @history(cell) { entry.lane is none }
 
   @cells[cell.index].is_settled()
 }

@@ -1,5 +1,5 @@
 // Rules about several calls. This file is only here for its proofs, and users can't import it.
-import ./deferred { Scheduler }
+import ./deferred { Cell, Lane, Outcome, Scheduler }
 
 // Nothing is known of these answers, so the clock may stop or go back, and every slice may be as
 // short as can be.
@@ -27,4 +27,60 @@ pub fn finish(edit state: Scheduler<Int, Int>) {
 
     if state.work(Caller.now(), () => Caller.should_pause()) is :idle { return }
   }
+}
+
+// The next slice goes to a keystroke, however much less urgent work is waiting or half done, and
+// that work doesn't have to appear with it.
+pub fn press_key(
+  edit state: Scheduler<Int, Int>,
+  cell: Cell,
+  typing: Lane,
+  key: Int,
+  pressed_at: MonotonicTime,
+  now: MonotonicTime,
+) -> Outcome {
+  claim if (old state).is_most_urgent(typing, now) and (old state).is_untied(typing) {
+    state.worked_on(result) == typing and if result is :shown(version) { version.lanes == [typing] }
+  }
+
+  spec is_alone = state.is_most_urgent(typing, now) and state.is_untied(typing)
+  state.file(cell, typing, key, pressed_at)
+  prove if is_alone { state.is_untied(typing) }
+  outcome = state.work(now, () => Caller.should_pause())
+  prove if is_alone { state.worked_on(outcome) == typing }
+  prove if is_alone and outcome is :shown(version) {
+    version.lanes[0] == typing and (version.lanes.size == 1 or version.lanes[1] == typing)
+  }
+
+  outcome
+}
+
+pub type Change =
+  | add_cell(Int)
+  | add_lane(Int, Duration)
+  | file(Cell, Lane, Int, MonotonicTime)
+  | tie(Lane, Lane)
+
+// Paused work that has become overdue is the next to be shown, whatever is done during the pause.
+pub fn change_then_work(
+  edit state: Scheduler<Int, Int>,
+  lane: Lane,
+  changes: [Change],
+  now: MonotonicTime,
+) -> Outcome {
+  spec is_due = (old state).is_paused_at(lane) and (old state).has_overdue_in(lane, now)
+  claim if is_due { result is :shown(version) and version.lanes.has(lane) }
+
+  for change in changes {
+    invariant if is_due { state.is_paused_at(lane) and state.has_overdue_in(lane, now) }
+
+    match change {
+      :add_cell(initial) => _ = state.add_cell(initial)
+      :add_lane(priority, max_wait) => _ = state.add_lane(priority, max_wait)
+      :file(cell, other, update, at) => state.file(cell, other, update, at)
+      :tie(a, b) => state.tie(a, b)
+    }
+  }
+
+  state.work(now, () => Caller.should_pause())
 }

@@ -38,7 +38,7 @@ spec fn Scheduler.are_tied(self, a: Lane, b: Lane) -> Bool {
 }
 
 // The lane that the last slice worked on, given how it ended.
-spec fn Scheduler.worked_on(self, outcome: Outcome) -> Lane? {
+internal spec fn Scheduler.worked_on(self, outcome: Outcome) -> Lane? {
   if outcome is :shown(version) { version.lanes.first() } else { @paused }
 }
 
@@ -77,6 +77,27 @@ spec fn Scheduler.has_best_right(self, lane: Lane, now: MonotonicTime) -> Bool {
 internal spec fn Scheduler.waiting_count(self) -> Int { @waiting.size }
 
 internal spec fn Scheduler.is_paused(self) -> Bool { @paused is not none }
+
+internal spec fn Scheduler.is_paused_at(self, lane: Lane) -> Bool {
+  @paused is some(paused) and @are_tied(paused, lane)
+}
+
+// An update that was filed to this very lane has waited for its `max_wait`.
+internal spec fn Scheduler.has_overdue_in(self, lane: Lane, now: MonotonicTime) -> Bool {
+  any filing in @waiting { filing.lane == lane and filing.rank.deadline <= now }
+}
+
+// All that's waiting has a lower priority than this lane, and can wait beyond `now`.
+internal spec fn Scheduler.is_most_urgent(self, lane: Lane, now: MonotonicTime) -> Bool {
+  @lanes.get(lane.index) is some(own) and every filing in @waiting {
+    filing.rank.priority < own.priority and now < filing.rank.deadline
+  }
+}
+
+internal spec fn Scheduler.is_untied(self, lane: Lane) -> Bool {
+  lane.index < @lanes.size
+    and every index, state in @lanes { (state.leader == lane.index) == (index == lane.index) }
+}
 
 internal spec fn Scheduler.paused_steps_left(self) -> Int {
   if @paused is some(lane) { @steps_left(lane.index) } else { 0 }
@@ -231,8 +252,11 @@ spec fn are_ties_sound(lanes: [LaneState]) -> Bool {
       and lanes[state.leader].leader == state.leader
       and (state.leader == index
         or state.batch.rank is none and lanes[state.leader].batch.followers.has(Lane { index }))
+      and has_no_repeats(state.batch.followers)
       and every follower in state.batch.followers {
-        follower.index < lanes.size and lanes[follower.index].leader == index
+        follower.index != index
+          and follower.index < lanes.size
+          and lanes[follower.index].leader == index
       }
   }
 }
@@ -276,6 +300,8 @@ spec fn is_version_after<Value: Owned + Copy, Update: Owned>(
   are_moved(before.cells, after.cells, leader.index, none)
     and lists_all_waiting(version.cells, before.cells, leader.index)
     and lists_only_waiting(version.cells, before.cells, leader.index)
+    and has_no_repeats(version.lanes)
+    and (every lane in version.lanes { is_led_by(before.lanes, lane, leader.index) })
     and after.lanes.size == before.lanes.size
     and every index, was in before.lanes {
       version.lanes.has(Lane { index }) == (was.leader == leader.index)
