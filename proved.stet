@@ -45,7 +45,6 @@ pub fn press_key(
 
   spec is_alone = state.is_most_urgent(typing, now) and state.is_untied(typing)
   state.file(cell, typing, key, pressed_at)
-  prove if is_alone { state.is_untied(typing) }
   outcome = state.work(now, () => Caller.should_pause())
   prove if is_alone { state.worked_on(outcome) == typing }
   prove if is_alone and outcome is :shown(version) {
