@@ -183,6 +183,9 @@ proof fn Scheduler.ranks_speak_for_updates(self, ranks: [Rank?], lane: Size, now
   prove @has_overdue(now) == is_late(ranks[lane], now)
   prove @is_paused_and_overdue(now)
     == (@paused is some(paused) and is_late(ranks[@leader_of(paused)], now))
+
+  // The update with the best right is the one that gave the lane its deadline or its priority.
+  unfold @has_best_right(Lane { index: lane }, now)
 }
 
 // Showing one batch leaves the others with the updates that gave them their ranks.
