@@ -12,12 +12,13 @@
 4. My keystroke doesn't wait for less urgent work, unless that's overdue or I tied them together.
 5. Lanes that I tied appear in the same version.
 6. Overdue work goes first, and is never interrupted.
+7. If I stop filing and keep calling `work`, all lanes finish.
 
 ## Other rules
 - An update that's filed to a lane whose work is paused joins that work, and appears with it.
 - Of two lanes with the same priority, the one with the oldest waiting update goes first.
 - Tied lanes have the highest priority among those of them that have an update waiting.
 - A tie between lanes that have nothing waiting lasts until one of them has had an update shown.
-- A lane is overdue from the moment that any of its updates has waited for `max_wait`. Tied lanes are overdue if any of them is.
+- A lane is overdue from the moment that any of its updates has waited for `max_wait`, which is at once if that's zero or less. Tied lanes are overdue if any of them is.
 - Among overdue lanes, the one that the last slice paused goes first, and then the earliest deadline, whatever their priorities.
 - Only the `now` that `work` is given says what's overdue. A deadline that passes during a slice takes effect in the next one.

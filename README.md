@@ -63,14 +63,34 @@ The package reads no clock and starts no tasks. Use a Cell or a Lane only with t
 - Each slice looks at every lane, and a lane that was overtaken in a cell replays that cell's queue, so reuse a few lanes. 10,000 that all overtook each other in one cell took 3 s.
 
 ## What's proved
+What you see:
 - A cell always shows just the updates that have been shown, applied in issue order. When `work` is idle, that's every update that was filed.
 - An update that has been shown is in every later version.
 - Filing, tying and paused work change nothing that's visible.
-- A version adds all that waits in one lane and in those tied to it, in every cell, and nothing else. It lists those lanes, and leaves out none of those cells. A tie lasts until then.
-- Once an update has waited for `max_wait`, `work` doesn't pause: it shows an overdue lane. If the lane that it last paused is overdue, it's that one.
-- If nothing is overdue, `work` takes a lane whose recorded priority is the highest.
+- A version adds all that waits in one lane and in those tied to it, in every cell, and nothing else. It lists just those lanes and cells, once each. A tie lasts until then.
+- `is_settled` and `is_waiting` give the answers that the table describes.
 
-The proofs are about calls that return, and are checked for the value types, update types and `should_pause` closures in the demo and in test/large.stet. The terms that they use are in history.stet and terms.stet.
+What goes next:
+- An update has the priority that its lane was added with. It's overdue once it has waited for that lane's `max_wait`, and no sooner.
+- If nothing is overdue, `work` takes a lane that has an update with the highest priority, or is tied to one that does. So a keystroke doesn't wait for less urgent work, unless that's overdue or tied to it.
+- If anything is overdue, `work` shows an overdue lane without asking `should_pause`. If the lane that it last paused is overdue, it's that one, whatever was added, filed or tied during the pause. Otherwise it's one with the earliest deadline.
+- Among equals, the lane with the oldest waiting update goes first.
+
+That it gets done:
+- If nothing is overdue, `work` asks `should_pause` between every two updates. It pauses just when the answer is yes, applies nothing after that, and has got further with its lane by then.
+- If you stop filing and tying and keep calling `work`, it becomes idle, with every cell equal to its updates in issue order. That holds whatever `now` and `should_pause` say, even if the clock stops or goes back.
+- No call panics, if it's given the scheduler's own cells and lanes, and fewer than 2^56 updates have been filed. Those conditions are checked at run time, except that a cell or a lane from another scheduler passes if this one has one with the same number.
+
+### Where the proofs stop
+- They assume that `apply` and `should_pause` return without panicking, and that memory doesn't run out.
+- They're checked for Int values and updates, and for the demo's types in the calls that it makes. They aren't checked for your own types.
+- `stet add` still reports calls of `panic`, unproved guards and a loop that may not terminate, since it doesn't look at claims. The claims above rule those out, and the guards stay in the code. Don't add `must not panic` to quiet it: importers' releases then fail.
+
+The claims are in deferred.stet, and those about several calls are in proved.stet. The terms that they use are in history.stet, rank.stet and terms.stet.
 
 ## What's only tested
-tests/model.tests compares every step of generated runs with a plain model. It's what checks that work always finishes and never panics, that the right priority is recorded for a lane, that no lane becomes overdue early, the order among overdue or equal lanes, `is_waiting`, and that a version lists no extra cells. That a draft is complete before it's shown is also checked at run time. test/large.stet runs a million cells and a million keystrokes.
+- What it costs: that a keystroke applies just one update, and that paused work is kept in the cells that another lane didn't touch. test/large.stet runs a million cells and a million keystrokes.
+- That `wants_pause`, the one-line function through which the claims see `should_pause`, passes on its answer.
+- That an importer can release a program, which test/importer.sh tries with the example above.
+
+tests/model.tests also compares every step of generated runs with a plain model. Those runs add lanes and cells while work is paused or lanes are tied, use waits of zero and less, and move the clock both ways.
