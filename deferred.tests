@@ -198,6 +198,16 @@ test "an urgent lane that's always overdue doesn't starve the rest" {
   expect app.show_next() == [app.sync]
 }
 
+test "nor does one whose wait is less than zero" {
+  var app = App.new()
+  wait = each(-1us, -1h, Duration.from_seconds(Int.min_value()))
+  instant = app.state.add_lane(priority: 9, max_wait: wait)
+  app.file(0, app.sync, 's')
+  app.now += 5s
+  app.file(0, instant, 'k')
+  expect app.show_next() == [app.sync]
+}
+
 test "paused work that has become overdue isn't interrupted even by an earlier deadline" {
   var app = App.new()
   app.file_everywhere(app.filter, 'f')
