@@ -54,6 +54,28 @@ pub fn press_key(
   outcome
 }
 
+// Once an update is overdue, a lane that only then gets something to show can't go ahead of it,
+// whatever that lane's priority and `max_wait`.
+pub fn file_behind_overdue(
+  edit state: Scheduler<Int, Int>,
+  late: Lane,
+  cell: Cell,
+  newcomer: Lane,
+  update: Int,
+  filed_at: MonotonicTime,
+  now: MonotonicTime,
+) -> Outcome {
+  spec is_behind = (old state).has_overdue_in(late, filed_at)
+    and filed_at <= now
+    and not (old state).is_waiting(newcomer)
+  claim if is_behind {
+    result is :shown(version) and not version.lanes.has(newcomer)
+  }
+
+  state.file(cell, newcomer, update, filed_at)
+  state.work(now, () => Caller.should_pause())
+}
+
 pub type Change =
   | add_cell(Int)
   | add_lane(Int, Duration)

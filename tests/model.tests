@@ -124,7 +124,10 @@ fn Trial.add_lane(edit self, terms: Terms) {
 fn Trial.file(edit self, cell: Int, lane: Int) {
   number = @model.updates.size
   @real.file(@cells[cell], @lanes[lane], number, @now)
-  @model.updates.push(Filed { number, cell, lane, deadline: @now + @model.terms[lane].max_wait })
+
+  // It can't have been overdue before it was filed.
+  deadline = max(@now, @now + @model.terms[lane].max_wait)
+  @model.updates.push(Filed { number, cell, lane, deadline })
 }
 
 fn Trial.tie(edit self, a: Int, b: Int) {
