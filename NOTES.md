@@ -11,7 +11,7 @@
 3. I never see interrupted work. A lane's waiting updates appear all at once, in all of their cells.
 4. My keystroke doesn't wait for less urgent work, unless that's overdue or I tied them together.
 5. Lanes that I tied appear in the same version.
-6. Overdue work goes first, and is never interrupted.
+6. Overdue work goes first, and is never interrupted. A lane that only gets something to show later can't go ahead of it.
 7. If I stop filing and keep calling `work`, all lanes finish.
 
 ## Other rules
@@ -19,6 +19,6 @@
 - Of two lanes with the same priority, the one with the oldest waiting update goes first.
 - Tied lanes have the highest priority among those of them that have an update waiting.
 - A tie between lanes that have nothing waiting lasts until one of them has had an update shown.
-- A lane is overdue from the moment that any of its updates has waited for `max_wait`, which is at once if that's zero or less. Tied lanes are overdue if any of them is.
+- A lane is overdue from the moment that any of its updates has waited for `max_wait`. A wait of less than zero counts as zero. Tied lanes are overdue if any of them is.
 - Among overdue lanes, the one that the last slice paused goes first, and then the earliest deadline, whatever their priorities.
 - Only the `now` that `work` is given says what's overdue. A deadline that passes during a slice takes effect in the next one.

@@ -71,9 +71,10 @@ What you see:
 - `is_settled` and `is_waiting` give the answers that the table describes.
 
 What goes next:
-- An update has the priority that its lane was added with. It's overdue once it has waited for that lane's `max_wait`, and no sooner.
+- An update has the priority that its lane was added with. It's overdue once it has waited for that lane's `max_wait`, and no sooner. A wait of less than zero counts as zero.
 - If nothing is overdue, `work` takes a lane that has an update with the highest priority, or is tied to one that does. So a keystroke doesn't wait for less urgent work, unless that's overdue or tied to it.
 - If anything is overdue, `work` shows an overdue lane without asking `should_pause`. If the lane that it last paused is overdue, it's that one, whatever was added, filed or tied during the pause. Otherwise it's one with the earliest deadline.
+- Once an update is overdue, a lane that only then gets something to show doesn't go ahead of it, whatever its priority and `max_wait`.
 - Among equals, the lane with the oldest waiting update goes first.
 
 That it gets done:

@@ -41,9 +41,12 @@ type Batch {
   unready: List<Cell> = [],
 }
 
+// With less than zero, a new update would seem to have been overdue for longer than older ones.
+type Wait = Duration where it >= 0s
+
 // Tied lanes all use the batch of one of them, their leader. Any other lane is its own leader.
 // Cells only ever hear of leaders.
-type LaneState { priority: Int, max_wait: Duration, leader: Size, batch: Batch = Batch {} }
+type LaneState { priority: Int, max_wait: Wait, leader: Size, batch: Batch = Batch {} }
 
 pub type Scheduler<Value: Owned + Copy, Update: Owned> {
   rule: Rule<Value, Update>,
@@ -101,14 +104,16 @@ pub fn Scheduler.add_cell(edit self, take initial: Value) -> Cell {
 }
 
 // A lane with a higher priority goes first. Once one of its updates has waited for `max_wait`, a
-// lane is overdue: it goes ahead of all that aren't, and can't be interrupted.
+// lane is overdue: it goes ahead of all that aren't, and can't be interrupted. A wait of less
+// than zero counts as zero.
 pub fn Scheduler.add_lane(edit self, priority: Int, max_wait: Duration) -> Lane {
   claim never panics
   claim result.index == old @lanes.size and identical(@lanes[..result.index], old @lanes)
   claim @leader_of(result) == result.index and identical(@cells, old @cells)
-  claim @lanes[result.index].priority == priority and @lanes[result.index].max_wait == max_wait
+  claim @lanes[result.index].priority == priority
+  claim @lanes[result.index].max_wait == if max_wait < 0s { 0s } else { max_wait }
 
-  @lanes.push(LaneState { priority, max_wait, leader: @lanes.size })
+  @lanes.push(LaneState { priority, max_wait: max(max_wait, 0s), leader: @lanes.size })
   Lane { index: @lanes.size - 1 }
 }
 
