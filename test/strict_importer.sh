@@ -14,19 +14,41 @@ rm -f src/*.tests
 cat > src/main.stet <<'END'
 must only panic explicitly
 
-import local/deferred { Scheduler }
+import local/deferred { Cell, Lane, Scheduler }
+
+// Nothing is known of a cell or a lane that comes from here, as in most programs.
+type App { state: Scheduler<Text, Char>, cell: Cell, typing: Lane, filter: Lane }
 
 fn append(edit text: Text, letter: Char) { text.push_char(letter) }
 
-fn main() {
+fn App.new() -> App {
   var state = Scheduler<Text, Char>.new(append)
-  typing = state.add_lane(priority: 2, max_wait: 1h)
   cell = state.add_cell("")
-  state.file(cell, typing, 'k', Clock.monotonic())
-  _ = state.work(Clock.monotonic(), () => false)
-  Console.print(state.get(cell))
+  typing = state.add_lane(priority: 2, max_wait: 1h)
+  filter = state.add_lane(priority: 1, max_wait: 1h)
+  App { state, cell, typing, filter }
+}
+
+fn App.press(edit self, key: Char) { @state.file(@cell, @typing, key, Clock.monotonic()) }
+fn App.tie_lanes(edit self) { @state.tie(@typing, @filter) }
+fn App.catch_up(edit self) { _ = @state.work(Clock.monotonic(), () => false) }
+fn App.text(self) -> Str { @state.get(@cell) }
+fn App.is_current(self) -> Bool { @state.is_settled(@cell) }
+fn App.is_filtering(self) -> Bool { @state.is_waiting(@filter) }
+
+fn main() {
+  var app = App.new()
+  app.press('k')
+  app.tie_lanes()
+  app.catch_up()
+  Console.print("{app.text()} {app.is_current()} {app.is_filtering()}")
 }
 END
 
+# A call that's added to the package has to be added above too.
+for call in $(sed -n 's/^pub fn Scheduler\.\([a-z_]*\).*/\1/p' "$package/deferred.stet"); do
+  grep -q "\.$call(" src/main.stet || { echo "the program never calls $call"; exit 1; }
+done
+
 stet release
-test "$(out/main)" = k
+test "$(out/main)" = "k true false"
