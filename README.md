@@ -80,18 +80,19 @@ What goes next:
 That it gets done:
 - If nothing is overdue, `work` asks `should_pause` between every two updates. It pauses just when the answer is yes, applies nothing after that, and has got further with its lane by then.
 - If you stop filing and tying and keep calling `work`, it becomes idle, with every cell equal to its updates in issue order. That holds whatever `now` and `should_pause` say, even if the clock stops or goes back.
-- No call panics, if it's given the scheduler's own cells and lanes, and fewer than 2^56 updates have been filed. Those conditions are checked at run time, except that a cell or a lane from another scheduler passes if this one has one with the same number.
+- No call panics, if it's given the scheduler's own cells and lanes, and fewer than 2^56 updates have been filed. A call that breaks those conditions panics, except that a cell or a lane from another scheduler passes if this one has one with the same number.
 
 ### Where the proofs stop
 - They assume that `apply` and `should_pause` return without panicking, and that memory doesn't run out.
 - They're checked for Int values and updates, and for the demo's types in the calls that it makes. They aren't checked for your own types.
-- `stet add` still reports calls of `panic`, unproved guards and a loop that may not terminate, since it doesn't look at claims. The claims above rule those out, and the guards stay in the code. Don't add `must not panic` to quiet it: importers' releases then fail.
+- `stet add` still reports calls of `panic`, unproved guards and a loop that may not terminate, since it doesn't look at claims. The claims above rule those out, apart from the panic that refuses a bad call, and the guards stay in the code. Don't add `must not panic` to quiet it: importers' releases then fail.
+- Code that calls the package can say `must only panic explicitly`, but not `must not panic`, since it can't prove where a cell or a lane came from.
 
 The claims are in deferred.stet, and those about several calls are in proved.stet. The terms that they use are in history.stet, rank.stet and terms.stet.
 
 ## What's only tested
 - What it costs: that a keystroke applies just one update, and that paused work is kept in the cells that another lane didn't touch. test/large.stet runs a million cells and a million keystrokes.
 - That `wants_pause`, the one-line function through which the claims see `should_pause`, passes on its answer.
-- That an importer can release a program, which test/importer.sh tries with the example above.
+- That an importer can release a program, which test/importer.sh tries with the example above. test/strict_importer.sh makes every call under `must only panic explicitly`.
 
 tests/model.tests also compares every step of generated runs with a plain model. Those runs add lanes and cells while work is paused or lanes are tied, use waits of zero and less, and move the clock both ways.

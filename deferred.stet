@@ -119,8 +119,8 @@ pub fn Scheduler.add_lane(edit self, priority: Int, max_wait: Duration) -> Lane 
 
 // The cell's value in the latest version that was shown.
 pub fn Scheduler.get(self, cell: Cell) -> read Value {
-  require cell.index < @cells.size
-  claim never panics
+  claim never panics except [refuse]
+  claim before refuse { cell.index >= @cells.size }
   spec all = @history(cell)
   spec past = @cells[cell.index].past
 
@@ -132,25 +132,48 @@ pub fn Scheduler.get(self, cell: Cell) -> read Value {
     identical(result, in_issue_order(past.rule, past.initial, all, all.size))
   }
 
+  @check_cell(cell)
   @cells[cell.index].shown
 }
 
 // Whether every update that was filed to this cell has been shown.
 pub fn Scheduler.is_settled(self, cell: Cell) -> Bool {
-  require cell.index < @cells.size
-  claim never panics
+  claim never panics except [refuse]
+  claim before refuse { cell.index >= @cells.size }
   claim result == every entry in @history(cell) { entry.lane is none }
 
+  @check_cell(cell)
   @cells[cell.index].is_settled()
 }
 
 // Whether the lane, or one that's tied to it, has anything left to show.
 pub fn Scheduler.is_waiting(self, lane: Lane) -> Bool {
-  require lane.index < @lanes.size
-  claim never panics
+  claim never panics except [refuse]
+  claim before refuse { lane.index >= @lanes.size }
   claim result == any filing in @waiting { @are_tied(filing.lane, lane) }
 
+  @check_lane(lane)
   @lanes[@leader_of(lane)].batch.rank is not none
+}
+
+fn Scheduler.check_cell(self, cell: Cell) {
+  if cell.index >= @cells.size { refuse(:unknown_cell) }
+}
+
+fn Scheduler.check_lane(self, lane: Lane) {
+  if lane.index >= @lanes.size { refuse(:unknown_lane) }
+}
+
+type Mistake = unknown_cell | unknown_lane | too_many_updates
+
+// The public calls use this in place of a `require`. An importer that has to prove its guards
+// couldn't prove one about private fields.
+fn refuse(mistake: Mistake) -> never {
+  match mistake {
+    :unknown_cell => panic("the cell is from another scheduler")
+    :unknown_lane => panic("the lane is from another scheduler")
+    :too_many_updates => panic("2^56 updates have been filed")
+  }
 }
 
 fn Scheduler.leader_of(self, lane: Lane) -> Size {
@@ -161,8 +184,12 @@ fn Scheduler.leader_of(self, lane: Lane) -> Size {
 
 // Queues an update. Nothing is applied or shown until `work` gets to its lane.
 pub fn Scheduler.file(edit self, cell: Cell, lane: Lane, take update: Update, now: MonotonicTime) {
-  require cell.index < @cells.size, lane.index < @lanes.size, @filed_count < max_filed_count
-  claim never panics
+  claim never panics except [refuse]
+  claim before refuse {
+    cell.index >= old @cells.size
+      or lane.index >= old @lanes.size
+      or old @filed_count == max_filed_count
+  }
 
   // The update goes at the end of its cell's history, waiting, and no other history changes.
   claim identical(
@@ -184,6 +211,10 @@ pub fn Scheduler.file(edit self, cell: Cell, lane: Lane, take update: Update, no
   claim is_late(@lanes[@leader_of(lane)].batch.rank, now + @lanes[lane.index].max_wait)
   claim postpones_nothing(old self, self)
 
+  @check_cell(cell)
+  @check_lane(lane)
+  if @filed_count == max_filed_count { refuse(:too_many_updates) }
+
   LaneState { priority, max_wait, .. } = @lanes[lane.index]
   spec filing = @filing(lane, now)
   rank = Rank { priority, deadline: now + max_wait, filed_after: @filed_count }
@@ -200,8 +231,8 @@ pub fn Scheduler.file(edit self, cell: Cell, lane: Lane, take update: Update, no
 // Makes two lanes appear in the same version, along with any that are already tied to either. That
 // covers what's waiting now and what's filed before they're shown, and then the tie ends.
 pub fn Scheduler.tie(edit self, a: Lane, b: Lane) {
-  require a.index < @lanes.size, b.index < @lanes.size
-  claim never panics
+  claim never panics except [refuse]
+  claim before refuse { max(a.index, b.index) >= old @lanes.size }
   spec first_before = (old self).leader_of(a)
   spec second_before = (old self).leader_of(b)
 
@@ -213,6 +244,8 @@ pub fn Scheduler.tie(edit self, a: Lane, b: Lane) {
 
   claim postpones_nothing(old self, self)
 
+  @check_lane(a)
+  @check_lane(b)
   first = @leader_of(a)
   second = @leader_of(b)
   if first == second { return }

@@ -73,6 +73,10 @@ pub fn file_behind_overdue(
   }
 
   state.file(cell, newcomer, update, filed_at)
+  prove if is_behind {
+    state.is_behind_overdue(newcomer, now) and not state.is_paused_at(newcomer)
+  }
+
   state.work(now, () => Caller.should_pause())
 }
 

@@ -94,6 +94,17 @@ internal spec fn Scheduler.is_most_urgent(self, lane: Lane, now: MonotonicTime) 
   }
 }
 
+// Some other lane is overdue at `now`, and comes before this one by its deadline or its age.
+internal spec fn Scheduler.is_behind_overdue(self, lane: Lane, now: MonotonicTime) -> Bool {
+  lane.index < @lanes.size
+    and @lanes[@lanes[lane.index].leader].batch.rank is some(own)
+    and any state in @lanes {
+      state.batch.rank is some(other)
+        and other.deadline <= min(now, own.deadline)
+        and other.filed_after < own.filed_after
+    }
+}
+
 internal spec fn Scheduler.is_untied(self, lane: Lane) -> Bool {
   lane.index < @lanes.size
     and every index, state in @lanes { (state.leader == lane.index) == (index == lane.index) }
