@@ -4,7 +4,7 @@
 // The functions that have a `proved require` are `internal`. If they were `pub`, every importer's
 // release would have to prove much of the package again.
 
-import ./history { Rule, Entry, is_included, is_relabeled, replayed, same_updates }
+import ./history { Rule, Entry, apply_update, is_included, is_relabeled, replayed, same_updates }
 
 // The part of the queue from a lane's first waiting update to its last.
 type Span { lane: Size, start: Size, end: Size }
@@ -221,15 +221,6 @@ fn Draft.advance<Value: Owned + Copy, Update: Owned>(
   apply_update(rule, edit @value, queue[@at].update)
   if @settled == @at { @settled += 1 }
   @at += 1
-}
-
-// Claims can count the calls of a named function, but not of one that's stored.
-internal fn apply_update<Value: Owned + Copy, Update: Owned>(
-  rule: Rule<Value, Update>,
-  edit value: Value,
-  update: Update,
-) {
-  rule.apply(edit value, update)
 }
 
 // Makes the lane's draft the value that's shown.

@@ -5,7 +5,7 @@ const slowest = 2
 // The value spells out which updates were applied, and in what order.
 fn append(edit text: Text, letter: Char) { text.push_char(letter) }
 
-fn spelling() -> Rule<Text, Char> { Rule { apply: append } }
+fn spelling() -> Rule<Text, Char> { Rule<Text, Char>.new(append) }
 
 fn new_cell(initial: Str) -> Cell<Text, Char> {
   Cell<Text, Char>.new(initial, proof_only(spelling()))

@@ -9,7 +9,7 @@ pub module
 part terms
 
 import ./cell as cells
-import ./history { Entry, Rule, in_issue_order, replayed }
+import ./history { Entry, Rule, apply_update, in_issue_order, replayed }
 import ./rank { Rank, is_fair_choice, is_first_in_line, is_late }
 
 // This is as far as a Size counts. It would take centuries to file so many updates.
@@ -87,10 +87,10 @@ pub type Scheduler<Value: Owned + Copy, Update: Owned> {
 // update, on different values.
 pub fn Scheduler.new(take apply: fn(edit Value, Update)) -> Scheduler<Value, Update> {
   claim never panics
-  claim identical(result.rule, Rule { apply: old apply })
+  claim identical(result.rule, Rule<Value, Update>.new(old apply))
   claim result.cells.size == 0 and result.lanes.size == 0 and result.waiting.size == 0
 
-  Scheduler { rule: Rule { apply } }
+  Scheduler { rule: Rule<Value, Update>.new(apply) }
 }
 
 pub fn Scheduler.add_cell(edit self, take initial: Value) -> Cell {
@@ -374,9 +374,9 @@ pub fn Scheduler.work(edit self, now: MonotonicTime, should_pause: fn() -> Bool)
 
   // It asks between every two updates, and applies no more once the answer is yes. If anything is
   // overdue, it never asks.
-  claim before cells.apply_update {
+  claim before apply_update {
     not wants_pause returned true
-      and ((old self).has_overdue(now) or wants_pause.calls.size == cells.apply_update.calls.size)
+      and ((old self).has_overdue(now) or wants_pause.calls.size == apply_update.calls.size)
   }
 
   claim if (old self).has_overdue(now) { wants_pause never called }
@@ -391,8 +391,7 @@ pub fn Scheduler.work(edit self, now: MonotonicTime, should_pause: fn() -> Bool)
     invariant if is_overdue {
       wants_pause never called
     } else {
-      wants_pause.calls.size == cells.apply_update.calls.size
-        or @lanes[lane].batch.unready.is_empty()
+      wants_pause.calls.size == apply_update.calls.size or @lanes[lane].batch.unready.is_empty()
     }
 
     decreases @steps_left(lane)
@@ -429,7 +428,7 @@ fn Scheduler.is_overdue(self, lane: Size, now: MonotonicTime) -> Bool {
 fn Scheduler.step(edit self, lane: Size, cell: Cell) {
   proved require lane < @lanes.size and @lanes[lane].batch.unready.last() == cell
   claim differs_only_in_drafts(old self, self) and @paused == old @paused
-  claim @steps_left(lane) < (old self).steps_left(lane) and cells.apply_update.calls.size == 1
+  claim @steps_left(lane) < (old self).steps_left(lane) and apply_update.calls.size == 1
 
   edit state = @cells[cell.index]
 

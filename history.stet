@@ -1,8 +1,23 @@
 // What a cell's value should be, given every update that was ever filed to it. The claims are
 // written in these terms, and none of the spec functions is compiled.
 
-// The caller's rule for what an update does to a value.
-pub data Rule<Value, Update> { apply: fn(edit Value, Update) }
+// The caller's rule for what an update does to a value. `apply` is private, so other modules can
+// only get at it through `apply_update`, whose calls the claims count.
+pub type Rule<Value, Update> { apply: fn(edit Value, Update) }
+
+pub fn Rule.new(take apply: fn(edit Value, Update)) -> Rule<Value, Update> {
+  claim identical(result.apply, old apply)
+
+  Rule { apply }
+}
+
+internal fn apply_update<Value: Owned + Copy, Update: Owned>(
+  rule: Rule<Value, Update>,
+  edit value: Value,
+  update: Update,
+) {
+  rule.apply(edit value, update)
+}
 
 // `lane` is the lane that the update waits in, and is none once the update has been shown.
 pub data Entry<Update: Owned> { update: Update, lane: Size? }
