@@ -92,7 +92,6 @@ The claims are in deferred.stet, and those about several calls are in proved.ste
 
 ## What's only tested
 - What it costs: that a keystroke applies just one update, and that paused work is kept in the cells that another lane didn't touch. test/large.stet runs a million cells and a million keystrokes.
-- That `wants_pause`, the one-line function through which the claims see `should_pause`, passes on its answer.
 - That an importer can release a program, which test/importer.sh tries with the example above. test/strict_importer.sh makes every call under `must only panic explicitly`.
 
 tests/model.tests also compares every step of generated runs with a plain model. Those runs add lanes and cells while work is paused or lanes are tied, use waits of zero and less, and move the clock both ways.

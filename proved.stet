@@ -1,5 +1,6 @@
 // Rules about several calls. This file is only here for its proofs, and users can't import it.
 import ./deferred { Cell, Lane, Outcome, Scheduler }
+import ./history { apply_update }
 
 // Nothing is known of these answers, so the clock may stop or go back, and every slice may be as
 // short as can be.
@@ -27,6 +28,17 @@ pub fn finish(edit state: Scheduler<Int, Int>) {
 
     if state.work(Caller.now(), () => Caller.should_pause()) is :idle { return }
   }
+}
+
+// Unless something is overdue, the caller's own `should_pause` is asked between every two updates,
+// and the slice pauses just when it says yes.
+pub fn work_a_slice(edit state: Scheduler<Int, Int>, now: MonotonicTime) -> Outcome {
+  claim (result is :paused) == (Caller.should_pause returned true)
+  claim before apply_update {
+    (old state).has_overdue(now) or Caller.should_pause.calls.size == apply_update.calls.size
+  }
+
+  state.work(now, () => Caller.should_pause())
 }
 
 // The next slice goes to a keystroke, however much less urgent work is waiting or half done, and

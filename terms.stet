@@ -46,7 +46,7 @@ spec fn filed_elsewhere(waiting: [Filing], lanes: [Lane]) -> [Filing] {
   waiting.filter(filing => not lanes.has(filing.lane))
 }
 
-spec fn Scheduler.has_overdue(self, now: MonotonicTime) -> Bool {
+internal spec fn Scheduler.has_overdue(self, now: MonotonicTime) -> Bool {
   any filing in @waiting { filing.rank.deadline <= now }
 }
 
