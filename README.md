@@ -73,6 +73,7 @@ What you see:
 What goes next:
 - An update has the priority that its lane was added with. It's overdue once it has waited for that lane's `max_wait`, and no sooner. A wait of less than zero counts as zero.
 - If nothing is overdue, `work` takes a lane that has an update with the highest priority, or is tied to one that does. So a keystroke doesn't wait for less urgent work, unless that's overdue or tied to it.
+- The very next slice shows a keystroke, whatever `should_pause` says, if its lane was empty and isn't tied, and all else that waits has a lower priority and isn't overdue.
 - If anything is overdue, `work` shows an overdue lane without asking `should_pause`. If the lane that it last paused is overdue, it's that one, whatever was added, filed or tied during the pause. Otherwise it's one with the earliest deadline.
 - Once an update is overdue, a lane that only then gets something to show doesn't go ahead of it, whatever its priority and `max_wait`.
 - Among equals, the lane with the oldest waiting update goes first.
@@ -91,7 +92,7 @@ That it gets done:
 The claims are in deferred.stet, and those about several calls are in proved.stet. The terms that they use are in history.stet, rank.stet and terms.stet.
 
 ## What's only tested
-- What it costs: that a keystroke applies just one update, and that paused work is kept in the cells that another lane didn't touch. test/large.stet runs a million cells and a million keystrokes.
+- What it costs: that a cell drops the updates that it no longer needs, and that paused work is kept in the cells that another lane didn't touch. test/large.stet runs a million cells and a million keystrokes.
 - That an importer can release a program, which test/importer.sh tries with the example above. test/strict_importer.sh makes every call under `must only panic explicitly`.
 
 tests/model.tests also compares every step of generated runs with a plain model. Those runs add lanes and cells while work is paused or lanes are tied, use waits of zero and less, and move the clock both ways.

@@ -96,6 +96,7 @@ pub fn Cell.file(edit self, lane: Size, take update: Update) {
     @waits_in(other) == (other == lane or (old self).waits_in(other))
   }
 
+  claim if not (old self).waits_in(lane) { @steps_left(lane) == 1 }
   claim identical(@shown, old @shown) and identical(@past, old @past)
   claim @ready_lane()
     == if (old self).ready_lane() == lane { none } else { (old self).ready_lane() }
@@ -175,6 +176,7 @@ internal fn Cell.step(edit self, lane: Size, rule: Rule<Value, Update>) {
 fn Cell.new_draft(self, lane: Size) -> Draft<Value> {
   proved require @waits_in(lane)
   claim result.lane == lane and result.at < result.end and result.is_sound(@past, @queue)
+  claim if @draft?.lane != lane { @queue.size - result.at <= @steps_left(lane) }
 
   span = @span_of(lane)
 
@@ -277,9 +279,11 @@ pub spec fn Cell.is_unready_in(self, lane: Size) -> Bool {
 // The lane's draft will be ready in at most this many steps, unless another lane's replaces it.
 pub spec fn Cell.steps_left(self, lane: Size) -> Int {
   claim 0 <= result <= @queue.size
+  claim if @is_unready_in(lane) { result > 0 }
 
-  if not @waits_in(lane) { return 0 }
-  @queue.size - if @draft is some(draft) and draft.lane == lane { draft.at } else { 0 }
+  span = @spans.first_where(other => other.lane == lane) else return 0
+  if @draft is some(draft) and draft.lane == lane { return @queue.size - draft.at }
+  @queue.size - if span.start >= @shown_end { span.start } else { 0 }
 }
 
 // All that waited in the source lane now waits in the target, or has been shown if there's none.

@@ -211,6 +211,9 @@ pub fn Scheduler.file(edit self, cell: Cell, lane: Lane, take update: Update, no
   claim is_late(@lanes[@leader_of(lane)].batch.rank, now + @lanes[lane.index].max_wait)
   claim postpones_nothing(old self, self)
 
+  // If it's alone in its lane, one step will do, however much is waiting in other lanes.
+  claim if not (old self).is_waiting(lane) { @steps_left(@leader_of(lane)) == 1 }
+
   @check_cell(cell)
   @check_lane(lane)
   if @filed_count == max_filed_count { refuse(:too_many_updates) }
@@ -369,7 +372,10 @@ pub fn Scheduler.work(edit self, now: MonotonicTime, should_pause: fn() -> Bool)
 
   // It pauses just when it's told to, and by then it has got further with the lane.
   claim (result is :paused) == (wants_pause returned true)
-  claim if @paused is some(lane) { @steps_left(lane.index) < (old self).steps_left(lane.index) }
+  claim if @paused is some(lane) {
+    0 < @steps_left(lane.index) < (old self).steps_left(lane.index)
+  }
+
   claim @will_resume()
 
   // It asks between every two updates, and applies no more once the answer is yes. If anything is

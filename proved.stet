@@ -51,11 +51,14 @@ pub fn press_key(
   pressed_at: MonotonicTime,
   now: MonotonicTime,
 ) -> Outcome {
-  claim if (old state).is_most_urgent(typing, now) and (old state).is_untied(typing) {
+  spec is_alone = (old state).is_most_urgent(typing, now) and (old state).is_untied(typing)
+  claim if is_alone {
     state.worked_on(result) == typing and if result is :shown(version) { version.lanes == [typing] }
   }
 
-  spec is_alone = state.is_most_urgent(typing, now) and state.is_untied(typing)
+  // If nothing else waits in its lane, that slice shows it, whatever `should_pause` says.
+  claim if is_alone and not (old state).is_waiting(typing) { result is :shown(_) }
+
   state.file(cell, typing, key, pressed_at)
   outcome = state.work(now, () => Caller.should_pause())
   prove if is_alone { state.worked_on(outcome) == typing }

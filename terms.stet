@@ -8,6 +8,7 @@ spec fn Scheduler.history(self, cell: Cell) -> [Entry<Update>] { @cells[cell.ind
 // A limit on the updates that still have to be applied before the leader's lanes can be shown.
 spec fn Scheduler.steps_left(self, leader: Size) -> Int {
   claim result >= 0
+  claim if @lanes.get(leader) is some(state) and not state.batch.unready.is_empty() { result > 0 }
 
   @cells.sum(state => state.steps_left(leader))
 }
