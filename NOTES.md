@@ -4,6 +4,8 @@
 - **Who decides that lanes must appear at once?** Here the caller does, by `tie`. Lanes aren't tied just because they update the same cell, since a keystroke would then wait for the filter.
 - **How long does a tie last?** Here it ends when the tied lanes are shown, so that one tie doesn't slow a lane down for good. Lanes that must always appear together should be one lane.
 - **Does overdue work go ahead of a keystroke?** Here it does, since otherwise steady typing could hold it back forever.
+- **Should a cell or a lane from another scheduler always be refused?** Here it's refused only if this scheduler has none with its number. Otherwise the call silently reads or updates the one that has. Refusing them all would need an id for each scheduler, either from the caller or from `Random`, which importers would have to grant.
+- **Must a keystroke show at once even after a more urgent or overdue update overtook it in its cell?** Here it first replays all that the cell has shown since its oldest waiting update. Saving a value for each waiting lane would avoid most of that, at the cost of more copies.
 
 ## Rules that must always hold
 1. When all lanes finish, every cell equals its updates applied in the order that I issued them.

@@ -60,7 +60,9 @@ The package reads no clock and starts no tasks. Use a Cell or a Lane only with t
 - A single update is never interrupted, so spread heavy work over many.
 - A version copies the value of each cell that it changes. Hold the large parts of a value in a `Frozen`.
 - Showing a finished version is one pass that applies no updates and isn't sliced. It took about 25 ms for a million cells.
-- Each slice looks at every lane, and a lane that was overtaken in a cell replays that cell's queue, so reuse a few lanes. 10,000 that all overtook each other in one cell took 3 s.
+- Paused work is kept, except in the cells that another lane works on meanwhile. A tie may make it start over, even in cells that the other lane doesn't touch, so tie lanes before you work on them.
+- A lane that was overtaken in a cell replays all that the cell has shown since its oldest waiting update. If that keeps happening while a slow lane waits there, the total time is quadratic: 10,000 keystrokes that were each overtaken took 0.5 s, and 20,000 took 2 s. A shorter `max_wait` on the slow lane limits it.
+- Each slice looks at every lane, so reuse a few. 10,000 that all overtook each other in one cell took 3 s.
 
 ## What's proved
 What you see:
@@ -92,7 +94,7 @@ That it gets done:
 The claims are in deferred.stet, and those about several calls are in proved.stet. The terms that they use are in history.stet, rank.stet and terms.stet.
 
 ## What's only tested
-- What it costs: that a cell drops the updates that it no longer needs, and that paused work is kept in the cells that another lane didn't touch. test/large.stet runs a million cells and a million keystrokes.
+- What it costs: that a cell drops the updates that it no longer needs, and that paused work is kept when a keystroke interrupts it. test/large.stet runs a million cells and a million keystrokes.
 - That an importer can release a program, which test/importer.sh tries with the example above. test/strict_importer.sh makes every call under `must only panic explicitly`.
 
 tests/model.tests also compares every step of generated runs with a plain model. Those runs add lanes and cells while work is paused or lanes are tied, use waits of zero and less, and move the clock both ways.

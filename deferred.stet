@@ -327,7 +327,7 @@ fn Batch.add_cell(edit self, cell: Cell, was_waiting: Bool, was_ready: Bool) {
 //
 // It asks `should_pause` between updates, so it always applies at least one, and it never asks if
 // the lane is overdue at `now`. Work that's paused is kept, except in the cells that another lane
-// works on meanwhile.
+// works on meanwhile. A tie may make it start over.
 pub fn Scheduler.work(edit self, now: MonotonicTime, should_pause: fn() -> Bool) -> Outcome {
   claim never panics
 
