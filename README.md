@@ -61,7 +61,7 @@ The package reads no clock and starts no tasks. Use a Cell or a Lane only with t
 - A version copies the value of each cell that it changes. Hold the large parts of a value in a `Frozen`.
 - Showing a finished version is one pass that applies no updates and isn't sliced. It took about 25 ms for a million cells.
 - Paused work is kept, except in the cells that another lane works on meanwhile. A tie may make it start over, even in cells that the other lane doesn't touch, so tie lanes before you work on them.
-- A lane that was overtaken in a cell replays all that the cell has shown since its oldest waiting update. If that keeps happening while a slow lane waits there, the total time is quadratic: 10,000 keystrokes that were each overtaken took 0.5 s, and 20,000 took 2 s. A shorter `max_wait` on the slow lane limits it.
+- A lane that was overtaken in a cell replays all that's been shown of the cell's queue, which goes back to its oldest waiting update. If that keeps happening while a slow lane waits there, the total time is quadratic: 10,000 keystrokes that were each overtaken took 0.5 s, and 20,000 took 2 s. A shorter `max_wait` on the slow lane limits it.
 - Each slice looks at every lane, so reuse a few. 10,000 that all overtook each other in one cell took 3 s.
 
 ## What's proved
@@ -77,7 +77,7 @@ What goes next:
 - If nothing is overdue, `work` takes a lane that has an update with the highest priority, or is tied to one that does. So a keystroke doesn't wait for less urgent work, unless that's overdue or tied to it.
 - The very next slice shows a keystroke, whatever `should_pause` says, if its lane was empty and isn't tied, and all else that waits has a lower priority and isn't overdue.
 - If anything is overdue, `work` shows an overdue lane without asking `should_pause`. If the lane that it last paused is overdue, it's that one, whatever was added, filed or tied during the pause. Otherwise it's one with the earliest deadline.
-- Once an update is overdue, a lane that only then gets something to show doesn't go ahead of it, whatever its priority and `max_wait`.
+- If an update is already overdue when you file to a lane that had nothing to show, the next slice doesn't go to that lane, whatever its priority and `max_wait`. That's if you call `work` next, and the clock doesn't go back.
 - Among equals, the lane with the oldest waiting update goes first.
 
 That it gets done:
