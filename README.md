@@ -94,7 +94,7 @@ That it gets done:
 The claims are in deferred.stet, and those about several calls are in proved.stet. The terms that they use are in history.stet, rank.stet and terms.stet.
 
 ## What's only tested
-- What it costs: that a cell drops the updates that it no longer needs, and that paused work is kept when a keystroke interrupts it. test/large.stet runs a million cells and a million keystrokes.
+- What it costs: that a cell lets go of the shown updates that it no longer needs, and that paused work is kept when a keystroke interrupts it. test/large.stet runs a million cells and a million keystrokes.
 - That an importer can release a program, which test/importer.sh tries with the example above. test/strict_importer.sh makes every call under `must only panic explicitly`.
 
 tests/model.tests also compares every step of generated runs with a plain model. Those runs add lanes and cells while work is paused or lanes are tied, use waits of zero and less, and move the clock both ways.

@@ -18,7 +18,7 @@ type Draft<Value: Owned> {
   at: Size,
   end: Size,
 
-  // How many entries come before the first that was skipped. Showing the draft drops those.
+  // How many entries come before the first that was skipped. Showing the draft retires those.
   settled: Size = 0,
 
   // The value after just those entries, if there are some and a later one was skipped.
@@ -31,7 +31,7 @@ pub spec data Past<Value: Owned + Copy, Update: Owned> {
   initial: Value,
 
   // The entries that have left the queue.
-  dropped: List<Entry<Update>> = [],
+  retired: List<Entry<Update>> = [],
 }
 
 pub type Cell<Value: Owned + Copy, Update: Owned> {
@@ -53,7 +53,7 @@ pub type Cell<Value: Owned + Copy, Update: Owned> {
   // The cell shows just the updates that have been shown, applied in issue order.
   claim identical(@shown, @past.value_after(@queue, @queue.size, none))
   claim identical(@base else @shown, @past.value_after(@queue, 0, none))
-  claim every entry in @past.dropped { entry.lane is none }
+  claim every entry in @past.retired { entry.lane is none }
   claim @shown_end <= @queue.size
     and every i in @shown_end..@queue.size { @queue[i].lane is not none }
   claim @shown_end == 0 or @queue.get(@shown_end - 1) is some(entry) and entry.lane is none
@@ -243,9 +243,9 @@ pub fn Cell.show(edit self, lane: Size) {
   previous = replace(edit @shown, value)
   if settled > 0 { @base = next_base } else if @base is none { @base = previous }
 
-  @past = proof_only(Past { ..@past, dropped: @past.dropped + @queue[..settled] })
+  @past = proof_only(Past { ..@past, retired: @past.retired + @queue[..settled] })
   @queue.remove_range(0, settled)
-  prove identical(@past.dropped + @queue, old @past.dropped + marked)
+  prove identical(@past.retired + @queue, old @past.retired + marked)
   @shown_end = end - settled
   @spans.retain(other => other.lane != lane)
   spec kept = @spans
@@ -263,7 +263,7 @@ pub fn Cell.show(edit self, lane: Size) {
 }
 
 // Every update that was ever filed to the cell, in issue order.
-pub spec fn Cell.history(self) -> [Entry<Update>] { @past.dropped + @queue }
+pub spec fn Cell.history(self) -> [Entry<Update>] { @past.retired + @queue }
 
 pub spec fn Cell.waits_in(self, lane: Size) -> Bool {
   claim result == any entry in @history() { entry.lane == lane }
@@ -317,9 +317,9 @@ pub spec fn Cell.looks_like(self, other: Cell<Value, Update>) -> Bool {
     and @spans == other.spans
 }
 
-// The value in a lane's version, after what was dropped and the first `count` entries of the queue.
+// The value in a lane's version, after what was retired and the first `count` entries of the queue.
 spec fn Past.value_after(self, queue: [Entry<Update>], count: Int, lane: Size?) -> Value {
-  replayed(@rule, @initial, @dropped + queue, @dropped.size + count, lane)
+  replayed(@rule, @initial, @retired + queue, @retired.size + count, lane)
 }
 
 spec fn Span.covers<Update: Owned>(self, queue: [Entry<Update>]) -> Bool {
@@ -368,14 +368,14 @@ proof fn Past.same_value(
   b_lane: Size?,
   count: Int,
 ) {
-  require 0 <= count <= a.size, count <= b.size, every entry in @dropped { entry.lane is none }
+  require 0 <= count <= a.size, count <= b.size, every entry in @retired { entry.lane is none }
   require every i in 0..count {
     identical(a[i].update, b[i].update) and is_included(a[i], a_lane) == is_included(b[i], b_lane)
   }
 
   claim identical(@value_after(a, count, a_lane), @value_after(b, count, b_lane))
 
-  same_updates(@rule, @initial, @dropped.size + count, @dropped + a, a_lane, @dropped + b, b_lane)
+  same_updates(@rule, @initial, @retired.size + count, @retired + a, a_lane, @retired + b, b_lane)
 }
 
 // Entries that a version skips make no difference to it.

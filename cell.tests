@@ -45,7 +45,7 @@ test "a shown update stays while an older one is still skipped" {
   expect cell.shown == "abc"
 }
 
-test "updates before the first skipped one are dropped, and never applied again" {
+test "updates before the first skipped one are retired, and never applied again" {
   var cell = new_cell("")
   cell.file(fast, 'a')
   cell.file(slow, 'b')
