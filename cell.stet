@@ -90,8 +90,8 @@ pub fn Cell.ready_lane(self) -> Size? {
   if @draft is some(draft) and draft.at == draft.end { draft.lane } else { none }
 }
 
-pub fn Cell.file(edit self, lane: Size, take update: Update) {
-  claim identical(@history(), (old self).history() + [Entry { update: old update, lane }])
+pub fn Cell.file(edit self, lane: Size, origin: Size, take update: Update) {
+  claim identical(@history(), (old self).history() + [Entry { update: old update, lane, origin }])
   claim every other: Size {
     @waits_in(other) == (other == lane or (old self).waits_in(other))
   }
@@ -101,7 +101,7 @@ pub fn Cell.file(edit self, lane: Size, take update: Update) {
   claim @ready_lane()
     == if (old self).ready_lane() == lane { none } else { (old self).ready_lane() }
 
-  @queue.push(Entry { update, lane })
+  @queue.push(Entry { update, lane, origin })
   end = @queue.size
   add_span(edit @spans, Span { lane, start: end - 1, end })
 
@@ -248,19 +248,97 @@ pub fn Cell.show(edit self, lane: Size) {
   prove identical(@past.retired + @queue, old @past.retired + marked)
   @shown_end = end - settled
   @spans.retain(other => other.lane != lane)
-  spec kept = @spans
-  for done, edit other in @spans {
+  shift(edit @spans, settled)
+}
+
+// Moves the spans forward, once `count` entries have left the front of the queue.
+fn shift(edit spans: List<Span>, count: Size) {
+  spec kept = spans
+  for done, edit span in spans {
     invariant every i in 0..kept.size {
-      shift = if i < done { settled } else { 0 }
-      @spans[i].lane == kept[i].lane
-        and @spans[i].start == kept[i].start - shift
-        and @spans[i].end == kept[i].end - shift
+      moved = if i < done { count } else { 0 }
+      spans[i].lane == kept[i].lane
+        and spans[i].start == kept[i].start - moved
+        and spans[i].end == kept[i].end - moved
     }
 
-    other.start -= settled
-    other.end -= settled
+    span.start -= count
+    span.end -= count
   }
 }
+
+pub fn Cell.discard_draft(edit self) {
+  claim @looks_like(old self) and not @has_draft()
+
+  @draft = none
+}
+
+// Drops the waiting updates that were filed under `origin`, all of which wait in `lane`. If the
+// newest one is a replacement for the others, it stays.
+internal fn Cell.drop(edit self, lane: Size, origin: Size, is_replacing: Bool) {
+  proved require @waits_in(lane) and not @has_draft()
+
+  span = @span_of(lane)
+  end = if is_replacing { span.end - 1 } else { span.end }
+  gaps = remove_waiting(edit @queue, span.start, end, origin)
+  for edit other in @spans {
+    other.start = closed_up(other.start, gaps)
+    other.end = closed_up(other.end, gaps)
+  }
+
+  @shown_end = closed_up(@shown_end, gaps)
+  @spans.retain(other => other.lane != lane)
+  left = find_span(@queue, lane, closed_up(span.start, gaps), closed_up(span.end, gaps))
+  if left is some(narrowed) { @spans.push(narrowed) }
+  @retire_shown()
+
+  // A list keeps its room otherwise. This copies fewer entries than were dropped.
+  if gaps.size > @queue.size { @queue.shrink_to_fit() }
+}
+
+// Removes the entries in a range that wait under `origin`, and returns where they were. It leaves
+// the queue before that range alone, however long it is.
+fn remove_waiting<Update: Owned>(
+  edit queue: List<Entry<Update>>,
+  start: Size,
+  end: Size,
+  origin: Size,
+) -> List<Size> {
+  var gaps = List<Size>()
+  for at in start..queue.size {
+    if at < end and queue[at].waits_under(origin) {
+      gaps.push(at)
+    } else {
+      queue.swap(at - gaps.size, at)
+    }
+  }
+
+  queue.truncate(queue.size - gaps.size)
+  gaps
+}
+
+// Where a position ends up once the entries at `gaps` are gone.
+fn closed_up(at: Size, gaps: [Size]) -> Size { at - gaps.count(gap => gap < at) }
+
+// The lane's span, if it has any updates left. They're all known to be within the range.
+fn find_span<Update: Owned>(queue: [Entry<Update>], lane: Size, start: Size, end: Size) -> Span? {
+  first = try queue[start..end].find_where(entry => entry.lane == lane)
+  last = try queue[start..end].find_last_where(entry => entry.lane == lane)
+  Span { lane, start: start + first, end: start + last + 1 }
+}
+
+// If nothing that waits has been overtaken, the shown updates will never be replayed.
+fn Cell.retire_shown(edit self) {
+  if @shown_end == 0 or @spans.any(span => span.start < @shown_end) { return }
+
+  @past = proof_only(Past { ..@past, retired: @past.retired + @queue[..@shown_end] })
+  @queue.remove_range(0, @shown_end)
+  shift(edit @spans, @shown_end)
+  @shown_end = 0
+  @base = none
+}
+
+pub spec fn Cell.has_draft(self) -> Bool { @draft is not none }
 
 // Every update that was ever filed to the cell, in issue order.
 pub spec fn Cell.history(self) -> [Entry<Update>] { @past.retired + @queue }

@@ -25,8 +25,8 @@ fn finish(edit cell: Cell<Text, Char>, lane: Size) -> Int {
 
 test "an update that was shown early is replayed over the one that it overtook" {
   var cell = new_cell(">")
-  cell.file(slow, 'a')
-  cell.file(fast, 'b')
+  cell.file(slow, slow, 'a')
+  cell.file(fast, fast, 'b')
   _ = finish(edit cell, fast)
   expect cell.shown == ">b" and not cell.is_settled()
   _ = finish(edit cell, slow)
@@ -35,9 +35,9 @@ test "an update that was shown early is replayed over the one that it overtook" 
 
 test "a shown update stays while an older one is still skipped" {
   var cell = new_cell("")
-  cell.file(slowest, 'a')
-  cell.file(slow, 'b')
-  cell.file(fast, 'c')
+  cell.file(slowest, slowest, 'a')
+  cell.file(slow, slow, 'b')
+  cell.file(fast, fast, 'c')
   _ = finish(edit cell, fast)
   _ = finish(edit cell, slow)
   expect cell.shown == "bc"
@@ -47,9 +47,9 @@ test "a shown update stays while an older one is still skipped" {
 
 test "updates before the first skipped one are retired, and never applied again" {
   var cell = new_cell("")
-  cell.file(fast, 'a')
-  cell.file(slow, 'b')
-  cell.file(fast, 'c')
+  cell.file(fast, fast, 'a')
+  cell.file(slow, slow, 'b')
+  cell.file(fast, fast, 'c')
   expect finish(edit cell, fast) == 2 and cell.queue.size == 2
   expect finish(edit cell, slow) == 2 and cell.shown == "abc"
   expect cell.queue.is_empty() and cell.base is none
@@ -57,9 +57,9 @@ test "updates before the first skipped one are retired, and never applied again"
 
 test "each keystroke takes one step, however many are kept for replay" {
   var cell = new_cell("")
-  cell.file(slow, 'a')
+  cell.file(slow, slow, 'a')
   for _ in 0..5 {
-    cell.file(fast, 'k')
+    cell.file(fast, fast, 'k')
     expect finish(edit cell, fast) == 1
   }
 
@@ -68,30 +68,77 @@ test "each keystroke takes one step, however many are kept for replay" {
 
 test "a draft isn't visible, and another lane's draft takes nothing from it" {
   var cell = new_cell("")
-  cell.file(slow, 'a')
+  cell.file(slow, slow, 'a')
   cell.step(slow, spelling())
   expect cell.ready_lane() == slow and cell.shown == ""
-  cell.file(fast, 'b')
+  cell.file(fast, fast, 'b')
   _ = finish(edit cell, fast)
   expect cell.shown == "b" and cell.ready_lane() is none
 }
 
 test "a draft carries on when its lane gets another update" {
   var cell = new_cell("")
-  cell.file(slow, 'a')
+  cell.file(slow, slow, 'a')
   cell.step(slow, spelling())
-  cell.file(slow, 'b')
+  cell.file(slow, slow, 'b')
   expect finish(edit cell, slow) == 1 and cell.shown == "ab"
 }
 
 test "updates that move to another lane are shown with it, in their own order" {
   var cell = new_cell("")
-  cell.file(slow, 'a')
-  cell.file(slowest, 'b')
-  cell.file(fast, 'c')
+  cell.file(slow, slow, 'a')
+  cell.file(slowest, slowest, 'b')
+  cell.file(fast, fast, 'c')
   cell.step(each(fast, slow), spelling())
   cell.move(slow, fast)
   expect cell.ready_lane() is none and not cell.is_waiting_in(slow)
   _ = finish(edit cell, fast)
   expect cell.shown == "ac"
+}
+
+test "dropping an update leaves the rest in order, wherever it was in the queue" {
+  var cell = new_cell("")
+  cell.file(slow, slow, 'x')
+  cell.file(slowest, slowest, 'a')
+  cell.file(slow, slow, 'y')
+  cell.file(fast, fast, 'b')
+  cell.file(slowest, slowest, 'c')
+  cell.file(slow, slow, 'z')
+  _ = finish(edit cell, fast)
+  cell.drop(slow, slow, is_replacing: false)
+  expect cell.shown == "b" and cell.queue.size == 3 and not cell.is_waiting_in(slow)
+  expect finish(edit cell, slowest) == 3 and cell.shown == "abc" and cell.is_settled()
+}
+
+test "only the updates that were filed under the lane are dropped, and not those that joined it" {
+  var cell = new_cell("")
+  cell.file(slow, slow, 'x')
+  cell.file(fast, fast, 'a')
+  cell.file(slow, slow, 'y')
+  cell.move(fast, slow)
+  cell.drop(slow, slow, is_replacing: false)
+  expect finish(edit cell, slow) == 1 and cell.shown == "a"
+}
+
+test "shown updates are retired once the one that they overtook is dropped" {
+  var cell = new_cell("")
+  cell.file(slow, slow, 'x')
+  cell.file(fast, fast, 'a')
+  _ = finish(edit cell, fast)
+  cell.file(slow, slow, 'b')
+  cell.drop(slow, slow, is_replacing: true)
+  expect cell.shown == "a" and cell.queue.size == 1 and cell.base is none
+  expect finish(edit cell, slow) == 1 and cell.shown == "ab" and cell.queue.is_empty()
+}
+
+test "they're kept while an update that they overtook still waits" {
+  var cell = new_cell("")
+  cell.file(slow, slow, 'x')
+  cell.file(fast, fast, 'a')
+  cell.file(slowest, slowest, 'b')
+  cell.file(fast, fast, 'c')
+  _ = finish(edit cell, fast)
+  cell.drop(slow, slow, is_replacing: false)
+  expect cell.shown == "ac"
+  expect finish(edit cell, slowest) == 3 and cell.shown == "abc" and cell.queue.is_empty()
 }

@@ -194,7 +194,8 @@ pub fn Scheduler.file(edit self, cell: Cell, lane: Lane, take update: Update, no
   // The update goes at the end of its cell's history, waiting, and no other history changes.
   claim identical(
     @history(cell),
-    (old self).history(cell) + [Entry { update: old update, lane: @leader_of(lane) }],
+    (old self).history(cell)
+      + [Entry { update: old update, lane: @leader_of(lane), origin: lane.index }],
   )
 
   claim every index, state in @cells {
@@ -226,7 +227,7 @@ pub fn Scheduler.file(edit self, cell: Cell, lane: Lane, take update: Update, no
   edit batch = @lanes[leader].batch
   batch.add_rank(rank)
   batch.add_cell(cell, state.is_waiting_in(leader), state.ready_lane() == leader)
-  state.file(leader, update)
+  state.file(leader, lane.index, update)
   @filed_count += 1
   @waiting = proof_only(@waiting + [filing])
 }

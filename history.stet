@@ -19,8 +19,18 @@ internal fn apply_update<Value: Owned + Copy, Update: Owned>(
   rule.apply(edit value, update)
 }
 
-// `lane` is the lane that the update waits in, and is none once the update has been shown.
-pub data Entry<Update: Owned> { update: Update, lane: Size? }
+pub data Entry<Update: Owned> {
+  update: Update,
+
+  // The lane that the update waits in, which a tie can change. It's none once that has been shown.
+  lane: Size?,
+
+  // The lane that it was filed under.
+  origin: Size,
+}
+
+// Whether the update was filed under this lane, and hasn't been shown.
+pub fn Entry.waits_under(self, origin: Size) -> Bool { @lane is not none and @origin == origin }
 
 fn applied<Value: Owned + Copy, Update: Owned>(
   rule: Rule<Value, Update>,
@@ -104,6 +114,7 @@ pub spec fn is_relabeled<Update: Owned>(
 ) -> Bool {
   after.size == before.size and every i in 0..before.size {
     identical(after[i].update, before[i].update)
+      and after[i].origin == before[i].origin
       and after[i].lane == if before[i].lane == source { target } else { before[i].lane }
   }
 }
