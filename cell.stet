@@ -83,6 +83,12 @@ pub fn Cell.is_waiting_in(self, lane: Size) -> Bool {
   @spans.any(span => span.lane == lane)
 }
 
+// Whether any of the updates that wait in `lane` was filed under `origin`.
+pub fn Cell.has_waiting(self, lane: Size, origin: Size) -> Bool {
+  span = @spans.first_where(other => other.lane == lane) else return false
+  @queue[span.start..span.end].find_last_where(entry => entry.waits_under(origin)) is not none
+}
+
 // The lane whose draft is ready to be shown, if there is one.
 pub fn Cell.ready_lane(self) -> Size? {
   claim if result is some(lane) { @waits_in(lane) }

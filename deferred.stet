@@ -232,6 +232,36 @@ pub fn Scheduler.file(edit self, cell: Cell, lane: Lane, take update: Update, no
   @waiting = proof_only(@waiting + [filing])
 }
 
+// Files an update, and drops all those that were filed to this cell under this lane and still wait.
+// The lane keeps its deadline and its turn, so steady replacing can't hold it back.
+pub fn Scheduler.replace(
+  edit self,
+  cell: Cell,
+  lane: Lane,
+  take update: Update,
+  now: MonotonicTime,
+) {
+  @check_cell(cell)
+  @check_lane(lane)
+  leader = @leader_of(lane)
+  has_stale = @cells[cell.index].has_waiting(leader, lane.index)
+
+  // Filing comes first, so that the cell never has to leave its batch.
+  @file(cell, lane, update, now)
+  if not has_stale { return }
+  @discard_draft(cell)
+  @cells[cell.index].drop(leader, lane.index, is_replacing: true)
+}
+
+// A draft may include an update that's about to be dropped, or be positioned after one.
+fn Scheduler.discard_draft(edit self, cell: Cell) {
+  proved require cell.index < @cells.size
+
+  edit state = @cells[cell.index]
+  if state.ready_lane() is some(lane) { @lanes[lane].batch.unready.push(cell) }
+  state.discard_draft()
+}
+
 // Makes two lanes appear in the same version, along with any that are already tied to either. That
 // covers what's waiting now and what's filed before they're shown, and then the tie ends.
 pub fn Scheduler.tie(edit self, a: Lane, b: Lane) {

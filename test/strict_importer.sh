@@ -30,6 +30,7 @@ fn App.new() -> App {
 }
 
 fn App.press(edit self, key: Char) { @state.file(@cell, @typing, key, Clock.monotonic()) }
+fn App.retype(edit self, key: Char) { @state.replace(@cell, @typing, key, Clock.monotonic()) }
 fn App.tie_lanes(edit self) { @state.tie(@typing, @filter) }
 fn App.catch_up(edit self) { _ = @state.work(Clock.monotonic(), () => false) }
 fn App.text(self) -> Str { @state.get(@cell) }
@@ -38,7 +39,8 @@ fn App.is_filtering(self) -> Bool { @state.is_waiting(@filter) }
 
 fn main() {
   var app = App.new()
-  app.press('k')
+  app.press('j')
+  app.retype('k')
   app.tie_lanes()
   app.catch_up()
   Console.print("{app.text()} {app.is_current()} {app.is_filtering()}")

@@ -1,6 +1,6 @@
-// Compares the package with a plain model, which keeps every update forever and works out each
-// value from scratch. It was written from SPEC.md and NOTES.md, and shares no code with the
-// package.
+// Compares the package with a plain model, which keeps every update that isn't dropped and works
+// out each value from scratch. It was written from SPEC.md and NOTES.md, and shares no code with
+// the package.
 import deferred { Cell, Lane, Scheduler }
 import random
 
@@ -28,16 +28,26 @@ type Action =
   | add_cell
   | add_lane(Priority, Pick)
   | file(Pick, Pick)
+  | replace(Pick, Pick)
   | tie(Pick, Pick)
   | work(Few)
   | wait(Few)
   | go_back(Few)
 
-data Filed { number: Int, cell: Int, lane: Int, deadline: MonotonicTime, is_shown: Bool = false }
+// A lower `turn` goes first among equals. It's the update's number, unless that replaced others.
+data Filed {
+  number: Int,
+  cell: Int,
+  lane: Int,
+  deadline: MonotonicTime,
+  turn: Int,
+  is_shown: Bool = false,
+}
 
 type Model {
   terms: List<Terms> = [],
   updates: List<Filed> = [],
+  filed_count: Int = 0,
 
   // For each lane, all the lanes that have to appear with it, in order.
   groups: List<List<Int>> = [],
@@ -63,7 +73,7 @@ fn Model.is_overdue(self, lane: Int, now: MonotonicTime) -> Bool {
 // One of the lanes that should be worked on.
 fn Model.next(self, now: MonotonicTime) -> Int? {
   if @paused is some(lane) and @is_overdue(lane, now) { return lane }
-  waiting = @updates.filter(update => not update.is_shown)
+  waiting = @updates.filter(update => not update.is_shown).sorted_by(update => update.turn)
   overdue = waiting.filter(update => update.deadline <= now)
   if overdue.map(update => update.deadline).min() is some(earliest) {
     return waiting.first_where(update => {
@@ -75,6 +85,28 @@ fn Model.next(self, now: MonotonicTime) -> Int? {
   waiting.first_where(update => {
     @waiting(update.lane).any(other => @terms[other.lane].priority == highest)
   })?.lane
+}
+
+fn Model.file(edit self, cell: Int, lane: Int, now: MonotonicTime) {
+  // It can't have been overdue before it was filed.
+  deadline = max(now, now + @terms[lane].max_wait)
+  @updates.push(Filed { number: @filed_count, cell, lane, deadline, turn: @filed_count })
+  @filed_count += 1
+}
+
+fn Filed.is_stale(self, cell: Int, lane: Int) -> Bool {
+  @cell == cell and @lane == lane and not @is_shown
+}
+
+fn Model.replace(edit self, cell: Int, lane: Int, now: MonotonicTime) {
+  stale = @updates.filter(update => update.is_stale(cell, lane))
+  @updates.retain(update => not update.is_stale(cell, lane))
+  @file(cell, lane, now)
+  edit newest = @updates[@updates.size - 1]
+  for update in stale {
+    newest.deadline = min(newest.deadline, update.deadline)
+    newest.turn = min(newest.turn, update.turn)
+  }
 }
 
 fn Model.tie(edit self, a: Int, b: Int) {
@@ -122,12 +154,13 @@ fn Trial.add_lane(edit self, terms: Terms) {
 }
 
 fn Trial.file(edit self, cell: Int, lane: Int) {
-  number = @model.updates.size
-  @real.file(@cells[cell], @lanes[lane], number, @now)
+  @real.file(@cells[cell], @lanes[lane], @model.filed_count, @now)
+  @model.file(cell, lane, @now)
+}
 
-  // It can't have been overdue before it was filed.
-  deadline = max(@now, @now + @model.terms[lane].max_wait)
-  @model.updates.push(Filed { number, cell, lane, deadline })
+fn Trial.replace(edit self, cell: Int, lane: Int) {
+  @real.replace(@cells[cell], @lanes[lane], @model.filed_count, @now)
+  @model.replace(cell, lane, @now)
 }
 
 fn Trial.tie(edit self, a: Int, b: Int) {
@@ -141,6 +174,9 @@ fn Trial.act(edit self, action: Action) {
     :add_lane(priority, wait) => @add_lane(Terms { priority, max_wait: waits[wait % waits.size] })
     :file(cell, lane) => if @cells.size > 0 and @lanes.size > 0 {
       @file(cell % @cells.size, lane % @lanes.size)
+    }
+    :replace(cell, lane) => if @cells.size > 0 and @lanes.size > 0 {
+      @replace(cell % @cells.size, lane % @lanes.size)
     }
     :tie(a, b) => if @lanes.size > 0 { @tie(a % @lanes.size, b % @lanes.size) }
     :work(steps) => @work(steps)
@@ -234,6 +270,25 @@ test "long runs that add lanes and cells as they go agree with the model" (seed:
       8 => :go_back(1)
       9..=18 => :work(1 + rng.below(2))
       else => :file(rng.below(12), rng.below(12))
+    })
+  }
+
+  trial.finish()
+}
+
+// With fewer cells and lanes, more of what's dropped is in paused work, in a tie or overtaken.
+test "long runs that drop updates agree with the model" (seed: Int, cells: Few, lanes: Few) {
+  var rng = random.new(seed), trial = Trial.usual()
+  for _ in 0..120 {
+    cell = rng.below(cells)
+    lane = rng.below(lanes + 1)
+    trial.act(match rng.below(32) {
+      0..=1 => :tie(lane, rng.below(5))
+      2 => :wait(1 + rng.below(2))
+      3 => :go_back(1)
+      4..=13 => :work(1 + rng.below(2))
+      14..=21 => :file(cell, lane)
+      else => :replace(cell, lane)
     })
   }
 

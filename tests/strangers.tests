@@ -5,7 +5,16 @@ import tasks
 
 fn add(edit value: Int, amount: Int) { value += amount }
 
-type Call = get | is_settled | is_waiting | file_to_cell | file_to_lane | tie_first | tie_second
+type Call =
+  | get
+  | is_settled
+  | is_waiting
+  | file_to_cell
+  | file_to_lane
+  | replace_in_cell
+  | replace_in_lane
+  | tie_first
+  | tie_second
 
 fn call_with_stranger(call: Call) {
   var other = Scheduler<Int, Int>.new(add)
@@ -20,6 +29,8 @@ fn call_with_stranger(call: Call) {
     :is_waiting => _ = state.is_waiting(strange_lane)
     :file_to_cell => state.file(strange_cell, lane, 1, Clock.monotonic())
     :file_to_lane => state.file(cell, strange_lane, 1, Clock.monotonic())
+    :replace_in_cell => state.replace(strange_cell, lane, 1, Clock.monotonic())
+    :replace_in_lane => state.replace(cell, strange_lane, 1, Clock.monotonic())
     :tie_first => state.tie(strange_lane, lane)
     :tie_second => state.tie(lane, strange_lane)
   }

@@ -1,0 +1,144 @@
+// Replacing and withdrawing, as a caller sees them.
+import deferred { Cell, Lane, Outcome, Scheduler }
+
+// Applying `:forbidden` fails the test, even if the result is never shown.
+type Change = add(Int) | times(Int) | forbidden
+
+fn apply(edit value: Int, change: Change) {
+  match change {
+    :add(n) => value += n
+    :times(n) => value *= n
+    :forbidden => panic("a dropped update was applied")
+  }
+}
+
+type App { state: Scheduler<Int, Change>, slow: Lane, middle: Lane, fast: Lane, now: MonotonicTime }
+
+fn App.new() -> App {
+  var state = Scheduler<Int, Change>.new(apply)
+  slow = state.add_lane(priority: 1, max_wait: 5s)
+  middle = state.add_lane(priority: 2, max_wait: 1h)
+  fast = state.add_lane(priority: 3, max_wait: 250ms)
+  App { state, slow, middle, fast, now: Clock.monotonic() }
+}
+
+fn App.add_cell(edit self) -> Cell { @state.add_cell(1) }
+
+fn App.file(edit self, cell: Cell, lane: Lane, change: Change) {
+  @state.file(cell, lane, change, @now)
+}
+
+fn App.replace(edit self, cell: Cell, lane: Lane, change: Change) {
+  @state.replace(cell, lane, change, @now)
+}
+
+fn App.values(self, cells: [Cell]) -> List<Int> { cells.map(cell => @state.get(cell)) }
+
+// The shortest slice that there can be, which applies one update unless something is overdue.
+fn App.step(edit self) -> Outcome { @state.work(@now, () => true) }
+
+// Works without pausing, and checks that the version has just these lanes.
+fn App.show(edit self, lanes: [Lane]) {
+  expect @state.work(@now, () => false) is :shown(version)
+    and Set.of(version.lanes) == Set.of(lanes)
+}
+
+// Works until a version is shown, and returns how many updates that applied.
+fn App.count_steps(edit self) -> Int {
+  var steps = 1
+  while @step() is :paused { steps += 1 }
+  steps
+}
+
+test "a replacement is the latest in issue order, and takes back nothing that was shown" {
+  var app = App.new()
+  a = app.add_cell()
+  app.file(a, app.slow, each(Change.times(10), Change.forbidden))
+  app.file(a, app.fast, :add(2))
+  app.show([app.fast])
+  expect app.values([a]) == [3]
+  app.replace(a, app.slow, :times(100))
+  expect app.values([a]) == [3]
+  app.show([app.slow])
+  expect app.values([a]) == [300]
+  app.replace(a, app.slow, :add(5))
+  app.show([app.slow])
+  expect app.values([a]) == [305]
+}
+
+test "replacing leaves a tied lane's updates, and the lane's own in other cells" {
+  var app = App.new()
+  (a, b) = (app.add_cell(), app.add_cell())
+  app.state.tie(app.slow, app.middle)
+  app.file(a, app.slow, :add(1))
+  app.file(a, app.middle, :times(3))
+  app.file(a, app.slow, :add(4))
+  app.file(b, app.slow, :add(7))
+  app.replace(a, app.slow, :add(10))
+  app.show([app.slow, app.middle])
+  expect app.values([a, b]) == [13, 8] and app.step() == :idle
+}
+
+// Files ×10 to 1,000 cells, and pauses after 600 of those have been applied.
+fn App.pause_part_way(edit self) -> List<Cell> {
+  cells = List.filled_by(1000, _ => @add_cell())
+  for cell in cells { @file(cell, @slow, :times(10)) }
+  for _ in 0..600 { expect @step() == :paused }
+  cells
+}
+
+test "paused work that included a replaced update is never shown" {
+  var app = App.new()
+  cells = app.pause_part_way()
+  for cell in cells { app.replace(cell, app.slow, :times(7)) }
+  for _ in 0..999 {
+    expect app.step() == :paused and app.values(cells).all(value => value == 1)
+  }
+
+  expect app.step() is :shown(_) and app.values(cells).all(value => value == 7)
+}
+
+test "replacing in one cell keeps the paused work in the others" {
+  var app = App.new()
+  cells = app.pause_part_way()
+  replaced = cells[each(0, 399, 400, 999)]
+  app.replace(replaced, app.slow, :times(7))
+  expect app.count_steps() <= 401
+  expect app.values(cells) == cells.map(cell => if cell == replaced { 7 } else { 10 })
+}
+
+test "with nothing to drop, replacing keeps the paused work in its own cell too" {
+  var app = App.new()
+  cells = app.pause_part_way()
+  idle = app.state.add_lane(priority: 0, max_wait: 1h)
+  for cell in cells { app.replace(cell, idle, :add(1)) }
+  expect app.count_steps() == 400 and app.values(cells).all(value => value == 10)
+}
+
+test "steady replacing doesn't put off a lane's deadline" {
+  var app = App.new()
+  (a, b, c) = (app.add_cell(), app.add_cell(), app.add_cell())
+  for cell in [a, b] { app.file(cell, app.slow, :add(1)) }
+  for amount in [10, 20] {
+    app.now += 2s
+    for cell in [a, b] { app.replace(cell, app.slow, :add(amount)) }
+  }
+
+  app.now += 1s
+  app.file(c, app.fast, :add(2))
+  expect app.state.work(app.now, () => panic("overdue work asked whether to pause")) is :shown(_)
+  expect app.values([a, b, c]) == [21, 21, 1]
+}
+
+test "nor does it lose the lane its turn among equals" {
+  var app = App.new()
+  a = app.add_cell()
+  twin = app.state.add_lane(priority: 1, max_wait: 5s)
+  app.file(a, app.slow, :forbidden)
+  app.file(a, twin, :add(1))
+  app.replace(a, app.slow, :times(10))
+  app.show([app.slow])
+  expect app.values([a]) == [10]
+  app.show([twin])
+  expect app.values([a]) == [20]
+}
