@@ -45,8 +45,16 @@ type Batch {
 type Wait = Duration where it >= 0s
 
 // Tied lanes all use the batch of one of them, their leader. Any other lane is its own leader.
-// Cells only ever hear of leaders.
-type LaneState { priority: Int, max_wait: Wait, leader: Size, batch: Batch = Batch {} }
+// In a cell, an update always waits in its leader's lane.
+type LaneState {
+  priority: Int,
+  max_wait: Wait,
+  leader: Size,
+  batch: Batch = Batch {},
+
+  // The rank of just what was filed under this lane, for when one that's tied to it is withdrawn.
+  own_rank: Rank? = none,
+}
 
 pub type Scheduler<Value: Owned + Copy, Update: Owned> {
   rule: Rule<Value, Update>,
@@ -57,7 +65,8 @@ pub type Scheduler<Value: Owned + Copy, Update: Owned> {
   // The lane that the last slice left unfinished.
   paused: Lane? = none,
 
-  // Every update that has been filed and not yet shown.
+  // Every filing whose lane hasn't been shown or withdrawn since. That of a replaced update stays
+  // here, since its replacement keeps its deadline and its turn.
   waiting: ProofOnly<List<Filing>> = proof_only([]),
 }
   claim every state in @cells { identical(state.past.rule, @rule) }
@@ -71,17 +80,17 @@ pub type Scheduler<Value: Owned + Copy, Update: Owned> {
     }
   }
   claim every lane, state in @lanes { state.batch.is_accurate(@cells, lane) }
-  // The paused lane has work left, and only `work` changes which lane that is.
+  // The paused lane has work left, and only `work` and `withdraw` change which lane that is.
   claim if @paused is some(lane) {
     lane.index < @lanes.size and @lanes[@lanes[lane.index].leader].batch.rank is not none
   }
-  claim every pub method except [work] { @paused == old @paused }
+  claim every pub method except [work, withdraw] { @paused == old @paused }
   // A batch's rank is just the highest priority, the earliest deadline and the oldest of its
   // updates.
   claim ranks_cover(@lanes, @waiting) and ranks_are_earned(@lanes, @waiting)
   claim are_numbered(@waiting, @filed_count)
   claim every method { keeps_terms(old @lanes, @lanes) }
-  claim every pub method except [file, work] { @waiting == old @waiting }
+  claim every pub method except [file, replace, withdraw, work] { @waiting == old @waiting }
 
 // `apply` says what an update does to a cell's value. It may be called several times for one
 // update, on different values.
@@ -223,6 +232,7 @@ pub fn Scheduler.file(edit self, cell: Cell, lane: Lane, take update: Update, no
   spec filing = @filing(lane, now)
   rank = Rank { priority, deadline: now + max_wait, filed_after: @filed_count }
   leader = @leader_of(lane)
+  @lanes[lane.index].own_rank = rank.joined(@lanes[lane.index].own_rank)
   edit state = @cells[cell.index]
   edit batch = @lanes[leader].batch
   batch.add_rank(rank)
@@ -251,6 +261,43 @@ pub fn Scheduler.replace(
   if not has_stale { return }
   @discard_draft(cell)
   @cells[cell.index].drop(leader, lane.index, is_replacing: true)
+}
+
+// Drops every update that was filed under this lane and still waits, even if it's overdue. Returns
+// the cells that lost one, once each. The lane's ties stay, and so do the tied lanes' updates.
+pub fn Scheduler.withdraw(edit self, lane: Lane) -> List<Cell> {
+  @check_lane(lane)
+  if @lanes[lane.index].own_rank is none { return [] }
+  leader = @leader_of(lane)
+  affected =
+    @lanes[leader].batch.cells.filter(cell => @cells[cell.index].has_waiting(leader, lane.index))
+  for cell in affected { @discard_draft(cell) }
+  for cell in affected {
+    @cells[cell.index].drop(leader, lane.index, is_replacing: false)
+  }
+
+  @lanes[lane.index].own_rank = none
+  rank = joint_rank(@lanes, [Lane { index: leader }] + @lanes[leader].batch.followers)
+  edit batch = @lanes[leader].batch
+  batch.rank = rank
+  batch.cells = batch.cells.filter(cell => @cells[cell.index].is_waiting_in(leader))
+  batch.unready = batch.unready.filter(cell => @cells[cell.index].is_waiting_in(leader))
+  if rank is none and @paused is some(paused) and @lanes[paused.index].leader == leader {
+    @paused = none
+  }
+
+  @waiting = proof_only(filed_elsewhere(@waiting, [lane]))
+  affected
+}
+
+// The rank of all that was filed under these lanes.
+fn joint_rank(lanes: [LaneState], members: [Lane]) -> Rank? {
+  var joint: Rank? = none
+  for lane in members {
+    if lanes[lane.index].own_rank is some(rank) { joint = rank.joined(joint) }
+  }
+
+  joint
 }
 
 // A draft may include an update that's about to be dropped, or be positioned after one.
@@ -344,9 +391,7 @@ fn Batch.move_cells<Value: Owned + Copy, Update: Owned>(
 
 fn Batch.size(self) -> Int { @cells.size + @followers.size }
 
-fn Batch.add_rank(edit self, rank: Rank) {
-  @rank = if @rank is some(current) { current.joined(rank) } else { rank }
-}
+fn Batch.add_rank(edit self, rank: Rank) { @rank = rank.joined(@rank) }
 
 // Notes that a cell has more work for this batch, given how it stood before.
 fn Batch.add_cell(edit self, cell: Cell, was_waiting: Bool, was_ready: Bool) {
@@ -487,6 +532,7 @@ fn Scheduler.show(edit self, lane: Size) -> Version {
   show_cells(edit @cells, batch.cells, lane)
   lead(edit @lanes, batch.followers, none)
   shown = [Lane { index: lane }] + batch.followers
+  for member in shown { @lanes[member.index].own_rank = none }
   @waiting = proof_only(filed_elsewhere(@waiting, shown))
   prove every index, was in old @lanes { shown.has(Lane { index }) == (was.leader == lane) }
   proof keeps_other_ranks(old @lanes, old @waiting, @lanes, @waiting, lane)

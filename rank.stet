@@ -11,8 +11,9 @@ pub data Rank {
   filed_after: Size,
 }
 
-// The rank of two sets of updates that have to appear together.
-pub fn Rank.joined(self, other: Rank) -> Rank {
+// The rank of two sets of updates that have to appear together. The second may be empty.
+pub fn Rank.joined(self, waiting: Rank?) -> Rank {
+  other = waiting else return self
   Rank {
     priority: max(@priority, other.priority),
     deadline: min(@deadline, other.deadline),

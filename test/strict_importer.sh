@@ -31,6 +31,7 @@ fn App.new() -> App {
 
 fn App.press(edit self, key: Char) { @state.file(@cell, @typing, key, Clock.monotonic()) }
 fn App.retype(edit self, key: Char) { @state.replace(@cell, @typing, key, Clock.monotonic()) }
+fn App.cancel_filter(edit self) { _ = @state.withdraw(@filter) }
 fn App.tie_lanes(edit self) { @state.tie(@typing, @filter) }
 fn App.catch_up(edit self) { _ = @state.work(Clock.monotonic(), () => false) }
 fn App.text(self) -> Str { @state.get(@cell) }
@@ -42,6 +43,7 @@ fn main() {
   app.press('j')
   app.retype('k')
   app.tie_lanes()
+  app.cancel_filter()
   app.catch_up()
   Console.print("{app.text()} {app.is_current()} {app.is_filtering()}")
 }

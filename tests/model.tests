@@ -29,6 +29,7 @@ type Action =
   | add_lane(Priority, Pick)
   | file(Pick, Pick)
   | replace(Pick, Pick)
+  | withdraw(Pick)
   | tie(Pick, Pick)
   | work(Few)
   | wait(Few)
@@ -109,6 +110,14 @@ fn Model.replace(edit self, cell: Int, lane: Int, now: MonotonicTime) {
   }
 }
 
+// Returns the cell of each update that was dropped.
+fn Model.withdraw(edit self, lane: Int) -> List<Int> {
+  stale = @updates.filter(update => update.lane == lane and not update.is_shown)
+  @updates.retain(update => not stale.has(update))
+  if @paused is some(paused) and @waiting(paused).is_empty() { @paused = none }
+  stale.map(update => update.cell)
+}
+
 fn Model.tie(edit self, a: Int, b: Int) {
   group = Set.of(@groups[a] + @groups[b]).keys().sorted()
   for lane in group { @groups[lane] = group }
@@ -163,6 +172,11 @@ fn Trial.replace(edit self, cell: Int, lane: Int) {
   @model.replace(cell, lane, @now)
 }
 
+fn Trial.withdraw(edit self, lane: Int) {
+  wanted = @model.withdraw(lane).map(cell => @cells[cell])
+  expect has_just(@real.withdraw(@lanes[lane]), wanted)
+}
+
 fn Trial.tie(edit self, a: Int, b: Int) {
   @real.tie(@lanes[a], @lanes[b])
   @model.tie(a, b)
@@ -178,6 +192,7 @@ fn Trial.act(edit self, action: Action) {
     :replace(cell, lane) => if @cells.size > 0 and @lanes.size > 0 {
       @replace(cell % @cells.size, lane % @lanes.size)
     }
+    :withdraw(lane) => if @lanes.size > 0 { @withdraw(lane % @lanes.size) }
     :tie(a, b) => if @lanes.size > 0 { @tie(a % @lanes.size, b % @lanes.size) }
     :work(steps) => @work(steps)
     :wait(ticks) => @now += 10ms * ticks
@@ -288,6 +303,7 @@ test "long runs that drop updates agree with the model" (seed: Int, cells: Few, 
       3 => :go_back(1)
       4..=13 => :work(1 + rng.below(2))
       14..=21 => :file(cell, lane)
+      22..=24 => :withdraw(lane)
       else => :replace(cell, lane)
     })
   }

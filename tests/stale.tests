@@ -142,3 +142,103 @@ test "nor does it lose the lane its turn among equals" {
   app.show([twin])
   expect app.values([a]) == [20]
 }
+
+test "withdrawing drops paused work, and keeps what overtook it" {
+  var app = App.new()
+  (a, b) = (app.add_cell(), app.add_cell())
+  for cell in [a, b] { app.file(cell, app.slow, :times(10)) }
+  app.file(a, app.fast, :add(2))
+  app.show([app.fast])
+  expect app.values([a]) == [3] and app.step() == :paused
+  expect app.state.withdraw(app.slow) == [a, b]
+  expect app.values([a, b]) == [3, 1] and app.state.is_settled(a) and app.state.is_settled(b)
+  expect not app.state.is_waiting(app.slow) and app.step() == :idle
+  expect app.state.withdraw(app.slow).is_empty()
+  expect app.state.withdraw(app.fast).is_empty() and app.values([a]) == [3]
+}
+
+test "a withdrawn lane stays tied, but no longer lends its priority or its deadline" {
+  var app = App.new()
+  (a, b, c) = (app.add_cell(), app.add_cell(), app.add_cell())
+  app.file(a, app.slow, :add(1))
+  app.file(b, app.fast, :add(1))
+  app.file(c, app.middle, :add(1))
+  if each(true, false) {
+    app.state.tie(app.slow, app.fast)
+  } else {
+    app.state.tie(app.fast, app.slow)
+  }
+
+  expect app.state.withdraw(app.fast) == [b]
+  app.now += 1s
+  app.show([app.middle])
+  expect app.values([a, b, c]) == [1, 1, 2]
+  app.file(b, app.fast, :add(5))
+  app.show([app.slow, app.fast])
+  expect app.values([a, b]) == [2, 6]
+}
+
+test "overdue work can be withdrawn, and a later filing starts a fresh wait" {
+  var app = App.new()
+  (a, b) = (app.add_cell(), app.add_cell())
+  app.file(a, app.slow, each(Change.add(1), Change.forbidden))
+  app.now += 6s
+  expect app.state.withdraw(app.slow) == [a]
+  app.file(a, app.slow, :add(5))
+  app.now += 4s
+  app.file(b, app.fast, :add(2))
+  app.show([app.fast])
+  expect app.values([a, b]) == [1, 3]
+  app.now += 1s
+  app.file(b, app.fast, :add(2))
+  app.show([app.slow])
+  expect app.values([a, b]) == [6, 3]
+}
+
+test "a replaced update's deadline outlasts the withdrawal of a tied lane" {
+  var app = App.new()
+  a = app.add_cell()
+  app.state.tie(app.slow, app.middle)
+  app.file(a, app.slow, :forbidden)
+  app.file(a, app.middle, :forbidden)
+  app.now += 4s
+  app.replace(a, app.slow, :add(1))
+  expect app.state.withdraw(app.middle) == [a]
+  app.now += 1s
+  app.file(a, app.fast, :times(10))
+  app.show([app.slow, app.middle])
+  expect app.values([a]) == [2]
+}
+
+test "withdrawing keeps paused work in the cells that lose nothing, whether or not it's tied" {
+  var app = App.new()
+  cells = app.pause_part_way()
+  if each(true, false) { app.state.tie(app.slow, app.middle) }
+  app.file(cells[999], app.middle, :forbidden)
+  expect app.state.withdraw(app.middle) == [cells[999]]
+  expect app.count_steps() <= 401 and app.values(cells).all(value => value == 10)
+}
+
+test "paused work is shown at once if all that it had left to do is withdrawn" {
+  var app = App.new()
+  (a, b) = (app.add_cell(), app.add_cell())
+  app.state.tie(app.slow, app.middle)
+  app.file(a, app.middle, :forbidden)
+  app.file(b, app.slow, :add(1))
+  expect app.step() == :paused and app.state.withdraw(app.middle) == [a]
+  expect app.step() is :shown(version) and version.cells == [b] and app.values([a, b]) == [1, 2]
+}
+
+test "paused work keeps its turn among overdue lanes only if something still waits in it" {
+  var app = App.new()
+  cells = app.pause_part_way()
+  is_left_waiting = each(true, false)
+  app.state.tie(app.slow, app.middle)
+  if is_left_waiting { app.file(cells[0], app.middle, :add(1)) }
+  expect app.state.withdraw(app.slow) == cells
+  app.file(cells[0], app.slow, :add(1))
+  app.file(cells[1], app.fast, :add(1))
+  app.now += 5s
+  if is_left_waiting { app.show([app.slow, app.middle]) }
+  app.show([app.fast])
+}

@@ -13,6 +13,7 @@ type Call =
   | file_to_lane
   | replace_in_cell
   | replace_in_lane
+  | withdraw
   | tie_first
   | tie_second
 
@@ -31,6 +32,7 @@ fn call_with_stranger(call: Call) {
     :file_to_lane => state.file(cell, strange_lane, 1, Clock.monotonic())
     :replace_in_cell => state.replace(strange_cell, lane, 1, Clock.monotonic())
     :replace_in_lane => state.replace(cell, strange_lane, 1, Clock.monotonic())
+    :withdraw => _ = state.withdraw(strange_lane)
     :tie_first => state.tie(strange_lane, lane)
     :tie_second => state.tie(lane, strange_lane)
   }
