@@ -92,9 +92,72 @@ fn many_lanes(count: Size, are_tied: Bool) {
   bench.check(cell, mixed(List.filled_by(count, number => number)))
 }
 
+fn many_replaced_cells() {
+  var bench = Bench.new()
+  cells = List.filled_by(100_000, _ => bench.state.add_cell(0))
+  timed(
+    "replace 25 times in {cells.size} cells",
+    () => for number in 1..=25 {
+      for cell in cells { bench.state.replace(cell, bench.slow, number, bench.now) }
+    },
+  )
+
+  // Each of the shortest slices applies one update.
+  var steps = 1
+  while bench.state.work(bench.now, () => true) is :paused { steps += 1 }
+  if steps != cells.size { panic("replaced updates were applied") }
+  for cell in cells { bench.check(cell, 25) }
+
+  bench.state.file(cells[0], bench.slow, 2, bench.now)
+  timed(
+    "  {load} more in one cell, behind another lane",
+    () => for _ in 0..load { bench.state.replace(cells[0], bench.fast, 1, bench.now) },
+  )
+
+  _ = bench.finish()
+  bench.check(cells[0], mixed([25, 2, 1]))
+}
+
+// The keystrokes have to be kept for replay, so the queue grows, but the calls mustn't slow down.
+fn drop_in_long_queue(are_tied: Bool) {
+  var bench = Bench.new()
+  cell = bench.state.add_cell(0)
+  filter = bench.state.add_lane(priority: 1, max_wait: 5s)
+  bench.state.file(cell, bench.slow, 0, bench.now)
+  if are_tied { bench.state.tie(filter, bench.slow) }
+  title = "{load} keystrokes in one cell, each replacing in {if are_tied { "a tied" } else { "another" }} lane"
+  timed(
+    title,
+    () => for number in 1..=load {
+      bench.press_key(cell, number)
+      if not are_tied and number % 2 == 0 { _ = bench.state.withdraw(filter) }
+      bench.state.replace(cell, filter, number + 1, bench.now)
+    },
+  )
+
+  _ = bench.finish()
+  bench.check(cell, mixed(List.filled_by(load + 2, number => number)))
+}
+
+fn many_withdrawn_cells() {
+  var bench = Bench.new()
+  cells = List.filled_by(load, _ => bench.state.add_cell(0))
+  for cell in cells { bench.state.file(cell, bench.slow, 1, bench.now) }
+  for cell in cells { bench.press_key(cell, 2) }
+  timed("withdraw from {load} cells", () => {
+    if bench.state.withdraw(bench.slow).size != load { panic("a cell wasn't returned") }
+  })
+
+  if bench.state.work(bench.now, () => true) is not :idle { panic("withdrawn work still waits") }
+  for cell in cells { bench.check(cell, 2) }
+}
+
 fn main() {
   many_cells()
   one_long_queue()
   many_lanes(3000, are_tied: false)
   many_lanes(3000, are_tied: true)
+  many_replaced_cells()
+  many_withdrawn_cells()
+  drop_in_long_queue(are_tied: false)
 }

@@ -242,3 +242,18 @@ test "paused work keeps its turn among overdue lanes only if something still wai
   if is_left_waiting { app.show([app.slow, app.middle]) }
   app.show([app.fast])
 }
+
+// test/large.stet does the same at full size.
+test "however often an update is replaced, only the last is applied" {
+  var app = App.new()
+  cells = List.filled_by(100, _ => app.add_cell())
+  for amount in 1..=25 {
+    for cell in cells { app.replace(cell, app.slow, :add(amount)) }
+  }
+
+  expect app.count_steps() == 100 and app.values(cells).all(value => value == 26)
+  app.file(cells[0], app.slow, :times(2))
+  for _ in 0..1000 { app.replace(cells[0], app.middle, :add(1)) }
+  expect app.count_steps() == 1 and app.count_steps() == 2
+  expect app.values([cells[0]]) == [53] and app.step() == :idle
+}
