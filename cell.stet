@@ -286,7 +286,9 @@ internal fn Cell.drop(edit self, lane: Size, origin: Size, is_replacing: Bool) {
 
   span = @span_of(lane)
   end = if is_replacing { span.end - 1 } else { span.end }
-  gaps = remove_waiting(edit @queue, span.start, end, origin)
+  start = search_start(@queue, span.start, end, origin)
+  if is_replacing { @queue[end].has_replaced = true }
+  gaps = remove_waiting(edit @queue, start, end, origin)
   for edit other in @spans {
     other.start = closed_up(other.start, gaps)
     other.end = closed_up(other.end, gaps)
@@ -300,6 +302,18 @@ internal fn Cell.drop(edit self, lane: Size, origin: Size, is_replacing: Bool) {
 
   // A list keeps its room otherwise. This copies fewer entries than were dropped.
   if gaps.size > @queue.size { @queue.shrink_to_fit() }
+}
+
+// No entry of the range that waits under `origin` comes before this. A tied lane's updates may make
+// the range much longer, and steady replacing mustn't go through it all each time.
+fn search_start<Update: Owned>(
+  queue: [Entry<Update>],
+  start: Size,
+  end: Size,
+  origin: Size,
+) -> Size {
+  latest = queue[start..end].find_last_where(entry => entry.origin == origin and entry.has_replaced)
+  start + (latest else 0)
 }
 
 // Removes the entries in a range that wait under `origin`, and returns where they were. It leaves

@@ -27,6 +27,9 @@ pub data Entry<Update: Owned> {
 
   // The lane that it was filed under.
   origin: Size,
+
+  // If it replaced others, no older update waits under its origin, so a search can stop here.
+  has_replaced: Bool = false,
 }
 
 // Whether the update was filed under this lane, and hasn't been shown.

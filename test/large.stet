@@ -160,4 +160,5 @@ fn main() {
   many_replaced_cells()
   many_withdrawn_cells()
   drop_in_long_queue(are_tied: false)
+  drop_in_long_queue(are_tied: true)
 }
