@@ -1,5 +1,5 @@
-// A search box above a long list. A filter is queued for every row, and the keys that the user
-// types after that appear first.
+// A search box above a long list. Each key replaces the filter that's queued for every row, so the
+// keys appear first, and then only the last filter is applied.
 import deferred { Cell, Scheduler }
 
 const row_count = 300_000
@@ -28,16 +28,18 @@ fn main() {
   rows = List.filled_by(row_count, number => state.add_cell(Row { text: "order {number}" }))
   draw(state, search_box, rows)
 
-  for row in rows {
-    state.file(row, filtering, :filter("777"), Clock.monotonic())
-  }
-
   // This is the event loop. It takes any input, and then works for a slice of 2 ms.
-  var keys = "tea".char_list().reversed()
+  var keys = "777".char_list().reversed(), typed = ""
   loop {
     now = Clock.monotonic()
-    if keys.pop() is some(key) { state.file(search_box, typing, :append(key), now) }
-    match state.work(now, () => Clock.monotonic() - now >= 2ms) {
+    if keys.pop() is some(key) {
+      typed.push_char(key)
+      for row in rows { state.replace(row, filtering, :filter(typed), now) }
+      state.file(search_box, typing, :append(key), now)
+    }
+
+    start = Clock.monotonic()
+    match state.work(start, () => Clock.monotonic() - start >= 2ms) {
       :idle => break
       :paused => {}
       :shown(_) => draw(state, search_box, rows)
