@@ -4,7 +4,11 @@
 // The functions that have a `proved require` are `internal`. If they were `pub`, every importer's
 // release would have to prove much of the package again.
 
-import ./history { Rule, Entry, apply_update, is_included, is_relabeled, replayed, same_updates }
+import ./history {
+  Rule, Entry, apply_update, is_included, is_relabeled, is_stale, replayed, same_updates,
+  without_stale,
+}
+import ./stale { are_marks_true, closed_up, gaps_before, place }
 
 // The part of the queue from a lane's first waiting update to its last.
 type Span { lane: Size, start: Size, end: Size }
@@ -58,6 +62,7 @@ pub type Cell<Value: Owned + Copy, Update: Owned> {
     and every i in @shown_end..@queue.size { @queue[i].lane is not none }
   claim @shown_end == 0 or @queue.get(@shown_end - 1) is some(entry) and entry.lane is none
   claim are_spans_of(@spans, @queue)
+  claim are_marks_true(@queue)
   claim @shown_end == 0 or @base is not none
   claim if @draft is some(draft) {
     draft.is_sound(@past, @queue) and any span in @spans { span.lane == draft.lane }
@@ -85,6 +90,8 @@ pub fn Cell.is_waiting_in(self, lane: Size) -> Bool {
 
 // Whether any of the updates that wait in `lane` was filed under `origin`.
 pub fn Cell.has_waiting(self, lane: Size, origin: Size) -> Bool {
+  claim if @has_all_in(lane, origin) { result == @waits_under(origin) }
+
   span = @spans.first_where(other => other.lane == lane) else return false
   @queue[span.start..span.end].find_last_where(entry => entry.waits_under(origin)) is not none
 }
@@ -282,83 +289,195 @@ pub fn Cell.discard_draft(edit self) {
 // Drops the waiting updates that were filed under `origin`, all of which wait in `lane`. If the
 // newest one is a replacement for the others, it stays.
 internal fn Cell.drop(edit self, lane: Size, origin: Size, is_replacing: Bool) {
-  proved require @waits_in(lane) and not @has_draft()
-
-  span = @span_of(lane)
-  end = if is_replacing { span.end - 1 } else { span.end }
-  start = search_start(@queue, span.start, end, origin)
-  if is_replacing { @queue[end].has_replaced = true }
-  gaps = remove_waiting(edit @queue, start, end, origin)
-  for edit other in @spans {
-    other.start = closed_up(other.start, gaps)
-    other.end = closed_up(other.end, gaps)
+  proved require @waits_in(lane) and not @has_draft() and @has_all_in(lane, origin)
+  proved require if is_replacing {
+    @history().last() is some(newest) and is_stale(newest, origin)
   }
 
-  @shown_end = closed_up(@shown_end, gaps)
-  @spans.retain(other => other.lane != lane)
-  left = find_span(@queue, lane, closed_up(span.start, gaps), closed_up(span.end, gaps))
-  if left is some(narrowed) { @spans.push(narrowed) }
+  spec before = (old self).history()
+  claim if is_replacing {
+    newest = Entry { ..before[before.size - 1], has_replaced: true }
+    identical(@history(), without_stale(before[..before.size - 1], origin) + [newest])
+  } else {
+    identical(@history(), without_stale(before, origin))
+  }
+
+  claim @has_lost_only_in(old self, lane) and if is_replacing { @waits_in(lane) }
+
+  size = @queue.size
+  @remove(lane, origin, if is_replacing { size - 1 } else { size })
+  spec cut = before.size - if is_replacing { 1 } else { 0 }
+  proof stale.keeps_retired(@past.retired, (old @queue)[..cut - @past.retired.size], origin)
+  prove identical(before[..cut], @past.retired + (old @queue)[..cut - @past.retired.size])
+  prove identical(@history(), without_stale(before[..cut], origin) + before[cut..])
+  spec removed = @history()
+  if is_replacing { @mark_newest() }
+  prove if is_replacing {
+    identical(
+      @history(),
+      removed[..removed.size - 1] + [Entry { ..before[cut], has_replaced: true }],
+    )
+  }
+
+  dropped_count = size - @queue.size
   @retire_shown()
 
   // A list keeps its room otherwise. This copies fewer entries than were dropped.
-  if gaps.size > @queue.size { @queue.shrink_to_fit() }
+  if dropped_count > @queue.size { @queue.shrink_to_fit() }
 }
 
-// No entry of the range that waits under `origin` comes before this. A tied lane's updates may make
-// the range much longer, and steady replacing mustn't go through it all each time.
-fn search_start<Update: Owned>(
-  queue: [Entry<Update>],
-  start: Size,
-  end: Size,
-  origin: Size,
-) -> Size {
-  latest = queue[start..end].find_last_where(entry => entry.origin == origin and entry.has_replaced)
-  start + (latest else 0)
-}
+// Removes the entries before `end` that wait under `origin`.
+fn Cell.remove(edit self, lane: Size, origin: Size, end: Size) {
+  proved require @waits_in(lane) and not @has_draft() and @has_all_in(lane, origin)
+  proved require end <= @queue.size <= end + 1
+  spec before = old @queue
+  claim identical(@queue, without_stale(before[..end], origin) + before[end..])
+  claim identical(@past, old @past) and @has_lost_only_in(old self, lane)
 
-// Removes the entries in a range that wait under `origin`, and returns where they were. It leaves
-// the queue before that range alone, however long it is.
-fn remove_waiting<Update: Owned>(
-  edit queue: List<Entry<Update>>,
-  start: Size,
-  end: Size,
-  origin: Size,
-) -> List<Size> {
-  var gaps = List<Size>()
-  for at in start..queue.size {
-    if at < end and queue[at].waits_under(origin) {
-      gaps.push(at)
-    } else {
-      queue.swap(at - gaps.size, at)
+  span = @span_of(lane)
+  prove every i in 0..before.size { identical(before[i], @history()[@past.retired.size + i]) }
+  prove every i in 0..before.size {
+    if is_stale(before[i], origin) { before[i].lane == lane }
+  }
+
+  start = stale.search_start(@queue, span.start, end, origin)
+  gaps = stale.remove_waiting(edit @queue, start, end, origin)
+  @spans.retain(other => other.lane != lane)
+  spec others = @spans
+  close_up(edit @spans, gaps)
+  @shown_end = closed_up(@shown_end, gaps)
+  proof {
+    stale.kept_is_filtered(before, origin, end, before.size)
+    stale.keeps_shown(@past.rule, @past.initial, @past.retired, before, origin, end, before.size)
+    same_updates(
+      @past.rule,
+      @past.initial,
+      @past.retired.size,
+      @past.retired + before,
+      none,
+      @past.retired + @queue,
+      none,
+    )
+    stale.keeps_marks(before, origin, end)
+    stale.keeps_range(before, origin, end, lane, span.start, span.end)
+    stale.keeps_range(before, origin, end, none, 0, old @shown_end)
+    if old @shown_end > 0 {
+      stale.keeps_entry(before, origin, end, old @shown_end - 1, before.size)
+    }
+
+    prove every i in 0..others.size { @spans[i].covers(@queue) } by {
+      others[i].survives(@spans[i], before, origin, end)
+    }
+
+    prove every entry in @queue {
+      if entry.lane is some(other) and other != lane {
+        any known in @spans { known.lane == other }
+      }
     }
   }
 
-  queue.truncate(queue.size - gaps.size)
-  gaps
+  left = find_span(@queue, lane, closed_up(span.start, gaps), closed_up(span.end, gaps))
+  if left is some(narrowed) { @spans.push(narrowed) }
 }
 
-// Where a position ends up once the entries at `gaps` are gone.
-fn closed_up(at: Size, gaps: [Size]) -> Size { at - gaps.count(gap => gap < at) }
+fn close_up(edit spans: List<Span>, gaps: [Size]) {
+  proved require every span in spans {
+    gaps_before(span.start, gaps) <= span.start and gaps_before(span.end, gaps) <= span.end
+  }
+
+  claim spans.size == old spans.size
+    and every i, was in old spans { spans[i].is_closed_up(was, gaps) }
+
+  for done, edit span in spans {
+    invariant every i, was in old spans {
+      if i < done { spans[i].is_closed_up(was, gaps) } else { spans[i] == was }
+    }
+
+    span.start = closed_up(span.start, gaps)
+    span.end = closed_up(span.end, gaps)
+  }
+}
 
 // The lane's span, if it has any updates left. They're all known to be within the range.
 fn find_span<Update: Owned>(queue: [Entry<Update>], lane: Size, start: Size, end: Size) -> Span? {
+  proved require start <= end <= queue.size
+  proved require every i in 0..queue.size {
+    if queue[i].lane == lane { start <= i < end }
+  }
+
+  claim if result is some(span) {
+    span.lane == lane and span.covers(queue)
+  } else {
+    every entry in queue { entry.lane != lane }
+  }
+
   first = try queue[start..end].find_where(entry => entry.lane == lane)
   last = try queue[start..end].find_last_where(entry => entry.lane == lane)
   Span { lane, start: start + first, end: start + last + 1 }
 }
 
+fn Cell.mark_newest(edit self) {
+  proved require @queue.last() is some(newest)
+    and not @has_draft()
+    and every i in 0..@queue.size - 1 { not is_stale(@queue[i], newest.origin) }
+  spec last = old @queue.size - 1
+  claim identical(
+    @queue,
+    (old @queue)[..last] + [Entry { ..(old @queue)[last], has_replaced: true }],
+  )
+  claim identical(@past, old @past)
+    and identical(@shown, old @shown)
+    and @spans == old @spans
+    and not @has_draft()
+
+  @queue[@queue.size - 1].has_replaced = true
+  proof {
+    @past.same_value(old @queue, none, @queue, none, @queue.size)
+    @past.same_value(old @queue, none, @queue, none, 0)
+  }
+}
+
 // If nothing that waits has been overtaken, the shown updates will never be replayed.
 fn Cell.retire_shown(edit self) {
+  proved require not @has_draft()
+  claim identical(@history(), (old self).history())
+  claim every lane: Size { @waits_in(lane) == (old self).waits_in(lane) }
+  claim identical(@shown, old @shown) and not @has_draft()
+  claim identical(@past.rule, old @past.rule) and identical(@past.initial, old @past.initial)
+
   if @shown_end == 0 or @spans.any(span => span.start < @shown_end) { return }
 
+  proof @past.skip_to(@queue, @shown_end, @queue.size, none)
   @past = proof_only(Past { ..@past, retired: @past.retired + @queue[..@shown_end] })
   @queue.remove_range(0, @shown_end)
+  prove identical(@past.retired + @queue, old @past.retired + old @queue)
   shift(edit @spans, @shown_end)
   @shown_end = 0
   @base = none
 }
 
 pub spec fn Cell.has_draft(self) -> Bool { @draft is not none }
+
+// An update that was filed under this lane is waiting here.
+pub spec fn Cell.waits_under(self, origin: Size) -> Bool {
+  any entry in @history() { is_stale(entry, origin) }
+}
+
+// Every waiting update that was filed under `origin` waits in `lane`.
+pub spec fn Cell.has_all_in(self, lane: Size, origin: Size) -> Bool {
+  every entry in @history() {
+    if is_stale(entry, origin) { entry.lane == lane }
+  }
+}
+
+// The cell shows the same value, has no draft, and waits in the same lanes, apart from this one.
+pub spec fn Cell.has_lost_only_in(self, before: Cell<Value, Update>, lane: Size) -> Bool {
+  identical(@shown, before.shown)
+    and identical(@past.rule, before.past.rule)
+    and identical(@past.initial, before.past.initial)
+    and not @has_draft()
+    and every other: Size { other == lane or @waits_in(other) == before.waits_in(other) }
+}
 
 // Every update that was ever filed to the cell, in issue order.
 pub spec fn Cell.history(self) -> [Entry<Update>] { @past.retired + @queue }
@@ -480,4 +599,30 @@ proof fn Past.same_value(
 proof fn Past.skip_to(self, queue: [Entry<Update>], start: Int, end: Int, lane: Size?) {
   require 0 <= start <= end <= queue.size, every i in start..end { not is_included(queue[i], lane) }
   claim identical(@value_after(queue, start, lane), @value_after(queue, end, lane))
+}
+
+spec fn Span.is_closed_up(self, was: Span, gaps: [Size]) -> Bool {
+  @lane == was.lane
+    and @start == was.start - gaps_before(was.start, gaps)
+    and @end == was.end - gaps_before(was.end, gaps)
+}
+
+// A lane that loses nothing still has a span, whose ends move with their entries.
+proof fn Span.survives<Update: Owned>(
+  self,
+  moved: Span,
+  queue: [Entry<Update>],
+  origin: Size,
+  end: Int,
+) {
+  require @covers(queue),
+    every entry in queue { entry.lane != @lane or not is_stale(entry, origin) }
+  require moved.lane == @lane,
+    moved.start == place(queue, origin, end, @start),
+    moved.end == place(queue, origin, end, @end)
+  claim moved.covers(stale.kept(queue, origin, end, queue.size))
+
+  stale.keeps_range(queue, origin, end, @lane, @start, @end)
+  stale.keeps_entry(queue, origin, end, @start, queue.size)
+  stale.keeps_entry(queue, origin, end, @end - 1, queue.size)
 }

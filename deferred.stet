@@ -6,10 +6,10 @@
 
 pub module
 
-part terms
+part terms, origins
 
 import ./cell as cells
-import ./history { Entry, Rule, apply_update, in_issue_order, replayed }
+import ./history { Entry, Rule, apply_update, in_issue_order, is_stale, replayed, without_stale }
 import ./rank { Rank, is_fair_choice, is_first_in_line, is_late }
 
 // This is as far as a Size counts. It would take centuries to file so many updates.
@@ -88,6 +88,11 @@ pub type Scheduler<Value: Owned + Copy, Update: Owned> {
   // A batch's rank is just the highest priority, the earliest deadline and the oldest of its
   // updates.
   claim ranks_cover(@lanes, @waiting) and ranks_are_earned(@lanes, @waiting)
+  // So is each lane's own rank, of just the updates that were filed under it.
+  claim are_own_ranks_exact(@lanes, @waiting)
+  // An update waits under the leader of the lane that it was filed under. A lane has a rank of its
+  // own just when it has such an update.
+  claim are_origins_sound(@cells, @lanes)
   claim are_numbered(@waiting, @filed_count)
   claim every method { keeps_terms(old @lanes, @lanes) }
   claim every pub method except [file, replace, withdraw, work] { @waiting == old @waiting }
@@ -159,7 +164,8 @@ pub fn Scheduler.is_settled(self, cell: Cell) -> Bool {
 pub fn Scheduler.is_waiting(self, lane: Lane) -> Bool {
   claim never panics except [refuse]
   claim before refuse { lane.index >= @lanes.size }
-  claim result == any filing in @waiting { @are_tied(filing.lane, lane) }
+  claim result == @has_filing_in(lane)
+  claim result == any state in @cells { state.waits_in(@leader_of(lane)) }
 
   @check_lane(lane)
   @lanes[@leader_of(lane)].batch.rank is not none
@@ -251,49 +257,212 @@ pub fn Scheduler.replace(
   take update: Update,
   now: MonotonicTime,
 ) {
+  claim never panics except [refuse]
+  claim before refuse {
+    cell.index >= old @cells.size
+      or lane.index >= old @lanes.size
+      or old @filed_count == max_filed_count
+  }
+
+  // The cell's history loses just what waited under this lane, and the update goes at its end.
+  spec newest = Entry {
+    update: old update,
+    lane: (old self).leader_of(lane),
+    origin: lane.index,
+    has_replaced: (old @cells)[cell.index].waits_under(lane.index),
+  }
+
+  claim identical(@history(cell), without_stale((old self).history(cell), lane.index) + [newest])
+
+  // The other cells are untouched, along with any paused work in them.
+  claim every index, state in @cells {
+    index == cell.index or identical(state, (old @cells)[index])
+  }
+
+  claim keeps_values(old @cells, @cells) and apply_update never called
+  claim every index, state in @lanes { state.leader == (old @lanes)[index].leader }
+
+  // Every lane is ranked just as `file` would have left it.
+  claim @waiting == old @waiting + [(old self).filing(lane, now)]
+  claim postpones_nothing(old self, self)
+
   @check_cell(cell)
   @check_lane(lane)
   leader = @leader_of(lane)
+  proof @origins_follow_leader(lane)
   has_stale = @cells[cell.index].has_waiting(leader, lane.index)
 
   // Filing comes first, so that the cell never has to leave its batch.
   @file(cell, lane, update, now)
-  if not has_stale { return }
+  if has_stale { @drop_replaced(cell, lane) }
+}
+
+fn Scheduler.drop_replaced(edit self, cell: Cell, lane: Lane) {
+  proved require cell.index < @cells.size and lane.index < @lanes.size
+  proved require @history(cell).last() is some(newest) and is_stale(newest, lane.index)
+  spec before = (old self).history(cell)
+  spec newest = Entry { ..before[before.size - 1], has_replaced: true }
+  claim identical(@history(cell), without_stale(before[..before.size - 1], lane.index) + [newest])
+  claim every index, state in @cells {
+    index == cell.index or identical(state, (old @cells)[index])
+  }
+
+  claim keeps_values(old @cells, @cells) and keeps_batches(old @lanes, @lanes)
+  claim @waiting == old @waiting and @paused == old @paused
+
   @discard_draft(cell)
-  @cells[cell.index].drop(leader, lane.index, is_replacing: true)
+  proof @origins_follow_leader(lane)
+  spec undropped = @cells
+  @cells[cell.index].drop(@leader_of(lane), lane.index, is_replacing: true)
+  proof replacing_keeps_origins(undropped, @cells, @lanes, cell.index, lane.index)
 }
 
 // Drops every update that was filed under this lane and still waits, even if it's overdue. Returns
 // the cells that lost one, once each. The lane's ties stay, and so do the tied lanes' updates.
 pub fn Scheduler.withdraw(edit self, lane: Lane) -> List<Cell> {
+  claim never panics except [refuse]
+  claim before refuse { lane.index >= old @lanes.size }
+
+  // Each history loses just what waited under this lane. The cells that had none of that are
+  // untouched, along with any paused work in them.
+  claim is_withdrawn_from(old @cells, @cells, result, lane.index)
+  claim lists_just_those_under(result, old @cells, lane.index)
+  claim if result.is_empty() { identical(self, old self) }
+  claim keeps_values(old @cells, @cells) and apply_update never called
+  claim @lanes.size == old @lanes.size
+    and every index, state in @lanes { state.leader == (old @lanes)[index].leader }
+
+  // Every lane is ranked by what's left.
+  claim @waiting == filed_elsewhere(old @waiting, [lane])
+  claim @paused
+    == if old @paused is some(paused) and @has_filing_in(paused) { paused } else { none }
+
   @check_lane(lane)
-  if @lanes[lane.index].own_rank is none { return [] }
-  leader = @leader_of(lane)
-  affected =
-    @lanes[leader].batch.cells.filter(cell => @cells[cell.index].has_waiting(leader, lane.index))
-  for cell in affected { @discard_draft(cell) }
-  for cell in affected {
-    @cells[cell.index].drop(leader, lane.index, is_replacing: false)
+  proof @origins_follow_leader(lane)
+  if @lanes[lane.index].own_rank is none {
+    proof filter_all(@waiting, filing => not [lane].has(filing.lane))
+    return []
   }
 
+  affected = @cells_under(lane)
+  for done, cell in affected {
+    invariant differs_only_in_drafts(old self, self) and @paused == old @paused
+    invariant every index, state in @cells {
+      if affected[..done].has(Cell { index }) {
+        not state.has_draft()
+      } else {
+        identical(state, (old @cells)[index])
+      }
+    }
+
+    @discard_draft(cell)
+  }
+
+  @drop_lane(lane, affected)
+  affected
+}
+
+// The cells where an update that was filed under this lane is waiting.
+fn Scheduler.cells_under(self, lane: Lane) -> List<Cell> {
+  proved require lane.index < @lanes.size
+  claim lists_just_those_under(result, @cells, lane.index)
+
+  leader = @leader_of(lane)
+  proof @origins_follow_leader(lane)
+  @lanes[leader].batch.cells.filter(cell => @cells[cell.index].has_waiting(leader, lane.index))
+}
+
+fn Scheduler.drop_lane(edit self, lane: Lane, affected: [Cell]) {
+  proved require lane.index < @lanes.size and lists_just_those_under(affected, @cells, lane.index)
+  proved require every cell in affected { not @cells[cell.index].has_draft() }
+  claim is_withdrawn_from(old @cells, @cells, affected, lane.index)
+    and keeps_values(old @cells, @cells)
+  claim @lanes.size == old @lanes.size
+    and every index, state in @lanes { state.leader == (old @lanes)[index].leader }
+  claim @waiting == filed_elsewhere(old @waiting, [lane])
+  claim @paused
+    == if old @paused is some(paused) and @has_filing_in(paused) { paused } else { none }
+
+  leader = @leader_of(lane)
+  proof @origins_follow_leader(lane)
+  @lanes[leader].batch.drop_from_cells(edit @cells, affected, leader, lane.index)
   @lanes[lane.index].own_rank = none
   rank = joint_rank(@lanes, [Lane { index: leader }] + @lanes[leader].batch.followers)
-  edit batch = @lanes[leader].batch
-  batch.rank = rank
-  batch.cells = batch.cells.filter(cell => @cells[cell.index].is_waiting_in(leader))
-  batch.unready = batch.unready.filter(cell => @cells[cell.index].is_waiting_in(leader))
+  @lanes[leader].batch.rank = rank
   if rank is none and @paused is some(paused) and @lanes[paused.index].leader == leader {
     @paused = none
   }
 
   @waiting = proof_only(filed_elsewhere(@waiting, [lane]))
-  affected
+  proof {
+    withdrawing_keeps_origins(old @cells, @cells, old @lanes, @lanes, lane.index)
+    ending_keeps_own_ranks(old @lanes, old @waiting, @lanes, [lane])
+    rejoins_ranks(
+      old @lanes,
+      old @waiting,
+      @lanes,
+      lane,
+      [Lane { index: leader }] + @lanes[leader].batch.followers,
+    )
+    prove every index, state in @cells {
+      if state.waits_in(leader) { rank is not none }
+    } by {
+      unfold are_origins_sound(@cells, @lanes)
+    }
+  }
+}
+
+fn Batch.drop_from_cells<Value: Owned + Copy, Update: Owned>(
+  edit self,
+  edit states: List<cells.Cell<Value, Update>>,
+  affected: [Cell],
+  leader: Size,
+  origin: Size,
+) {
+  proved require @is_accurate(states, leader) and lists_all_waiting(@cells, states, leader)
+  proved require lists_just_those_under(affected, states, origin)
+  proved require every state in states { state.has_all_in(leader, origin) }
+  proved require every cell in affected { not states[cell.index].has_draft() }
+  claim @is_accurate(states, leader) and lists_all_waiting(@cells, states, leader)
+  claim @rank == old @rank and @followers == old @followers
+  claim is_withdrawn_from(old states, states, affected, origin) and keeps_values(old states, states)
+  claim every index, state in states {
+    (every other: Size {
+      other == leader or state.waits_in(other) == (old states)[index].waits_in(other)
+    }) and state.ready_lane() == (old states)[index].ready_lane()
+  }
+
+  for done, cell in affected {
+    invariant states.size == old states.size and every index, state in states {
+      was = (old states)[index]
+      if affected[..done].has(Cell { index }) {
+        identical(state.history(), without_stale(was.history(), origin))
+          and state.has_lost_only_in(was, leader)
+      } else {
+        identical(state, was)
+      }
+    }
+
+    states[cell.index].drop(leader, origin, is_replacing: false)
+  }
+
+  prove every was in old states {
+    was.waits_under(origin) or identical(was.history(), without_stale(was.history(), origin))
+  }
+
+  @cells = @cells.filter(cell => states[cell.index].is_waiting_in(leader))
+  @unready = @unready.filter(cell => states[cell.index].is_waiting_in(leader))
 }
 
 // The rank of all that was filed under these lanes.
 fn joint_rank(lanes: [LaneState], members: [Lane]) -> Rank? {
+  proved require every lane in members { lane.index < lanes.size }
+  claim is_joint_rank(result, lanes, members)
+
   var joint: Rank? = none
-  for lane in members {
+  for done, lane in members {
+    invariant is_joint_rank(joint, lanes, members[..done])
+
     if lanes[lane.index].own_rank is some(rank) { joint = rank.joined(joint) }
   }
 
@@ -303,6 +472,10 @@ fn joint_rank(lanes: [LaneState], members: [Lane]) -> Rank? {
 // A draft may include an update that's about to be dropped, or be positioned after one.
 fn Scheduler.discard_draft(edit self, cell: Cell) {
   proved require cell.index < @cells.size
+  claim differs_only_in_drafts(old self, self) and @paused == old @paused
+  claim every index, state in @cells {
+    if index == cell.index { not state.has_draft() } else { identical(state, (old @cells)[index]) }
+  }
 
   edit state = @cells[cell.index]
   if state.ready_lane() is some(lane) { @lanes[lane].batch.unready.push(cell) }
@@ -352,6 +525,7 @@ fn Scheduler.move_batch(edit self, source: Size, target: Size) {
   batch.followers.extend(joining)
   if moved.rank is some(rank) { batch.add_rank(rank) }
   batch.move_cells(edit @cells, moved.cells, source, target)
+  proof moving_keeps_origins(old @cells, @cells, old @lanes, @lanes, source, target)
 }
 
 // Gives each of the members a leader, which is itself if there's none.
@@ -532,11 +706,25 @@ fn Scheduler.show(edit self, lane: Size) -> Version {
   show_cells(edit @cells, batch.cells, lane)
   lead(edit @lanes, batch.followers, none)
   shown = [Lane { index: lane }] + batch.followers
-  for member in shown { @lanes[member.index].own_rank = none }
+  clear_own_ranks(edit @lanes, shown)
   @waiting = proof_only(filed_elsewhere(@waiting, shown))
   prove every index, was in old @lanes { shown.has(Lane { index }) == (was.leader == lane) }
   proof keeps_other_ranks(old @lanes, old @waiting, @lanes, @waiting, lane)
+  proof ending_keeps_own_ranks(old @lanes, old @waiting, @lanes, shown)
+  proof moving_keeps_origins(old @cells, @cells, old @lanes, @lanes, lane, none)
   Version { lanes: shown, cells: batch.cells }
+}
+
+fn clear_own_ranks(edit lanes: List<LaneState>, members: [Lane]) {
+  proved require every lane in members { lane.index < lanes.size }
+  claim lanes.size == old lanes.size and every index, was in old lanes {
+    identical(
+      lanes[index],
+      if members.has(Lane { index }) { LaneState { ..was, own_rank: none } } else { was },
+    )
+  }
+
+  for lane in members { lanes[lane.index].own_rank = none }
 }
 
 fn show_cells<Value: Owned + Copy, Update: Owned>(

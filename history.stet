@@ -118,6 +118,42 @@ pub spec fn is_relabeled<Update: Owned>(
   after.size == before.size and every i in 0..before.size {
     identical(after[i].update, before[i].update)
       and after[i].origin == before[i].origin
+      and after[i].has_replaced == before[i].has_replaced
       and after[i].lane == if before[i].lane == source { target } else { before[i].lane }
+  }
+}
+
+// Whether replacing or withdrawing under this lane has to drop the entry.
+pub spec fn is_stale<Update: Owned>(entry: Entry<Update>, origin: Size) -> Bool {
+  entry.origin == origin and entry.lane is not none
+}
+
+pub spec fn without_stale<Update: Owned>(
+  entries: [Entry<Update>],
+  origin: Size,
+) -> [Entry<Update>] {
+  entries.filter(entry => not is_stale(entry, origin))
+}
+
+spec fn shown_of<Update: Owned>(entries: [Entry<Update>]) -> [Entry<Update>] {
+  entries.filter(entry => entry.lane is none)
+}
+
+// Dropping takes back nothing that has been shown, and doesn't reorder it.
+pub proof fn takes_nothing_back<Update: Owned>(entries: [Entry<Update>], origin: Size) {
+  claim identical(shown_of(without_stale(entries, origin)), shown_of(entries))
+  decreases entries.size
+
+  if entries.last() is some(last) {
+    earlier = entries[..entries.size - 1]
+    takes_nothing_back(earlier, origin)
+    prove identical(entries, earlier + [last])
+    filter_join(earlier, [last], entry => entry.lane is none)
+    filter_join(earlier, [last], entry => not is_stale(entry, origin))
+    filter_join(
+      without_stale(earlier, origin),
+      without_stale([last], origin),
+      entry => entry.lane is none,
+    )
   }
 }

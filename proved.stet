@@ -95,20 +95,54 @@ pub fn file_behind_overdue(
   state.work(now, () => Caller.should_pause())
 }
 
+pub data Replacement { cell: Cell, update: Int, at: MonotonicTime }
+
+// However often an update is replaced, its lane is overdue once the first has waited `max_wait`.
+pub fn replace_steadily(
+  edit state: Scheduler<Int, Int>,
+  lane: Lane,
+  first: Replacement,
+  later: [Replacement],
+  now: MonotonicTime,
+) {
+  claim if (old state).is_due_by(lane, first.at, now) { state.has_overdue_in(lane, now) }
+
+  state.replace(first.cell, lane, first.update, first.at)
+  for next in later {
+    invariant if (old state).is_due_by(lane, first.at, now) { state.has_overdue_in(lane, now) }
+
+    state.replace(next.cell, lane, next.update, next.at)
+  }
+}
+
+// Once a lane is withdrawn, finishing leaves every cell with just its other updates, in issue
+// order.
+pub fn withdraw_then_finish(edit state: Scheduler<Int, Int>, lane: Lane) {
+  claim state.has_all_but(old state, lane) and state.is_in_issue_order()
+
+  _ = state.withdraw(lane)
+  finish(edit state)
+}
+
 pub type Change =
   | add_cell(Int)
   | add_lane(Int, Duration)
   | file(Cell, Lane, Int, MonotonicTime)
+  | replace(Cell, Lane, Int, MonotonicTime)
+  | withdraw(Lane)
   | tie(Lane, Lane)
 
-// Paused work that has become overdue is the next to be shown, whatever is done during the pause.
+// Paused work that has become overdue is the next to be shown, whatever is done during the pause,
+// short of withdrawing the lane that's overdue.
 pub fn change_then_work(
   edit state: Scheduler<Int, Int>,
   lane: Lane,
   changes: [Change],
   now: MonotonicTime,
 ) -> Outcome {
-  spec is_due = (old state).is_paused_at(lane) and (old state).has_overdue_in(lane, now)
+  spec is_due = (old state).is_paused_at(lane)
+    and (old state).has_overdue_in(lane, now)
+    and not changes.has(:withdraw(lane))
   claim if is_due { result is :shown(version) and version.lanes.has(lane) }
 
   for change in changes {
@@ -118,6 +152,8 @@ pub fn change_then_work(
       :add_cell(initial) => _ = state.add_cell(initial)
       :add_lane(priority, max_wait) => _ = state.add_lane(priority, max_wait)
       :file(cell, other, update, at) => state.file(cell, other, update, at)
+      :replace(cell, other, update, at) => state.replace(cell, other, update, at)
+      :withdraw(other) => _ = state.withdraw(other)
       :tie(a, b) => state.tie(a, b)
     }
   }

@@ -38,6 +38,10 @@ spec fn Scheduler.are_tied(self, a: Lane, b: Lane) -> Bool {
   b.index < @lanes.size and is_led_by(@lanes, a, @lanes[b.index].leader)
 }
 
+spec fn Scheduler.has_filing_in(self, lane: Lane) -> Bool {
+  any filing in @waiting { @are_tied(filing.lane, lane) }
+}
+
 // The lane that the last slice worked on, given how it ended.
 internal spec fn Scheduler.worked_on(self, outcome: Outcome) -> Lane? {
   if outcome is :shown(version) { version.lanes.first() } else { @paused }
@@ -86,6 +90,16 @@ internal spec fn Scheduler.is_paused_at(self, lane: Lane) -> Bool {
 // An update that was filed to this very lane has waited for its `max_wait`.
 internal spec fn Scheduler.has_overdue_in(self, lane: Lane, now: MonotonicTime) -> Bool {
   any filing in @waiting { filing.lane == lane and filing.rank.deadline <= now }
+}
+
+// An update that's filed to this lane at `filed_at` will have waited for its `max_wait` by `now`.
+internal spec fn Scheduler.is_due_by(
+  self,
+  lane: Lane,
+  filed_at: MonotonicTime,
+  now: MonotonicTime,
+) -> Bool {
+  @lanes.get(lane.index) is some(own) and filed_at + own.max_wait <= now
 }
 
 // All that's waiting has a lower priority than this lane, and can wait beyond `now`.
@@ -144,6 +158,19 @@ internal spec fn Scheduler.has_updates_of(self, other: Scheduler<Value, Update>)
       identical(state.past.initial, was.past.initial)
         and state.history().size == was.history().size
         and every at, entry in state.history() { identical(entry.update, was.history()[at].update) }
+    }
+}
+
+// The same, apart from the other's updates that waited under this lane.
+internal spec fn Scheduler.has_all_but(self, other: Scheduler<Value, Update>, lane: Lane) -> Bool {
+  identical(@rule, other.rule)
+    and @cells.size == other.cells.size
+    and every index, state in @cells {
+      was = other.cells[index]
+      left = without_stale(was.history(), lane.index)
+      identical(state.past.initial, was.past.initial)
+        and state.history().size == left.size
+        and every at, entry in state.history() { identical(entry.update, left[at].update) }
     }
 }
 
@@ -284,22 +311,38 @@ spec fn shows_the_same<Value: Owned + Copy, Update: Owned>(
   }
 }
 
+// The same, though a cell may have retired more of its history.
+spec fn keeps_values<Value: Owned + Copy, Update: Owned>(
+  before: [cells.Cell<Value, Update>],
+  after: [cells.Cell<Value, Update>],
+) -> Bool {
+  after.size == before.size and every index, state in after {
+    identical(state.shown, before[index].shown)
+      and identical(state.past.initial, before[index].past.initial)
+      and identical(state.past.rule, before[index].past.rule)
+  }
+}
+
 // Only working versions have changed: no value, history, tie or rank has.
 spec fn differs_only_in_drafts<Value: Owned + Copy, Update: Owned>(
   before: Scheduler<Value, Update>,
   after: Scheduler<Value, Update>,
 ) -> Bool {
   after.cells.size == before.cells.size
-    and after.lanes.size == before.lanes.size
     and after.waiting == before.waiting
     and (every index, state in after.cells { state.looks_like(before.cells[index]) })
-    and every index, state in after.lanes {
-      was = before.lanes[index]
-      state.leader == was.leader
-        and state.batch.rank == was.batch.rank
-        and state.batch.followers == was.batch.followers
-        and state.batch.cells == was.batch.cells
-    }
+    and keeps_batches(before.lanes, after.lanes)
+}
+
+// The ties, the ranks and the cells that wait in each lane are the same.
+spec fn keeps_batches(before: [LaneState], after: [LaneState]) -> Bool {
+  after.size == before.size and every index, state in after {
+    was = before[index]
+    state.leader == was.leader
+      and state.batch.rank == was.batch.rank
+      and state.batch.followers == was.batch.followers
+      and state.batch.cells == was.batch.cells
+  }
 }
 
 // The version's lanes are a leader and just those tied to it. All that waited under that leader has
@@ -357,6 +400,7 @@ spec fn has_new_leaders(
 ) -> Bool {
   after.size == before.size and every index, was in before {
     identical(after[index].batch, was.batch)
+      and after[index].own_rank == was.own_rank
       and after[index].leader
         == if members.has(Lane { index }) { leader else index } else { was.leader }
   }
