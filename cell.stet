@@ -305,20 +305,10 @@ internal fn Cell.drop(edit self, lane: Size, origin: Size, is_replacing: Bool) {
   claim @has_lost_only_in(old self, lane) and if is_replacing { @waits_in(lane) }
 
   size = @queue.size
-  @remove(lane, origin, if is_replacing { size - 1 } else { size })
-  spec cut = before.size - if is_replacing { 1 } else { 0 }
-  proof stale.keeps_retired(@past.retired, (old @queue)[..cut - @past.retired.size], origin)
-  prove identical(before[..cut], @past.retired + (old @queue)[..cut - @past.retired.size])
-  prove identical(@history(), without_stale(before[..cut], origin) + before[cut..])
-  spec removed = @history()
+  end = if is_replacing { size - 1 } else { size }
+  @remove(lane, origin, end)
+  proof stale.keeps_retired(@past.retired, (old @queue)[..end], origin)
   if is_replacing { @mark_newest() }
-  prove if is_replacing {
-    identical(
-      @history(),
-      removed[..removed.size - 1] + [Entry { ..before[cut], has_replaced: true }],
-    )
-  }
-
   dropped_count = size - @queue.size
   @retire_shown()
 
@@ -345,39 +335,19 @@ fn Cell.remove(edit self, lane: Size, origin: Size, end: Size) {
   @spans.retain(other => other.lane != lane)
   spec others = @spans
   close_up(edit @spans, gaps)
+  spec moved = @spans
   @shown_end = closed_up(@shown_end, gaps)
-  proof {
-    stale.kept_is_filtered(before, origin, end, before.size)
-    stale.keeps_shown(@past.rule, @past.initial, @past.retired, before, origin, end, before.size)
-    same_updates(
-      @past.rule,
-      @past.initial,
-      @past.retired.size,
-      @past.retired + before,
-      none,
-      @past.retired + @queue,
-      none,
-    )
-    stale.keeps_marks(before, origin, end)
-    stale.keeps_range(before, origin, end, lane, span.start, span.end)
-    stale.keeps_range(before, origin, end, none, 0, old @shown_end)
-    if old @shown_end > 0 {
-      stale.keeps_entry(before, origin, end, old @shown_end - 1, before.size)
-    }
-
-    prove every i in 0..others.size { @spans[i].covers(@queue) } by {
-      others[i].survives(@spans[i], before, origin, end)
-    }
-
-    prove every entry in @queue {
-      if entry.lane is some(other) and other != lane {
-        any known in @spans { known.lane == other }
-      }
-    }
-  }
-
+  proof stale.keeps_range(before, origin, end, lane, span.start, span.end)
   left = find_span(@queue, lane, closed_up(span.start, gaps), closed_up(span.end, gaps))
   if left is some(narrowed) { @spans.push(narrowed) }
+
+  proof {
+    stale.kept_is_filtered(before, origin, end, before.size)
+    stale.keeps_marks(before, origin, end)
+    @past.survives(before, origin, end, old @shown_end)
+    spans_survive(others, moved, before, lane, origin, end)
+    completes_spans(moved, left, @spans, @queue, lane)
+  }
 }
 
 fn close_up(edit spans: List<Span>, gaps: [Size]) {
@@ -431,10 +401,6 @@ fn Cell.mark_newest(edit self) {
     and not @has_draft()
 
   @queue[@queue.size - 1].has_replaced = true
-  proof {
-    @past.same_value(old @queue, none, @queue, none, @queue.size)
-    @past.same_value(old @queue, none, @queue, none, 0)
-  }
 }
 
 // If nothing that waits has been overtaken, the shown updates will never be replayed.
@@ -623,6 +589,85 @@ proof fn Span.survives<Update: Owned>(
   claim moved.covers(stale.kept(queue, origin, end, queue.size))
 
   stale.keeps_range(queue, origin, end, @lane, @start, @end)
-  stale.keeps_entry(queue, origin, end, @start, queue.size)
-  stale.keeps_entry(queue, origin, end, @end - 1, queue.size)
+}
+
+// The spans are right for every lane but this one, which has none.
+spec fn are_other_spans<Update: Owned>(spans: [Span], queue: [Entry<Update>], lane: Size) -> Bool {
+  (every span in spans { span.lane != lane and span.covers(queue) })
+    and (every j in 0..spans.size {
+      every i in 0..j { spans[i].lane != spans[j].lane }
+    })
+    and every entry in queue {
+      if entry.lane is some(other) and other != lane {
+        any span in spans { span.lane == other }
+      }
+    }
+}
+
+proof fn spans_survive<Update: Owned>(
+  spans: [Span],
+  moved: [Span],
+  queue: [Entry<Update>],
+  lane: Size,
+  origin: Size,
+  end: Int,
+) {
+  require are_other_spans(spans, queue, lane),
+    every entry in queue {
+      if is_stale(entry, origin) { entry.lane == lane }
+    }
+
+  require moved.size == spans.size and every i, was in spans {
+    moved[i].lane == was.lane
+      and moved[i].start == place(queue, origin, end, was.start)
+      and moved[i].end == place(queue, origin, end, was.end)
+  }
+
+  spec after = stale.kept(queue, origin, end, queue.size)
+  claim are_other_spans(moved, after, lane)
+
+  prove every i in 0..spans.size { moved[i].covers(after) } by {
+    spans[i].survives(moved[i], queue, origin, end)
+  }
+
+  stale.keeps_order(queue, origin, end, queue.size)
+}
+
+proof fn completes_spans<Update: Owned>(
+  others: [Span],
+  own: Span?,
+  spans: [Span],
+  queue: [Entry<Update>],
+  lane: Size,
+) {
+  require are_other_spans(others, queue, lane)
+  require if own is some(span) {
+    span.lane == lane and span.covers(queue) and spans == others + [span]
+  } else {
+    spans == others and every entry in queue { entry.lane != lane }
+  }
+
+  claim are_spans_of(spans, queue)
+}
+
+// Dropping waiting updates changes neither the base nor what's shown, and the shown entries still
+// end where `shown_end` goes.
+proof fn Past.survives(self, queue: [Entry<Update>], origin: Size, end: Int, shown_end: Int) {
+  require 0 <= shown_end <= queue.size,
+    every i in shown_end..queue.size { queue[i].lane is not none }
+  require shown_end == 0 or queue[shown_end - 1].lane is none
+
+  spec after = stale.kept(queue, origin, end, queue.size)
+  spec new_end = place(queue, origin, end, shown_end)
+  claim identical(@value_after(after, 0, none), @value_after(queue, 0, none))
+  claim identical(@value_after(after, after.size, none), @value_after(queue, queue.size, none))
+  claim new_end <= after.size and every i in new_end..after.size { after[i].lane is not none }
+  claim if shown_end == 0 { new_end == 0 } else { new_end > 0 and after[new_end - 1].lane is none }
+
+  stale.keeps_shown(@rule, @initial, @retired, queue, origin, end, queue.size)
+  same_updates(@rule, @initial, @retired.size, @retired + queue, none, @retired + after, none)
+  stale.keeps_range(queue, origin, end, none, 0, shown_end)
+  if shown_end > 0 {
+    stale.keeps_entry(queue, origin, end, shown_end - 1, queue.size)
+  }
 }

@@ -460,9 +460,7 @@ fn joint_rank(lanes: [LaneState], members: [Lane]) -> Rank? {
   claim is_joint_rank(result, lanes, members)
 
   var joint: Rank? = none
-  for done, lane in members {
-    invariant is_joint_rank(joint, lanes, members[..done])
-
+  for lane in members {
     if lanes[lane.index].own_rank is some(rank) { joint = rank.joined(joint) }
   }
 
@@ -642,6 +640,8 @@ pub fn Scheduler.work(edit self, now: MonotonicTime, should_pause: fn() -> Bool)
   @paused = none
   while @lanes[lane].batch.unready.last() is some(cell) {
     invariant differs_only_in_drafts(old self, self) and @paused is none
+
+    // The lane loses no ground, and the loop only goes on while the answer has been no.
     invariant @steps_left(lane) <= (old self).steps_left(lane)
     invariant not wants_pause returned true
     invariant if is_overdue {

@@ -147,13 +147,5 @@ pub proof fn takes_nothing_back<Update: Owned>(entries: [Entry<Update>], origin:
   if entries.last() is some(last) {
     earlier = entries[..entries.size - 1]
     takes_nothing_back(earlier, origin)
-    prove identical(entries, earlier + [last])
-    filter_join(earlier, [last], entry => entry.lane is none)
-    filter_join(earlier, [last], entry => not is_stale(entry, origin))
-    filter_join(
-      without_stale(earlier, origin),
-      without_stale([last], origin),
-      entry => entry.lane is none,
-    )
   }
 }

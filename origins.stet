@@ -59,9 +59,6 @@ proof fn Scheduler.origins_follow_leader(self, lane: Lane) {
   claim (@lanes[lane.index].own_rank is not none)
     == any state in @cells { state.waits_under(lane.index) }
   claim (@lanes[lane.index].own_rank is not none) == any filing in @waiting { filing.lane == lane }
-
-  unfold are_origins_sound(@cells, @lanes)
-  unfold are_own_ranks_exact(@lanes, @waiting)
 }
 
 proof fn moving_keeps_origins<Value: Owned + Copy, Update: Owned>(
@@ -84,9 +81,6 @@ proof fn moving_keeps_origins<Value: Owned + Copy, Update: Owned>(
   }
 
   claim are_origins_sound(states, after)
-
-  unfold are_origins_sound(were, before)
-  unfold are_origins_sound(states, after)
 }
 
 proof fn replacing_keeps_origins<Value: Owned + Copy, Update: Owned>(
@@ -109,9 +103,6 @@ proof fn replacing_keeps_origins<Value: Owned + Copy, Update: Owned>(
     )
 
   claim are_origins_sound(states, lanes)
-
-  unfold are_origins_sound(were, lanes)
-  unfold are_origins_sound(states, lanes)
 }
 
 proof fn withdrawing_keeps_origins<Value: Owned + Copy, Update: Owned>(
@@ -180,9 +171,6 @@ proof fn ending_keeps_own_ranks(
   }
 
   claim are_own_ranks_exact(after, filed_elsewhere(waited, ended))
-
-  unfold are_own_ranks_exact(before, waited)
-  unfold are_own_ranks_exact(after, filed_elsewhere(waited, ended))
 }
 
 // The rank covers the members' own, and each part of it comes from one of those.
@@ -228,6 +216,4 @@ proof fn rejoins_ranks(
   }
 
   claim ranks_cover(after, waiting) and ranks_are_earned(after, waiting)
-
-  unfold are_own_ranks_exact(after, waiting)
 }

@@ -108,11 +108,7 @@ pub fn replace_steadily(
   claim if (old state).is_due_by(lane, first.at, now) { state.has_overdue_in(lane, now) }
 
   state.replace(first.cell, lane, first.update, first.at)
-  for next in later {
-    invariant if (old state).is_due_by(lane, first.at, now) { state.has_overdue_in(lane, now) }
-
-    state.replace(next.cell, lane, next.update, next.at)
-  }
+  for next in later { state.replace(next.cell, lane, next.update, next.at) }
 }
 
 // Once a lane is withdrawn, finishing leaves every cell with just its other updates, in issue

@@ -130,7 +130,7 @@ pub proof fn kept_is_filtered<Update: Owned>(
 }
 
 // Where each entry that stays came from.
-spec fn sources<Update: Owned>(
+pub spec fn sources<Update: Owned>(
   queue: [Entry<Update>],
   origin: Size,
   end: Int,
@@ -144,7 +144,12 @@ spec fn sources<Update: Owned>(
 }
 
 // The entries that stay keep their order, and there are no others.
-proof fn keeps_order<Update: Owned>(queue: [Entry<Update>], origin: Size, end: Int, count: Int) {
+pub proof fn keeps_order<Update: Owned>(
+  queue: [Entry<Update>],
+  origin: Size,
+  end: Int,
+  count: Int,
+) {
   require 0 <= count <= queue.size
 
   spec after = kept(queue, origin, end, count)
@@ -191,7 +196,6 @@ pub proof fn keeps_range<Update: Owned>(
   }
 
   keeps_order(queue, origin, end, queue.size)
-  keeps_order(queue, origin, end, to)
 }
 
 pub proof fn keeps_marks<Update: Owned>(queue: [Entry<Update>], origin: Size, end: Int) {
@@ -240,12 +244,8 @@ pub proof fn keeps_shown<Value: Owned + Copy, Update: Owned>(
 
   decreases count
 
-  if count == 0 {
-    same_updates(rule, initial, retired.size, after, none, retired + queue, none)
-  } else {
+  if count > 0 {
     keeps_shown(rule, initial, retired, queue, origin, end, count - 1)
-    earlier = retired + kept(queue, origin, end, count - 1)
-    same_updates(rule, initial, earlier.size, earlier, none, after, none)
   }
 }
 
@@ -256,7 +256,4 @@ pub proof fn keeps_retired<Update: Owned>(
 ) {
   require every entry in retired { entry.lane is none }
   claim identical(without_stale(retired + queue, origin), retired + without_stale(queue, origin))
-
-  filter_join(retired, queue, entry => not is_stale(entry, origin))
-  filter_all(retired, entry => not is_stale(entry, origin))
 }
