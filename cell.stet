@@ -324,12 +324,13 @@ fn Cell.remove(edit self, lane: Size, origin: Size, end: Size) {
   claim identical(@queue, without_stale(before[..end], origin) + before[end..])
   claim identical(@past, old @past) and @has_lost_only_in(old self, lane)
 
-  span = @span_of(lane)
-  prove every i in 0..before.size { identical(before[i], @history()[@past.retired.size + i]) }
+  // Nothing that has to go is outside the lane's span.
   prove every i in 0..before.size {
-    if is_stale(before[i], origin) { before[i].lane == lane }
+    identical(before[i], @history()[@past.retired.size + i])
+      and if is_stale(before[i], origin) { before[i].lane == lane }
   }
 
+  span = @span_of(lane)
   start = stale.search_start(@queue, span.start, end, origin)
   gaps = stale.remove_waiting(edit @queue, start, end, origin)
   @spans.retain(other => other.lane != lane)
@@ -358,11 +359,7 @@ fn close_up(edit spans: List<Span>, gaps: [Size]) {
   claim spans.size == old spans.size
     and every i, was in old spans { spans[i].is_closed_up(was, gaps) }
 
-  for done, edit span in spans {
-    invariant every i, was in old spans {
-      if i < done { spans[i].is_closed_up(was, gaps) } else { spans[i] == was }
-    }
-
+  for edit span in spans {
     span.start = closed_up(span.start, gaps)
     span.end = closed_up(span.end, gaps)
   }
@@ -629,8 +626,6 @@ proof fn spans_survive<Update: Owned>(
   prove every i in 0..spans.size { moved[i].covers(after) } by {
     spans[i].survives(moved[i], queue, origin, end)
   }
-
-  stale.keeps_order(queue, origin, end, queue.size)
 }
 
 proof fn completes_spans<Update: Owned>(
@@ -665,7 +660,6 @@ proof fn Past.survives(self, queue: [Entry<Update>], origin: Size, end: Int, sho
   claim if shown_end == 0 { new_end == 0 } else { new_end > 0 and after[new_end - 1].lane is none }
 
   stale.keeps_shown(@rule, @initial, @retired, queue, origin, end, queue.size)
-  same_updates(@rule, @initial, @retired.size, @retired + queue, none, @retired + after, none)
   stale.keeps_range(queue, origin, end, none, 0, shown_end)
   if shown_end > 0 {
     stale.keeps_entry(queue, origin, end, shown_end - 1, queue.size)

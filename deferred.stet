@@ -641,8 +641,10 @@ pub fn Scheduler.work(edit self, now: MonotonicTime, should_pause: fn() -> Bool)
   while @lanes[lane].batch.unready.last() is some(cell) {
     invariant differs_only_in_drafts(old self, self) and @paused is none
 
-    // The lane loses no ground, and the loop only goes on while the answer has been no.
+    // The lane loses no ground.
     invariant @steps_left(lane) <= (old self).steps_left(lane)
+
+    // The loop only goes on while the answer has been no.
     invariant not wants_pause returned true
     invariant if is_overdue {
       wants_pause never called

@@ -37,11 +37,9 @@ internal fn remove_waiting<Update: Owned>(
   var gaps = List<Size>()
   proof keeps_start(queue, origin, end, start)
   for at in start..queue.size {
-    invariant queue.size == before.size and gaps.size <= at
     invariant identical(queue[..at - gaps.size], kept(before, origin, end, at))
     invariant every i in at..queue.size { identical(queue[i], before[i]) }
     invariant every gap in gaps { gap < at }
-    invariant every i in 0..=at { i - gaps_before(i, gaps) == place(before, origin, end, i) }
 
     if at < end and queue[at].waits_under(origin) {
       gaps.push(at)
@@ -130,7 +128,7 @@ pub proof fn kept_is_filtered<Update: Owned>(
 }
 
 // Where each entry that stays came from.
-pub spec fn sources<Update: Owned>(
+spec fn sources<Update: Owned>(
   queue: [Entry<Update>],
   origin: Size,
   end: Int,
@@ -144,12 +142,7 @@ pub spec fn sources<Update: Owned>(
 }
 
 // The entries that stay keep their order, and there are no others.
-pub proof fn keeps_order<Update: Owned>(
-  queue: [Entry<Update>],
-  origin: Size,
-  end: Int,
-  count: Int,
-) {
+proof fn keeps_order<Update: Owned>(queue: [Entry<Update>], origin: Size, end: Int, count: Int) {
   require 0 <= count <= queue.size
 
   spec after = kept(queue, origin, end, count)
