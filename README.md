@@ -1,7 +1,7 @@
 # deferred
 Lets urgent state updates appear ahead of earlier, slower ones across many cells, while the final state still honors the order in which they were issued.
 
-You file updates to cells under lanes. Each call of `work` picks a lane, and builds a slice of a new version, which becomes visible all at once when it's whole. Updates that were skipped are kept, and those that overtook them are replayed on top.
+You file updates to cells under lanes. Each call of `work` picks a lane, and builds a slice of a new version, which becomes visible all at once when it's whole. Updates that were skipped are kept, and those that overtook them are replayed on top. Work that has gone stale can be replaced or withdrawn while it still waits.
 
 ## Using it
 Add the package with `stet add DIR local/deferred`, where DIR is this folder.
@@ -39,7 +39,7 @@ fn main() {
 }
 ```
 
-demo/main.stet types into a search box while a filter waits on 300,000 rows.
+demo/main.stet types into a search box, and each key replaces the filter that waits on 300,000 rows.
 
 | Call | What it does |
 |-|-|
@@ -47,10 +47,12 @@ demo/main.stet types into a search box while a filter waits on 300,000 rows.
 | `add_cell(initial)` | Adds a cell. For cells of several kinds, make Value a variant. |
 | `add_lane(priority, max_wait)` | Adds a lane. A higher priority goes first. Once an update has waited for `max_wait`, its lane is overdue: it goes ahead of those that aren't, and can't be interrupted. |
 | `file(cell, lane, update, now)` | Queues an update. |
+| `replace(cell, lane, update, now)` | Files the update, and drops those that were filed to that cell under that lane and still wait. The lane keeps its deadline and its turn. |
+| `withdraw(lane)` | Drops every update that was filed under the lane and still waits, even if it's overdue, and returns the cells that lost one. Its ties stay, and so do the tied lanes' updates. |
 | `tie(a, b)` | Makes two lanes appear in the same version. The tie ends when they're shown. |
 | `work(now, should_pause)` | Does one slice, asking `should_pause` between updates. Returns `:idle`, `:paused` or `:shown(version)`, which lists the `lanes` shown and the `cells` to redraw. |
 | `get(cell)` | Returns the value in the latest version. |
-| `is_settled(cell)` | Says whether all of the cell's updates have been shown. |
+| `is_settled(cell)` | Says whether all of the cell's updates have been shown or dropped. |
 | `is_waiting(lane)` | Says whether the lane, or one tied to it, has anything left to show. |
 
 The package reads no clock and starts no tasks. Use a Cell or a Lane only with the scheduler that returned it: with another, it panics or means a different one. Neither can be removed.
@@ -60,29 +62,39 @@ The package reads no clock and starts no tasks. Use a Cell or a Lane only with t
 - A single update is never interrupted, so spread heavy work over many.
 - A version copies the value of each cell that it changes. Hold the large parts of a value in a `Frozen`.
 - Showing a finished version is one pass that applies no updates and isn't sliced. It took about 25 ms for a million cells.
-- Paused work is kept, except in the cells that another lane works on meanwhile. A tie may make it start over, even in cells that the other lane doesn't touch, so tie lanes before you work on them.
+- Paused work is kept, except in the cells that another lane works on meanwhile, and those that lose an update to `replace` or `withdraw`. A tie may make it start over, even in cells that the other lane doesn't touch, so tie lanes before you work on them.
 - A lane that was overtaken in a cell replays all that's been shown of the cell's queue, which goes back to its oldest waiting update. If that keeps happening while a slow lane waits there, the total time is quadratic: 10,000 keystrokes that were each overtaken took 0.5 s, and 20,000 took 2 s. A shorter `max_wait` on the slow lane limits it.
+- A dropped update is freed at once. Replacing a million times in one cell took about 0.1 s, however much else waited there. Withdrawing from a million cells took about 0.1 s, and isn't sliced.
+- Withdrawing a tied lane looks through all that waits in the lanes that it's tied to.
+- Shown updates stay in a cell's queue while any of them has overtaken one that still waits. Dropping applies nothing, so it can't shorten that replay until none has.
 - Each slice looks at every lane, so reuse a few. 10,000 that all overtook each other in one cell took 3 s.
 
 ## What's proved
 What you see:
-- A cell always shows just the updates that have been shown, applied in issue order. When `work` is idle, that's every update that was filed.
+- A cell always shows just the updates that have been shown, applied in issue order. When `work` is idle, that's every update that was filed and not dropped.
 - An update that has been shown is in every later version.
-- Filing, tying and paused work change nothing that's visible.
+- Filing, replacing, withdrawing, tying and paused work change no cell's value.
 - A version adds all that waits in one lane and in those tied to it, in every cell, and nothing else. It lists just those lanes and cells, once each. A tie lasts until then.
 - `is_settled` and `is_waiting` give the answers that the table describes.
 
-What goes next:
+What's dropped:
+- `replace` drops just the waiting updates that were filed to that cell under that lane, and puts the new one last. `withdraw` drops just those that were filed under that lane, and returns the cells that lost one, once each. If there are none, it changes nothing.
+- A dropped update is in no later version, and nothing that has been shown is dropped.
+- Neither call applies an update or changes a tie. A cell that neither loses nor gains an update keeps its paused work.
+- After `replace`, every lane has the priority, deadline and age that `file` would have left it. So however often you replace an update, its lane is overdue once the first has waited for `max_wait`.
+- After `withdraw`, every lane is ranked by what's left. The paused lane is still the paused lane just if something waits in it, or in one that's tied to it.
+
+What goes next, where a replaced update's deadline and age count until its lane is shown or withdrawn:
 - An update has the priority that its lane was added with. It's overdue once it has waited for that lane's `max_wait`, and no sooner. A wait of less than zero counts as zero.
 - If nothing is overdue, `work` takes a lane that has an update with the highest priority, or is tied to one that does. So a keystroke doesn't wait for less urgent work, unless that's overdue or tied to it.
 - The very next slice shows a keystroke, whatever `should_pause` says, if its lane was empty and isn't tied, and all else that waits has a lower priority and isn't overdue.
-- If anything is overdue, `work` shows an overdue lane without asking `should_pause`. If the lane that it last paused is overdue, it's that one, whatever was added, filed or tied during the pause. Otherwise it's one with the earliest deadline.
+- If anything is overdue, `work` shows an overdue lane without asking `should_pause`. If the lane that it last paused is overdue, it's that one, whatever was added, filed, replaced or tied during the pause, and whichever other lanes were withdrawn. Otherwise it's one with the earliest deadline.
 - If an update is already overdue when you file to a lane that had nothing to show, the next slice doesn't go to that lane, whatever its priority and `max_wait`. That's if you call `work` next, and the clock doesn't go back.
 - Among equals, the lane with the oldest waiting update goes first.
 
 That it gets done:
 - If nothing is overdue, `work` asks `should_pause` between every two updates. It pauses just when the answer is yes, applies nothing after that, and has got further with its lane by then.
-- If you stop filing and tying and keep calling `work`, it becomes idle, with every cell equal to its updates in issue order. That holds whatever `now` and `should_pause` say, even if the clock stops or goes back.
+- If you do nothing but keep calling `work`, it becomes idle, with every cell equal to its updates in issue order, leaving out the dropped ones. That holds whatever `now` and `should_pause` say, even if the clock stops or goes back.
 - No call panics, if it's given the scheduler's own cells and lanes, and fewer than 2^56 updates have been filed. A call that breaks those conditions panics, except that a cell or a lane from another scheduler passes if this one has one with the same number.
 
 ### Where the proofs stop
@@ -91,10 +103,11 @@ That it gets done:
 - `stet add` still reports calls of `panic`, unproved guards and a loop that may not terminate, since it doesn't look at claims. The claims above rule those out, apart from the panic that refuses a bad call, and the guards stay in the code. Don't add `must not panic` to quiet it: importers' releases then fail.
 - Code that calls the package can say `must only panic explicitly`, but not `must not panic`, since it can't prove where a cell or a lane came from.
 
-The claims are in deferred.stet, and those about several calls are in proved.stet. The terms that they use are in history.stet, rank.stet and terms.stet.
+The claims are in deferred.stet, and those about several calls are in proved.stet. The terms that they use are in history.stet, origins.stet, rank.stet and terms.stet.
 
 ## What's only tested
-- What it costs: that a cell lets go of the shown updates that it no longer needs, and that paused work is kept when a keystroke interrupts it. test/large.stet runs a million cells and a million keystrokes.
+- What it costs: that a cell lets go of the shown updates that it no longer needs, and that paused work is kept when a keystroke interrupts it. test/large.stet runs a million cells, a million keystrokes and a million replacements. That dropped updates leave no memory behind was also measured by hand, over ten million of them.
+- That `replace` keeps the paused work in its own cell if it finds nothing to drop.
 - That an importer can release a program, which test/importer.sh tries with the example above. test/strict_importer.sh makes every call under `must only panic explicitly`.
 
-tests/model.tests also compares every step of generated runs with a plain model. Those runs add lanes and cells while work is paused or lanes are tied, use waits of zero and less, and move the clock both ways.
+tests/model.tests also compares every step of generated runs with a plain model. Those runs add lanes and cells, replace and withdraw while work is paused or lanes are tied, use waits of zero and less, and move the clock both ways.

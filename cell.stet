@@ -41,8 +41,8 @@ pub spec data Past<Value: Owned + Copy, Update: Owned> {
 pub type Cell<Value: Owned + Copy, Update: Owned> {
   pub readonly shown: Value,
 
-  // Every update from the oldest one that's still waiting, in issue order. Those that were shown
-  // out of turn stay here, to be replayed over the ones that they overtook.
+  // Every update that may still have to be applied, in issue order. Those that were shown out of
+  // turn stay here, to be replayed over the ones that they overtook.
   queue: List<Entry<Update>> = [],
 
   // The value before the queue. It's none while that's the same as `shown`, to save a copy.
@@ -75,7 +75,7 @@ pub fn Cell.new(take initial: Value, rule: ProofOnly<Rule<Value, Update>>) -> Ce
   Cell { past: proof_only(Past { rule, initial }), shown: initial }
 }
 
-// Whether every update that was filed has been shown.
+// Whether every update that was filed has been shown or dropped.
 pub fn Cell.is_settled(self) -> Bool {
   claim result == every entry in @history() { entry.lane is none }
 
@@ -442,7 +442,7 @@ pub spec fn Cell.has_lost_only_in(self, before: Cell<Value, Update>, lane: Size)
     and every other: Size { other == lane or @waits_in(other) == before.waits_in(other) }
 }
 
-// Every update that was ever filed to the cell, in issue order.
+// Every update that was filed to the cell and not dropped, in issue order.
 pub spec fn Cell.history(self) -> [Entry<Update>] { @past.retired + @queue }
 
 pub spec fn Cell.waits_in(self, lane: Size) -> Bool {

@@ -150,7 +150,7 @@ pub fn Scheduler.get(self, cell: Cell) -> read Value {
   @cells[cell.index].shown
 }
 
-// Whether every update that was filed to this cell has been shown.
+// Whether every update that was filed to this cell has been shown or dropped.
 pub fn Scheduler.is_settled(self, cell: Cell) -> Bool {
   claim never panics except [refuse]
   claim before refuse { cell.index >= @cells.size }
@@ -573,9 +573,9 @@ fn Batch.add_cell(edit self, cell: Cell, was_waiting: Bool, was_ready: Bool) {
 
 // Does one slice of work on the lane that should go next, and shows at most one version.
 //
-// It asks `should_pause` between updates, so it always applies at least one, and it never asks if
-// the lane is overdue at `now`. Work that's paused is kept, except in the cells that another lane
-// works on meanwhile. A tie may make it start over.
+// It asks `should_pause` between updates, so it never pauses before it has applied one, and it
+// never asks if the lane is overdue at `now`. Work that's paused is kept, except in the cells that
+// lose an update or that another lane works on meanwhile. A tie may make it start over.
 pub fn Scheduler.work(edit self, now: MonotonicTime, should_pause: fn() -> Bool) -> Outcome {
   claim never panics
 

@@ -1,5 +1,5 @@
-// What a cell's value should be, given every update that was ever filed to it. The claims are
-// written in these terms, and none of the spec functions is compiled.
+// What a cell's value should be, given every update that was filed to it and not dropped. The
+// claims are written in these terms, and none of the spec functions is compiled.
 
 // The caller's rule for what an update does to a value. `apply` is private, so other modules can
 // only get at it through `apply_update`, whose calls the claims count.

@@ -2,7 +2,7 @@
 
 part of deferred
 
-// Every update that was ever filed to the cell, in issue order.
+// Every update that was filed to the cell and not dropped, in issue order.
 spec fn Scheduler.history(self, cell: Cell) -> [Entry<Update>] { @cells[cell.index].history() }
 
 // A limit on the updates that still have to be applied before the leader's lanes can be shown.
