@@ -66,7 +66,7 @@ The package reads no clock and starts no tasks. Use a Cell or a Lane only with t
 - A lane that was overtaken in a cell replays all that's been shown of the cell's queue, which goes back to its oldest waiting update. If that keeps happening while a slow lane waits there, the total time is quadratic: 10,000 keystrokes that were each overtaken took 0.5 s, and 20,000 took 2 s. A shorter `max_wait` on the slow lane limits it.
 - A dropped update is freed at once. Replacing a million times in one cell took about 0.1 s, however much else waited there. Withdrawing from a million cells took about 0.1 s, and isn't sliced.
 - Withdrawing a tied lane looks through all that waits in the lanes that it's tied to.
-- Shown updates stay in a cell's queue while any of them has overtaken one that still waits. Dropping applies nothing, so it can't shorten that replay until none has.
+- Dropping lets go of a cell's shown updates only if none of them has overtaken an update that still waits. Otherwise they're all kept, and replayed when that update's lane is worked on.
 - Each slice looks at every lane, so reuse a few. 10,000 that all overtook each other in one cell took 3 s.
 
 ## What's proved
