@@ -88,6 +88,8 @@ pub fn Cell.is_waiting_in(self, lane: Size) -> Bool {
   @spans.any(span => span.lane == lane)
 }
 
+pub fn Cell.waiting_lanes(self) -> List<Size> { @spans.map(span => span.lane) }
+
 // Whether any of the updates that wait in `lane` was filed under `origin`.
 pub fn Cell.has_waiting(self, lane: Size, origin: Size) -> Bool {
   claim if @has_all_in(lane, origin) { result == @waits_under(origin) }

@@ -80,11 +80,11 @@ pub type Scheduler<Value: Owned + Copy, Update: Owned> {
     }
   }
   claim every lane, state in @lanes { state.batch.is_accurate(@cells, lane) }
-  // The paused lane has work left, and only `work` and `withdraw` change which lane that is.
+  // The paused lane has work left, and only these three calls change which lane that is.
   claim if @paused is some(lane) {
     lane.index < @lanes.size and @lanes[@lanes[lane.index].leader].batch.rank is not none
   }
-  claim every pub method except [work, withdraw] { @paused == old @paused }
+  claim every pub method except [work, withdraw, settle] { @paused == old @paused }
   // A batch's rank is just the highest priority, the earliest deadline and the oldest of its
   // updates.
   claim ranks_cover(@lanes, @waiting) and ranks_are_earned(@lanes, @waiting)
@@ -95,7 +95,7 @@ pub type Scheduler<Value: Owned + Copy, Update: Owned> {
   claim are_origins_sound(@cells, @lanes)
   claim are_numbered(@waiting, @filed_count)
   claim every method { keeps_terms(old @lanes, @lanes) }
-  claim every pub method except [file, replace, withdraw, work] { @waiting == old @waiting }
+  claim every pub method except [file, replace, withdraw, work, settle] { @waiting == old @waiting }
 
 // `apply` says what an update does to a cell's value. It may be called several times for one
 // update, on different values.
@@ -670,8 +670,7 @@ fn wants_pause(should_pause: fn() -> Bool) -> Bool { should_pause() }
 // The leader of the lanes that should go next, if anything is waiting.
 fn Scheduler.next_lane(self, now: MonotonicTime) -> Size? {
   ranks = @lanes.map(state => state.batch.rank)
-  paused = if @paused is some(lane) { @leader_of(lane) } else { none }
-  next = try rank.next(ranks, paused, now)
+  next = try rank.next(ranks, @paused_leader(), now)
   proof @ranks_speak_for_updates(ranks, next, now)
   next
 }
@@ -680,6 +679,32 @@ fn Scheduler.is_overdue(self, lane: Size, now: MonotonicTime) -> Bool {
   proved require lane < @lanes.size
 
   @lanes[lane].batch.rank is some(rank) and rank.is_overdue(now)
+}
+
+// Shows all that waits in the cell, in one version and without pausing. If the cell is settled
+// already, it does nothing and returns none.
+//
+// A lane appears whole, so the version has the cell's lanes and those tied to them, in all of their
+// cells. The rest go on waiting.
+pub fn Scheduler.settle(edit self, cell: Cell, _now: MonotonicTime) -> Version? {
+  @check_cell(cell)
+  needed = @cells[cell.index].waiting_lanes()
+  leader = try needed.first()
+
+  // As one batch, they need just one pass over each cell's queue.
+  for other in needed[1..] { @move_batch(other, leader) }
+  @finish(leader)
+}
+
+// Does all the work that's left in the leader's batch, and shows it.
+fn Scheduler.finish(edit self, leader: Size) -> Version {
+  while @lanes[leader].batch.unready.last() is some(cell) { @step(leader, cell) }
+  if @paused_leader() == leader { @paused = none }
+  @show(leader)
+}
+
+fn Scheduler.paused_leader(self) -> Size? {
+  if @paused is some(lane) { @leader_of(lane) } else { none }
 }
 
 // Applies one update to the lane's working version.
@@ -698,8 +723,8 @@ fn Scheduler.step(edit self, lane: Size, cell: Cell) {
 }
 
 fn Scheduler.show(edit self, lane: Size) -> Version {
-  proved require lane < @lanes.size and @lanes[lane].leader == lane and @paused is none
-  proved require @lanes[lane].batch.unready.is_empty()
+  proved require lane < @lanes.size and @lanes[lane].leader == lane
+  proved require @lanes[lane].batch.unready.is_empty() and @paused_leader() != lane
   claim is_version_after(old self, self, result) and result.lanes[0].index == lane
   claim @waiting == filed_elsewhere(old @waiting, result.lanes)
   claim if (old @lanes)[lane].batch.rank is not none { @waiting.size < old @waiting.size }

@@ -34,6 +34,7 @@ fn App.retype(edit self, key: Char) { @state.replace(@cell, @typing, key, Clock.
 fn App.cancel_filter(edit self) { _ = @state.withdraw(@filter) }
 fn App.tie_lanes(edit self) { @state.tie(@typing, @filter) }
 fn App.catch_up(edit self) { _ = @state.work(Clock.monotonic(), () => false) }
+fn App.save(edit self) { _ = @state.settle(@cell, Clock.monotonic()) }
 fn App.text(self) -> Str { @state.get(@cell) }
 fn App.is_current(self) -> Bool { @state.is_settled(@cell) }
 fn App.is_filtering(self) -> Bool { @state.is_waiting(@filter) }
@@ -45,6 +46,8 @@ fn main() {
   app.tie_lanes()
   app.cancel_filter()
   app.catch_up()
+  app.press('s')
+  app.save()
   Console.print("{app.text()} {app.is_current()} {app.is_filtering()}")
 }
 END
@@ -55,4 +58,4 @@ for call in $(sed -n 's/^pub fn Scheduler\.\([a-z_]*\).*/\1/p' "$package/deferre
 done
 
 stet release
-test "$(out/main)" = "k true false"
+test "$(out/main)" = "ks true false"

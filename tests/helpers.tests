@@ -55,3 +55,11 @@ pub fn App.count_steps(edit self) -> Int {
   while @step() is :paused { steps += 1 }
   steps
 }
+
+// Files ×10 to 1,000 cells, and pauses after 600 of those have been applied.
+pub fn App.pause_part_way(edit self, lane: Lane) -> List<Cell> {
+  cells = List.filled_by(1000, _ => @add_cell())
+  for cell in cells { @file(cell, lane, :times(10)) }
+  for _ in 0..600 { expect @step() == :paused }
+  cells
+}

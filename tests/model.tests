@@ -32,6 +32,7 @@ type Action =
   | withdraw(Pick)
   | tie(Pick, Pick)
   | work(Few)
+  | settle(Pick)
   | wait(Few)
   | go_back(Few)
 
@@ -130,7 +131,20 @@ fn Model.show(edit self, lane: Int) {
   }
 
   for member in group { @groups[member] = [member] }
-  @paused = none
+  if @paused is some(paused) and group.has(paused) { @paused = none }
+}
+
+// Shows one lane after another until the cell is settled. Returns those lanes, and the cell of each
+// update that was shown.
+fn Model.settle(edit self, cell: Int) -> (List<Int>, List<Int>) {
+  var lanes = List<Int>(), cells = List<Int>()
+  while @updates.first_where(it => it.cell == cell and not it.is_shown)?.lane is some(lane) {
+    lanes += @groups[lane]
+    cells += @waiting(lane).map(update => update.cell)
+    @show(lane)
+  }
+
+  (lanes, cells)
 }
 
 // A cell's value lists the numbers of the updates that were applied to it.
@@ -195,6 +209,7 @@ fn Trial.act(edit self, action: Action) {
     :withdraw(lane) => if @lanes.size > 0 { @withdraw(lane % @lanes.size) }
     :tie(a, b) => if @lanes.size > 0 { @tie(a % @lanes.size, b % @lanes.size) }
     :work(steps) => @work(steps)
+    :settle(cell) => if @cells.size > 0 { @settle(cell % @cells.size) }
     :wait(ticks) => @now += 10ms * ticks
     :go_back(ticks) => @now -= 10ms * ticks
   }
@@ -232,6 +247,16 @@ fn Trial.work(edit self, steps: Int) {
   expect has_just(version.lanes, @model.groups[lane].map(member => @lanes[member]))
   expect has_just(version.cells, @model.waiting(lane).map(update => @cells[update.cell]))
   @model.show(lane)
+  @model.paused = none
+}
+
+fn Trial.settle(edit self, cell: Int) {
+  (lanes, cells) = @model.settle(cell)
+  outcome = @real.settle(@cells[cell], @now)
+  expect (outcome is none) == lanes.is_empty()
+  version = outcome else return
+  expect has_just(version.lanes, lanes.map(lane => @lanes[lane]))
+  expect has_just(version.cells, cells.map(number => @cells[number]))
 }
 
 // Whether `found` has each of the wanted items once, and no others.
@@ -305,6 +330,28 @@ test "long runs that drop updates agree with the model" (seed: Int, cells: Few, 
       14..=21 => :file(cell, lane)
       22..=24 => :withdraw(lane)
       else => :replace(cell, lane)
+    })
+  }
+
+  trial.finish()
+}
+
+// With more cells, a settled cell's lanes are seldom all that waits.
+test "long runs that settle cells agree with the model" (seed: Int, more_cells: Few) {
+  var rng = random.new(seed), trial = Trial.usual()
+  for _ in 0..more_cells { trial.act(:add_cell) }
+  for _ in 0..120 {
+    cell = rng.below(trial.cells.size)
+    lane = rng.below(5)
+    trial.act(match rng.below(32) {
+      0 => :tie(lane, rng.below(5))
+      1..=3 => :wait(1 + rng.below(4))
+      4 => :go_back(1)
+      5..=9 => :work(1 + rng.below(2))
+      10..=13 => :settle(cell)
+      14 => :withdraw(lane)
+      15..=17 => :replace(cell, lane)
+      else => :file(cell, lane)
     })
   }
 

@@ -1,5 +1,4 @@
 // Replacing and withdrawing, as a caller sees them.
-import deferred { Cell }
 import ./helpers { App, Change }
 
 test "a replacement is the latest in issue order, and takes back nothing that was shown" {
@@ -31,17 +30,9 @@ test "replacing leaves a tied lane's updates, and the lane's own in other cells"
   expect app.values([a, b]) == [13, 8] and app.step() == :idle
 }
 
-// Files ×10 to 1,000 cells, and pauses after 600 of those have been applied.
-fn App.pause_part_way(edit self) -> List<Cell> {
-  cells = List.filled_by(1000, _ => @add_cell())
-  for cell in cells { @file(cell, @slow, :times(10)) }
-  for _ in 0..600 { expect @step() == :paused }
-  cells
-}
-
 test "paused work that included a replaced update is never shown" {
   var app = App.new()
-  cells = app.pause_part_way()
+  cells = app.pause_part_way(app.slow)
   for cell in cells { app.replace(cell, app.slow, :times(7)) }
   for _ in 0..999 {
     expect app.step() == :paused and app.values(cells).all(value => value == 1)
@@ -52,7 +43,7 @@ test "paused work that included a replaced update is never shown" {
 
 test "replacing in one cell keeps the paused work in the others" {
   var app = App.new()
-  cells = app.pause_part_way()
+  cells = app.pause_part_way(app.slow)
   replaced = cells[each(0, 399, 400, 999)]
   app.replace(replaced, app.slow, :times(7))
   expect app.count_steps() <= 401
@@ -61,7 +52,7 @@ test "replacing in one cell keeps the paused work in the others" {
 
 test "with nothing to drop, replacing keeps the paused work in its own cell too" {
   var app = App.new()
-  cells = app.pause_part_way()
+  cells = app.pause_part_way(app.slow)
   idle = app.state.add_lane(priority: 0, max_wait: 1h)
   for cell in cells { app.replace(cell, idle, :add(1)) }
   expect app.count_steps() == 400 and app.values(cells).all(value => value == 10)
@@ -164,7 +155,7 @@ test "a replaced update's deadline outlasts the withdrawal of a tied lane" {
 
 test "withdrawing keeps paused work in the cells that lose nothing, whether or not it's tied" {
   var app = App.new()
-  cells = app.pause_part_way()
+  cells = app.pause_part_way(app.slow)
   if each(true, false) { app.state.tie(app.slow, app.middle) }
   app.file(cells[999], app.middle, :forbidden)
   expect app.state.withdraw(app.middle) == [cells[999]]
@@ -183,7 +174,7 @@ test "paused work is shown at once if all that it had left to do is withdrawn" {
 
 test "paused work keeps its turn among overdue lanes only if something still waits in it" {
   var app = App.new()
-  cells = app.pause_part_way()
+  cells = app.pause_part_way(app.slow)
   is_left_waiting = each(true, false)
   app.state.tie(app.slow, app.middle)
   if is_left_waiting { app.file(cells[0], app.middle, :add(1)) }

@@ -14,6 +14,7 @@ type Call =
   | replace_in_cell
   | replace_in_lane
   | withdraw
+  | settle
   | tie_first
   | tie_second
 
@@ -33,6 +34,7 @@ fn call_with_stranger(call: Call) {
     :replace_in_cell => state.replace(strange_cell, lane, 1, Clock.monotonic())
     :replace_in_lane => state.replace(cell, strange_lane, 1, Clock.monotonic())
     :withdraw => _ = state.withdraw(strange_lane)
+    :settle => _ = state.settle(strange_cell, Clock.monotonic())
     :tie_first => state.tie(strange_lane, lane)
     :tie_second => state.tie(lane, strange_lane)
   }
