@@ -685,15 +685,27 @@ fn Scheduler.is_overdue(self, lane: Size, now: MonotonicTime) -> Bool {
 // already, it does nothing and returns none.
 //
 // A lane appears whole, so the version has the cell's lanes and those tied to them, in all of their
-// cells. The rest go on waiting.
-pub fn Scheduler.settle(edit self, cell: Cell, _now: MonotonicTime) -> Version? {
+// cells. Overdue work isn't overtaken, so it also has any that `work` would have shown before one
+// of those. The rest goes on waiting.
+pub fn Scheduler.settle(edit self, cell: Cell, now: MonotonicTime) -> Version? {
   @check_cell(cell)
-  needed = @cells[cell.index].waiting_lanes()
-  leader = try needed.first()
+  if @cells[cell.index].is_settled() { return none }
 
-  // As one batch, they need just one pass over each cell's queue.
-  for other in needed[1..] { @move_batch(other, leader) }
+  // As one batch, the lanes need just one pass over each cell's queue.
+  leader = @gather(@needed_for(cell, now))
   @finish(leader)
+}
+
+// The leaders of the lanes that have to be shown to settle the cell.
+fn Scheduler.needed_for(self, cell: Cell, now: MonotonicTime) -> List<Size> {
+  own = @cells[cell.index].waiting_lanes()
+  rank.with_overdue(@lanes.map(state => state.batch.rank), @paused_leader(), own, now)
+}
+
+// Moves the leaders' batches into the first one's, and returns that leader.
+fn Scheduler.gather(edit self, leaders: [Size]) -> Size {
+  for other in leaders[1..] { @move_batch(other, leaders[0]) }
+  leaders[0]
 }
 
 // Does all the work that's left in the leader's batch, and shows it.

@@ -67,6 +67,36 @@ pub fn next(ranks: [Rank?], paused: Size?, now: MonotonicTime) -> Size? {
   best?.0
 }
 
+// Returns the wanted lanes, and the overdue ones that `next` would take before any one of those.
+internal fn with_overdue(
+  ranks: [Rank?],
+  paused: Size?,
+  wanted: [Size],
+  now: MonotonicTime,
+) -> List<Size> {
+  var lanes = List<Size>()
+  for lane in 0..ranks.size {
+    if wanted.any(other => other == lane or is_overdue_ahead(ranks, paused, lane, other, now)) {
+      lanes.push(lane)
+    }
+  }
+
+  lanes
+}
+
+fn is_overdue_ahead(
+  ranks: [Rank?],
+  paused: Size?,
+  lane: Size,
+  other: Size,
+  now: MonotonicTime,
+) -> Bool {
+  rank = ranks[lane] else return false
+  other_rank = ranks[other] else return false
+  if not rank.is_overdue(now) or paused == other and other_rank.is_overdue(now) { return false }
+  paused == lane or rank.goes_before(other_rank, now)
+}
+
 pub spec fn is_late(waiting: Rank?, now: MonotonicTime) -> Bool {
   waiting is some(rank) and rank.deadline <= now
 }

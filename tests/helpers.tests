@@ -8,7 +8,7 @@ fn apply(edit value: Int, change: Change) {
   match change {
     :add(n) => value += n
     :times(n) => value *= n
-    :forbidden => panic("a dropped update was applied")
+    :forbidden => panic("an update was applied that should have been dropped or left waiting")
   }
 }
 

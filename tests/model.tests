@@ -134,11 +134,12 @@ fn Model.show(edit self, lane: Int) {
   if @paused is some(paused) and group.has(paused) { @paused = none }
 }
 
-// Shows one lane after another until the cell is settled. Returns those lanes, and the cell of each
-// update that was shown.
-fn Model.settle(edit self, cell: Int) -> (List<Int>, List<Int>) {
+// Shows one lane after another, overdue ones first, until the cell is settled. Returns those lanes,
+// and the cell of each update that was shown.
+fn Model.settle(edit self, cell: Int, now: MonotonicTime) -> (List<Int>, List<Int>) {
   var lanes = List<Int>(), cells = List<Int>()
-  while @updates.first_where(it => it.cell == cell and not it.is_shown)?.lane is some(lane) {
+  while @updates.first_where(it => it.cell == cell and not it.is_shown)?.lane is some(own) {
+    lane = if @next(now) is some(next) and @is_overdue(next, now) { next } else { own }
     lanes += @groups[lane]
     cells += @waiting(lane).map(update => update.cell)
     @show(lane)
@@ -251,7 +252,7 @@ fn Trial.work(edit self, steps: Int) {
 }
 
 fn Trial.settle(edit self, cell: Int) {
-  (lanes, cells) = @model.settle(cell)
+  (lanes, cells) = @model.settle(cell, @now)
   outcome = @real.settle(@cells[cell], @now)
   expect (outcome is none) == lanes.is_empty()
   version = outcome else return

@@ -128,3 +128,47 @@ test "in a cell that it does work on, another lane's paused work starts over" {
   expect app.values(cells[998..]) == [1, 5]
   expect app.count_steps() == 402 and app.values(cells[998..]) == [10, 14]
 }
+
+test "overdue work isn't overtaken, so it appears in the same version" {
+  var app = App.new()
+  (a, b, c) = (app.add_cell(), app.add_cell(), app.add_cell())
+  app.file(b, app.slow, :add(1))
+  app.now += 5s
+  app.file(a, app.middle, :add(2))
+  app.file(c, app.fast, :forbidden)
+  app.settle(a, [app.slow, app.middle], [a, b])
+  expect app.values([a, b, c]) == [3, 2, 1]
+}
+
+test "settling a settled cell does nothing, even if something is overdue" {
+  var app = App.new()
+  (a, b) = (app.add_cell(), app.add_cell())
+  app.file(b, app.slow, :forbidden)
+  app.now += 5s
+  expect app.state.settle(a, app.now) is none and app.state.is_waiting(app.slow)
+}
+
+test "if the cell's lane is overdue too, only overdue work that's ahead of it appears" {
+  var app = App.new()
+  (a, b, c) = (app.add_cell(), app.add_cell(), app.add_cell())
+  app.file(c, app.middle, :forbidden)
+  app.file(a, app.slow, :add(1))
+  app.file(b, app.fast, :add(2))
+  app.now += 2h
+  app.settle(a, [app.slow, app.fast], [a, b])
+}
+
+test "the paused lane keeps its turn through a settling, and is ahead of all once it's overdue" {
+  var app = App.new()
+  cells = app.pause_part_way(app.slow)
+  a = app.add_cell()
+  app.file(a, app.middle, :add(1))
+  app.settle(a, [app.middle], [a])
+  app.file(a, app.fast, :add(1))
+  app.now += 5s
+  match each(0..3) {
+    0 => app.show([app.slow])
+    1 => app.settle(cells[0], [app.slow], cells)
+    else => app.settle(a, [app.slow, app.fast], cells + [a])
+  }
+}
