@@ -131,25 +131,38 @@ pub fn Cell.file(edit self, lane: Size, origin: Size, take update: Update) {
   }
 }
 
-// Moves all that waits in one lane to another. A draft for either would be incomplete, so it goes.
-internal fn Cell.move(edit self, source: Size, target: Size) {
+// Moves all that waits in one lane to another. A draft for either goes, unless the caller
+// wants it kept and it has skipped nothing of the other's.
+internal fn Cell.move(edit self, source: Size, target: Size, keeps_draft: Bool) {
   require source != target
   proved require @waits_in(source)
   claim @is_moved_from(old self, source, target)
-  claim @ready_lane() != target and @is_as_ready_as(old self, source, target)
+  claim @is_as_ready_as(old self, source, target)
+  claim (@ready_lane() == target)
+    == (keeps_draft and (old self).ready_lane() == source and not (old self).waits_in(target))
 
   span = @span_of(source)
+  if edit @draft is some(draft) and (draft.lane == source or draft.lane == target) {
+    other = if draft.lane == source { target } else { source }
+    joining = @spans.first_where(known => known.lane == other)
+    if not keeps_draft or joining is some(skipped) and skipped.start < draft.at {
+      @draft = none
+    } else {
+      draft.lane = target
+      if joining is some(ahead) { draft.end = max(draft.end, ahead.end) }
+    }
+  }
+
   relabel(edit @queue, span, target)
   @spans.retain(other => other.lane != source)
   add_span(edit @spans, Span { ..span, lane: target })
-  if @draft is some(draft) and (draft.lane == source or draft.lane == target) { @draft = none }
 
   proof {
     @past.same_value(old @queue, none, @queue, none, @queue.size)
     @past.same_value(old @queue, none, @queue, none, 0)
-    if @draft is some(draft) {
-      @past.same_value(old @queue, draft.lane, @queue, draft.lane, draft.at)
-      @past.same_value(old @queue, draft.lane, @queue, draft.lane, draft.settled)
+    if @draft is some(draft) and old @draft is some(was) {
+      @past.same_value(old @queue, was.lane, @queue, draft.lane, draft.at)
+      @past.same_value(old @queue, was.lane, @queue, draft.lane, draft.settled)
     }
   }
 }
@@ -488,7 +501,7 @@ pub spec fn Cell.is_moved_from(
 // Every lane but these two is ready if it was before, and not otherwise.
 pub spec fn Cell.is_as_ready_as(self, before: Cell<Value, Update>, a: Size, b: Size?) -> Bool {
   was = before.ready_lane()
-  @ready_lane() == was or @ready_lane() is none and (was == a or was == b)
+  @ready_lane() == was or (@ready_lane() is none or @ready_lane() == b) and (was == a or was == b)
 }
 
 // The two are alike, apart from any working version.

@@ -504,13 +504,13 @@ pub fn Scheduler.tie(edit self, a: Lane, b: Lane) {
 
   // The batch that moves loses its drafts, so move the smaller.
   if @lanes[first].batch.size() < @lanes[second].batch.size() {
-    @move_batch(first, second)
+    @move_batch(first, second, keeps_drafts: false)
   } else {
-    @move_batch(second, first)
+    @move_batch(second, first, keeps_drafts: false)
   }
 }
 
-fn Scheduler.move_batch(edit self, source: Size, target: Size) {
+fn Scheduler.move_batch(edit self, source: Size, target: Size, keeps_drafts: Bool) {
   proved require source != target and source < @lanes.size and target < @lanes.size
   proved require @lanes[source].leader == source and @lanes[target].leader == target
   claim is_merge_after(old self, self, source, target) and postpones_nothing(old self, self)
@@ -522,7 +522,7 @@ fn Scheduler.move_batch(edit self, source: Size, target: Size) {
   edit batch = @lanes[target].batch
   batch.followers.extend(joining)
   if moved.rank is some(rank) { batch.add_rank(rank) }
-  batch.move_cells(edit @cells, moved.cells, source, target)
+  batch.move_cells(edit @cells, moved.cells, source, target, keeps_drafts)
   proof moving_keeps_origins(old @cells, @cells, old @lanes, @lanes, source, target)
 }
 
@@ -540,6 +540,7 @@ fn Batch.move_cells<Value: Owned + Copy, Update: Owned>(
   moved: [Cell],
   source: Size,
   target: Size,
+  keeps_drafts: Bool,
 ) {
   proved require source != target
   proved require lists_all_waiting(moved, states, source)
@@ -557,7 +558,10 @@ fn Batch.move_cells<Value: Owned + Copy, Update: Owned>(
 
     edit state = states[cell.index]
     @add_cell(cell, state.is_waiting_in(target), state.ready_lane() == target)
-    state.move(source, target)
+    state.move(source, target, keeps_drafts)
+
+    // A cell that has only just joined may have brought a draft that's ready.
+    if state.ready_lane() == target { _ = @unready.pop() }
   }
 }
 
@@ -704,7 +708,7 @@ fn Scheduler.needed_for(self, cell: Cell, now: MonotonicTime) -> List<Size> {
 
 // Moves the leaders' batches into the first one's, and returns that leader.
 fn Scheduler.gather(edit self, leaders: [Size]) -> Size {
-  for other in leaders[1..] { @move_batch(other, leaders[0]) }
+  for other in leaders[1..] { @move_batch(other, leaders[0], keeps_drafts: true) }
   leaders[0]
 }
 

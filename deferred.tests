@@ -272,3 +272,36 @@ test "a cell and a lane that are added during a pause can join the paused work" 
   expect app.step() == :paused and app.screen() == "|||>"
   expect app.show_next() == [app.filter, late] and app.screen() == "f|f|f|>l"
 }
+
+// How many updates settling the cell would apply. `settle` never asks about pausing, so this takes
+// the same steps on a copy.
+fn App.steps_to_settle(self, cell: Size) -> Int {
+  var state = copy @state, steps = 0
+  leader = state.gather(state.needed_for(@cells[cell], @now))
+  while state.lanes[leader].batch.unready.last() is some(next) {
+    state.step(leader, next)
+    steps += 1
+  }
+
+  steps
+}
+
+test "settling applies each update once, however its cell's lanes are interleaved" {
+  var app = App.new()
+  for _ in 0..2 {
+    for lane in [app.sync, app.typing, app.filter] { app.file(0, lane, 'x') }
+  }
+
+  expect app.steps_to_settle(0) == 6
+}
+
+test "settling carries on from the paused work of a lane that it shows" {
+  var app = App.new()
+  app.file_everywhere(app.filter, 'f')
+  expect app.step() == :paused and app.step() == :paused
+  cell = each(0..3)
+  app.file(cell, each(app.typing, app.sync), 'x')
+  expect app.steps_to_settle(cell) == 2
+  _ = app.state.settle(app.cells[cell], app.now)
+  expect app.screen() == ["fx|f|f", "f|fx|f", "f|f|fx"][cell]
+}
