@@ -152,6 +152,65 @@ fn many_withdrawn_cells() {
   for cell in cells { bench.check(cell, 2) }
 }
 
+type Change = add(Int) | times(Int)
+
+fn apply(edit value: Int, change: Change) {
+  match change {
+    :add(n) => value += n
+    :times(n) => value *= n
+  }
+}
+
+fn settle_beside_a_filter() {
+  var state = Scheduler<Int, Change>.new(apply)
+  slow = state.add_lane(priority: 1, max_wait: 5s)
+  middle = state.add_lane(priority: 2, max_wait: 1h)
+  now = Clock.monotonic()
+  rows = List.filled_by(100_000, _ => state.add_cell(1))
+  for row in rows { state.file(row, middle, :times(10), now) }
+  note = state.add_cell(1)
+  timed("settle one cell {load} times, while {rows.size} wait", () => {
+    for _ in 0..load {
+      state.file(note, slow, :add(1), now)
+      _ = state.settle(note, now)
+    }
+  })
+
+  if Clock.monotonic() - now > 5s { panic("settling took more than a few seconds") }
+  if state.get(note) != load + 1 { panic("settling lost an update") }
+  if rows.any(row => state.get(row) != 1) { panic("settling showed work that could wait") }
+}
+
+fn settle_large_lanes() {
+  var bench = Bench.new()
+  cells = List.filled_by(load, _ => bench.state.add_cell(0))
+  for cell in cells {
+    bench.state.file(cell, bench.slow, 1, bench.now)
+    bench.state.file(cell, bench.fast, 2, bench.now)
+  }
+
+  timed("settle a cell whose two lanes wait in {load}", () => {
+    _ = bench.state.settle(cells[0], bench.now)
+  })
+
+  for cell in cells { bench.check(cell, mixed([1, 2])) }
+}
+
+fn settle_many_lanes(count: Size, updates: Size) {
+  var bench = Bench.new()
+  cell = bench.state.add_cell(0)
+  lanes = List.filled_by(count, number => bench.state.add_lane(priority: number, max_wait: 5s))
+  for number in 0..updates {
+    bench.state.file(cell, lanes[number % count], number, bench.now)
+  }
+
+  timed("settle a cell with {updates} updates in {count} lanes", () => {
+    _ = bench.state.settle(cell, bench.now)
+  })
+
+  bench.check(cell, mixed(List.filled_by(updates, number => number)))
+}
+
 fn main() {
   many_cells()
   one_long_queue()
@@ -161,4 +220,8 @@ fn main() {
   many_withdrawn_cells()
   drop_in_long_queue(are_tied: false)
   drop_in_long_queue(are_tied: true)
+  settle_beside_a_filter()
+  settle_large_lanes()
+  settle_many_lanes(3, updates: load)
+  settle_many_lanes(3000, updates: 30_000)
 }
