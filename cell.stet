@@ -88,7 +88,11 @@ pub fn Cell.is_waiting_in(self, lane: Size) -> Bool {
   @spans.any(span => span.lane == lane)
 }
 
-pub fn Cell.waiting_lanes(self) -> List<Size> { @spans.map(span => span.lane) }
+pub fn Cell.waiting_lanes(self) -> List<Size> {
+  claim every lane: Size { result.has(lane) == @waits_in(lane) }
+
+  @spans.map(span => span.lane)
+}
 
 // Whether any of the updates that wait in `lane` was filed under `origin`.
 pub fn Cell.has_waiting(self, lane: Size, origin: Size) -> Bool {

@@ -6,11 +6,11 @@
 
 pub module
 
-part terms, origins
+part terms, origins, settling
 
 import ./cell as cells
 import ./history { Entry, Rule, apply_update, in_issue_order, is_stale, replayed, without_stale }
-import ./rank { Rank, is_fair_choice, is_first_in_line, is_late }
+import ./rank { Rank, is_fair_choice, is_first_in_line, is_late, would_overtake }
 
 // This is as far as a Size counts. It would take centuries to file so many updates.
 const max_filed_count = 1 << 56
@@ -514,7 +514,7 @@ fn Scheduler.move_batch(edit self, source: Size, target: Size, keeps_drafts: Boo
   proved require source != target and source < @lanes.size and target < @lanes.size
   proved require @lanes[source].leader == source and @lanes[target].leader == target
   claim is_merge_after(old self, self, source, target) and postpones_nothing(old self, self)
-  claim @waiting == old @waiting
+  claim @waiting == old @waiting and touches_only(old @cells, @cells, source)
 
   moved = replace(edit @lanes[source].batch, Batch {})
   joining = moved.followers + [Lane { index: source }]
@@ -549,7 +549,7 @@ fn Batch.move_cells<Value: Owned + Copy, Update: Owned>(
   claim @is_accurate(states, target)
   claim @rank == old @rank and @followers == old @followers
   claim lists_all_waiting(@cells, states, target)
-  claim are_moved(old states, states, source, target)
+  claim are_moved(old states, states, source, target) and touches_only(old states, states, source)
   claim every index, state in states { state.is_as_ready_as((old states)[index], source, target) }
 
   for done, cell in moved {
@@ -692,29 +692,100 @@ fn Scheduler.is_overdue(self, lane: Size, now: MonotonicTime) -> Bool {
 // cells. Overdue work isn't overtaken, so it also has any that `work` would have shown before one
 // of those. The rest goes on waiting.
 pub fn Scheduler.settle(edit self, cell: Cell, now: MonotonicTime) -> Version? {
+  claim terminates
+  claim never panics except [refuse]
+  claim before refuse { cell.index >= old @cells.size }
+
+  // The cell ends up as its updates in issue order, and no cell gains or loses one.
+  claim @is_settled_from(old self, cell) and @has_updates_of(old self)
+
+  claim (result is none) == (old self).is_settled(cell)
+  claim if result is none { identical(self, old self) and apply_update never called }
+
+  // The version has just the lanes that it needs, each of them whole. The others keep their ranks.
+  claim if result is some(version) {
+    is_joint_version_after(old self, self, (old self).needed_for(cell, now), version)
+      and every index, was in old @lanes {
+        version.lanes.has(Lane { index }) == (old self).is_needed_for(was.leader, cell, now)
+      }
+  }
+
+  // If it leaves overdue work waiting, then all that it showed was overdue too.
+  claim if result is some(version) and @has_overdue(now) {
+    every lane in version.lanes {
+      is_late((old @lanes)[(old self).leader_of(lane)].batch.rank, now)
+    }
+  }
+
+  // If nothing is overdue, it shows no lane that the cell doesn't wait for.
+  claim if result is some(version) and not (old self).has_overdue(now) {
+    every lane in version.lanes {
+      (old @cells)[cell.index].waits_in((old self).leader_of(lane))
+    }
+  }
+
   @check_cell(cell)
   if @cells[cell.index].is_settled() { return none }
+  proof @needs_follow_deadlines(cell, now)
+  needed = @needed_for(cell, now)
+  prove every lane: Size {
+    if @cells[cell.index].waits_in(lane) { needed.has(lane) }
+  }
 
-  // As one batch, the lanes need just one pass over each cell's queue.
-  leader = @gather(@needed_for(cell, now))
-  @finish(leader)
+  version = @show_together(needed)
+  proof showing_settles(old self, self, needed, cell)
+  version
 }
 
 // The leaders of the lanes that have to be shown to settle the cell.
 fn Scheduler.needed_for(self, cell: Cell, now: MonotonicTime) -> List<Size> {
+  proved require cell.index < @cells.size
+  claim are_leaders(result, @lanes)
+  claim every leader in 0..@lanes.size { result.has(leader) == @is_needed_for(leader, cell, now) }
+
   own = @cells[cell.index].waiting_lanes()
   rank.with_overdue(@lanes.map(state => state.batch.rank), @paused_leader(), own, now)
 }
 
+fn Scheduler.show_together(edit self, leaders: [Size]) -> Version {
+  proved require leaders.size > 0 and are_leaders(leaders, @lanes)
+  claim is_joint_version_after(old self, self, leaders, result)
+
+  // As one batch, the lanes need just one pass over each cell's queue.
+  leader = @gather(leaders)
+  @finish(leader)
+}
+
 // Moves the leaders' batches into the first one's, and returns that leader.
 fn Scheduler.gather(edit self, leaders: [Size]) -> Size {
-  for other in leaders[1..] { @move_batch(other, leaders[0], keeps_drafts: true) }
+  proved require leaders.size > 0 and are_leaders(leaders, @lanes)
+  claim result == leaders[0] and is_gathering_after(old self, self, leaders, result)
+
+  for at in 1..leaders.size {
+    invariant is_gathering_after(old self, self, leaders[..at], leaders[0])
+
+    @move_batch(leaders[at], leaders[0], keeps_drafts: true)
+  }
+
   leaders[0]
 }
 
 // Does all the work that's left in the leader's batch, and shows it.
 fn Scheduler.finish(edit self, leader: Size) -> Version {
-  while @lanes[leader].batch.unready.last() is some(cell) { @step(leader, cell) }
+  proved require leader < @lanes.size and @lanes[leader].leader == leader
+  claim is_version_after(old self, self, result) and result.lanes[0].index == leader
+  claim touches_only(old @cells, @cells, leader)
+  claim @waiting == filed_elsewhere(old @waiting, result.lanes)
+  claim @paused == if (old self).paused_leader() == leader { none } else { old @paused }
+
+  while @lanes[leader].batch.unready.last() is some(cell) {
+    invariant differs_only_in_drafts(old self, self) and @paused == old @paused
+    invariant touches_only(old @cells, @cells, leader)
+    decreases @steps_left(leader)
+
+    @step(leader, cell)
+  }
+
   if @paused_leader() == leader { @paused = none }
   @show(leader)
 }
@@ -728,6 +799,7 @@ fn Scheduler.step(edit self, lane: Size, cell: Cell) {
   proved require lane < @lanes.size and @lanes[lane].batch.unready.last() == cell
   claim differs_only_in_drafts(old self, self) and @paused == old @paused
   claim @steps_left(lane) < (old self).steps_left(lane) and apply_update.calls.size == 1
+  claim touches_only(old @cells, @cells, lane)
 
   edit state = @cells[cell.index]
 
@@ -742,6 +814,7 @@ fn Scheduler.show(edit self, lane: Size) -> Version {
   proved require lane < @lanes.size and @lanes[lane].leader == lane
   proved require @lanes[lane].batch.unready.is_empty() and @paused_leader() != lane
   claim is_version_after(old self, self, result) and result.lanes[0].index == lane
+  claim touches_only(old @cells, @cells, lane)
   claim @waiting == filed_elsewhere(old @waiting, result.lanes)
   claim if (old @lanes)[lane].batch.rank is not none { @waiting.size < old @waiting.size }
 
@@ -778,7 +851,7 @@ fn show_cells<Value: Owned + Copy, Update: Owned>(
   proved require lists_all_waiting(shown, states, lane)
   proved require lists_only_waiting(shown, states, lane)
   proved require every state in states { not state.is_unready_in(lane) }
-  claim are_moved(old states, states, lane, none)
+  claim are_moved(old states, states, lane, none) and touches_only(old states, states, lane)
   claim every index, state in states { state.is_as_ready_as((old states)[index], lane, none) }
 
   for done, cell in shown {

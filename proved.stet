@@ -1,5 +1,5 @@
 // Rules about several calls. This file is only here for its proofs, and users can't import it.
-import ./deferred { Cell, Lane, Outcome, Scheduler }
+import ./deferred { Cell, Lane, Outcome, Scheduler, Version }
 import ./history { apply_update }
 
 // Nothing is known of these answers, so the clock may stop or go back, and every slice may be as
@@ -128,6 +128,17 @@ pub type Change =
   | withdraw(Lane)
   | tie(Lane, Lane)
 
+fn make(edit state: Scheduler<Int, Int>, change: Change) {
+  match change {
+    :add_cell(initial) => _ = state.add_cell(initial)
+    :add_lane(priority, max_wait) => _ = state.add_lane(priority, max_wait)
+    :file(cell, other, update, at) => state.file(cell, other, update, at)
+    :replace(cell, other, update, at) => state.replace(cell, other, update, at)
+    :withdraw(other) => _ = state.withdraw(other)
+    :tie(a, b) => state.tie(a, b)
+  }
+}
+
 // Paused work that has become overdue is the next to be shown, whatever is done during the pause,
 // short of withdrawing the lane that's overdue.
 pub fn change_then_work(
@@ -144,15 +155,70 @@ pub fn change_then_work(
   for change in changes {
     invariant if is_due { state.is_paused_at(lane) and state.has_overdue_in(lane, now) }
 
-    match change {
-      :add_cell(initial) => _ = state.add_cell(initial)
-      :add_lane(priority, max_wait) => _ = state.add_lane(priority, max_wait)
-      :file(cell, other, update, at) => state.file(cell, other, update, at)
-      :replace(cell, other, update, at) => state.replace(cell, other, update, at)
-      :withdraw(other) => _ = state.withdraw(other)
-      :tie(a, b) => state.tie(a, b)
-    }
+    make(edit state, change)
   }
 
   state.work(now, () => Caller.should_pause())
+}
+
+pub type Call = change(Change) | work(MonotonicTime) | settle(Cell, MonotonicTime)
+
+spec fn Call.files_to(self, cell: Cell) -> Bool {
+  match self {
+    :change(:file(other, _, _, _)) | :change(:replace(other, _, _, _)) => other == cell
+    else => false
+  }
+}
+
+// A cell that was settled stays equal to its updates in issue order, until it's filed to or
+// replaced in.
+pub fn settle_then_go_on(
+  edit state: Scheduler<Int, Int>,
+  cell: Cell,
+  now: MonotonicTime,
+  calls: [Call],
+) {
+  spec is_left_alone = every call in calls { not call.files_to(cell) }
+  claim if is_left_alone { state.is_settled_from(old state, cell) }
+
+  _ = state.settle(cell, now)
+  for call in calls {
+    invariant if is_left_alone { state.is_settled_from(old state, cell) }
+
+    make_call(edit state, call, cell)
+  }
+}
+
+fn make_call(edit state: Scheduler<Int, Int>, call: Call, cell: Cell) {
+  spec is_left_alone = (old state).is_settled_from(old state, cell) and not call.files_to(cell)
+  claim if is_left_alone { state.is_settled_from(old state, cell) }
+
+  match call {
+    :change(:withdraw(lane)) => {
+      proof state.has_nothing_to_drop(cell, lane)
+      _ = state.withdraw(lane)
+    }
+    :change(change) => make(edit state, change)
+    :work(at) => _ = state.work(at, () => Caller.should_pause())
+    :settle(other, at) => _ = state.settle(other, at)
+  }
+}
+
+// Settling can't take a lane that has only just got something to show ahead of overdue work.
+pub fn settle_behind_overdue(
+  edit state: Scheduler<Int, Int>,
+  late: Lane,
+  cell: Cell,
+  newcomer: Lane,
+  update: Int,
+  filed_at: MonotonicTime,
+  now: MonotonicTime,
+) -> Version? {
+  spec is_behind = (old state).has_overdue_in(late, filed_at)
+    and filed_at <= now
+    and not (old state).is_waiting(newcomer)
+  claim if is_behind { result is some(version) and version.lanes.has(late) }
+
+  state.file(cell, newcomer, update, filed_at)
+  state.settle(cell, now)
 }

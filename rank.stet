@@ -74,6 +74,17 @@ internal fn with_overdue(
   wanted: [Size],
   now: MonotonicTime,
 ) -> List<Size> {
+  proved require every lane in wanted { lane < ranks.size }
+  claim every j, lane in result {
+    lane < ranks.size and every i in 0..j { result[i] < lane }
+  }
+
+  claim every lane in 0..ranks.size {
+    result.has(lane) == any own in wanted {
+      own == lane or would_overtake(own, ranks[own], lane, ranks[lane], paused, now)
+    }
+  }
+
   var lanes = List<Size>()
   for lane in 0..ranks.size {
     if wanted.any(other => other == lane or is_overdue_ahead(ranks, paused, lane, other, now)) {
@@ -127,4 +138,20 @@ spec fn is_behind(waiting: Rank?, chosen: Rank, now: MonotonicTime) -> Bool {
 
 pub spec fn is_first_in_line(ranks: [Rank?], lane: Size, now: MonotonicTime) -> Bool {
   ranks.get(lane) is some(some(chosen)) and every rank in ranks { is_behind(rank, chosen, now) }
+}
+
+// Whether showing one lane while another waits would go ahead of overdue work.
+pub spec fn would_overtake(
+  shown: Size,
+  shown_rank: Rank?,
+  left: Size,
+  left_rank: Rank?,
+  paused: Size?,
+  now: MonotonicTime,
+) -> Bool {
+  chosen = shown_rank else return false
+  is_resumed = paused == shown and chosen.deadline <= now
+  is_late(left_rank, now)
+    and not is_resumed
+    and (paused == left or not is_behind(left_rank, chosen, now))
 }

@@ -154,10 +154,11 @@ fn many_withdrawn_cells() {
 
 type Change = add(Int) | times(Int)
 
+// The package's claims are checked for this function too, and they need one that never panics.
 fn apply(edit value: Int, change: Change) {
   match change {
-    :add(n) => value += n
-    :times(n) => value *= n
+    :add(n) => value = value +% n
+    :times(n) => value = value *% n
   }
 }
 

@@ -1,0 +1,183 @@
+// The terms and lemmas for the claims about `settle`. None of this is compiled.
+
+part of deferred
+
+// The cell waits under this leader, or can't be settled without going ahead of its overdue work.
+spec fn Scheduler.is_needed_for(self, leader: Size, cell: Cell, now: MonotonicTime) -> Bool {
+  leader < @lanes.size and cell.index < @cells.size and any own, state in @lanes {
+    @cells[cell.index].waits_in(own)
+      and (own == leader
+        or would_overtake(
+          own,
+          state.batch.rank,
+          leader,
+          @lanes[leader].batch.rank,
+          @paused_leader(),
+          now,
+        ))
+  }
+}
+
+// What the needed lanes have to do with the updates that are overdue.
+proof fn Scheduler.needs_follow_deadlines(self, cell: Cell, now: MonotonicTime) {
+  require cell.index < @cells.size
+  claim @has_overdue(now) or every leader in 0..@lanes.size {
+    if @is_needed_for(leader, cell, now) { @cells[cell.index].waits_in(leader) }
+  }
+
+  spec leaves_overdue = any filing in @waiting {
+    filing.rank.deadline <= now and not @is_needed_for(@leader_of(filing.lane), cell, now)
+  }
+
+  claim if leaves_overdue {
+    every leader, state in @lanes {
+      if @is_needed_for(leader, cell, now) { is_late(state.batch.rank, now) }
+    }
+  }
+
+  prove @has_overdue(now) or every state in @lanes { not is_late(state.batch.rank, now) }
+}
+
+// The cell has just the updates that it has in the other, and shows them all, in issue order.
+internal spec fn Scheduler.is_settled_from(
+  self,
+  other: Scheduler<Value, Update>,
+  cell: Cell,
+) -> Bool {
+  state = @cells.get(cell.index) else return false
+  was = other.cells.get(cell.index) else return false
+  all = state.history()
+  identical(state.past.rule, was.past.rule)
+    and identical(state.past.initial, was.past.initial)
+    and all.size == was.history().size
+    and (every at, entry in all {
+      entry.lane is none and identical(entry.update, was.history()[at].update)
+    })
+    and identical(state.shown, in_issue_order(state.past.rule, state.past.initial, all, all.size))
+}
+
+spec fn are_leaders(listed: [Size], lanes: [LaneState]) -> Bool {
+  has_no_repeats(listed)
+    and every lane in listed { lane < lanes.size and lanes[lane].leader == lane }
+}
+
+// The cells that didn't wait in this lane are untouched, along with any paused work in them.
+spec fn touches_only<Value: Owned + Copy, Update: Owned>(
+  before: [cells.Cell<Value, Update>],
+  after: [cells.Cell<Value, Update>],
+  lane: Size,
+) -> Bool {
+  opaque
+
+  after.size == before.size
+    and every index, was in before { was.waits_in(lane) or identical(after[index], was) }
+}
+
+spec fn waits_in_any<Value: Owned + Copy, Update: Owned>(
+  state: cells.Cell<Value, Update>,
+  lanes: [Size],
+) -> Bool {
+  any lane in lanes { state.waits_in(lane) }
+}
+
+// All that waited under the leaders now waits in the target, or has been shown if there's none. No
+// other update has changed, and the cells that had none of theirs are untouched.
+spec fn are_gathered<Value: Owned + Copy, Update: Owned>(
+  before: [cells.Cell<Value, Update>],
+  after: [cells.Cell<Value, Update>],
+  leaders: [Size],
+  target: Size?,
+) -> Bool {
+  after.size == before.size
+    and every index, state in after { is_gathered(before[index], state, leaders, target) }
+}
+
+spec fn is_gathered<Value: Owned + Copy, Update: Owned>(
+  was: cells.Cell<Value, Update>,
+  state: cells.Cell<Value, Update>,
+  leaders: [Size],
+  target: Size?,
+) -> Bool {
+  (waits_in_any(was, leaders) or identical(state, was))
+    and identical(state.past.rule, was.past.rule)
+    and identical(state.past.initial, was.past.initial)
+    and state.history().size == was.history().size
+    and every at, entry in was.history() {
+      identical(state.history()[at].update, entry.update)
+        and state.history()[at].origin == entry.origin
+        and state.history()[at].lane
+          == if entry.lane is some(lane) and leaders.has(lane) { target } else { entry.lane }
+    }
+}
+
+// The target now leads the leaders' lanes, and all that waited under them waits under it.
+spec fn is_gathering_after<Value: Owned + Copy, Update: Owned>(
+  before: Scheduler<Value, Update>,
+  after: Scheduler<Value, Update>,
+  leaders: [Size],
+  target: Size,
+) -> Bool {
+  are_gathered(before.cells, after.cells, leaders, target)
+    and after.waiting == before.waiting
+    and after.paused == before.paused
+    and after.lanes.size == before.lanes.size
+    and every index, was in before.lanes {
+      after.lanes[index].leader == if leaders.has(was.leader) { target } else { was.leader }
+    }
+}
+
+// All that waited under the leaders has been shown, and nothing else has. The version lists just
+// their lanes and cells, once each. Their ties have ended, and every other lane is as it was.
+spec fn is_joint_version_after<Value: Owned + Copy, Update: Owned>(
+  before: Scheduler<Value, Update>,
+  after: Scheduler<Value, Update>,
+  leaders: [Size],
+  version: Version,
+) -> Bool {
+  are_gathered(before.cells, after.cells, leaders, none)
+    and has_no_repeats(version.cells)
+    and (every cell in version.cells { cell.index < before.cells.size })
+    and (every index, was in before.cells {
+      version.cells.has(Cell { index }) == waits_in_any(was, leaders)
+    })
+    and has_no_repeats(version.lanes)
+    and (every lane in version.lanes { lane.index < before.lanes.size })
+    and after.waiting == filed_elsewhere(before.waiting, version.lanes)
+    and after.paused
+      == (if before.paused is some(lane) and not version.lanes.has(lane) { lane } else { none })
+    and after.lanes.size == before.lanes.size
+    and every index, was in before.lanes {
+      version.lanes.has(Lane { index }) == leaders.has(was.leader)
+        and after.lanes[index].leader == if leaders.has(was.leader) { index } else { was.leader }
+    }
+}
+
+// Showing all of a cell's lanes settles it.
+proof fn showing_settles<Value: Owned + Copy, Update: Owned>(
+  before: Scheduler<Value, Update>,
+  after: Scheduler<Value, Update>,
+  leaders: [Size],
+  cell: Cell,
+) {
+  require cell.index < before.cells.size and are_gathered(before.cells, after.cells, leaders, none)
+  require every lane: Size {
+    if before.cells[cell.index].waits_in(lane) { leaders.has(lane) }
+  }
+
+  claim after.is_settled_from(before, cell)
+
+  prove every entry in before.history(cell) {
+    if entry.lane is some(lane) { before.cells[cell.index].waits_in(lane) }
+  }
+}
+
+// Withdrawing takes nothing from a settled cell.
+internal proof fn Scheduler.has_nothing_to_drop(self, cell: Cell, lane: Lane) {
+  claim if @is_settled_from(self, cell) {
+    identical(without_stale(@history(cell), lane.index), @history(cell))
+  }
+
+  if @is_settled_from(self, cell) {
+    filter_all(@history(cell), entry => not is_stale(entry, lane.index))
+  }
+}
