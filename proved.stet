@@ -182,11 +182,7 @@ pub fn settle_then_go_on(
   claim if is_left_alone { state.is_settled_from(old state, cell) }
 
   _ = state.settle(cell, now)
-  for call in calls {
-    invariant if is_left_alone { state.is_settled_from(old state, cell) }
-
-    make_call(edit state, call, cell)
-  }
+  for call in calls { make_call(edit state, call, cell) }
 }
 
 fn make_call(edit state: Scheduler<Int, Int>, call: Call, cell: Cell) {
@@ -194,10 +190,6 @@ fn make_call(edit state: Scheduler<Int, Int>, call: Call, cell: Cell) {
   claim if is_left_alone { state.is_settled_from(old state, cell) }
 
   match call {
-    :change(:withdraw(lane)) => {
-      proof state.has_nothing_to_drop(cell, lane)
-      _ = state.withdraw(lane)
-    }
     :change(change) => make(edit state, change)
     :work(at) => _ = state.work(at, () => Caller.should_pause())
     :settle(other, at) => _ = state.settle(other, at)

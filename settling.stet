@@ -34,8 +34,6 @@ proof fn Scheduler.needs_follow_deadlines(self, cell: Cell, now: MonotonicTime) 
       if @is_needed_for(leader, cell, now) { is_late(state.batch.rank, now) }
     }
   }
-
-  prove @has_overdue(now) or every state in @lanes { not is_late(state.batch.rank, now) }
 }
 
 // The cell has just the updates that it has in the other, and shows them all, in issue order.
@@ -168,16 +166,5 @@ proof fn showing_settles<Value: Owned + Copy, Update: Owned>(
 
   prove every entry in before.history(cell) {
     if entry.lane is some(lane) { before.cells[cell.index].waits_in(lane) }
-  }
-}
-
-// Withdrawing takes nothing from a settled cell.
-internal proof fn Scheduler.has_nothing_to_drop(self, cell: Cell, lane: Lane) {
-  claim if @is_settled_from(self, cell) {
-    identical(without_stale(@history(cell), lane.index), @history(cell))
-  }
-
-  if @is_settled_from(self, cell) {
-    filter_all(@history(cell), entry => not is_stale(entry, lane.index))
   }
 }

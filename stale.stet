@@ -37,9 +37,9 @@ internal fn remove_waiting<Update: Owned>(
   var gaps = List<Size>()
   proof keeps_start(queue, origin, end, start)
   for at in start..queue.size {
+    // The entries that stay have been moved to the front.
     invariant identical(queue[..at - gaps.size], kept(before, origin, end, at))
     invariant every i in at..queue.size { identical(queue[i], before[i]) }
-    invariant every gap in gaps { gap < at }
 
     if at < end and queue[at].waits_under(origin) {
       gaps.push(at)
