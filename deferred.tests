@@ -305,3 +305,15 @@ test "settling carries on from the paused work of a lane that it shows" {
   _ = app.state.settle(app.cells[cell], app.now)
   expect app.screen() == ["fx|f|f", "f|fx|f", "f|f|fx"][cell]
 }
+
+test "settling one update applies just that, beside a lane that's paused in 1,000 other cells" {
+  var app = App.new()
+  for _ in 0..1000 {
+    row = app.state.add_cell("")
+    app.state.file(row, app.filter, 'f', app.now)
+  }
+
+  for _ in 0..600 { expect app.step() == :paused }
+  app.file(0, app.sync, 's')
+  expect app.steps_to_settle(0) == 1
+}
