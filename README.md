@@ -1,7 +1,7 @@
 # deferred
 Lets urgent state updates appear ahead of earlier, slower ones across many cells, while the final state still honors the order in which they were issued.
 
-You file updates to cells under lanes. Each call of `work` picks a lane, and builds a slice of a new version, which becomes visible all at once when it's whole. Updates that were skipped are kept, and those that overtook them are replayed on top. Work that has gone stale can be replaced or withdrawn while it still waits.
+You file updates to cells under lanes. Each call of `work` picks a lane, and builds a slice of a new version, which becomes visible all at once when it's whole. Updates that were skipped are kept, and those that overtook them are replayed on top. Work that has gone stale can be replaced or withdrawn while it still waits, and a cell whose final value you need at once can be settled.
 
 ## Using it
 Add the package with `stet add DIR local/deferred`, where DIR is this folder.
@@ -51,6 +51,7 @@ demo/main.stet types into a search box, and each key replaces the filter that wa
 | `withdraw(lane)` | Drops every update that was filed under the lane and still waits, even if it's overdue, and returns the cells that lost one. Its ties stay, and so do the tied lanes' updates. |
 | `tie(a, b)` | Makes two lanes appear in the same version. The tie ends when they're shown. |
 | `work(now, should_pause)` | Does one slice, asking `should_pause` between updates. Returns `:idle`, `:paused` or `:shown(version)`, which lists the `lanes` shown and the `cells` to redraw. |
+| `settle(cell, now)` | Shows all that waits in the cell, in one version and without pausing. Returns that version, or none if the cell was settled already. Lanes appear whole, so it has the cell's lanes and those tied to them, in all of their cells. It also has any overdue lane that `work` would have taken before one of those. |
 | `get(cell)` | Returns the value in the latest version. |
 | `is_settled(cell)` | Says whether all of the cell's updates have been shown or dropped. |
 | `is_waiting(lane)` | Says whether the lane, or one tied to it, has anything left to show. |
@@ -67,14 +68,16 @@ The package reads no clock and starts no tasks. Use a Cell or a Lane only with t
 - A dropped update is freed at once. Replacing a million times in one cell took about 0.1 s, however much else waited there. Withdrawing from a million cells took about 0.1 s, and isn't sliced.
 - Withdrawing a tied lane looks through all that waits in the lanes that it's tied to.
 - Dropping lets go of a cell's shown updates only if none of them has overtaken an update that still waits. Otherwise they're all kept, and replayed when that update's lane is worked on.
-- Each slice looks at every lane, so reuse a few. 10,000 that all overtook each other in one cell took 3 s.
+- Settling takes as long as the lanes that it shows, so give a field that's saved a lane of its own. If a large lane is overdue, settling waits for that too. Filing and settling a million times, beside 100,000 cells that went on waiting, took about 0.1 s. Settling a cell whose two lanes waited in a million cells took about 0.15 s.
+- Settling applies no update twice. It carries on from its lanes' paused work, except in a cell where that skipped an update that's now to be shown.
+- Each slice or settling looks at every lane, so reuse a few. 10,000 that all overtook each other in one cell took 3 s.
 
 ## What's proved
 What you see:
 - A cell always shows just the updates that have been shown, applied in issue order. When `work` is idle, that's every update that was filed and not dropped.
 - An update that has been shown is in every later version.
 - Filing, replacing, withdrawing, tying and paused work change no cell's value.
-- A version adds all that waits in one lane and in those tied to it, in every cell, and nothing else. It lists just those lanes and cells, once each. A tie lasts until then.
+- A version from `work` adds all that waits in one lane and in those tied to it, in every cell, and nothing else. It lists just those lanes and cells, once each. A tie lasts until then.
 - `is_settled` and `is_waiting` give the answers that the table describes.
 
 What's dropped:
@@ -92,9 +95,18 @@ What goes next, where a replaced update's deadline and age count until its lane 
 - If an update is already overdue when you file to a lane that had nothing to show, the next slice doesn't go to that lane, whatever its priority and `max_wait`. That's if you call `work` next, and the clock doesn't go back.
 - Among equals, the lane with the oldest waiting update goes first.
 
+What settling does:
+- When `settle` returns, the cell is settled, and equals its updates in issue order, leaving out the dropped ones. It stays so through any calls but filing to it or replacing in it.
+- No cell loses an update or gets a dropped one back.
+- It returns none just if the cell was settled already, and then it applies and changes nothing.
+- Its version adds all that waits in the lanes that the table describes, and nothing else. It lists just those lanes and their cells, once each. Those lanes are left with no tie, deadline or age.
+- If nothing is overdue, it shows only the cell's lanes and those tied to them. If it leaves overdue work waiting, all that it showed was overdue too. If an update is already overdue when you file to a lane that had nothing to show, settling that cell next shows the overdue one as well, if the clock doesn't go back.
+- Every other lane keeps its ties, priority, deadline and age, and the paused lane is still the paused lane unless it was shown. A cell that the version doesn't list is untouched, along with any paused work in it.
+
 That it gets done:
 - If nothing is overdue, `work` asks `should_pause` between every two updates. It pauses just when the answer is yes, applies nothing after that, and has got further with its lane by then.
 - If you do nothing but keep calling `work`, it becomes idle, with every cell equal to its updates in issue order, leaving out the dropped ones. That holds whatever `now` and `should_pause` say, even if the clock stops or goes back.
+- `settle` always comes to an end.
 - No call panics, if it's given the scheduler's own cells and lanes, and fewer than 2^56 updates have been filed. A call that breaks those conditions panics, except that a cell or a lane from another scheduler passes if this one has one with the same number.
 
 ### Where the proofs stop
@@ -103,11 +115,12 @@ That it gets done:
 - `stet add` still reports calls of `panic`, unproved guards and a loop that may not terminate, since it doesn't look at claims. The claims above rule those out, apart from the panic that refuses a bad call, and the guards stay in the code. Don't add `must not panic` to quiet it: importers' releases then fail.
 - Code that calls the package can say `must only panic explicitly`, but not `must not panic`, since it can't prove where a cell or a lane came from.
 
-The claims are in deferred.stet, and those about several calls are in proved.stet. The terms that they use are in history.stet, origins.stet, rank.stet and terms.stet.
+The claims are in deferred.stet, and those about several calls are in proved.stet. The terms that they use are in history.stet, origins.stet, rank.stet, settling.stet and terms.stet.
 
 ## What's only tested
-- What it costs: that a cell lets go of the shown updates that it no longer needs, and that paused work is kept when a keystroke interrupts it. test/large.stet runs a million cells, a million keystrokes and a million replacements. That dropped updates leave no memory behind was also measured by hand, over ten million of them.
+- What it costs: that a cell lets go of the shown updates that it no longer needs, and that paused work is kept when a keystroke interrupts it. test/large.stet runs a million cells, a million keystrokes, a million replacements and a million settlings. That dropped updates leave no memory behind was also measured by hand, over ten million of them.
 - That `replace` keeps the paused work in its own cell if it finds nothing to drop.
+- How many updates `settle` applies, and that it carries on from its lanes' paused work.
 - That an importer can release a program, which test/importer.sh tries with the example above. test/strict_importer.sh makes every call under `must only panic explicitly`.
 
 tests/model.tests also compares every step of generated runs with a plain model. Those runs add lanes and cells, replace and withdraw while work is paused or lanes are tied, use waits of zero and less, and move the clock both ways.

@@ -2,7 +2,8 @@
 // state still honors the order in which they were issued.
 //
 // File updates to cells under lanes, and call `work` until it's idle. Each call builds part of a
-// new version for one lane, and shows that version as soon as it's whole.
+// new version for one lane, and shows that version as soon as it's whole. If you need a cell's
+// final value sooner, call `settle`.
 
 pub module
 
@@ -22,8 +23,8 @@ Cell is Equal
 pub type Lane { index: Size }
 Lane is Equal
 
-// What a new version changed: a lane with any that were tied to it, and each cell that got an
-// update. Neither list has repeats, or any set order.
+// What a new version changed: each lane that it showed, with any that were tied to it, and each
+// cell that got an update. Neither list has repeats, or any set order.
 pub data Version { lanes: List<Lane>, cells: List<Cell> }
 
 pub type Outcome = idle | paused | shown(Version)
@@ -197,7 +198,7 @@ fn Scheduler.leader_of(self, lane: Lane) -> Size {
   @lanes[lane.index].leader
 }
 
-// Queues an update. Nothing is applied or shown until `work` gets to its lane.
+// Queues an update. Nothing is applied or shown until `work` or `settle` gets to its lane.
 pub fn Scheduler.file(edit self, cell: Cell, lane: Lane, take update: Update, now: MonotonicTime) {
   claim never panics except [refuse]
   claim before refuse {
