@@ -69,7 +69,7 @@ The package reads no clock and starts no tasks. Use a Cell or a Lane only with t
 - Withdrawing a tied lane looks through all that waits in the lanes that it's tied to.
 - Dropping lets go of a cell's shown updates only if none of them has overtaken an update that still waits. Otherwise they're all kept, and replayed when that update's lane is worked on.
 - Settling takes as long as the lanes that it shows, so give a field that's saved a lane of its own. If a large lane is overdue, settling waits for that too. Filing and settling a million times, beside 100,000 cells that went on waiting, took about 0.1 s. Settling a cell whose two lanes waited in a million cells took about 0.15 s.
-- Settling applies no update twice. It carries on from its lanes' paused work, except in a cell where that skipped an update that's now to be shown.
+- One call of `settle` applies each update at most once, however many lanes it shows. It carries on from its lanes' paused work, except in a cell where that skipped an update that's now to be shown.
 - Each slice or settling looks at every lane, so reuse a few. 10,000 that all overtook each other in one cell took 3 s.
 
 ## What's proved
