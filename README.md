@@ -73,6 +73,8 @@ The package reads no clock and starts no tasks. Use a Cell or a Lane only with t
 - Each slice or settling looks at every lane, so reuse a few. 10,000 that all overtook each other in one cell took 3 s.
 
 ## What's proved
+Tied lanes take their turn together, by the highest priority, the earliest deadline and the oldest of their waiting updates. The *paused lane* is the one that the latest call of `work` left unfinished. If that call showed a version, even of another lane, there's none.
+
 What you see:
 - A cell always shows just the updates that have been shown, applied in issue order. When `work` is idle, that's every update that was filed and not dropped.
 - An update that has been shown is in every later version.
@@ -85,32 +87,33 @@ What's dropped:
 - A dropped update is in no later version, and nothing that has been shown is dropped.
 - Neither call applies an update or changes a tie. A cell that neither loses nor gains an update keeps its paused work.
 - After `replace`, every lane has the priority, deadline and age that `file` would have left it. So however often you replace an update, its lane is overdue once the first has waited for `max_wait`.
-- After `withdraw`, every lane is ranked by what's left. The paused lane is still the paused lane just if something waits in it, or in one that's tied to it.
+- After `withdraw`, every lane is ranked by what's left. The paused lane stays paused if something still waits in it or in one that's tied to it, and not otherwise.
 
 What goes next, where a replaced update's deadline and age count until its lane is shown or withdrawn:
 - An update has the priority that its lane was added with. It's overdue once it has waited for that lane's `max_wait`, and no sooner. A wait of less than zero counts as zero.
-- If nothing is overdue, `work` takes a lane that has an update with the highest priority, or is tied to one that does. So a keystroke doesn't wait for less urgent work, unless that's overdue or tied to it.
+- If nothing is overdue, `work` takes a lane that has an update with the highest priority, or is tied to one that does. So a keystroke waits for less urgent work only if that's overdue, or tied to a lane that's at least as urgent as the keystroke.
 - The very next slice shows a keystroke, whatever `should_pause` says, if its lane was empty and isn't tied, and all else that waits has a lower priority and isn't overdue.
-- If anything is overdue, `work` shows an overdue lane without asking `should_pause`. If the lane that it last paused is overdue, it's that one, whatever was added, filed, replaced or tied during the pause, and whichever other lanes were withdrawn. Otherwise it's one with the earliest deadline.
+- If anything is overdue, `work` shows an overdue lane without asking `should_pause`. It takes the paused lane if that's overdue, and otherwise one with the earliest deadline. The paused lane doesn't lose that turn through adding, filing, replacing or tying.
 - If an update is already overdue when you file to a lane that had nothing to show, the next slice doesn't go to that lane, whatever its priority and `max_wait`. That's if you call `work` next, and the clock doesn't go back.
 - Among equals, the lane with the oldest waiting update goes first.
 
 What settling does:
 - When `settle` returns, the cell is settled, and equals its updates in issue order, leaving out the dropped ones. It stays so through any calls but filing to it or replacing in it.
 - No cell loses an update or gets a dropped one back.
-- It returns none just if the cell was settled already, and then it applies and changes nothing.
-- Its version adds all that waits in the lanes that the table describes, and nothing else. It lists just those lanes and their cells, once each. Those lanes are left with no tie, deadline or age.
-- If nothing is overdue, it shows only the cell's lanes and those tied to them. If it leaves overdue work waiting, all that it showed was overdue too. If an update is already overdue when you file to a lane that had nothing to show, settling that cell next shows the overdue one as well, if the clock doesn't go back.
-- Every other lane keeps its ties, priority, deadline and age, and the paused lane is still the paused lane unless it was shown. A cell that the version doesn't list is untouched, along with any paused work in it.
+- If the cell was settled already, it applies nothing, changes nothing and returns none. Otherwise it returns a version.
+- That version adds all that waits in the cell's lanes, in any overdue lane that `work` would have taken before one of them, and in the lanes tied to those. It adds nothing else, and lists just those lanes and their cells, once each. Those lanes are left with no tie, deadline or age.
+- If nothing is overdue, it shows only the cell's lanes and those tied to them. If it leaves overdue work waiting, all that it showed was overdue too.
+- If you file to a lane that had nothing to show, and settle that cell next, the version also has all that was overdue when you filed. That's if the clock doesn't go back.
+- Every other lane keeps its ties, priority, deadline and age, and the paused lane stays paused unless it was shown. A cell that the version doesn't list is untouched, along with any paused work in it.
 
 That it gets done:
 - If nothing is overdue, `work` asks `should_pause` between every two updates. It pauses just when the answer is yes, applies nothing after that, and has got further with its lane by then.
 - If you do nothing but keep calling `work`, it becomes idle, with every cell equal to its updates in issue order, leaving out the dropped ones. That holds whatever `now` and `should_pause` say, even if the clock stops or goes back.
 - `settle` always comes to an end.
-- No call panics, if it's given the scheduler's own cells and lanes, and fewer than 2^56 updates have been filed. A call that breaks those conditions panics, except that a cell or a lane from another scheduler passes if this one has one with the same number.
+- No call panics, if it's given the scheduler's own cells and lanes, and fewer than 2^56 updates have been filed.
 
 ### Where the proofs stop
-- They assume that `apply` and `should_pause` return without panicking, and that memory doesn't run out.
+- They assume that `apply` and `should_pause` return without panicking, and that memory doesn't run out. An update may be applied without earlier ones that were skipped or dropped, so `apply` has to cope with that, such as a change to an item that hasn't been added.
 - They're checked for Int values and updates, and for the demo's types in the calls that it makes. They aren't checked for your own types.
 - `stet add` still reports calls of `panic`, unproved guards and a loop that may not terminate, since it doesn't look at claims. The claims above rule those out, apart from the panic that refuses a bad call, and the guards stay in the code. Don't add `must not panic` to quiet it: importers' releases then fail.
 - Code that calls the package can say `must only panic explicitly`, but not `must not panic`, since it can't prove where a cell or a lane came from.
@@ -119,6 +122,7 @@ The claims are in deferred.stet, and those about several calls are in proved.ste
 
 ## What's only tested
 - What it costs: that a cell lets go of the shown updates that it no longer needs, and that paused work is kept when a keystroke interrupts it. test/large.stet runs a million cells, a million keystrokes, a million replacements and a million settlings. That dropped updates leave no memory behind was also measured by hand, over ten million of them.
+- That every call panics if it's given a cell or a lane whose number this scheduler doesn't have. One from another scheduler passes if the number is in use here.
 - That `replace` keeps the paused work in its own cell if it finds nothing to drop.
 - How many updates `settle` applies, and that it carries on from its lanes' paused work.
 - That an importer can release a program, which test/importer.sh tries with the example above. test/strict_importer.sh makes every call under `must only panic explicitly`.
