@@ -14,3 +14,17 @@ rm -f src/*.tests
 sed -n '/^```stet$/,/^```$/p' "$package/README.md" | grep -v '^```' > src/main.stet
 stet release
 test "$(out/main)" = "$(printf '3\n12')"
+
+# With any claim of its own, a program has to prove much of the package again.
+cat >> src/main.stet <<'END'
+
+pub fn larger(a: Int, b: Int) -> Int {
+  claim result >= a
+
+  max(a, b)
+}
+END
+
+stet prove
+stet release
+test "$(out/main)" = "$(printf '3\n12')"
