@@ -3,14 +3,7 @@
 # importer's release fails, as it does if deferred.stet says `must not panic`.
 set -eu
 
-package=$PWD
-project=$(mktemp -d)
-trap 'rm -rf "$project"' EXIT
-cd "$project"
-
-stet new . tool empty
-stet add "$package" local/deferred
-rm -f src/*.tests
+. test/importing/new_project.sh
 sed -n '/^```stet$/,/^```$/p' "$package/README.md" | grep -v '^```' > src/main.stet
 stet release
 test "$(out/main)" = "$(printf '3\n12')"

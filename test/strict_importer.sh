@@ -3,14 +3,7 @@
 # calls that it makes, so it can't use one that's about the scheduler's private fields.
 set -eu
 
-package=$PWD
-project=$(mktemp -d)
-trap 'rm -rf "$project"' EXIT
-cd "$project"
-
-stet new . tool empty
-stet add "$package" local/deferred
-rm -f src/*.tests
+. test/importing/new_project.sh
 cat > src/main.stet <<'END'
 must only panic explicitly
 
@@ -52,10 +45,6 @@ fn main() {
 }
 END
 
-# A call that's added to the package has to be added above too.
-for call in $(sed -n 's/^pub fn Scheduler\.\([a-z_]*\).*/\1/p' "$package/deferred.stet"); do
-  grep -q "\.$call(" src/main.stet || { echo "the program never calls $call"; exit 1; }
-done
-
+check_every_call_is_made
 stet release
 test "$(out/main)" = "ks true false"
