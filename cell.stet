@@ -5,7 +5,7 @@
 // release would have to prove much of the package again.
 
 import ./history {
-  Rule, Entry, apply_update, is_included, is_relabeled, is_stale, replayed, same_updates,
+  Rule, Entry, applied, apply_update, is_included, is_relabeled, is_stale, replayed, same_updates,
   without_stale,
 }
 import ./stale { are_marks_true, closed_up, gaps_before, place }
@@ -248,10 +248,14 @@ fn Draft.advance<Value: Owned + Copy, Update: Owned>(
 
   // This stops in time, since the entry just before `end` is always one that the draft includes.
   while queue[@at].lane is some(other) and other != @lane {
+    invariant @is_sound(past, queue) and old @at <= @at < @end
+
+    proof past.one_more(queue, @at, @lane)
     if 0 < @settled == @at { @next_base = @value }
     @at += 1
   }
 
+  proof past.one_more(queue, @at, @lane)
   apply_update(rule, edit @value, queue[@at].update)
   if @settled == @at { @settled += 1 }
   @at += 1
@@ -264,7 +268,6 @@ pub fn Cell.show(edit self, lane: Size) {
 
   Draft { value, end, settled, next_base, .. } = @draft.take() else panic("the draft is ready")
   relabel(edit @queue, @span_of(lane), none)
-  spec marked = @queue
   proof {
     @past.skip_to(old @queue, end, @queue.size, lane)
     @past.same_value(old @queue, lane, @queue, none, @queue.size)
@@ -273,14 +276,38 @@ pub fn Cell.show(edit self, lane: Size) {
   }
 
   previous = replace(edit @shown, value)
-  if settled > 0 { @base = next_base } else if @base is none { @base = previous }
-
-  @past = proof_only(Past { ..@past, retired: @past.retired + @queue[..settled] })
-  @queue.remove_range(0, settled)
-  prove identical(@past.retired + @queue, old @past.retired + marked)
-  @shown_end = end - settled
+  if @base is none { @base = previous }
+  @shown_end = end
   @spans.retain(other => other.lane != lane)
-  shift(edit @spans, settled)
+  prove are_other_spans(@spans, old @queue, lane)
+  prove are_spans_of(@spans, @queue)
+  if settled > 0 { @retire(settled, next_base) }
+}
+
+// Lets go of the first `count` entries, which have all been shown. `base` is the value after them,
+// or none if no later entry has been shown.
+fn Cell.retire(edit self, count: Size, take base: Value?) {
+  proved require count <= @shown_end and not @has_draft()
+  proved require every i in 0..count { @queue[i].lane is none }
+  proved require if base is some(value) {
+    identical(value, @past.value_after(@queue, count, none))
+  } else {
+    count == @shown_end
+  }
+
+  claim identical(@history(), (old self).history())
+  claim every lane: Size { @waits_in(lane) == (old self).waits_in(lane) }
+  claim identical(@shown, old @shown) and not @has_draft()
+  claim identical(@past.rule, old @past.rule) and identical(@past.initial, old @past.initial)
+
+  proof @past.skip_to(@queue, @shown_end, @queue.size, none)
+  @past = proof_only(Past { ..@past, retired: @past.retired + @queue[..count] })
+  @queue.remove_range(0, count)
+  prove identical(@past.retired + @queue, old @past.retired + old @queue)
+  shift(edit @spans, count)
+  proof spans_shift(old @spans, @spans, old @queue, @queue, count)
+  @shown_end -= count
+  @base = base
 }
 
 // Moves the spans forward, once `count` entries have left the front of the queue.
@@ -427,15 +454,7 @@ fn Cell.retire_shown(edit self) {
   claim identical(@shown, old @shown) and not @has_draft()
   claim identical(@past.rule, old @past.rule) and identical(@past.initial, old @past.initial)
 
-  if @shown_end == 0 or @spans.any(span => span.start < @shown_end) { return }
-
-  proof @past.skip_to(@queue, @shown_end, @queue.size, none)
-  @past = proof_only(Past { ..@past, retired: @past.retired + @queue[..@shown_end] })
-  @queue.remove_range(0, @shown_end)
-  prove identical(@past.retired + @queue, old @past.retired + old @queue)
-  shift(edit @spans, @shown_end)
-  @shown_end = 0
-  @base = none
+  if @shown_end > 0 and @spans.all(span => span.start >= @shown_end) { @retire(@shown_end, none) }
 }
 
 pub spec fn Cell.has_draft(self) -> Bool { @draft is not none }
@@ -577,6 +596,17 @@ proof fn Past.same_value(
   same_updates(@rule, @initial, @retired.size + count, @retired + a, a_lane, @retired + b, b_lane)
 }
 
+// What the next entry does to a version's value.
+proof fn Past.one_more(self, queue: [Entry<Update>], at: Int, lane: Size?) {
+  require 0 <= at < queue.size
+
+  spec before = @value_after(queue, at, lane)
+  claim identical(
+    @value_after(queue, at + 1, lane),
+    if is_included(queue[at], lane) { applied(@rule, before, queue[at].update) } else { before },
+  )
+}
+
 // Entries that a version skips make no difference to it.
 proof fn Past.skip_to(self, queue: [Entry<Update>], start: Int, end: Int, lane: Size?) {
   require 0 <= start <= end <= queue.size, every i in start..end { not is_included(queue[i], lane) }
@@ -605,6 +635,25 @@ proof fn Span.survives<Update: Owned>(
   claim moved.covers(stale.kept(queue, origin, end, queue.size))
 
   stale.keeps_range(queue, origin, end, @lane, @start, @end)
+}
+
+// Spans that are shifted still fit the queue, once the shown entries at its front are gone.
+proof fn spans_shift<Update: Owned>(
+  spans: [Span],
+  moved: [Span],
+  queue: [Entry<Update>],
+  rest: [Entry<Update>],
+  count: Size,
+) {
+  require are_spans_of(spans, queue) and count <= queue.size and identical(rest, queue[count..])
+  require every i in 0..count { queue[i].lane is none }
+  require moved.size == spans.size and every i, was in spans {
+    moved[i].lane == was.lane
+      and moved[i].start == was.start - count
+      and moved[i].end == was.end - count
+  }
+
+  claim are_spans_of(moved, rest)
 }
 
 // The spans are right for every lane but this one, which has none.

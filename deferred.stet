@@ -247,6 +247,13 @@ pub fn Scheduler.file(edit self, cell: Cell, lane: Lane, take update: Update, no
   state.file(leader, lane.index, update)
   @filed_count += 1
   @waiting = proof_only(@waiting + [filing])
+  proof {
+    filing_keeps_origins(old @cells, @cells, old @lanes, @lanes, cell.index, lane.index)
+    filing_keeps_own_ranks(old @lanes, old @waiting, @lanes, filing)
+    filing_keeps_ranks(old @lanes, old @waiting, @lanes, filing, leader)
+    batches_follow_cell(old @cells, @cells, old @lanes, @lanes, cell)
+    ties_stay_sound(old @lanes, @lanes)
+  }
 }
 
 // Files an update, and drops all those that were filed to this cell under this lane and still wait.
@@ -292,6 +299,8 @@ pub fn Scheduler.replace(
   leader = @leader_of(lane)
   proof @origins_follow_leader(lane)
   has_stale = @cells[cell.index].has_waiting(leader, lane.index)
+
+  proof if not has_stale { history.drops_nothing(@history(cell), lane.index) }
 
   // Filing comes first, so that the cell never has to leave its batch.
   @file(cell, lane, update, now)
@@ -370,7 +379,23 @@ fn Scheduler.cells_under(self, lane: Lane) -> List<Cell> {
 
   leader = @leader_of(lane)
   proof @origins_follow_leader(lane)
-  @lanes[leader].batch.cells.filter(cell => @cells[cell.index].has_waiting(leader, lane.index))
+  @lanes[leader].batch.cells_under(@cells, leader, lane.index)
+}
+
+fn Batch.cells_under<Value: Owned + Copy, Update: Owned>(
+  self,
+  states: [cells.Cell<Value, Update>],
+  leader: Size,
+  origin: Size,
+) -> List<Cell> {
+  proved require lists_only_waiting(@cells, states, leader)
+  proved require every index, state in states {
+    state.has_all_in(leader, origin) and if state.waits_under(origin) { @cells.has(Cell { index }) }
+  }
+
+  claim lists_just_those_under(result, states, origin)
+
+  @cells.filter(cell => states[cell.index].has_waiting(leader, origin))
 }
 
 fn Scheduler.drop_lane(edit self, lane: Lane, affected: [Cell]) {
@@ -388,7 +413,8 @@ fn Scheduler.drop_lane(edit self, lane: Lane, affected: [Cell]) {
   proof @origins_follow_leader(lane)
   @lanes[leader].batch.drop_from_cells(edit @cells, affected, leader, lane.index)
   @lanes[lane.index].own_rank = none
-  rank = joint_rank(@lanes, [Lane { index: leader }] + @lanes[leader].batch.followers)
+  members = [Lane { index: leader }] + @lanes[leader].batch.followers
+  rank = joint_rank(@lanes, members)
   @lanes[leader].batch.rank = rank
   if rank is none and @paused is some(paused) and @lanes[paused.index].leader == leader {
     @paused = none
@@ -398,17 +424,10 @@ fn Scheduler.drop_lane(edit self, lane: Lane, affected: [Cell]) {
   proof {
     withdrawing_keeps_origins(old @cells, @cells, old @lanes, @lanes, lane.index)
     ending_keeps_own_ranks(old @lanes, old @waiting, @lanes, [lane])
-    rejoins_ranks(
-      old @lanes,
-      old @waiting,
-      @lanes,
-      lane,
-      [Lane { index: leader }] + @lanes[leader].batch.followers,
-    )
-    prove every index, state in @cells {
-      if state.waits_in(leader) { rank is not none }
-    } by {
-      unfold are_origins_sound(@cells, @lanes)
+    rejoins_ranks(old @lanes, old @waiting, @lanes, lane, members)
+    waiting_gives_rank(@cells, @lanes, members, leader)
+    if old @paused is some(paused) {
+      filings_give_rank(@lanes, @waiting, @lanes[paused.index].leader)
     }
   }
 }
@@ -809,6 +828,13 @@ fn Scheduler.step(edit self, lane: Size, cell: Cell) {
 
   state.step(lane, @rule)
   if state.ready_lane() == lane { _ = @lanes[lane].batch.unready.pop() }
+  proof {
+    drafting_keeps_origins(old @cells, @cells, old @lanes, @lanes)
+    drafting_keeps_ranks(old @lanes, @lanes, @waiting)
+    unfold touches_only(old @cells, @cells, lane)
+    batches_follow_cell(old @cells, @cells, old @lanes, @lanes, cell)
+    ties_stay_sound(old @lanes, @lanes)
+  }
 }
 
 fn Scheduler.show(edit self, lane: Size) -> Version {

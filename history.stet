@@ -35,7 +35,7 @@ pub data Entry<Update: Owned> {
 // Whether the update was filed under this lane, and hasn't been shown.
 pub fn Entry.waits_under(self, origin: Size) -> Bool { @lane is not none and @origin == origin }
 
-fn applied<Value: Owned + Copy, Update: Owned>(
+internal fn applied<Value: Owned + Copy, Update: Owned>(
   rule: Rule<Value, Update>,
   value: Value,
   update: Update,
@@ -133,6 +133,11 @@ pub spec fn without_stale<Update: Owned>(
   origin: Size,
 ) -> [Entry<Update>] {
   entries.filter(entry => not is_stale(entry, origin))
+}
+
+pub proof fn drops_nothing<Update: Owned>(entries: [Entry<Update>], origin: Size) {
+  require every entry in entries { not is_stale(entry, origin) }
+  claim identical(without_stale(entries, origin), entries)
 }
 
 spec fn shown_of<Update: Owned>(entries: [Entry<Update>]) -> [Entry<Update>] {

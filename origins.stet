@@ -61,6 +61,47 @@ proof fn Scheduler.origins_follow_leader(self, lane: Lane) {
   claim (@lanes[lane.index].own_rank is not none) == any filing in @waiting { filing.lane == lane }
 }
 
+proof fn filing_keeps_origins<Value: Owned + Copy, Update: Owned>(
+  were: [cells.Cell<Value, Update>],
+  states: [cells.Cell<Value, Update>],
+  before: [LaneState],
+  after: [LaneState],
+  cell: Size,
+  origin: Size,
+) {
+  require are_origins_sound(were, before) and cell < were.size and states.size == were.size
+  require every index, state in states { index == cell or identical(state, were[index]) }
+  require origin < before.size and after.size == before.size and every index, was in before {
+    after[index].leader == was.leader
+      and (after[index].own_rank is not none) == (index == origin or was.own_rank is not none)
+  }
+
+  require states[cell].history().last() is some(newest)
+    and newest.origin == origin
+    and newest.lane == before[origin].leader
+    and identical(states[cell].history(), were[cell].history() + [newest])
+
+  claim are_origins_sound(states, after)
+
+  unfold are_origins_sound(were, before)
+  unfold are_origins_sound(states, after)
+}
+
+proof fn drafting_keeps_origins<Value: Owned + Copy, Update: Owned>(
+  were: [cells.Cell<Value, Update>],
+  states: [cells.Cell<Value, Update>],
+  before: [LaneState],
+  after: [LaneState],
+) {
+  require are_origins_sound(were, before) and keeps_ranks(before, after)
+  require states.size == were.size
+    and every index, state in states { identical(state.history(), were[index].history()) }
+  claim are_origins_sound(states, after)
+
+  unfold are_origins_sound(were, before)
+  unfold are_origins_sound(states, after)
+}
+
 proof fn moving_keeps_origins<Value: Owned + Copy, Update: Owned>(
   were: [cells.Cell<Value, Update>],
   states: [cells.Cell<Value, Update>],
@@ -158,6 +199,42 @@ spec fn are_own_ranks_exact(lanes: [LaneState], waiting: [Filing]) -> Bool {
     }
 }
 
+// Every lane has the same leader and ranks.
+spec fn keeps_ranks(before: [LaneState], after: [LaneState]) -> Bool {
+  after.size == before.size and every index, was in before {
+    after[index].leader == was.leader
+      and after[index].own_rank == was.own_rank
+      and after[index].batch.rank == was.batch.rank
+  }
+}
+
+proof fn drafting_keeps_ranks(before: [LaneState], after: [LaneState], waiting: [Filing]) {
+  require are_own_ranks_exact(before, waiting) and ranks_are_earned(before, waiting)
+  require keeps_ranks(before, after)
+  claim are_own_ranks_exact(after, waiting) and ranks_are_earned(after, waiting)
+
+  unfold are_own_ranks_exact(before, waiting)
+  unfold are_own_ranks_exact(after, waiting)
+}
+
+proof fn filing_keeps_own_ranks(
+  before: [LaneState],
+  waited: [Filing],
+  after: [LaneState],
+  filing: Filing,
+) {
+  require are_own_ranks_exact(before, waited) and filing.lane.index < before.size
+  require after.size == before.size and every index, was in before {
+    after[index].own_rank
+      == if index == filing.lane.index { filing.rank.joined(was.own_rank) } else { was.own_rank }
+  }
+
+  claim are_own_ranks_exact(after, waited + [filing])
+
+  unfold are_own_ranks_exact(before, waited)
+  unfold are_own_ranks_exact(after, waited + [filing])
+}
+
 // Showing or withdrawing some lanes leaves the others with the filings that gave them their ranks.
 proof fn ending_keeps_own_ranks(
   before: [LaneState],
@@ -189,6 +266,23 @@ spec fn is_joint_rank(joint: Rank?, lanes: [LaneState], members: [Lane]) -> Bool
           lanes[lane.index].own_rank is some(own) and own.filed_after == rank.filed_after
         }
     }
+}
+
+// If a cell waits under a leader, one of that leader's lanes has a rank to give it.
+proof fn waiting_gives_rank<Value: Owned + Copy, Update: Owned>(
+  states: [cells.Cell<Value, Update>],
+  lanes: [LaneState],
+  members: [Lane],
+  leader: Size,
+) {
+  require are_origins_sound(states, lanes) and leader < lanes.size
+  require is_joint_rank(lanes[leader].batch.rank, lanes, members)
+  require every index, state in lanes { members.has(Lane { index }) == (state.leader == leader) }
+  claim every state in states {
+    if state.waits_in(leader) { lanes[leader].batch.rank is not none }
+  }
+
+  unfold are_origins_sound(states, lanes)
 }
 
 // Once a lane is withdrawn, its batch's rank can be put together from its members' own.

@@ -203,6 +203,42 @@ spec fn ranks_are_earned(lanes: [LaneState], waiting: [Filing]) -> Bool {
   }
 }
 
+proof fn filings_give_rank(lanes: [LaneState], waiting: [Filing], leader: Size) {
+  require ranks_cover(lanes, waiting) and ranks_are_earned(lanes, waiting) and leader < lanes.size
+  claim (lanes[leader].batch.rank is not none)
+    == any filing in waiting { is_led_by(lanes, filing.lane, leader) }
+}
+
+proof fn filings_give_deadline(
+  lanes: [LaneState],
+  waiting: [Filing],
+  leader: Size,
+  now: MonotonicTime,
+) {
+  require ranks_cover(lanes, waiting) and ranks_are_earned(lanes, waiting) and leader < lanes.size
+  claim is_late(lanes[leader].batch.rank, now) == any filing in waiting {
+    is_led_by(lanes, filing.lane, leader) and filing.rank.deadline <= now
+  }
+}
+
+proof fn filing_keeps_ranks(
+  before: [LaneState],
+  waited: [Filing],
+  after: [LaneState],
+  filing: Filing,
+  leader: Size,
+) {
+  require ranks_cover(before, waited) and ranks_are_earned(before, waited)
+  require is_led_by(before, filing.lane, leader) and leader < before.size
+  require after.size == before.size and every index, was in before {
+    after[index].leader == was.leader
+      and after[index].batch.rank
+        == if index == leader { filing.rank.joined(was.batch.rank) } else { was.batch.rank }
+  }
+
+  claim ranks_cover(after, waited + [filing]) and ranks_are_earned(after, waited + [filing])
+}
+
 // What holds of the ranks that the lane was chosen by also holds of the updates behind them.
 proof fn Scheduler.ranks_speak_for_updates(self, ranks: [Rank?], lane: Size, now: MonotonicTime) {
   require ranks.size == @lanes.size,
@@ -219,11 +255,24 @@ proof fn Scheduler.ranks_speak_for_updates(self, ranks: [Rank?], lane: Size, now
   claim @is_paused_and_overdue(now)
     == (@paused is some(paused) and is_late(ranks[@leader_of(paused)], now))
 
+  filings_give_deadline(@lanes, @waiting, lane, now)
+  if @paused is some(paused) {
+    filings_give_deadline(@lanes, @waiting, @leader_of(paused), now)
+  }
+
   prove @has_overdue(now) == is_late(ranks[lane], now)
   prove @is_paused_and_overdue(now)
     == (@paused is some(paused) and is_late(ranks[@leader_of(paused)], now))
 
   // The update with the best right is the one that gave the lane its deadline or its priority.
+  prove if not @has_overdue(now) {
+    ranks[lane] is some(rank) and every filing in @waiting { rank.priority >= filing.rank.priority }
+  }
+
+  prove if @has_overdue(now) and not @is_paused_and_overdue(now) {
+    ranks[lane] is some(rank) and every filing in @waiting { rank.deadline <= filing.rank.deadline }
+  }
+
   unfold @has_best_right(Lane { index: lane }, now)
 }
 
@@ -279,6 +328,52 @@ spec fn Batch.is_accurate<Value: Owned + Copy, Update: Owned>(
     }
 }
 
+// The cell has been added at the list's end if it's come to belong there, or taken from there if
+// it no longer does.
+spec fn is_kept_up(
+  before: [Cell],
+  after: [Cell],
+  cell: Cell,
+  belonged: Bool,
+  belongs: Bool,
+) -> Bool {
+  if belongs == belonged { return after == before }
+  if belongs { after == before + [cell] } else { before == after + [cell] }
+}
+
+// When one cell changes, the batches stay accurate if their lists keep up with it.
+proof fn batches_follow_cell<Value: Owned + Copy, Update: Owned>(
+  were: [cells.Cell<Value, Update>],
+  states: [cells.Cell<Value, Update>],
+  before: [LaneState],
+  after: [LaneState],
+  cell: Cell,
+) {
+  require cell.index < were.size and states.size == were.size and after.size == before.size
+  require every index, state in states { index == cell.index or identical(state, were[index]) }
+  require every lane, own in before { own.batch.is_accurate(were, lane) }
+
+  spec was = were[cell.index]
+  spec now = states[cell.index]
+
+  require every lane, own in before {
+    is_kept_up(
+      own.batch.cells,
+      after[lane].batch.cells,
+      cell,
+      was.waits_in(lane),
+      now.waits_in(lane),
+    )
+  }
+
+  require every lane, own in before {
+    unready = after[lane].batch.unready
+    is_kept_up(own.batch.unready, unready, cell, was.is_unready_in(lane), now.is_unready_in(lane))
+  }
+
+  claim every lane, own in after { own.batch.is_accurate(states, lane) }
+}
+
 spec fn has_no_repeats<T: Exact + Equal>(items: [T]) -> Bool {
   every j in 0..items.size {
     every i in 0..j { items[i] != items[j] }
@@ -299,6 +394,17 @@ spec fn are_ties_sound(lanes: [LaneState]) -> Bool {
           and lanes[follower.index].leader == index
       }
   }
+}
+
+proof fn ties_stay_sound(before: [LaneState], after: [LaneState]) {
+  require are_ties_sound(before) and after.size == before.size
+  require every index, was in before {
+    after[index].leader == was.leader
+      and after[index].batch.followers == was.batch.followers
+      and (was.leader == index or after[index].batch.rank is none)
+  }
+
+  claim are_ties_sound(after)
 }
 
 // No cell has changed its value, its first value or its rule.
