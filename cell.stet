@@ -10,6 +10,9 @@ import ./history {
 }
 import ./stale { are_marks_true, closed_up, gaps_before, place }
 
+// A cell may keep room for this many entries, so that a keystroke doesn't have to allocate.
+const spare_room = 8
+
 // The part of the queue from a lane's first waiting update to its last.
 type Span { lane: Size, start: Size, end: Size }
 
@@ -44,6 +47,9 @@ pub type Cell<Value: Owned + Copy, Update: Owned> {
   // Every update that may still have to be applied, in issue order. Those that were shown out of
   // turn stay here, to be replayed over the ones that they overtook.
   queue: List<Entry<Update>> = [],
+
+  // The most entries that the queue had when it lost some, since it last gave back its room.
+  longest: Size = 0,
 
   // The value before the queue. It's none while that's the same as `shown`, to save a copy.
   base: Value? = none,
@@ -302,12 +308,27 @@ fn Cell.retire(edit self, count: Size, take base: Value?) {
 
   proof @past.skip_to(@queue, @shown_end, @queue.size, none)
   @past = proof_only(Past { ..@past, retired: @past.retired + @queue[..count] })
+  size_before = @queue.size
   @queue.remove_range(0, count)
   prove identical(@past.retired + @queue, old @past.retired + old @queue)
   shift(edit @spans, count)
   proof spans_shift(old @spans, @spans, old @queue, @queue, count)
   @shown_end -= count
   @base = base
+  @give_back_room(size_before)
+}
+
+// A list keeps its room as it gets shorter. This waits until over half of the queue is gone, so it
+// copies fewer entries than have left.
+fn Cell.give_back_room(edit self, size_before: Size) {
+  claim identical(self, Cell { ..old self, longest: @longest })
+
+  @longest = max(@longest, size_before)
+  if @longest > max(2 * @queue.size, spare_room) {
+    @queue.shrink_to_fit()
+    @spans.shrink_to_fit()
+    @longest = @queue.size
+  }
 }
 
 // Moves the spans forward, once `count` entries have left the front of the queue.
@@ -355,11 +376,8 @@ internal fn Cell.drop(edit self, lane: Size, origin: Size, is_replacing: Bool) {
   @remove(lane, origin, end)
   proof stale.keeps_retired(@past.retired, (old @queue)[..end], origin)
   if is_replacing { @mark_newest() }
-  dropped_count = size - @queue.size
   @retire_shown()
-
-  // A list keeps its room otherwise. This copies fewer entries than were dropped.
-  if dropped_count > @queue.size { @queue.shrink_to_fit() }
+  @give_back_room(size)
 }
 
 // Removes the entries before `end` that wait under `origin`.
