@@ -1,0 +1,49 @@
+// What a tie does to paused work and to the order of lanes, as a caller sees it.
+import deferred { Lane }
+import ./helpers { App }
+
+fn App.tie_either_way(edit self, a: Lane, b: Lane) {
+  if each(true, false) { @state.tie(a, b) } else { @state.tie(b, a) }
+}
+
+test "a tie keeps paused work, whichever lane is larger or named first" {
+  var app = App.new()
+  rows = List.filled_by(1000, _ => app.add_cell())
+  for row in rows { app.file(row, app.middle, :times(10)) }
+  for _ in 0..999 { expect app.step() == :paused }
+  others = List.filled_by(each(2000, 1000, 1), _ => app.add_cell())
+  for cell in others { app.file(cell, app.slow, :add(1)) }
+  app.tie_either_way(app.slow, app.middle)
+  expect app.count_steps() == others.size + 1
+  expect app.values(rows).all(value => value == 10) and app.values(others).all(value => value == 2)
+}
+
+test "a tie keeps the paused work of both lanes" {
+  var app = App.new()
+  cells = app.pause_part_way(app.slow) + app.pause_part_way(app.middle)
+  app.tie_either_way(app.slow, app.middle)
+  expect app.count_steps() == 800 and app.values(cells).all(value => value == 10)
+}
+
+test "it's kept in a cell where the other lane waits, if it hasn't got that far" {
+  var app = App.new()
+  a = app.add_cell()
+  app.file(a, app.middle, :add(2))
+  app.file(a, app.slow, :times(10))
+  app.file(a, app.middle, :add(3))
+  expect app.step() == :paused
+  app.tie_either_way(app.slow, app.middle)
+  expect app.count_steps() == 2 and app.values([a]) == [33]
+}
+
+test "paused work starts over where it skipped an update that's now to appear with it" {
+  var app = App.new()
+  a = app.add_cell()
+  app.file(a, app.slow, :times(10))
+  app.file(a, app.middle, :add(2))
+  app.file(a, app.middle, :times(3))
+  expect app.step() == :paused
+  app.tie_either_way(app.slow, app.middle)
+  expect app.values([a]) == [1]
+  expect app.count_steps() == 3 and app.values([a]) == [36]
+}
