@@ -545,6 +545,27 @@ pub spec fn Cell.is_as_ready_as(self, before: Cell<Value, Update>, a: Size, b: S
   @ready_lane() == was or (@ready_lane() is none or @ready_lane() == b) and (was == a or was == b)
 }
 
+// Now that lanes `a` and `b` both wait in `joint`, any draft is just where it was, unless it's one
+// of theirs and has skipped an update of the other's.
+pub spec fn Cell.keeps_work_of(
+  self,
+  before: Cell<Value, Update>,
+  a: Size,
+  b: Size,
+  joint: Size,
+) -> Bool {
+  opaque
+
+  was = before.draft else return true
+  is_joined = was.lane == a or was.lane == b
+  other = if was.lane == a { b } else { a }
+  is_joined and (any at, entry in before.queue { at < was.at and entry.lane == other })
+    or @draft is some(draft)
+      and draft.lane == (if is_joined { joint } else { was.lane })
+      and draft.at == was.at
+      and identical(draft.value, was.value)
+}
+
 // The two are alike, apart from any working version.
 pub spec fn Cell.looks_like(self, other: Cell<Value, Update>) -> Bool {
   identical(@shown, other.shown)

@@ -516,6 +516,11 @@ pub fn Scheduler.tie(edit self, a: Lane, b: Lane) {
 
   claim postpones_nothing(old self, self)
 
+  // Every cell keeps its paused work, unless that skipped an update that's now to appear with it.
+  claim every index, state in @cells {
+    state.keeps_work_of((old @cells)[index], first_before, second_before, @leader_of(a))
+  }
+
   @check_lane(a)
   @check_lane(b)
   first = @leader_of(a)

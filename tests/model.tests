@@ -317,6 +317,20 @@ test "long runs that add lanes and cells as they go agree with the model" (seed:
   trial.finish()
 }
 
+// Nearly every slice here pauses, so most ties are made in the middle of work.
+test "long runs that tie paused lanes agree with the model" (seed: Int) {
+  var rng = random.new(seed), trial = Trial.usual()
+  for _ in 0..120 {
+    trial.act(match rng.below(32) {
+      0..=4 => :tie(rng.below(5), rng.below(5))
+      5..=20 => :work(1)
+      else => :file(rng.below(3), rng.below(5))
+    })
+  }
+
+  trial.finish()
+}
+
 // With fewer cells and lanes, more of what's dropped is in paused work, in a tie or overtaken.
 test "long runs that drop updates agree with the model" (seed: Int, cells: Few, lanes: Few) {
   var rng = random.new(seed), trial = Trial.usual()
