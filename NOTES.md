@@ -15,10 +15,13 @@
 9. However often I replace an update, its lane is overdue no later than if I had only filed.
 10. Once I've settled a cell, it equals its updates in issue order, and stays so until I file to it or replace in it.
 11. Settling loses no update, and brings back none that I dropped.
+12. Having claims of my own doesn't stop me from releasing a program that uses the package.
+13. Paused work that's kept through a tie gives just the values that starting over would.
 
 ## Other rules
 - The caller makes ties. Lanes aren't tied just because they update the same cell.
 - A tie ends when a version shows its lanes, and not before, even if they have nothing waiting or it's all withdrawn.
+- A tie keeps both lanes' paused work, except in a cell where that work skipped an update that's now to appear with it.
 - Overdue work goes ahead of a keystroke.
 - A cell or a lane from another scheduler is refused only if this one has none with its number. Otherwise it means the one that has.
 - A keystroke that was overtaken in its cell may replay that cell's queue before it's shown.

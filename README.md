@@ -63,7 +63,7 @@ The package reads no clock and starts no tasks. Use a Cell or a Lane only with t
 - A single update is never interrupted, so spread heavy work over many.
 - A version copies the value of each cell that it changes. Hold the large parts of a value in a `Frozen`.
 - Showing a finished version is one pass that applies no updates and isn't sliced. It took about 25 ms for a million cells.
-- Paused work is kept, except in the cells that another lane works on meanwhile, and those that lose an update to `replace` or `withdraw`. A tie may make it start over, even in cells that the other lane doesn't touch, so tie lanes before you work on them.
+- Paused work is kept, except in the cells that another lane works on meanwhile, those that lose an update to `replace` or `withdraw`, and those where it skipped an update that you then tie to it.
 - A lane that was overtaken in a cell replays all that's been shown of the cell's queue, which goes back to its oldest waiting update. If that keeps happening while a slow lane waits there, the total time is quadratic: 10,000 keystrokes that were each overtaken took 0.5 s, and 20,000 took 2 s. A shorter `max_wait` on the slow lane limits it.
 - A dropped update is freed at once. Replacing a million times in one cell took about 0.1 s, however much else waited there. Withdrawing from a million cells took about 0.1 s, and isn't sliced.
 - Withdrawing a tied lane looks through all that waits in the lanes that it's tied to.

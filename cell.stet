@@ -141,21 +141,22 @@ pub fn Cell.file(edit self, lane: Size, origin: Size, take update: Update) {
   }
 }
 
-// Moves all that waits in one lane to another. A draft for either goes, unless the caller
-// wants it kept and it has skipped nothing of the other's.
-internal fn Cell.move(edit self, source: Size, target: Size, keeps_draft: Bool) {
+// Moves all that waits in one lane to another. A draft for either is kept, unless it has skipped
+// an update of the other's.
+internal fn Cell.move(edit self, source: Size, target: Size) {
   require source != target
   proved require @waits_in(source)
   claim @is_moved_from(old self, source, target)
   claim @is_as_ready_as(old self, source, target)
+  claim @keeps_work_of(old self, source, target, target)
   claim (@ready_lane() == target)
-    == (keeps_draft and (old self).ready_lane() == source and not (old self).waits_in(target))
+    == ((old self).ready_lane() == source and not (old self).waits_in(target))
 
   span = @span_of(source)
   if edit @draft is some(draft) and (draft.lane == source or draft.lane == target) {
     other = if draft.lane == source { target } else { source }
     joining = @spans.first_where(known => known.lane == other)
-    if not keeps_draft or joining is some(skipped) and skipped.start < draft.at {
+    if joining is some(skipped) and skipped.start < draft.at {
       @draft = none
     } else {
       draft.lane = target
@@ -555,6 +556,8 @@ pub spec fn Cell.keeps_work_of(
   joint: Size,
 ) -> Bool {
   opaque
+
+  claim if identical(self, before) and b == joint and (a == b or not @waits_in(a)) { result }
 
   was = before.draft else return true
   is_joined = was.lane == a or was.lane == b

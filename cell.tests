@@ -90,20 +90,20 @@ test "updates that move to another lane are shown with it, in their own order" {
   cell.file(slowest, slowest, 'b')
   cell.file(fast, fast, 'c')
   cell.step(each(fast, slow), spelling())
-  cell.move(slow, fast, keeps_draft: false)
+  cell.move(slow, fast)
   expect cell.ready_lane() is none and not cell.is_waiting_in(slow)
   _ = finish(edit cell, fast)
   expect cell.shown == "ac"
 }
 
-test "a move can keep a draft, unless that skipped an update of the other lane's" {
+test "a move keeps a draft, unless that skipped an update of the other lane's" {
   var cell = new_cell("")
   cell.file(slow, slow, 'a')
   cell.file(fast, fast, 'b')
   (drafted, steps) = each((slow, 1), (fast, 2))
   (source, target) = each((slow, fast), (fast, slow))
   cell.step(drafted, spelling())
-  cell.move(source, target, keeps_draft: true)
+  cell.move(source, target)
   expect finish(edit cell, target) == steps and cell.shown == "ab" and cell.queue.is_empty()
 }
 
@@ -126,7 +126,7 @@ test "only the updates that were filed under the lane are dropped, and not those
   cell.file(slow, slow, 'x')
   cell.file(fast, fast, 'a')
   cell.file(slow, slow, 'y')
-  cell.move(fast, slow, keeps_draft: false)
+  cell.move(fast, slow)
   cell.drop(slow, slow, is_replacing: false)
   expect finish(edit cell, slow) == 1 and cell.shown == "a"
 }

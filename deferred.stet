@@ -527,19 +527,22 @@ pub fn Scheduler.tie(edit self, a: Lane, b: Lane) {
   second = @leader_of(b)
   if first == second { return }
 
-  // The batch that moves loses its drafts, so move the smaller.
+  // Moving a batch visits each of its cells and lanes, so move the smaller.
   if @lanes[first].batch.size() < @lanes[second].batch.size() {
-    @move_batch(first, second, keeps_drafts: false)
+    @move_batch(first, second)
   } else {
-    @move_batch(second, first, keeps_drafts: false)
+    @move_batch(second, first)
   }
 }
 
-fn Scheduler.move_batch(edit self, source: Size, target: Size, keeps_drafts: Bool) {
+fn Scheduler.move_batch(edit self, source: Size, target: Size) {
   proved require source != target and source < @lanes.size and target < @lanes.size
   proved require @lanes[source].leader == source and @lanes[target].leader == target
   claim is_merge_after(old self, self, source, target) and postpones_nothing(old self, self)
   claim @waiting == old @waiting and touches_only(old @cells, @cells, source)
+  claim every index, state in @cells {
+    state.keeps_work_of((old @cells)[index], source, target, target)
+  }
 
   moved = replace(edit @lanes[source].batch, Batch {})
   joining = moved.followers + [Lane { index: source }]
@@ -547,7 +550,7 @@ fn Scheduler.move_batch(edit self, source: Size, target: Size, keeps_drafts: Boo
   edit batch = @lanes[target].batch
   batch.followers.extend(joining)
   if moved.rank is some(rank) { batch.add_rank(rank) }
-  batch.move_cells(edit @cells, moved.cells, source, target, keeps_drafts)
+  batch.move_cells(edit @cells, moved.cells, source, target)
   proof moving_keeps_origins(old @cells, @cells, old @lanes, @lanes, source, target)
 }
 
@@ -565,7 +568,6 @@ fn Batch.move_cells<Value: Owned + Copy, Update: Owned>(
   moved: [Cell],
   source: Size,
   target: Size,
-  keeps_drafts: Bool,
 ) {
   proved require source != target
   proved require lists_all_waiting(moved, states, source)
@@ -576,14 +578,21 @@ fn Batch.move_cells<Value: Owned + Copy, Update: Owned>(
   claim lists_all_waiting(@cells, states, target)
   claim are_moved(old states, states, source, target) and touches_only(old states, states, source)
   claim every index, state in states { state.is_as_ready_as((old states)[index], source, target) }
+  claim every index, state in states {
+    state.keeps_work_of((old states)[index], source, target, target)
+  }
 
   for done, cell in moved {
     invariant are_partly_moved(old states, states, moved[..done], source, target)
     invariant lists_all_waiting(@cells, states, target) and @is_accurate(states, target)
+    invariant every index, was in old states {
+      not moved[..done].has(Cell { index })
+        or states[index].keeps_work_of(was, source, target, target)
+    }
 
     edit state = states[cell.index]
     @add_cell(cell, state.is_waiting_in(target), state.ready_lane() == target)
-    state.move(source, target, keeps_drafts)
+    state.move(source, target)
 
     // A cell that has only just joined may have brought a draft that's ready.
     if state.ready_lane() == target { _ = @unready.pop() }
@@ -604,7 +613,8 @@ fn Batch.add_cell(edit self, cell: Cell, was_waiting: Bool, was_ready: Bool) {
 //
 // It asks `should_pause` between updates, so it never pauses before it has applied one, and it
 // never asks if the lane is overdue at `now`. Work that's paused is kept, except in the cells that
-// lose an update or that another lane works on meanwhile. A tie may make it start over.
+// lose an update, that another lane works on meanwhile, or where it skipped an update that's then
+// tied to it.
 pub fn Scheduler.work(edit self, now: MonotonicTime, should_pause: fn() -> Bool) -> Outcome {
   claim never panics
 
@@ -789,7 +799,7 @@ fn Scheduler.gather(edit self, leaders: [Size]) -> Size {
   for at in 1..leaders.size {
     invariant is_gathering_after(old self, self, leaders[..at], leaders[0])
 
-    @move_batch(leaders[at], leaders[0], keeps_drafts: true)
+    @move_batch(leaders[at], leaders[0])
   }
 
   leaders[0]
