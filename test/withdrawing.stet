@@ -1,5 +1,6 @@
 // Withdraws behind many keystrokes that are kept for replay, and panics if they slow it down.
 import deferred { Cell, Lane, Scheduler }
+import random
 import unix { Process }
 
 const keys = 100_000
@@ -93,7 +94,43 @@ fn withdraw_from_another_cell() {
   app.check(102_001, 6)
 }
 
+// Builds up cell a's queue by any calls, with runs of keystrokes among the waiting updates.
+fn App.play(edit self, lanes: [Lane], edit rng: random.Rng) {
+  untied = @state.add_lane(priority: 0, max_wait: 1h)
+  for _ in 0..16 {
+    lane = lanes[rng.below(lanes.size)]
+    match rng.below(12) {
+      0 => for _ in 0..keys { @press_key() }
+      1 => {
+        for _ in 0..keys { @file(@a, @fast, 1) }
+        @press_key()
+      }
+      2 => for _ in 0..keys {
+        @file(@a, untied, 1)
+        @press_key()
+      }
+      3..=4 => @state.tie(lane, lanes[rng.below(lanes.size)])
+      5 => @state.replace(@a, lane, 1, @now)
+      6 => _ = @state.withdraw(lane)
+      else => @file(@a, lane, 1)
+    }
+  }
+}
+
+fn withdraw_after_drawn_story(seed: Int) {
+  var app = App.new(), rng = random.new(seed)
+  lanes = [app.slow, app.middle, app.state.add_lane(priority: 1, max_wait: 1h)]
+  app.play(lanes, edit rng)
+  check_quick("withdrawing after story {seed}", () => {
+    for _ in 0..30_000 {
+      app.file(if rng.below(2) == 0 { app.a } else { app.b }, app.middle, 1)
+      _ = app.state.withdraw(app.middle)
+    }
+  })
+}
+
 fn main() {
   withdraw_on_each_key()
   withdraw_from_another_cell()
+  for seed in 0..100 { withdraw_after_drawn_story(seed) }
 }
