@@ -37,6 +37,7 @@
 - After a withdrawal, paused work is still the work last paused only if something waits in its lane, or in one that's tied to it by then.
 - Replacing and withdrawing keep paused work in every cell that neither loses nor gains an update. In a cell that loses one, any lane's paused work starts over.
 - Neither memory nor the time of later calls grows with how many updates were dropped.
+- Tied or not, withdrawing takes no longer for keystrokes that were filed and shown before the updates that it drops, or for those in a cell where it drops nothing.
 - A cell's memory goes by the updates that it still has to keep, and not by its busiest moment.
 - Settling shows each lane that waits in the cell, and those tied to it, in all of their cells (rules 3 and 5). Other lanes that wait in those other cells go on waiting.
 - It also shows each overdue lane that `work` would have taken before one of the cell's lanes (rule 6). That's all of them, unless the cell's lanes are all overdue too. If the cell is settled already, it shows nothing, whatever is overdue.

@@ -5,9 +5,10 @@
 // release would have to prove much of the package again.
 
 import ./history {
-  Rule, Entry, applied, apply_update, is_included, is_relabeled, is_stale, replayed, same_updates,
-  without_stale,
+  Rule, Entry, applied, apply_update, differ_only_in_skips, is_included, is_relabeled, is_stale,
+  replayed, same_updates, without_skips, without_stale,
 }
+import ./skips { are_skips_true }
 import ./stale { are_marks_true, closed_up, gaps_before, place }
 
 // A cell may keep room for this many entries, so that a keystroke doesn't have to allocate.
@@ -69,6 +70,7 @@ pub type Cell<Value: Owned + Copy, Update: Owned> {
   claim @shown_end == 0 or @queue.get(@shown_end - 1) is some(entry) and entry.lane is none
   claim are_spans_of(@spans, @queue)
   claim are_marks_true(@queue)
+  claim are_skips_true(@queue)
   claim @shown_end == 0 or @base is not none
   claim if @draft is some(draft) {
     draft.is_sound(@past, @queue) and any span in @spans { span.lane == draft.lane }
@@ -105,7 +107,19 @@ pub fn Cell.has_waiting(self, lane: Size, origin: Size) -> Bool {
   claim if @has_all_in(lane, origin) { result == @waits_under(origin) }
 
   span = @spans.first_where(other => other.lane == lane) else return false
-  @queue[span.start..span.end].find_last_where(entry => entry.waits_under(origin)) is not none
+  var at: Int = span.end - 1
+  while at >= span.start {
+    invariant at < span.end and every i, entry in @queue {
+      if i > at and entry.lane == lane { entry.origin != origin }
+    }
+
+    decreases at
+
+    if @queue[at].waits_under(origin) { return true }
+    at = skips.previous(@queue, lane, at)
+  }
+
+  false
 }
 
 // The lane whose draft is ready to be shown, if there is one.
@@ -126,9 +140,10 @@ pub fn Cell.file(edit self, lane: Size, origin: Size, take update: Update) {
   claim @ready_lane()
     == if (old self).ready_lane() == lane { none } else { (old self).ready_lane() }
 
-  @queue.push(Entry { update, lane, origin })
-  end = @queue.size
-  add_span(edit @spans, Span { lane, start: end - 1, end })
+  start = @queue.size
+  end = start + 1
+  earlier = add_span(edit @spans, Span { lane, start, end })
+  @queue.push(Entry { update, lane, origin, skip: skips.over(start - (earlier?.end else start)) })
 
   // The new update comes after all that a draft has applied, so no work is lost.
   if edit @draft is some(draft) and draft.lane == lane { draft.end = end }
@@ -164,9 +179,12 @@ internal fn Cell.move(edit self, source: Size, target: Size) {
     }
   }
 
-  relabel(edit @queue, span, target)
   @spans.retain(other => other.lane != source)
-  add_span(edit @spans, Span { ..span, lane: target })
+  if add_span(edit @spans, Span { ..span, lane: target }) is some(joined) {
+    join(edit @queue, span, joined)
+  } else {
+    relabel(edit @queue, span, target)
+  }
 
   proof {
     @past.same_value(old @queue, none, @queue, none, @queue.size)
@@ -178,15 +196,55 @@ internal fn Cell.move(edit self, source: Size, target: Size) {
   }
 }
 
-// Widens the lane's span to cover this one, or adds it if the lane has none.
-fn add_span(edit spans: List<Span>, span: Span) {
-  if spans.find_where(other => other.lane == span.lane) is some(index) {
-    edit known = spans[index]
-    known.start = min(known.start, span.start)
-    known.end = max(known.end, span.end)
-  } else {
+// Widens the lane's span to cover this one, or adds it if the lane has none. Returns what it had.
+fn add_span(edit spans: List<Span>, span: Span) -> Span? {
+  index = spans.find_where(other => other.lane == span.lane) else {
     spans.push(span)
+    return none
   }
+
+  known = spans[index]
+  spans[index] = Span { ..span, start: min(known.start, span.start), end: max(known.end, span.end) }
+  known
+}
+
+// Moves the updates that wait in one span's lane to the other's.
+fn join<Update: Owned>(edit queue: List<Entry<Update>>, source: Span, target: Span) {
+  proved require source.covers(queue) and target.covers(queue) and source.lane != target.lane
+  proved require are_skips_true(queue)
+  claim is_relabeled(old queue, queue, source.lane, target.lane) and are_skips_true(queue)
+
+  after = target.end_before(queue, source.start)
+  next = target.first_from(queue, source.end)
+  _ = skips.gather(edit queue, source.lane, target.lane, after, source.start, source.end)
+  if next is some(at) { queue[at].skip = skips.over(at - source.end) }
+}
+
+// Where the lane's first update from this position on is.
+fn Span.first_from<Update: Owned>(self, queue: [Entry<Update>], at: Size) -> Size? {
+  proved require @covers(queue)
+  claim if result is some(first) {
+    at <= first < queue.size and queue[first].lane == @lane
+  } else {
+    @end <= at
+  }
+
+  claim every i in at..(result else queue.size) { queue[i].lane != @lane }
+
+  if at >= @end { return none }
+  from = max(at, @start)
+  from + try queue[from..@end].find_where(entry => entry.lane == @lane)
+}
+
+// Where the lane's updates before this position end, or the position itself if there are none.
+fn Span.end_before<Update: Owned>(self, queue: [Entry<Update>], at: Size) -> Size {
+  proved require @covers(queue) and are_skips_true(queue) and at <= queue.size
+  claim min(at, @start) <= result <= at and every i in result..at { queue[i].lane != @lane }
+
+  next = @first_from(queue, at) else return @end
+  if next == @start { return at }
+  last = queue[..next - queue[next].skip].find_last_where(entry => entry.lane == @lane)
+  (last else panic("the span starts with one of its lane's updates")) + 1
 }
 
 // Changes the lane of every update that waits in the span's lane.
@@ -321,7 +379,7 @@ fn Cell.retire(edit self, count: Size, take base: Value?) {
 
 // A list keeps its room as it gets shorter. This waits until over half of the queue is gone, so it
 // copies fewer entries than have left.
-fn Cell.give_back_room(edit self, size_before: Size) {
+inline fn Cell.give_back_room(edit self, size_before: Size) {
   claim identical(self, Cell { ..old self, longest: @longest })
 
   @longest = max(@longest, size_before)
@@ -375,8 +433,15 @@ internal fn Cell.drop(edit self, lane: Size, origin: Size, is_replacing: Bool) {
   size = @queue.size
   end = if is_replacing { size - 1 } else { size }
   @remove(lane, origin, end)
-  proof stale.keeps_retired(@past.retired, (old @queue)[..end], origin)
+  spec searched = @past.retired + (old @queue)[..end]
+  spec left = without_stale(before[..searched.size], origin)
+  proof {
+    stale.keeps_retired(@past.retired, (old @queue)[..end], origin)
+    stale.ignores_skips(searched, before[..searched.size], origin)
+  }
+
   if is_replacing { @mark_newest() }
+  prove identical(@history()[..left.size], left)
   @retire_shown()
   @give_back_room(size)
 }
@@ -386,25 +451,33 @@ fn Cell.remove(edit self, lane: Size, origin: Size, end: Size) {
   proved require @waits_in(lane) and not @has_draft() and @has_all_in(lane, origin)
   proved require end <= @queue.size <= end + 1
   spec before = old @queue
-  claim identical(@queue, without_stale(before[..end], origin) + before[end..])
+  claim differ_only_in_skips(@queue, without_stale(before[..end], origin) + before[end..])
   claim identical(@past, old @past) and @has_lost_only_in(old self, lane)
 
   // Nothing that has to go is outside the lane's span.
   prove every i in 0..before.size {
-    identical(before[i], @history()[@past.retired.size + i])
+    before[i].lane == @history()[@past.retired.size + i].lane
       and if is_stale(before[i], origin) { before[i].lane == lane }
   }
 
   span = @span_of(lane)
-  start = stale.search_start(@queue, span.start, end, origin)
+  start = stale.oldest(@queue, lane, span.start, span.end, origin) else return
+  after = span.end_before(@queue, start)
   gaps = stale.remove_waiting(edit @queue, start, end, origin)
   @spans.retain(other => other.lane != lane)
   spec others = @spans
+  prove are_other_spans(others, before, lane)
   close_up(edit @spans, gaps)
   spec moved = @spans
   @shown_end = closed_up(@shown_end, gaps)
-  proof stale.keeps_range(before, origin, end, lane, span.start, span.end)
-  left = find_span(@queue, lane, closed_up(span.start, gaps), closed_up(span.end, gaps))
+  proof {
+    stale.keeps_start(before, origin, end, start)
+    stale.keeps_range(before, origin, end, lane, span.start, span.end)
+    stale.places_ascend(before, origin, end, start, span.end)
+  }
+
+  left_end = skips.gather(edit @queue, lane, lane, after, start, closed_up(span.end, gaps))
+  left = find_span(@queue, lane, span.start, left_end)
   if left is some(narrowed) { @spans.push(narrowed) }
 
   proof {
@@ -412,6 +485,9 @@ fn Cell.remove(edit self, lane: Size, origin: Size, end: Size) {
     stale.keeps_marks(before, origin, end)
     @past.survives(before, origin, end, old @shown_end)
     spans_survive(others, moved, before, lane, origin, end)
+    spec after_gaps = stale.kept(before, origin, end, before.size)
+    @past.same_value(after_gaps, none, @queue, none, @queue.size)
+    @past.same_value(after_gaps, none, @queue, none, 0)
     completes_spans(moved, left, @spans, @queue, lane)
   }
 }
@@ -500,7 +576,15 @@ pub spec fn Cell.has_lost_only_in(self, before: Cell<Value, Update>, lane: Size)
 }
 
 // Every update that was filed to the cell and not dropped, in issue order.
-pub spec fn Cell.history(self) -> [Entry<Update>] { @past.retired + @queue }
+pub spec fn Cell.history(self) -> [Entry<Update>] { without_skips(@past.retired + @queue) }
+
+// The cell's value is just the shown updates of its history, applied in issue order.
+pub proof fn Cell.shows_history(self) {
+  spec all = @history()
+  claim identical(@shown, replayed(@past.rule, @past.initial, all, all.size, none))
+
+  same_updates(@past.rule, @past.initial, all.size, all, none, @past.retired + @queue, none)
+}
 
 pub spec fn Cell.waits_in(self, lane: Size) -> Bool {
   claim result == any entry in @history() { entry.lane == lane }

@@ -1,3 +1,5 @@
+import random
+
 const fast = 0
 const slow = 1
 const slowest = 2
@@ -152,4 +154,37 @@ test "they're kept while an update that they overtook still waits" {
   cell.drop(slow, slow, is_replacing: false)
   expect cell.shown == "ac"
   expect finish(edit cell, slowest) == 3 and cell.shown == "abc" and cell.queue.is_empty()
+}
+
+// The claims only say that a skip is never too long. One that's too short makes withdrawing slow.
+test "whatever is done, each waiting update skips nearly to the one before it" (seed: Int) {
+  var rng = random.new(seed), cell = new_cell(""), leaders: List<Size> = [0, 1, 2, 3, 4]
+  for _ in 0..150 {
+    origin = 1 + rng.below(4)
+    lane = leaders[origin]
+    match rng.below(16) {
+      0 => {
+        target = leaders[1 + rng.below(4)]
+        if target != lane and cell.is_waiting_in(lane) { cell.move(lane, target) }
+        leaders = leaders.map(leader => if leader == lane { target } else { leader })
+      }
+      1..=2 => if cell.is_waiting_in(lane) { cell.drop(lane, origin, is_replacing: false) }
+      3..=4 => {
+        cell.file(lane, origin, 'r')
+        cell.drop(lane, origin, is_replacing: true)
+      }
+      5..=8 => cell.file(lane, origin, 'u')
+      else => {
+        cell.file(fast, fast, 'k')
+        if rng.below(2) == 0 { _ = finish(edit cell, fast) }
+      }
+    }
+
+    for at, entry in cell.queue {
+      if entry.lane is none { continue }
+      earlier = cell.queue[..at].find_last_where(other => other.lane == entry.lane) else continue
+      between = at - earlier - 1
+      expect entry.skip == between or entry.skip == 0 and between < 8
+    }
+  }
 }

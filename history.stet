@@ -30,6 +30,9 @@ pub data Entry<Update: Owned> {
 
   // If it replaced others, no older update waits under its origin, so a search can stop here.
   has_replaced: Bool = false,
+
+  // While it waits, this many entries just before it in the queue are known not to be its lane's.
+  skip: u32 = 0,
 }
 
 // Whether the update was filed under this lane, and hasn't been shown.
@@ -120,6 +123,24 @@ pub spec fn is_relabeled<Update: Owned>(
       and after[i].origin == before[i].origin
       and after[i].has_replaced == before[i].has_replaced
       and after[i].lane == if before[i].lane == source { target } else { before[i].lane }
+  }
+}
+
+// A skip is about an entry's place in a queue, and is no part of a cell's history.
+pub spec fn without_skips<Update: Owned>(entries: [Entry<Update>]) -> [Entry<Update>] {
+  opaque
+
+  claim differ_only_in_skips(entries, result) and every entry in result { entry.skip == 0 }
+
+  entries.map(entry => Entry { ..entry, skip: 0 })
+}
+
+pub spec fn differ_only_in_skips<Update: Owned>(a: [Entry<Update>], b: [Entry<Update>]) -> Bool {
+  a.size == b.size and every i in 0..a.size {
+    identical(a[i].update, b[i].update)
+      and a[i].lane == b[i].lane
+      and a[i].origin == b[i].origin
+      and a[i].has_replaced == b[i].has_replaced
   }
 }
 

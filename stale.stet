@@ -1,21 +1,44 @@
 // Takes the updates that wait under one lane out of a cell's queue, and says where the rest end up.
 
-import ./history { Entry, Rule, is_stale, replayed, same_updates, without_stale }
+import ./history {
+  Entry, Rule, differ_only_in_skips, is_stale, replayed, same_updates, without_skips, without_stale,
+}
+import ./skips { are_skips_true }
 
-// No entry of the range that waits under `origin` comes before this. A tied lane's updates may make
-// the range much longer, and steady replacing mustn't go through it all each time.
-internal fn search_start<Update: Owned>(
+// The first entry that waits under `origin`, of the lane whose entries are from `start` to `end`.
+internal fn oldest<Update: Owned>(
   queue: [Entry<Update>],
+  lane: Size,
   start: Size,
   end: Size,
   origin: Size,
-) -> Size {
-  proved require start <= end <= queue.size and are_marks_true(queue)
-  claim start <= result <= end
-  claim every i in start..result { not is_stale(queue[i], origin) }
+) -> Size? {
+  proved require start <= end <= queue.size and are_marks_true(queue) and are_skips_true(queue)
+  proved require every i, entry in queue {
+    if is_stale(entry, origin) { entry.lane == lane and start <= i < end }
+  }
 
-  latest = queue[start..end].find_last_where(entry => entry.origin == origin and entry.has_replaced)
-  start + (latest else 0)
+  claim if result is some(first) { start <= first < end and is_stale(queue[first], origin) }
+  claim every i in 0..(result else queue.size) { not is_stale(queue[i], origin) }
+
+  var at: Int = end - 1, found: Size? = none
+  while at >= start {
+    invariant at < end
+      and if found is some(first) { start <= first < end and is_stale(queue[first], origin) }
+    invariant every i in 0..(found else queue.size) { i <= at or not is_stale(queue[i], origin) }
+    decreases at
+
+    if queue[at].waits_under(origin) {
+      found = at
+
+      // A tied lane may have many more, and steady replacing mustn't go through them each time.
+      if queue[at].has_replaced { break }
+    }
+
+    at = skips.previous(queue, lane, at)
+  }
+
+  found
 }
 
 // Removes the entries before `end` that wait under `origin`, and returns where they were. None is
@@ -28,8 +51,10 @@ internal fn remove_waiting<Update: Owned>(
 ) -> List<Size> {
   proved require start <= end <= queue.size
   proved require every i in 0..start { not is_stale(queue[i], origin) }
+  proved require are_skips_true(queue)
   spec before = old queue
-  claim identical(queue, kept(before, origin, end, before.size))
+  claim differ_only_in_skips(queue, kept(before, origin, end, before.size))
+  claim are_skips_true(queue) and every i in 0..start { queue[i].lane == before[i].lane }
   claim every at in 0..=before.size {
     at - gaps_before(at, result) == place(before, origin, end, at)
   }
@@ -38,18 +63,45 @@ internal fn remove_waiting<Update: Owned>(
   proof keeps_start(queue, origin, end, start)
   for at in start..queue.size {
     // The entries that stay have been moved to the front.
-    invariant identical(queue[..at - gaps.size], kept(before, origin, end, at))
+    invariant gaps.size <= at
+      and differ_only_in_skips(queue[..at - gaps.size], kept(before, origin, end, at))
+    invariant are_skips_true(queue[..at - gaps.size])
+    invariant start <= at - gaps.size and every i in 0..start { queue[i].lane == before[i].lane }
+    invariant is_ascending(gaps) and every gap in gaps { gap < at }
+    invariant every i in 0..=at { i - gaps_before(i, gaps) == place(before, origin, end, i) }
     invariant every i in at..queue.size { identical(queue[i], before[i]) }
 
     if at < end and queue[at].waits_under(origin) {
       gaps.push(at)
     } else {
+      proof keeps_skip(before, origin, end, at)
+      edit entry = queue[at]
+      if entry.skip > 0 and entry.lane is not none {
+        entry.skip -= u32(gaps_from(at - entry.skip, gaps))
+      }
+
       queue.swap(at - gaps.size, at)
     }
   }
 
   queue.truncate(queue.size - gaps.size)
   gaps
+}
+
+// How many of the gaps are at this position or after it.
+fn gaps_from(at: Int, gaps: [Size]) -> Size {
+  proved require is_ascending(gaps)
+  claim result == gaps.size - gaps_before(at, gaps)
+
+  earlier = if gaps.find_last_where(gap => gap < at) is some(last) { last + 1 } else { 0 }
+  prove gaps_before(at, gaps[..earlier]) == earlier and gaps_before(at, gaps[earlier..]) == 0
+  gaps.size - earlier
+}
+
+spec fn is_ascending(gaps: [Size]) -> Bool {
+  every j in 0..gaps.size {
+    every i in 0..j { gaps[i] < gaps[j] }
+  }
 }
 
 // Where a position ends up once the entries at `gaps` are gone.
@@ -99,7 +151,26 @@ pub spec fn place<Update: Owned>(queue: [Entry<Update>], origin: Size, end: Int,
   place(queue, origin, end, at - 1) + if stays(queue, origin, end, at - 1) { 1 } else { 0 }
 }
 
-proof fn keeps_start<Update: Owned>(queue: [Entry<Update>], origin: Size, end: Int, count: Int) {
+pub proof fn places_ascend<Update: Owned>(
+  queue: [Entry<Update>],
+  origin: Size,
+  end: Int,
+  a: Int,
+  b: Int,
+) {
+  require a <= b
+  claim place(queue, origin, end, a) <= place(queue, origin, end, b)
+  decreases b - a
+
+  if a < b { places_ascend(queue, origin, end, a, b - 1) }
+}
+
+pub proof fn keeps_start<Update: Owned>(
+  queue: [Entry<Update>],
+  origin: Size,
+  end: Int,
+  count: Int,
+) {
   require 0 <= count <= queue.size, every i in 0..count { not is_stale(queue[i], origin) }
   claim identical(kept(queue, origin, end, count), queue[..count])
   claim every i in 0..=count { place(queue, origin, end, i) == i }
@@ -191,6 +262,19 @@ pub proof fn keeps_range<Update: Owned>(
   keeps_order(queue, origin, end, queue.size)
 }
 
+// What's left of the entries that a waiting one skips still has none of its lane's.
+proof fn keeps_skip<Update: Owned>(queue: [Entry<Update>], origin: Size, end: Int, at: Int) {
+  require 0 <= at < queue.size and are_skips_true(queue)
+
+  spec from = place(queue, origin, end, max(at - queue[at].skip, 0))
+  claim from <= place(queue, origin, end, at)
+  claim every j, entry in kept(queue, origin, end, at) {
+    if entry.lane is not none and entry.lane == queue[at].lane { j < from }
+  }
+
+  keeps_order(queue, origin, end, at)
+}
+
 pub proof fn keeps_marks<Update: Owned>(queue: [Entry<Update>], origin: Size, end: Int) {
   require are_marks_true(queue)
   claim are_marks_true(kept(queue, origin, end, queue.size))
@@ -249,4 +333,13 @@ pub proof fn keeps_retired<Update: Owned>(
 ) {
   require every entry in retired { entry.lane is none }
   claim identical(without_stale(retired + queue, origin), retired + without_stale(queue, origin))
+}
+
+// Skips make no difference to what's dropped.
+pub proof fn ignores_skips<Update: Owned>(a: [Entry<Update>], b: [Entry<Update>], origin: Size) {
+  require differ_only_in_skips(a, b)
+  claim differ_only_in_skips(without_stale(a, origin), without_stale(b, origin))
+  decreases a.size
+
+  if a.size > 0 { ignores_skips(a[..a.size - 1], b[..b.size - 1], origin) }
 }

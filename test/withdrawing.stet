@@ -112,6 +112,10 @@ fn App.play(edit self, lanes: [Lane], edit rng: random.Rng) {
       3..=4 => @state.tie(lane, lanes[rng.below(lanes.size)])
       5 => @state.replace(@a, lane, 1, @now)
       6 => _ = @state.withdraw(lane)
+      7 => for _ in 0..keys {
+        @press_key()
+        @state.replace(@a, lane, 1, @now)
+      }
       else => @file(@a, lane, 1)
     }
   }

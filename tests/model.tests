@@ -351,6 +351,27 @@ test "long runs that drop updates agree with the model" (seed: Int, cells: Few, 
   trial.finish()
 }
 
+// A search only skips from one of a lane's updates to the next if there are many entries between.
+test "long runs that drop updates among runs of keystrokes agree with the model" (seed: Int) {
+  var rng = random.new(seed), trial = Trial.usual()
+  for _ in 0..40 {
+    lane = 1 + rng.below(4)
+    match rng.below(16) {
+      0..=1 => trial.act(:tie(lane, 1 + rng.below(4)))
+      2..=3 => trial.act(:withdraw(lane))
+      4..=5 => trial.act(:replace(0, lane))
+      6..=11 => trial.act(:file(0, lane))
+      12 => for _ in 0..rng.below(16) { trial.file(0, lane) }
+      else => {
+        for _ in 0..rng.below(16) { trial.file(0, 0) }
+        trial.work(1000)
+      }
+    }
+  }
+
+  trial.finish()
+}
+
 // With more cells, a settled cell's lanes are seldom all that waits.
 test "long runs that settle cells agree with the model" (seed: Int, more_cells: Few) {
   var rng = random.new(seed), trial = Trial.usual()
