@@ -1,15 +1,15 @@
 # Notes
 
 ## Open questions about the spec
-- Should `settle` go ahead of unrelated work that's overdue? Its ticket says that it does no more than it must, but doesn't lift rule 6. So for now that work appears in the same version, and Save can wait for a large filter once that's overdue. To skip it, rule 6 would need an exception.
+None.
 
 ## Rules that must always hold
 1. When all lanes finish, every cell equals its updates applied in the order that I issued them, leaving out those that I replaced or withdrew.
 2. An update that I've been shown is in every later version. Replacing or withdrawing never takes one back.
 3. I never see interrupted work. A lane's waiting updates appear all at once, in all of their cells.
-4. My keystroke doesn't wait for less urgent work, unless that's overdue, I tied them together, or I settle a cell that needs it.
+4. My keystroke doesn't wait for less urgent work, unless that's overdue, it's tied to a lane at least as urgent as my keystroke, or I settle a cell that needs it.
 5. Lanes that I tied appear in the same version.
-6. Overdue work goes first, and is never interrupted. A lane that only gets something to show later can't go ahead of it, unless I tie that lane to one that can.
+6. Overdue work goes first, and is never interrupted. A lane that only gets something to show later can't go ahead of it, unless I tie that lane to one that can, or to the paused lane. A tie to the paused lane can put it ahead for that one version only.
 7. If I stop filing and keep calling `work`, all lanes finish.
 8. An update that I replaced or withdrew is in no version, ever, and is never applied again.
 9. However often I replace an update, its lane is overdue no later than if I had only filed.

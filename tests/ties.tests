@@ -47,3 +47,37 @@ test "paused work starts over where it skipped an update that's now to appear wi
   expect app.values([a]) == [1]
   expect app.count_steps() == 3 and app.values([a]) == [36]
 }
+
+test "a keystroke waits for less urgent work that's tied to a more urgent lane" {
+  var app = App.new()
+  (a, b, c) = (app.add_cell(), app.add_cell(), app.add_cell())
+  app.file(a, app.slow, :add(1))
+  app.file(c, app.fast, :add(2))
+  app.tie_either_way(app.slow, app.fast)
+  app.file(b, app.middle, :add(5))
+  app.show([app.slow, app.fast])
+  expect app.values([a, b, c]) == [2, 1, 3]
+  app.show([app.middle])
+  expect app.values([a, b, c]) == [2, 6, 3]
+}
+
+test "a newcomer that's tied to the paused lane goes ahead of overdue work, for one version only" {
+  var app = App.new()
+  (a, b, c) = (app.add_cell(), app.add_cell(), app.add_cell())
+  app.file(a, app.slow, :add(1))
+  for _ in 0..2 { app.file(b, app.middle, :add(1)) }
+  expect app.step() == :paused
+  app.now += 6s
+  app.file(c, app.fast, :add(2))
+  app.tie_either_way(app.fast, app.middle)
+  app.now += 1s
+  app.show([app.middle, app.fast])
+  expect app.values([a, b, c]) == [1, 3, 3]
+
+  app.file(b, app.middle, :add(1))
+  app.file(c, app.fast, :add(2))
+  app.tie_either_way(app.fast, app.middle)
+  app.now += 1s
+  app.show([app.slow])
+  expect app.values([a, b, c]) == [2, 3, 3]
+}
