@@ -180,6 +180,7 @@ internal fn Cell.move(edit self, source: Size, target: Size) {
   }
 
   @spans.retain(other => other.lane != source)
+  spec others = @spans
   if add_span(edit @spans, Span { ..span, lane: target }) is some(joined) {
     join(edit @queue, span, joined)
   } else {
@@ -187,6 +188,7 @@ internal fn Cell.move(edit self, source: Size, target: Size) {
   }
 
   proof {
+    spans_join(others, span, @spans, old @queue, @queue, target)
     @past.same_value(old @queue, none, @queue, none, @queue.size)
     @past.same_value(old @queue, none, @queue, none, 0)
     if @draft is some(draft) and old @draft is some(was) {
@@ -198,6 +200,10 @@ internal fn Cell.move(edit self, source: Size, target: Size) {
 
 // Widens the lane's span to cover this one, or adds it if the lane has none. Returns what it had.
 fn add_span(edit spans: List<Span>, span: Span) -> Span? {
+  proved require have_own_lanes(spans)
+  claim has_added(old spans, spans, span)
+  claim result == (old spans).first_where(other => other.lane == span.lane)
+
   index = spans.find_where(other => other.lane == span.lane) else {
     spans.push(span)
     return none
@@ -437,11 +443,12 @@ internal fn Cell.drop(edit self, lane: Size, origin: Size, is_replacing: Bool) {
   spec left = without_stale(before[..searched.size], origin)
   proof {
     stale.keeps_retired(@past.retired, (old @queue)[..end], origin)
-    stale.ignores_skips(searched, before[..searched.size], origin)
+    stale.ignores_skips(searched, origin)
+    history.is_without_skips(searched, before[..searched.size])
   }
 
   if is_replacing { @mark_newest() }
-  prove identical(@history()[..left.size], left)
+  proof history.is_without_skips(without_stale(searched, origin), @history()[..left.size])
   @retire_shown()
   @give_back_room(size)
 }
@@ -576,14 +583,12 @@ pub spec fn Cell.has_lost_only_in(self, before: Cell<Value, Update>, lane: Size)
 }
 
 // Every update that was filed to the cell and not dropped, in issue order.
-pub spec fn Cell.history(self) -> [Entry<Update>] { without_skips(@past.retired + @queue) }
+pub spec fn Cell.history(self) -> [Entry<Update>] {
+  claim identical(@shown, replayed(@past.rule, @past.initial, result, result.size, none)) by {
+    same_updates(@past.rule, @past.initial, result.size, result, none, @past.retired + @queue, none)
+  }
 
-// The cell's value is just the shown updates of its history, applied in issue order.
-pub proof fn Cell.shows_history(self) {
-  spec all = @history()
-  claim identical(@shown, replayed(@past.rule, @past.initial, all, all.size, none))
-
-  same_updates(@past.rule, @past.initial, all.size, all, none, @past.retired + @queue, none)
+  without_skips(@past.retired + @queue)
 }
 
 pub spec fn Cell.waits_in(self, lane: Size) -> Bool {
@@ -675,17 +680,19 @@ spec fn Span.covers<Update: Owned>(self, queue: [Entry<Update>]) -> Bool {
     }
 }
 
+spec fn have_own_lanes(spans: [Span]) -> Bool {
+  every j in 0..spans.size {
+    every i in 0..j { spans[i].lane != spans[j].lane }
+  }
+}
+
 // Each lane that has an update waiting has one span, and no other lane has any.
 spec fn are_spans_of<Update: Owned>(spans: [Span], queue: [Entry<Update>]) -> Bool {
-  (every span in spans { span.covers(queue) })
-    and (every j in 0..spans.size {
-      every i in 0..j { spans[i].lane != spans[j].lane }
-    })
-    and every entry in queue {
-      if entry.lane is some(lane) {
-        any span in spans { span.lane == lane }
-      }
+  (every span in spans { span.covers(queue) }) and have_own_lanes(spans) and every entry in queue {
+    if entry.lane is some(lane) {
+      any span in spans { span.lane == lane }
     }
+  }
 }
 
 spec fn Draft.is_sound<Value: Owned + Copy, Update: Owned>(
@@ -763,6 +770,34 @@ proof fn Span.survives<Update: Owned>(
   stale.keeps_range(queue, origin, end, @lane, @start, @end)
 }
 
+// The lane's span has been widened to cover this one, or this one added if it had none.
+spec fn has_added(before: [Span], after: [Span], span: Span) -> Bool {
+  if every was in before { was.lane != span.lane } { return after == before + [span] }
+  after.size == before.size and every i, was in before {
+    after[i]
+      == if was.lane == span.lane {
+        Span { ..was, start: min(was.start, span.start), end: max(was.end, span.end) }
+      } else {
+        was
+      }
+  }
+}
+
+// Once a lane's entries have moved to the target, adding its span to the target's fits the queue.
+proof fn spans_join<Update: Owned>(
+  others: [Span],
+  moved: Span,
+  spans: [Span],
+  before: [Entry<Update>],
+  after: [Entry<Update>],
+  target: Size,
+) {
+  require are_other_spans(others, before, moved.lane) and moved.covers(before)
+  require is_relabeled(before, after, moved.lane, target)
+  require has_added(others, spans, Span { ..moved, lane: target })
+  claim are_spans_of(spans, after)
+}
+
 // Spans that are shifted still fit the queue, once the shown entries at its front are gone.
 proof fn spans_shift<Update: Owned>(
   spans: [Span],
@@ -785,9 +820,7 @@ proof fn spans_shift<Update: Owned>(
 // The spans are right for every lane but this one, which has none.
 spec fn are_other_spans<Update: Owned>(spans: [Span], queue: [Entry<Update>], lane: Size) -> Bool {
   (every span in spans { span.lane != lane and span.covers(queue) })
-    and (every j in 0..spans.size {
-      every i in 0..j { spans[i].lane != spans[j].lane }
-    })
+    and have_own_lanes(spans)
     and every entry in queue {
       if entry.lane is some(other) and other != lane {
         any span in spans { span.lane == other }

@@ -148,7 +148,6 @@ pub fn Scheduler.get(self, cell: Cell) -> read Value {
   }
 
   @check_cell(cell)
-  proof @cells[cell.index].shows_history()
   @cells[cell.index].shown
 }
 
@@ -697,6 +696,7 @@ pub fn Scheduler.work(edit self, now: MonotonicTime, should_pause: fn() -> Bool)
     @step(lane, cell)
     if not @lanes[lane].batch.unready.is_empty() and not is_overdue and wants_pause(should_pause) {
       @paused = Lane { index: lane }
+      proof ages_differ(@lanes, @waiting, @filed_count, lane)
       return :paused
     }
   }

@@ -132,7 +132,19 @@ pub spec fn without_skips<Update: Owned>(entries: [Entry<Update>]) -> [Entry<Upd
 
   claim differ_only_in_skips(entries, result) and every entry in result { entry.skip == 0 }
 
-  entries.map(entry => Entry { ..entry, skip: 0 })
+  entries.map(entry => without_skip(entry))
+}
+
+// Without this claim, the one above isn't proved for updates that hold a function.
+spec fn without_skip<Update: Owned>(entry: Entry<Update>) -> Entry<Update> {
+  claim identical(result.update, entry.update)
+
+  Entry { ..entry, skip: 0 }
+}
+
+pub proof fn is_without_skips<Update: Owned>(entries: [Entry<Update>], plain: [Entry<Update>]) {
+  require differ_only_in_skips(entries, plain) and every entry in plain { entry.skip == 0 }
+  claim identical(plain, without_skips(entries))
 }
 
 pub spec fn differ_only_in_skips<Update: Owned>(a: [Entry<Update>], b: [Entry<Update>]) -> Bool {

@@ -336,10 +336,12 @@ pub proof fn keeps_retired<Update: Owned>(
 }
 
 // Skips make no difference to what's dropped.
-pub proof fn ignores_skips<Update: Owned>(a: [Entry<Update>], b: [Entry<Update>], origin: Size) {
-  require differ_only_in_skips(a, b)
-  claim differ_only_in_skips(without_stale(a, origin), without_stale(b, origin))
-  decreases a.size
+pub proof fn ignores_skips<Update: Owned>(entries: [Entry<Update>], origin: Size) {
+  claim identical(
+    without_stale(without_skips(entries), origin),
+    without_skips(without_stale(entries, origin)),
+  )
 
-  if a.size > 0 { ignores_skips(a[..a.size - 1], b[..b.size - 1], origin) }
+  unfold without_skips(entries)
+  unfold without_skips(without_stale(entries, origin))
 }

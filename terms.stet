@@ -303,6 +303,18 @@ spec fn are_numbered(waiting: [Filing], count: Int) -> Bool {
   }
 }
 
+// No two batches are equally old, since each gets its age from an update of its own.
+proof fn ages_differ(lanes: [LaneState], waiting: [Filing], count: Int, leader: Size) {
+  require ranks_are_earned(lanes, waiting) and are_numbered(waiting, count) and leader < lanes.size
+  claim every index, state in lanes {
+    if index != leader
+        and state.batch.rank is some(other)
+        and lanes[leader].batch.rank is some(own) {
+      other.filed_after != own.filed_after
+    }
+  }
+}
+
 // Each lane still has the priority and the `max_wait` that it was given.
 spec fn keeps_terms(before: [LaneState], after: [LaneState]) -> Bool {
   after.size >= before.size and every index, was in before {

@@ -105,3 +105,22 @@ fn initial() -> Value { Frozen.of(List<Int>()) }
 fn update(number: Size) -> Update { (number, true) }
 fn describe(numbers: Value) -> Text { "{numbers.size}" }
 END
+
+echo "Updates that hold a function, and a claim that working never panics or goes on forever"
+sh test/importing/every_call.sh "2 12 123" <<'END'
+type Value = Int
+data Update { change: fn(Int) -> Int }
+
+pub fn is_idle(edit state: Scheduler<Value, Update>, now: MonotonicTime) -> Bool {
+  claim never panics
+  claim terminates
+
+  state.work(now, () => true) is :idle
+}
+
+fn with_digit(value: Int, digit: Int) -> Int { value *% 10 +% digit }
+fn apply(edit value: Int, step: Update) { value = step.change(value) }
+fn initial() -> Int { 0 }
+fn update(number: Size) -> Update { Update { change: with_digit(_, number + 1) } }
+fn describe(value: Int) -> Text { "{value}" }
+END
