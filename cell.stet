@@ -377,6 +377,8 @@ fn Cell.retire(edit self, count: Size, take base: Value?) {
   @queue.remove_range(0, count)
   prove identical(@past.retired + @queue, old @past.retired + old @queue)
   shift(edit @spans, count)
+
+  // Only shown entries have left, so every span is whole.
   proof spans_shift(old @spans, @spans, old @queue, @queue, count)
   @shown_end -= count
   @base = base
@@ -400,6 +402,7 @@ inline fn Cell.give_back_room(edit self, size_before: Size) {
 fn shift(edit spans: List<Span>, count: Size) {
   spec kept = spans
   for done, edit span in spans {
+    // Just the spans that are done have moved.
     invariant every i in 0..kept.size {
       moved = if i < done { count } else { 0 }
       spans[i].lane == kept[i].lane
@@ -480,7 +483,6 @@ fn Cell.remove(edit self, lane: Size, origin: Size, end: Size) {
   proof {
     stale.keeps_start(before, origin, end, start)
     stale.keeps_range(before, origin, end, lane, span.start, span.end)
-    stale.places_ascend(before, origin, end, start, span.end)
   }
 
   left_end = skips.gather(edit @queue, lane, lane, after, start, closed_up(span.end, gaps))

@@ -297,6 +297,8 @@ pub fn Scheduler.replace(
   @check_cell(cell)
   @check_lane(lane)
   leader = @leader_of(lane)
+
+  // All that was filed under the lane waits under its leader.
   proof @origins_follow_leader(lane)
   has_stale = @cells[cell.index].has_waiting(leader, lane.index)
 

@@ -82,9 +82,6 @@ proof fn filing_keeps_origins<Value: Owned + Copy, Update: Owned>(
     and identical(states[cell].history(), were[cell].history() + [newest])
 
   claim are_origins_sound(states, after)
-
-  unfold are_origins_sound(were, before)
-  unfold are_origins_sound(states, after)
 }
 
 proof fn drafting_keeps_origins<Value: Owned + Copy, Update: Owned>(
@@ -97,9 +94,6 @@ proof fn drafting_keeps_origins<Value: Owned + Copy, Update: Owned>(
   require states.size == were.size
     and every index, state in states { identical(state.history(), were[index].history()) }
   claim are_origins_sound(states, after)
-
-  unfold are_origins_sound(were, before)
-  unfold are_origins_sound(states, after)
 }
 
 proof fn moving_keeps_origins<Value: Owned + Copy, Update: Owned>(
@@ -164,9 +158,6 @@ proof fn withdrawing_keeps_origins<Value: Owned + Copy, Update: Owned>(
   }
 
   claim are_origins_sound(states, after)
-
-  unfold are_origins_sound(were, before)
-  unfold are_origins_sound(states, after)
 }
 
 // What's ranked as `rank` is no worse off in `joint`.
@@ -212,9 +203,6 @@ proof fn drafting_keeps_ranks(before: [LaneState], after: [LaneState], waiting: 
   require are_own_ranks_exact(before, waiting) and ranks_are_earned(before, waiting)
   require keeps_ranks(before, after)
   claim are_own_ranks_exact(after, waiting) and ranks_are_earned(after, waiting)
-
-  unfold are_own_ranks_exact(before, waiting)
-  unfold are_own_ranks_exact(after, waiting)
 }
 
 proof fn filing_keeps_own_ranks(
@@ -230,9 +218,6 @@ proof fn filing_keeps_own_ranks(
   }
 
   claim are_own_ranks_exact(after, waited + [filing])
-
-  unfold are_own_ranks_exact(before, waited)
-  unfold are_own_ranks_exact(after, waited + [filing])
 }
 
 // Showing or withdrawing some lanes leaves the others with the filings that gave them their ranks.

@@ -37,6 +37,7 @@ internal fn gather<Update: Owned>(
 
   var last_end = after
   for at in start..end {
+    // The range is done up to here.
     invariant is_gathered(old queue, queue, source, target, start, at)
     invariant after <= last_end <= at and every i in last_end..at { queue[i].lane != target }
 

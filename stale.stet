@@ -23,6 +23,7 @@ internal fn oldest<Update: Owned>(
 
   var at: Int = end - 1, found: Size? = none
   while at >= start {
+    // What's been found is the oldest in the part that's been searched.
     invariant at < end
       and if found is some(first) { start <= first < end and is_stale(queue[first], origin) }
     invariant every i in 0..(found else queue.size) { i <= at or not is_stale(queue[i], origin) }
@@ -66,7 +67,11 @@ internal fn remove_waiting<Update: Owned>(
     invariant gaps.size <= at
       and differ_only_in_skips(queue[..at - gaps.size], kept(before, origin, end, at))
     invariant are_skips_true(queue[..at - gaps.size])
+
+    // Nothing before `start` has changed.
     invariant start <= at - gaps.size and every i in 0..start { queue[i].lane == before[i].lane }
+
+    // The gaps are in order, and say where each position so far ends up.
     invariant is_ascending(gaps) and every gap in gaps { gap < at }
     invariant every i in 0..=at { i - gaps_before(i, gaps) == place(before, origin, end, i) }
     invariant every i in at..queue.size { identical(queue[i], before[i]) }
@@ -94,7 +99,6 @@ fn gaps_from(at: Int, gaps: [Size]) -> Size {
   claim result == gaps.size - gaps_before(at, gaps)
 
   earlier = if gaps.find_last_where(gap => gap < at) is some(last) { last + 1 } else { 0 }
-  prove gaps_before(at, gaps[..earlier]) == earlier and gaps_before(at, gaps[earlier..]) == 0
   gaps.size - earlier
 }
 
@@ -149,20 +153,6 @@ pub spec fn place<Update: Owned>(queue: [Entry<Update>], origin: Size, end: Int,
 
   if at <= 0 { return 0 }
   place(queue, origin, end, at - 1) + if stays(queue, origin, end, at - 1) { 1 } else { 0 }
-}
-
-pub proof fn places_ascend<Update: Owned>(
-  queue: [Entry<Update>],
-  origin: Size,
-  end: Int,
-  a: Int,
-  b: Int,
-) {
-  require a <= b
-  claim place(queue, origin, end, a) <= place(queue, origin, end, b)
-  decreases b - a
-
-  if a < b { places_ascend(queue, origin, end, a, b - 1) }
 }
 
 pub proof fn keeps_start<Update: Owned>(

@@ -256,15 +256,12 @@ proof fn Scheduler.ranks_speak_for_updates(self, ranks: [Rank?], lane: Size, now
     == (@paused is some(paused) and is_late(ranks[@leader_of(paused)], now))
 
   filings_give_deadline(@lanes, @waiting, lane, now)
-  if @paused is some(paused) {
-    filings_give_deadline(@lanes, @waiting, @leader_of(paused), now)
-  }
 
   prove @has_overdue(now) == is_late(ranks[lane], now)
   prove @is_paused_and_overdue(now)
     == (@paused is some(paused) and is_late(ranks[@leader_of(paused)], now))
 
-  // The update with the best right is the one that gave the lane its deadline or its priority.
+  // No update has a better right than the lane.
   prove if not @has_overdue(now) {
     ranks[lane] is some(rank) and every filing in @waiting { rank.priority >= filing.rank.priority }
   }
@@ -273,6 +270,7 @@ proof fn Scheduler.ranks_speak_for_updates(self, ranks: [Rank?], lane: Size, now
     ranks[lane] is some(rank) and every filing in @waiting { rank.deadline <= filing.rank.deadline }
   }
 
+  // The update with the best right is the one that gave the lane its deadline or its priority.
   unfold @has_best_right(Lane { index: lane }, now)
 }
 
