@@ -585,12 +585,14 @@ pub spec fn Cell.has_lost_only_in(self, before: Cell<Value, Update>, lane: Size)
 }
 
 // Every update that was filed to the cell and not dropped, in issue order.
-pub spec fn Cell.history(self) -> [Entry<Update>] {
-  claim identical(@shown, replayed(@past.rule, @past.initial, result, result.size, none)) by {
-    same_updates(@past.rule, @past.initial, result.size, result, none, @past.retired + @queue, none)
-  }
+pub spec fn Cell.history(self) -> [Entry<Update>] { without_skips(@past.retired + @queue) }
 
-  without_skips(@past.retired + @queue)
+// The cell's value is just the shown updates of its history, applied in issue order.
+pub proof fn Cell.shows_history(self) {
+  spec all = @history()
+  claim identical(@shown, replayed(@past.rule, @past.initial, all, all.size, none))
+
+  same_updates(@past.rule, @past.initial, all.size, all, none, @past.retired + @queue, none)
 }
 
 pub spec fn Cell.waits_in(self, lane: Size) -> Bool {

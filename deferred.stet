@@ -148,6 +148,7 @@ pub fn Scheduler.get(self, cell: Cell) -> read Value {
   }
 
   @check_cell(cell)
+  proof @cells[cell.index].shows_history()
   @cells[cell.index].shown
 }
 

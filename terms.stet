@@ -143,6 +143,15 @@ internal spec fn Scheduler.will_resume(self) -> Bool {
 
 // Every cell equals all of its updates, applied in issue order.
 internal spec fn Scheduler.is_in_issue_order(self) -> Bool {
+  claim if every state in @cells { state.is_settled() } { result } by {
+    prove every state in @cells {
+      all = state.history()
+      identical(state.shown, replayed(@rule, state.past.initial, all, all.size, none))
+    } by {
+      state.shows_history()
+    }
+  }
+
   every state in @cells {
     all = state.history()
     identical(state.shown, in_issue_order(@rule, state.past.initial, all, all.size))
