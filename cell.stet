@@ -2,7 +2,8 @@
 // working version of that value. It knows a lane only as a number, and nothing of priorities.
 //
 // The functions that have a `proved require` are `internal`. If they were `pub`, every importer's
-// release would have to prove much of the package again.
+// release would have to prove much of the package again. One that has a claim does so anyway, so
+// run slow/importers.sh after you change a proof.
 
 import ./history {
   Rule, Entry, applied, apply_update, differ_only_in_skips, is_included, is_relabeled, is_stale,
@@ -115,6 +116,9 @@ pub fn Cell.has_waiting(self, lane: Size, origin: Size) -> Bool {
 
     decreases at
 
+    stop =
+      @queue[span.start..=at].find_last_where(entry => entry.origin == origin or entry.skip > 0)
+    at = span.start + (stop else return false)
     if @queue[at].waits_under(origin) { return true }
     at = skips.previous(@queue, lane, at)
   }
@@ -247,8 +251,8 @@ fn Span.end_before<Update: Owned>(self, queue: [Entry<Update>], at: Size) -> Siz
   proved require @covers(queue) and are_skips_true(queue) and at <= queue.size
   claim min(at, @start) <= result <= at and every i in result..at { queue[i].lane != @lane }
 
+  if at <= @start { return at }
   next = @first_from(queue, at) else return @end
-  if next == @start { return at }
   last = queue[..next - queue[next].skip].find_last_where(entry => entry.lane == @lane)
   (last else panic("the span starts with one of its lane's updates")) + 1
 }
@@ -357,7 +361,7 @@ pub fn Cell.show(edit self, lane: Size) {
 
 // Lets go of the first `count` entries, which have all been shown. `base` is the value after them,
 // or none if no later entry has been shown.
-fn Cell.retire(edit self, count: Size, take base: Value?) {
+inline fn Cell.retire(edit self, count: Size, take base: Value?) {
   proved require count <= @shown_end and not @has_draft()
   proved require every i in 0..count { @queue[i].lane is none }
   proved require if base is some(value) {

@@ -135,7 +135,8 @@ pub spec fn without_skips<Update: Owned>(entries: [Entry<Update>]) -> [Entry<Upd
   entries.map(entry => without_skip(entry))
 }
 
-// Without this claim, the one above isn't proved for updates that hold a function.
+// This is apart, with a claim of its own, so that it can be proved for updates that hold a
+// function.
 spec fn without_skip<Update: Owned>(entry: Entry<Update>) -> Entry<Update> {
   claim identical(result.update, entry.update)
 

@@ -42,11 +42,16 @@ internal fn gather<Update: Owned>(
     invariant after <= last_end <= at and every i in last_end..at { queue[i].lane != target }
 
     edit entry = queue[at]
-    if entry.lane == source { entry.lane = target }
-    if entry.lane == target {
+    lane = entry.lane else continue
+    if lane != source and lane != target { continue }
+
+    // Most of the target's own entries are next to each other, and it's quicker not to write those.
+    if lane == source or at > last_end or entry.skip > 0 {
+      entry.lane = target
       entry.skip = over(at - last_end)
-      last_end = at + 1
     }
+
+    last_end = at + 1
   }
 
   last_end
