@@ -66,7 +66,8 @@ The package reads no clock and starts no tasks. Use a Cell or a Lane only with t
 - Paused work is kept, except in the cells that another lane works on meanwhile, those that lose an update to `replace` or `withdraw`, and those where it skipped an update that you then tie to it.
 - A lane that was overtaken in a cell replays all that's been shown of the cell's queue, which goes back to its oldest waiting update. If that keeps happening while a slow lane waits there, the total time is quadratic: 10,000 keystrokes that were each overtaken took 0.5 s, and 20,000 took 2 s. A shorter `max_wait` on the slow lane limits it.
 - A dropped update is freed at once. Replacing a million times in one cell took about 0.1 s, however much else waited there. Withdrawing from a million cells took about 0.1 s, and isn't sliced.
-- Withdrawing a tied lane looks through all that waits in the lanes that it's tied to.
+- Withdrawing a tied lane looks through all that waits in the lanes that it's tied to. Tied or not, it takes no longer for keystrokes that came before the updates that it drops, or for those in a cell where it drops nothing.
+- A cell's memory goes by the updates that it still has to keep. It gives back its spare room once over half of them have gone, unless it had no more than 8.
 - Dropping lets go of a cell's shown updates only if none of them has overtaken an update that still waits. Otherwise they're all kept, and replayed when that update's lane is worked on.
 - Settling takes as long as the lanes that it shows, so give a field that's saved a lane of its own. If a large lane is overdue, settling waits for that too. Filing and settling a million times, beside 100,000 cells that went on waiting, took about 0.1 s. Settling a cell whose two lanes waited in a million cells took about 0.15 s.
 - One call of `settle` applies each update at most once, however many lanes it shows. It carries on from its lanes' paused work, except in a cell where that skipped an update that's now to be shown.
@@ -80,6 +81,7 @@ What you see:
 - An update that has been shown is in every later version.
 - Filing, replacing, withdrawing, tying and paused work change no cell's value.
 - A version from `work` adds all that waits in one lane and in those tied to it, in every cell, and nothing else. It lists just those lanes and cells, once each. A tie lasts until then.
+- A tie keeps the paused work in every cell, except one where that work skipped an update that's now to appear with it. Work that's kept gives the values that starting over would.
 - `is_settled` and `is_waiting` give the answers that the table describes.
 
 What's dropped:
@@ -114,17 +116,19 @@ That it gets done:
 
 ### Where the proofs stop
 - They assume that `apply` and `should_pause` return without panicking, and that memory doesn't run out. An update may be applied without earlier ones that were skipped or dropped, so `apply` has to cope with that, such as a change to an item that hasn't been added.
-- They're checked for Int values and updates, and for the demo's types in the calls that it makes. They aren't checked for your own types.
-- `stet add` still reports calls of `panic`, unproved guards and a loop that may not terminate, since it doesn't look at claims. The claims above rule those out, apart from the panic that refuses a bad call, and the guards stay in the code. Don't add `must not panic` to quiet it: importers' releases then fail.
-- Code that calls the package can say `must only panic explicitly`, but not `must not panic`, since it can't prove where a cell or a lane came from.
+- They're checked for Int values and updates, and for the demo's types in the calls that it makes. They aren't all checked for your own types.
+- If your program has any claim of its own, Stet proves part of the package again, for your types. That needs no step from you, and adds 10 to 20 s to the first proof or release, for each kind of scheduler. It's a search, so it can't be promised for every type, but it succeeds for all that were tried (see below).
+- `stet add` still reports calls of `panic`, unproved guards and loops that may not terminate, since it doesn't look at claims. The claims above rule those out, apart from the panic that refuses a bad call, and the guards stay in the code. Don't add `must not panic` to quiet it: importers' releases then fail.
+- Code that calls the package can say `must only panic explicitly`, but not `must not panic`, since it can't prove where a cell or a lane came from. For the same reason, a function that passes on a cell or a lane that it was given can't `claim never panics`.
 
-The claims are in deferred.stet, and those about several calls are in proved.stet. The terms that they use are in history.stet, origins.stet, rank.stet, settling.stet and terms.stet.
+The claims are in deferred.stet, and those about several calls are in proved.stet. The terms that they use are in cell.stet, history.stet, origins.stet, rank.stet, settling.stet and terms.stet.
 
 ## What's only tested
-- What it costs: that a cell lets go of the shown updates that it no longer needs, and that paused work is kept when a keystroke interrupts it. test/large.stet runs a million cells, a million keystrokes, a million replacements and a million settlings. That dropped updates leave no memory behind was also measured by hand, over ten million of them.
+- What it costs: that a cell lets go of the shown updates that it no longer needs, and that paused work is kept when a keystroke interrupts it. test/large.stet runs a million cells, a million keystrokes, a million replacements and a million settlings. test/memory.stet checks that memory is given back however a burst is shown or dropped, and test/withdrawing.stet times withdrawing behind many keystrokes.
 - That every call panics if it's given a cell or a lane whose number this scheduler doesn't have. One from another scheduler passes if the number is in use here.
 - That `replace` keeps the paused work in its own cell if it finds nothing to drop.
 - How many updates `settle` applies, and that it carries on from its lanes' paused work.
-- That an importer can release a program, which test/importer.sh tries with the example above. test/strict_importer.sh makes every call under `must only panic explicitly`.
+- That an importer can release a program, which test/importer.sh tries with the example above, with and without an unrelated claim. test/strict_importer.sh makes every call under `must only panic explicitly`, and test/claim_on_apply.sh and test/claim_on_value.sh do so with claims.
+- That the same goes for other types. slow/importers.sh tries floats, maps, trees, optionals, frozen lists, updates that hold a function or can't be copied, and claims on code that calls the scheduler. It takes a few minutes and isn't part of `stet test --scripts`, so run it after you change or prune a proof.
 
 tests/model.tests also compares every step of generated runs with a plain model. Those runs add lanes and cells, replace and withdraw while work is paused or lanes are tied, use waits of zero and less, and move the clock both ways.
