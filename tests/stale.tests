@@ -186,6 +186,17 @@ test "paused work keeps its turn among overdue lanes only if something still wai
   app.show([app.fast])
 }
 
+test "withdrawing in a copy of a scheduler leaves the original's paused work" {
+  var app = App.new()
+  (a, b) = (app.add_cell(), app.add_cell())
+  for cell in [a, b] { app.file(cell, app.slow, :times(10)) }
+  expect app.step() == :paused
+  var twin = copy app
+  expect twin.state.withdraw(twin.slow) == [a, b]
+  expect twin.step() == :idle and twin.values([a, b]) == [1, 1]
+  expect app.count_steps() == 1 and app.values([a, b]) == [10, 10]
+}
+
 // test/large.stet does the same at full size.
 test "however often an update is replaced, only the last is applied" {
   var app = App.new()

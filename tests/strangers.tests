@@ -45,3 +45,10 @@ test "each call panics if it's given a cell or a lane that the scheduler doesn't
   sim.allow_panics(1)
   expect tasks.isolated(() => call_with_stranger(call)) fails tasks.StopReport { .. }
 }
+
+test "a cell from another scheduler means the one with its number, if there is one" {
+  var first = Scheduler<Int, Int>.new(add), second = Scheduler<Int, Int>.new(add)
+  cell = first.add_cell(1)
+  _ = second.add_cell(7)
+  expect second.get(cell) == 7
+}

@@ -81,3 +81,51 @@ test "a newcomer that's tied to the paused lane goes ahead of overdue work, for 
   app.show([app.slow])
   expect app.values([a, b, c]) == [2, 3, 3]
 }
+
+test "a tie outlasts the withdrawal of both lanes, and a settling that shows nothing" {
+  var app = App.new()
+  a = app.add_cell()
+  app.state.tie(app.slow, app.middle)
+  app.file(a, app.slow, :add(1))
+  app.file(a, app.middle, :add(2))
+  expect app.state.withdraw(app.slow) == [a] and app.state.withdraw(app.middle) == [a]
+  expect app.step() == :idle and app.state.settle(a, app.now) is none
+  app.file(a, app.slow, :add(5))
+  expect app.state.settle(a, app.now) is some(version)
+    and Set.of(version.lanes) == Set.of([app.slow, app.middle])
+  expect app.values([a]) == [6]
+  app.file(a, app.slow, :add(1))
+  app.show([app.slow])
+  expect app.values([a]) == [7]
+}
+
+test "withdrawing the middle of three tied lanes leaves the other two tied" {
+  var app = App.new()
+  (a, b) = (app.add_cell(), app.add_cell())
+  app.file(a, app.slow, :add(1))
+  app.file(a, app.middle, :times(3))
+  app.file(a, app.fast, :add(2))
+  app.file(a, app.middle, :times(5))
+  app.file(b, app.middle, :add(4))
+  app.state.tie(app.slow, app.middle)
+  app.state.tie(app.middle, app.fast)
+  expect app.state.withdraw(app.middle) == [a, b]
+  expect app.state.work(app.now, () => false) is :shown(version)
+    and Set.of(version.lanes) == Set.of([app.slow, app.middle, app.fast])
+    and version.cells == [a]
+  expect app.values([a, b]) == [4, 1]
+}
+
+test "a tie keeps a third lane's paused work in the cells where the tied lanes wait" {
+  var app = App.new()
+  cells = app.pause_part_way(app.fast)
+  for cell in cells {
+    app.file(cell, app.slow, :add(1))
+    app.file(cell, app.middle, :add(2))
+  }
+
+  app.tie_either_way(app.slow, app.middle)
+  expect app.count_steps() == 400 and app.values(cells).all(value => value == 10)
+  app.show([app.slow, app.middle])
+  expect app.values(cells).all(value => value == 13)
+}
