@@ -7,7 +7,7 @@
 
 pub module
 
-part terms, origins, settling
+part terms, origins, settling, scheduler/batches
 
 import ./cell as cells
 import ./history { Entry, Rule, apply_update, in_issue_order, is_stale, replayed, without_stale }
@@ -28,19 +28,6 @@ Lane is Equal
 pub data Version { lanes: List<Lane>, cells: List<Cell> }
 
 pub type Outcome = idle | paused | shown(Version)
-
-// The updates that wait in a lane and in those tied to it, which will all appear in one version.
-type Batch {
-  // The other lanes that file their updates here.
-  followers: List<Lane> = [],
-
-  // This is none while nothing is waiting.
-  rank: Rank? = none,
-  cells: List<Cell> = [],
-
-  // Those of `cells` whose drafts aren't ready. Work goes on with the last.
-  unready: List<Cell> = [],
-}
 
 // With less than zero, a new update would seem to have been overdue for longer than older ones.
 type Wait = Duration where it >= 0s
@@ -600,16 +587,6 @@ fn Batch.move_cells<Value: Owned + Copy, Update: Owned>(
     // A cell that has only just joined may have brought a draft that's ready.
     if state.ready_lane() == target { _ = @unready.pop() }
   }
-}
-
-fn Batch.size(self) -> Int { @cells.size + @followers.size }
-
-fn Batch.add_rank(edit self, rank: Rank) { @rank = rank.joined(@rank) }
-
-// Notes that a cell has more work for this batch, given how it stood before.
-fn Batch.add_cell(edit self, cell: Cell, was_waiting: Bool, was_ready: Bool) {
-  if not was_waiting { @cells.push(cell) }
-  if not was_waiting or was_ready { @unready.push(cell) }
 }
 
 // Does one slice of work on the lane that should go next, and shows at most one version.

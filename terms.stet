@@ -329,76 +329,6 @@ spec fn keeps_terms(before: [LaneState], after: [LaneState]) -> Bool {
   }
 }
 
-spec fn Batch.holds(self, cell: Cell) -> Bool { @rank is not none and @cells.has(cell) }
-
-// The batch lists only cells that wait in its lane, and as unready just those that are.
-spec fn Batch.is_accurate<Value: Owned + Copy, Update: Owned>(
-  self,
-  states: [cells.Cell<Value, Update>],
-  lane: Size,
-) -> Bool {
-  lists_only_waiting(@cells, states, lane)
-    and has_no_repeats(@unready)
-    and (every cell in @unready {
-      cell.index < states.size and states[cell.index].is_unready_in(lane)
-    })
-    and every index, state in states {
-      if state.is_unready_in(lane) { @unready.has(Cell { index }) }
-    }
-}
-
-// The cell has been added at the list's end if it's come to belong there, or taken from there if
-// it no longer does.
-spec fn is_kept_up(
-  before: [Cell],
-  after: [Cell],
-  cell: Cell,
-  belonged: Bool,
-  belongs: Bool,
-) -> Bool {
-  if belongs == belonged { return after == before }
-  if belongs { after == before + [cell] } else { before == after + [cell] }
-}
-
-// When one cell changes, the batches stay accurate if their lists keep up with it.
-proof fn batches_follow_cell<Value: Owned + Copy, Update: Owned>(
-  were: [cells.Cell<Value, Update>],
-  states: [cells.Cell<Value, Update>],
-  before: [LaneState],
-  after: [LaneState],
-  cell: Cell,
-) {
-  require cell.index < were.size and states.size == were.size and after.size == before.size
-  require every index, state in states { index == cell.index or identical(state, were[index]) }
-  require every lane, own in before { own.batch.is_accurate(were, lane) }
-
-  spec was = were[cell.index]
-  spec now = states[cell.index]
-
-  require every lane, own in before {
-    is_kept_up(
-      own.batch.cells,
-      after[lane].batch.cells,
-      cell,
-      was.waits_in(lane),
-      now.waits_in(lane),
-    )
-  }
-
-  require every lane, own in before {
-    unready = after[lane].batch.unready
-    is_kept_up(own.batch.unready, unready, cell, was.is_unready_in(lane), now.is_unready_in(lane))
-  }
-
-  claim every lane, own in after { own.batch.is_accurate(states, lane) }
-}
-
-spec fn has_no_repeats<T: Exact + Equal>(items: [T]) -> Bool {
-  every j in 0..items.size {
-    every i in 0..j { items[i] != items[j] }
-  }
-}
-
 // Leaders and followers agree, and only a leader's batch is in use.
 spec fn are_ties_sound(lanes: [LaneState]) -> Bool {
   every index, state in lanes {
@@ -459,17 +389,6 @@ spec fn differs_only_in_drafts<Value: Owned + Copy, Update: Owned>(
     and keeps_batches(before.lanes, after.lanes)
 }
 
-// The ties, the ranks and the cells that wait in each lane are the same.
-spec fn keeps_batches(before: [LaneState], after: [LaneState]) -> Bool {
-  after.size == before.size and every index, state in after {
-    was = before[index]
-    state.leader == was.leader
-      and state.batch.rank == was.batch.rank
-      and state.batch.followers == was.batch.followers
-      and state.batch.cells == was.batch.cells
-  }
-}
-
 // The version's lanes are a leader and just those tied to it. All that waited under that leader has
 // been shown, and nothing else has. Their tie has ended, and every other lane is as it was.
 spec fn is_version_after<Value: Owned + Copy, Update: Owned>(
@@ -528,26 +447,6 @@ spec fn has_new_leaders(
       and after[index].own_rank == was.own_rank
       and after[index].leader
         == if members.has(Lane { index }) { leader else index } else { was.leader }
-  }
-}
-
-spec fn lists_all_waiting<Value: Owned + Copy, Update: Owned>(
-  listed: [Cell],
-  states: [cells.Cell<Value, Update>],
-  lane: Size,
-) -> Bool {
-  every index, state in states {
-    if state.waits_in(lane) { listed.has(Cell { index }) }
-  }
-}
-
-spec fn lists_only_waiting<Value: Owned + Copy, Update: Owned>(
-  listed: [Cell],
-  states: [cells.Cell<Value, Update>],
-  lane: Size,
-) -> Bool {
-  has_no_repeats(listed) and every cell in listed {
-    cell.index < states.size and states[cell.index].waits_in(lane)
   }
 }
 
