@@ -7,7 +7,7 @@
 
 pub module
 
-part terms, origins, settling, scheduler/batches
+part terms, origins, settling, scheduler/batches, scheduler/ranks
 
 import ./cell as cells
 import ./history { Entry, Rule, apply_update, in_issue_order, is_stale, replayed, without_stale }
@@ -464,19 +464,6 @@ fn Batch.drop_from_cells<Value: Owned + Copy, Update: Owned>(
   @unready = @unready.filter(cell => states[cell.index].is_waiting_in(leader))
 }
 
-// The rank of all that was filed under these lanes.
-fn joint_rank(lanes: [LaneState], members: [Lane]) -> Rank? {
-  proved require every lane in members { lane.index < lanes.size }
-  claim is_joint_rank(result, lanes, members)
-
-  var joint: Rank? = none
-  for lane in members {
-    if lanes[lane.index].own_rank is some(rank) { joint = rank.joined(joint) }
-  }
-
-  joint
-}
-
 // A draft may include an update that's about to be dropped, or be positioned after one.
 fn Scheduler.discard_draft(edit self, cell: Cell) {
   proved require cell.index < @cells.size
@@ -852,18 +839,6 @@ fn Scheduler.show(edit self, lane: Size) -> Version {
   proof ending_keeps_own_ranks(old @lanes, old @waiting, @lanes, shown)
   proof moving_keeps_origins(old @cells, @cells, old @lanes, @lanes, lane, none)
   Version { lanes: shown, cells: batch.cells }
-}
-
-fn clear_own_ranks(edit lanes: List<LaneState>, members: [Lane]) {
-  proved require every lane in members { lane.index < lanes.size }
-  claim lanes.size == old lanes.size and every index, was in old lanes {
-    identical(
-      lanes[index],
-      if members.has(Lane { index }) { LaneState { ..was, own_rank: none } } else { was },
-    )
-  }
-
-  for lane in members { lanes[lane.index].own_rank = none }
 }
 
 fn show_cells<Value: Owned + Copy, Update: Owned>(

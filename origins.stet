@@ -160,99 +160,6 @@ proof fn withdrawing_keeps_origins<Value: Owned + Copy, Update: Owned>(
   claim are_origins_sound(states, after)
 }
 
-// What's ranked as `rank` is no worse off in `joint`.
-spec fn covers(joint: Rank?, rank: Rank) -> Bool {
-  joint is some(whole)
-    and whole.priority >= rank.priority
-    and whole.deadline <= rank.deadline
-    and whole.filed_after <= rank.filed_after
-}
-
-// A lane's own rank covers each of its filings, and each part of it comes from one of them.
-spec fn are_own_ranks_exact(lanes: [LaneState], waiting: [Filing]) -> Bool {
-  opaque
-
-  (every filing in waiting {
-    filing.lane.index < lanes.size and covers(lanes[filing.lane.index].own_rank, filing.rank)
-  })
-    and every index, state in lanes {
-      if state.own_rank is some(rank) {
-        (any filing in waiting {
-          filing.lane.index == index and filing.rank.priority == rank.priority
-        })
-          and (any filing in waiting {
-            filing.lane.index == index and filing.rank.deadline == rank.deadline
-          })
-          and any filing in waiting {
-            filing.lane.index == index and filing.rank.filed_after == rank.filed_after
-          }
-      }
-    }
-}
-
-// Every lane has the same leader and ranks.
-spec fn keeps_ranks(before: [LaneState], after: [LaneState]) -> Bool {
-  after.size == before.size and every index, was in before {
-    after[index].leader == was.leader
-      and after[index].own_rank == was.own_rank
-      and after[index].batch.rank == was.batch.rank
-  }
-}
-
-proof fn drafting_keeps_ranks(before: [LaneState], after: [LaneState], waiting: [Filing]) {
-  require are_own_ranks_exact(before, waiting) and ranks_are_earned(before, waiting)
-  require keeps_ranks(before, after)
-  claim are_own_ranks_exact(after, waiting) and ranks_are_earned(after, waiting)
-}
-
-proof fn filing_keeps_own_ranks(
-  before: [LaneState],
-  waited: [Filing],
-  after: [LaneState],
-  filing: Filing,
-) {
-  require are_own_ranks_exact(before, waited) and filing.lane.index < before.size
-  require after.size == before.size and every index, was in before {
-    after[index].own_rank
-      == if index == filing.lane.index { filing.rank.joined(was.own_rank) } else { was.own_rank }
-  }
-
-  claim are_own_ranks_exact(after, waited + [filing])
-}
-
-// Showing or withdrawing some lanes leaves the others with the filings that gave them their ranks.
-proof fn ending_keeps_own_ranks(
-  before: [LaneState],
-  waited: [Filing],
-  after: [LaneState],
-  ended: [Lane],
-) {
-  require are_own_ranks_exact(before, waited) and after.size == before.size
-  require every index, was in before {
-    after[index].own_rank == if ended.has(Lane { index }) { none } else { was.own_rank }
-  }
-
-  claim are_own_ranks_exact(after, filed_elsewhere(waited, ended))
-}
-
-// The rank covers the members' own, and each part of it comes from one of those.
-spec fn is_joint_rank(joint: Rank?, lanes: [LaneState], members: [Lane]) -> Bool {
-  (every lane in members {
-    lane.index < lanes.size and if lanes[lane.index].own_rank is some(own) { covers(joint, own) }
-  })
-    and if joint is some(rank) {
-      (any lane in members {
-        lanes[lane.index].own_rank is some(own) and own.priority == rank.priority
-      })
-        and (any lane in members {
-          lanes[lane.index].own_rank is some(own) and own.deadline == rank.deadline
-        })
-        and any lane in members {
-          lanes[lane.index].own_rank is some(own) and own.filed_after == rank.filed_after
-        }
-    }
-}
-
 // If a cell waits under a leader, one of that leader's lanes has a rank to give it.
 proof fn waiting_gives_rank<Value: Owned + Copy, Update: Owned>(
   states: [cells.Cell<Value, Update>],
@@ -268,31 +175,4 @@ proof fn waiting_gives_rank<Value: Owned + Copy, Update: Owned>(
   }
 
   unfold are_origins_sound(states, lanes)
-}
-
-// Once a lane is withdrawn, its batch's rank can be put together from its members' own.
-proof fn rejoins_ranks(
-  before: [LaneState],
-  waited: [Filing],
-  after: [LaneState],
-  lane: Lane,
-  members: [Lane],
-) {
-  require lane.index < before.size
-    and after.size == before.size
-    and before[lane.index].leader < before.size
-
-  spec leader = before[lane.index].leader
-  spec waiting = filed_elsewhere(waited, [lane])
-
-  require ranks_cover(before, waited) and ranks_are_earned(before, waited)
-  require are_own_ranks_exact(after, waiting)
-    and is_joint_rank(after[leader].batch.rank, after, members)
-  require every index, was in before {
-    members.has(Lane { index }) == (was.leader == leader)
-      and after[index].leader == was.leader
-      and (index == leader or after[index].batch.rank == was.batch.rank)
-  }
-
-  claim ranks_cover(after, waiting) and ranks_are_earned(after, waiting)
 }

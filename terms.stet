@@ -13,22 +13,6 @@ spec fn Scheduler.steps_left(self, leader: Size) -> Int {
   @cells.sum(state => state.steps_left(leader))
 }
 
-// An update that's waiting: the lane that it was filed to, and the rank that it would have alone.
-spec data Filing { lane: Lane, rank: Rank }
-
-spec fn Scheduler.filing(self, lane: Lane, now: MonotonicTime) -> Filing {
-  require lane.index < @lanes.size
-
-  terms = @lanes[lane.index]
-  rank = Rank {
-    priority: terms.priority,
-    deadline: now + terms.max_wait,
-    filed_after: @filed_count,
-  }
-
-  Filing { lane, rank }
-}
-
 spec fn is_led_by(lanes: [LaneState], lane: Lane, leader: Int) -> Bool {
   lane.index < lanes.size and lanes[lane.index].leader == leader
 }
@@ -38,17 +22,9 @@ spec fn Scheduler.are_tied(self, a: Lane, b: Lane) -> Bool {
   b.index < @lanes.size and is_led_by(@lanes, a, @lanes[b.index].leader)
 }
 
-spec fn Scheduler.has_filing_in(self, lane: Lane) -> Bool {
-  any filing in @waiting { @are_tied(filing.lane, lane) }
-}
-
 // The lane that the last slice worked on, given how it ended.
 internal spec fn Scheduler.worked_on(self, outcome: Outcome) -> Lane? {
   if outcome is :shown(version) { version.lanes.first() } else { @paused }
-}
-
-spec fn filed_elsewhere(waiting: [Filing], lanes: [Lane]) -> [Filing] {
-  waiting.filter(filing => not lanes.has(filing.lane))
 }
 
 internal spec fn Scheduler.has_overdue(self, now: MonotonicTime) -> Bool {
@@ -183,71 +159,6 @@ internal spec fn Scheduler.has_all_but(self, other: Scheduler<Value, Update>, la
     }
 }
 
-// No update is worse off in its batch than it would be alone.
-spec fn ranks_cover(lanes: [LaneState], waiting: [Filing]) -> Bool {
-  every filing in waiting {
-    lanes.get(filing.lane.index) is some(state)
-      and lanes.get(state.leader) is some(leader)
-      and leader.batch.rank is some(rank)
-      and rank.priority >= filing.rank.priority
-      and rank.deadline <= filing.rank.deadline
-      and rank.filed_after <= filing.rank.filed_after
-  }
-}
-
-// Each part of a batch's rank comes from one of its updates.
-spec fn ranks_are_earned(lanes: [LaneState], waiting: [Filing]) -> Bool {
-  every index, state in lanes {
-    if state.batch.rank is some(rank) {
-      (any filing in waiting {
-        is_led_by(lanes, filing.lane, index) and filing.rank.priority == rank.priority
-      })
-        and (any filing in waiting {
-          is_led_by(lanes, filing.lane, index) and filing.rank.deadline == rank.deadline
-        })
-        and any filing in waiting {
-          is_led_by(lanes, filing.lane, index) and filing.rank.filed_after == rank.filed_after
-        }
-    }
-  }
-}
-
-proof fn filings_give_rank(lanes: [LaneState], waiting: [Filing], leader: Size) {
-  require ranks_cover(lanes, waiting) and ranks_are_earned(lanes, waiting) and leader < lanes.size
-  claim (lanes[leader].batch.rank is not none)
-    == any filing in waiting { is_led_by(lanes, filing.lane, leader) }
-}
-
-proof fn filings_give_deadline(
-  lanes: [LaneState],
-  waiting: [Filing],
-  leader: Size,
-  now: MonotonicTime,
-) {
-  require ranks_cover(lanes, waiting) and ranks_are_earned(lanes, waiting) and leader < lanes.size
-  claim is_late(lanes[leader].batch.rank, now) == any filing in waiting {
-    is_led_by(lanes, filing.lane, leader) and filing.rank.deadline <= now
-  }
-}
-
-proof fn filing_keeps_ranks(
-  before: [LaneState],
-  waited: [Filing],
-  after: [LaneState],
-  filing: Filing,
-  leader: Size,
-) {
-  require ranks_cover(before, waited) and ranks_are_earned(before, waited)
-  require is_led_by(before, filing.lane, leader) and leader < before.size
-  require after.size == before.size and every index, was in before {
-    after[index].leader == was.leader
-      and after[index].batch.rank
-        == if index == leader { filing.rank.joined(was.batch.rank) } else { was.batch.rank }
-  }
-
-  claim ranks_cover(after, waited + [filing]) and ranks_are_earned(after, waited + [filing])
-}
-
 // What holds of the ranks that the lane was chosen by also holds of the updates behind them.
 proof fn Scheduler.ranks_speak_for_updates(self, ranks: [Rank?], lane: Size, now: MonotonicTime) {
   require ranks.size == @lanes.size,
@@ -281,52 +192,6 @@ proof fn Scheduler.ranks_speak_for_updates(self, ranks: [Rank?], lane: Size, now
 
   // The update with the best right is the one that gave the lane its deadline or its priority.
   unfold @has_best_right(Lane { index: lane }, now)
-}
-
-// Showing one batch leaves the others with the updates that gave them their ranks.
-proof fn keeps_other_ranks(
-  before: [LaneState],
-  waited: [Filing],
-  after: [LaneState],
-  waiting: [Filing],
-  shown: Size,
-) {
-  require ranks_are_earned(before, waited) and after.size == before.size
-  require every filing in waited { is_led_by(before, filing.lane, shown) or waiting.has(filing) }
-  require every index, was in before {
-    (was.leader == shown or after[index].leader == was.leader)
-      and after[index].batch.rank == if index == shown { none } else { was.batch.rank }
-  }
-
-  claim ranks_are_earned(after, waiting)
-}
-
-// Each update has a number of its own, and the next one's will be higher.
-spec fn are_numbered(waiting: [Filing], count: Int) -> Bool {
-  every a in waiting {
-    a.rank.filed_after < count and every b in waiting {
-      if a.rank.filed_after == b.rank.filed_after { a == b }
-    }
-  }
-}
-
-// No two batches are equally old, since each gets its age from an update of its own.
-proof fn ages_differ(lanes: [LaneState], waiting: [Filing], count: Int, leader: Size) {
-  require ranks_are_earned(lanes, waiting) and are_numbered(waiting, count) and leader < lanes.size
-  claim every index, state in lanes {
-    if index != leader
-        and state.batch.rank is some(other)
-        and lanes[leader].batch.rank is some(own) {
-      other.filed_after != own.filed_after
-    }
-  }
-}
-
-// Each lane still has the priority and the `max_wait` that it was given.
-spec fn keeps_terms(before: [LaneState], after: [LaneState]) -> Bool {
-  after.size >= before.size and every index, was in before {
-    after[index].priority == was.priority and after[index].max_wait == was.max_wait
-  }
 }
 
 // Leaders and followers agree, and only a leader's batch is in use.
@@ -408,18 +273,6 @@ spec fn is_version_after<Value: Owned + Copy, Update: Owned>(
         and after.lanes[index].leader == if was.leader == leader.index { index } else { was.leader }
         and (index == leader.index or after.lanes[index].batch.rank == was.batch.rank)
     }
-}
-
-// Every lane that was waiting still is, and its deadline is no later.
-spec fn postpones_nothing<Value: Owned + Copy, Update: Owned>(
-  before: Scheduler<Value, Update>,
-  after: Scheduler<Value, Update>,
-) -> Bool {
-  after.lanes.size == before.lanes.size and every index, was in before.lanes {
-    if before.lanes[was.leader].batch.rank is some(rank) {
-      is_late(after.lanes[after.lanes[index].leader].batch.rank, rank.deadline)
-    }
-  }
 }
 
 // The target now leads the source's lanes, and all that waited under the source waits under it.
