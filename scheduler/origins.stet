@@ -1,31 +1,7 @@
-// The terms and lemmas about the lane that an update was filed under, which is its origin. None of
-// this is compiled.
+// An update's origin is the lane that it was filed under. These are the proofs that it always waits
+// in the lane of that one's leader. None of this is compiled.
 
 part of deferred
-
-spec fn lists_just_those_under<Value: Owned + Copy, Update: Owned>(
-  listed: [Cell],
-  states: [cells.Cell<Value, Update>],
-  origin: Size,
-) -> Bool {
-  has_no_repeats(listed)
-    and (every cell in listed { cell.index < states.size })
-    and every index, state in states { listed.has(Cell { index }) == state.waits_under(origin) }
-}
-
-// No history has anything left that waited under `origin`, and only the affected cells have
-// changed.
-spec fn is_withdrawn_from<Value: Owned + Copy, Update: Owned>(
-  before: [cells.Cell<Value, Update>],
-  after: [cells.Cell<Value, Update>],
-  affected: [Cell],
-  origin: Size,
-) -> Bool {
-  after.size == before.size and every index, state in after {
-    identical(state.history(), without_stale(before[index].history(), origin))
-      and (affected.has(Cell { index }) or identical(state, before[index]))
-  }
-}
 
 spec fn are_origins_sound<Value: Owned + Copy, Update: Owned>(
   states: [cells.Cell<Value, Update>],
@@ -59,6 +35,23 @@ proof fn Scheduler.origins_follow_leader(self, lane: Lane) {
   claim (@lanes[lane.index].own_rank is not none)
     == any state in @cells { state.waits_under(lane.index) }
   claim (@lanes[lane.index].own_rank is not none) == any filing in @waiting { filing.lane == lane }
+}
+
+// If a cell waits under a leader, one of that leader's lanes has a rank to give it.
+proof fn waiting_gives_rank<Value: Owned + Copy, Update: Owned>(
+  states: [cells.Cell<Value, Update>],
+  lanes: [LaneState],
+  members: [Lane],
+  leader: Size,
+) {
+  require are_origins_sound(states, lanes) and leader < lanes.size
+  require is_joint_rank(lanes[leader].batch.rank, lanes, members)
+  require every index, state in lanes { members.has(Lane { index }) == (state.leader == leader) }
+  claim every state in states {
+    if state.waits_in(leader) { lanes[leader].batch.rank is not none }
+  }
+
+  unfold are_origins_sound(states, lanes)
 }
 
 proof fn filing_keeps_origins<Value: Owned + Copy, Update: Owned>(
@@ -158,21 +151,4 @@ proof fn withdrawing_keeps_origins<Value: Owned + Copy, Update: Owned>(
   }
 
   claim are_origins_sound(states, after)
-}
-
-// If a cell waits under a leader, one of that leader's lanes has a rank to give it.
-proof fn waiting_gives_rank<Value: Owned + Copy, Update: Owned>(
-  states: [cells.Cell<Value, Update>],
-  lanes: [LaneState],
-  members: [Lane],
-  leader: Size,
-) {
-  require are_origins_sound(states, lanes) and leader < lanes.size
-  require is_joint_rank(lanes[leader].batch.rank, lanes, members)
-  require every index, state in lanes { members.has(Lane { index }) == (state.leader == leader) }
-  claim every state in states {
-    if state.waits_in(leader) { lanes[leader].batch.rank is not none }
-  }
-
-  unfold are_origins_sound(states, lanes)
 }
