@@ -7,7 +7,13 @@
 
 pub module
 
-part terms, settling, scheduler/batches, scheduler/ranks, scheduler/dropping, scheduler/origins
+part terms
+part settling
+part scheduler/batches
+part scheduler/ranks
+part scheduler/dropping
+part scheduler/origins
+part scheduler/ties
 
 import ./cell as cells
 import ./history { Entry, Rule, apply_update, in_issue_order, is_stale, replayed, without_stale }
@@ -178,12 +184,6 @@ fn refuse(mistake: Mistake) -> never {
     :unknown_lane => panic("the lane is from another scheduler")
     :too_many_updates => panic("2^56 updates have been filed")
   }
-}
-
-fn Scheduler.leader_of(self, lane: Lane) -> Size {
-  require lane.index < @lanes.size
-
-  @lanes[lane.index].leader
 }
 
 // Queues an update. Nothing is applied or shown until `work` or `settle` gets to its lane.
@@ -377,70 +377,6 @@ pub fn Scheduler.tie(edit self, a: Lane, b: Lane) {
   }
 }
 
-fn Scheduler.move_batch(edit self, source: Size, target: Size) {
-  proved require source != target and source < @lanes.size and target < @lanes.size
-  proved require @lanes[source].leader == source and @lanes[target].leader == target
-  claim is_merge_after(old self, self, source, target) and postpones_nothing(old self, self)
-  claim @waiting == old @waiting and touches_only(old @cells, @cells, source)
-  claim every index, state in @cells {
-    state.keeps_work_of((old @cells)[index], source, target, target)
-  }
-
-  moved = replace(edit @lanes[source].batch, Batch {})
-  joining = moved.followers + [Lane { index: source }]
-  lead(edit @lanes, joining, target)
-  edit batch = @lanes[target].batch
-  batch.followers.extend(joining)
-  if moved.rank is some(rank) { batch.add_rank(rank) }
-  batch.move_cells(edit @cells, moved.cells, source, target)
-  proof moving_keeps_origins(old @cells, @cells, old @lanes, @lanes, source, target)
-}
-
-// Gives each of the members a leader, which is itself if there's none.
-fn lead(edit lanes: List<LaneState>, members: [Lane], leader: Size?) {
-  proved require every lane in members { lane.index < lanes.size }
-  claim has_new_leaders(old lanes, lanes, members, leader) and keeps_terms(old lanes, lanes)
-
-  for lane in members { lanes[lane.index].leader = leader else lane.index }
-}
-
-fn Batch.move_cells<Value: Owned + Copy, Update: Owned>(
-  edit self,
-  edit states: List<cells.Cell<Value, Update>>,
-  moved: [Cell],
-  source: Size,
-  target: Size,
-) {
-  proved require source != target
-  proved require lists_all_waiting(moved, states, source)
-    and lists_all_waiting(@cells, states, target)
-  proved require lists_only_waiting(moved, states, source) and @is_accurate(states, target)
-  claim @is_accurate(states, target)
-  claim @rank == old @rank and @followers == old @followers
-  claim lists_all_waiting(@cells, states, target)
-  claim are_moved(old states, states, source, target) and touches_only(old states, states, source)
-  claim every index, state in states { state.is_as_ready_as((old states)[index], source, target) }
-  claim every index, state in states {
-    state.keeps_work_of((old states)[index], source, target, target)
-  }
-
-  for done, cell in moved {
-    invariant are_partly_moved(old states, states, moved[..done], source, target)
-    invariant lists_all_waiting(@cells, states, target) and @is_accurate(states, target)
-    invariant every index, was in old states {
-      not moved[..done].has(Cell { index })
-        or states[index].keeps_work_of(was, source, target, target)
-    }
-
-    edit state = states[cell.index]
-    @add_cell(cell, state.is_waiting_in(target), state.ready_lane() == target)
-    state.move(source, target)
-
-    // A cell that has only just joined may have brought a draft that's ready.
-    if state.ready_lane() == target { _ = @unready.pop() }
-  }
-}
-
 // Does one slice of work on the lane that should go next, and shows at most one version.
 //
 // It asks `should_pause` between updates, so it never pauses before it has applied one, and it
@@ -622,20 +558,6 @@ fn Scheduler.show_together(edit self, leaders: [Size]) -> Version {
   // As one batch, the lanes need just one pass over each cell's queue.
   leader = @gather(leaders)
   @finish(leader)
-}
-
-// Moves the leaders' batches into the first one's, and returns that leader.
-fn Scheduler.gather(edit self, leaders: [Size]) -> Size {
-  proved require leaders.size > 0 and are_leaders(leaders, @lanes)
-  claim result == leaders[0] and is_gathering_after(old self, self, leaders, result)
-
-  for at in 1..leaders.size {
-    invariant is_gathering_after(old self, self, leaders[..at], leaders[0])
-
-    @move_batch(leaders[at], leaders[0])
-  }
-
-  leaders[0]
 }
 
 // Does all the work that's left in the leader's batch, and shows it.

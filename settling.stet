@@ -54,11 +54,6 @@ internal spec fn Scheduler.is_settled_from(
     and identical(state.shown, in_issue_order(state.past.rule, state.past.initial, all, all.size))
 }
 
-spec fn are_leaders(listed: [Size], lanes: [LaneState]) -> Bool {
-  has_no_repeats(listed)
-    and every lane in listed { lane < lanes.size and lanes[lane].leader == lane }
-}
-
 // The cells that didn't wait in this lane are untouched, along with any paused work in them.
 spec fn touches_only<Value: Owned + Copy, Update: Owned>(
   before: [cells.Cell<Value, Update>],
@@ -105,22 +100,6 @@ spec fn is_gathered<Value: Owned + Copy, Update: Owned>(
         and state.history()[at].origin == entry.origin
         and state.history()[at].lane
           == if entry.lane is some(lane) and leaders.has(lane) { target } else { entry.lane }
-    }
-}
-
-// The target now leads the leaders' lanes, and all that waited under them waits under it.
-spec fn is_gathering_after<Value: Owned + Copy, Update: Owned>(
-  before: Scheduler<Value, Update>,
-  after: Scheduler<Value, Update>,
-  leaders: [Size],
-  target: Size,
-) -> Bool {
-  are_gathered(before.cells, after.cells, leaders, target)
-    and after.waiting == before.waiting
-    and after.paused == before.paused
-    and after.lanes.size == before.lanes.size
-    and every index, was in before.lanes {
-      after.lanes[index].leader == if leaders.has(was.leader) { target } else { was.leader }
     }
 }
 

@@ -13,15 +13,6 @@ spec fn Scheduler.steps_left(self, leader: Size) -> Int {
   @cells.sum(state => state.steps_left(leader))
 }
 
-spec fn is_led_by(lanes: [LaneState], lane: Lane, leader: Int) -> Bool {
-  lane.index < lanes.size and lanes[lane.index].leader == leader
-}
-
-// A lane counts as tied to itself.
-spec fn Scheduler.are_tied(self, a: Lane, b: Lane) -> Bool {
-  b.index < @lanes.size and is_led_by(@lanes, a, @lanes[b.index].leader)
-}
-
 // The lane that the last slice worked on, given how it ended.
 internal spec fn Scheduler.worked_on(self, outcome: Outcome) -> Lane? {
   if outcome is :shown(version) { version.lanes.first() } else { @paused }
@@ -194,33 +185,6 @@ proof fn Scheduler.ranks_speak_for_updates(self, ranks: [Rank?], lane: Size, now
   unfold @has_best_right(Lane { index: lane }, now)
 }
 
-// Leaders and followers agree, and only a leader's batch is in use.
-spec fn are_ties_sound(lanes: [LaneState]) -> Bool {
-  every index, state in lanes {
-    state.leader < lanes.size
-      and lanes[state.leader].leader == state.leader
-      and (state.leader == index
-        or state.batch.rank is none and lanes[state.leader].batch.followers.has(Lane { index }))
-      and has_no_repeats(state.batch.followers)
-      and every follower in state.batch.followers {
-        follower.index != index
-          and follower.index < lanes.size
-          and lanes[follower.index].leader == index
-      }
-  }
-}
-
-proof fn ties_stay_sound(before: [LaneState], after: [LaneState]) {
-  require are_ties_sound(before) and after.size == before.size
-  require every index, was in before {
-    after[index].leader == was.leader
-      and after[index].batch.followers == was.batch.followers
-      and (was.leader == index or after[index].batch.rank is none)
-  }
-
-  claim are_ties_sound(after)
-}
-
 // No cell has changed its value, its first value or its rule.
 spec fn shows_the_same<Value: Owned + Copy, Update: Owned>(
   before: [cells.Cell<Value, Update>],
@@ -273,34 +237,6 @@ spec fn is_version_after<Value: Owned + Copy, Update: Owned>(
         and after.lanes[index].leader == if was.leader == leader.index { index } else { was.leader }
         and (index == leader.index or after.lanes[index].batch.rank == was.batch.rank)
     }
-}
-
-// The target now leads the source's lanes, and all that waited under the source waits under it.
-spec fn is_merge_after<Value: Owned + Copy, Update: Owned>(
-  before: Scheduler<Value, Update>,
-  after: Scheduler<Value, Update>,
-  source: Size,
-  target: Size,
-) -> Bool {
-  are_moved(before.cells, after.cells, source, target)
-    and after.lanes.size == before.lanes.size
-    and every index, was in before.lanes {
-      after.lanes[index].leader == if was.leader == source { target } else { was.leader }
-    }
-}
-
-spec fn has_new_leaders(
-  before: [LaneState],
-  after: [LaneState],
-  members: [Lane],
-  leader: Size?,
-) -> Bool {
-  after.size == before.size and every index, was in before {
-    identical(after[index].batch, was.batch)
-      and after[index].own_rank == was.own_rank
-      and after[index].leader
-        == if members.has(Lane { index }) { leader else index } else { was.leader }
-  }
 }
 
 spec fn are_moved<Value: Owned + Copy, Update: Owned>(

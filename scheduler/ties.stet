@@ -1,0 +1,172 @@
+// Which lanes are tied, and how their batches become one.
+
+part of deferred
+
+fn Scheduler.leader_of(self, lane: Lane) -> Size {
+  require lane.index < @lanes.size
+
+  @lanes[lane.index].leader
+}
+
+// Moves the leaders' batches into the first one's, and returns that leader.
+fn Scheduler.gather(edit self, leaders: [Size]) -> Size {
+  proved require leaders.size > 0 and are_leaders(leaders, @lanes)
+  claim result == leaders[0] and is_gathering_after(old self, self, leaders, result)
+
+  for at in 1..leaders.size {
+    invariant is_gathering_after(old self, self, leaders[..at], leaders[0])
+
+    @move_batch(leaders[at], leaders[0])
+  }
+
+  leaders[0]
+}
+
+fn Scheduler.move_batch(edit self, source: Size, target: Size) {
+  proved require source != target and source < @lanes.size and target < @lanes.size
+  proved require @lanes[source].leader == source and @lanes[target].leader == target
+  claim is_merge_after(old self, self, source, target) and postpones_nothing(old self, self)
+  claim @waiting == old @waiting and touches_only(old @cells, @cells, source)
+  claim every index, state in @cells {
+    state.keeps_work_of((old @cells)[index], source, target, target)
+  }
+
+  moved = replace(edit @lanes[source].batch, Batch {})
+  joining = moved.followers + [Lane { index: source }]
+  lead(edit @lanes, joining, target)
+  edit batch = @lanes[target].batch
+  batch.followers.extend(joining)
+  if moved.rank is some(rank) { batch.add_rank(rank) }
+  batch.move_cells(edit @cells, moved.cells, source, target)
+  proof moving_keeps_origins(old @cells, @cells, old @lanes, @lanes, source, target)
+}
+
+// Gives each of the members a leader, which is itself if there's none.
+fn lead(edit lanes: List<LaneState>, members: [Lane], leader: Size?) {
+  proved require every lane in members { lane.index < lanes.size }
+  claim has_new_leaders(old lanes, lanes, members, leader) and keeps_terms(old lanes, lanes)
+
+  for lane in members { lanes[lane.index].leader = leader else lane.index }
+}
+
+fn Batch.move_cells<Value: Owned + Copy, Update: Owned>(
+  edit self,
+  edit states: List<cells.Cell<Value, Update>>,
+  moved: [Cell],
+  source: Size,
+  target: Size,
+) {
+  proved require source != target
+  proved require lists_all_waiting(moved, states, source)
+    and lists_all_waiting(@cells, states, target)
+  proved require lists_only_waiting(moved, states, source) and @is_accurate(states, target)
+  claim @is_accurate(states, target)
+  claim @rank == old @rank and @followers == old @followers
+  claim lists_all_waiting(@cells, states, target)
+  claim are_moved(old states, states, source, target) and touches_only(old states, states, source)
+  claim every index, state in states { state.is_as_ready_as((old states)[index], source, target) }
+  claim every index, state in states {
+    state.keeps_work_of((old states)[index], source, target, target)
+  }
+
+  for done, cell in moved {
+    invariant are_partly_moved(old states, states, moved[..done], source, target)
+    invariant lists_all_waiting(@cells, states, target) and @is_accurate(states, target)
+    invariant every index, was in old states {
+      not moved[..done].has(Cell { index })
+        or states[index].keeps_work_of(was, source, target, target)
+    }
+
+    edit state = states[cell.index]
+    @add_cell(cell, state.is_waiting_in(target), state.ready_lane() == target)
+    state.move(source, target)
+
+    // A cell that has only just joined may have brought a draft that's ready.
+    if state.ready_lane() == target { _ = @unready.pop() }
+  }
+}
+
+spec fn is_led_by(lanes: [LaneState], lane: Lane, leader: Int) -> Bool {
+  lane.index < lanes.size and lanes[lane.index].leader == leader
+}
+
+// A lane counts as tied to itself.
+spec fn Scheduler.are_tied(self, a: Lane, b: Lane) -> Bool {
+  b.index < @lanes.size and is_led_by(@lanes, a, @lanes[b.index].leader)
+}
+
+spec fn are_leaders(listed: [Size], lanes: [LaneState]) -> Bool {
+  has_no_repeats(listed)
+    and every lane in listed { lane < lanes.size and lanes[lane].leader == lane }
+}
+
+// Leaders and followers agree, and only a leader's batch is in use.
+spec fn are_ties_sound(lanes: [LaneState]) -> Bool {
+  every index, state in lanes {
+    state.leader < lanes.size
+      and lanes[state.leader].leader == state.leader
+      and (state.leader == index
+        or state.batch.rank is none and lanes[state.leader].batch.followers.has(Lane { index }))
+      and has_no_repeats(state.batch.followers)
+      and every follower in state.batch.followers {
+        follower.index != index
+          and follower.index < lanes.size
+          and lanes[follower.index].leader == index
+      }
+  }
+}
+
+spec fn has_new_leaders(
+  before: [LaneState],
+  after: [LaneState],
+  members: [Lane],
+  leader: Size?,
+) -> Bool {
+  after.size == before.size and every index, was in before {
+    identical(after[index].batch, was.batch)
+      and after[index].own_rank == was.own_rank
+      and after[index].leader
+        == if members.has(Lane { index }) { leader else index } else { was.leader }
+  }
+}
+
+// The target now leads the source's lanes, and all that waited under the source waits under it.
+spec fn is_merge_after<Value: Owned + Copy, Update: Owned>(
+  before: Scheduler<Value, Update>,
+  after: Scheduler<Value, Update>,
+  source: Size,
+  target: Size,
+) -> Bool {
+  are_moved(before.cells, after.cells, source, target)
+    and after.lanes.size == before.lanes.size
+    and every index, was in before.lanes {
+      after.lanes[index].leader == if was.leader == source { target } else { was.leader }
+    }
+}
+
+// The target now leads the leaders' lanes, and all that waited under them waits under it.
+spec fn is_gathering_after<Value: Owned + Copy, Update: Owned>(
+  before: Scheduler<Value, Update>,
+  after: Scheduler<Value, Update>,
+  leaders: [Size],
+  target: Size,
+) -> Bool {
+  are_gathered(before.cells, after.cells, leaders, target)
+    and after.waiting == before.waiting
+    and after.paused == before.paused
+    and after.lanes.size == before.lanes.size
+    and every index, was in before.lanes {
+      after.lanes[index].leader == if leaders.has(was.leader) { target } else { was.leader }
+    }
+}
+
+proof fn ties_stay_sound(before: [LaneState], after: [LaneState]) {
+  require are_ties_sound(before) and after.size == before.size
+  require every index, was in before {
+    after[index].leader == was.leader
+      and after[index].batch.followers == was.batch.followers
+      and (was.leader == index or after[index].batch.rank is none)
+  }
+
+  claim are_ties_sound(after)
+}
