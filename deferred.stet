@@ -7,7 +7,7 @@
 
 pub module
 
-part terms
+part terms, scheduler/choosing
 part settling
 part scheduler/batches
 part scheduler/ranks
@@ -475,20 +475,6 @@ pub fn Scheduler.work(edit self, now: MonotonicTime, should_pause: fn() -> Bool)
 // Claims can name the calls of this function, but not those of a parameter.
 fn wants_pause(should_pause: fn() -> Bool) -> Bool { should_pause() }
 
-// The leader of the lanes that should go next, if anything is waiting.
-fn Scheduler.next_lane(self, now: MonotonicTime) -> Size? {
-  ranks = @lanes.map(state => state.batch.rank)
-  next = try rank.next(ranks, @paused_leader(), now)
-  proof @ranks_speak_for_updates(ranks, next, now)
-  next
-}
-
-fn Scheduler.is_overdue(self, lane: Size, now: MonotonicTime) -> Bool {
-  proved require lane < @lanes.size
-
-  @lanes[lane].batch.rank is some(rank) and rank.is_overdue(now)
-}
-
 // Shows all that waits in the cell, in one version and without pausing. If the cell is settled
 // already, it does nothing and returns none.
 //
@@ -541,16 +527,6 @@ pub fn Scheduler.settle(edit self, cell: Cell, now: MonotonicTime) -> Version? {
   version
 }
 
-// The leaders of the lanes that have to be shown to settle the cell.
-fn Scheduler.needed_for(self, cell: Cell, now: MonotonicTime) -> List<Size> {
-  proved require cell.index < @cells.size
-  claim are_leaders(result, @lanes)
-  claim every leader in 0..@lanes.size { result.has(leader) == @is_needed_for(leader, cell, now) }
-
-  own = @cells[cell.index].waiting_lanes()
-  rank.with_overdue(@lanes.map(state => state.batch.rank), @paused_leader(), own, now)
-}
-
 fn Scheduler.show_together(edit self, leaders: [Size]) -> Version {
   proved require leaders.size > 0 and are_leaders(leaders, @lanes)
   claim is_joint_version_after(old self, self, leaders, result)
@@ -578,10 +554,6 @@ fn Scheduler.finish(edit self, leader: Size) -> Version {
 
   if @paused_leader() == leader { @paused = none }
   @show(leader)
-}
-
-fn Scheduler.paused_leader(self) -> Size? {
-  if @paused is some(lane) { @leader_of(lane) } else { none }
 }
 
 // Applies one update to the lane's working version.

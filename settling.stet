@@ -2,40 +2,6 @@
 
 part of deferred
 
-// The cell waits under this leader, or can't be settled without going ahead of its overdue work.
-spec fn Scheduler.is_needed_for(self, leader: Size, cell: Cell, now: MonotonicTime) -> Bool {
-  leader < @lanes.size and cell.index < @cells.size and any own, state in @lanes {
-    @cells[cell.index].waits_in(own)
-      and (own == leader
-        or would_overtake(
-          own,
-          state.batch.rank,
-          leader,
-          @lanes[leader].batch.rank,
-          @paused_leader(),
-          now,
-        ))
-  }
-}
-
-// What the needed lanes have to do with the updates that are overdue.
-proof fn Scheduler.needs_follow_deadlines(self, cell: Cell, now: MonotonicTime) {
-  require cell.index < @cells.size
-  claim @has_overdue(now) or every leader in 0..@lanes.size {
-    if @is_needed_for(leader, cell, now) { @cells[cell.index].waits_in(leader) }
-  }
-
-  spec leaves_overdue = any filing in @waiting {
-    filing.rank.deadline <= now and not @is_needed_for(@leader_of(filing.lane), cell, now)
-  }
-
-  claim if leaves_overdue {
-    every leader, state in @lanes {
-      if @is_needed_for(leader, cell, now) { is_late(state.batch.rank, now) }
-    }
-  }
-}
-
 // The cell has just the updates that it has in the other, and shows them all, in issue order.
 internal spec fn Scheduler.is_settled_from(
   self,

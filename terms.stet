@@ -13,39 +13,6 @@ spec fn Scheduler.steps_left(self, leader: Size) -> Int {
   @cells.sum(state => state.steps_left(leader))
 }
 
-// The lane that the last slice worked on, given how it ended.
-internal spec fn Scheduler.worked_on(self, outcome: Outcome) -> Lane? {
-  if outcome is :shown(version) { version.lanes.first() } else { @paused }
-}
-
-internal spec fn Scheduler.has_overdue(self, now: MonotonicTime) -> Bool {
-  any filing in @waiting { filing.rank.deadline <= now }
-}
-
-spec fn Scheduler.is_paused_and_overdue(self, now: MonotonicTime) -> Bool {
-  @paused is some(lane)
-    and any filing in @waiting { @are_tied(filing.lane, lane) and filing.rank.deadline <= now }
-}
-
-// Paused work that's now overdue keeps its turn. Otherwise the lane, or one that's tied to it, has
-// an update with the earliest deadline if anything is overdue, and the highest priority if not.
-spec fn Scheduler.has_best_right(self, lane: Lane, now: MonotonicTime) -> Bool {
-  opaque
-
-  if @is_paused_and_overdue(now) { return @paused is some(paused) and @are_tied(paused, lane) }
-  any best in @waiting {
-    @are_tied(best.lane, lane) and every other in @waiting {
-      if @has_overdue(now) {
-        best.rank.deadline <= other.rank.deadline
-      } else {
-        best.rank.priority >= other.rank.priority
-      }
-    }
-  }
-}
-
-// The laws in proved.stet can't read a Scheduler's fields, so they use these.
-
 internal spec fn Scheduler.waiting_count(self) -> Int { @waiting.size }
 
 internal spec fn Scheduler.is_paused(self) -> Bool { @paused is not none }
@@ -96,18 +63,6 @@ internal spec fn Scheduler.paused_steps_left(self) -> Int {
   if @paused is some(lane) { @steps_left(lane.index) } else { 0 }
 }
 
-// If a lane is paused, it's the one that goes next for as long as nothing is overdue.
-internal spec fn Scheduler.will_resume(self) -> Bool {
-  if @paused is some(lane) {
-    @lanes[lane.index].batch.rank is some(own) and every index, state in @lanes {
-      if index != lane.index and state.batch.rank is some(other) {
-        other.priority < own.priority
-          or other.priority == own.priority and other.filed_after > own.filed_after
-      }
-    }
-  }
-}
-
 // Every cell equals all of its updates, applied in issue order.
 internal spec fn Scheduler.is_in_issue_order(self) -> Bool {
   claim if every state in @cells { state.is_settled() } { result } by {
@@ -148,41 +103,6 @@ internal spec fn Scheduler.has_all_but(self, other: Scheduler<Value, Update>, la
         and state.history().size == left.size
         and every at, entry in state.history() { identical(entry.update, left[at].update) }
     }
-}
-
-// What holds of the ranks that the lane was chosen by also holds of the updates behind them.
-proof fn Scheduler.ranks_speak_for_updates(self, ranks: [Rank?], lane: Size, now: MonotonicTime) {
-  require ranks.size == @lanes.size,
-    every index, state in @lanes { ranks[index] == state.batch.rank }
-  require is_fair_choice(ranks, lane, now)
-  require if @paused is some(paused) and is_late(ranks[@leader_of(paused)], now) {
-    lane == @leader_of(paused)
-  } else {
-    is_first_in_line(ranks, lane, now)
-  }
-
-  claim @has_best_right(Lane { index: lane }, now)
-  claim @has_overdue(now) == is_late(ranks[lane], now)
-  claim @is_paused_and_overdue(now)
-    == (@paused is some(paused) and is_late(ranks[@leader_of(paused)], now))
-
-  filings_give_deadline(@lanes, @waiting, lane, now)
-
-  prove @has_overdue(now) == is_late(ranks[lane], now)
-  prove @is_paused_and_overdue(now)
-    == (@paused is some(paused) and is_late(ranks[@leader_of(paused)], now))
-
-  // No update has a better right than the lane.
-  prove if not @has_overdue(now) {
-    ranks[lane] is some(rank) and every filing in @waiting { rank.priority >= filing.rank.priority }
-  }
-
-  prove if @has_overdue(now) and not @is_paused_and_overdue(now) {
-    ranks[lane] is some(rank) and every filing in @waiting { rank.deadline <= filing.rank.deadline }
-  }
-
-  // The update with the best right is the one that gave the lane its deadline or its priority.
-  unfold @has_best_right(Lane { index: lane }, now)
 }
 
 // No cell has changed its value, its first value or its rule.

@@ -1,0 +1,145 @@
+// Which lanes `work` and `settle` take. rank.stet has the order itself.
+
+part of deferred
+
+// The leader of the lanes that should go next, if anything is waiting.
+fn Scheduler.next_lane(self, now: MonotonicTime) -> Size? {
+  ranks = @lanes.map(state => state.batch.rank)
+  next = try rank.next(ranks, @paused_leader(), now)
+  proof @ranks_speak_for_updates(ranks, next, now)
+  next
+}
+
+// The leaders of the lanes that have to be shown to settle the cell.
+fn Scheduler.needed_for(self, cell: Cell, now: MonotonicTime) -> List<Size> {
+  proved require cell.index < @cells.size
+  claim are_leaders(result, @lanes)
+  claim every leader in 0..@lanes.size { result.has(leader) == @is_needed_for(leader, cell, now) }
+
+  own = @cells[cell.index].waiting_lanes()
+  rank.with_overdue(@lanes.map(state => state.batch.rank), @paused_leader(), own, now)
+}
+
+fn Scheduler.is_overdue(self, lane: Size, now: MonotonicTime) -> Bool {
+  proved require lane < @lanes.size
+
+  @lanes[lane].batch.rank is some(rank) and rank.is_overdue(now)
+}
+
+fn Scheduler.paused_leader(self) -> Size? {
+  if @paused is some(lane) { @leader_of(lane) } else { none }
+}
+
+// The lane that the last slice worked on, given how it ended.
+internal spec fn Scheduler.worked_on(self, outcome: Outcome) -> Lane? {
+  if outcome is :shown(version) { version.lanes.first() } else { @paused }
+}
+
+internal spec fn Scheduler.has_overdue(self, now: MonotonicTime) -> Bool {
+  any filing in @waiting { filing.rank.deadline <= now }
+}
+
+spec fn Scheduler.is_paused_and_overdue(self, now: MonotonicTime) -> Bool {
+  @paused is some(lane)
+    and any filing in @waiting { @are_tied(filing.lane, lane) and filing.rank.deadline <= now }
+}
+
+// Paused work that's now overdue keeps its turn. Otherwise the lane, or one that's tied to it, has
+// an update with the earliest deadline if anything is overdue, and the highest priority if not.
+spec fn Scheduler.has_best_right(self, lane: Lane, now: MonotonicTime) -> Bool {
+  opaque
+
+  if @is_paused_and_overdue(now) { return @paused is some(paused) and @are_tied(paused, lane) }
+  any best in @waiting {
+    @are_tied(best.lane, lane) and every other in @waiting {
+      if @has_overdue(now) {
+        best.rank.deadline <= other.rank.deadline
+      } else {
+        best.rank.priority >= other.rank.priority
+      }
+    }
+  }
+}
+
+// The laws in proved.stet can't read a Scheduler's fields, so they use these.
+
+// If a lane is paused, it's the one that goes next for as long as nothing is overdue.
+internal spec fn Scheduler.will_resume(self) -> Bool {
+  if @paused is some(lane) {
+    @lanes[lane.index].batch.rank is some(own) and every index, state in @lanes {
+      if index != lane.index and state.batch.rank is some(other) {
+        other.priority < own.priority
+          or other.priority == own.priority and other.filed_after > own.filed_after
+      }
+    }
+  }
+}
+
+// The cell waits under this leader, or can't be settled without going ahead of its overdue work.
+spec fn Scheduler.is_needed_for(self, leader: Size, cell: Cell, now: MonotonicTime) -> Bool {
+  leader < @lanes.size and cell.index < @cells.size and any own, state in @lanes {
+    @cells[cell.index].waits_in(own)
+      and (own == leader
+        or would_overtake(
+          own,
+          state.batch.rank,
+          leader,
+          @lanes[leader].batch.rank,
+          @paused_leader(),
+          now,
+        ))
+  }
+}
+
+// What holds of the ranks that the lane was chosen by also holds of the updates behind them.
+proof fn Scheduler.ranks_speak_for_updates(self, ranks: [Rank?], lane: Size, now: MonotonicTime) {
+  require ranks.size == @lanes.size,
+    every index, state in @lanes { ranks[index] == state.batch.rank }
+  require is_fair_choice(ranks, lane, now)
+  require if @paused is some(paused) and is_late(ranks[@leader_of(paused)], now) {
+    lane == @leader_of(paused)
+  } else {
+    is_first_in_line(ranks, lane, now)
+  }
+
+  claim @has_best_right(Lane { index: lane }, now)
+  claim @has_overdue(now) == is_late(ranks[lane], now)
+  claim @is_paused_and_overdue(now)
+    == (@paused is some(paused) and is_late(ranks[@leader_of(paused)], now))
+
+  filings_give_deadline(@lanes, @waiting, lane, now)
+
+  prove @has_overdue(now) == is_late(ranks[lane], now)
+  prove @is_paused_and_overdue(now)
+    == (@paused is some(paused) and is_late(ranks[@leader_of(paused)], now))
+
+  // No update has a better right than the lane.
+  prove if not @has_overdue(now) {
+    ranks[lane] is some(rank) and every filing in @waiting { rank.priority >= filing.rank.priority }
+  }
+
+  prove if @has_overdue(now) and not @is_paused_and_overdue(now) {
+    ranks[lane] is some(rank) and every filing in @waiting { rank.deadline <= filing.rank.deadline }
+  }
+
+  // The update with the best right is the one that gave the lane its deadline or its priority.
+  unfold @has_best_right(Lane { index: lane }, now)
+}
+
+// What the needed lanes have to do with the updates that are overdue.
+proof fn Scheduler.needs_follow_deadlines(self, cell: Cell, now: MonotonicTime) {
+  require cell.index < @cells.size
+  claim @has_overdue(now) or every leader in 0..@lanes.size {
+    if @is_needed_for(leader, cell, now) { @cells[cell.index].waits_in(leader) }
+  }
+
+  spec leaves_overdue = any filing in @waiting {
+    filing.rank.deadline <= now and not @is_needed_for(@leader_of(filing.lane), cell, now)
+  }
+
+  claim if leaves_overdue {
+    every leader, state in @lanes {
+      if @is_needed_for(leader, cell, now) { is_late(state.batch.rank, now) }
+    }
+  }
+}
