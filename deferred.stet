@@ -7,7 +7,7 @@
 
 pub module
 
-part terms, scheduler/choosing
+part terms, scheduler/choosing, scheduler/versions
 part settling
 part scheduler/batches
 part scheduler/ranks
@@ -472,9 +472,6 @@ pub fn Scheduler.work(edit self, now: MonotonicTime, should_pause: fn() -> Bool)
   :shown(@show(lane))
 }
 
-// Claims can name the calls of this function, but not those of a parameter.
-fn wants_pause(should_pause: fn() -> Bool) -> Bool { should_pause() }
-
 // Shows all that waits in the cell, in one version and without pausing. If the cell is settled
 // already, it does nothing and returns none.
 //
@@ -525,95 +522,4 @@ pub fn Scheduler.settle(edit self, cell: Cell, now: MonotonicTime) -> Version? {
   version = @show_together(needed)
   proof showing_settles(old self, self, needed, cell)
   version
-}
-
-fn Scheduler.show_together(edit self, leaders: [Size]) -> Version {
-  proved require leaders.size > 0 and are_leaders(leaders, @lanes)
-  claim is_joint_version_after(old self, self, leaders, result)
-
-  // As one batch, the lanes need just one pass over each cell's queue.
-  leader = @gather(leaders)
-  @finish(leader)
-}
-
-// Does all the work that's left in the leader's batch, and shows it.
-fn Scheduler.finish(edit self, leader: Size) -> Version {
-  proved require leader < @lanes.size and @lanes[leader].leader == leader
-  claim is_version_after(old self, self, result) and result.lanes[0].index == leader
-  claim touches_only(old @cells, @cells, leader)
-  claim @waiting == filed_elsewhere(old @waiting, result.lanes)
-  claim @paused == if (old self).paused_leader() == leader { none } else { old @paused }
-
-  while @lanes[leader].batch.unready.last() is some(cell) {
-    invariant differs_only_in_drafts(old self, self) and @paused == old @paused
-    invariant touches_only(old @cells, @cells, leader)
-    decreases @steps_left(leader)
-
-    @step(leader, cell)
-  }
-
-  if @paused_leader() == leader { @paused = none }
-  @show(leader)
-}
-
-// Applies one update to the lane's working version.
-fn Scheduler.step(edit self, lane: Size, cell: Cell) {
-  proved require lane < @lanes.size and @lanes[lane].batch.unready.last() == cell
-  claim differs_only_in_drafts(old self, self) and @paused == old @paused
-  claim @steps_left(lane) < (old self).steps_left(lane) and apply_update.calls.size == 1
-  claim touches_only(old @cells, @cells, lane)
-
-  edit state = @cells[cell.index]
-
-  // A cell has room for one draft, so another lane that had finished here has to come back.
-  if state.ready_lane() is some(other) { @lanes[other].batch.unready.push(cell) }
-
-  state.step(lane, @rule)
-  if state.ready_lane() == lane { _ = @lanes[lane].batch.unready.pop() }
-  proof {
-    drafting_keeps_origins(old @cells, @cells, old @lanes, @lanes)
-    drafting_keeps_ranks(old @lanes, @lanes, @waiting)
-    unfold touches_only(old @cells, @cells, lane)
-    batches_follow_cell(old @cells, @cells, old @lanes, @lanes, cell)
-    ties_stay_sound(old @lanes, @lanes)
-  }
-}
-
-fn Scheduler.show(edit self, lane: Size) -> Version {
-  proved require lane < @lanes.size and @lanes[lane].leader == lane
-  proved require @lanes[lane].batch.unready.is_empty() and @paused_leader() != lane
-  claim is_version_after(old self, self, result) and result.lanes[0].index == lane
-  claim touches_only(old @cells, @cells, lane)
-  claim @waiting == filed_elsewhere(old @waiting, result.lanes)
-  claim if (old @lanes)[lane].batch.rank is not none { @waiting.size < old @waiting.size }
-
-  batch = replace(edit @lanes[lane].batch, Batch {})
-  show_cells(edit @cells, batch.cells, lane)
-  lead(edit @lanes, batch.followers, none)
-  shown = [Lane { index: lane }] + batch.followers
-  clear_own_ranks(edit @lanes, shown)
-  @waiting = proof_only(filed_elsewhere(@waiting, shown))
-  prove every index, was in old @lanes { shown.has(Lane { index }) == (was.leader == lane) }
-  proof keeps_other_ranks(old @lanes, old @waiting, @lanes, @waiting, lane)
-  proof ending_keeps_own_ranks(old @lanes, old @waiting, @lanes, shown)
-  proof moving_keeps_origins(old @cells, @cells, old @lanes, @lanes, lane, none)
-  Version { lanes: shown, cells: batch.cells }
-}
-
-fn show_cells<Value: Owned + Copy, Update: Owned>(
-  edit states: List<cells.Cell<Value, Update>>,
-  shown: [Cell],
-  lane: Size,
-) {
-  proved require lists_all_waiting(shown, states, lane)
-  proved require lists_only_waiting(shown, states, lane)
-  proved require every state in states { not state.is_unready_in(lane) }
-  claim are_moved(old states, states, lane, none) and touches_only(old states, states, lane)
-  claim every index, state in states { state.is_as_ready_as((old states)[index], lane, none) }
-
-  for done, cell in shown {
-    invariant are_partly_moved(old states, states, shown[..done], lane, none)
-
-    states[cell.index].show(lane)
-  }
 }

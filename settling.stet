@@ -68,48 +68,3 @@ spec fn is_gathered<Value: Owned + Copy, Update: Owned>(
           == if entry.lane is some(lane) and leaders.has(lane) { target } else { entry.lane }
     }
 }
-
-// All that waited under the leaders has been shown, and nothing else has. The version lists just
-// their lanes and cells, once each. Their ties have ended, and every other lane is as it was.
-spec fn is_joint_version_after<Value: Owned + Copy, Update: Owned>(
-  before: Scheduler<Value, Update>,
-  after: Scheduler<Value, Update>,
-  leaders: [Size],
-  version: Version,
-) -> Bool {
-  are_gathered(before.cells, after.cells, leaders, none)
-    and has_no_repeats(version.cells)
-    and (every cell in version.cells { cell.index < before.cells.size })
-    and (every index, was in before.cells {
-      version.cells.has(Cell { index }) == waits_in_any(was, leaders)
-    })
-    and has_no_repeats(version.lanes)
-    and (every lane in version.lanes { lane.index < before.lanes.size })
-    and after.waiting == filed_elsewhere(before.waiting, version.lanes)
-    and after.paused
-      == (if before.paused is some(lane) and not version.lanes.has(lane) { lane } else { none })
-    and after.lanes.size == before.lanes.size
-    and every index, was in before.lanes {
-      version.lanes.has(Lane { index }) == leaders.has(was.leader)
-        and after.lanes[index].leader == if leaders.has(was.leader) { index } else { was.leader }
-    }
-}
-
-// Showing all of a cell's lanes settles it.
-proof fn showing_settles<Value: Owned + Copy, Update: Owned>(
-  before: Scheduler<Value, Update>,
-  after: Scheduler<Value, Update>,
-  leaders: [Size],
-  cell: Cell,
-) {
-  require cell.index < before.cells.size and are_gathered(before.cells, after.cells, leaders, none)
-  require every lane: Size {
-    if before.cells[cell.index].waits_in(lane) { leaders.has(lane) }
-  }
-
-  claim after.is_settled_from(before, cell)
-
-  prove every entry in before.history(cell) {
-    if entry.lane is some(lane) { before.cells[cell.index].waits_in(lane) }
-  }
-}

@@ -5,14 +5,6 @@ part of deferred
 // Every update that was filed to the cell and not dropped, in issue order.
 spec fn Scheduler.history(self, cell: Cell) -> [Entry<Update>] { @cells[cell.index].history() }
 
-// A limit on the updates that still have to be applied before the leader's lanes can be shown.
-spec fn Scheduler.steps_left(self, leader: Size) -> Int {
-  claim result >= 0
-  claim if @lanes.get(leader) is some(state) and not state.batch.unready.is_empty() { result > 0 }
-
-  @cells.sum(state => state.steps_left(leader))
-}
-
 internal spec fn Scheduler.waiting_count(self) -> Int { @waiting.size }
 
 internal spec fn Scheduler.is_paused(self) -> Bool { @paused is not none }
@@ -125,38 +117,6 @@ spec fn keeps_values<Value: Owned + Copy, Update: Owned>(
       and identical(state.past.initial, before[index].past.initial)
       and identical(state.past.rule, before[index].past.rule)
   }
-}
-
-// Only working versions have changed: no value, history, tie or rank has.
-spec fn differs_only_in_drafts<Value: Owned + Copy, Update: Owned>(
-  before: Scheduler<Value, Update>,
-  after: Scheduler<Value, Update>,
-) -> Bool {
-  after.cells.size == before.cells.size
-    and after.waiting == before.waiting
-    and (every index, state in after.cells { state.looks_like(before.cells[index]) })
-    and keeps_batches(before.lanes, after.lanes)
-}
-
-// The version's lanes are a leader and just those tied to it. All that waited under that leader has
-// been shown, and nothing else has. Their tie has ended, and every other lane is as it was.
-spec fn is_version_after<Value: Owned + Copy, Update: Owned>(
-  before: Scheduler<Value, Update>,
-  after: Scheduler<Value, Update>,
-  version: Version,
-) -> Bool {
-  leader = version.lanes.first() else return false
-  are_moved(before.cells, after.cells, leader.index, none)
-    and lists_all_waiting(version.cells, before.cells, leader.index)
-    and lists_only_waiting(version.cells, before.cells, leader.index)
-    and has_no_repeats(version.lanes)
-    and (every lane in version.lanes { is_led_by(before.lanes, lane, leader.index) })
-    and after.lanes.size == before.lanes.size
-    and every index, was in before.lanes {
-      version.lanes.has(Lane { index }) == (was.leader == leader.index)
-        and after.lanes[index].leader == if was.leader == leader.index { index } else { was.leader }
-        and (index == leader.index or after.lanes[index].batch.rank == was.batch.rank)
-    }
 }
 
 spec fn are_moved<Value: Owned + Copy, Update: Owned>(

@@ -1,0 +1,182 @@
+// Building a version and showing it, for `work` and `settle`.
+
+part of deferred
+
+// Claims can name the calls of this function, but not those of a parameter.
+fn wants_pause(should_pause: fn() -> Bool) -> Bool { should_pause() }
+
+fn Scheduler.show_together(edit self, leaders: [Size]) -> Version {
+  proved require leaders.size > 0 and are_leaders(leaders, @lanes)
+  claim is_joint_version_after(old self, self, leaders, result)
+
+  // As one batch, the lanes need just one pass over each cell's queue.
+  leader = @gather(leaders)
+  @finish(leader)
+}
+
+// Does all the work that's left in the leader's batch, and shows it.
+fn Scheduler.finish(edit self, leader: Size) -> Version {
+  proved require leader < @lanes.size and @lanes[leader].leader == leader
+  claim is_version_after(old self, self, result) and result.lanes[0].index == leader
+  claim touches_only(old @cells, @cells, leader)
+  claim @waiting == filed_elsewhere(old @waiting, result.lanes)
+  claim @paused == if (old self).paused_leader() == leader { none } else { old @paused }
+
+  while @lanes[leader].batch.unready.last() is some(cell) {
+    invariant differs_only_in_drafts(old self, self) and @paused == old @paused
+    invariant touches_only(old @cells, @cells, leader)
+    decreases @steps_left(leader)
+
+    @step(leader, cell)
+  }
+
+  if @paused_leader() == leader { @paused = none }
+  @show(leader)
+}
+
+// Applies one update to the lane's working version.
+fn Scheduler.step(edit self, lane: Size, cell: Cell) {
+  proved require lane < @lanes.size and @lanes[lane].batch.unready.last() == cell
+  claim differs_only_in_drafts(old self, self) and @paused == old @paused
+  claim @steps_left(lane) < (old self).steps_left(lane) and apply_update.calls.size == 1
+  claim touches_only(old @cells, @cells, lane)
+
+  edit state = @cells[cell.index]
+
+  // A cell has room for one draft, so another lane that had finished here has to come back.
+  if state.ready_lane() is some(other) { @lanes[other].batch.unready.push(cell) }
+
+  state.step(lane, @rule)
+  if state.ready_lane() == lane { _ = @lanes[lane].batch.unready.pop() }
+  proof {
+    drafting_keeps_origins(old @cells, @cells, old @lanes, @lanes)
+    drafting_keeps_ranks(old @lanes, @lanes, @waiting)
+    unfold touches_only(old @cells, @cells, lane)
+    batches_follow_cell(old @cells, @cells, old @lanes, @lanes, cell)
+    ties_stay_sound(old @lanes, @lanes)
+  }
+}
+
+fn Scheduler.show(edit self, lane: Size) -> Version {
+  proved require lane < @lanes.size and @lanes[lane].leader == lane
+  proved require @lanes[lane].batch.unready.is_empty() and @paused_leader() != lane
+  claim is_version_after(old self, self, result) and result.lanes[0].index == lane
+  claim touches_only(old @cells, @cells, lane)
+  claim @waiting == filed_elsewhere(old @waiting, result.lanes)
+  claim if (old @lanes)[lane].batch.rank is not none { @waiting.size < old @waiting.size }
+
+  batch = replace(edit @lanes[lane].batch, Batch {})
+  show_cells(edit @cells, batch.cells, lane)
+  lead(edit @lanes, batch.followers, none)
+  shown = [Lane { index: lane }] + batch.followers
+  clear_own_ranks(edit @lanes, shown)
+  @waiting = proof_only(filed_elsewhere(@waiting, shown))
+  prove every index, was in old @lanes { shown.has(Lane { index }) == (was.leader == lane) }
+  proof keeps_other_ranks(old @lanes, old @waiting, @lanes, @waiting, lane)
+  proof ending_keeps_own_ranks(old @lanes, old @waiting, @lanes, shown)
+  proof moving_keeps_origins(old @cells, @cells, old @lanes, @lanes, lane, none)
+  Version { lanes: shown, cells: batch.cells }
+}
+
+fn show_cells<Value: Owned + Copy, Update: Owned>(
+  edit states: List<cells.Cell<Value, Update>>,
+  shown: [Cell],
+  lane: Size,
+) {
+  proved require lists_all_waiting(shown, states, lane)
+  proved require lists_only_waiting(shown, states, lane)
+  proved require every state in states { not state.is_unready_in(lane) }
+  claim are_moved(old states, states, lane, none) and touches_only(old states, states, lane)
+  claim every index, state in states { state.is_as_ready_as((old states)[index], lane, none) }
+
+  for done, cell in shown {
+    invariant are_partly_moved(old states, states, shown[..done], lane, none)
+
+    states[cell.index].show(lane)
+  }
+}
+
+// A limit on the updates that still have to be applied before the leader's lanes can be shown.
+spec fn Scheduler.steps_left(self, leader: Size) -> Int {
+  claim result >= 0
+  claim if @lanes.get(leader) is some(state) and not state.batch.unready.is_empty() { result > 0 }
+
+  @cells.sum(state => state.steps_left(leader))
+}
+
+// Only working versions have changed: no value, history, tie or rank has.
+spec fn differs_only_in_drafts<Value: Owned + Copy, Update: Owned>(
+  before: Scheduler<Value, Update>,
+  after: Scheduler<Value, Update>,
+) -> Bool {
+  after.cells.size == before.cells.size
+    and after.waiting == before.waiting
+    and (every index, state in after.cells { state.looks_like(before.cells[index]) })
+    and keeps_batches(before.lanes, after.lanes)
+}
+
+// The version's lanes are a leader and just those tied to it. All that waited under that leader has
+// been shown, and nothing else has. Their tie has ended, and every other lane is as it was.
+spec fn is_version_after<Value: Owned + Copy, Update: Owned>(
+  before: Scheduler<Value, Update>,
+  after: Scheduler<Value, Update>,
+  version: Version,
+) -> Bool {
+  leader = version.lanes.first() else return false
+  are_moved(before.cells, after.cells, leader.index, none)
+    and lists_all_waiting(version.cells, before.cells, leader.index)
+    and lists_only_waiting(version.cells, before.cells, leader.index)
+    and has_no_repeats(version.lanes)
+    and (every lane in version.lanes { is_led_by(before.lanes, lane, leader.index) })
+    and after.lanes.size == before.lanes.size
+    and every index, was in before.lanes {
+      version.lanes.has(Lane { index }) == (was.leader == leader.index)
+        and after.lanes[index].leader == if was.leader == leader.index { index } else { was.leader }
+        and (index == leader.index or after.lanes[index].batch.rank == was.batch.rank)
+    }
+}
+
+// All that waited under the leaders has been shown, and nothing else has. The version lists just
+// their lanes and cells, once each. Their ties have ended, and every other lane is as it was.
+spec fn is_joint_version_after<Value: Owned + Copy, Update: Owned>(
+  before: Scheduler<Value, Update>,
+  after: Scheduler<Value, Update>,
+  leaders: [Size],
+  version: Version,
+) -> Bool {
+  are_gathered(before.cells, after.cells, leaders, none)
+    and has_no_repeats(version.cells)
+    and (every cell in version.cells { cell.index < before.cells.size })
+    and (every index, was in before.cells {
+      version.cells.has(Cell { index }) == waits_in_any(was, leaders)
+    })
+    and has_no_repeats(version.lanes)
+    and (every lane in version.lanes { lane.index < before.lanes.size })
+    and after.waiting == filed_elsewhere(before.waiting, version.lanes)
+    and after.paused
+      == (if before.paused is some(lane) and not version.lanes.has(lane) { lane } else { none })
+    and after.lanes.size == before.lanes.size
+    and every index, was in before.lanes {
+      version.lanes.has(Lane { index }) == leaders.has(was.leader)
+        and after.lanes[index].leader == if leaders.has(was.leader) { index } else { was.leader }
+    }
+}
+
+// Showing all of a cell's lanes settles it.
+proof fn showing_settles<Value: Owned + Copy, Update: Owned>(
+  before: Scheduler<Value, Update>,
+  after: Scheduler<Value, Update>,
+  leaders: [Size],
+  cell: Cell,
+) {
+  require cell.index < before.cells.size and are_gathered(before.cells, after.cells, leaders, none)
+  require every lane: Size {
+    if before.cells[cell.index].waits_in(lane) { leaders.has(lane) }
+  }
+
+  claim after.is_settled_from(before, cell)
+
+  prove every entry in before.history(cell) {
+    if entry.lane is some(lane) { before.cells[cell.index].waits_in(lane) }
+  }
+}
