@@ -7,13 +7,8 @@
 
 pub module
 
-part terms, scheduler/choosing, scheduler/versions
-part settling
-part scheduler/batches
-part scheduler/ranks
-part scheduler/dropping
-part scheduler/origins
-part scheduler/ties
+part scheduler/batches, scheduler/changes, scheduler/choosing, scheduler/dropping
+part scheduler/law_terms, scheduler/origins, scheduler/ranks, scheduler/ties, scheduler/versions
 
 import ./cell as cells
 import ./history { Entry, Rule, apply_update, in_issue_order, is_stale, replayed, without_stale }

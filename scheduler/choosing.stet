@@ -61,8 +61,6 @@ spec fn Scheduler.has_best_right(self, lane: Lane, now: MonotonicTime) -> Bool {
   }
 }
 
-// The laws in proved.stet can't read a Scheduler's fields, so they use these.
-
 // If a lane is paused, it's the one that goes next for as long as nothing is overdue.
 internal spec fn Scheduler.will_resume(self) -> Bool {
   if @paused is some(lane) {

@@ -1,9 +1,7 @@
-// The terms that the claims in deferred.stet are written in. None of this is compiled.
+// The laws in proved.stet can't read a Scheduler's fields, so they use these terms. None of this is
+// compiled.
 
 part of deferred
-
-// Every update that was filed to the cell and not dropped, in issue order.
-spec fn Scheduler.history(self, cell: Cell) -> [Entry<Update>] { @cells[cell.index].history() }
 
 internal spec fn Scheduler.waiting_count(self) -> Int { @waiting.size }
 
@@ -72,18 +70,6 @@ internal spec fn Scheduler.is_in_issue_order(self) -> Bool {
   }
 }
 
-// The two have the same cells, with the same first values and updates, shown or not.
-internal spec fn Scheduler.has_updates_of(self, other: Scheduler<Value, Update>) -> Bool {
-  identical(@rule, other.rule)
-    and @cells.size == other.cells.size
-    and every index, state in @cells {
-      was = other.cells[index]
-      identical(state.past.initial, was.past.initial)
-        and state.history().size == was.history().size
-        and every at, entry in state.history() { identical(entry.update, was.history()[at].update) }
-    }
-}
-
 // The same, apart from the other's updates that waited under this lane.
 internal spec fn Scheduler.has_all_but(self, other: Scheduler<Value, Update>, lane: Lane) -> Bool {
   identical(@rule, other.rule)
@@ -95,53 +81,4 @@ internal spec fn Scheduler.has_all_but(self, other: Scheduler<Value, Update>, la
         and state.history().size == left.size
         and every at, entry in state.history() { identical(entry.update, left[at].update) }
     }
-}
-
-// No cell has changed its value, its first value or its rule.
-spec fn shows_the_same<Value: Owned + Copy, Update: Owned>(
-  before: [cells.Cell<Value, Update>],
-  after: [cells.Cell<Value, Update>],
-) -> Bool {
-  after.size == before.size and every index, state in after {
-    identical(state.shown, before[index].shown) and identical(state.past, before[index].past)
-  }
-}
-
-// The same, though a cell may have retired more of its history.
-spec fn keeps_values<Value: Owned + Copy, Update: Owned>(
-  before: [cells.Cell<Value, Update>],
-  after: [cells.Cell<Value, Update>],
-) -> Bool {
-  after.size == before.size and every index, state in after {
-    identical(state.shown, before[index].shown)
-      and identical(state.past.initial, before[index].past.initial)
-      and identical(state.past.rule, before[index].past.rule)
-  }
-}
-
-spec fn are_moved<Value: Owned + Copy, Update: Owned>(
-  before: [cells.Cell<Value, Update>],
-  after: [cells.Cell<Value, Update>],
-  source: Size,
-  target: Size?,
-) -> Bool {
-  after.size == before.size
-    and every index, state in after { state.is_moved_from(before[index], source, target) }
-}
-
-spec fn are_partly_moved<Value: Owned + Copy, Update: Owned>(
-  before: [cells.Cell<Value, Update>],
-  after: [cells.Cell<Value, Update>],
-  done: [Cell],
-  source: Size,
-  target: Size?,
-) -> Bool {
-  after.size == before.size and every index, state in after {
-    if done.has(Cell { index }) {
-      state.is_moved_from(before[index], source, target)
-        and state.is_as_ready_as(before[index], source, target)
-    } else {
-      identical(state, before[index])
-    }
-  }
 }

@@ -1,0 +1,134 @@
+// The terms for what a call does to the cells, and what it leaves alone. None of this is compiled.
+
+part of deferred
+
+// Every update that was filed to the cell and not dropped, in issue order.
+spec fn Scheduler.history(self, cell: Cell) -> [Entry<Update>] { @cells[cell.index].history() }
+
+// No cell has changed its value, its first value or its rule.
+spec fn shows_the_same<Value: Owned + Copy, Update: Owned>(
+  before: [cells.Cell<Value, Update>],
+  after: [cells.Cell<Value, Update>],
+) -> Bool {
+  after.size == before.size and every index, state in after {
+    identical(state.shown, before[index].shown) and identical(state.past, before[index].past)
+  }
+}
+
+// The same, though a cell may have retired more of its history.
+spec fn keeps_values<Value: Owned + Copy, Update: Owned>(
+  before: [cells.Cell<Value, Update>],
+  after: [cells.Cell<Value, Update>],
+) -> Bool {
+  after.size == before.size and every index, state in after {
+    identical(state.shown, before[index].shown)
+      and identical(state.past.initial, before[index].past.initial)
+      and identical(state.past.rule, before[index].past.rule)
+  }
+}
+
+// The cells that didn't wait in this lane are untouched, along with any paused work in them.
+spec fn touches_only<Value: Owned + Copy, Update: Owned>(
+  before: [cells.Cell<Value, Update>],
+  after: [cells.Cell<Value, Update>],
+  lane: Size,
+) -> Bool {
+  opaque
+
+  after.size == before.size
+    and every index, was in before { was.waits_in(lane) or identical(after[index], was) }
+}
+
+// The two have the same cells, with the same first values and updates, shown or not.
+internal spec fn Scheduler.has_updates_of(self, other: Scheduler<Value, Update>) -> Bool {
+  identical(@rule, other.rule)
+    and @cells.size == other.cells.size
+    and every index, state in @cells {
+      was = other.cells[index]
+      identical(state.past.initial, was.past.initial)
+        and state.history().size == was.history().size
+        and every at, entry in state.history() { identical(entry.update, was.history()[at].update) }
+    }
+}
+
+// The cell has just the updates that it has in the other, and shows them all, in issue order.
+internal spec fn Scheduler.is_settled_from(
+  self,
+  other: Scheduler<Value, Update>,
+  cell: Cell,
+) -> Bool {
+  state = @cells.get(cell.index) else return false
+  was = other.cells.get(cell.index) else return false
+  all = state.history()
+  identical(state.past.rule, was.past.rule)
+    and identical(state.past.initial, was.past.initial)
+    and all.size == was.history().size
+    and (every at, entry in all {
+      entry.lane is none and identical(entry.update, was.history()[at].update)
+    })
+    and identical(state.shown, in_issue_order(state.past.rule, state.past.initial, all, all.size))
+}
+
+spec fn waits_in_any<Value: Owned + Copy, Update: Owned>(
+  state: cells.Cell<Value, Update>,
+  lanes: [Size],
+) -> Bool {
+  any lane in lanes { state.waits_in(lane) }
+}
+
+spec fn are_moved<Value: Owned + Copy, Update: Owned>(
+  before: [cells.Cell<Value, Update>],
+  after: [cells.Cell<Value, Update>],
+  source: Size,
+  target: Size?,
+) -> Bool {
+  after.size == before.size
+    and every index, state in after { state.is_moved_from(before[index], source, target) }
+}
+
+spec fn are_partly_moved<Value: Owned + Copy, Update: Owned>(
+  before: [cells.Cell<Value, Update>],
+  after: [cells.Cell<Value, Update>],
+  done: [Cell],
+  source: Size,
+  target: Size?,
+) -> Bool {
+  after.size == before.size and every index, state in after {
+    if done.has(Cell { index }) {
+      state.is_moved_from(before[index], source, target)
+        and state.is_as_ready_as(before[index], source, target)
+    } else {
+      identical(state, before[index])
+    }
+  }
+}
+
+// All that waited under the leaders now waits in the target, or has been shown if there's none. No
+// other update has changed, and the cells that had none of theirs are untouched.
+spec fn are_gathered<Value: Owned + Copy, Update: Owned>(
+  before: [cells.Cell<Value, Update>],
+  after: [cells.Cell<Value, Update>],
+  leaders: [Size],
+  target: Size?,
+) -> Bool {
+  after.size == before.size
+    and every index, state in after { is_gathered(before[index], state, leaders, target) }
+}
+
+spec fn is_gathered<Value: Owned + Copy, Update: Owned>(
+  was: cells.Cell<Value, Update>,
+  state: cells.Cell<Value, Update>,
+  leaders: [Size],
+  target: Size?,
+) -> Bool {
+  (waits_in_any(was, leaders) or identical(state, was))
+    and identical(state.past.rule, was.past.rule)
+    and identical(state.past.initial, was.past.initial)
+    and state.history().size == was.history().size
+    and every at, entry in was.history() {
+      identical(state.history()[at].update, entry.update)
+        and state.history()[at].origin == entry.origin
+        and state.history()[at].lane
+          == if entry.lane is some(lane) and leaders.has(lane) { target } else { entry.lane }
+    }
+}
