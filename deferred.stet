@@ -161,26 +161,6 @@ pub fn Scheduler.is_waiting(self, lane: Lane) -> Bool {
   @lanes[@leader_of(lane)].batch.rank is not none
 }
 
-fn Scheduler.check_cell(self, cell: Cell) {
-  if cell.index >= @cells.size { refuse(:unknown_cell) }
-}
-
-fn Scheduler.check_lane(self, lane: Lane) {
-  if lane.index >= @lanes.size { refuse(:unknown_lane) }
-}
-
-type Mistake = unknown_cell | unknown_lane | too_many_updates
-
-// The public calls use this in place of a `require`. An importer that has to prove its guards
-// couldn't prove one about private fields.
-fn refuse(mistake: Mistake) -> never {
-  match mistake {
-    :unknown_cell => panic("the cell is from another scheduler")
-    :unknown_lane => panic("the lane is from another scheduler")
-    :too_many_updates => panic("2^56 updates have been filed")
-  }
-}
-
 // Queues an update. Nothing is applied or shown until `work` or `settle` gets to its lane.
 pub fn Scheduler.file(edit self, cell: Cell, lane: Lane, take update: Update, now: MonotonicTime) {
   claim never panics except [refuse]
@@ -517,4 +497,24 @@ pub fn Scheduler.settle(edit self, cell: Cell, now: MonotonicTime) -> Version? {
   version = @show_together(needed)
   proof showing_settles(old self, self, needed, cell)
   version
+}
+
+fn Scheduler.check_cell(self, cell: Cell) {
+  if cell.index >= @cells.size { refuse(:unknown_cell) }
+}
+
+fn Scheduler.check_lane(self, lane: Lane) {
+  if lane.index >= @lanes.size { refuse(:unknown_lane) }
+}
+
+type Mistake = unknown_cell | unknown_lane | too_many_updates
+
+// The public calls use this in place of a `require`. An importer that has to prove its guards
+// couldn't prove one about private fields.
+fn refuse(mistake: Mistake) -> never {
+  match mistake {
+    :unknown_cell => panic("the cell is from another scheduler")
+    :unknown_lane => panic("the lane is from another scheduler")
+    :too_many_updates => panic("2^56 updates have been filed")
+  }
 }
