@@ -1,0 +1,255 @@
+// Where each lane's waiting updates are in a cell's queue, so that no call has to search all of it.
+
+part of cell
+
+// The part of the queue from a lane's first waiting update to its last.
+type Span { lane: Size, start: Size, end: Size }
+
+fn Cell.span_of(self, lane: Size) -> Span {
+  proved require @waits_in(lane)
+  claim result.lane == lane and result.covers(@queue) and @spans.has(result)
+
+  @spans.first_where(span => span.lane == lane) else panic("the lane has an update in this cell")
+}
+
+// Widens the lane's span to cover this one, or adds it if the lane has none. Returns what it had.
+fn add_span(edit spans: List<Span>, span: Span) -> Span? {
+  proved require have_own_lanes(spans)
+  claim has_added(old spans, spans, span)
+  claim result == (old spans).first_where(other => other.lane == span.lane)
+
+  index = spans.find_where(other => other.lane == span.lane) else {
+    spans.push(span)
+    return none
+  }
+
+  known = spans[index]
+  spans[index] = Span { ..span, start: min(known.start, span.start), end: max(known.end, span.end) }
+  known
+}
+
+// The lane's span, if it has any updates left. They're all known to be within the range.
+fn find_span<Update: Owned>(queue: [Entry<Update>], lane: Size, start: Size, end: Size) -> Span? {
+  proved require start <= end <= queue.size
+  proved require every i in 0..queue.size {
+    if queue[i].lane == lane { start <= i < end }
+  }
+
+  claim if result is some(span) {
+    span.lane == lane and span.covers(queue)
+  } else {
+    every entry in queue { entry.lane != lane }
+  }
+
+  first = try queue[start..end].find_where(entry => entry.lane == lane)
+  last = try queue[start..end].find_last_where(entry => entry.lane == lane)
+  Span { lane, start: start + first, end: start + last + 1 }
+}
+
+// Where the lane's first update from this position on is.
+fn Span.first_from<Update: Owned>(self, queue: [Entry<Update>], at: Size) -> Size? {
+  proved require @covers(queue)
+  claim if result is some(first) {
+    at <= first < queue.size and queue[first].lane == @lane
+  } else {
+    @end <= at
+  }
+
+  claim every i in at..(result else queue.size) { queue[i].lane != @lane }
+
+  if at >= @end { return none }
+  from = max(at, @start)
+  from + try queue[from..@end].find_where(entry => entry.lane == @lane)
+}
+
+// Where the lane's updates before this position end, or the position itself if there are none.
+fn Span.end_before<Update: Owned>(self, queue: [Entry<Update>], at: Size) -> Size {
+  proved require @covers(queue) and are_skips_true(queue) and at <= queue.size
+  claim min(at, @start) <= result <= at and every i in result..at { queue[i].lane != @lane }
+
+  if at <= @start { return at }
+  next = @first_from(queue, at) else return @end
+  last = queue[..next - queue[next].skip].find_last_where(entry => entry.lane == @lane)
+  (last else panic("the span starts with one of its lane's updates")) + 1
+}
+
+// Moves the spans forward, once `count` entries have left the front of the queue.
+fn shift(edit spans: List<Span>, count: Size) {
+  spec kept = spans
+  for done, edit span in spans {
+    // Just the spans that are done have moved.
+    invariant every i in 0..kept.size {
+      moved = if i < done { count } else { 0 }
+      spans[i].lane == kept[i].lane
+        and spans[i].start == kept[i].start - moved
+        and spans[i].end == kept[i].end - moved
+    }
+
+    span.start -= count
+    span.end -= count
+  }
+}
+
+fn close_up(edit spans: List<Span>, gaps: [Size]) {
+  proved require every span in spans {
+    gaps_before(span.start, gaps) <= span.start and gaps_before(span.end, gaps) <= span.end
+  }
+
+  claim spans.size == old spans.size
+    and every i, was in old spans { spans[i].is_closed_up(was, gaps) }
+
+  for edit span in spans {
+    span.start = closed_up(span.start, gaps)
+    span.end = closed_up(span.end, gaps)
+  }
+}
+
+spec fn Span.covers<Update: Owned>(self, queue: [Entry<Update>]) -> Bool {
+  @start < @end <= queue.size
+    and queue[@start].lane == @lane
+    and queue[@end - 1].lane == @lane
+    and every i in 0..queue.size {
+      if queue[i].lane == @lane { @start <= i < @end }
+    }
+}
+
+spec fn have_own_lanes(spans: [Span]) -> Bool {
+  every j in 0..spans.size {
+    every i in 0..j { spans[i].lane != spans[j].lane }
+  }
+}
+
+// Each lane that has an update waiting has one span, and no other lane has any.
+spec fn are_spans_of<Update: Owned>(spans: [Span], queue: [Entry<Update>]) -> Bool {
+  (every span in spans { span.covers(queue) }) and have_own_lanes(spans) and every entry in queue {
+    if entry.lane is some(lane) {
+      any span in spans { span.lane == lane }
+    }
+  }
+}
+
+// The spans are right for every lane but this one, which has none.
+spec fn are_other_spans<Update: Owned>(spans: [Span], queue: [Entry<Update>], lane: Size) -> Bool {
+  (every span in spans { span.lane != lane and span.covers(queue) })
+    and have_own_lanes(spans)
+    and every entry in queue {
+      if entry.lane is some(other) and other != lane {
+        any span in spans { span.lane == other }
+      }
+    }
+}
+
+// The lane's span has been widened to cover this one, or this one added if it had none.
+spec fn has_added(before: [Span], after: [Span], span: Span) -> Bool {
+  if every was in before { was.lane != span.lane } { return after == before + [span] }
+  after.size == before.size and every i, was in before {
+    after[i]
+      == if was.lane == span.lane {
+        Span { ..was, start: min(was.start, span.start), end: max(was.end, span.end) }
+      } else {
+        was
+      }
+  }
+}
+
+spec fn Span.is_closed_up(self, was: Span, gaps: [Size]) -> Bool {
+  @lane == was.lane
+    and @start == was.start - gaps_before(was.start, gaps)
+    and @end == was.end - gaps_before(was.end, gaps)
+}
+
+// Once a lane's entries have moved to the target, adding its span to the target's fits the queue.
+proof fn spans_join<Update: Owned>(
+  others: [Span],
+  moved: Span,
+  spans: [Span],
+  before: [Entry<Update>],
+  after: [Entry<Update>],
+  target: Size,
+) {
+  require are_other_spans(others, before, moved.lane) and moved.covers(before)
+  require is_relabeled(before, after, moved.lane, target)
+  require has_added(others, spans, Span { ..moved, lane: target })
+  claim are_spans_of(spans, after)
+}
+
+// Spans that are shifted still fit the queue, once the shown entries at its front are gone.
+proof fn spans_shift<Update: Owned>(
+  spans: [Span],
+  moved: [Span],
+  queue: [Entry<Update>],
+  rest: [Entry<Update>],
+  count: Size,
+) {
+  require are_spans_of(spans, queue) and count <= queue.size and identical(rest, queue[count..])
+  require every i in 0..count { queue[i].lane is none }
+  require moved.size == spans.size and every i, was in spans {
+    moved[i].lane == was.lane
+      and moved[i].start == was.start - count
+      and moved[i].end == was.end - count
+  }
+
+  claim are_spans_of(moved, rest)
+}
+
+// A lane that loses nothing still has a span, whose ends move with their entries.
+proof fn Span.survives<Update: Owned>(
+  self,
+  moved: Span,
+  queue: [Entry<Update>],
+  origin: Size,
+  end: Int,
+) {
+  require @covers(queue),
+    every entry in queue { entry.lane != @lane or not is_stale(entry, origin) }
+  require moved.lane == @lane,
+    moved.start == place(queue, origin, end, @start),
+    moved.end == place(queue, origin, end, @end)
+  claim moved.covers(stale.kept(queue, origin, end, queue.size))
+
+  stale.keeps_range(queue, origin, end, @lane, @start, @end)
+}
+
+proof fn spans_survive<Update: Owned>(
+  spans: [Span],
+  moved: [Span],
+  queue: [Entry<Update>],
+  lane: Size,
+  origin: Size,
+  end: Int,
+) {
+  require are_other_spans(spans, queue, lane),
+    every entry in queue {
+      if is_stale(entry, origin) { entry.lane == lane }
+    }
+
+  require moved.size == spans.size and every i, was in spans {
+    moved[i].lane == was.lane
+      and moved[i].start == place(queue, origin, end, was.start)
+      and moved[i].end == place(queue, origin, end, was.end)
+  }
+
+  spec after = stale.kept(queue, origin, end, queue.size)
+  claim are_other_spans(moved, after, lane)
+
+  prove every i in 0..spans.size { moved[i].covers(after) } by {
+    spans[i].survives(moved[i], queue, origin, end)
+  }
+}
+
+proof fn completes_spans<Update: Owned>(
+  others: [Span],
+  own: Span?,
+  spans: [Span],
+  queue: [Entry<Update>],
+  lane: Size,
+) {
+  require are_other_spans(others, queue, lane)
+  require if own is some(span) {
+    span.lane == lane and span.covers(queue) and spans == others + [span]
+  } else {
+    spans == others and every entry in queue { entry.lane != lane }
+  }
+
+  claim are_spans_of(spans, queue)
+}
