@@ -5,7 +5,7 @@
 // release would have to prove much of the package again. One that has a claim does so anyway, so
 // run slow/importers.sh after you change a proof.
 
-part cell/spans
+part cell/spans, cell/drafts, cell/moving
 
 import ./history {
   Rule, Entry, applied, apply_update, differ_only_in_skips, is_included, is_relabeled, is_stale,
@@ -16,22 +16,6 @@ import ./stale { are_marks_true, closed_up, gaps_before, place }
 
 // A cell may keep room for this many entries, so that a keystroke doesn't have to allocate.
 const spare_room = 8
-
-// A working version, which has the updates that are already shown and those of one lane.
-type Draft<Value: Owned> {
-  lane: Size,
-
-  // `value` accounts for the queue up to `at`, and the draft is ready when that reaches `end`.
-  value: Value,
-  at: Size,
-  end: Size,
-
-  // How many entries come before the first that was skipped. Showing the draft retires those.
-  settled: Size = 0,
-
-  // The value after just those entries, if there are some and a later one was skipped.
-  next_base: Value? = none,
-}
 
 // What only proofs remember of a cell.
 pub spec data Past<Value: Owned + Copy, Update: Owned> {
@@ -125,13 +109,6 @@ pub fn Cell.has_waiting(self, lane: Size, origin: Size) -> Bool {
   false
 }
 
-// The lane whose draft is ready to be shown, if there is one.
-pub fn Cell.ready_lane(self) -> Size? {
-  claim if result is some(lane) { @waits_in(lane) }
-
-  if @draft is some(draft) and draft.at == draft.end { draft.lane } else { none }
-}
-
 pub fn Cell.file(edit self, lane: Size, origin: Size, take update: Update) {
   claim identical(@history(), (old self).history() + [Entry { update: old update, lane, origin }])
   claim every other: Size {
@@ -157,155 +134,6 @@ pub fn Cell.file(edit self, lane: Size, origin: Size, take update: Update) {
       @past.same_value(old @queue, draft.lane, @queue, draft.lane, draft.settled)
     }
   }
-}
-
-// Moves all that waits in one lane to another. A draft for either is kept, unless it has skipped
-// an update of the other's.
-internal fn Cell.move(edit self, source: Size, target: Size) {
-  require source != target
-  proved require @waits_in(source)
-  claim @is_moved_from(old self, source, target)
-  claim @is_as_ready_as(old self, source, target)
-  claim @keeps_work_of(old self, source, target, target)
-  claim (@ready_lane() == target)
-    == ((old self).ready_lane() == source and not (old self).waits_in(target))
-
-  span = @span_of(source)
-  if edit @draft is some(draft) and (draft.lane == source or draft.lane == target) {
-    other = if draft.lane == source { target } else { source }
-    joining = @spans.first_where(known => known.lane == other)
-    if joining is some(skipped) and skipped.start < draft.at {
-      @draft = none
-    } else {
-      draft.lane = target
-      if joining is some(ahead) { draft.end = max(draft.end, ahead.end) }
-    }
-  }
-
-  @spans.retain(other => other.lane != source)
-  spec others = @spans
-  if add_span(edit @spans, Span { ..span, lane: target }) is some(joined) {
-    join(edit @queue, span, joined)
-  } else {
-    relabel(edit @queue, span, target)
-  }
-
-  proof {
-    spans_join(others, span, @spans, old @queue, @queue, target)
-    @past.same_value(old @queue, none, @queue, none, @queue.size)
-    @past.same_value(old @queue, none, @queue, none, 0)
-    if @draft is some(draft) and old @draft is some(was) {
-      @past.same_value(old @queue, was.lane, @queue, draft.lane, draft.at)
-      @past.same_value(old @queue, was.lane, @queue, draft.lane, draft.settled)
-    }
-  }
-}
-
-// Moves the updates that wait in one span's lane to the other's.
-fn join<Update: Owned>(edit queue: List<Entry<Update>>, source: Span, target: Span) {
-  proved require source.covers(queue) and target.covers(queue) and source.lane != target.lane
-  proved require are_skips_true(queue)
-  claim is_relabeled(old queue, queue, source.lane, target.lane) and are_skips_true(queue)
-
-  after = target.end_before(queue, source.start)
-  next = target.first_from(queue, source.end)
-  _ = skips.gather(edit queue, source.lane, target.lane, after, source.start, source.end)
-  if next is some(at) { queue[at].skip = skips.over(at - source.end) }
-}
-
-// Changes the lane of every update that waits in the span's lane.
-fn relabel<Update: Owned>(edit queue: List<Entry<Update>>, span: Span, lane: Size?) {
-  proved require span.covers(queue)
-  claim is_relabeled(old queue, queue, span.lane, lane)
-
-  for at in span.start..span.end {
-    if queue[at].lane == span.lane { queue[at].lane = lane }
-  }
-}
-
-// Applies one update to the lane's draft. If the draft is another lane's, it's replaced.
-internal fn Cell.step(edit self, lane: Size, rule: Rule<Value, Update>) {
-  require @ready_lane() != lane
-  proved require identical(rule, @past.rule) and @waits_in(lane)
-  claim @looks_like(old self)
-  claim @ready_lane() is none or @ready_lane() == lane
-  claim @steps_left(lane) < (old self).steps_left(lane) and apply_update.calls.size == 1
-
-  if @draft?.lane != lane { @draft = @new_draft(lane) }
-  edit draft = @draft else panic("the cell has just been given a draft")
-  draft.advance(@queue, rule, @past)
-}
-
-fn Cell.new_draft(self, lane: Size) -> Draft<Value> {
-  proved require @waits_in(lane)
-  claim result.lane == lane and result.at < result.end and result.is_sound(@past, @queue)
-  claim if @draft?.lane != lane { @queue.size - result.at <= @steps_left(lane) }
-
-  span = @span_of(lane)
-
-  // If nothing has overtaken the lane, its updates can go on top of what's shown. That keeps the
-  // cost of a keystroke the same however many came before it.
-  if span.start >= @shown_end {
-    proof {
-      @past.skip_to(@queue, span.start, @queue.size, none)
-      @past.same_value(@queue, none, @queue, lane, span.start)
-    }
-
-    return Draft { lane, value: @shown, at: span.start, end: span.end }
-  }
-
-  base = @base else panic("a cell keeps its base while its queue has a shown update")
-  proof @past.same_value(@queue, none, @queue, lane, 0)
-  Draft { lane, value: base, at: 0, end: max(span.end, @shown_end) }
-}
-
-// Skips the updates that wait in other lanes, and applies the next one.
-fn Draft.advance<Value: Owned + Copy, Update: Owned>(
-  edit self,
-  queue: [Entry<Update>],
-  rule: Rule<Value, Update>,
-  past: ProofOnly<Past<Value, Update>>,
-) {
-  proved require identical(rule, past.rule) and @is_sound(past, queue) and @at < @end
-  claim @is_sound(past, queue)
-  claim @lane == old @lane and @at > old @at and apply_update.calls.size == 1
-
-  // This stops in time, since the entry just before `end` is always one that the draft includes.
-  while queue[@at].lane is some(other) and other != @lane {
-    invariant @is_sound(past, queue) and old @at <= @at < @end
-
-    proof past.one_more(queue, @at, @lane)
-    if 0 < @settled == @at { @next_base = @value }
-    @at += 1
-  }
-
-  proof past.one_more(queue, @at, @lane)
-  apply_update(rule, edit @value, queue[@at].update)
-  if @settled == @at { @settled += 1 }
-  @at += 1
-}
-
-// Makes the lane's draft the value that's shown.
-pub fn Cell.show(edit self, lane: Size) {
-  require @ready_lane() == lane
-  claim @is_moved_from(old self, lane, none) and @ready_lane() is none
-
-  Draft { value, end, settled, next_base, .. } = @draft.take() else panic("the draft is ready")
-  relabel(edit @queue, @span_of(lane), none)
-  proof {
-    @past.skip_to(old @queue, end, @queue.size, lane)
-    @past.same_value(old @queue, lane, @queue, none, @queue.size)
-    @past.same_value(old @queue, lane, @queue, none, settled)
-    @past.same_value(old @queue, none, @queue, none, 0)
-  }
-
-  previous = replace(edit @shown, value)
-  if @base is none { @base = previous }
-  @shown_end = end
-  @spans.retain(other => other.lane != lane)
-  prove are_other_spans(@spans, old @queue, lane)
-  prove are_spans_of(@spans, @queue)
-  if settled > 0 { @retire(settled, next_base) }
 }
 
 // Lets go of the first `count` entries, which have all been shown. `base` is the value after them,
@@ -349,12 +177,6 @@ inline fn Cell.give_back_room(edit self, size_before: Size) {
     @spans.shrink_to_fit()
     @longest = @queue.size
   }
-}
-
-pub fn Cell.discard_draft(edit self) {
-  claim @looks_like(old self) and not @has_draft()
-
-  @draft = none
 }
 
 // Drops the waiting updates that were filed under `origin`, all of which wait in `lane`. If the
@@ -465,8 +287,6 @@ fn Cell.retire_shown(edit self) {
   if @shown_end > 0 and @spans.all(span => span.start >= @shown_end) { @retire(@shown_end, none) }
 }
 
-pub spec fn Cell.has_draft(self) -> Bool { @draft is not none }
-
 // An update that was filed under this lane is waiting here.
 pub spec fn Cell.waits_under(self, origin: Size) -> Bool {
   any entry in @history() { is_stale(entry, origin) }
@@ -505,93 +325,9 @@ pub spec fn Cell.waits_in(self, lane: Size) -> Bool {
   any span in @spans { span.lane == lane }
 }
 
-// The lane has updates here that its draft hasn't got to.
-pub spec fn Cell.is_unready_in(self, lane: Size) -> Bool {
-  @waits_in(lane) and @ready_lane() != lane
-}
-
-// The lane's draft will be ready in at most this many steps, unless another lane's replaces it.
-pub spec fn Cell.steps_left(self, lane: Size) -> Int {
-  claim 0 <= result <= @queue.size
-  claim if @is_unready_in(lane) { result > 0 }
-
-  span = @spans.first_where(other => other.lane == lane) else return 0
-  if @draft is some(draft) and draft.lane == lane { return @queue.size - draft.at }
-  @queue.size - if span.start >= @shown_end { span.start } else { 0 }
-}
-
-// All that waited in the source lane now waits in the target, or has been shown if there's none.
-pub spec fn Cell.is_moved_from(
-  self,
-  before: Cell<Value, Update>,
-  source: Size,
-  target: Size?,
-) -> Bool {
-  is_relabeled(before.history(), @history(), source, target)
-    and identical(@past.rule, before.past.rule)
-    and identical(@past.initial, before.past.initial)
-    and (target is none or identical(@shown, before.shown))
-    and every lane: Size {
-      @waits_in(lane)
-        == (lane != source and before.waits_in(lane) or target == lane and before.waits_in(source))
-    }
-}
-
-// Every lane but these two is ready if it was before, and not otherwise.
-pub spec fn Cell.is_as_ready_as(self, before: Cell<Value, Update>, a: Size, b: Size?) -> Bool {
-  was = before.ready_lane()
-  @ready_lane() == was or (@ready_lane() is none or @ready_lane() == b) and (was == a or was == b)
-}
-
-// Now that lanes `a` and `b` both wait in `joint`, any draft is just where it was, unless it's one
-// of theirs and has skipped an update of the other's.
-pub spec fn Cell.keeps_work_of(
-  self,
-  before: Cell<Value, Update>,
-  a: Size,
-  b: Size,
-  joint: Size,
-) -> Bool {
-  opaque
-
-  claim if identical(self, before) and b == joint and (a == b or not @waits_in(a)) { result }
-
-  was = before.draft else return true
-  is_joined = was.lane == a or was.lane == b
-  other = if was.lane == a { b } else { a }
-  is_joined and (any at, entry in before.queue { at < was.at and entry.lane == other })
-    or @draft is some(draft)
-      and draft.lane == (if is_joined { joint } else { was.lane })
-      and draft.at == was.at
-      and identical(draft.value, was.value)
-}
-
-// The two are alike, apart from any working version.
-pub spec fn Cell.looks_like(self, other: Cell<Value, Update>) -> Bool {
-  identical(@shown, other.shown)
-    and identical(@past, other.past)
-    and identical(@queue, other.queue)
-    and @spans == other.spans
-}
-
 // The value in a lane's version, after what was retired and the first `count` entries of the queue.
 spec fn Past.value_after(self, queue: [Entry<Update>], count: Int, lane: Size?) -> Value {
   replayed(@rule, @initial, @retired + queue, @retired.size + count, lane)
-}
-
-spec fn Draft.is_sound<Value: Owned + Copy, Update: Owned>(
-  self,
-  past: Past<Value, Update>,
-  queue: [Entry<Update>],
-) -> Bool {
-  @settled <= @at <= @end <= queue.size
-    and @end > 0
-    and is_included(queue[@end - 1], @lane)
-    and (every i in 0..@settled { is_included(queue[i], @lane) })
-    and (every i in @end..queue.size { not is_included(queue[i], @lane) })
-    and identical(@value, past.value_after(queue, @at, @lane))
-    and (@next_base is not none) == (0 < @settled < @at)
-    and if @next_base is some(base) { identical(base, past.value_after(queue, @settled, @lane)) }
 }
 
 // Two versions that include the same updates from the queue have the same value.

@@ -1,0 +1,157 @@
+// A cell's working version: building it an update at a time, and showing it.
+
+part of cell
+
+// A working version, which has the updates that are already shown and those of one lane.
+type Draft<Value: Owned> {
+  lane: Size,
+
+  // `value` accounts for the queue up to `at`, and the draft is ready when that reaches `end`.
+  value: Value,
+  at: Size,
+  end: Size,
+
+  // How many entries come before the first that was skipped. Showing the draft retires those.
+  settled: Size = 0,
+
+  // The value after just those entries, if there are some and a later one was skipped.
+  next_base: Value? = none,
+}
+
+// The lane whose draft is ready to be shown, if there is one.
+pub fn Cell.ready_lane(self) -> Size? {
+  claim if result is some(lane) { @waits_in(lane) }
+
+  if @draft is some(draft) and draft.at == draft.end { draft.lane } else { none }
+}
+
+// Applies one update to the lane's draft. If the draft is another lane's, it's replaced.
+internal fn Cell.step(edit self, lane: Size, rule: Rule<Value, Update>) {
+  require @ready_lane() != lane
+  proved require identical(rule, @past.rule) and @waits_in(lane)
+  claim @looks_like(old self)
+  claim @ready_lane() is none or @ready_lane() == lane
+  claim @steps_left(lane) < (old self).steps_left(lane) and apply_update.calls.size == 1
+
+  if @draft?.lane != lane { @draft = @new_draft(lane) }
+  edit draft = @draft else panic("the cell has just been given a draft")
+  draft.advance(@queue, rule, @past)
+}
+
+fn Cell.new_draft(self, lane: Size) -> Draft<Value> {
+  proved require @waits_in(lane)
+  claim result.lane == lane and result.at < result.end and result.is_sound(@past, @queue)
+  claim if @draft?.lane != lane { @queue.size - result.at <= @steps_left(lane) }
+
+  span = @span_of(lane)
+
+  // If nothing has overtaken the lane, its updates can go on top of what's shown. That keeps the
+  // cost of a keystroke the same however many came before it.
+  if span.start >= @shown_end {
+    proof {
+      @past.skip_to(@queue, span.start, @queue.size, none)
+      @past.same_value(@queue, none, @queue, lane, span.start)
+    }
+
+    return Draft { lane, value: @shown, at: span.start, end: span.end }
+  }
+
+  base = @base else panic("a cell keeps its base while its queue has a shown update")
+  proof @past.same_value(@queue, none, @queue, lane, 0)
+  Draft { lane, value: base, at: 0, end: max(span.end, @shown_end) }
+}
+
+// Skips the updates that wait in other lanes, and applies the next one.
+fn Draft.advance<Value: Owned + Copy, Update: Owned>(
+  edit self,
+  queue: [Entry<Update>],
+  rule: Rule<Value, Update>,
+  past: ProofOnly<Past<Value, Update>>,
+) {
+  proved require identical(rule, past.rule) and @is_sound(past, queue) and @at < @end
+  claim @is_sound(past, queue)
+  claim @lane == old @lane and @at > old @at and apply_update.calls.size == 1
+
+  // This stops in time, since the entry just before `end` is always one that the draft includes.
+  while queue[@at].lane is some(other) and other != @lane {
+    invariant @is_sound(past, queue) and old @at <= @at < @end
+
+    proof past.one_more(queue, @at, @lane)
+    if 0 < @settled == @at { @next_base = @value }
+    @at += 1
+  }
+
+  proof past.one_more(queue, @at, @lane)
+  apply_update(rule, edit @value, queue[@at].update)
+  if @settled == @at { @settled += 1 }
+  @at += 1
+}
+
+// Makes the lane's draft the value that's shown.
+pub fn Cell.show(edit self, lane: Size) {
+  require @ready_lane() == lane
+  claim @is_moved_from(old self, lane, none) and @ready_lane() is none
+
+  Draft { value, end, settled, next_base, .. } = @draft.take() else panic("the draft is ready")
+  relabel(edit @queue, @span_of(lane), none)
+  proof {
+    @past.skip_to(old @queue, end, @queue.size, lane)
+    @past.same_value(old @queue, lane, @queue, none, @queue.size)
+    @past.same_value(old @queue, lane, @queue, none, settled)
+    @past.same_value(old @queue, none, @queue, none, 0)
+  }
+
+  previous = replace(edit @shown, value)
+  if @base is none { @base = previous }
+  @shown_end = end
+  @spans.retain(other => other.lane != lane)
+  prove are_other_spans(@spans, old @queue, lane)
+  prove are_spans_of(@spans, @queue)
+  if settled > 0 { @retire(settled, next_base) }
+}
+
+pub fn Cell.discard_draft(edit self) {
+  claim @looks_like(old self) and not @has_draft()
+
+  @draft = none
+}
+
+pub spec fn Cell.has_draft(self) -> Bool { @draft is not none }
+
+// The lane has updates here that its draft hasn't got to.
+pub spec fn Cell.is_unready_in(self, lane: Size) -> Bool {
+  @waits_in(lane) and @ready_lane() != lane
+}
+
+// The lane's draft will be ready in at most this many steps, unless another lane's replaces it.
+pub spec fn Cell.steps_left(self, lane: Size) -> Int {
+  claim 0 <= result <= @queue.size
+  claim if @is_unready_in(lane) { result > 0 }
+
+  span = @spans.first_where(other => other.lane == lane) else return 0
+  if @draft is some(draft) and draft.lane == lane { return @queue.size - draft.at }
+  @queue.size - if span.start >= @shown_end { span.start } else { 0 }
+}
+
+// The two are alike, apart from any working version.
+pub spec fn Cell.looks_like(self, other: Cell<Value, Update>) -> Bool {
+  identical(@shown, other.shown)
+    and identical(@past, other.past)
+    and identical(@queue, other.queue)
+    and @spans == other.spans
+}
+
+spec fn Draft.is_sound<Value: Owned + Copy, Update: Owned>(
+  self,
+  past: Past<Value, Update>,
+  queue: [Entry<Update>],
+) -> Bool {
+  @settled <= @at <= @end <= queue.size
+    and @end > 0
+    and is_included(queue[@end - 1], @lane)
+    and (every i in 0..@settled { is_included(queue[i], @lane) })
+    and (every i in @end..queue.size { not is_included(queue[i], @lane) })
+    and identical(@value, past.value_after(queue, @at, @lane))
+    and (@next_base is not none) == (0 < @settled < @at)
+    and if @next_base is some(base) { identical(base, past.value_after(queue, @settled, @lane)) }
+}
