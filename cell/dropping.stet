@@ -1,0 +1,165 @@
+// What replacing and withdrawing do in a cell. stale.stet takes the entries out of the queue.
+
+part of cell
+
+// Whether any of the updates that wait in `lane` was filed under `origin`.
+pub fn Cell.has_waiting(self, lane: Size, origin: Size) -> Bool {
+  claim if @has_all_in(lane, origin) { result == @waits_under(origin) }
+
+  span = @spans.first_where(other => other.lane == lane) else return false
+  var at: Int = span.end - 1
+  while at >= span.start {
+    invariant at < span.end and every i, entry in @queue {
+      if i > at and entry.lane == lane { entry.origin != origin }
+    }
+
+    decreases at
+
+    stop =
+      @queue[span.start..=at].find_last_where(entry => entry.origin == origin or entry.skip > 0)
+    at = span.start + (stop else return false)
+    if @queue[at].waits_under(origin) { return true }
+    at = skips.previous(@queue, lane, at)
+  }
+
+  false
+}
+
+// Drops the waiting updates that were filed under `origin`, all of which wait in `lane`. If the
+// newest one is a replacement for the others, it stays.
+internal fn Cell.drop(edit self, lane: Size, origin: Size, is_replacing: Bool) {
+  proved require @waits_in(lane) and not @has_draft() and @has_all_in(lane, origin)
+  proved require if is_replacing {
+    @history().last() is some(newest) and is_stale(newest, origin)
+  }
+
+  spec before = (old self).history()
+  claim if is_replacing {
+    newest = Entry { ..before[before.size - 1], has_replaced: true }
+    identical(@history(), without_stale(before[..before.size - 1], origin) + [newest])
+  } else {
+    identical(@history(), without_stale(before, origin))
+  }
+
+  claim @has_lost_only_in(old self, lane) and if is_replacing { @waits_in(lane) }
+
+  size = @queue.size
+  end = if is_replacing { size - 1 } else { size }
+  @remove(lane, origin, end)
+  spec searched = @past.retired + (old @queue)[..end]
+  spec left = without_stale(before[..searched.size], origin)
+  proof {
+    stale.keeps_retired(@past.retired, (old @queue)[..end], origin)
+    stale.ignores_skips(searched, origin)
+    history.is_without_skips(searched, before[..searched.size])
+  }
+
+  if is_replacing { @mark_newest() }
+  proof history.is_without_skips(without_stale(searched, origin), @history()[..left.size])
+  @retire_shown()
+  @give_back_room(size)
+}
+
+// Removes the entries before `end` that wait under `origin`.
+fn Cell.remove(edit self, lane: Size, origin: Size, end: Size) {
+  proved require @waits_in(lane) and not @has_draft() and @has_all_in(lane, origin)
+  proved require end <= @queue.size <= end + 1
+  spec before = old @queue
+  claim differ_only_in_skips(@queue, without_stale(before[..end], origin) + before[end..])
+  claim identical(@past, old @past) and @has_lost_only_in(old self, lane)
+
+  // Nothing that has to go is outside the lane's span.
+  prove every i in 0..before.size {
+    before[i].lane == @history()[@past.retired.size + i].lane
+      and if is_stale(before[i], origin) { before[i].lane == lane }
+  }
+
+  span = @span_of(lane)
+  start = stale.oldest(@queue, lane, span.start, span.end, origin) else return
+  after = span.end_before(@queue, start)
+  gaps = stale.remove_waiting(edit @queue, start, end, origin)
+  @spans.retain(other => other.lane != lane)
+  spec others = @spans
+  prove are_other_spans(others, before, lane)
+  close_up(edit @spans, gaps)
+  spec moved = @spans
+  @shown_end = closed_up(@shown_end, gaps)
+  proof {
+    stale.keeps_start(before, origin, end, start)
+    stale.keeps_range(before, origin, end, lane, span.start, span.end)
+  }
+
+  left_end = skips.gather(edit @queue, lane, lane, after, start, closed_up(span.end, gaps))
+  left = find_span(@queue, lane, span.start, left_end)
+  if left is some(narrowed) { @spans.push(narrowed) }
+
+  proof {
+    stale.kept_is_filtered(before, origin, end, before.size)
+    stale.keeps_marks(before, origin, end)
+    @past.survives(before, origin, end, old @shown_end)
+    spans_survive(others, moved, before, lane, origin, end)
+    spec after_gaps = stale.kept(before, origin, end, before.size)
+    @past.same_value(after_gaps, none, @queue, none, @queue.size)
+    @past.same_value(after_gaps, none, @queue, none, 0)
+    completes_spans(moved, left, @spans, @queue, lane)
+  }
+}
+
+fn Cell.mark_newest(edit self) {
+  proved require @queue.last() is some(newest)
+    and not @has_draft()
+    and every i in 0..@queue.size - 1 { not is_stale(@queue[i], newest.origin) }
+  spec last = old @queue.size - 1
+  claim identical(
+    @queue,
+    (old @queue)[..last] + [Entry { ..(old @queue)[last], has_replaced: true }],
+  )
+  claim identical(@past, old @past)
+    and identical(@shown, old @shown)
+    and @spans == old @spans
+    and not @has_draft()
+
+  @queue[@queue.size - 1].has_replaced = true
+}
+
+// An update that was filed under this lane is waiting here.
+pub spec fn Cell.waits_under(self, origin: Size) -> Bool {
+  any entry in @history() { is_stale(entry, origin) }
+}
+
+// Every waiting update that was filed under `origin` waits in `lane`.
+pub spec fn Cell.has_all_in(self, lane: Size, origin: Size) -> Bool {
+  every entry in @history() {
+    if is_stale(entry, origin) { entry.lane == lane }
+  }
+}
+
+// The cell shows the same value, has no draft, and waits in the same lanes, apart from this one.
+pub spec fn Cell.has_lost_only_in(self, before: Cell<Value, Update>, lane: Size) -> Bool {
+  identical(@shown, before.shown)
+    and identical(@past.rule, before.past.rule)
+    and identical(@past.initial, before.past.initial)
+    and not @has_draft()
+    and every other: Size { other == lane or @waits_in(other) == before.waits_in(other) }
+}
+
+// Dropping waiting updates changes neither the base nor what's shown, and the shown entries still
+// end where `shown_end` goes.
+proof fn Past.survives(self, queue: [Entry<Update>], origin: Size, end: Int, shown_end: Int) {
+  require 0 <= shown_end <= queue.size,
+    every i in shown_end..queue.size { queue[i].lane is not none }
+  require shown_end == 0 or queue[shown_end - 1].lane is none
+
+  spec after = stale.kept(queue, origin, end, queue.size)
+  spec new_end = place(queue, origin, end, shown_end)
+  claim identical(@value_after(after, 0, none), @value_after(queue, 0, none))
+  claim identical(@value_after(after, after.size, none), @value_after(queue, queue.size, none))
+  claim new_end <= after.size and every i in new_end..after.size { after[i].lane is not none }
+  claim if shown_end == 0 { new_end == 0 } else { new_end > 0 and after[new_end - 1].lane is none }
+
+  stale.keeps_shown(@rule, @initial, @retired, queue, origin, end, queue.size)
+  stale.keeps_range(queue, origin, end, none, 0, shown_end)
+  if shown_end > 0 {
+    stale.keeps_entry(queue, origin, end, shown_end - 1, queue.size)
+  }
+}
