@@ -14,7 +14,7 @@ import ./history {
 import ./skips { are_skips_true }
 import ./stale { are_marks_true, closed_up, gaps_before, place }
 
-pub type Cell<Value: Owned + Copy, Update: Owned> {
+pub type CellState<Value: Owned + Copy, Update: Owned> {
   pub readonly shown: Value,
 
   // Every update that may still have to be applied, in issue order. Those that were shown out of
@@ -48,33 +48,36 @@ pub type Cell<Value: Owned + Copy, Update: Owned> {
     draft.is_sound(@past, @queue) and any span in @spans { span.lane == draft.lane }
   }
 
-pub fn Cell.new(take initial: Value, rule: ProofOnly<Rule<Value, Update>>) -> Cell<Value, Update> {
+pub fn CellState.new(
+  take initial: Value,
+  rule: ProofOnly<Rule<Value, Update>>,
+) -> CellState<Value, Update> {
   claim identical(result.past.rule, rule) and identical(result.past.initial, old initial)
   claim result.history().size == 0
 
-  Cell { past: proof_only(Past { rule, initial }), shown: initial }
+  CellState { past: proof_only(Past { rule, initial }), shown: initial }
 }
 
 // Whether every update that was filed has been shown or dropped.
-pub fn Cell.is_settled(self) -> Bool {
+pub fn CellState.is_settled(self) -> Bool {
   claim result == every entry in @history() { entry.lane is none }
 
   @spans.is_empty()
 }
 
-pub fn Cell.is_waiting_in(self, lane: Size) -> Bool {
+pub fn CellState.is_waiting_in(self, lane: Size) -> Bool {
   claim result == @waits_in(lane)
 
   @spans.any(span => span.lane == lane)
 }
 
-pub fn Cell.waiting_lanes(self) -> List<Size> {
+pub fn CellState.waiting_lanes(self) -> List<Size> {
   claim every lane: Size { result.has(lane) == @waits_in(lane) }
 
   @spans.map(span => span.lane)
 }
 
-pub fn Cell.file(edit self, lane: Size, origin: Size, take update: Update) {
+pub fn CellState.file(edit self, lane: Size, origin: Size, take update: Update) {
   claim identical(@history(), (old self).history() + [Entry { update: old update, lane, origin }])
   claim every other: Size {
     @waits_in(other) == (other == lane or (old self).waits_in(other))
@@ -96,23 +99,23 @@ pub fn Cell.file(edit self, lane: Size, origin: Size, take update: Update) {
   proof {
     if @draft is some(draft) {
       @past.same_value(old @queue, draft.lane, @queue, draft.lane, draft.at)
-      @past.same_value(old @queue, draft.lane, @queue, draft.lane, draft.settled)
+      @past.same_value(old @queue, draft.lane, @queue, draft.lane, draft.retirable)
     }
   }
 }
 
 // Every update that was filed to the cell and not dropped, in issue order.
-pub spec fn Cell.history(self) -> [Entry<Update>] { without_skips(@past.retired + @queue) }
+pub spec fn CellState.history(self) -> [Entry<Update>] { without_skips(@past.retired + @queue) }
 
 // The cell's value is just the shown updates of its history, applied in issue order.
-pub proof fn Cell.shows_history(self) {
+pub proof fn CellState.shows_history(self) {
   spec all = @history()
   claim identical(@shown, replayed(@past.rule, @past.initial, all, all.size, none))
 
   same_updates(@past.rule, @past.initial, all.size, all, none, @past.retired + @queue, none)
 }
 
-pub spec fn Cell.waits_in(self, lane: Size) -> Bool {
+pub spec fn CellState.waits_in(self, lane: Size) -> Bool {
   claim result == any entry in @history() { entry.lane == lane }
 
   any span in @spans { span.lane == lane }

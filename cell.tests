@@ -9,12 +9,12 @@ fn append(edit text: Text, letter: Char) { text.push_char(letter) }
 
 fn spelling() -> Rule<Text, Char> { Rule<Text, Char>.new(append) }
 
-fn new_cell(initial: Str) -> Cell<Text, Char> {
-  Cell<Text, Char>.new(initial, proof_only(spelling()))
+fn new_cell(initial: Str) -> CellState<Text, Char> {
+  CellState<Text, Char>.new(initial, proof_only(spelling()))
 }
 
 // Builds and shows a lane, and returns how many updates that applied.
-fn finish(edit cell: Cell<Text, Char>, lane: Size) -> Int {
+fn finish(edit cell: CellState<Text, Char>, lane: Size) -> Int {
   var steps = 0
   while cell.ready_lane() != lane {
     cell.step(lane, spelling())

@@ -10,7 +10,7 @@ pub module
 part scheduler/batches, scheduler/changes, scheduler/choosing, scheduler/dropping
 part scheduler/law_terms, scheduler/origins, scheduler/ranks, scheduler/ties, scheduler/versions
 
-import ./cell as cells
+import ./cell { CellState }
 import ./history { Entry, Rule, apply_update, in_issue_order, is_stale, replayed, without_stale }
 import ./rank { Rank, is_fair_choice, is_first_in_line, is_late, would_overtake }
 
@@ -47,7 +47,7 @@ type LaneState {
 
 pub type Scheduler<Value: Owned + Copy, Update: Owned> {
   rule: Rule<Value, Update>,
-  cells: List<cells.Cell<Value, Update>> = [],
+  cells: List<CellState<Value, Update>> = [],
   lanes: List<LaneState> = [],
   filed_count: Size = 0,
 
@@ -83,7 +83,7 @@ pub type Scheduler<Value: Owned + Copy, Update: Owned> {
   // own just when it has such an update.
   claim are_origins_sound(@cells, @lanes)
   claim are_numbered(@waiting, @filed_count)
-  claim every method { keeps_terms(old @lanes, @lanes) }
+  claim every method { keeps_settings(old @lanes, @lanes) }
   claim every pub method except [file, replace, withdraw, work, settle] { @waiting == old @waiting }
 
 // `apply` says what an update does to a cell's value. It may be called several times for one
@@ -102,7 +102,7 @@ pub fn Scheduler.add_cell(edit self, take initial: Value) -> Cell {
   claim identical(@cells[result.index].past.initial, old initial) and @history(result).size == 0
   claim identical(@lanes, old @lanes)
 
-  @cells.push(cells.Cell<Value, Update>.new(initial, proof_only(@rule)))
+  @cells.push(CellState<Value, Update>.new(initial, proof_only(@rule)))
   Cell { index: @cells.size - 1 }
 }
 

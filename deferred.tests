@@ -277,7 +277,7 @@ test "a cell and a lane that are added during a pause can join the paused work" 
 // the same steps on a copy.
 fn App.steps_to_settle(self, cell: Size) -> Int {
   var state = copy @state, steps = 0
-  leader = state.gather(state.needed_for(@cells[cell], @now))
+  leader = state.merge(state.needed_for(@cells[cell], @now))
   while state.lanes[leader].batch.unready.last() is some(next) {
     state.step(leader, next)
     steps += 1

@@ -22,7 +22,7 @@ internal fn previous<Update: Owned>(queue: [Entry<Update>], lane: Size, at: Size
 // Moves a range's entries from the source lane to the target, and sets the skips of all that the
 // target then has there. It has none between `after` and the range. Returns where the last one
 // ends, or `after` if there's none.
-internal fn gather<Update: Owned>(
+internal fn link<Update: Owned>(
   edit queue: List<Entry<Update>>,
   source: Size,
   target: Size,
@@ -32,13 +32,13 @@ internal fn gather<Update: Owned>(
 ) -> Size {
   proved require after <= start <= end <= queue.size
   proved require every i in after..start { queue[i].lane != target }
-  claim is_gathered(old queue, queue, source, target, start, end)
+  claim is_linked(old queue, queue, source, target, start, end)
   claim after <= result <= end and every i in result..end { queue[i].lane != target }
 
   var last_end = after
   for at in start..end {
     // The range is done up to here.
-    invariant is_gathered(old queue, queue, source, target, start, at)
+    invariant is_linked(old queue, queue, source, target, start, at)
     invariant after <= last_end <= at and every i in last_end..at { queue[i].lane != target }
 
     edit entry = queue[at]
@@ -58,7 +58,7 @@ internal fn gather<Update: Owned>(
 }
 
 // Just the range's entries in the two lanes have changed, and none skips another of the target's.
-pub spec fn is_gathered<Update: Owned>(
+pub spec fn is_linked<Update: Owned>(
   before: [Entry<Update>],
   after: [Entry<Update>],
   source: Size,

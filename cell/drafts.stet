@@ -12,21 +12,21 @@ type Draft<Value: Owned> {
   end: Size,
 
   // How many entries come before the first that was skipped. Showing the draft retires those.
-  settled: Size = 0,
+  retirable: Size = 0,
 
   // The value after just those entries, if there are some and a later one was skipped.
   next_base: Value? = none,
 }
 
 // The lane whose draft is ready to be shown, if there is one.
-pub fn Cell.ready_lane(self) -> Size? {
+pub fn CellState.ready_lane(self) -> Size? {
   claim if result is some(lane) { @waits_in(lane) }
 
   if @draft is some(draft) and draft.at == draft.end { draft.lane } else { none }
 }
 
 // Applies one update to the lane's draft. If the draft is another lane's, it's replaced.
-internal fn Cell.step(edit self, lane: Size, rule: Rule<Value, Update>) {
+internal fn CellState.step(edit self, lane: Size, rule: Rule<Value, Update>) {
   require @ready_lane() != lane
   proved require identical(rule, @past.rule) and @waits_in(lane)
   claim @looks_like(old self)
@@ -38,7 +38,7 @@ internal fn Cell.step(edit self, lane: Size, rule: Rule<Value, Update>) {
   draft.advance(@queue, rule, @past)
 }
 
-fn Cell.new_draft(self, lane: Size) -> Draft<Value> {
+fn CellState.new_draft(self, lane: Size) -> Draft<Value> {
   proved require @waits_in(lane)
   claim result.lane == lane and result.at < result.end and result.is_sound(@past, @queue)
   claim if @draft?.lane != lane { @queue.size - result.at <= @steps_left(lane) }
@@ -77,27 +77,27 @@ fn Draft.advance<Value: Owned + Copy, Update: Owned>(
     invariant @is_sound(past, queue) and old @at <= @at < @end
 
     proof past.one_more(queue, @at, @lane)
-    if 0 < @settled == @at { @next_base = @value }
+    if 0 < @retirable == @at { @next_base = @value }
     @at += 1
   }
 
   proof past.one_more(queue, @at, @lane)
   apply_update(rule, edit @value, queue[@at].update)
-  if @settled == @at { @settled += 1 }
+  if @retirable == @at { @retirable += 1 }
   @at += 1
 }
 
 // Makes the lane's draft the value that's shown.
-pub fn Cell.show(edit self, lane: Size) {
+pub fn CellState.show(edit self, lane: Size) {
   require @ready_lane() == lane
   claim @is_moved_from(old self, lane, none) and @ready_lane() is none
 
-  Draft { value, end, settled, next_base, .. } = @draft.take() else panic("the draft is ready")
+  Draft { value, end, retirable, next_base, .. } = @draft.take() else panic("the draft is ready")
   relabel(edit @queue, @span_of(lane), none)
   proof {
     @past.skip_to(old @queue, end, @queue.size, lane)
     @past.same_value(old @queue, lane, @queue, none, @queue.size)
-    @past.same_value(old @queue, lane, @queue, none, settled)
+    @past.same_value(old @queue, lane, @queue, none, retirable)
     @past.same_value(old @queue, none, @queue, none, 0)
   }
 
@@ -107,24 +107,24 @@ pub fn Cell.show(edit self, lane: Size) {
   @spans.retain(other => other.lane != lane)
   prove are_other_spans(@spans, old @queue, lane)
   prove are_spans_of(@spans, @queue)
-  if settled > 0 { @retire(settled, next_base) }
+  if retirable > 0 { @retire(retirable, next_base) }
 }
 
-pub fn Cell.discard_draft(edit self) {
+pub fn CellState.discard_draft(edit self) {
   claim @looks_like(old self) and not @has_draft()
 
   @draft = none
 }
 
-pub spec fn Cell.has_draft(self) -> Bool { @draft is not none }
+pub spec fn CellState.has_draft(self) -> Bool { @draft is not none }
 
 // The lane has updates here that its draft hasn't got to.
-pub spec fn Cell.is_unready_in(self, lane: Size) -> Bool {
+pub spec fn CellState.is_unready_in(self, lane: Size) -> Bool {
   @waits_in(lane) and @ready_lane() != lane
 }
 
 // The lane's draft will be ready in at most this many steps, unless another lane's replaces it.
-pub spec fn Cell.steps_left(self, lane: Size) -> Int {
+pub spec fn CellState.steps_left(self, lane: Size) -> Int {
   claim 0 <= result <= @queue.size
   claim if @is_unready_in(lane) { result > 0 }
 
@@ -134,7 +134,7 @@ pub spec fn Cell.steps_left(self, lane: Size) -> Int {
 }
 
 // The two are alike, apart from any working version.
-pub spec fn Cell.looks_like(self, other: Cell<Value, Update>) -> Bool {
+pub spec fn CellState.looks_like(self, other: CellState<Value, Update>) -> Bool {
   identical(@shown, other.shown)
     and identical(@past, other.past)
     and identical(@queue, other.queue)
@@ -146,12 +146,12 @@ spec fn Draft.is_sound<Value: Owned + Copy, Update: Owned>(
   past: Past<Value, Update>,
   queue: [Entry<Update>],
 ) -> Bool {
-  @settled <= @at <= @end <= queue.size
+  @retirable <= @at <= @end <= queue.size
     and @end > 0
     and is_included(queue[@end - 1], @lane)
-    and (every i in 0..@settled { is_included(queue[i], @lane) })
+    and (every i in 0..@retirable { is_included(queue[i], @lane) })
     and (every i in @end..queue.size { not is_included(queue[i], @lane) })
     and identical(@value, past.value_after(queue, @at, @lane))
-    and (@next_base is not none) == (0 < @settled < @at)
-    and if @next_base is some(base) { identical(base, past.value_after(queue, @settled, @lane)) }
+    and (@next_base is not none) == (0 < @retirable < @at)
+    and if @next_base is some(base) { identical(base, past.value_after(queue, @retirable, @lane)) }
 }

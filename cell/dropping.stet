@@ -3,7 +3,7 @@
 part of cell
 
 // Whether any of the updates that wait in `lane` was filed under `origin`.
-pub fn Cell.has_waiting(self, lane: Size, origin: Size) -> Bool {
+pub fn CellState.has_waiting(self, lane: Size, origin: Size) -> Bool {
   claim if @has_all_in(lane, origin) { result == @waits_under(origin) }
 
   span = @spans.first_where(other => other.lane == lane) else return false
@@ -27,7 +27,7 @@ pub fn Cell.has_waiting(self, lane: Size, origin: Size) -> Bool {
 
 // Drops the waiting updates that were filed under `origin`, all of which wait in `lane`. If the
 // newest one is a replacement for the others, it stays.
-internal fn Cell.drop(edit self, lane: Size, origin: Size, is_replacing: Bool) {
+internal fn CellState.drop(edit self, lane: Size, origin: Size, is_replacing: Bool) {
   proved require @waits_in(lane) and not @has_draft() and @has_all_in(lane, origin)
   proved require if is_replacing {
     @history().last() is some(newest) and is_stale(newest, origin)
@@ -61,7 +61,7 @@ internal fn Cell.drop(edit self, lane: Size, origin: Size, is_replacing: Bool) {
 }
 
 // Removes the entries before `end` that wait under `origin`.
-fn Cell.remove(edit self, lane: Size, origin: Size, end: Size) {
+fn CellState.remove(edit self, lane: Size, origin: Size, end: Size) {
   proved require @waits_in(lane) and not @has_draft() and @has_all_in(lane, origin)
   proved require end <= @queue.size <= end + 1
   spec before = old @queue
@@ -89,7 +89,7 @@ fn Cell.remove(edit self, lane: Size, origin: Size, end: Size) {
     stale.keeps_range(before, origin, end, lane, span.start, span.end)
   }
 
-  left_end = skips.gather(edit @queue, lane, lane, after, start, closed_up(span.end, gaps))
+  left_end = skips.link(edit @queue, lane, lane, after, start, closed_up(span.end, gaps))
   left = find_span(@queue, lane, span.start, left_end)
   if left is some(narrowed) { @spans.push(narrowed) }
 
@@ -105,7 +105,7 @@ fn Cell.remove(edit self, lane: Size, origin: Size, end: Size) {
   }
 }
 
-fn Cell.mark_newest(edit self) {
+fn CellState.mark_newest(edit self) {
   proved require @queue.last() is some(newest)
     and not @has_draft()
     and every i in 0..@queue.size - 1 { not is_stale(@queue[i], newest.origin) }
@@ -123,19 +123,19 @@ fn Cell.mark_newest(edit self) {
 }
 
 // An update that was filed under this lane is waiting here.
-pub spec fn Cell.waits_under(self, origin: Size) -> Bool {
+pub spec fn CellState.waits_under(self, origin: Size) -> Bool {
   any entry in @history() { is_stale(entry, origin) }
 }
 
 // Every waiting update that was filed under `origin` waits in `lane`.
-pub spec fn Cell.has_all_in(self, lane: Size, origin: Size) -> Bool {
+pub spec fn CellState.has_all_in(self, lane: Size, origin: Size) -> Bool {
   every entry in @history() {
     if is_stale(entry, origin) { entry.lane == lane }
   }
 }
 
 // The cell shows the same value, has no draft, and waits in the same lanes, apart from this one.
-pub spec fn Cell.has_lost_only_in(self, before: Cell<Value, Update>, lane: Size) -> Bool {
+pub spec fn CellState.has_lost_only_in(self, before: CellState<Value, Update>, lane: Size) -> Bool {
   identical(@shown, before.shown)
     and identical(@past.rule, before.past.rule)
     and identical(@past.initial, before.past.initial)

@@ -4,7 +4,7 @@ part of cell
 
 // Moves all that waits in one lane to another. A draft for either is kept, unless it has skipped
 // an update of the other's.
-internal fn Cell.move(edit self, source: Size, target: Size) {
+internal fn CellState.move(edit self, source: Size, target: Size) {
   require source != target
   proved require @waits_in(source)
   claim @is_moved_from(old self, source, target)
@@ -39,26 +39,26 @@ internal fn Cell.move(edit self, source: Size, target: Size) {
     @past.same_value(old @queue, none, @queue, none, 0)
     if @draft is some(draft) and old @draft is some(was) {
       @past.same_value(old @queue, was.lane, @queue, draft.lane, draft.at)
-      @past.same_value(old @queue, was.lane, @queue, draft.lane, draft.settled)
+      @past.same_value(old @queue, was.lane, @queue, draft.lane, draft.retirable)
     }
   }
 }
 
 // Moves the updates that wait in one span's lane to the other's.
 fn join<Update: Owned>(edit queue: List<Entry<Update>>, source: Span, target: Span) {
-  proved require source.covers(queue) and target.covers(queue) and source.lane != target.lane
+  proved require source.fits(queue) and target.fits(queue) and source.lane != target.lane
   proved require are_skips_true(queue)
   claim is_relabeled(old queue, queue, source.lane, target.lane) and are_skips_true(queue)
 
   after = target.end_before(queue, source.start)
   next = target.first_from(queue, source.end)
-  _ = skips.gather(edit queue, source.lane, target.lane, after, source.start, source.end)
+  _ = skips.link(edit queue, source.lane, target.lane, after, source.start, source.end)
   if next is some(at) { queue[at].skip = skips.over(at - source.end) }
 }
 
 // Changes the lane of every update that waits in the span's lane.
 fn relabel<Update: Owned>(edit queue: List<Entry<Update>>, span: Span, lane: Size?) {
-  proved require span.covers(queue)
+  proved require span.fits(queue)
   claim is_relabeled(old queue, queue, span.lane, lane)
 
   for at in span.start..span.end {
@@ -67,9 +67,9 @@ fn relabel<Update: Owned>(edit queue: List<Entry<Update>>, span: Span, lane: Siz
 }
 
 // All that waited in the source lane now waits in the target, or has been shown if there's none.
-pub spec fn Cell.is_moved_from(
+pub spec fn CellState.is_moved_from(
   self,
-  before: Cell<Value, Update>,
+  before: CellState<Value, Update>,
   source: Size,
   target: Size?,
 ) -> Bool {
@@ -84,16 +84,21 @@ pub spec fn Cell.is_moved_from(
 }
 
 // Every lane but these two is ready if it was before, and not otherwise.
-pub spec fn Cell.is_as_ready_as(self, before: Cell<Value, Update>, a: Size, b: Size?) -> Bool {
+pub spec fn CellState.is_as_ready_as(
+  self,
+  before: CellState<Value, Update>,
+  a: Size,
+  b: Size?,
+) -> Bool {
   was = before.ready_lane()
   @ready_lane() == was or (@ready_lane() is none or @ready_lane() == b) and (was == a or was == b)
 }
 
 // Now that lanes `a` and `b` both wait in `joint`, any draft is just where it was, unless it's one
 // of theirs and has skipped an update of the other's.
-pub spec fn Cell.keeps_work_of(
+pub spec fn CellState.keeps_work_of(
   self,
-  before: Cell<Value, Update>,
+  before: CellState<Value, Update>,
   a: Size,
   b: Size,
   joint: Size,

@@ -6,7 +6,7 @@ part of cell
 const spare_room = 8
 
 // If nothing that waits has been overtaken, the shown updates will never be replayed.
-fn Cell.retire_shown(edit self) {
+fn CellState.retire_shown(edit self) {
   proved require not @has_draft()
   claim identical(@history(), (old self).history())
   claim every lane: Size { @waits_in(lane) == (old self).waits_in(lane) }
@@ -18,7 +18,7 @@ fn Cell.retire_shown(edit self) {
 
 // Lets go of the first `count` entries, which have all been shown. `base` is the value after them,
 // or none if no later entry has been shown.
-inline fn Cell.retire(edit self, count: Size, take base: Value?) {
+inline fn CellState.retire(edit self, count: Size, take base: Value?) {
   proved require count <= @shown_end and not @has_draft()
   proved require every i in 0..count { @queue[i].lane is none }
   proved require if base is some(value) {
@@ -48,8 +48,8 @@ inline fn Cell.retire(edit self, count: Size, take base: Value?) {
 
 // A list keeps its room as it gets shorter. This waits until over half of the queue is gone, so it
 // copies fewer entries than have left.
-inline fn Cell.give_back_room(edit self, size_before: Size) {
-  claim identical(self, Cell { ..old self, longest: @longest })
+inline fn CellState.give_back_room(edit self, size_before: Size) {
+  claim identical(self, CellState { ..old self, longest: @longest })
 
   @longest = max(@longest, size_before)
   if @longest > max(2 * @queue.size, spare_room) {

@@ -5,9 +5,9 @@ part of cell
 // The part of the queue from a lane's first waiting update to its last.
 type Span { lane: Size, start: Size, end: Size }
 
-fn Cell.span_of(self, lane: Size) -> Span {
+fn CellState.span_of(self, lane: Size) -> Span {
   proved require @waits_in(lane)
-  claim result.lane == lane and result.covers(@queue) and @spans.has(result)
+  claim result.lane == lane and result.fits(@queue) and @spans.has(result)
 
   @spans.first_where(span => span.lane == lane) else panic("the lane has an update in this cell")
 }
@@ -36,7 +36,7 @@ fn find_span<Update: Owned>(queue: [Entry<Update>], lane: Size, start: Size, end
   }
 
   claim if result is some(span) {
-    span.lane == lane and span.covers(queue)
+    span.lane == lane and span.fits(queue)
   } else {
     every entry in queue { entry.lane != lane }
   }
@@ -48,7 +48,7 @@ fn find_span<Update: Owned>(queue: [Entry<Update>], lane: Size, start: Size, end
 
 // Where the lane's first update from this position on is.
 fn Span.first_from<Update: Owned>(self, queue: [Entry<Update>], at: Size) -> Size? {
-  proved require @covers(queue)
+  proved require @fits(queue)
   claim if result is some(first) {
     at <= first < queue.size and queue[first].lane == @lane
   } else {
@@ -64,7 +64,7 @@ fn Span.first_from<Update: Owned>(self, queue: [Entry<Update>], at: Size) -> Siz
 
 // Where the lane's updates before this position end, or the position itself if there are none.
 fn Span.end_before<Update: Owned>(self, queue: [Entry<Update>], at: Size) -> Size {
-  proved require @covers(queue) and are_skips_true(queue) and at <= queue.size
+  proved require @fits(queue) and are_skips_true(queue) and at <= queue.size
   claim min(at, @start) <= result <= at and every i in result..at { queue[i].lane != @lane }
 
   if at <= @start { return at }
@@ -104,7 +104,8 @@ fn close_up(edit spans: List<Span>, gaps: [Size]) {
   }
 }
 
-spec fn Span.covers<Update: Owned>(self, queue: [Entry<Update>]) -> Bool {
+// The span has all of its lane's waiting updates, and starts and ends with one.
+spec fn Span.fits<Update: Owned>(self, queue: [Entry<Update>]) -> Bool {
   @start < @end <= queue.size
     and queue[@start].lane == @lane
     and queue[@end - 1].lane == @lane
@@ -121,7 +122,7 @@ spec fn have_own_lanes(spans: [Span]) -> Bool {
 
 // Each lane that has an update waiting has one span, and no other lane has any.
 spec fn are_spans_of<Update: Owned>(spans: [Span], queue: [Entry<Update>]) -> Bool {
-  (every span in spans { span.covers(queue) }) and have_own_lanes(spans) and every entry in queue {
+  (every span in spans { span.fits(queue) }) and have_own_lanes(spans) and every entry in queue {
     if entry.lane is some(lane) {
       any span in spans { span.lane == lane }
     }
@@ -130,7 +131,7 @@ spec fn are_spans_of<Update: Owned>(spans: [Span], queue: [Entry<Update>]) -> Bo
 
 // The spans are right for every lane but this one, which has none.
 spec fn are_other_spans<Update: Owned>(spans: [Span], queue: [Entry<Update>], lane: Size) -> Bool {
-  (every span in spans { span.lane != lane and span.covers(queue) })
+  (every span in spans { span.lane != lane and span.fits(queue) })
     and have_own_lanes(spans)
     and every entry in queue {
       if entry.lane is some(other) and other != lane {
@@ -167,7 +168,7 @@ proof fn spans_join<Update: Owned>(
   after: [Entry<Update>],
   target: Size,
 ) {
-  require are_other_spans(others, before, moved.lane) and moved.covers(before)
+  require are_other_spans(others, before, moved.lane) and moved.fits(before)
   require is_relabeled(before, after, moved.lane, target)
   require has_added(others, spans, Span { ..moved, lane: target })
   claim are_spans_of(spans, after)
@@ -200,12 +201,11 @@ proof fn Span.survives<Update: Owned>(
   origin: Size,
   end: Int,
 ) {
-  require @covers(queue),
-    every entry in queue { entry.lane != @lane or not is_stale(entry, origin) }
+  require @fits(queue), every entry in queue { entry.lane != @lane or not is_stale(entry, origin) }
   require moved.lane == @lane,
     moved.start == place(queue, origin, end, @start),
     moved.end == place(queue, origin, end, @end)
-  claim moved.covers(stale.kept(queue, origin, end, queue.size))
+  claim moved.fits(stale.kept(queue, origin, end, queue.size))
 
   stale.keeps_range(queue, origin, end, @lane, @start, @end)
 }
@@ -232,7 +232,7 @@ proof fn spans_survive<Update: Owned>(
   spec after = stale.kept(queue, origin, end, queue.size)
   claim are_other_spans(moved, after, lane)
 
-  prove every i in 0..spans.size { moved[i].covers(after) } by {
+  prove every i in 0..spans.size { moved[i].fits(after) } by {
     spans[i].survives(moved[i], queue, origin, end)
   }
 }
@@ -246,7 +246,7 @@ proof fn completes_spans<Update: Owned>(
 ) {
   require are_other_spans(others, queue, lane)
   require if own is some(span) {
-    span.lane == lane and span.covers(queue) and spans == others + [span]
+    span.lane == lane and span.fits(queue) and spans == others + [span]
   } else {
     spans == others and every entry in queue { entry.lane != lane }
   }

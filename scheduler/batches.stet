@@ -30,7 +30,7 @@ spec fn Batch.holds(self, cell: Cell) -> Bool { @rank is not none and @cells.has
 // The batch lists only cells that wait in its lane, and as unready just those that are.
 spec fn Batch.is_accurate<Value: Owned + Copy, Update: Owned>(
   self,
-  states: [cells.Cell<Value, Update>],
+  states: [CellState<Value, Update>],
   lane: Size,
 ) -> Bool {
   lists_only_waiting(@cells, states, lane)
@@ -45,7 +45,7 @@ spec fn Batch.is_accurate<Value: Owned + Copy, Update: Owned>(
 
 spec fn lists_all_waiting<Value: Owned + Copy, Update: Owned>(
   listed: [Cell],
-  states: [cells.Cell<Value, Update>],
+  states: [CellState<Value, Update>],
   lane: Size,
 ) -> Bool {
   every index, state in states {
@@ -55,7 +55,7 @@ spec fn lists_all_waiting<Value: Owned + Copy, Update: Owned>(
 
 spec fn lists_only_waiting<Value: Owned + Copy, Update: Owned>(
   listed: [Cell],
-  states: [cells.Cell<Value, Update>],
+  states: [CellState<Value, Update>],
   lane: Size,
 ) -> Bool {
   has_no_repeats(listed) and every cell in listed {
@@ -95,8 +95,8 @@ spec fn is_kept_up(
 
 // When one cell changes, the batches stay accurate if their lists keep up with it.
 proof fn batches_follow_cell<Value: Owned + Copy, Update: Owned>(
-  were: [cells.Cell<Value, Update>],
-  states: [cells.Cell<Value, Update>],
+  were: [CellState<Value, Update>],
+  states: [CellState<Value, Update>],
   before: [LaneState],
   after: [LaneState],
   cell: Cell,

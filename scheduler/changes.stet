@@ -7,8 +7,8 @@ spec fn Scheduler.history(self, cell: Cell) -> [Entry<Update>] { @cells[cell.ind
 
 // No cell has changed its value, its first value or its rule.
 spec fn shows_the_same<Value: Owned + Copy, Update: Owned>(
-  before: [cells.Cell<Value, Update>],
-  after: [cells.Cell<Value, Update>],
+  before: [CellState<Value, Update>],
+  after: [CellState<Value, Update>],
 ) -> Bool {
   after.size == before.size and every index, state in after {
     identical(state.shown, before[index].shown) and identical(state.past, before[index].past)
@@ -17,8 +17,8 @@ spec fn shows_the_same<Value: Owned + Copy, Update: Owned>(
 
 // The same, though a cell may have retired more of its history.
 spec fn keeps_values<Value: Owned + Copy, Update: Owned>(
-  before: [cells.Cell<Value, Update>],
-  after: [cells.Cell<Value, Update>],
+  before: [CellState<Value, Update>],
+  after: [CellState<Value, Update>],
 ) -> Bool {
   after.size == before.size and every index, state in after {
     identical(state.shown, before[index].shown)
@@ -29,8 +29,8 @@ spec fn keeps_values<Value: Owned + Copy, Update: Owned>(
 
 // The cells that didn't wait in this lane are untouched, along with any paused work in them.
 spec fn touches_only<Value: Owned + Copy, Update: Owned>(
-  before: [cells.Cell<Value, Update>],
-  after: [cells.Cell<Value, Update>],
+  before: [CellState<Value, Update>],
+  after: [CellState<Value, Update>],
   lane: Size,
 ) -> Bool {
   opaque
@@ -70,15 +70,15 @@ internal spec fn Scheduler.is_settled_from(
 }
 
 spec fn waits_in_any<Value: Owned + Copy, Update: Owned>(
-  state: cells.Cell<Value, Update>,
+  state: CellState<Value, Update>,
   lanes: [Size],
 ) -> Bool {
   any lane in lanes { state.waits_in(lane) }
 }
 
 spec fn are_moved<Value: Owned + Copy, Update: Owned>(
-  before: [cells.Cell<Value, Update>],
-  after: [cells.Cell<Value, Update>],
+  before: [CellState<Value, Update>],
+  after: [CellState<Value, Update>],
   source: Size,
   target: Size?,
 ) -> Bool {
@@ -87,8 +87,8 @@ spec fn are_moved<Value: Owned + Copy, Update: Owned>(
 }
 
 spec fn are_partly_moved<Value: Owned + Copy, Update: Owned>(
-  before: [cells.Cell<Value, Update>],
-  after: [cells.Cell<Value, Update>],
+  before: [CellState<Value, Update>],
+  after: [CellState<Value, Update>],
   done: [Cell],
   source: Size,
   target: Size?,
@@ -106,8 +106,8 @@ spec fn are_partly_moved<Value: Owned + Copy, Update: Owned>(
 // All that waited under the leaders now waits in the target, or has been shown if there's none. No
 // other update has changed, and the cells that had none of theirs are untouched.
 spec fn are_gathered<Value: Owned + Copy, Update: Owned>(
-  before: [cells.Cell<Value, Update>],
-  after: [cells.Cell<Value, Update>],
+  before: [CellState<Value, Update>],
+  after: [CellState<Value, Update>],
   leaders: [Size],
   target: Size?,
 ) -> Bool {
@@ -116,8 +116,8 @@ spec fn are_gathered<Value: Owned + Copy, Update: Owned>(
 }
 
 spec fn is_gathered<Value: Owned + Copy, Update: Owned>(
-  was: cells.Cell<Value, Update>,
-  state: cells.Cell<Value, Update>,
+  was: CellState<Value, Update>,
+  state: CellState<Value, Update>,
   leaders: [Size],
   target: Size?,
 ) -> Bool {

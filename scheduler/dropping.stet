@@ -34,7 +34,7 @@ fn Scheduler.cells_under(self, lane: Lane) -> List<Cell> {
 
 fn Batch.cells_under<Value: Owned + Copy, Update: Owned>(
   self,
-  states: [cells.Cell<Value, Update>],
+  states: [CellState<Value, Update>],
   leader: Size,
   origin: Size,
 ) -> List<Cell> {
@@ -84,7 +84,7 @@ fn Scheduler.drop_lane(edit self, lane: Lane, affected: [Cell]) {
 
 fn Batch.drop_from_cells<Value: Owned + Copy, Update: Owned>(
   edit self,
-  edit states: List<cells.Cell<Value, Update>>,
+  edit states: List<CellState<Value, Update>>,
   affected: [Cell],
   leader: Size,
   origin: Size,
@@ -139,7 +139,7 @@ fn Scheduler.discard_draft(edit self, cell: Cell) {
 
 spec fn lists_just_those_under<Value: Owned + Copy, Update: Owned>(
   listed: [Cell],
-  states: [cells.Cell<Value, Update>],
+  states: [CellState<Value, Update>],
   origin: Size,
 ) -> Bool {
   has_no_repeats(listed)
@@ -150,8 +150,8 @@ spec fn lists_just_those_under<Value: Owned + Copy, Update: Owned>(
 // No history has anything left that waited under `origin`, and only the affected cells have
 // changed.
 spec fn is_withdrawn_from<Value: Owned + Copy, Update: Owned>(
-  before: [cells.Cell<Value, Update>],
-  after: [cells.Cell<Value, Update>],
+  before: [CellState<Value, Update>],
+  after: [CellState<Value, Update>],
   affected: [Cell],
   origin: Size,
 ) -> Bool {

@@ -4,7 +4,7 @@
 part of deferred
 
 spec fn are_origins_sound<Value: Owned + Copy, Update: Owned>(
-  states: [cells.Cell<Value, Update>],
+  states: [CellState<Value, Update>],
   lanes: [LaneState],
 ) -> Bool {
   opaque
@@ -39,7 +39,7 @@ proof fn Scheduler.origins_follow_leader(self, lane: Lane) {
 
 // If a cell waits under a leader, one of that leader's lanes has a rank to give it.
 proof fn waiting_gives_rank<Value: Owned + Copy, Update: Owned>(
-  states: [cells.Cell<Value, Update>],
+  states: [CellState<Value, Update>],
   lanes: [LaneState],
   members: [Lane],
   leader: Size,
@@ -55,8 +55,8 @@ proof fn waiting_gives_rank<Value: Owned + Copy, Update: Owned>(
 }
 
 proof fn filing_keeps_origins<Value: Owned + Copy, Update: Owned>(
-  were: [cells.Cell<Value, Update>],
-  states: [cells.Cell<Value, Update>],
+  were: [CellState<Value, Update>],
+  states: [CellState<Value, Update>],
   before: [LaneState],
   after: [LaneState],
   cell: Size,
@@ -78,8 +78,8 @@ proof fn filing_keeps_origins<Value: Owned + Copy, Update: Owned>(
 }
 
 proof fn drafting_keeps_origins<Value: Owned + Copy, Update: Owned>(
-  were: [cells.Cell<Value, Update>],
-  states: [cells.Cell<Value, Update>],
+  were: [CellState<Value, Update>],
+  states: [CellState<Value, Update>],
   before: [LaneState],
   after: [LaneState],
 ) {
@@ -90,8 +90,8 @@ proof fn drafting_keeps_origins<Value: Owned + Copy, Update: Owned>(
 }
 
 proof fn moving_keeps_origins<Value: Owned + Copy, Update: Owned>(
-  were: [cells.Cell<Value, Update>],
-  states: [cells.Cell<Value, Update>],
+  were: [CellState<Value, Update>],
+  states: [CellState<Value, Update>],
   before: [LaneState],
   after: [LaneState],
   source: Size,
@@ -112,8 +112,8 @@ proof fn moving_keeps_origins<Value: Owned + Copy, Update: Owned>(
 }
 
 proof fn replacing_keeps_origins<Value: Owned + Copy, Update: Owned>(
-  were: [cells.Cell<Value, Update>],
-  states: [cells.Cell<Value, Update>],
+  were: [CellState<Value, Update>],
+  states: [CellState<Value, Update>],
   lanes: [LaneState],
   cell: Size,
   origin: Size,
@@ -134,8 +134,8 @@ proof fn replacing_keeps_origins<Value: Owned + Copy, Update: Owned>(
 }
 
 proof fn withdrawing_keeps_origins<Value: Owned + Copy, Update: Owned>(
-  were: [cells.Cell<Value, Update>],
-  states: [cells.Cell<Value, Update>],
+  were: [CellState<Value, Update>],
+  states: [CellState<Value, Update>],
   before: [LaneState],
   after: [LaneState],
   origin: Size,

@@ -33,12 +33,8 @@ spec data Filing { lane: Lane, rank: Rank }
 spec fn Scheduler.filing(self, lane: Lane, now: MonotonicTime) -> Filing {
   require lane.index < @lanes.size
 
-  terms = @lanes[lane.index]
-  rank = Rank {
-    priority: terms.priority,
-    deadline: now + terms.max_wait,
-    filed_after: @filed_count,
-  }
+  own = @lanes[lane.index]
+  rank = Rank { priority: own.priority, deadline: now + own.max_wait, filed_after: @filed_count }
 
   Filing { lane, rank }
 }
@@ -61,7 +57,7 @@ spec fn are_numbered(waiting: [Filing], count: Int) -> Bool {
 }
 
 // Each lane still has the priority and the `max_wait` that it was given.
-spec fn keeps_terms(before: [LaneState], after: [LaneState]) -> Bool {
+spec fn keeps_settings(before: [LaneState], after: [LaneState]) -> Bool {
   after.size >= before.size and every index, was in before {
     after[index].priority == was.priority and after[index].max_wait == was.max_wait
   }

@@ -9,7 +9,7 @@ fn Scheduler.leader_of(self, lane: Lane) -> Size {
 }
 
 // Moves the leaders' batches into the first one's, and returns that leader.
-fn Scheduler.gather(edit self, leaders: [Size]) -> Size {
+fn Scheduler.merge(edit self, leaders: [Size]) -> Size {
   proved require leaders.size > 0 and are_leaders(leaders, @lanes)
   claim result == leaders[0] and is_gathering_after(old self, self, leaders, result)
 
@@ -44,14 +44,14 @@ fn Scheduler.move_batch(edit self, source: Size, target: Size) {
 // Gives each of the members a leader, which is itself if there's none.
 fn lead(edit lanes: List<LaneState>, members: [Lane], leader: Size?) {
   proved require every lane in members { lane.index < lanes.size }
-  claim has_new_leaders(old lanes, lanes, members, leader) and keeps_terms(old lanes, lanes)
+  claim has_new_leaders(old lanes, lanes, members, leader) and keeps_settings(old lanes, lanes)
 
   for lane in members { lanes[lane.index].leader = leader else lane.index }
 }
 
 fn Batch.move_cells<Value: Owned + Copy, Update: Owned>(
   edit self,
-  edit states: List<cells.Cell<Value, Update>>,
+  edit states: List<CellState<Value, Update>>,
   moved: [Cell],
   source: Size,
   target: Size,

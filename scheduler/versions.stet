@@ -10,7 +10,7 @@ fn Scheduler.show_together(edit self, leaders: [Size]) -> Version {
   claim is_joint_version_after(old self, self, leaders, result)
 
   // As one batch, the lanes need just one pass over each cell's queue.
-  leader = @gather(leaders)
+  leader = @merge(leaders)
   @finish(leader)
 }
 
@@ -79,7 +79,7 @@ fn Scheduler.show(edit self, lane: Size) -> Version {
 }
 
 fn show_cells<Value: Owned + Copy, Update: Owned>(
-  edit states: List<cells.Cell<Value, Update>>,
+  edit states: List<CellState<Value, Update>>,
   shown: [Cell],
   lane: Size,
 ) {

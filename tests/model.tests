@@ -4,15 +4,15 @@
 import deferred { Cell, Lane, Scheduler }
 import random
 
-data Terms { priority: Int, max_wait: Duration }
+data Settings { priority: Int, max_wait: Duration }
 
 // Two share a priority, two share a wait, and the waits aren't in order of priority.
-const usual_terms: List<Terms> = [
-  Terms { priority: 3, max_wait: 40ms },
-  Terms { priority: 2, max_wait: 90ms },
-  Terms { priority: 2, max_wait: 20ms },
-  Terms { priority: 1, max_wait: 90ms },
-  Terms { priority: 0, max_wait: 1h },
+const usual_settings: List<Settings> = [
+  Settings { priority: 3, max_wait: 40ms },
+  Settings { priority: 2, max_wait: 90ms },
+  Settings { priority: 2, max_wait: 20ms },
+  Settings { priority: 1, max_wait: 90ms },
+  Settings { priority: 0, max_wait: 1h },
 ]
 
 // A lane with either of the first two is overdue as soon as anything is filed to it.
@@ -47,7 +47,7 @@ data Filed {
 }
 
 type Model {
-  terms: List<Terms> = [],
+  settings: List<Settings> = [],
   updates: List<Filed> = [],
   filed_count: Int = 0,
 
@@ -83,15 +83,15 @@ fn Model.next(self, now: MonotonicTime) -> Int? {
     })?.lane
   }
 
-  highest = try waiting.map(update => @terms[update.lane].priority).max()
+  highest = try waiting.map(update => @settings[update.lane].priority).max()
   waiting.first_where(update => {
-    @waiting(update.lane).any(other => @terms[other.lane].priority == highest)
+    @waiting(update.lane).any(other => @settings[other.lane].priority == highest)
   })?.lane
 }
 
 fn Model.file(edit self, cell: Int, lane: Int, now: MonotonicTime) {
   // It can't have been overdue before it was filed.
-  deadline = max(now, now + @terms[lane].max_wait)
+  deadline = max(now, now + @settings[lane].max_wait)
   @updates.push(Filed { number: @filed_count, cell, lane, deadline, turn: @filed_count })
   @filed_count += 1
 }
@@ -167,14 +167,14 @@ fn Trial.empty() -> Trial {
 fn Trial.usual() -> Trial {
   var trial = Trial.empty()
   for _ in 0..3 { trial.act(:add_cell) }
-  for terms in usual_terms { trial.add_lane(terms) }
+  for settings in usual_settings { trial.add_lane(settings) }
   trial
 }
 
-fn Trial.add_lane(edit self, terms: Terms) {
+fn Trial.add_lane(edit self, settings: Settings) {
   @model.groups.push([@lanes.size])
-  @model.terms.push(terms)
-  @lanes.push(@real.add_lane(terms.priority, terms.max_wait))
+  @model.settings.push(settings)
+  @lanes.push(@real.add_lane(settings.priority, settings.max_wait))
 }
 
 fn Trial.file(edit self, cell: Int, lane: Int) {
@@ -200,7 +200,8 @@ fn Trial.tie(edit self, a: Int, b: Int) {
 fn Trial.act(edit self, action: Action) {
   match action {
     :add_cell => @cells.push(@real.add_cell(initial_value(@cells.size)))
-    :add_lane(priority, wait) => @add_lane(Terms { priority, max_wait: waits[wait % waits.size] })
+    :add_lane(priority, wait) =>
+      @add_lane(Settings { priority, max_wait: waits[wait % waits.size] })
     :file(cell, lane) => if @cells.size > 0 and @lanes.size > 0 {
       @file(cell % @cells.size, lane % @lanes.size)
     }
