@@ -1,5 +1,7 @@
 // One cell: the value that it shows, the updates that it may still have to replay, and at most one
-// working version of that value. It knows a lane only as a number, and nothing of priorities.
+// working version of that value. It knows nothing of priorities, and a lane only as a number. An
+// `origin` is the lane that an update was filed under. A `leader` is the lane that it waits in,
+// which may be another one if its origin is tied.
 //
 // The functions that have a `proved require` are `internal`. If they were `pub`, every importer's
 // release would have to prove much of the package again. One that has a claim does so anyway, so
@@ -36,16 +38,16 @@ pub type CellState<Value: Owned + Copy, Update: Owned> {
   // The cell shows just the updates that have been shown, applied in issue order.
   claim identical(@shown, @past.value_after(@queue, @queue.size, none))
   claim identical(@base else @shown, @past.value_after(@queue, 0, none))
-  claim every entry in @past.retired { entry.lane is none }
+  claim every entry in @past.retired { entry.leader is none }
   claim @shown_end <= @queue.size
-    and every i in @shown_end..@queue.size { @queue[i].lane is not none }
-  claim @shown_end == 0 or @queue.get(@shown_end - 1) is some(entry) and entry.lane is none
+    and every i in @shown_end..@queue.size { @queue[i].leader is not none }
+  claim @shown_end == 0 or @queue.get(@shown_end - 1) is some(entry) and entry.leader is none
   claim are_spans_of(@spans, @queue)
   claim are_marks_true(@queue)
   claim are_skips_true(@queue)
   claim @shown_end == 0 or @base is not none
   claim if @draft is some(draft) {
-    draft.is_sound(@past, @queue) and any span in @spans { span.lane == draft.lane }
+    draft.is_sound(@past, @queue) and any span in @spans { span.leader == draft.leader }
   }
 
 pub fn CellState.new(
@@ -60,46 +62,46 @@ pub fn CellState.new(
 
 // Whether every update that was filed has been shown or dropped.
 pub fn CellState.is_settled(self) -> Bool {
-  claim result == every entry in @history() { entry.lane is none }
+  claim result == every entry in @history() { entry.leader is none }
 
   @spans.is_empty()
 }
 
-pub fn CellState.is_waiting_in(self, lane: Size) -> Bool {
-  claim result == @waits_in(lane)
+pub fn CellState.is_waiting_in(self, leader: Size) -> Bool {
+  claim result == @waits_in(leader)
 
-  @spans.any(span => span.lane == lane)
+  @spans.any(span => span.leader == leader)
 }
 
-pub fn CellState.waiting_lanes(self) -> List<Size> {
-  claim every lane: Size { result.has(lane) == @waits_in(lane) }
+pub fn CellState.waiting_leaders(self) -> List<Size> {
+  claim every leader: Size { result.has(leader) == @waits_in(leader) }
 
-  @spans.map(span => span.lane)
+  @spans.map(span => span.leader)
 }
 
-pub fn CellState.file(edit self, lane: Size, origin: Size, take update: Update) {
-  claim identical(@history(), (old self).history() + [Entry { update: old update, lane, origin }])
+pub fn CellState.file(edit self, leader: Size, origin: Size, take update: Update) {
+  claim identical(@history(), (old self).history() + [Entry { update: old update, leader, origin }])
   claim every other: Size {
-    @waits_in(other) == (other == lane or (old self).waits_in(other))
+    @waits_in(other) == (other == leader or (old self).waits_in(other))
   }
 
-  claim if not (old self).waits_in(lane) { @steps_left(lane) == 1 }
+  claim if not (old self).waits_in(leader) { @steps_left(leader) == 1 }
   claim identical(@shown, old @shown) and identical(@past, old @past)
-  claim @ready_lane()
-    == if (old self).ready_lane() == lane { none } else { (old self).ready_lane() }
+  claim @ready_leader()
+    == if (old self).ready_leader() == leader { none } else { (old self).ready_leader() }
 
   start = @queue.size
   end = start + 1
-  earlier = add_span(edit @spans, Span { lane, start, end })
-  @queue.push(Entry { update, lane, origin, skip: skips.over(start - (earlier?.end else start)) })
+  earlier = add_span(edit @spans, Span { leader, start, end })
+  @queue.push(Entry { update, leader, origin, skip: skips.over(start - (earlier?.end else start)) })
 
   // The new update comes after all that a draft has applied, so no work is lost.
-  if edit @draft is some(draft) and draft.lane == lane { draft.end = end }
+  if edit @draft is some(draft) and draft.leader == leader { draft.end = end }
 
   proof {
     if @draft is some(draft) {
-      @past.same_value(old @queue, draft.lane, @queue, draft.lane, draft.at)
-      @past.same_value(old @queue, draft.lane, @queue, draft.lane, draft.retirable)
+      @past.same_value(old @queue, draft.leader, @queue, draft.leader, draft.at)
+      @past.same_value(old @queue, draft.leader, @queue, draft.leader, draft.retirable)
     }
   }
 }
@@ -115,8 +117,8 @@ pub proof fn CellState.shows_history(self) {
   same_updates(@past.rule, @past.initial, all.size, all, none, @past.retired + @queue, none)
 }
 
-pub spec fn CellState.waits_in(self, lane: Size) -> Bool {
-  claim result == any entry in @history() { entry.lane == lane }
+pub spec fn CellState.waits_in(self, leader: Size) -> Bool {
+  claim result == any entry in @history() { entry.leader == leader }
 
-  any span in @spans { span.lane == lane }
+  any span in @spans { span.leader == leader }
 }

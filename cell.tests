@@ -14,14 +14,14 @@ fn new_cell(initial: Str) -> CellState<Text, Char> {
 }
 
 // Builds and shows a lane, and returns how many updates that applied.
-fn finish(edit cell: CellState<Text, Char>, lane: Size) -> Int {
+fn finish(edit cell: CellState<Text, Char>, leader: Size) -> Int {
   var steps = 0
-  while cell.ready_lane() != lane {
-    cell.step(lane, spelling())
+  while cell.ready_leader() != leader {
+    cell.step(leader, spelling())
     steps += 1
   }
 
-  cell.show(lane)
+  cell.show(leader)
   steps
 }
 
@@ -72,10 +72,10 @@ test "a draft isn't visible, and another lane's draft takes nothing from it" {
   var cell = new_cell("")
   cell.file(slow, slow, 'a')
   cell.step(slow, spelling())
-  expect cell.ready_lane() == slow and cell.shown == ""
+  expect cell.ready_leader() == slow and cell.shown == ""
   cell.file(fast, fast, 'b')
   _ = finish(edit cell, fast)
-  expect cell.shown == "b" and cell.ready_lane() is none
+  expect cell.shown == "b" and cell.ready_leader() is none
 }
 
 test "a draft carries on when its lane gets another update" {
@@ -93,7 +93,7 @@ test "updates that move to another lane are shown with it, in their own order" {
   cell.file(fast, fast, 'c')
   cell.step(each(fast, slow), spelling())
   cell.move(slow, fast)
-  expect cell.ready_lane() is none and not cell.is_waiting_in(slow)
+  expect cell.ready_leader() is none and not cell.is_waiting_in(slow)
   _ = finish(edit cell, fast)
   expect cell.shown == "ac"
 }
@@ -161,19 +161,19 @@ test "whatever is done, each waiting update skips nearly to the one before it" (
   var rng = random.new(seed), cell = new_cell(""), leaders: List<Size> = [0, 1, 2, 3, 4]
   for _ in 0..150 {
     origin = 1 + rng.below(4)
-    lane = leaders[origin]
+    leader = leaders[origin]
     match rng.below(16) {
       0 => {
         target = leaders[1 + rng.below(4)]
-        if target != lane and cell.is_waiting_in(lane) { cell.move(lane, target) }
-        leaders = leaders.map(leader => if leader == lane { target } else { leader })
+        if target != leader and cell.is_waiting_in(leader) { cell.move(leader, target) }
+        leaders = leaders.map(other => if other == leader { target } else { other })
       }
-      1..=2 => if cell.is_waiting_in(lane) { cell.drop(lane, origin, is_replacing: false) }
+      1..=2 => if cell.is_waiting_in(leader) { cell.drop(leader, origin, is_replacing: false) }
       3..=4 => {
-        cell.file(lane, origin, 'r')
-        cell.drop(lane, origin, is_replacing: true)
+        cell.file(leader, origin, 'r')
+        cell.drop(leader, origin, is_replacing: true)
       }
-      5..=8 => cell.file(lane, origin, 'u')
+      5..=8 => cell.file(leader, origin, 'u')
       else => {
         cell.file(fast, fast, 'k')
         if rng.below(2) == 0 { _ = finish(edit cell, fast) }
@@ -181,8 +181,9 @@ test "whatever is done, each waiting update skips nearly to the one before it" (
     }
 
     for at, entry in cell.queue {
-      if entry.lane is none { continue }
-      earlier = cell.queue[..at].find_last_where(other => other.lane == entry.lane) else continue
+      if entry.leader is none { continue }
+      earlier =
+        cell.queue[..at].find_last_where(other => other.leader == entry.leader) else continue
       between = at - earlier - 1
       expect entry.skip == between or entry.skip == 0 and between < 8
     }

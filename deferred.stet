@@ -62,13 +62,13 @@ pub type Scheduler<Value: Owned + Copy, Update: Owned> {
   claim are_ties_sound(@lanes)
   // No waiting update is forgotten: its cell is in the batch of the lane that it waits in.
   claim every index, state in @cells {
-    every lane: Size {
-      if state.waits_in(lane) {
-        lane < @lanes.size and @lanes[lane].batch.holds(Cell { index })
+    every leader: Size {
+      if state.waits_in(leader) {
+        leader < @lanes.size and @lanes[leader].batch.holds(Cell { index })
       }
     }
   }
-  claim every lane, state in @lanes { state.batch.is_accurate(@cells, lane) }
+  claim every leader, state in @lanes { state.batch.is_accurate(@cells, leader) }
   // The paused lane has work left, and only these three calls change which lane that is.
   claim if @paused is some(lane) {
     lane.index < @lanes.size and @lanes[@lanes[lane.index].leader].batch.rank is not none
@@ -144,7 +144,7 @@ pub fn Scheduler.get(self, cell: Cell) -> read Value {
 pub fn Scheduler.is_settled(self, cell: Cell) -> Bool {
   claim never panics except [refuse]
   claim before refuse { cell.index >= @cells.size }
-  claim result == every entry in @history(cell) { entry.lane is none }
+  claim result == every entry in @history(cell) { entry.leader is none }
 
   @check_cell(cell)
   @cells[cell.index].is_settled()
@@ -174,7 +174,7 @@ pub fn Scheduler.file(edit self, cell: Cell, lane: Lane, take update: Update, no
   claim identical(
     @history(cell),
     (old self).history(cell)
-      + [Entry { update: old update, lane: @leader_of(lane), origin: lane.index }],
+      + [Entry { update: old update, leader: @leader_of(lane), origin: lane.index }],
   )
 
   claim every index, state in @cells {
@@ -206,7 +206,7 @@ pub fn Scheduler.file(edit self, cell: Cell, lane: Lane, take update: Update, no
   edit state = @cells[cell.index]
   edit batch = @lanes[leader].batch
   batch.add_rank(rank)
-  batch.add_cell(cell, state.is_waiting_in(leader), state.ready_lane() == leader)
+  batch.add_cell(cell, state.is_waiting_in(leader), state.ready_leader() == leader)
   state.file(leader, lane.index, update)
   @filed_count += 1
   @waiting = proof_only(@waiting + [filing])
@@ -238,7 +238,7 @@ pub fn Scheduler.replace(
   // The cell's history loses just what waited under this lane, and the update goes at its end.
   spec newest = Entry {
     update: old update,
-    lane: (old self).leader_of(lane),
+    leader: (old self).leader_of(lane),
     origin: lane.index,
     has_replaced: (old @cells)[cell.index].waits_under(lane.index),
   }
@@ -417,34 +417,36 @@ pub fn Scheduler.work(edit self, now: MonotonicTime, should_pause: fn() -> Bool)
 
   claim if (old self).has_overdue(now) { wants_pause never called }
 
-  lane = @next_lane(now) else return :idle
-  is_overdue = @is_overdue(lane, now)
+  leader = @next_leader(now) else return :idle
+  is_overdue = @is_overdue(leader, now)
   @paused = none
-  while @lanes[lane].batch.unready.last() is some(cell) {
+  while @lanes[leader].batch.unready.last() is some(cell) {
     invariant differs_only_in_drafts(old self, self) and @paused is none
 
     // The lane loses no ground.
-    invariant @steps_left(lane) <= (old self).steps_left(lane)
+    invariant @steps_left(leader) <= (old self).steps_left(leader)
 
     // The loop only goes on while the answer has been no.
     invariant not wants_pause returned true
     invariant if is_overdue {
       wants_pause never called
     } else {
-      wants_pause.calls.size == apply_update.calls.size or @lanes[lane].batch.unready.is_empty()
+      wants_pause.calls.size == apply_update.calls.size or @lanes[leader].batch.unready.is_empty()
     }
 
-    decreases @steps_left(lane)
+    decreases @steps_left(leader)
 
-    @step(lane, cell)
-    if not @lanes[lane].batch.unready.is_empty() and not is_overdue and wants_pause(should_pause) {
-      @paused = Lane { index: lane }
-      proof ages_differ(@lanes, @waiting, @filed_count, lane)
+    @step(leader, cell)
+    if not @lanes[leader].batch.unready.is_empty()
+        and not is_overdue
+        and wants_pause(should_pause) {
+      @paused = Lane { index: leader }
+      proof ages_differ(@lanes, @waiting, @filed_count, leader)
       return :paused
     }
   }
 
-  :shown(@show(lane))
+  :shown(@show(leader))
 }
 
 // Shows all that waits in the cell, in one version and without pausing. If the cell is settled
@@ -490,8 +492,8 @@ pub fn Scheduler.settle(edit self, cell: Cell, now: MonotonicTime) -> Version? {
   if @cells[cell.index].is_settled() { return none }
   proof @needs_follow_deadlines(cell, now)
   needed = @needed_for(cell, now)
-  prove every lane: Size {
-    if @cells[cell.index].waits_in(lane) { needed.has(lane) }
+  prove every leader: Size {
+    if @cells[cell.index].waits_in(leader) { needed.has(leader) }
   }
 
   version = @show_together(needed)

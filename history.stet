@@ -22,8 +22,8 @@ internal fn apply_update<Value: Owned + Copy, Update: Owned>(
 pub data Entry<Update: Owned> {
   update: Update,
 
-  // The lane that the update waits in, which a tie can change. It's none once that has been shown.
-  lane: Size?,
+  // The lane that the update waits in, which a tie can change. It's none once it has been shown.
+  leader: Size?,
 
   // The lane that it was filed under.
   origin: Size,
@@ -36,7 +36,7 @@ pub data Entry<Update: Owned> {
 }
 
 // Whether the update was filed under this lane, and hasn't been shown.
-pub fn Entry.waits_under(self, origin: Size) -> Bool { @lane is not none and @origin == origin }
+pub fn Entry.waits_under(self, origin: Size) -> Bool { @leader is not none and @origin == origin }
 
 internal fn applied<Value: Owned + Copy, Update: Owned>(
   rule: Rule<Value, Update>,
@@ -50,8 +50,8 @@ internal fn applied<Value: Owned + Copy, Update: Owned>(
 
 // A working version has the updates that were shown and those of one lane. With no lane, this
 // describes the version that's shown.
-pub spec fn is_included<Update: Owned>(entry: Entry<Update>, lane: Size?) -> Bool {
-  entry.lane is none or entry.lane == lane
+pub spec fn is_included<Update: Owned>(entry: Entry<Update>, leader: Size?) -> Bool {
+  entry.leader is none or entry.leader == leader
 }
 
 // The value after the first `count` entries, skipping those that the version doesn't include.
@@ -60,14 +60,14 @@ pub spec fn replayed<Value: Owned + Copy, Update: Owned>(
   initial: Value,
   entries: [Entry<Update>],
   count: Int,
-  lane: Size?,
+  leader: Size?,
 ) -> Value {
   decreases count
 
   if not 0 < count <= entries.size { return initial }
-  before = replayed(rule, initial, entries, count - 1, lane)
+  before = replayed(rule, initial, entries, count - 1, leader)
   entry = entries[count - 1]
-  if is_included(entry, lane) { applied(rule, before, entry.update) } else { before }
+  if is_included(entry, leader) { applied(rule, before, entry.update) } else { before }
 }
 
 // The value after the first `count` entries, whatever their lanes.
@@ -77,7 +77,7 @@ pub spec fn in_issue_order<Value: Owned + Copy, Update: Owned>(
   entries: [Entry<Update>],
   count: Int,
 ) -> Value {
-  claim if every entry in entries { entry.lane is none } {
+  claim if every entry in entries { entry.leader is none } {
     identical(result, replayed(rule, initial, entries, count, none))
   }
 
@@ -93,22 +93,25 @@ pub proof fn same_updates<Value: Owned + Copy, Update: Owned>(
   initial: Value,
   count: Int,
   a: [Entry<Update>],
-  a_lane: Size?,
+  a_leader: Size?,
   b: [Entry<Update>],
-  b_lane: Size?,
+  b_leader: Size?,
 ) {
   require 0 <= count <= a.size, count <= b.size
   require every i in 0..count {
-    identical(a[i].update, b[i].update) and is_included(a[i], a_lane) == is_included(b[i], b_lane)
+    identical(a[i].update, b[i].update)
+      and is_included(a[i], a_leader) == is_included(b[i], b_leader)
   }
 
   claim identical(
-    replayed(rule, initial, a, count, a_lane),
-    replayed(rule, initial, b, count, b_lane),
+    replayed(rule, initial, a, count, a_leader),
+    replayed(rule, initial, b, count, b_leader),
   )
   decreases count
 
-  if count > 0 { same_updates(rule, initial, count - 1, a, a_lane, b, b_lane) }
+  if count > 0 {
+    same_updates(rule, initial, count - 1, a, a_leader, b, b_leader)
+  }
 }
 
 // `after` has the same updates as `before`, and just those in the source lane have changed lanes.
@@ -122,7 +125,7 @@ pub spec fn is_relabeled<Update: Owned>(
     identical(after[i].update, before[i].update)
       and after[i].origin == before[i].origin
       and after[i].has_replaced == before[i].has_replaced
-      and after[i].lane == if before[i].lane == source { target } else { before[i].lane }
+      and after[i].leader == if before[i].leader == source { target } else { before[i].leader }
   }
 }
 
@@ -151,7 +154,7 @@ pub proof fn is_without_skips<Update: Owned>(entries: [Entry<Update>], plain: [E
 pub spec fn differ_only_in_skips<Update: Owned>(a: [Entry<Update>], b: [Entry<Update>]) -> Bool {
   a.size == b.size and every i in 0..a.size {
     identical(a[i].update, b[i].update)
-      and a[i].lane == b[i].lane
+      and a[i].leader == b[i].leader
       and a[i].origin == b[i].origin
       and a[i].has_replaced == b[i].has_replaced
   }
@@ -159,7 +162,7 @@ pub spec fn differ_only_in_skips<Update: Owned>(a: [Entry<Update>], b: [Entry<Up
 
 // Whether replacing or withdrawing under this lane has to drop the entry.
 pub spec fn is_stale<Update: Owned>(entry: Entry<Update>, origin: Size) -> Bool {
-  entry.origin == origin and entry.lane is not none
+  entry.origin == origin and entry.leader is not none
 }
 
 pub spec fn without_stale<Update: Owned>(
@@ -175,7 +178,7 @@ pub proof fn drops_nothing<Update: Owned>(entries: [Entry<Update>], origin: Size
 }
 
 spec fn shown_of<Update: Owned>(entries: [Entry<Update>]) -> [Entry<Update>] {
-  entries.filter(entry => entry.lane is none)
+  entries.filter(entry => entry.leader is none)
 }
 
 // Dropping takes back nothing that has been shown, and doesn't reorder it.

@@ -1,4 +1,5 @@
-// Decides which lane goes next.
+// Decides which lane goes next. Tied lanes take their turn as one, so only leaders have ranks here,
+// and a leader is known by its position in the list.
 
 // What gives some waiting updates their place in line.
 pub data Rank {
@@ -38,30 +39,32 @@ fn Rank.goes_before(self, other: Rank, now: MonotonicTime) -> Bool {
 // Returns the position of the lane to work on. A lane with nothing waiting has no rank. `paused` is
 // the lane that the last slice left unfinished, which keeps its turn if it's now overdue.
 pub fn next(ranks: [Rank?], paused: Size?, now: MonotonicTime) -> Size? {
-  require if paused is some(lane) { lane < ranks.size }
+  require if paused is some(leader) { leader < ranks.size }
   claim (result is none) == ranks.all(rank => rank is none)
-  claim if result is some(lane) { is_fair_choice(ranks, lane, now) }
-  claim if paused is some(lane) and is_late(ranks[lane], now) {
-    result == lane
+  claim if result is some(leader) { is_fair_choice(ranks, leader, now) }
+  claim if paused is some(leader) and is_late(ranks[leader], now) {
+    result == leader
   } else {
     if result is some(best) { is_first_in_line(ranks, best, now) }
   }
 
-  if paused is some(lane) and ranks[lane] is some(rank) and rank.is_overdue(now) { return lane }
+  if paused is some(leader) and ranks[leader] is some(rank) and rank.is_overdue(now) {
+    return leader
+  }
 
   var best: (Size, Rank)? = none
-  for lane, waiting in ranks {
-    invariant (best is none) == every i in 0..lane { ranks[i] is none }
+  for leader, waiting in ranks {
+    invariant (best is none) == every i in 0..leader { ranks[i] is none }
     invariant if best is some((at, chosen)) {
-      at < lane
+      at < leader
         and ranks[at] == chosen
-        and (every i in 0..lane { may_wait_for(ranks[i], chosen, now) })
-        and every i in 0..lane { is_behind(ranks[i], chosen, now) }
+        and (every i in 0..leader { may_wait_for(ranks[i], chosen, now) })
+        and every i in 0..leader { is_behind(ranks[i], chosen, now) }
     }
 
     rank = waiting else continue
-    if best is some((_, leader)) and not rank.goes_before(leader, now) { continue }
-    best = (lane, rank)
+    if best is some((_, chosen)) and not rank.goes_before(chosen, now) { continue }
+    best = (leader, rank)
   }
 
   best?.0
@@ -74,38 +77,38 @@ internal fn with_overdue(
   wanted: [Size],
   now: MonotonicTime,
 ) -> List<Size> {
-  proved require every lane in wanted { lane < ranks.size }
-  claim every j, lane in result {
-    lane < ranks.size and every i in 0..j { result[i] < lane }
+  proved require every leader in wanted { leader < ranks.size }
+  claim every j, leader in result {
+    leader < ranks.size and every i in 0..j { result[i] < leader }
   }
 
-  claim every lane in 0..ranks.size {
-    result.has(lane) == any own in wanted {
-      own == lane or would_overtake(own, ranks[own], lane, ranks[lane], paused, now)
+  claim every leader in 0..ranks.size {
+    result.has(leader) == any own in wanted {
+      own == leader or would_overtake(own, ranks[own], leader, ranks[leader], paused, now)
     }
   }
 
-  var lanes = List<Size>()
-  for lane in 0..ranks.size {
-    if wanted.any(other => other == lane or is_overdue_ahead(ranks, paused, lane, other, now)) {
-      lanes.push(lane)
+  var leaders = List<Size>()
+  for leader in 0..ranks.size {
+    if wanted.any(other => other == leader or is_overdue_ahead(ranks, paused, leader, other, now)) {
+      leaders.push(leader)
     }
   }
 
-  lanes
+  leaders
 }
 
 fn is_overdue_ahead(
   ranks: [Rank?],
   paused: Size?,
-  lane: Size,
+  leader: Size,
   other: Size,
   now: MonotonicTime,
 ) -> Bool {
-  rank = ranks[lane] else return false
+  rank = ranks[leader] else return false
   other_rank = ranks[other] else return false
   if not rank.is_overdue(now) or paused == other and other_rank.is_overdue(now) { return false }
-  paused == lane or rank.goes_before(other_rank, now)
+  paused == leader or rank.goes_before(other_rank, now)
 }
 
 pub spec fn is_late(waiting: Rank?, now: MonotonicTime) -> Bool {
@@ -120,8 +123,9 @@ pub spec fn may_wait_for(waiting: Rank?, chosen: Rank, now: MonotonicTime) -> Bo
   }
 }
 
-pub spec fn is_fair_choice(ranks: [Rank?], lane: Size, now: MonotonicTime) -> Bool {
-  ranks.get(lane) is some(some(chosen)) and every rank in ranks { may_wait_for(rank, chosen, now) }
+pub spec fn is_fair_choice(ranks: [Rank?], leader: Size, now: MonotonicTime) -> Bool {
+  ranks.get(leader) is some(some(chosen))
+    and every rank in ranks { may_wait_for(rank, chosen, now) }
 }
 
 // The whole order: overdue work by deadline, then the rest by priority, and equals by age.
@@ -136,8 +140,8 @@ spec fn is_behind(waiting: Rank?, chosen: Rank, now: MonotonicTime) -> Bool {
   }
 }
 
-pub spec fn is_first_in_line(ranks: [Rank?], lane: Size, now: MonotonicTime) -> Bool {
-  ranks.get(lane) is some(some(chosen)) and every rank in ranks { is_behind(rank, chosen, now) }
+pub spec fn is_first_in_line(ranks: [Rank?], leader: Size, now: MonotonicTime) -> Bool {
+  ranks.get(leader) is some(some(chosen)) and every rank in ranks { is_behind(rank, chosen, now) }
 }
 
 // Whether showing one lane while another waits would go ahead of overdue work.

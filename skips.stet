@@ -14,9 +14,9 @@ internal fn over(count: Size) -> u32 {
 }
 
 // Where a search for the lane's entries looks next, once it has looked at this one.
-internal fn previous<Update: Owned>(queue: [Entry<Update>], lane: Size, at: Size) -> Int {
+internal fn previous<Update: Owned>(queue: [Entry<Update>], leader: Size, at: Size) -> Int {
   entry = queue[at]
-  if entry.skip > 0 and entry.lane == lane { at - 1 - entry.skip } else { at - 1 }
+  if entry.skip > 0 and entry.leader == leader { at - 1 - entry.skip } else { at - 1 }
 }
 
 // Moves a range's entries from the source lane to the target, and sets the skips of all that the
@@ -31,23 +31,23 @@ internal fn link<Update: Owned>(
   end: Size,
 ) -> Size {
   proved require after <= start <= end <= queue.size
-  proved require every i in after..start { queue[i].lane != target }
+  proved require every i in after..start { queue[i].leader != target }
   claim is_linked(old queue, queue, source, target, start, end)
-  claim after <= result <= end and every i in result..end { queue[i].lane != target }
+  claim after <= result <= end and every i in result..end { queue[i].leader != target }
 
   var last_end = after
   for at in start..end {
     // The range is done up to here.
     invariant is_linked(old queue, queue, source, target, start, at)
-    invariant after <= last_end <= at and every i in last_end..at { queue[i].lane != target }
+    invariant after <= last_end <= at and every i in last_end..at { queue[i].leader != target }
 
     edit entry = queue[at]
-    lane = entry.lane else continue
-    if lane != source and lane != target { continue }
+    leader = entry.leader else continue
+    if leader != source and leader != target { continue }
 
     // Most of the target's own entries are next to each other, and it's quicker not to write those.
-    if lane == source or at > last_end or entry.skip > 0 {
-      entry.lane = target
+    if leader == source or at > last_end or entry.skip > 0 {
+      entry.leader = target
       entry.skip = over(at - last_end)
     }
 
@@ -67,10 +67,11 @@ pub spec fn is_linked<Update: Owned>(
   end: Size,
 ) -> Bool {
   after.size == before.size and every j, was in before {
-    if start <= j < end and (was.lane == source or was.lane == target) {
-      identical(after[j], Entry { ..was, lane: target, skip: after[j].skip }) and every i in 0..j {
-        if after[i].lane == target { i < j - after[j].skip }
-      }
+    if start <= j < end and (was.leader == source or was.leader == target) {
+      identical(after[j], Entry { ..was, leader: target, skip: after[j].skip })
+        and every i in 0..j {
+          if after[i].leader == target { i < j - after[j].skip }
+        }
     } else {
       identical(after[j], was)
     }
@@ -81,7 +82,9 @@ pub spec fn is_linked<Update: Owned>(
 pub spec fn are_skips_true<Update: Owned>(queue: [Entry<Update>]) -> Bool {
   every j in 0..queue.size {
     every i in 0..j {
-      if queue[j].lane is not none and queue[i].lane == queue[j].lane { i < j - queue[j].skip }
+      if queue[j].leader is not none and queue[i].leader == queue[j].leader {
+        i < j - queue[j].skip
+      }
     }
   }
 }

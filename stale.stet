@@ -8,14 +8,14 @@ import ./skips { are_skips_true }
 // The first entry that waits under `origin`, of the lane whose entries are from `start` to `end`.
 internal fn oldest<Update: Owned>(
   queue: [Entry<Update>],
-  lane: Size,
+  leader: Size,
   start: Size,
   end: Size,
   origin: Size,
 ) -> Size? {
   proved require start <= end <= queue.size and are_marks_true(queue) and are_skips_true(queue)
   proved require every i, entry in queue {
-    if is_stale(entry, origin) { entry.lane == lane and start <= i < end }
+    if is_stale(entry, origin) { entry.leader == leader and start <= i < end }
   }
 
   claim if result is some(first) { start <= first < end and is_stale(queue[first], origin) }
@@ -36,7 +36,7 @@ internal fn oldest<Update: Owned>(
       if queue[at].has_replaced { break }
     }
 
-    at = skips.previous(queue, lane, at)
+    at = skips.previous(queue, leader, at)
   }
 
   found
@@ -55,7 +55,7 @@ internal fn remove_waiting<Update: Owned>(
   proved require are_skips_true(queue)
   spec before = old queue
   claim differ_only_in_skips(queue, kept(before, origin, end, before.size))
-  claim are_skips_true(queue) and every i in 0..start { queue[i].lane == before[i].lane }
+  claim are_skips_true(queue) and every i in 0..start { queue[i].leader == before[i].leader }
   claim every at in 0..=before.size {
     at - gaps_before(at, result) == place(before, origin, end, at)
   }
@@ -69,7 +69,8 @@ internal fn remove_waiting<Update: Owned>(
     invariant are_skips_true(queue[..at - gaps.size])
 
     // Nothing before `start` has changed.
-    invariant start <= at - gaps.size and every i in 0..start { queue[i].lane == before[i].lane }
+    invariant start <= at - gaps.size
+      and every i in 0..start { queue[i].leader == before[i].leader }
 
     // The gaps are in order, and say where each position so far ends up.
     invariant is_ascending(gaps) and every gap in gaps { gap < at }
@@ -81,7 +82,7 @@ internal fn remove_waiting<Update: Owned>(
     } else {
       proof keeps_skip(before, origin, end, at)
       edit entry = queue[at]
-      if entry.skip > 0 and entry.lane is not none {
+      if entry.skip > 0 and entry.leader is not none {
         entry.skip -= u32(gaps_from(at - entry.skip, gaps))
       }
 
@@ -232,13 +233,13 @@ pub proof fn keeps_range<Update: Owned>(
   queue: [Entry<Update>],
   origin: Size,
   end: Int,
-  lane: Size?,
+  leader: Size?,
   from: Int,
   to: Int,
 ) {
   require 0 <= from <= to <= queue.size,
     every i, entry in queue {
-      if entry.lane == lane { from <= i < to }
+      if entry.leader == leader { from <= i < to }
     }
 
   spec after = kept(queue, origin, end, queue.size)
@@ -246,7 +247,7 @@ pub proof fn keeps_range<Update: Owned>(
   spec new_to = place(queue, origin, end, to)
   claim new_from <= new_to <= after.size
   claim every j, entry in after {
-    if entry.lane == lane { new_from <= j < new_to }
+    if entry.leader == leader { new_from <= j < new_to }
   }
 
   keeps_order(queue, origin, end, queue.size)
@@ -259,7 +260,7 @@ proof fn keeps_skip<Update: Owned>(queue: [Entry<Update>], origin: Size, end: In
   spec from = place(queue, origin, end, max(at - queue[at].skip, 0))
   claim from <= place(queue, origin, end, at)
   claim every j, entry in kept(queue, origin, end, at) {
-    if entry.lane is not none and entry.lane == queue[at].lane { j < from }
+    if entry.leader is not none and entry.leader == queue[at].leader { j < from }
   }
 
   keeps_order(queue, origin, end, at)
@@ -321,7 +322,7 @@ pub proof fn keeps_retired<Update: Owned>(
   queue: [Entry<Update>],
   origin: Size,
 ) {
-  require every entry in retired { entry.lane is none }
+  require every entry in retired { entry.leader is none }
   claim identical(without_stale(retired + queue, origin), retired + without_stale(queue, origin))
 }
 

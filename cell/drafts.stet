@@ -4,7 +4,7 @@ part of cell
 
 // A working version, which has the updates that are already shown and those of one lane.
 type Draft<Value: Owned> {
-  lane: Size,
+  leader: Size,
 
   // `value` accounts for the queue up to `at`, and the draft is ready when that reaches `end`.
   value: Value,
@@ -19,46 +19,46 @@ type Draft<Value: Owned> {
 }
 
 // The lane whose draft is ready to be shown, if there is one.
-pub fn CellState.ready_lane(self) -> Size? {
-  claim if result is some(lane) { @waits_in(lane) }
+pub fn CellState.ready_leader(self) -> Size? {
+  claim if result is some(leader) { @waits_in(leader) }
 
-  if @draft is some(draft) and draft.at == draft.end { draft.lane } else { none }
+  if @draft is some(draft) and draft.at == draft.end { draft.leader } else { none }
 }
 
 // Applies one update to the lane's draft. If the draft is another lane's, it's replaced.
-internal fn CellState.step(edit self, lane: Size, rule: Rule<Value, Update>) {
-  require @ready_lane() != lane
-  proved require identical(rule, @past.rule) and @waits_in(lane)
+internal fn CellState.step(edit self, leader: Size, rule: Rule<Value, Update>) {
+  require @ready_leader() != leader
+  proved require identical(rule, @past.rule) and @waits_in(leader)
   claim @looks_like(old self)
-  claim @ready_lane() is none or @ready_lane() == lane
-  claim @steps_left(lane) < (old self).steps_left(lane) and apply_update.calls.size == 1
+  claim @ready_leader() is none or @ready_leader() == leader
+  claim @steps_left(leader) < (old self).steps_left(leader) and apply_update.calls.size == 1
 
-  if @draft?.lane != lane { @draft = @new_draft(lane) }
+  if @draft?.leader != leader { @draft = @new_draft(leader) }
   edit draft = @draft else panic("the cell has just been given a draft")
   draft.advance(@queue, rule, @past)
 }
 
-fn CellState.new_draft(self, lane: Size) -> Draft<Value> {
-  proved require @waits_in(lane)
-  claim result.lane == lane and result.at < result.end and result.is_sound(@past, @queue)
-  claim if @draft?.lane != lane { @queue.size - result.at <= @steps_left(lane) }
+fn CellState.new_draft(self, leader: Size) -> Draft<Value> {
+  proved require @waits_in(leader)
+  claim result.leader == leader and result.at < result.end and result.is_sound(@past, @queue)
+  claim if @draft?.leader != leader { @queue.size - result.at <= @steps_left(leader) }
 
-  span = @span_of(lane)
+  span = @span_of(leader)
 
   // If nothing has overtaken the lane, its updates can go on top of what's shown. That keeps the
   // cost of a keystroke the same however many came before it.
   if span.start >= @shown_end {
     proof {
       @past.skip_to(@queue, span.start, @queue.size, none)
-      @past.same_value(@queue, none, @queue, lane, span.start)
+      @past.same_value(@queue, none, @queue, leader, span.start)
     }
 
-    return Draft { lane, value: @shown, at: span.start, end: span.end }
+    return Draft { leader, value: @shown, at: span.start, end: span.end }
   }
 
   base = @base else panic("a cell keeps its base while its queue has a shown update")
-  proof @past.same_value(@queue, none, @queue, lane, 0)
-  Draft { lane, value: base, at: 0, end: max(span.end, @shown_end) }
+  proof @past.same_value(@queue, none, @queue, leader, 0)
+  Draft { leader, value: base, at: 0, end: max(span.end, @shown_end) }
 }
 
 // Skips the updates that wait in other lanes, and applies the next one.
@@ -70,42 +70,42 @@ fn Draft.advance<Value: Owned + Copy, Update: Owned>(
 ) {
   proved require identical(rule, past.rule) and @is_sound(past, queue) and @at < @end
   claim @is_sound(past, queue)
-  claim @lane == old @lane and @at > old @at and apply_update.calls.size == 1
+  claim @leader == old @leader and @at > old @at and apply_update.calls.size == 1
 
   // This stops in time, since the entry just before `end` is always one that the draft includes.
-  while queue[@at].lane is some(other) and other != @lane {
+  while queue[@at].leader is some(other) and other != @leader {
     invariant @is_sound(past, queue) and old @at <= @at < @end
 
-    proof past.one_more(queue, @at, @lane)
+    proof past.one_more(queue, @at, @leader)
     if 0 < @retirable == @at { @next_base = @value }
     @at += 1
   }
 
-  proof past.one_more(queue, @at, @lane)
+  proof past.one_more(queue, @at, @leader)
   apply_update(rule, edit @value, queue[@at].update)
   if @retirable == @at { @retirable += 1 }
   @at += 1
 }
 
 // Makes the lane's draft the value that's shown.
-pub fn CellState.show(edit self, lane: Size) {
-  require @ready_lane() == lane
-  claim @is_moved_from(old self, lane, none) and @ready_lane() is none
+pub fn CellState.show(edit self, leader: Size) {
+  require @ready_leader() == leader
+  claim @is_moved_from(old self, leader, none) and @ready_leader() is none
 
   Draft { value, end, retirable, next_base, .. } = @draft.take() else panic("the draft is ready")
-  relabel(edit @queue, @span_of(lane), none)
+  relabel(edit @queue, @span_of(leader), none)
   proof {
-    @past.skip_to(old @queue, end, @queue.size, lane)
-    @past.same_value(old @queue, lane, @queue, none, @queue.size)
-    @past.same_value(old @queue, lane, @queue, none, retirable)
+    @past.skip_to(old @queue, end, @queue.size, leader)
+    @past.same_value(old @queue, leader, @queue, none, @queue.size)
+    @past.same_value(old @queue, leader, @queue, none, retirable)
     @past.same_value(old @queue, none, @queue, none, 0)
   }
 
   previous = replace(edit @shown, value)
   if @base is none { @base = previous }
   @shown_end = end
-  @spans.retain(other => other.lane != lane)
-  prove are_other_spans(@spans, old @queue, lane)
+  @spans.retain(other => other.leader != leader)
+  prove are_other_spans(@spans, old @queue, leader)
   prove are_spans_of(@spans, @queue)
   if retirable > 0 { @retire(retirable, next_base) }
 }
@@ -119,17 +119,17 @@ pub fn CellState.discard_draft(edit self) {
 pub spec fn CellState.has_draft(self) -> Bool { @draft is not none }
 
 // The lane has updates here that its draft hasn't got to.
-pub spec fn CellState.is_unready_in(self, lane: Size) -> Bool {
-  @waits_in(lane) and @ready_lane() != lane
+pub spec fn CellState.is_unready_in(self, leader: Size) -> Bool {
+  @waits_in(leader) and @ready_leader() != leader
 }
 
 // The lane's draft will be ready in at most this many steps, unless another lane's replaces it.
-pub spec fn CellState.steps_left(self, lane: Size) -> Int {
+pub spec fn CellState.steps_left(self, leader: Size) -> Int {
   claim 0 <= result <= @queue.size
-  claim if @is_unready_in(lane) { result > 0 }
+  claim if @is_unready_in(leader) { result > 0 }
 
-  span = @spans.first_where(other => other.lane == lane) else return 0
-  if @draft is some(draft) and draft.lane == lane { return @queue.size - draft.at }
+  span = @spans.first_where(other => other.leader == leader) else return 0
+  if @draft is some(draft) and draft.leader == leader { return @queue.size - draft.at }
   @queue.size - if span.start >= @shown_end { span.start } else { 0 }
 }
 
@@ -148,10 +148,12 @@ spec fn Draft.is_sound<Value: Owned + Copy, Update: Owned>(
 ) -> Bool {
   @retirable <= @at <= @end <= queue.size
     and @end > 0
-    and is_included(queue[@end - 1], @lane)
-    and (every i in 0..@retirable { is_included(queue[i], @lane) })
-    and (every i in @end..queue.size { not is_included(queue[i], @lane) })
-    and identical(@value, past.value_after(queue, @at, @lane))
+    and is_included(queue[@end - 1], @leader)
+    and (every i in 0..@retirable { is_included(queue[i], @leader) })
+    and (every i in @end..queue.size { not is_included(queue[i], @leader) })
+    and identical(@value, past.value_after(queue, @at, @leader))
     and (@next_base is not none) == (0 < @retirable < @at)
-    and if @next_base is some(base) { identical(base, past.value_after(queue, @retirable, @lane)) }
+    and if @next_base is some(base) {
+      identical(base, past.value_after(queue, @retirable, @leader))
+    }
 }

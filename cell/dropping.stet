@@ -2,15 +2,15 @@
 
 part of cell
 
-// Whether any of the updates that wait in `lane` was filed under `origin`.
-pub fn CellState.has_waiting(self, lane: Size, origin: Size) -> Bool {
-  claim if @has_all_in(lane, origin) { result == @waits_under(origin) }
+// Whether any of the updates that wait in `leader` was filed under `origin`.
+pub fn CellState.has_waiting(self, leader: Size, origin: Size) -> Bool {
+  claim if @has_all_in(leader, origin) { result == @waits_under(origin) }
 
-  span = @spans.first_where(other => other.lane == lane) else return false
+  span = @spans.first_where(other => other.leader == leader) else return false
   var at: Int = span.end - 1
   while at >= span.start {
     invariant at < span.end and every i, entry in @queue {
-      if i > at and entry.lane == lane { entry.origin != origin }
+      if i > at and entry.leader == leader { entry.origin != origin }
     }
 
     decreases at
@@ -19,16 +19,16 @@ pub fn CellState.has_waiting(self, lane: Size, origin: Size) -> Bool {
       @queue[span.start..=at].find_last_where(entry => entry.origin == origin or entry.skip > 0)
     at = span.start + (stop else return false)
     if @queue[at].waits_under(origin) { return true }
-    at = skips.previous(@queue, lane, at)
+    at = skips.previous(@queue, leader, at)
   }
 
   false
 }
 
-// Drops the waiting updates that were filed under `origin`, all of which wait in `lane`. If the
+// Drops the waiting updates that were filed under `origin`, all of which wait in `leader`. If the
 // newest one is a replacement for the others, it stays.
-internal fn CellState.drop(edit self, lane: Size, origin: Size, is_replacing: Bool) {
-  proved require @waits_in(lane) and not @has_draft() and @has_all_in(lane, origin)
+internal fn CellState.drop(edit self, leader: Size, origin: Size, is_replacing: Bool) {
+  proved require @waits_in(leader) and not @has_draft() and @has_all_in(leader, origin)
   proved require if is_replacing {
     @history().last() is some(newest) and is_stale(newest, origin)
   }
@@ -41,11 +41,11 @@ internal fn CellState.drop(edit self, lane: Size, origin: Size, is_replacing: Bo
     identical(@history(), without_stale(before, origin))
   }
 
-  claim @has_lost_only_in(old self, lane) and if is_replacing { @waits_in(lane) }
+  claim @has_lost_only_in(old self, leader) and if is_replacing { @waits_in(leader) }
 
   size = @queue.size
   end = if is_replacing { size - 1 } else { size }
-  @remove(lane, origin, end)
+  @remove(leader, origin, end)
   spec searched = @past.retired + (old @queue)[..end]
   spec left = without_stale(before[..searched.size], origin)
   proof {
@@ -61,47 +61,47 @@ internal fn CellState.drop(edit self, lane: Size, origin: Size, is_replacing: Bo
 }
 
 // Removes the entries before `end` that wait under `origin`.
-fn CellState.remove(edit self, lane: Size, origin: Size, end: Size) {
-  proved require @waits_in(lane) and not @has_draft() and @has_all_in(lane, origin)
+fn CellState.remove(edit self, leader: Size, origin: Size, end: Size) {
+  proved require @waits_in(leader) and not @has_draft() and @has_all_in(leader, origin)
   proved require end <= @queue.size <= end + 1
   spec before = old @queue
   claim differ_only_in_skips(@queue, without_stale(before[..end], origin) + before[end..])
-  claim identical(@past, old @past) and @has_lost_only_in(old self, lane)
+  claim identical(@past, old @past) and @has_lost_only_in(old self, leader)
 
   // Nothing that has to go is outside the lane's span.
   prove every i in 0..before.size {
-    before[i].lane == @history()[@past.retired.size + i].lane
-      and if is_stale(before[i], origin) { before[i].lane == lane }
+    before[i].leader == @history()[@past.retired.size + i].leader
+      and if is_stale(before[i], origin) { before[i].leader == leader }
   }
 
-  span = @span_of(lane)
-  start = stale.oldest(@queue, lane, span.start, span.end, origin) else return
+  span = @span_of(leader)
+  start = stale.oldest(@queue, leader, span.start, span.end, origin) else return
   after = span.end_before(@queue, start)
   gaps = stale.remove_waiting(edit @queue, start, end, origin)
-  @spans.retain(other => other.lane != lane)
+  @spans.retain(other => other.leader != leader)
   spec others = @spans
-  prove are_other_spans(others, before, lane)
+  prove are_other_spans(others, before, leader)
   close_up(edit @spans, gaps)
   spec moved = @spans
   @shown_end = closed_up(@shown_end, gaps)
   proof {
     stale.keeps_start(before, origin, end, start)
-    stale.keeps_range(before, origin, end, lane, span.start, span.end)
+    stale.keeps_range(before, origin, end, leader, span.start, span.end)
   }
 
-  left_end = skips.link(edit @queue, lane, lane, after, start, closed_up(span.end, gaps))
-  left = find_span(@queue, lane, span.start, left_end)
+  left_end = skips.link(edit @queue, leader, leader, after, start, closed_up(span.end, gaps))
+  left = find_span(@queue, leader, span.start, left_end)
   if left is some(narrowed) { @spans.push(narrowed) }
 
   proof {
     stale.kept_is_filtered(before, origin, end, before.size)
     stale.keeps_marks(before, origin, end)
     @past.survives(before, origin, end, old @shown_end)
-    spans_survive(others, moved, before, lane, origin, end)
+    spans_survive(others, moved, before, leader, origin, end)
     spec after_gaps = stale.kept(before, origin, end, before.size)
     @past.same_value(after_gaps, none, @queue, none, @queue.size)
     @past.same_value(after_gaps, none, @queue, none, 0)
-    completes_spans(moved, left, @spans, @queue, lane)
+    completes_spans(moved, left, @spans, @queue, leader)
   }
 }
 
@@ -127,35 +127,45 @@ pub spec fn CellState.waits_under(self, origin: Size) -> Bool {
   any entry in @history() { is_stale(entry, origin) }
 }
 
-// Every waiting update that was filed under `origin` waits in `lane`.
-pub spec fn CellState.has_all_in(self, lane: Size, origin: Size) -> Bool {
+// Every waiting update that was filed under `origin` waits in `leader`.
+pub spec fn CellState.has_all_in(self, leader: Size, origin: Size) -> Bool {
   every entry in @history() {
-    if is_stale(entry, origin) { entry.lane == lane }
+    if is_stale(entry, origin) { entry.leader == leader }
   }
 }
 
 // The cell shows the same value, has no draft, and waits in the same lanes, apart from this one.
-pub spec fn CellState.has_lost_only_in(self, before: CellState<Value, Update>, lane: Size) -> Bool {
+pub spec fn CellState.has_lost_only_in(
+  self,
+  before: CellState<Value, Update>,
+  leader: Size,
+) -> Bool {
   identical(@shown, before.shown)
     and identical(@past.rule, before.past.rule)
     and identical(@past.initial, before.past.initial)
     and not @has_draft()
-    and every other: Size { other == lane or @waits_in(other) == before.waits_in(other) }
+    and every other: Size {
+      other == leader or @waits_in(other) == before.waits_in(other)
+    }
 }
 
 // Dropping waiting updates changes neither the base nor what's shown, and the shown entries still
 // end where `shown_end` goes.
 proof fn Past.survives(self, queue: [Entry<Update>], origin: Size, end: Int, shown_end: Int) {
   require 0 <= shown_end <= queue.size,
-    every i in shown_end..queue.size { queue[i].lane is not none }
-  require shown_end == 0 or queue[shown_end - 1].lane is none
+    every i in shown_end..queue.size { queue[i].leader is not none }
+  require shown_end == 0 or queue[shown_end - 1].leader is none
 
   spec after = stale.kept(queue, origin, end, queue.size)
   spec new_end = place(queue, origin, end, shown_end)
   claim identical(@value_after(after, 0, none), @value_after(queue, 0, none))
   claim identical(@value_after(after, after.size, none), @value_after(queue, queue.size, none))
-  claim new_end <= after.size and every i in new_end..after.size { after[i].lane is not none }
-  claim if shown_end == 0 { new_end == 0 } else { new_end > 0 and after[new_end - 1].lane is none }
+  claim new_end <= after.size and every i in new_end..after.size { after[i].leader is not none }
+  claim if shown_end == 0 {
+    new_end == 0
+  } else {
+    new_end > 0 and after[new_end - 1].leader is none
+  }
 
   stale.keeps_shown(@rule, @initial, @retired, queue, origin, end, queue.size)
   stale.keeps_range(queue, origin, end, none, 0, shown_end)

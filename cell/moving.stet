@@ -10,24 +10,24 @@ internal fn CellState.move(edit self, source: Size, target: Size) {
   claim @is_moved_from(old self, source, target)
   claim @is_as_ready_as(old self, source, target)
   claim @keeps_work_of(old self, source, target, target)
-  claim (@ready_lane() == target)
-    == ((old self).ready_lane() == source and not (old self).waits_in(target))
+  claim (@ready_leader() == target)
+    == ((old self).ready_leader() == source and not (old self).waits_in(target))
 
   span = @span_of(source)
-  if edit @draft is some(draft) and (draft.lane == source or draft.lane == target) {
-    other = if draft.lane == source { target } else { source }
-    joining = @spans.first_where(known => known.lane == other)
+  if edit @draft is some(draft) and (draft.leader == source or draft.leader == target) {
+    other = if draft.leader == source { target } else { source }
+    joining = @spans.first_where(known => known.leader == other)
     if joining is some(skipped) and skipped.start < draft.at {
       @draft = none
     } else {
-      draft.lane = target
+      draft.leader = target
       if joining is some(ahead) { draft.end = max(draft.end, ahead.end) }
     }
   }
 
-  @spans.retain(other => other.lane != source)
+  @spans.retain(other => other.leader != source)
   spec others = @spans
-  if add_span(edit @spans, Span { ..span, lane: target }) is some(joined) {
+  if add_span(edit @spans, Span { ..span, leader: target }) is some(joined) {
     join(edit @queue, span, joined)
   } else {
     relabel(edit @queue, span, target)
@@ -38,31 +38,31 @@ internal fn CellState.move(edit self, source: Size, target: Size) {
     @past.same_value(old @queue, none, @queue, none, @queue.size)
     @past.same_value(old @queue, none, @queue, none, 0)
     if @draft is some(draft) and old @draft is some(was) {
-      @past.same_value(old @queue, was.lane, @queue, draft.lane, draft.at)
-      @past.same_value(old @queue, was.lane, @queue, draft.lane, draft.retirable)
+      @past.same_value(old @queue, was.leader, @queue, draft.leader, draft.at)
+      @past.same_value(old @queue, was.leader, @queue, draft.leader, draft.retirable)
     }
   }
 }
 
 // Moves the updates that wait in one span's lane to the other's.
 fn join<Update: Owned>(edit queue: List<Entry<Update>>, source: Span, target: Span) {
-  proved require source.fits(queue) and target.fits(queue) and source.lane != target.lane
+  proved require source.fits(queue) and target.fits(queue) and source.leader != target.leader
   proved require are_skips_true(queue)
-  claim is_relabeled(old queue, queue, source.lane, target.lane) and are_skips_true(queue)
+  claim is_relabeled(old queue, queue, source.leader, target.leader) and are_skips_true(queue)
 
   after = target.end_before(queue, source.start)
   next = target.first_from(queue, source.end)
-  _ = skips.link(edit queue, source.lane, target.lane, after, source.start, source.end)
+  _ = skips.link(edit queue, source.leader, target.leader, after, source.start, source.end)
   if next is some(at) { queue[at].skip = skips.over(at - source.end) }
 }
 
 // Changes the lane of every update that waits in the span's lane.
-fn relabel<Update: Owned>(edit queue: List<Entry<Update>>, span: Span, lane: Size?) {
+fn relabel<Update: Owned>(edit queue: List<Entry<Update>>, span: Span, leader: Size?) {
   proved require span.fits(queue)
-  claim is_relabeled(old queue, queue, span.lane, lane)
+  claim is_relabeled(old queue, queue, span.leader, leader)
 
   for at in span.start..span.end {
-    if queue[at].lane == span.lane { queue[at].lane = lane }
+    if queue[at].leader == span.leader { queue[at].leader = leader }
   }
 }
 
@@ -77,9 +77,10 @@ pub spec fn CellState.is_moved_from(
     and identical(@past.rule, before.past.rule)
     and identical(@past.initial, before.past.initial)
     and (target is none or identical(@shown, before.shown))
-    and every lane: Size {
-      @waits_in(lane)
-        == (lane != source and before.waits_in(lane) or target == lane and before.waits_in(source))
+    and every leader: Size {
+      @waits_in(leader)
+        == (leader != source and before.waits_in(leader)
+          or target == leader and before.waits_in(source))
     }
 }
 
@@ -90,8 +91,9 @@ pub spec fn CellState.is_as_ready_as(
   a: Size,
   b: Size?,
 ) -> Bool {
-  was = before.ready_lane()
-  @ready_lane() == was or (@ready_lane() is none or @ready_lane() == b) and (was == a or was == b)
+  was = before.ready_leader()
+  @ready_leader() == was
+    or (@ready_leader() is none or @ready_leader() == b) and (was == a or was == b)
 }
 
 // Now that lanes `a` and `b` both wait in `joint`, any draft is just where it was, unless it's one
@@ -108,11 +110,11 @@ pub spec fn CellState.keeps_work_of(
   claim if identical(self, before) and b == joint and (a == b or not @waits_in(a)) { result }
 
   was = before.draft else return true
-  is_joined = was.lane == a or was.lane == b
-  other = if was.lane == a { b } else { a }
-  is_joined and (any at, entry in before.queue { at < was.at and entry.lane == other })
+  is_joined = was.leader == a or was.leader == b
+  other = if was.leader == a { b } else { a }
+  is_joined and (any at, entry in before.queue { at < was.at and entry.leader == other })
     or @draft is some(draft)
-      and draft.lane == (if is_joined { joint } else { was.lane })
+      and draft.leader == (if is_joined { joint } else { was.leader })
       and draft.at == was.at
       and identical(draft.value, was.value)
 }

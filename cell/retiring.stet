@@ -9,7 +9,7 @@ const spare_room = 8
 fn CellState.retire_shown(edit self) {
   proved require not @has_draft()
   claim identical(@history(), (old self).history())
-  claim every lane: Size { @waits_in(lane) == (old self).waits_in(lane) }
+  claim every leader: Size { @waits_in(leader) == (old self).waits_in(leader) }
   claim identical(@shown, old @shown) and not @has_draft()
   claim identical(@past.rule, old @past.rule) and identical(@past.initial, old @past.initial)
 
@@ -20,7 +20,7 @@ fn CellState.retire_shown(edit self) {
 // or none if no later entry has been shown.
 inline fn CellState.retire(edit self, count: Size, take base: Value?) {
   proved require count <= @shown_end and not @has_draft()
-  proved require every i in 0..count { @queue[i].lane is none }
+  proved require every i in 0..count { @queue[i].leader is none }
   proved require if base is some(value) {
     identical(value, @past.value_after(@queue, count, none))
   } else {
@@ -28,7 +28,7 @@ inline fn CellState.retire(edit self, count: Size, take base: Value?) {
   }
 
   claim identical(@history(), (old self).history())
-  claim every lane: Size { @waits_in(lane) == (old self).waits_in(lane) }
+  claim every leader: Size { @waits_in(leader) == (old self).waits_in(leader) }
   claim identical(@shown, old @shown) and not @has_draft()
   claim identical(@past.rule, old @past.rule) and identical(@past.initial, old @past.initial)
 
@@ -69,42 +69,52 @@ pub spec data Past<Value: Owned + Copy, Update: Owned> {
 }
 
 // The value in a lane's version, after what was retired and the first `count` entries of the queue.
-spec fn Past.value_after(self, queue: [Entry<Update>], count: Int, lane: Size?) -> Value {
-  replayed(@rule, @initial, @retired + queue, @retired.size + count, lane)
+spec fn Past.value_after(self, queue: [Entry<Update>], count: Int, leader: Size?) -> Value {
+  replayed(@rule, @initial, @retired + queue, @retired.size + count, leader)
 }
 
 // Two versions that include the same updates from the queue have the same value.
 proof fn Past.same_value(
   self,
   a: [Entry<Update>],
-  a_lane: Size?,
+  a_leader: Size?,
   b: [Entry<Update>],
-  b_lane: Size?,
+  b_leader: Size?,
   count: Int,
 ) {
-  require 0 <= count <= a.size, count <= b.size, every entry in @retired { entry.lane is none }
+  require 0 <= count <= a.size, count <= b.size, every entry in @retired { entry.leader is none }
   require every i in 0..count {
-    identical(a[i].update, b[i].update) and is_included(a[i], a_lane) == is_included(b[i], b_lane)
+    identical(a[i].update, b[i].update)
+      and is_included(a[i], a_leader) == is_included(b[i], b_leader)
   }
 
-  claim identical(@value_after(a, count, a_lane), @value_after(b, count, b_lane))
+  claim identical(@value_after(a, count, a_leader), @value_after(b, count, b_leader))
 
-  same_updates(@rule, @initial, @retired.size + count, @retired + a, a_lane, @retired + b, b_lane)
+  same_updates(
+    @rule,
+    @initial,
+    @retired.size + count,
+    @retired + a,
+    a_leader,
+    @retired + b,
+    b_leader,
+  )
 }
 
 // What the next entry does to a version's value.
-proof fn Past.one_more(self, queue: [Entry<Update>], at: Int, lane: Size?) {
+proof fn Past.one_more(self, queue: [Entry<Update>], at: Int, leader: Size?) {
   require 0 <= at < queue.size
 
-  spec before = @value_after(queue, at, lane)
+  spec before = @value_after(queue, at, leader)
   claim identical(
-    @value_after(queue, at + 1, lane),
-    if is_included(queue[at], lane) { applied(@rule, before, queue[at].update) } else { before },
+    @value_after(queue, at + 1, leader),
+    if is_included(queue[at], leader) { applied(@rule, before, queue[at].update) } else { before },
   )
 }
 
 // Entries that a version skips make no difference to it.
-proof fn Past.skip_to(self, queue: [Entry<Update>], start: Int, end: Int, lane: Size?) {
-  require 0 <= start <= end <= queue.size, every i in start..end { not is_included(queue[i], lane) }
-  claim identical(@value_after(queue, start, lane), @value_after(queue, end, lane))
+proof fn Past.skip_to(self, queue: [Entry<Update>], start: Int, end: Int, leader: Size?) {
+  require 0 <= start <= end <= queue.size,
+    every i in start..end { not is_included(queue[i], leader) }
+  claim identical(@value_after(queue, start, leader), @value_after(queue, end, leader))
 }

@@ -3,22 +3,23 @@
 part of cell
 
 // The part of the queue from a lane's first waiting update to its last.
-type Span { lane: Size, start: Size, end: Size }
+type Span { leader: Size, start: Size, end: Size }
 
-fn CellState.span_of(self, lane: Size) -> Span {
-  proved require @waits_in(lane)
-  claim result.lane == lane and result.fits(@queue) and @spans.has(result)
+fn CellState.span_of(self, leader: Size) -> Span {
+  proved require @waits_in(leader)
+  claim result.leader == leader and result.fits(@queue) and @spans.has(result)
 
-  @spans.first_where(span => span.lane == lane) else panic("the lane has an update in this cell")
+  @spans.first_where(span => span.leader == leader)
+    else panic("the lane has an update in this cell")
 }
 
 // Widens the lane's span to cover this one, or adds it if the lane has none. Returns what it had.
 fn add_span(edit spans: List<Span>, span: Span) -> Span? {
-  proved require have_own_lanes(spans)
+  proved require have_own_leaders(spans)
   claim has_added(old spans, spans, span)
-  claim result == (old spans).first_where(other => other.lane == span.lane)
+  claim result == (old spans).first_where(other => other.leader == span.leader)
 
-  index = spans.find_where(other => other.lane == span.lane) else {
+  index = spans.find_where(other => other.leader == span.leader) else {
     spans.push(span)
     return none
   }
@@ -29,47 +30,47 @@ fn add_span(edit spans: List<Span>, span: Span) -> Span? {
 }
 
 // The lane's span, if it has any updates left. They're all known to be within the range.
-fn find_span<Update: Owned>(queue: [Entry<Update>], lane: Size, start: Size, end: Size) -> Span? {
+fn find_span<Update: Owned>(queue: [Entry<Update>], leader: Size, start: Size, end: Size) -> Span? {
   proved require start <= end <= queue.size
   proved require every i in 0..queue.size {
-    if queue[i].lane == lane { start <= i < end }
+    if queue[i].leader == leader { start <= i < end }
   }
 
   claim if result is some(span) {
-    span.lane == lane and span.fits(queue)
+    span.leader == leader and span.fits(queue)
   } else {
-    every entry in queue { entry.lane != lane }
+    every entry in queue { entry.leader != leader }
   }
 
-  first = try queue[start..end].find_where(entry => entry.lane == lane)
-  last = try queue[start..end].find_last_where(entry => entry.lane == lane)
-  Span { lane, start: start + first, end: start + last + 1 }
+  first = try queue[start..end].find_where(entry => entry.leader == leader)
+  last = try queue[start..end].find_last_where(entry => entry.leader == leader)
+  Span { leader, start: start + first, end: start + last + 1 }
 }
 
 // Where the lane's first update from this position on is.
 fn Span.first_from<Update: Owned>(self, queue: [Entry<Update>], at: Size) -> Size? {
   proved require @fits(queue)
   claim if result is some(first) {
-    at <= first < queue.size and queue[first].lane == @lane
+    at <= first < queue.size and queue[first].leader == @leader
   } else {
     @end <= at
   }
 
-  claim every i in at..(result else queue.size) { queue[i].lane != @lane }
+  claim every i in at..(result else queue.size) { queue[i].leader != @leader }
 
   if at >= @end { return none }
   from = max(at, @start)
-  from + try queue[from..@end].find_where(entry => entry.lane == @lane)
+  from + try queue[from..@end].find_where(entry => entry.leader == @leader)
 }
 
 // Where the lane's updates before this position end, or the position itself if there are none.
 fn Span.end_before<Update: Owned>(self, queue: [Entry<Update>], at: Size) -> Size {
   proved require @fits(queue) and are_skips_true(queue) and at <= queue.size
-  claim min(at, @start) <= result <= at and every i in result..at { queue[i].lane != @lane }
+  claim min(at, @start) <= result <= at and every i in result..at { queue[i].leader != @leader }
 
   if at <= @start { return at }
   next = @first_from(queue, at) else return @end
-  last = queue[..next - queue[next].skip].find_last_where(entry => entry.lane == @lane)
+  last = queue[..next - queue[next].skip].find_last_where(entry => entry.leader == @leader)
   (last else panic("the span starts with one of its lane's updates")) + 1
 }
 
@@ -80,7 +81,7 @@ fn shift(edit spans: List<Span>, count: Size) {
     // Just the spans that are done have moved.
     invariant every i in 0..kept.size {
       moved = if i < done { count } else { 0 }
-      spans[i].lane == kept[i].lane
+      spans[i].leader == kept[i].leader
         and spans[i].start == kept[i].start - moved
         and spans[i].end == kept[i].end - moved
     }
@@ -107,45 +108,49 @@ fn close_up(edit spans: List<Span>, gaps: [Size]) {
 // The span has all of its lane's waiting updates, and starts and ends with one.
 spec fn Span.fits<Update: Owned>(self, queue: [Entry<Update>]) -> Bool {
   @start < @end <= queue.size
-    and queue[@start].lane == @lane
-    and queue[@end - 1].lane == @lane
+    and queue[@start].leader == @leader
+    and queue[@end - 1].leader == @leader
     and every i in 0..queue.size {
-      if queue[i].lane == @lane { @start <= i < @end }
+      if queue[i].leader == @leader { @start <= i < @end }
     }
 }
 
-spec fn have_own_lanes(spans: [Span]) -> Bool {
+spec fn have_own_leaders(spans: [Span]) -> Bool {
   every j in 0..spans.size {
-    every i in 0..j { spans[i].lane != spans[j].lane }
+    every i in 0..j { spans[i].leader != spans[j].leader }
   }
 }
 
 // Each lane that has an update waiting has one span, and no other lane has any.
 spec fn are_spans_of<Update: Owned>(spans: [Span], queue: [Entry<Update>]) -> Bool {
-  (every span in spans { span.fits(queue) }) and have_own_lanes(spans) and every entry in queue {
-    if entry.lane is some(lane) {
-      any span in spans { span.lane == lane }
+  (every span in spans { span.fits(queue) }) and have_own_leaders(spans) and every entry in queue {
+    if entry.leader is some(leader) {
+      any span in spans { span.leader == leader }
     }
   }
 }
 
 // The spans are right for every lane but this one, which has none.
-spec fn are_other_spans<Update: Owned>(spans: [Span], queue: [Entry<Update>], lane: Size) -> Bool {
-  (every span in spans { span.lane != lane and span.fits(queue) })
-    and have_own_lanes(spans)
+spec fn are_other_spans<Update: Owned>(
+  spans: [Span],
+  queue: [Entry<Update>],
+  leader: Size,
+) -> Bool {
+  (every span in spans { span.leader != leader and span.fits(queue) })
+    and have_own_leaders(spans)
     and every entry in queue {
-      if entry.lane is some(other) and other != lane {
-        any span in spans { span.lane == other }
+      if entry.leader is some(other) and other != leader {
+        any span in spans { span.leader == other }
       }
     }
 }
 
 // The lane's span has been widened to cover this one, or this one added if it had none.
 spec fn has_added(before: [Span], after: [Span], span: Span) -> Bool {
-  if every was in before { was.lane != span.lane } { return after == before + [span] }
+  if every was in before { was.leader != span.leader } { return after == before + [span] }
   after.size == before.size and every i, was in before {
     after[i]
-      == if was.lane == span.lane {
+      == if was.leader == span.leader {
         Span { ..was, start: min(was.start, span.start), end: max(was.end, span.end) }
       } else {
         was
@@ -154,7 +159,7 @@ spec fn has_added(before: [Span], after: [Span], span: Span) -> Bool {
 }
 
 spec fn Span.is_closed_up(self, was: Span, gaps: [Size]) -> Bool {
-  @lane == was.lane
+  @leader == was.leader
     and @start == was.start - gaps_before(was.start, gaps)
     and @end == was.end - gaps_before(was.end, gaps)
 }
@@ -168,9 +173,9 @@ proof fn spans_join<Update: Owned>(
   after: [Entry<Update>],
   target: Size,
 ) {
-  require are_other_spans(others, before, moved.lane) and moved.fits(before)
-  require is_relabeled(before, after, moved.lane, target)
-  require has_added(others, spans, Span { ..moved, lane: target })
+  require are_other_spans(others, before, moved.leader) and moved.fits(before)
+  require is_relabeled(before, after, moved.leader, target)
+  require has_added(others, spans, Span { ..moved, leader: target })
   claim are_spans_of(spans, after)
 }
 
@@ -183,9 +188,9 @@ proof fn spans_shift<Update: Owned>(
   count: Size,
 ) {
   require are_spans_of(spans, queue) and count <= queue.size and identical(rest, queue[count..])
-  require every i in 0..count { queue[i].lane is none }
+  require every i in 0..count { queue[i].leader is none }
   require moved.size == spans.size and every i, was in spans {
-    moved[i].lane == was.lane
+    moved[i].leader == was.leader
       and moved[i].start == was.start - count
       and moved[i].end == was.end - count
   }
@@ -201,36 +206,37 @@ proof fn Span.survives<Update: Owned>(
   origin: Size,
   end: Int,
 ) {
-  require @fits(queue), every entry in queue { entry.lane != @lane or not is_stale(entry, origin) }
-  require moved.lane == @lane,
+  require @fits(queue),
+    every entry in queue { entry.leader != @leader or not is_stale(entry, origin) }
+  require moved.leader == @leader,
     moved.start == place(queue, origin, end, @start),
     moved.end == place(queue, origin, end, @end)
   claim moved.fits(stale.kept(queue, origin, end, queue.size))
 
-  stale.keeps_range(queue, origin, end, @lane, @start, @end)
+  stale.keeps_range(queue, origin, end, @leader, @start, @end)
 }
 
 proof fn spans_survive<Update: Owned>(
   spans: [Span],
   moved: [Span],
   queue: [Entry<Update>],
-  lane: Size,
+  leader: Size,
   origin: Size,
   end: Int,
 ) {
-  require are_other_spans(spans, queue, lane),
+  require are_other_spans(spans, queue, leader),
     every entry in queue {
-      if is_stale(entry, origin) { entry.lane == lane }
+      if is_stale(entry, origin) { entry.leader == leader }
     }
 
   require moved.size == spans.size and every i, was in spans {
-    moved[i].lane == was.lane
+    moved[i].leader == was.leader
       and moved[i].start == place(queue, origin, end, was.start)
       and moved[i].end == place(queue, origin, end, was.end)
   }
 
   spec after = stale.kept(queue, origin, end, queue.size)
-  claim are_other_spans(moved, after, lane)
+  claim are_other_spans(moved, after, leader)
 
   prove every i in 0..spans.size { moved[i].fits(after) } by {
     spans[i].survives(moved[i], queue, origin, end)
@@ -242,13 +248,13 @@ proof fn completes_spans<Update: Owned>(
   own: Span?,
   spans: [Span],
   queue: [Entry<Update>],
-  lane: Size,
+  leader: Size,
 ) {
-  require are_other_spans(others, queue, lane)
+  require are_other_spans(others, queue, leader)
   require if own is some(span) {
-    span.lane == lane and span.fits(queue) and spans == others + [span]
+    span.leader == leader and span.fits(queue) and spans == others + [span]
   } else {
-    spans == others and every entry in queue { entry.lane != lane }
+    spans == others and every entry in queue { entry.leader != leader }
   }
 
   claim are_spans_of(spans, queue)

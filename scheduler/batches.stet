@@ -31,35 +31,35 @@ spec fn Batch.holds(self, cell: Cell) -> Bool { @rank is not none and @cells.has
 spec fn Batch.is_accurate<Value: Owned + Copy, Update: Owned>(
   self,
   states: [CellState<Value, Update>],
-  lane: Size,
+  leader: Size,
 ) -> Bool {
-  lists_only_waiting(@cells, states, lane)
+  lists_only_waiting(@cells, states, leader)
     and has_no_repeats(@unready)
     and (every cell in @unready {
-      cell.index < states.size and states[cell.index].is_unready_in(lane)
+      cell.index < states.size and states[cell.index].is_unready_in(leader)
     })
     and every index, state in states {
-      if state.is_unready_in(lane) { @unready.has(Cell { index }) }
+      if state.is_unready_in(leader) { @unready.has(Cell { index }) }
     }
 }
 
 spec fn lists_all_waiting<Value: Owned + Copy, Update: Owned>(
   listed: [Cell],
   states: [CellState<Value, Update>],
-  lane: Size,
+  leader: Size,
 ) -> Bool {
   every index, state in states {
-    if state.waits_in(lane) { listed.has(Cell { index }) }
+    if state.waits_in(leader) { listed.has(Cell { index }) }
   }
 }
 
 spec fn lists_only_waiting<Value: Owned + Copy, Update: Owned>(
   listed: [Cell],
   states: [CellState<Value, Update>],
-  lane: Size,
+  leader: Size,
 ) -> Bool {
   has_no_repeats(listed) and every cell in listed {
-    cell.index < states.size and states[cell.index].waits_in(lane)
+    cell.index < states.size and states[cell.index].waits_in(leader)
   }
 }
 
@@ -103,25 +103,31 @@ proof fn batches_follow_cell<Value: Owned + Copy, Update: Owned>(
 ) {
   require cell.index < were.size and states.size == were.size and after.size == before.size
   require every index, state in states { index == cell.index or identical(state, were[index]) }
-  require every lane, own in before { own.batch.is_accurate(were, lane) }
+  require every leader, own in before { own.batch.is_accurate(were, leader) }
 
   spec was = were[cell.index]
   spec now = states[cell.index]
 
-  require every lane, own in before {
+  require every leader, own in before {
     is_kept_up(
       own.batch.cells,
-      after[lane].batch.cells,
+      after[leader].batch.cells,
       cell,
-      was.waits_in(lane),
-      now.waits_in(lane),
+      was.waits_in(leader),
+      now.waits_in(leader),
     )
   }
 
-  require every lane, own in before {
-    unready = after[lane].batch.unready
-    is_kept_up(own.batch.unready, unready, cell, was.is_unready_in(lane), now.is_unready_in(lane))
+  require every leader, own in before {
+    unready = after[leader].batch.unready
+    is_kept_up(
+      own.batch.unready,
+      unready,
+      cell,
+      was.is_unready_in(leader),
+      now.is_unready_in(leader),
+    )
   }
 
-  claim every lane, own in after { own.batch.is_accurate(states, lane) }
+  claim every leader, own in after { own.batch.is_accurate(states, leader) }
 }

@@ -31,12 +31,12 @@ spec fn keeps_values<Value: Owned + Copy, Update: Owned>(
 spec fn touches_only<Value: Owned + Copy, Update: Owned>(
   before: [CellState<Value, Update>],
   after: [CellState<Value, Update>],
-  lane: Size,
+  leader: Size,
 ) -> Bool {
   opaque
 
   after.size == before.size
-    and every index, was in before { was.waits_in(lane) or identical(after[index], was) }
+    and every index, was in before { was.waits_in(leader) or identical(after[index], was) }
 }
 
 // The two have the same cells, with the same first values and updates, shown or not.
@@ -64,16 +64,16 @@ internal spec fn Scheduler.is_settled_from(
     and identical(state.past.initial, was.past.initial)
     and all.size == was.history().size
     and (every at, entry in all {
-      entry.lane is none and identical(entry.update, was.history()[at].update)
+      entry.leader is none and identical(entry.update, was.history()[at].update)
     })
     and identical(state.shown, in_issue_order(state.past.rule, state.past.initial, all, all.size))
 }
 
 spec fn waits_in_any<Value: Owned + Copy, Update: Owned>(
   state: CellState<Value, Update>,
-  lanes: [Size],
+  leaders: [Size],
 ) -> Bool {
-  any lane in lanes { state.waits_in(lane) }
+  any leader in leaders { state.waits_in(leader) }
 }
 
 spec fn are_moved<Value: Owned + Copy, Update: Owned>(
@@ -128,7 +128,11 @@ spec fn is_gathered<Value: Owned + Copy, Update: Owned>(
     and every at, entry in was.history() {
       identical(state.history()[at].update, entry.update)
         and state.history()[at].origin == entry.origin
-        and state.history()[at].lane
-          == if entry.lane is some(lane) and leaders.has(lane) { target } else { entry.lane }
+        and state.history()[at].leader
+          == if entry.leader is some(leader) and leaders.has(leader) {
+            target
+          } else {
+            entry.leader
+          }
     }
 }

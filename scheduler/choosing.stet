@@ -3,7 +3,7 @@
 part of deferred
 
 // The leader of the lanes that should go next, if anything is waiting.
-fn Scheduler.next_lane(self, now: MonotonicTime) -> Size? {
+fn Scheduler.next_leader(self, now: MonotonicTime) -> Size? {
   ranks = @lanes.map(state => state.batch.rank)
   next = try rank.next(ranks, @paused_leader(), now)
   proof @ranks_speak_for_updates(ranks, next, now)
@@ -16,14 +16,14 @@ fn Scheduler.needed_for(self, cell: Cell, now: MonotonicTime) -> List<Size> {
   claim are_leaders(result, @lanes)
   claim every leader in 0..@lanes.size { result.has(leader) == @is_needed_for(leader, cell, now) }
 
-  own = @cells[cell.index].waiting_lanes()
+  own = @cells[cell.index].waiting_leaders()
   rank.with_overdue(@lanes.map(state => state.batch.rank), @paused_leader(), own, now)
 }
 
-fn Scheduler.is_overdue(self, lane: Size, now: MonotonicTime) -> Bool {
-  proved require lane < @lanes.size
+fn Scheduler.is_overdue(self, leader: Size, now: MonotonicTime) -> Bool {
+  proved require leader < @lanes.size
 
-  @lanes[lane].batch.rank is some(rank) and rank.is_overdue(now)
+  @lanes[leader].batch.rank is some(rank) and rank.is_overdue(now)
 }
 
 fn Scheduler.paused_leader(self) -> Size? {
@@ -90,38 +90,40 @@ spec fn Scheduler.is_needed_for(self, leader: Size, cell: Cell, now: MonotonicTi
 }
 
 // What holds of the ranks that the lane was chosen by also holds of the updates behind them.
-proof fn Scheduler.ranks_speak_for_updates(self, ranks: [Rank?], lane: Size, now: MonotonicTime) {
+proof fn Scheduler.ranks_speak_for_updates(self, ranks: [Rank?], leader: Size, now: MonotonicTime) {
   require ranks.size == @lanes.size,
     every index, state in @lanes { ranks[index] == state.batch.rank }
-  require is_fair_choice(ranks, lane, now)
+  require is_fair_choice(ranks, leader, now)
   require if @paused is some(paused) and is_late(ranks[@leader_of(paused)], now) {
-    lane == @leader_of(paused)
+    leader == @leader_of(paused)
   } else {
-    is_first_in_line(ranks, lane, now)
+    is_first_in_line(ranks, leader, now)
   }
 
-  claim @has_best_right(Lane { index: lane }, now)
-  claim @has_overdue(now) == is_late(ranks[lane], now)
+  claim @has_best_right(Lane { index: leader }, now)
+  claim @has_overdue(now) == is_late(ranks[leader], now)
   claim @is_paused_and_overdue(now)
     == (@paused is some(paused) and is_late(ranks[@leader_of(paused)], now))
 
-  filings_give_deadline(@lanes, @waiting, lane, now)
+  filings_give_deadline(@lanes, @waiting, leader, now)
 
-  prove @has_overdue(now) == is_late(ranks[lane], now)
+  prove @has_overdue(now) == is_late(ranks[leader], now)
   prove @is_paused_and_overdue(now)
     == (@paused is some(paused) and is_late(ranks[@leader_of(paused)], now))
 
   // No update has a better right than the lane.
   prove if not @has_overdue(now) {
-    ranks[lane] is some(rank) and every filing in @waiting { rank.priority >= filing.rank.priority }
+    ranks[leader] is some(rank)
+      and every filing in @waiting { rank.priority >= filing.rank.priority }
   }
 
   prove if @has_overdue(now) and not @is_paused_and_overdue(now) {
-    ranks[lane] is some(rank) and every filing in @waiting { rank.deadline <= filing.rank.deadline }
+    ranks[leader] is some(rank)
+      and every filing in @waiting { rank.deadline <= filing.rank.deadline }
   }
 
   // The update with the best right is the one that gave the lane its deadline or its priority.
-  unfold @has_best_right(Lane { index: lane }, now)
+  unfold @has_best_right(Lane { index: leader }, now)
 }
 
 // What the needed lanes have to do with the updates that are overdue.

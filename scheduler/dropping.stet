@@ -99,7 +99,7 @@ fn Batch.drop_from_cells<Value: Owned + Copy, Update: Owned>(
   claim every index, state in states {
     (every other: Size {
       other == leader or state.waits_in(other) == (old states)[index].waits_in(other)
-    }) and state.ready_lane() == (old states)[index].ready_lane()
+    }) and state.ready_leader() == (old states)[index].ready_leader()
   }
 
   for done, cell in affected {
@@ -133,7 +133,7 @@ fn Scheduler.discard_draft(edit self, cell: Cell) {
   }
 
   edit state = @cells[cell.index]
-  if state.ready_lane() is some(lane) { @lanes[lane].batch.unready.push(cell) }
+  if state.ready_leader() is some(leader) { @lanes[leader].batch.unready.push(cell) }
   state.discard_draft()
 }
 

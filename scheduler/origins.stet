@@ -11,7 +11,7 @@ spec fn are_origins_sound<Value: Owned + Copy, Update: Owned>(
 
   (every state in states {
     every entry in state.history() {
-      if entry.lane is some(leader) {
+      if entry.leader is some(leader) {
         entry.origin < lanes.size
           and lanes[entry.origin].leader == leader
           and lanes[entry.origin].own_rank is not none
@@ -71,7 +71,7 @@ proof fn filing_keeps_origins<Value: Owned + Copy, Update: Owned>(
 
   require states[cell].history().last() is some(newest)
     and newest.origin == origin
-    and newest.lane == before[origin].leader
+    and newest.leader == before[origin].leader
     and identical(states[cell].history(), were[cell].history() + [newest])
 
   claim are_origins_sound(states, after)

@@ -78,11 +78,11 @@ fn Batch.move_cells<Value: Owned + Copy, Update: Owned>(
     }
 
     edit state = states[cell.index]
-    @add_cell(cell, state.is_waiting_in(target), state.ready_lane() == target)
+    @add_cell(cell, state.is_waiting_in(target), state.ready_leader() == target)
     state.move(source, target)
 
     // A cell that has only just joined may have brought a draft that's ready.
-    if state.ready_lane() == target { _ = @unready.pop() }
+    if state.ready_leader() == target { _ = @unready.pop() }
   }
 }
 
@@ -97,7 +97,7 @@ spec fn Scheduler.are_tied(self, a: Lane, b: Lane) -> Bool {
 
 spec fn are_leaders(listed: [Size], lanes: [LaneState]) -> Bool {
   has_no_repeats(listed)
-    and every lane in listed { lane < lanes.size and lanes[lane].leader == lane }
+    and every leader in listed { leader < lanes.size and lanes[leader].leader == leader }
 }
 
 // Leaders and followers agree, and only a leader's batch is in use.

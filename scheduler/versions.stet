@@ -35,64 +35,64 @@ fn Scheduler.finish(edit self, leader: Size) -> Version {
 }
 
 // Applies one update to the lane's working version.
-fn Scheduler.step(edit self, lane: Size, cell: Cell) {
-  proved require lane < @lanes.size and @lanes[lane].batch.unready.last() == cell
+fn Scheduler.step(edit self, leader: Size, cell: Cell) {
+  proved require leader < @lanes.size and @lanes[leader].batch.unready.last() == cell
   claim differs_only_in_drafts(old self, self) and @paused == old @paused
-  claim @steps_left(lane) < (old self).steps_left(lane) and apply_update.calls.size == 1
-  claim touches_only(old @cells, @cells, lane)
+  claim @steps_left(leader) < (old self).steps_left(leader) and apply_update.calls.size == 1
+  claim touches_only(old @cells, @cells, leader)
 
   edit state = @cells[cell.index]
 
   // A cell has room for one draft, so another lane that had finished here has to come back.
-  if state.ready_lane() is some(other) { @lanes[other].batch.unready.push(cell) }
+  if state.ready_leader() is some(other) { @lanes[other].batch.unready.push(cell) }
 
-  state.step(lane, @rule)
-  if state.ready_lane() == lane { _ = @lanes[lane].batch.unready.pop() }
+  state.step(leader, @rule)
+  if state.ready_leader() == leader { _ = @lanes[leader].batch.unready.pop() }
   proof {
     drafting_keeps_origins(old @cells, @cells, old @lanes, @lanes)
     drafting_keeps_ranks(old @lanes, @lanes, @waiting)
-    unfold touches_only(old @cells, @cells, lane)
+    unfold touches_only(old @cells, @cells, leader)
     batches_follow_cell(old @cells, @cells, old @lanes, @lanes, cell)
     ties_stay_sound(old @lanes, @lanes)
   }
 }
 
-fn Scheduler.show(edit self, lane: Size) -> Version {
-  proved require lane < @lanes.size and @lanes[lane].leader == lane
-  proved require @lanes[lane].batch.unready.is_empty() and @paused_leader() != lane
-  claim is_version_after(old self, self, result) and result.lanes[0].index == lane
-  claim touches_only(old @cells, @cells, lane)
+fn Scheduler.show(edit self, leader: Size) -> Version {
+  proved require leader < @lanes.size and @lanes[leader].leader == leader
+  proved require @lanes[leader].batch.unready.is_empty() and @paused_leader() != leader
+  claim is_version_after(old self, self, result) and result.lanes[0].index == leader
+  claim touches_only(old @cells, @cells, leader)
   claim @waiting == filed_elsewhere(old @waiting, result.lanes)
-  claim if (old @lanes)[lane].batch.rank is not none { @waiting.size < old @waiting.size }
+  claim if (old @lanes)[leader].batch.rank is not none { @waiting.size < old @waiting.size }
 
-  batch = replace(edit @lanes[lane].batch, Batch {})
-  show_cells(edit @cells, batch.cells, lane)
+  batch = replace(edit @lanes[leader].batch, Batch {})
+  show_cells(edit @cells, batch.cells, leader)
   lead(edit @lanes, batch.followers, none)
-  shown = [Lane { index: lane }] + batch.followers
+  shown = [Lane { index: leader }] + batch.followers
   clear_own_ranks(edit @lanes, shown)
   @waiting = proof_only(filed_elsewhere(@waiting, shown))
-  prove every index, was in old @lanes { shown.has(Lane { index }) == (was.leader == lane) }
-  proof keeps_other_ranks(old @lanes, old @waiting, @lanes, @waiting, lane)
+  prove every index, was in old @lanes { shown.has(Lane { index }) == (was.leader == leader) }
+  proof keeps_other_ranks(old @lanes, old @waiting, @lanes, @waiting, leader)
   proof ending_keeps_own_ranks(old @lanes, old @waiting, @lanes, shown)
-  proof moving_keeps_origins(old @cells, @cells, old @lanes, @lanes, lane, none)
+  proof moving_keeps_origins(old @cells, @cells, old @lanes, @lanes, leader, none)
   Version { lanes: shown, cells: batch.cells }
 }
 
 fn show_cells<Value: Owned + Copy, Update: Owned>(
   edit states: List<CellState<Value, Update>>,
   shown: [Cell],
-  lane: Size,
+  leader: Size,
 ) {
-  proved require lists_all_waiting(shown, states, lane)
-  proved require lists_only_waiting(shown, states, lane)
-  proved require every state in states { not state.is_unready_in(lane) }
-  claim are_moved(old states, states, lane, none) and touches_only(old states, states, lane)
-  claim every index, state in states { state.is_as_ready_as((old states)[index], lane, none) }
+  proved require lists_all_waiting(shown, states, leader)
+  proved require lists_only_waiting(shown, states, leader)
+  proved require every state in states { not state.is_unready_in(leader) }
+  claim are_moved(old states, states, leader, none) and touches_only(old states, states, leader)
+  claim every index, state in states { state.is_as_ready_as((old states)[index], leader, none) }
 
   for done, cell in shown {
-    invariant are_partly_moved(old states, states, shown[..done], lane, none)
+    invariant are_partly_moved(old states, states, shown[..done], leader, none)
 
-    states[cell.index].show(lane)
+    states[cell.index].show(leader)
   }
 }
 
@@ -170,13 +170,13 @@ proof fn showing_settles<Value: Owned + Copy, Update: Owned>(
   cell: Cell,
 ) {
   require cell.index < before.cells.size and are_gathered(before.cells, after.cells, leaders, none)
-  require every lane: Size {
-    if before.cells[cell.index].waits_in(lane) { leaders.has(lane) }
+  require every leader: Size {
+    if before.cells[cell.index].waits_in(leader) { leaders.has(leader) }
   }
 
   claim after.is_settled_from(before, cell)
 
   prove every entry in before.history(cell) {
-    if entry.lane is some(lane) { before.cells[cell.index].waits_in(lane) }
+    if entry.leader is some(leader) { before.cells[cell.index].waits_in(leader) }
   }
 }
