@@ -87,6 +87,7 @@ pub fn CellState.file(edit self, leader: Size, origin: Size, take update: Update
 
   claim if not (old self).waits_in(leader) { @steps_left(leader) == 1 }
   claim identical(@shown, old @shown) and identical(@past, old @past)
+  claim @has_draft() == (old self).has_draft()
   claim @ready_leader()
     == if (old self).ready_leader() == leader { none } else { (old self).ready_leader() }
 

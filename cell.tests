@@ -118,7 +118,7 @@ test "dropping an update leaves the rest in order, wherever it was in the queue"
   cell.file(slowest, slowest, 'c')
   cell.file(slow, slow, 'z')
   _ = finish(edit cell, fast)
-  cell.drop(slow, slow, is_replacing: false)
+  cell.drop(slow, slow)
   expect cell.shown == "b" and cell.queue.size == 3 and not cell.is_waiting_in(slow)
   expect finish(edit cell, slowest) == 3 and cell.shown == "abc" and cell.is_settled()
 }
@@ -129,7 +129,7 @@ test "only the updates that were filed under the lane are dropped, and not those
   cell.file(fast, fast, 'a')
   cell.file(slow, slow, 'y')
   cell.move(fast, slow)
-  cell.drop(slow, slow, is_replacing: false)
+  cell.drop(slow, slow)
   expect finish(edit cell, slow) == 1 and cell.shown == "a"
 }
 
@@ -138,8 +138,7 @@ test "shown updates are retired once the one that they overtook is dropped" {
   cell.file(slow, slow, 'x')
   cell.file(fast, fast, 'a')
   _ = finish(edit cell, fast)
-  cell.file(slow, slow, 'b')
-  cell.drop(slow, slow, is_replacing: true)
+  cell.replace(slow, slow, 'b')
   expect cell.shown == "a" and cell.queue.size == 1 and cell.base is none
   expect finish(edit cell, slow) == 1 and cell.shown == "ab" and cell.queue.is_empty()
 }
@@ -151,7 +150,7 @@ test "they're kept while an update that they overtook still waits" {
   cell.file(slowest, slowest, 'b')
   cell.file(fast, fast, 'c')
   _ = finish(edit cell, fast)
-  cell.drop(slow, slow, is_replacing: false)
+  cell.drop(slow, slow)
   expect cell.shown == "ac"
   expect finish(edit cell, slowest) == 3 and cell.shown == "abc" and cell.queue.is_empty()
 }
@@ -168,10 +167,11 @@ test "whatever is done, each waiting update skips nearly to the one before it" (
         if target != leader and cell.is_waiting_in(leader) { cell.move(leader, target) }
         leaders = leaders.map(other => if other == leader { target } else { other })
       }
-      1..=2 => if cell.is_waiting_in(leader) { cell.drop(leader, origin, is_replacing: false) }
-      3..=4 => {
+      1..=2 => if cell.is_waiting_in(leader) { cell.drop(leader, origin) }
+      3..=4 => if cell.is_waiting_in(leader) {
+        cell.replace(leader, origin, 'r')
+      } else {
         cell.file(leader, origin, 'r')
-        cell.drop(leader, origin, is_replacing: true)
       }
       5..=8 => cell.file(leader, origin, 'u')
       else => {

@@ -194,19 +194,12 @@ pub fn Scheduler.file(edit self, cell: Cell, lane: Lane, take update: Update, no
   // If it's alone in its lane, one step will do, however much is waiting in other lanes.
   claim if not (old self).is_waiting(lane) { @steps_left(@leader_of(lane)) == 1 }
 
-  @check_cell(cell)
-  @check_lane(lane)
-  if @filed_count == max_filed_count { refuse(:too_many_updates) }
-
-  LaneState { priority, max_wait, .. } = @lanes[lane.index]
+  @check_filing(cell, lane)
   spec filing = @filing(lane, now)
-  rank = Rank { priority, deadline: now + max_wait, filed_after: @filed_count }
   leader = @leader_of(lane)
-  @lanes[lane.index].own_rank = rank.joined(@lanes[lane.index].own_rank)
+  rank_filing(edit @lanes, lane, now, @filed_count)
   edit state = @cells[cell.index]
-  edit batch = @lanes[leader].batch
-  batch.add_rank(rank)
-  batch.add_cell(cell, state.is_waiting_in(leader), state.ready_leader() == leader)
+  @lanes[leader].batch.add_cell(cell, state.is_waiting_in(leader), state.ready_leader() == leader)
   state.file(leader, lane.index, update)
   @filed_count += 1
   @waiting = proof_only(@waiting + [filing])
@@ -257,19 +250,17 @@ pub fn Scheduler.replace(
   claim @waiting == old @waiting + [(old self).filing(lane, now)]
   claim postpones_nothing(old self, self)
 
-  @check_cell(cell)
-  @check_lane(lane)
-  leader = @leader_of(lane)
+  @check_filing(cell, lane)
 
-  // All that was filed under the lane waits under its leader.
+  // All that was filed under the lane waits in its leader's.
   proof @origins_follow_leader(lane)
-  has_stale = @cells[cell.index].has_waiting(leader, lane.index)
-
-  proof if not has_stale { history.drops_nothing(@history(cell), lane.index) }
-
-  // Filing comes first, so that the cell never has to leave its batch.
-  @file(cell, lane, update, now)
-  if has_stale { @drop_replaced(cell, lane) }
+  if @cells[cell.index].has_waiting(@leader_of(lane), lane.index) {
+    @discard_draft(cell)
+    @replace_waiting(cell, lane, update, now)
+  } else {
+    proof history.drops_nothing(@history(cell), lane.index)
+    @file(cell, lane, update, now)
+  }
 }
 
 // Drops every update that was filed under this lane and still waits, even if it's overdue. Returns
@@ -507,6 +498,12 @@ fn Scheduler.check_cell(self, cell: Cell) {
 
 fn Scheduler.check_lane(self, lane: Lane) {
   if lane.index >= @lanes.size { refuse(:unknown_lane) }
+}
+
+fn Scheduler.check_filing(self, cell: Cell, lane: Lane) {
+  @check_cell(cell)
+  @check_lane(lane)
+  if @filed_count == max_filed_count { refuse(:too_many_updates) }
 }
 
 type Mistake = unknown_cell | unknown_lane | too_many_updates

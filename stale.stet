@@ -42,30 +42,27 @@ internal fn oldest<Update: Owned>(
   found
 }
 
-// Removes the entries before `end` that wait under `origin`, and returns where they were. None is
-// before `start`, so that part of the queue is left alone, however long it is.
+// Removes the entries that wait under `origin`, and returns where they were. None is before
+// `start`, so that part of the queue is left alone, however long it is.
 internal fn remove_waiting<Update: Owned>(
   edit queue: List<Entry<Update>>,
   start: Size,
-  end: Size,
   origin: Size,
 ) -> List<Size> {
-  proved require start <= end <= queue.size
+  proved require start <= queue.size
   proved require every i in 0..start { not is_stale(queue[i], origin) }
   proved require are_skips_true(queue)
   spec before = old queue
-  claim differ_only_in_skips(queue, kept(before, origin, end, before.size))
+  claim differ_only_in_skips(queue, kept(before, origin, before.size))
   claim are_skips_true(queue) and every i in 0..start { queue[i].leader == before[i].leader }
-  claim every at in 0..=before.size {
-    at - gaps_before(at, result) == place(before, origin, end, at)
-  }
+  claim every at in 0..=before.size { at - gaps_before(at, result) == place(before, origin, at) }
 
   var gaps = List<Size>()
-  proof keeps_start(queue, origin, end, start)
+  proof keeps_start(queue, origin, start)
   for at in start..queue.size {
     // The entries that stay have been moved to the front.
     invariant gaps.size <= at
-      and differ_only_in_skips(queue[..at - gaps.size], kept(before, origin, end, at))
+      and differ_only_in_skips(queue[..at - gaps.size], kept(before, origin, at))
     invariant are_skips_true(queue[..at - gaps.size])
 
     // Nothing before `start` has changed.
@@ -74,13 +71,13 @@ internal fn remove_waiting<Update: Owned>(
 
     // The gaps are in order, and say where each position so far ends up.
     invariant is_ascending(gaps) and every gap in gaps { gap < at }
-    invariant every i in 0..=at { i - gaps_before(i, gaps) == place(before, origin, end, i) }
+    invariant every i in 0..=at { i - gaps_before(i, gaps) == place(before, origin, i) }
     invariant every i in at..queue.size { identical(queue[i], before[i]) }
 
-    if at < end and queue[at].waits_under(origin) {
+    if queue[at].waits_under(origin) {
       gaps.push(at)
     } else {
-      proof keeps_skip(before, origin, end, at)
+      proof keeps_skip(before, origin, at)
       edit entry = queue[at]
       if entry.skip > 0 and entry.leader is not none {
         entry.skip -= u32(gaps_from(at - entry.skip, gaps))
@@ -128,90 +125,68 @@ pub spec fn are_marks_true<Update: Owned>(queue: [Entry<Update>]) -> Bool {
   }
 }
 
-pub spec fn stays<Update: Owned>(queue: [Entry<Update>], origin: Size, end: Int, at: Int) -> Bool {
-  0 <= at < queue.size and (at >= end or not is_stale(queue[at], origin))
+pub spec fn stays<Update: Owned>(queue: [Entry<Update>], origin: Size, at: Int) -> Bool {
+  0 <= at < queue.size and not is_stale(queue[at], origin)
 }
 
 // What's left of the first `count` entries.
 pub spec fn kept<Update: Owned>(
   queue: [Entry<Update>],
   origin: Size,
-  end: Int,
   count: Int,
 ) -> [Entry<Update>] {
-  claim result.size == place(queue, origin, end, count)
+  claim result.size == place(queue, origin, count)
   decreases count
 
   if count <= 0 { return [] }
-  earlier = kept(queue, origin, end, count - 1)
-  if stays(queue, origin, end, count - 1) { earlier + [queue[count - 1]] } else { earlier }
+  earlier = kept(queue, origin, count - 1)
+  if stays(queue, origin, count - 1) { earlier + [queue[count - 1]] } else { earlier }
 }
 
 // Where a position ends up, which is the number of entries before it that stay.
-pub spec fn place<Update: Owned>(queue: [Entry<Update>], origin: Size, end: Int, at: Int) -> Int {
+pub spec fn place<Update: Owned>(queue: [Entry<Update>], origin: Size, at: Int) -> Int {
   claim 0 <= result <= max(at, 0)
   decreases at
 
   if at <= 0 { return 0 }
-  place(queue, origin, end, at - 1) + if stays(queue, origin, end, at - 1) { 1 } else { 0 }
+  place(queue, origin, at - 1) + if stays(queue, origin, at - 1) { 1 } else { 0 }
 }
 
-pub proof fn keeps_start<Update: Owned>(
-  queue: [Entry<Update>],
-  origin: Size,
-  end: Int,
-  count: Int,
-) {
+pub proof fn keeps_start<Update: Owned>(queue: [Entry<Update>], origin: Size, count: Int) {
   require 0 <= count <= queue.size, every i in 0..count { not is_stale(queue[i], origin) }
-  claim identical(kept(queue, origin, end, count), queue[..count])
-  claim every i in 0..=count { place(queue, origin, end, i) == i }
+  claim identical(kept(queue, origin, count), queue[..count])
+  claim every i in 0..=count { place(queue, origin, i) == i }
   decreases count
 
-  if count > 0 { keeps_start(queue, origin, end, count - 1) }
+  if count > 0 { keeps_start(queue, origin, count - 1) }
 }
 
-pub proof fn kept_is_filtered<Update: Owned>(
-  queue: [Entry<Update>],
-  origin: Size,
-  end: Int,
-  count: Int,
-) {
-  require 0 <= count <= queue.size, 0 <= end
-
-  spec cut = min(end, count)
-  claim identical(
-    kept(queue, origin, end, count),
-    without_stale(queue[..cut], origin) + queue[cut..count],
-  )
-
+pub proof fn kept_is_filtered<Update: Owned>(queue: [Entry<Update>], origin: Size, count: Int) {
+  require 0 <= count <= queue.size
+  claim identical(kept(queue, origin, count), without_stale(queue[..count], origin))
   decreases count
 
-  if count > 0 { kept_is_filtered(queue, origin, end, count - 1) }
+  if count > 0 { kept_is_filtered(queue, origin, count - 1) }
 }
 
 // Where each entry that stays came from.
-spec fn sources<Update: Owned>(
-  queue: [Entry<Update>],
-  origin: Size,
-  end: Int,
-  count: Int,
-) -> [Int] {
+spec fn sources<Update: Owned>(queue: [Entry<Update>], origin: Size, count: Int) -> [Int] {
   decreases count
 
   if count <= 0 { return [] }
-  earlier = sources(queue, origin, end, count - 1)
-  if stays(queue, origin, end, count - 1) { earlier + [count - 1] } else { earlier }
+  earlier = sources(queue, origin, count - 1)
+  if stays(queue, origin, count - 1) { earlier + [count - 1] } else { earlier }
 }
 
 // The entries that stay keep their order, and there are no others.
-proof fn keeps_order<Update: Owned>(queue: [Entry<Update>], origin: Size, end: Int, count: Int) {
+proof fn keeps_order<Update: Owned>(queue: [Entry<Update>], origin: Size, count: Int) {
   require 0 <= count <= queue.size
 
-  spec after = kept(queue, origin, end, count)
-  spec from = sources(queue, origin, end, count)
+  spec after = kept(queue, origin, count)
+  spec from = sources(queue, origin, count)
   claim from.size == after.size
   claim every j in 0..from.size {
-    from[j] < count and stays(queue, origin, end, from[j]) and identical(after[j], queue[from[j]])
+    from[j] < count and stays(queue, origin, from[j]) and identical(after[j], queue[from[j]])
   }
 
   claim every j in 0..from.size {
@@ -219,20 +194,19 @@ proof fn keeps_order<Update: Owned>(queue: [Entry<Update>], origin: Size, end: I
   }
 
   claim every at in 0..=count {
-    place(queue, origin, end, at) <= from.size
-      and every j in 0..from.size { (j < place(queue, origin, end, at)) == (from[j] < at) }
+    place(queue, origin, at) <= from.size
+      and every j in 0..from.size { (j < place(queue, origin, at)) == (from[j] < at) }
   }
 
   decreases count
 
-  if count > 0 { keeps_order(queue, origin, end, count - 1) }
+  if count > 0 { keeps_order(queue, origin, count - 1) }
 }
 
 // A range that had all of a lane's entries still has those that stay.
 pub proof fn keeps_range<Update: Owned>(
   queue: [Entry<Update>],
   origin: Size,
-  end: Int,
   leader: Size?,
   from: Int,
   to: Int,
@@ -242,54 +216,48 @@ pub proof fn keeps_range<Update: Owned>(
       if entry.leader == leader { from <= i < to }
     }
 
-  spec after = kept(queue, origin, end, queue.size)
-  spec new_from = place(queue, origin, end, from)
-  spec new_to = place(queue, origin, end, to)
+  spec after = kept(queue, origin, queue.size)
+  spec new_from = place(queue, origin, from)
+  spec new_to = place(queue, origin, to)
   claim new_from <= new_to <= after.size
   claim every j, entry in after {
     if entry.leader == leader { new_from <= j < new_to }
   }
 
-  keeps_order(queue, origin, end, queue.size)
+  keeps_order(queue, origin, queue.size)
 }
 
 // What's left of the entries that a waiting one skips still has none of its lane's.
-proof fn keeps_skip<Update: Owned>(queue: [Entry<Update>], origin: Size, end: Int, at: Int) {
+proof fn keeps_skip<Update: Owned>(queue: [Entry<Update>], origin: Size, at: Int) {
   require 0 <= at < queue.size and are_skips_true(queue)
 
-  spec from = place(queue, origin, end, max(at - queue[at].skip, 0))
-  claim from <= place(queue, origin, end, at)
-  claim every j, entry in kept(queue, origin, end, at) {
+  spec from = place(queue, origin, max(at - queue[at].skip, 0))
+  claim from <= place(queue, origin, at)
+  claim every j, entry in kept(queue, origin, at) {
     if entry.leader is not none and entry.leader == queue[at].leader { j < from }
   }
 
-  keeps_order(queue, origin, end, at)
+  keeps_order(queue, origin, at)
 }
 
-pub proof fn keeps_marks<Update: Owned>(queue: [Entry<Update>], origin: Size, end: Int) {
+pub proof fn keeps_marks<Update: Owned>(queue: [Entry<Update>], origin: Size) {
   require are_marks_true(queue)
-  claim are_marks_true(kept(queue, origin, end, queue.size))
+  claim are_marks_true(kept(queue, origin, queue.size))
 
-  keeps_order(queue, origin, end, queue.size)
+  keeps_order(queue, origin, queue.size)
 }
 
 // One entry that stays, and where it goes.
-pub proof fn keeps_entry<Update: Owned>(
-  queue: [Entry<Update>],
-  origin: Size,
-  end: Int,
-  at: Int,
-  count: Int,
-) {
-  require stays(queue, origin, end, at), at < count
+pub proof fn keeps_entry<Update: Owned>(queue: [Entry<Update>], origin: Size, at: Int, count: Int) {
+  require stays(queue, origin, at), at < count
 
-  spec to = place(queue, origin, end, at)
-  claim to < place(queue, origin, end, count) and place(queue, origin, end, at + 1) == to + 1
-  claim identical(kept(queue, origin, end, count)[to], queue[at])
+  spec to = place(queue, origin, at)
+  claim to < place(queue, origin, count) and place(queue, origin, at + 1) == to + 1
+  claim identical(kept(queue, origin, count)[to], queue[at])
 
   decreases count
 
-  if count > at + 1 { keeps_entry(queue, origin, end, at, count - 1) }
+  if count > at + 1 { keeps_entry(queue, origin, at, count - 1) }
 }
 
 // Waiting updates make no difference to the value that's shown.
@@ -299,12 +267,11 @@ pub proof fn keeps_shown<Value: Owned + Copy, Update: Owned>(
   retired: [Entry<Update>],
   queue: [Entry<Update>],
   origin: Size,
-  end: Int,
   count: Int,
 ) {
   require 0 <= count <= queue.size
 
-  spec after = retired + kept(queue, origin, end, count)
+  spec after = retired + kept(queue, origin, count)
   claim identical(
     replayed(rule, initial, after, after.size, none),
     replayed(rule, initial, retired + queue, retired.size + count, none),
@@ -313,7 +280,7 @@ pub proof fn keeps_shown<Value: Owned + Copy, Update: Owned>(
   decreases count
 
   if count > 0 {
-    keeps_shown(rule, initial, retired, queue, origin, end, count - 1)
+    keeps_shown(rule, initial, retired, queue, origin, count - 1)
   }
 }
 

@@ -25,47 +25,41 @@ pub fn CellState.has_waiting(self, leader: Size, origin: Size) -> Bool {
   false
 }
 
-// Drops the waiting updates that were filed under `origin`, all of which wait in `leader`. If the
-// newest one is a replacement for the others, it stays.
-internal fn CellState.drop(edit self, leader: Size, origin: Size, is_replacing: Bool) {
+// Drops the waiting updates that were filed under `origin`, all of which wait in the leader's lane.
+internal fn CellState.drop(edit self, leader: Size, origin: Size) {
   proved require @waits_in(leader) and not @has_draft() and @has_all_in(leader, origin)
-  proved require if is_replacing {
-    @history().last() is some(newest) and is_stale(newest, origin)
-  }
-
-  spec before = (old self).history()
-  claim if is_replacing {
-    newest = Entry { ..before[before.size - 1], has_replaced: true }
-    identical(@history(), without_stale(before[..before.size - 1], origin) + [newest])
-  } else {
-    identical(@history(), without_stale(before, origin))
-  }
-
-  claim @has_lost_only_in(old self, leader) and if is_replacing { @waits_in(leader) }
+  claim identical(@history(), without_stale((old self).history(), origin))
+  claim @has_lost_only_in(old self, leader)
 
   size = @queue.size
-  end = if is_replacing { size - 1 } else { size }
-  @remove(leader, origin, end)
-  spec searched = @past.retired + (old @queue)[..end]
-  spec left = without_stale(before[..searched.size], origin)
+  @remove(leader, origin)
   proof {
-    stale.keeps_retired(@past.retired, (old @queue)[..end], origin)
-    stale.ignores_skips(searched, origin)
-    history.is_without_skips(searched, before[..searched.size])
+    stale.keeps_retired(@past.retired, old @queue, origin)
+    stale.ignores_skips(@past.retired + old @queue, origin)
+    history.is_without_skips(without_stale(@past.retired + old @queue, origin), @history())
   }
 
-  if is_replacing { @mark_newest() }
-  proof history.is_without_skips(without_stale(searched, origin), @history()[..left.size])
   @retire_shown()
   @give_back_room(size)
 }
 
-// Removes the entries before `end` that wait under `origin`.
-fn CellState.remove(edit self, leader: Size, origin: Size, end: Size) {
+// Drops those updates, and files one in their place.
+internal fn CellState.replace(edit self, leader: Size, origin: Size, take update: Update) {
   proved require @waits_in(leader) and not @has_draft() and @has_all_in(leader, origin)
-  proved require end <= @queue.size <= end + 1
+  spec newest = Entry { update: old update, leader, origin, has_replaced: true }
+  claim identical(@history(), without_stale((old self).history(), origin) + [newest])
+  claim @has_lost_only_in(old self, leader) and @waits_in(leader)
+
+  @drop(leader, origin)
+  @file(leader, origin, update)
+  @mark_newest()
+}
+
+// Takes the entries that wait under `origin` out of the queue, and fits the spans to what's left.
+fn CellState.remove(edit self, leader: Size, origin: Size) {
+  proved require @waits_in(leader) and not @has_draft() and @has_all_in(leader, origin)
   spec before = old @queue
-  claim differ_only_in_skips(@queue, without_stale(before[..end], origin) + before[end..])
+  claim differ_only_in_skips(@queue, without_stale(before, origin))
   claim identical(@past, old @past) and @has_lost_only_in(old self, leader)
 
   // Nothing that has to go is outside the lane's span.
@@ -77,7 +71,7 @@ fn CellState.remove(edit self, leader: Size, origin: Size, end: Size) {
   span = @span_of(leader)
   start = stale.oldest(@queue, leader, span.start, span.end, origin) else return
   after = span.end_before(@queue, start)
-  gaps = stale.remove_waiting(edit @queue, start, end, origin)
+  gaps = stale.remove_waiting(edit @queue, start, origin)
   @spans.retain(other => other.leader != leader)
   spec others = @spans
   prove are_other_spans(others, before, leader)
@@ -85,8 +79,8 @@ fn CellState.remove(edit self, leader: Size, origin: Size, end: Size) {
   spec moved = @spans
   @shown_end = closed_up(@shown_end, gaps)
   proof {
-    stale.keeps_start(before, origin, end, start)
-    stale.keeps_range(before, origin, end, leader, span.start, span.end)
+    stale.keeps_start(before, origin, start)
+    stale.keeps_range(before, origin, leader, span.start, span.end)
   }
 
   left_end = skips.link(edit @queue, leader, leader, after, start, closed_up(span.end, gaps))
@@ -94,11 +88,11 @@ fn CellState.remove(edit self, leader: Size, origin: Size, end: Size) {
   if left is some(narrowed) { @spans.push(narrowed) }
 
   proof {
-    stale.kept_is_filtered(before, origin, end, before.size)
-    stale.keeps_marks(before, origin, end)
-    @past.survives(before, origin, end, old @shown_end)
-    spans_survive(others, moved, before, leader, origin, end)
-    spec after_gaps = stale.kept(before, origin, end, before.size)
+    stale.kept_is_filtered(before, origin, before.size)
+    stale.keeps_marks(before, origin)
+    @past.survives(before, origin, old @shown_end)
+    spans_survive(others, moved, before, leader, origin)
+    spec after_gaps = stale.kept(before, origin, before.size)
     @past.same_value(after_gaps, none, @queue, none, @queue.size)
     @past.same_value(after_gaps, none, @queue, none, 0)
     completes_spans(moved, left, @spans, @queue, leader)
@@ -151,13 +145,13 @@ pub spec fn CellState.has_lost_only_in(
 
 // Dropping waiting updates changes neither the base nor what's shown, and the shown entries still
 // end where `shown_end` goes.
-proof fn Past.survives(self, queue: [Entry<Update>], origin: Size, end: Int, shown_end: Int) {
+proof fn Past.survives(self, queue: [Entry<Update>], origin: Size, shown_end: Int) {
   require 0 <= shown_end <= queue.size,
     every i in shown_end..queue.size { queue[i].leader is not none }
   require shown_end == 0 or queue[shown_end - 1].leader is none
 
-  spec after = stale.kept(queue, origin, end, queue.size)
-  spec new_end = place(queue, origin, end, shown_end)
+  spec after = stale.kept(queue, origin, queue.size)
+  spec new_end = place(queue, origin, shown_end)
   claim identical(@value_after(after, 0, none), @value_after(queue, 0, none))
   claim identical(@value_after(after, after.size, none), @value_after(queue, queue.size, none))
   claim new_end <= after.size and every i in new_end..after.size { after[i].leader is not none }
@@ -167,9 +161,7 @@ proof fn Past.survives(self, queue: [Entry<Update>], origin: Size, end: Int, sho
     new_end > 0 and after[new_end - 1].leader is none
   }
 
-  stale.keeps_shown(@rule, @initial, @retired, queue, origin, end, queue.size)
-  stale.keeps_range(queue, origin, end, none, 0, shown_end)
-  if shown_end > 0 {
-    stale.keeps_entry(queue, origin, end, shown_end - 1, queue.size)
-  }
+  stale.keeps_shown(@rule, @initial, @retired, queue, origin, queue.size)
+  stale.keeps_range(queue, origin, none, 0, shown_end)
+  if shown_end > 0 { stale.keeps_entry(queue, origin, shown_end - 1, queue.size) }
 }

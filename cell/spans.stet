@@ -199,21 +199,15 @@ proof fn spans_shift<Update: Owned>(
 }
 
 // A lane that loses nothing still has a span, whose ends move with their entries.
-proof fn Span.survives<Update: Owned>(
-  self,
-  moved: Span,
-  queue: [Entry<Update>],
-  origin: Size,
-  end: Int,
-) {
+proof fn Span.survives<Update: Owned>(self, moved: Span, queue: [Entry<Update>], origin: Size) {
   require @fits(queue),
     every entry in queue { entry.leader != @leader or not is_stale(entry, origin) }
   require moved.leader == @leader,
-    moved.start == place(queue, origin, end, @start),
-    moved.end == place(queue, origin, end, @end)
-  claim moved.fits(stale.kept(queue, origin, end, queue.size))
+    moved.start == place(queue, origin, @start),
+    moved.end == place(queue, origin, @end)
+  claim moved.fits(stale.kept(queue, origin, queue.size))
 
-  stale.keeps_range(queue, origin, end, @leader, @start, @end)
+  stale.keeps_range(queue, origin, @leader, @start, @end)
 }
 
 proof fn spans_survive<Update: Owned>(
@@ -222,7 +216,6 @@ proof fn spans_survive<Update: Owned>(
   queue: [Entry<Update>],
   leader: Size,
   origin: Size,
-  end: Int,
 ) {
   require are_other_spans(spans, queue, leader),
     every entry in queue {
@@ -231,15 +224,15 @@ proof fn spans_survive<Update: Owned>(
 
   require moved.size == spans.size and every i, was in spans {
     moved[i].leader == was.leader
-      and moved[i].start == place(queue, origin, end, was.start)
-      and moved[i].end == place(queue, origin, end, was.end)
+      and moved[i].start == place(queue, origin, was.start)
+      and moved[i].end == place(queue, origin, was.end)
   }
 
-  spec after = stale.kept(queue, origin, end, queue.size)
+  spec after = stale.kept(queue, origin, queue.size)
   claim are_other_spans(moved, after, leader)
 
   prove every i in 0..spans.size { moved[i].fits(after) } by {
-    spans[i].survives(moved[i], queue, origin, end)
+    spans[i].survives(moved[i], queue, origin)
   }
 }
 

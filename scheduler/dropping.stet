@@ -2,24 +2,47 @@
 
 part of deferred
 
-fn Scheduler.drop_replaced(edit self, cell: Cell, lane: Lane) {
+// The cell waits in the lane both before and after, so no batch's lists change.
+fn Scheduler.replace_waiting(
+  edit self,
+  cell: Cell,
+  lane: Lane,
+  take update: Update,
+  now: MonotonicTime,
+) {
   proved require cell.index < @cells.size and lane.index < @lanes.size
-  proved require @history(cell).last() is some(newest) and is_stale(newest, lane.index)
-  spec before = (old self).history(cell)
-  spec newest = Entry { ..before[before.size - 1], has_replaced: true }
-  claim identical(@history(cell), without_stale(before[..before.size - 1], lane.index) + [newest])
+  proved require @cells[cell.index].waits_under(lane.index) and not @cells[cell.index].has_draft()
+  proved require @filed_count < max_filed_count
+  spec filing = (old self).filing(lane, now)
+  spec newest = Entry {
+    update: old update,
+    leader: (old self).leader_of(lane),
+    origin: lane.index,
+    has_replaced: true,
+  }
+
+  claim identical(@history(cell), without_stale((old self).history(cell), lane.index) + [newest])
   claim every index, state in @cells {
     index == cell.index or identical(state, (old @cells)[index])
   }
 
-  claim keeps_values(old @cells, @cells) and keeps_batches(old @lanes, @lanes)
-  claim @waiting == old @waiting and @paused == old @paused
+  claim keeps_values(old @cells, @cells) and @paused == old @paused
+  claim every index, state in @lanes { state.leader == (old @lanes)[index].leader }
+  claim @waiting == old @waiting + [filing] and postpones_nothing(old self, self)
 
-  @discard_draft(cell)
+  leader = @leader_of(lane)
   proof @origins_follow_leader(lane)
-  spec undropped = @cells
-  @cells[cell.index].drop(@leader_of(lane), lane.index, is_replacing: true)
-  proof replacing_keeps_origins(undropped, @cells, @lanes, cell.index, lane.index)
+  rank_filing(edit @lanes, lane, now, @filed_count)
+  @cells[cell.index].replace(leader, lane.index, update)
+  @filed_count += 1
+  @waiting = proof_only(@waiting + [filing])
+  proof {
+    filing_keeps_origins(old @cells, @cells, old @lanes, @lanes, cell.index, lane.index)
+    filing_keeps_own_ranks(old @lanes, old @waiting, @lanes, filing)
+    filing_keeps_ranks(old @lanes, old @waiting, @lanes, filing, leader)
+    batches_follow_cell(old @cells, @cells, old @lanes, @lanes, cell)
+    ties_stay_sound(old @lanes, @lanes)
+  }
 }
 
 // The cells where an update that was filed under this lane is waiting.
@@ -113,7 +136,7 @@ fn Batch.drop_from_cells<Value: Owned + Copy, Update: Owned>(
       }
     }
 
-    states[cell.index].drop(leader, origin, is_replacing: false)
+    states[cell.index].drop(leader, origin)
   }
 
   prove every was in old states {

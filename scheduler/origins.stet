@@ -54,6 +54,7 @@ proof fn waiting_gives_rank<Value: Owned + Copy, Update: Owned>(
   unfold are_origins_sound(states, lanes)
 }
 
+// This is for replacing too, where the update's origin loses its others in the cell.
 proof fn filing_keeps_origins<Value: Owned + Copy, Update: Owned>(
   were: [CellState<Value, Update>],
   states: [CellState<Value, Update>],
@@ -69,10 +70,13 @@ proof fn filing_keeps_origins<Value: Owned + Copy, Update: Owned>(
       and (after[index].own_rank is not none) == (index == origin or was.own_rank is not none)
   }
 
+  spec earlier = were[cell].history()
+
   require states[cell].history().last() is some(newest)
     and newest.origin == origin
     and newest.leader == before[origin].leader
-    and identical(states[cell].history(), were[cell].history() + [newest])
+    and (identical(states[cell].history(), earlier + [newest])
+      or identical(states[cell].history(), without_stale(earlier, origin) + [newest]))
 
   claim are_origins_sound(states, after)
 }
@@ -109,28 +113,6 @@ proof fn moving_keeps_origins<Value: Owned + Copy, Update: Owned>(
   }
 
   claim are_origins_sound(states, after)
-}
-
-proof fn replacing_keeps_origins<Value: Owned + Copy, Update: Owned>(
-  were: [CellState<Value, Update>],
-  states: [CellState<Value, Update>],
-  lanes: [LaneState],
-  cell: Size,
-  origin: Size,
-) {
-  require are_origins_sound(were, lanes) and cell < were.size and states.size == were.size
-  require every index, state in states { index == cell or identical(state, were[index]) }
-
-  spec before = were[cell].history()
-
-  require before.last() is some(newest)
-    and is_stale(newest, origin)
-    and identical(
-      states[cell].history(),
-      without_stale(before[..before.size - 1], origin) + [Entry { ..newest, has_replaced: true }],
-    )
-
-  claim are_origins_sound(states, lanes)
 }
 
 proof fn withdrawing_keeps_origins<Value: Owned + Copy, Update: Owned>(

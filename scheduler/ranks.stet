@@ -2,6 +2,20 @@
 
 part of deferred
 
+// Adds a new update's rank to its lane's own, and to that of the lane's batch.
+inline fn rank_filing(
+  edit lanes: List<LaneState>,
+  lane: Lane,
+  now: MonotonicTime,
+  filed_after: Size,
+) {
+  edit own = lanes[lane.index]
+  rank = Rank { priority: own.priority, deadline: now + own.max_wait, filed_after }
+  own.own_rank = rank.joined(own.own_rank)
+  leader = own.leader
+  lanes[leader].batch.add_rank(rank)
+}
+
 // The rank of all that was filed under these lanes.
 fn joint_rank(lanes: [LaneState], members: [Lane]) -> Rank? {
   proved require every lane in members { lane.index < lanes.size }
