@@ -10,11 +10,11 @@
 part cell/spans, cell/drafts, cell/moving, cell/dropping, cell/retiring
 
 import ./history {
-  Rule, Entry, applied, apply_update, differ_only_in_skips, is_included, is_relabeled, is_stale,
-  replayed, same_updates, without_skips, without_stale,
+  Rule, Entry, applied, apply_update, is_included, is_relabeled, is_stale, replayed, same_updates,
+  without_hints, without_stale,
 }
 import ./skips { are_skips_true }
-import ./stale { are_marks_true, closed_up, gaps_before, place }
+import ./stale { are_marks_true, closed_up, differ_only_in_skips, gaps_before, place }
 
 pub type CellState<Value: Owned + Copy, Update: Owned> {
   pub readonly shown: Value,
@@ -108,7 +108,7 @@ pub fn CellState.file(edit self, leader: Size, origin: Size, take update: Update
 }
 
 // Every update that was filed to the cell and not dropped, in issue order.
-pub spec fn CellState.history(self) -> [Entry<Update>] { without_skips(@past.retired + @queue) }
+pub spec fn CellState.history(self) -> [Entry<Update>] { without_hints(@past.retired + @queue) }
 
 // The cell's value is just the shown updates of its history, applied in issue order.
 pub proof fn CellState.shows_history(self) {

@@ -229,13 +229,7 @@ pub fn Scheduler.replace(
   }
 
   // The cell's history loses just what waited under this lane, and the update goes at its end.
-  spec newest = Entry {
-    update: old update,
-    leader: (old self).leader_of(lane),
-    origin: lane.index,
-    has_replaced: (old @cells)[cell.index].waits_under(lane.index),
-  }
-
+  spec newest = Entry { update: old update, leader: (old self).leader_of(lane), origin: lane.index }
   claim identical(@history(cell), without_stale((old self).history(cell), lane.index) + [newest])
 
   // The other cells are untouched, along with any paused work in them.

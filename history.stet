@@ -28,7 +28,8 @@ pub data Entry<Update: Owned> {
   // The lane that it was filed under.
   origin: Size,
 
-  // If it replaced others, no older update waits under its origin, so a search can stop here.
+  // The last two fields are hints, which only speed up a search. If this update replaced others,
+  // no older one waits under its origin, so a search can stop here.
   has_replaced: Bool = false,
 
   // While it waits, this many entries just before it in the queue are known not to be its lane's.
@@ -129,35 +130,38 @@ pub spec fn is_relabeled<Update: Owned>(
   }
 }
 
-// A skip is about an entry's place in a queue, and is no part of a cell's history.
-pub spec fn without_skips<Update: Owned>(entries: [Entry<Update>]) -> [Entry<Update>] {
+// A hint is about an entry's place in a queue, and is no part of a cell's history.
+pub spec fn without_hints<Update: Owned>(entries: [Entry<Update>]) -> [Entry<Update>] {
   opaque
 
-  claim differ_only_in_skips(entries, result) and every entry in result { entry.skip == 0 }
+  claim differ_only_in_hints(entries, result) and have_no_hints(result)
 
-  entries.map(entry => without_skip(entry))
+  entries.map(entry => without_its_hints(entry))
 }
 
 // This is apart, with a claim of its own, so that it can be proved for updates that hold a
 // function.
-spec fn without_skip<Update: Owned>(entry: Entry<Update>) -> Entry<Update> {
+spec fn without_its_hints<Update: Owned>(entry: Entry<Update>) -> Entry<Update> {
   claim identical(result.update, entry.update)
 
-  Entry { ..entry, skip: 0 }
+  Entry { ..entry, has_replaced: false, skip: 0 }
 }
 
-pub proof fn is_without_skips<Update: Owned>(entries: [Entry<Update>], plain: [Entry<Update>]) {
-  require differ_only_in_skips(entries, plain) and every entry in plain { entry.skip == 0 }
-  claim identical(plain, without_skips(entries))
+pub proof fn is_without_hints<Update: Owned>(entries: [Entry<Update>], plain: [Entry<Update>]) {
+  require differ_only_in_hints(entries, plain) and have_no_hints(plain)
+  claim identical(plain, without_hints(entries))
 }
 
-pub spec fn differ_only_in_skips<Update: Owned>(a: [Entry<Update>], b: [Entry<Update>]) -> Bool {
+pub spec fn differ_only_in_hints<Update: Owned>(a: [Entry<Update>], b: [Entry<Update>]) -> Bool {
   a.size == b.size and every i in 0..a.size {
     identical(a[i].update, b[i].update)
       and a[i].leader == b[i].leader
       and a[i].origin == b[i].origin
-      and a[i].has_replaced == b[i].has_replaced
   }
+}
+
+spec fn have_no_hints<Update: Owned>(entries: [Entry<Update>]) -> Bool {
+  every entry in entries { not entry.has_replaced and entry.skip == 0 }
 }
 
 // Whether replacing or withdrawing under this lane has to drop the entry.

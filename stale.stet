@@ -1,7 +1,7 @@
 // Takes the updates that wait under one lane out of a cell's queue, and says where the rest end up.
 
 import ./history {
-  Entry, Rule, differ_only_in_skips, is_stale, replayed, same_updates, without_skips, without_stale,
+  Entry, Rule, differ_only_in_hints, is_stale, replayed, same_updates, without_hints, without_stale,
 }
 import ./skips { are_skips_true }
 
@@ -115,6 +115,10 @@ internal fn closed_up(at: Size, gaps: [Size]) -> Size {
 }
 
 pub spec fn gaps_before(at: Int, gaps: [Size]) -> Int { gaps.count(gap => gap < at) }
+
+pub spec fn differ_only_in_skips<Update: Owned>(a: [Entry<Update>], b: [Entry<Update>]) -> Bool {
+  differ_only_in_hints(a, b) and every i in 0..a.size { a[i].has_replaced == b[i].has_replaced }
+}
 
 // Each entry that says it replaced others is the oldest that can be waiting under its origin.
 pub spec fn are_marks_true<Update: Owned>(queue: [Entry<Update>]) -> Bool {
@@ -293,13 +297,13 @@ pub proof fn keeps_retired<Update: Owned>(
   claim identical(without_stale(retired + queue, origin), retired + without_stale(queue, origin))
 }
 
-// Skips make no difference to what's dropped.
-pub proof fn ignores_skips<Update: Owned>(entries: [Entry<Update>], origin: Size) {
+// Hints make no difference to what's dropped.
+pub proof fn ignores_hints<Update: Owned>(entries: [Entry<Update>], origin: Size) {
   claim identical(
-    without_stale(without_skips(entries), origin),
-    without_skips(without_stale(entries, origin)),
+    without_stale(without_hints(entries), origin),
+    without_hints(without_stale(entries, origin)),
   )
 
-  unfold without_skips(entries)
-  unfold without_skips(without_stale(entries, origin))
+  unfold without_hints(entries)
+  unfold without_hints(without_stale(entries, origin))
 }

@@ -35,8 +35,8 @@ internal fn CellState.drop(edit self, leader: Size, origin: Size) {
   @remove(leader, origin)
   proof {
     stale.keeps_retired(@past.retired, old @queue, origin)
-    stale.ignores_skips(@past.retired + old @queue, origin)
-    history.is_without_skips(without_stale(@past.retired + old @queue, origin), @history())
+    stale.ignores_hints(@past.retired + old @queue, origin)
+    history.is_without_hints(without_stale(@past.retired + old @queue, origin), @history())
   }
 
   @retire_shown()
@@ -46,9 +46,10 @@ internal fn CellState.drop(edit self, leader: Size, origin: Size) {
 // Drops those updates, and files one in their place.
 internal fn CellState.replace(edit self, leader: Size, origin: Size, take update: Update) {
   proved require @waits_in(leader) and not @has_draft() and @has_all_in(leader, origin)
-  spec newest = Entry { update: old update, leader, origin, has_replaced: true }
+  spec newest = Entry { update: old update, leader, origin }
   claim identical(@history(), without_stale((old self).history(), origin) + [newest])
   claim @has_lost_only_in(old self, leader) and @waits_in(leader)
+  claim @queue.last() is some(last) and last.has_replaced
 
   @drop(leader, origin)
   @file(leader, origin, update)
@@ -99,21 +100,20 @@ fn CellState.remove(edit self, leader: Size, origin: Size) {
   }
 }
 
+// Tells later searches that nothing older waits under the newest entry's origin.
 fn CellState.mark_newest(edit self) {
   proved require @queue.last() is some(newest)
     and not @has_draft()
     and every i in 0..@queue.size - 1 { not is_stale(@queue[i], newest.origin) }
-  spec last = old @queue.size - 1
-  claim identical(
-    @queue,
-    (old @queue)[..last] + [Entry { ..(old @queue)[last], has_replaced: true }],
-  )
+  claim @queue.last() is some(last) and last.has_replaced
+  claim identical(@history(), (old self).history())
   claim identical(@past, old @past)
     and identical(@shown, old @shown)
     and @spans == old @spans
     and not @has_draft()
 
   @queue[@queue.size - 1].has_replaced = true
+  proof history.is_without_hints(@past.retired + @queue, (old self).history())
 }
 
 // An update that was filed under this lane is waiting here.

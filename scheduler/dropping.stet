@@ -14,13 +14,7 @@ fn Scheduler.replace_waiting(
   proved require @cells[cell.index].waits_under(lane.index) and not @cells[cell.index].has_draft()
   proved require @filed_count < max_filed_count
   spec filing = (old self).filing(lane, now)
-  spec newest = Entry {
-    update: old update,
-    leader: (old self).leader_of(lane),
-    origin: lane.index,
-    has_replaced: true,
-  }
-
+  spec newest = Entry { update: old update, leader: (old self).leader_of(lane), origin: lane.index }
   claim identical(@history(cell), without_stale((old self).history(cell), lane.index) + [newest])
   claim every index, state in @cells {
     index == cell.index or identical(state, (old @cells)[index])
