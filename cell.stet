@@ -79,7 +79,8 @@ pub fn CellState.waiting_leaders(self) -> List<Size> {
   @spans.map(span => span.leader)
 }
 
-pub fn CellState.file(edit self, leader: Size, origin: Size, take update: Update) {
+// Filing is measurably slower unless this is `inline`.
+pub inline fn CellState.file(edit self, leader: Size, origin: Size, take update: Update) {
   claim identical(@history(), (old self).history() + [Entry { update: old update, leader, origin }])
   claim every other: Size {
     @waits_in(other) == (other == leader or (old self).waits_in(other))

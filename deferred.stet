@@ -494,7 +494,8 @@ fn Scheduler.check_lane(self, lane: Lane) {
   if lane.index >= @lanes.size { refuse(:unknown_lane) }
 }
 
-fn Scheduler.check_filing(self, cell: Cell, lane: Lane) {
+// As this is `inline`, its callers need no guard on the count.
+inline fn Scheduler.check_filing(self, cell: Cell, lane: Lane) {
   @check_cell(cell)
   @check_lane(lane)
   if @filed_count == max_filed_count { refuse(:too_many_updates) }

@@ -5,6 +5,44 @@ import ./history {
 }
 import ./skips { are_skips_true }
 
+// Searches back from `from` for an entry that waits under `origin`. All of those wait in the
+// leader's lane, and none is before `start`.
+internal inline fn newest<Update: Owned>(
+  queue: [Entry<Update>],
+  leader: Size,
+  start: Size,
+  from: Int,
+  origin: Size,
+) -> Size? {
+  proved require from < queue.size and are_skips_true(queue)
+  proved require every i, entry in queue {
+    if is_stale(entry, origin) { entry.leader == leader and start <= i }
+  }
+
+  claim if result is some(last) { start <= last <= from and is_stale(queue[last], origin) }
+  claim every i, entry in queue {
+    if i <= from and is_stale(entry, origin) { result is some(last) and i <= last }
+  }
+
+  var at = from
+  while at >= start {
+    invariant at <= from
+      and every i, entry in queue { not (at < i <= from and is_stale(entry, origin)) }
+    decreases at
+
+    if queue[at].waits_under(origin) { return at }
+    if queue[at].skip > 0 {
+      at = skips.previous(queue, leader, at)
+    } else {
+      // One scan gets past the entries that neither match nor skip, which is quicker than stepping.
+      stop = queue[start..at].find_last_where(entry => entry.origin == origin or entry.skip > 0)
+      at = start + try stop
+    }
+  }
+
+  none
+}
+
 // The first entry that waits under `origin`, of the lane whose entries are from `start` to `end`.
 internal fn oldest<Update: Owned>(
   queue: [Entry<Update>],
@@ -21,22 +59,14 @@ internal fn oldest<Update: Owned>(
   claim if result is some(first) { start <= first < end and is_stale(queue[first], origin) }
   claim every i in 0..(result else queue.size) { not is_stale(queue[i], origin) }
 
-  var at: Int = end - 1, found: Size? = none
-  while at >= start {
-    // What's been found is the oldest in the part that's been searched.
-    invariant at < end
-      and if found is some(first) { start <= first < end and is_stale(queue[first], origin) }
-    invariant every i in 0..(found else queue.size) { i <= at or not is_stale(queue[i], origin) }
-    decreases at
+  var found = try newest(queue, leader, start, end - 1, origin)
 
-    if queue[at].waits_under(origin) {
-      found = at
+  // A tied lane may have many more entries, and steady replacing mustn't go through them each time.
+  while not queue[found].has_replaced {
+    invariant start <= found < end and is_stale(queue[found], origin)
+    decreases found
 
-      // A tied lane may have many more, and steady replacing mustn't go through them each time.
-      if queue[at].has_replaced { break }
-    }
-
-    at = skips.previous(queue, leader, at)
+    found = newest(queue, leader, start, skips.previous(queue, leader, found), origin) else break
   }
 
   found

@@ -2,27 +2,14 @@
 
 part of cell
 
-// Whether any of the updates that wait in `leader` was filed under `origin`.
-pub fn CellState.has_waiting(self, leader: Size, origin: Size) -> Bool {
-  claim if @has_all_in(leader, origin) { result == @waits_under(origin) }
+// Whether any of the updates that wait in the leader's lane was filed under `origin`.
+internal fn CellState.has_waiting(self, leader: Size, origin: Size) -> Bool {
+  proved require @has_all_in(leader, origin)
+  claim result == @waits_under(origin)
 
+  proof @queue_is_in_history()
   span = @spans.first_where(other => other.leader == leader) else return false
-  var at: Int = span.end - 1
-  while at >= span.start {
-    invariant at < span.end and every i, entry in @queue {
-      if i > at and entry.leader == leader { entry.origin != origin }
-    }
-
-    decreases at
-
-    stop =
-      @queue[span.start..=at].find_last_where(entry => entry.origin == origin or entry.skip > 0)
-    at = span.start + (stop else return false)
-    if @queue[at].waits_under(origin) { return true }
-    at = skips.previous(@queue, leader, at)
-  }
-
-  false
+  stale.newest(@queue, leader, span.start, span.end - 1, origin) is not none
 }
 
 // Drops the waiting updates that were filed under `origin`, all of which wait in the leader's lane.
@@ -64,11 +51,7 @@ fn CellState.remove(edit self, leader: Size, origin: Size) {
   claim identical(@past, old @past) and @has_lost_only_in(old self, leader)
 
   // Nothing that has to go is outside the lane's span.
-  prove every i in 0..before.size {
-    before[i].leader == @history()[@past.retired.size + i].leader
-      and if is_stale(before[i], origin) { before[i].leader == leader }
-  }
-
+  proof @queue_is_in_history()
   span = @span_of(leader)
   start = stale.oldest(@queue, leader, span.start, span.end, origin) else return
   after = span.end_before(@queue, start)
@@ -164,4 +147,11 @@ proof fn Past.survives(self, queue: [Entry<Update>], origin: Size, shown_end: In
   stale.keeps_shown(@rule, @initial, @retired, queue, origin, queue.size)
   stale.keeps_range(queue, origin, none, 0, shown_end)
   if shown_end > 0 { stale.keeps_entry(queue, origin, shown_end - 1, queue.size) }
+}
+
+proof fn CellState.queue_is_in_history(self) {
+  claim every i, entry in @queue {
+    known = @history()[@past.retired.size + i]
+    entry.leader == known.leader and entry.origin == known.origin
+  }
 }

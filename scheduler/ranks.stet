@@ -9,10 +9,9 @@ inline fn rank_filing(
   now: MonotonicTime,
   filed_after: Size,
 ) {
-  edit own = lanes[lane.index]
-  rank = Rank { priority: own.priority, deadline: now + own.max_wait, filed_after }
-  own.own_rank = rank.joined(own.own_rank)
-  leader = own.leader
+  LaneState { priority, max_wait, leader, .. } = lanes[lane.index]
+  rank = Rank { priority, deadline: now + max_wait, filed_after }
+  lanes[lane.index].own_rank = rank.joined(lanes[lane.index].own_rank)
   lanes[leader].batch.add_rank(rank)
 }
 
