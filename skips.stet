@@ -57,6 +57,22 @@ internal fn link<Update: Owned>(
   last_end
 }
 
+// Sets the skips of a lane's entries in a range, once some have been dropped. Each would otherwise
+// still stop where a dropped one was, and later searches would go through the keystrokes before it.
+// Linking a lane to itself moves nothing, so it does just that.
+internal inline fn relink<Update: Owned>(
+  edit queue: List<Entry<Update>>,
+  leader: Size,
+  after: Size,
+  start: Size,
+  end: Size,
+) -> Size {
+  proved require after <= start <= end <= queue.size
+  proved require every i in after..start { queue[i].leader != leader }
+
+  link(edit queue, leader, leader, after, start, end)
+}
+
 // Just the range's entries in the two lanes have changed, and none skips another of the target's.
 pub spec fn is_linked<Update: Owned>(
   before: [Entry<Update>],

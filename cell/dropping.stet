@@ -67,7 +67,7 @@ fn CellState.remove(edit self, leader: Size, origin: Size) {
     stale.keeps_range(before, origin, leader, span.start, span.end)
   }
 
-  left_end = skips.link(edit @queue, leader, leader, after, start, closed_up(span.end, gaps))
+  left_end = skips.relink(edit @queue, leader, after, start, closed_up(span.end, gaps))
   left = find_span(@queue, leader, span.start, left_end)
   if left is some(narrowed) { @spans.push(narrowed) }
 
