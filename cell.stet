@@ -42,7 +42,7 @@ pub type CellState<Value: Owned + Copy, Update: Owned> {
   claim @shown_end <= @queue.size
     and every i in @shown_end..@queue.size { @queue[i].leader is not none }
   claim @shown_end == 0 or @queue.get(@shown_end - 1) is some(entry) and entry.leader is none
-  claim are_spans_of(@spans, @queue)
+  claim are_spans_of(@spans, @queue, left_out: none)
   claim are_marks_true(@queue)
   claim are_skips_true(@queue)
   claim @shown_end == 0 or @base is not none

@@ -181,7 +181,7 @@ pub fn Scheduler.file(edit self, cell: Cell, lane: Lane, take update: Update, no
     index == cell.index or identical(state, (old @cells)[index])
   }
 
-  claim shows_the_same(old @cells, @cells)
+  claim keeps_values(old @cells, @cells)
   claim every index, state in @lanes { state.leader == (old @lanes)[index].leader }
 
   // It waits with its lane's priority, until a deadline that's just `max_wait` away.

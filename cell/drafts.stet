@@ -105,8 +105,8 @@ pub fn CellState.show(edit self, leader: Size) {
   if @base is none { @base = previous }
   @shown_end = end
   @spans.retain(other => other.leader != leader)
-  prove are_other_spans(@spans, old @queue, leader)
-  prove are_spans_of(@spans, @queue)
+  prove are_spans_of(@spans, old @queue, left_out: leader)
+  prove are_spans_of(@spans, @queue, left_out: none)
   if retirable > 0 { @retire(retirable, next_base) }
 }
 

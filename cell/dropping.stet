@@ -58,7 +58,7 @@ fn CellState.remove(edit self, leader: Size, origin: Size) {
   gaps = stale.remove_waiting(edit @queue, start, origin)
   @spans.retain(other => other.leader != leader)
   spec others = @spans
-  prove are_other_spans(others, before, leader)
+  prove are_spans_of(others, before, left_out: leader)
   close_up(edit @spans, gaps)
   spec moved = @spans
   @shown_end = closed_up(@shown_end, gaps)

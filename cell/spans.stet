@@ -121,26 +121,18 @@ spec fn have_own_leaders(spans: [Span]) -> Bool {
   }
 }
 
-// Each lane that has an update waiting has one span, and no other lane has any.
-spec fn are_spans_of<Update: Owned>(spans: [Span], queue: [Entry<Update>]) -> Bool {
-  (every span in spans { span.fits(queue) }) and have_own_leaders(spans) and every entry in queue {
-    if entry.leader is some(leader) {
-      any span in spans { span.leader == leader }
-    }
-  }
-}
-
-// The spans are right for every lane but this one, which has none.
-spec fn are_other_spans<Update: Owned>(
+// Each lane that has an update waiting has one span, and no other lane has any. Nor does the one
+// that's left out, whose span is being worked out again.
+spec fn are_spans_of<Update: Owned>(
   spans: [Span],
   queue: [Entry<Update>],
-  leader: Size,
+  left_out: Size?,
 ) -> Bool {
-  (every span in spans { span.leader != leader and span.fits(queue) })
+  (every span in spans { span.leader != left_out and span.fits(queue) })
     and have_own_leaders(spans)
     and every entry in queue {
-      if entry.leader is some(other) and other != leader {
-        any span in spans { span.leader == other }
+      if entry.leader is some(leader) and leader != left_out {
+        any span in spans { span.leader == leader }
       }
     }
 }
@@ -173,10 +165,10 @@ proof fn spans_join<Update: Owned>(
   after: [Entry<Update>],
   target: Size,
 ) {
-  require are_other_spans(others, before, moved.leader) and moved.fits(before)
+  require are_spans_of(others, before, left_out: moved.leader) and moved.fits(before)
   require is_relabeled(before, after, moved.leader, target)
   require has_added(others, spans, Span { ..moved, leader: target })
-  claim are_spans_of(spans, after)
+  claim are_spans_of(spans, after, left_out: none)
 }
 
 // Spans that are shifted still fit the queue, once the shown entries at its front are gone.
@@ -187,7 +179,9 @@ proof fn spans_shift<Update: Owned>(
   rest: [Entry<Update>],
   count: Size,
 ) {
-  require are_spans_of(spans, queue) and count <= queue.size and identical(rest, queue[count..])
+  require are_spans_of(spans, queue, left_out: none)
+    and count <= queue.size
+    and identical(rest, queue[count..])
   require every i in 0..count { queue[i].leader is none }
   require moved.size == spans.size and every i, was in spans {
     moved[i].leader == was.leader
@@ -195,7 +189,7 @@ proof fn spans_shift<Update: Owned>(
       and moved[i].end == was.end - count
   }
 
-  claim are_spans_of(moved, rest)
+  claim are_spans_of(moved, rest, left_out: none)
 }
 
 // A lane that loses nothing still has a span, whose ends move with their entries.
@@ -217,7 +211,7 @@ proof fn spans_survive<Update: Owned>(
   leader: Size,
   origin: Size,
 ) {
-  require are_other_spans(spans, queue, leader),
+  require are_spans_of(spans, queue, left_out: leader),
     every entry in queue {
       if is_stale(entry, origin) { entry.leader == leader }
     }
@@ -229,7 +223,7 @@ proof fn spans_survive<Update: Owned>(
   }
 
   spec after = stale.kept(queue, origin, queue.size)
-  claim are_other_spans(moved, after, leader)
+  claim are_spans_of(moved, after, left_out: leader)
 
   prove every i in 0..spans.size { moved[i].fits(after) } by {
     spans[i].survives(moved[i], queue, origin)
@@ -243,12 +237,12 @@ proof fn completes_spans<Update: Owned>(
   queue: [Entry<Update>],
   leader: Size,
 ) {
-  require are_other_spans(others, queue, leader)
+  require are_spans_of(others, queue, left_out: leader)
   require if own is some(span) {
     span.leader == leader and span.fits(queue) and spans == others + [span]
   } else {
     spans == others and every entry in queue { entry.leader != leader }
   }
 
-  claim are_spans_of(spans, queue)
+  claim are_spans_of(spans, queue, left_out: none)
 }

@@ -6,16 +6,6 @@ part of deferred
 spec fn Scheduler.history(self, cell: Cell) -> [Entry<Update>] { @cells[cell.index].history() }
 
 // No cell has changed its value, its first value or its rule.
-spec fn shows_the_same<Value: Owned + Copy, Update: Owned>(
-  before: [CellState<Value, Update>],
-  after: [CellState<Value, Update>],
-) -> Bool {
-  after.size == before.size and every index, state in after {
-    identical(state.shown, before[index].shown) and identical(state.past, before[index].past)
-  }
-}
-
-// The same, though a cell may have retired more of its history.
 spec fn keeps_values<Value: Owned + Copy, Update: Owned>(
   before: [CellState<Value, Update>],
   after: [CellState<Value, Update>],

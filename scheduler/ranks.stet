@@ -84,32 +84,36 @@ spec fn covers(joint: Rank?, rank: Rank) -> Bool {
     and whole.filed_after <= rank.filed_after
 }
 
+// Each part of the rank comes from one of the items. `rank_of` is none for those that don't count.
+spec fn is_earned<T: Exact>(joint: Rank?, items: [T], rank_of: fn(T) -> Rank?) -> Bool {
+  if joint is some(whole) {
+    (any item in items {
+      rank_of(item) is some(rank) and rank.priority == whole.priority
+    })
+      and (any item in items {
+        rank_of(item) is some(rank) and rank.deadline == whole.deadline
+      })
+      and any item in items {
+        rank_of(item) is some(rank) and rank.filed_after == whole.filed_after
+      }
+  }
+}
+
 // No update is worse off in its batch than it would be alone.
 spec fn ranks_cover(lanes: [LaneState], waiting: [Filing]) -> Bool {
   every filing in waiting {
     lanes.get(filing.lane.index) is some(state)
       and lanes.get(state.leader) is some(leader)
-      and leader.batch.rank is some(rank)
-      and rank.priority >= filing.rank.priority
-      and rank.deadline <= filing.rank.deadline
-      and rank.filed_after <= filing.rank.filed_after
+      and covers(leader.batch.rank, filing.rank)
   }
 }
 
 // Each part of a batch's rank comes from one of its updates.
 spec fn ranks_are_earned(lanes: [LaneState], waiting: [Filing]) -> Bool {
   every index, state in lanes {
-    if state.batch.rank is some(rank) {
-      (any filing in waiting {
-        is_led_by(lanes, filing.lane, index) and filing.rank.priority == rank.priority
-      })
-        and (any filing in waiting {
-          is_led_by(lanes, filing.lane, index) and filing.rank.deadline == rank.deadline
-        })
-        and any filing in waiting {
-          is_led_by(lanes, filing.lane, index) and filing.rank.filed_after == rank.filed_after
-        }
-    }
+    is_earned(state.batch.rank, waiting, filing => {
+      if is_led_by(lanes, filing.lane, index) { filing.rank } else { none }
+    })
   }
 }
 
@@ -121,17 +125,9 @@ spec fn are_own_ranks_exact(lanes: [LaneState], waiting: [Filing]) -> Bool {
     filing.lane.index < lanes.size and covers(lanes[filing.lane.index].own_rank, filing.rank)
   })
     and every index, state in lanes {
-      if state.own_rank is some(rank) {
-        (any filing in waiting {
-          filing.lane.index == index and filing.rank.priority == rank.priority
-        })
-          and (any filing in waiting {
-            filing.lane.index == index and filing.rank.deadline == rank.deadline
-          })
-          and any filing in waiting {
-            filing.lane.index == index and filing.rank.filed_after == rank.filed_after
-          }
-      }
+      is_earned(state.own_rank, waiting, filing => {
+        if filing.lane.index == index { filing.rank } else { none }
+      })
     }
 }
 
@@ -139,18 +135,7 @@ spec fn are_own_ranks_exact(lanes: [LaneState], waiting: [Filing]) -> Bool {
 spec fn is_joint_rank(joint: Rank?, lanes: [LaneState], members: [Lane]) -> Bool {
   (every lane in members {
     lane.index < lanes.size and if lanes[lane.index].own_rank is some(own) { covers(joint, own) }
-  })
-    and if joint is some(rank) {
-      (any lane in members {
-        lanes[lane.index].own_rank is some(own) and own.priority == rank.priority
-      })
-        and (any lane in members {
-          lanes[lane.index].own_rank is some(own) and own.deadline == rank.deadline
-        })
-        and any lane in members {
-          lanes[lane.index].own_rank is some(own) and own.filed_after == rank.filed_after
-        }
-    }
+  }) and is_earned(joint, members, lane => lanes[lane.index].own_rank)
 }
 
 // Every lane has the same leader and ranks.
