@@ -124,3 +124,7 @@ pub spec fn CellState.waits_in(self, leader: Size) -> Bool {
 
   any span in @spans { span.leader == leader }
 }
+
+pub spec fn CellState.waits_in_any(self, leaders: [Size]) -> Bool {
+  any leader in leaders { @waits_in(leader) }
+}

@@ -313,8 +313,8 @@ pub fn Scheduler.tie(edit self, a: Lane, b: Lane) {
   // The two end up with one leader, which takes over the other's followers and waiting updates.
   claim @leader_of(a) == @leader_of(b)
   claim first_before == second_before and identical(self, old self)
-    or is_merge_after(old self, self, first_before, second_before)
-    or is_merge_after(old self, self, second_before, first_before)
+    or is_merge_after(old self, self, [first_before], second_before)
+    or is_merge_after(old self, self, [second_before], first_before)
 
   claim postpones_nothing(old self, self)
 
@@ -359,7 +359,8 @@ pub fn Scheduler.work(edit self, now: MonotonicTime, should_pause: fn() -> Bool)
   // A version adds all that waits in one lane and those tied to it, in every cell, and takes
   // nothing away. That lane had the best right to go next.
   claim if result is :shown(version) {
-    is_version_after(old self, self, version)
+    version.lanes.first() is some(first)
+      and is_version_after(old self, self, [first.index], version)
       and is_fair_choice(ranks_before, version.lanes[0].index, now)
   }
 
@@ -407,6 +408,7 @@ pub fn Scheduler.work(edit self, now: MonotonicTime, should_pause: fn() -> Bool)
   @paused = none
   while @lanes[leader].batch.unready.last() is some(cell) {
     invariant differs_only_in_drafts(old self, self) and @paused is none
+    invariant touches_only(old @cells, @cells, leader)
 
     // The lane loses no ground.
     invariant @steps_left(leader) <= (old self).steps_left(leader)
@@ -453,10 +455,12 @@ pub fn Scheduler.settle(edit self, cell: Cell, now: MonotonicTime) -> Version? {
 
   // The version has just the lanes that it needs, each of them whole. The others keep their ranks.
   claim if result is some(version) {
-    is_joint_version_after(old self, self, (old self).needed_for(cell, now), version)
+    is_version_after(old self, self, (old self).needed_for(cell, now), version)
       and every index, was in old @lanes {
         version.lanes.has(Lane { index }) == (old self).is_needed_for(was.leader, cell, now)
       }
+      and @paused
+        == if old @paused is some(lane) and not version.lanes.has(lane) { lane } else { none }
   }
 
   // If it leaves overdue work waiting, then all that it showed was overdue too.

@@ -115,18 +115,23 @@ pub proof fn same_updates<Value: Owned + Copy, Update: Owned>(
   }
 }
 
-// `after` has the same updates as `before`, and just those in the source lane have changed lanes.
+// `after` has the same updates as `before`, and just those in the sources have changed lanes.
 pub spec fn is_relabeled<Update: Owned>(
   before: [Entry<Update>],
   after: [Entry<Update>],
-  source: Size,
+  sources: [Size],
   target: Size?,
 ) -> Bool {
   after.size == before.size and every i in 0..before.size {
     identical(after[i].update, before[i].update)
       and after[i].origin == before[i].origin
       and after[i].has_replaced == before[i].has_replaced
-      and after[i].leader == if before[i].leader == source { target } else { before[i].leader }
+      and after[i].leader
+        == if before[i].leader is some(leader) and sources.has(leader) {
+          target
+        } else {
+          before[i].leader
+        }
   }
 }
 

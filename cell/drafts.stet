@@ -90,7 +90,7 @@ fn Draft.advance<Value: Owned + Copy, Update: Owned>(
 // Makes the lane's draft the value that's shown.
 pub fn CellState.show(edit self, leader: Size) {
   require @ready_leader() == leader
-  claim @is_moved_from(old self, leader, none) and @ready_leader() is none
+  claim @is_moved_from(old self, [leader], none) and @ready_leader() is none
 
   Draft { value, end, retirable, next_base, .. } = @draft.take() else panic("the draft is ready")
   relabel(edit @queue, @span_of(leader), none)

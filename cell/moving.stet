@@ -7,7 +7,7 @@ part of cell
 internal fn CellState.move(edit self, source: Size, target: Size) {
   require source != target
   proved require @waits_in(source)
-  claim @is_moved_from(old self, source, target)
+  claim @is_moved_from(old self, [source], target)
   claim @is_as_ready_as(old self, source, target)
   claim @keeps_work_of(old self, source, target, target)
   claim (@ready_leader() == target)
@@ -48,7 +48,7 @@ internal fn CellState.move(edit self, source: Size, target: Size) {
 fn join<Update: Owned>(edit queue: List<Entry<Update>>, source: Span, target: Span) {
   proved require source.fits(queue) and target.fits(queue) and source.leader != target.leader
   proved require are_skips_true(queue)
-  claim is_relabeled(old queue, queue, source.leader, target.leader) and are_skips_true(queue)
+  claim is_relabeled(old queue, queue, [source.leader], target.leader) and are_skips_true(queue)
 
   after = target.end_before(queue, source.start)
   next = target.first_from(queue, source.end)
@@ -59,28 +59,28 @@ fn join<Update: Owned>(edit queue: List<Entry<Update>>, source: Span, target: Sp
 // Changes the lane of every update that waits in the span's lane.
 fn relabel<Update: Owned>(edit queue: List<Entry<Update>>, span: Span, leader: Size?) {
   proved require span.fits(queue)
-  claim is_relabeled(old queue, queue, span.leader, leader)
+  claim is_relabeled(old queue, queue, [span.leader], leader)
 
   for at in span.start..span.end {
     if queue[at].leader == span.leader { queue[at].leader = leader }
   }
 }
 
-// All that waited in the source lane now waits in the target, or has been shown if there's none.
+// All that waited in the source lanes now waits in the target, or has been shown if there's none.
 pub spec fn CellState.is_moved_from(
   self,
   before: CellState<Value, Update>,
-  source: Size,
+  sources: [Size],
   target: Size?,
 ) -> Bool {
-  is_relabeled(before.history(), @history(), source, target)
+  is_relabeled(before.history(), @history(), sources, target)
     and identical(@past.rule, before.past.rule)
     and identical(@past.initial, before.past.initial)
     and (target is none or identical(@shown, before.shown))
     and every leader: Size {
       @waits_in(leader)
-        == (leader != source and before.waits_in(leader)
-          or target == leader and before.waits_in(source))
+        == (not sources.has(leader) and before.waits_in(leader)
+          or target == leader and before.waits_in_any(sources))
     }
 }
 

@@ -166,7 +166,7 @@ proof fn spans_join<Update: Owned>(
   target: Size,
 ) {
   require are_spans_of(others, before, left_out: moved.leader) and moved.fits(before)
-  require is_relabeled(before, after, moved.leader, target)
+  require is_relabeled(before, after, [moved.leader], target)
   require has_added(others, spans, Span { ..moved, leader: target })
   claim are_spans_of(spans, after, left_out: none)
 }

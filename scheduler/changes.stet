@@ -59,23 +59,22 @@ internal spec fn Scheduler.is_settled_from(
     and identical(state.shown, in_issue_order(state.past.rule, state.past.initial, all, all.size))
 }
 
-spec fn waits_in_any<Value: Owned + Copy, Update: Owned>(
-  state: CellState<Value, Update>,
-  leaders: [Size],
-) -> Bool {
-  any leader in leaders { state.waits_in(leader) }
-}
-
+// All that waited in the source lanes now waits in the target, or has been shown if there's none.
+// No other update has changed, and the cells that had none of theirs are untouched.
 spec fn are_moved<Value: Owned + Copy, Update: Owned>(
   before: [CellState<Value, Update>],
   after: [CellState<Value, Update>],
-  source: Size,
+  sources: [Size],
   target: Size?,
 ) -> Bool {
-  after.size == before.size
-    and every index, state in after { state.is_moved_from(before[index], source, target) }
+  after.size == before.size and every index, state in after {
+    was = before[index]
+    state.is_moved_from(was, sources, target)
+      and (was.waits_in_any(sources) or identical(state, was))
+  }
 }
 
+// The same for one source, part way through its cells.
 spec fn are_partly_moved<Value: Owned + Copy, Update: Owned>(
   before: [CellState<Value, Update>],
   after: [CellState<Value, Update>],
@@ -85,44 +84,10 @@ spec fn are_partly_moved<Value: Owned + Copy, Update: Owned>(
 ) -> Bool {
   after.size == before.size and every index, state in after {
     if done.has(Cell { index }) {
-      state.is_moved_from(before[index], source, target)
+      state.is_moved_from(before[index], [source], target)
         and state.is_as_ready_as(before[index], source, target)
     } else {
       identical(state, before[index])
     }
   }
-}
-
-// All that waited under the leaders now waits in the target, or has been shown if there's none. No
-// other update has changed, and the cells that had none of theirs are untouched.
-spec fn are_gathered<Value: Owned + Copy, Update: Owned>(
-  before: [CellState<Value, Update>],
-  after: [CellState<Value, Update>],
-  leaders: [Size],
-  target: Size?,
-) -> Bool {
-  after.size == before.size
-    and every index, state in after { is_gathered(before[index], state, leaders, target) }
-}
-
-spec fn is_gathered<Value: Owned + Copy, Update: Owned>(
-  was: CellState<Value, Update>,
-  state: CellState<Value, Update>,
-  leaders: [Size],
-  target: Size?,
-) -> Bool {
-  (waits_in_any(was, leaders) or identical(state, was))
-    and identical(state.past.rule, was.past.rule)
-    and identical(state.past.initial, was.past.initial)
-    and state.history().size == was.history().size
-    and every at, entry in was.history() {
-      identical(state.history()[at].update, entry.update)
-        and state.history()[at].origin == entry.origin
-        and state.history()[at].leader
-          == if entry.leader is some(leader) and leaders.has(leader) {
-            target
-          } else {
-            entry.leader
-          }
-    }
 }

@@ -101,7 +101,7 @@ proof fn moving_keeps_origins<Value: Owned + Copy, Update: Owned>(
   source: Size,
   target: Size?,
 ) {
-  require are_origins_sound(were, before) and are_moved(were, states, source, target)
+  require are_origins_sound(were, before) and are_moved(were, states, [source], target)
   require after.size == before.size and every index, was in before {
     if was.leader != source {
       after[index].leader == was.leader and after[index].own_rank == was.own_rank

@@ -11,10 +11,10 @@ fn Scheduler.leader_of(self, lane: Lane) -> Size {
 // Moves the leaders' batches into the first one's, and returns that leader.
 fn Scheduler.merge(edit self, leaders: [Size]) -> Size {
   proved require leaders.size > 0 and are_leaders(leaders, @lanes)
-  claim result == leaders[0] and is_gathering_after(old self, self, leaders, result)
+  claim result == leaders[0] and is_merge_after(old self, self, leaders, result)
 
   for at in 1..leaders.size {
-    invariant is_gathering_after(old self, self, leaders[..at], leaders[0])
+    invariant is_merge_after(old self, self, leaders[..at], leaders[0])
 
     @move_batch(leaders[at], leaders[0])
   }
@@ -25,8 +25,7 @@ fn Scheduler.merge(edit self, leaders: [Size]) -> Size {
 fn Scheduler.move_batch(edit self, source: Size, target: Size) {
   proved require source != target and source < @lanes.size and target < @lanes.size
   proved require @lanes[source].leader == source and @lanes[target].leader == target
-  claim is_merge_after(old self, self, source, target) and postpones_nothing(old self, self)
-  claim @waiting == old @waiting and touches_only(old @cells, @cells, source)
+  claim is_merge_after(old self, self, [source], target) and postpones_nothing(old self, self)
   claim every index, state in @cells {
     state.keeps_work_of((old @cells)[index], source, target, target)
   }
@@ -63,7 +62,7 @@ fn Batch.move_cells<Value: Owned + Copy, Update: Owned>(
   claim @is_accurate(states, target)
   claim @rank == old @rank and @followers == old @followers
   claim lists_all_waiting(@cells, states, target)
-  claim are_moved(old states, states, source, target) and touches_only(old states, states, source)
+  claim are_moved(old states, states, [source], target)
   claim every index, state in states { state.is_as_ready_as((old states)[index], source, target) }
   claim every index, state in states {
     state.keeps_work_of((old states)[index], source, target, target)
@@ -130,33 +129,22 @@ spec fn has_new_leaders(
   }
 }
 
-// The target now leads the source's lanes, and all that waited under the source waits under it.
+// The target now leads the sources' lanes, and all that waited in those waits in its own.
 spec fn is_merge_after<Value: Owned + Copy, Update: Owned>(
   before: Scheduler<Value, Update>,
   after: Scheduler<Value, Update>,
-  source: Size,
+  sources: [Size],
   target: Size,
 ) -> Bool {
-  are_moved(before.cells, after.cells, source, target)
-    and after.lanes.size == before.lanes.size
-    and every index, was in before.lanes {
-      after.lanes[index].leader == if was.leader == source { target } else { was.leader }
-    }
-}
-
-// The target now leads the leaders' lanes, and all that waited under them waits under it.
-spec fn is_gathering_after<Value: Owned + Copy, Update: Owned>(
-  before: Scheduler<Value, Update>,
-  after: Scheduler<Value, Update>,
-  leaders: [Size],
-  target: Size,
-) -> Bool {
-  are_gathered(before.cells, after.cells, leaders, target)
+  are_moved(before.cells, after.cells, sources, target)
     and after.waiting == before.waiting
     and after.paused == before.paused
     and after.lanes.size == before.lanes.size
     and every index, was in before.lanes {
-      after.lanes[index].leader == if leaders.has(was.leader) { target } else { was.leader }
+      after.lanes[index].leader == (if sources.has(was.leader) { target } else { was.leader })
+        and (sources.has(index)
+          or index == target
+          or after.lanes[index].batch.rank == was.batch.rank)
     }
 }
 

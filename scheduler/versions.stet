@@ -7,7 +7,9 @@ fn wants_pause(should_pause: fn() -> Bool) -> Bool { should_pause() }
 
 fn Scheduler.show_together(edit self, leaders: [Size]) -> Version {
   proved require leaders.size > 0 and are_leaders(leaders, @lanes)
-  claim is_joint_version_after(old self, self, leaders, result)
+  claim is_version_after(old self, self, leaders, result)
+  claim @paused
+    == if old @paused is some(lane) and not result.lanes.has(lane) { lane } else { none }
 
   // As one batch, the lanes need just one pass over each cell's queue.
   leader = @merge(leaders)
@@ -17,9 +19,7 @@ fn Scheduler.show_together(edit self, leaders: [Size]) -> Version {
 // Does all the work that's left in the leader's batch, and shows it.
 fn Scheduler.finish(edit self, leader: Size) -> Version {
   proved require leader < @lanes.size and @lanes[leader].leader == leader
-  claim is_version_after(old self, self, result) and result.lanes[0].index == leader
-  claim touches_only(old @cells, @cells, leader)
-  claim @waiting == filed_elsewhere(old @waiting, result.lanes)
+  claim is_version_after(old self, self, [leader], result) and result.lanes[0].index == leader
   claim @paused == if (old self).paused_leader() == leader { none } else { old @paused }
 
   while @lanes[leader].batch.unready.last() is some(cell) {
@@ -60,9 +60,7 @@ fn Scheduler.step(edit self, leader: Size, cell: Cell) {
 fn Scheduler.show(edit self, leader: Size) -> Version {
   proved require leader < @lanes.size and @lanes[leader].leader == leader
   proved require @lanes[leader].batch.unready.is_empty() and @paused_leader() != leader
-  claim is_version_after(old self, self, result) and result.lanes[0].index == leader
-  claim touches_only(old @cells, @cells, leader)
-  claim @waiting == filed_elsewhere(old @waiting, result.lanes)
+  claim is_version_after(old self, self, [leader], result) and result.lanes[0].index == leader
   claim if (old @lanes)[leader].batch.rank is not none { @waiting.size < old @waiting.size }
 
   batch = replace(edit @lanes[leader].batch, Batch {})
@@ -86,7 +84,7 @@ fn show_cells<Value: Owned + Copy, Update: Owned>(
   proved require lists_all_waiting(shown, states, leader)
   proved require lists_only_waiting(shown, states, leader)
   proved require every state in states { not state.is_unready_in(leader) }
-  claim are_moved(old states, states, leader, none) and touches_only(old states, states, leader)
+  claim are_moved(old states, states, [leader], none)
   claim every index, state in states { state.is_as_ready_as((old states)[index], leader, none) }
 
   for done, cell in shown {
@@ -115,50 +113,30 @@ spec fn differs_only_in_drafts<Value: Owned + Copy, Update: Owned>(
     and keeps_batches(before.lanes, after.lanes)
 }
 
-// The version's lanes are a leader and just those tied to it. All that waited under that leader has
-// been shown, and nothing else has. Their tie has ended, and every other lane is as it was.
+// All that waited in the leaders' lanes has been shown, and nothing else has. The version lists
+// just their lanes and cells, once each. Their ties have ended, and every other lane is as it was.
 spec fn is_version_after<Value: Owned + Copy, Update: Owned>(
-  before: Scheduler<Value, Update>,
-  after: Scheduler<Value, Update>,
-  version: Version,
-) -> Bool {
-  leader = version.lanes.first() else return false
-  are_moved(before.cells, after.cells, leader.index, none)
-    and lists_all_waiting(version.cells, before.cells, leader.index)
-    and lists_only_waiting(version.cells, before.cells, leader.index)
-    and has_no_repeats(version.lanes)
-    and (every lane in version.lanes { is_led_by(before.lanes, lane, leader.index) })
-    and after.lanes.size == before.lanes.size
-    and every index, was in before.lanes {
-      version.lanes.has(Lane { index }) == (was.leader == leader.index)
-        and after.lanes[index].leader == if was.leader == leader.index { index } else { was.leader }
-        and (index == leader.index or after.lanes[index].batch.rank == was.batch.rank)
-    }
-}
-
-// All that waited under the leaders has been shown, and nothing else has. The version lists just
-// their lanes and cells, once each. Their ties have ended, and every other lane is as it was.
-spec fn is_joint_version_after<Value: Owned + Copy, Update: Owned>(
   before: Scheduler<Value, Update>,
   after: Scheduler<Value, Update>,
   leaders: [Size],
   version: Version,
 ) -> Bool {
-  are_gathered(before.cells, after.cells, leaders, none)
+  are_moved(before.cells, after.cells, leaders, none)
     and has_no_repeats(version.cells)
     and (every cell in version.cells { cell.index < before.cells.size })
     and (every index, was in before.cells {
-      version.cells.has(Cell { index }) == waits_in_any(was, leaders)
+      version.cells.has(Cell { index }) == was.waits_in_any(leaders)
     })
     and has_no_repeats(version.lanes)
-    and (every lane in version.lanes { lane.index < before.lanes.size })
+    and (every lane in version.lanes {
+      lane.index < before.lanes.size and leaders.has(before.lanes[lane.index].leader)
+    })
     and after.waiting == filed_elsewhere(before.waiting, version.lanes)
-    and after.paused
-      == (if before.paused is some(lane) and not version.lanes.has(lane) { lane } else { none })
     and after.lanes.size == before.lanes.size
     and every index, was in before.lanes {
       version.lanes.has(Lane { index }) == leaders.has(was.leader)
-        and after.lanes[index].leader == if leaders.has(was.leader) { index } else { was.leader }
+        and after.lanes[index].leader == (if leaders.has(was.leader) { index } else { was.leader })
+        and (leaders.has(index) or after.lanes[index].batch.rank == was.batch.rank)
     }
 }
 
@@ -169,7 +147,7 @@ proof fn showing_settles<Value: Owned + Copy, Update: Owned>(
   leaders: [Size],
   cell: Cell,
 ) {
-  require cell.index < before.cells.size and are_gathered(before.cells, after.cells, leaders, none)
+  require cell.index < before.cells.size and are_moved(before.cells, after.cells, leaders, none)
   require every leader: Size {
     if before.cells[cell.index].waits_in(leader) { leaders.has(leader) }
   }
