@@ -12,7 +12,7 @@ part scheduler/law_terms, scheduler/origins, scheduler/ranks, scheduler/ties, sc
 
 import ./cell { CellState }
 import ./history { Entry, Rule, apply_update, in_issue_order, is_stale, replayed, without_stale }
-import ./rank { Rank, is_fair_choice, is_first_in_line, is_late, would_overtake }
+import ./rank { Rank, is_first_in_line, is_late, would_overtake }
 
 // This is as far as a Size counts. It would take centuries to file so many updates.
 const max_filed_count = 1 << 56
@@ -346,62 +346,45 @@ pub fn Scheduler.tie(edit self, a: Lane, b: Lane) {
 pub fn Scheduler.work(edit self, now: MonotonicTime, should_pause: fn() -> Bool) -> Outcome {
   claim never panics
 
-  spec ranks_before = (old @lanes).map(state => state.batch.rank)
-
-  // It's only idle when every update has been shown.
+  // It's idle just when nothing waits, and then every update has been shown.
+  claim (result is :idle) == (old @waiting.size == 0)
   claim if result is :idle {
     every state in @cells { state.is_settled() }
   }
 
-  // Unfinished work is never visible.
-  claim if result is not :shown(_) { differs_only_in_drafts(old self, self) }
+  // Otherwise it works on the lane whose turn it is.
+  claim if @worked_on(result) is some(lane) { (old self).goes_next(lane.index, now) }
 
-  // A version adds all that waits in one lane and those tied to it, in every cell, and takes
-  // nothing away. That lane had the best right to go next.
+  // A version adds all that waits in that lane and those tied to it, in every cell, and takes
+  // nothing away. Unfinished work is never visible.
   claim if result is :shown(version) {
     version.lanes.first() is some(first)
       and is_version_after(old self, self, [first.index], version)
-      and is_fair_choice(ranks_before, version.lanes[0].index, now)
+  } else {
+    differs_only_in_drafts(old self, self)
   }
 
-  claim (result is :paused) == (@paused is not none)
-  claim if @paused is some(lane) { is_fair_choice(ranks_before, lane.index, now) }
+  // Overdue work is shown, without asking whether to pause.
+  claim if (old self).has_overdue(now) { result is :shown(_) and wants_pause never called }
 
-  // Overdue work is never paused, or set aside for another lane.
-  claim if ranks_before.any(rank => is_late(rank, now)) { result is :shown(_) }
-  claim if old @paused is some(lane) and is_late(ranks_before[(old self).leader_of(lane)], now) {
-    result is :shown(version) and version.lanes.has(lane)
-  }
-
-  // The same, of the updates themselves and not the ranks that are kept for them.
-  claim if @worked_on(result) is some(lane) { (old self).has_best_right(lane, now) }
-  claim if (old self).has_overdue(now) { result is :shown(_) }
-  claim (result is :idle) == (old @waiting.size == 0)
-  claim if result is :shown(version) {
-    @waiting == filed_elsewhere(old @waiting, version.lanes) and @waiting.size < old @waiting.size
-  }
-
-  // Among equals, the lane with the oldest update goes first.
-  claim if @worked_on(result) is some(lane) and not (old self).is_paused_and_overdue(now) {
-    is_first_in_line(ranks_before, lane.index, now)
-  }
-
-  // It pauses just when it's told to, and by then it has got further with the lane.
-  claim (result is :paused) == (wants_pause returned true)
-  claim if @paused is some(lane) {
-    0 < @steps_left(lane.index) < (old self).steps_left(lane.index)
-  }
-
-  claim @will_resume()
-
-  // It asks between every two updates, and applies no more once the answer is yes. If anything is
-  // overdue, it never asks.
+  // For other work, it asks between every two updates, and applies no more once the answer is yes.
   claim before apply_update {
     not wants_pause returned true
       and ((old self).has_overdue(now) or wants_pause.calls.size == apply_update.calls.size)
   }
 
-  claim if (old self).has_overdue(now) { wants_pause never called }
+  // It pauses just when it's told to, and the lane that it worked on is then the paused lane.
+  claim (result is :paused) == (wants_pause returned true)
+  claim (result is :paused) == (@paused is not none)
+
+  // Every slice gets further. The law that all lanes finish rests on these three, so it needs the
+  // first and the last although they follow from the claims above.
+  claim if result is :shown(_) { @waiting.size < old @waiting.size }
+  claim if @paused is some(lane) {
+    0 < @steps_left(lane.index) < (old self).steps_left(lane.index)
+  }
+
+  claim @will_resume()
 
   leader = @next_leader(now) else return :idle
   is_overdue = @is_overdue(leader, now)
@@ -428,7 +411,6 @@ pub fn Scheduler.work(edit self, now: MonotonicTime, should_pause: fn() -> Bool)
         and not is_overdue
         and wants_pause(should_pause) {
       @paused = Lane { index: leader }
-      proof ages_differ(@lanes, @waiting, @filed_count, leader)
       return :paused
     }
   }

@@ -92,6 +92,7 @@ pub fn file_behind_overdue(
     state.is_behind_overdue(newcomer, now) and not state.is_paused_at(newcomer)
   }
 
+  proof state.waits_its_turn(newcomer, now)
   state.work(now, () => Caller.should_pause())
 }
 

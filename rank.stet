@@ -41,7 +41,6 @@ fn Rank.goes_before(self, other: Rank, now: MonotonicTime) -> Bool {
 pub fn next(ranks: [Rank?], paused: Size?, now: MonotonicTime) -> Size? {
   require if paused is some(leader) { leader < ranks.size }
   claim (result is none) == ranks.all(rank => rank is none)
-  claim if result is some(leader) { is_fair_choice(ranks, leader, now) }
   claim if paused is some(leader) and is_late(ranks[leader], now) {
     result == leader
   } else {
@@ -58,7 +57,6 @@ pub fn next(ranks: [Rank?], paused: Size?, now: MonotonicTime) -> Size? {
     invariant if best is some((at, chosen)) {
       at < leader
         and ranks[at] == chosen
-        and (every i in 0..leader { may_wait_for(ranks[i], chosen, now) })
         and every i in 0..leader { is_behind(ranks[i], chosen, now) }
     }
 
@@ -113,19 +111,6 @@ fn is_overdue_ahead(
 
 pub spec fn is_late(waiting: Rank?, now: MonotonicTime) -> Bool {
   waiting is some(rank) and rank.deadline <= now
-}
-
-// Nothing goes ahead of overdue work unless it's overdue too, and nor does anything go ahead of
-// work with a higher priority.
-pub spec fn may_wait_for(waiting: Rank?, chosen: Rank, now: MonotonicTime) -> Bool {
-  if waiting is some(rank) and now < chosen.deadline {
-    now < rank.deadline and rank.priority <= chosen.priority
-  }
-}
-
-pub spec fn is_fair_choice(ranks: [Rank?], leader: Size, now: MonotonicTime) -> Bool {
-  ranks.get(leader) is some(some(chosen))
-    and every rank in ranks { may_wait_for(rank, chosen, now) }
 }
 
 // The whole order: overdue work by deadline, then the rest by priority, and equals by age.

@@ -4,9 +4,21 @@ part of deferred
 
 // The leader of the lanes that should go next, if anything is waiting.
 fn Scheduler.next_leader(self, now: MonotonicTime) -> Size? {
+  claim (result is none) == (@waiting.size == 0)
+  claim if result is some(leader) {
+    @lanes.get(leader)?.batch.rank is some(rank)
+      and @goes_next(leader, now)
+      and if @has_overdue(now) {
+        rank.deadline <= now
+      } else {
+        now < rank.deadline and outranks_the_rest(@lanes, leader)
+      }
+  }
+
   ranks = @lanes.map(state => state.batch.rank)
   next = try rank.next(ranks, @paused_leader(), now)
   proof @ranks_speak_for_updates(ranks, next, now)
+  proof ages_differ(@lanes, @waiting, @filed_count, next)
   next
 }
 
@@ -44,31 +56,50 @@ spec fn Scheduler.is_paused_and_overdue(self, now: MonotonicTime) -> Bool {
     and any filing in @waiting { @are_tied(filing.lane, lane) and filing.rank.deadline <= now }
 }
 
-// Paused work that's now overdue keeps its turn. Otherwise the lane, or one that's tied to it, has
-// an update with the earliest deadline if anything is overdue, and the highest priority if not.
-spec fn Scheduler.has_best_right(self, lane: Lane, now: MonotonicTime) -> Bool {
+// Paused work that's now overdue keeps its turn. Otherwise the turn goes to the leader of an update
+// with the best right, and of several such, to the one that leads the oldest update.
+spec fn Scheduler.goes_next(self, leader: Size, now: MonotonicTime) -> Bool {
   opaque
 
-  if @is_paused_and_overdue(now) { return @paused is some(paused) and @are_tied(paused, lane) }
-  any best in @waiting {
-    @are_tied(best.lane, lane) and every other in @waiting {
-      if @has_overdue(now) {
-        best.rank.deadline <= other.rank.deadline
-      } else {
-        best.rank.priority >= other.rank.priority
+  if @is_paused_and_overdue(now) {
+    return @paused is some(lane) and is_led_by(@lanes, lane, leader)
+  }
+
+  (any best in @waiting {
+    is_led_by(@lanes, best.lane, leader) and @has_best_right(best, now)
+  })
+    and any oldest in @waiting {
+      is_led_by(@lanes, oldest.lane, leader) and every rival in @waiting {
+        every other in @waiting {
+          if @has_best_right(rival, now) and @are_tied(other.lane, rival.lane) {
+            oldest.rank.filed_after <= other.rank.filed_after
+          }
+        }
       }
+    }
+}
+
+// The update has the earliest deadline if anything is overdue, and the highest priority if not.
+spec fn Scheduler.has_best_right(self, filing: Filing, now: MonotonicTime) -> Bool {
+  every other in @waiting {
+    if @has_overdue(now) {
+      filing.rank.deadline <= other.rank.deadline
+    } else {
+      filing.rank.priority >= other.rank.priority
     }
   }
 }
 
 // If a lane is paused, it's the one that goes next for as long as nothing is overdue.
 internal spec fn Scheduler.will_resume(self) -> Bool {
-  if @paused is some(lane) {
-    @lanes[lane.index].batch.rank is some(own) and every index, state in @lanes {
-      if index != lane.index and state.batch.rank is some(other) {
-        other.priority < own.priority
-          or other.priority == own.priority and other.filed_after > own.filed_after
-      }
+  if @paused is some(lane) { outranks_the_rest(@lanes, lane.index) }
+}
+
+spec fn outranks_the_rest(lanes: [LaneState], leader: Size) -> Bool {
+  lanes.get(leader)?.batch.rank is some(own) and every index, state in lanes {
+    if index != leader and state.batch.rank is some(other) {
+      other.priority < own.priority
+        or other.priority == own.priority and other.filed_after > own.filed_after
     }
   }
 }
@@ -93,14 +124,13 @@ spec fn Scheduler.is_needed_for(self, leader: Size, cell: Cell, now: MonotonicTi
 proof fn Scheduler.ranks_speak_for_updates(self, ranks: [Rank?], leader: Size, now: MonotonicTime) {
   require ranks.size == @lanes.size,
     every index, state in @lanes { ranks[index] == state.batch.rank }
-  require is_fair_choice(ranks, leader, now)
   require if @paused is some(paused) and is_late(ranks[@leader_of(paused)], now) {
     leader == @leader_of(paused)
   } else {
     is_first_in_line(ranks, leader, now)
   }
 
-  claim @has_best_right(Lane { index: leader }, now)
+  claim @goes_next(leader, now)
   claim @has_overdue(now) == is_late(ranks[leader], now)
   claim @is_paused_and_overdue(now)
     == (@paused is some(paused) and is_late(ranks[@leader_of(paused)], now))
@@ -123,7 +153,22 @@ proof fn Scheduler.ranks_speak_for_updates(self, ranks: [Rank?], leader: Size, n
   }
 
   // The update with the best right is the one that gave the lane its deadline or its priority.
-  unfold @has_best_right(Lane { index: leader }, now)
+  prove if not @is_paused_and_overdue(now) {
+    any best in @waiting {
+      is_led_by(@lanes, best.lane, leader) and @has_best_right(best, now)
+    }
+  }
+
+  // Any other with as good a right is in a batch that's no older.
+  prove if not @is_paused_and_overdue(now) and ranks[leader] is some(rank) {
+    every rival in @waiting {
+      if @has_best_right(rival, now) {
+        ranks[@leader_of(rival.lane)] is some(other) and rank.filed_after <= other.filed_after
+      }
+    }
+  }
+
+  unfold @goes_next(leader, now)
 }
 
 // What the needed lanes have to do with the updates that are overdue.

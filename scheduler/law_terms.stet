@@ -33,15 +33,21 @@ internal spec fn Scheduler.is_most_urgent(self, lane: Lane, now: MonotonicTime) 
   }
 }
 
-// Some other lane is overdue at `now`, and comes before this one by its deadline or its age.
+// An update is overdue at `now` that's older than all that waits in this lane, and due no later.
 internal spec fn Scheduler.is_behind_overdue(self, lane: Lane, now: MonotonicTime) -> Bool {
-  lane.index < @lanes.size
-    and @lanes[@lanes[lane.index].leader].batch.rank is some(own)
-    and any state in @lanes {
-      state.batch.rank is some(other)
-        and other.deadline <= min(now, own.deadline)
-        and other.filed_after < own.filed_after
+  any late in @waiting {
+    late.rank.deadline <= now and every own in @waiting {
+      if @are_tied(own.lane, lane) {
+        late.rank.deadline <= own.rank.deadline and late.rank.filed_after < own.rank.filed_after
+      }
     }
+  }
+}
+
+internal proof fn Scheduler.waits_its_turn(self, lane: Lane, now: MonotonicTime) {
+  claim if @is_behind_overdue(lane, now) and not @is_paused_at(lane) {
+    @has_overdue(now) and not (lane.index < @lanes.size and @goes_next(@leader_of(lane), now))
+  }
 }
 
 internal spec fn Scheduler.is_untied(self, lane: Lane) -> Bool {
