@@ -1,21 +1,19 @@
 // Which lane goes next at the edges of a deadline, as a caller sees it.
-import ./helpers { App }
+import ./helpers { new_app }
 
 test "of two lanes that are due at once, the older goes first" {
-  var app = App.new()
+  var app = new_app()
   a = app.add_cell()
   app.file(a, app.slow, :add(1))
   app.now += 4.75s
   app.file(a, app.fast, :times(10))
   app.now += 250ms
-  app.show([app.slow])
-  expect app.values([a]) == [2]
-  app.show([app.fast])
-  expect app.values([a]) == [20]
+  expect app.shows([app.slow]) and app.values([a]) == [2]
+  expect app.shows([app.fast]) and app.values([a]) == [20]
 }
 
 test "a lane that was overdue can be interrupted again if the clock goes back" {
-  var app = App.new()
+  var app = new_app()
   start = app.now
   (a, b, c) = (app.add_cell(), app.add_cell(), app.add_cell())
   app.file(a, app.fast, :add(1))

@@ -1,6 +1,7 @@
 // Settling one cell, as a caller sees it.
 import deferred { Cell, Lane }
-import ./helpers { App, Change }
+import /test/support/app { App }
+import ./helpers { Change, new_app, pause_part_way }
 
 // Settles the cell, and checks that the version has just these lanes and cells, once each.
 fn App.settle(edit self, cell: Cell, lanes: [Lane], cells: [Cell]) {
@@ -11,19 +12,18 @@ fn App.settle(edit self, cell: Cell, lanes: [Lane], cells: [Cell]) {
 }
 
 test "settling replays what overtook a waiting update, and settling again gives no version" {
-  var app = App.new()
+  var app = new_app()
   a = app.add_cell()
   app.file(a, app.slow, :times(10))
   app.file(a, app.fast, :add(2))
-  app.show([app.fast])
-  expect app.values([a]) == [3]
+  expect app.shows([app.fast]) and app.values([a]) == [3]
   app.settle(a, [app.slow], [a])
   expect app.values([a]) == [12] and app.step() == :idle
   expect app.state.settle(a, app.now) is none
 }
 
 test "all of a cell's lanes appear in one version" {
-  var app = App.new()
+  var app = new_app()
   a = app.add_cell()
   app.file(a, app.slow, :times(10))
   app.file(a, app.fast, :add(2))
@@ -33,21 +33,19 @@ test "all of a cell's lanes appear in one version" {
 }
 
 test "more urgent work in other cells goes on waiting, in its own order" {
-  var app = App.new()
+  var app = new_app()
   (a, b, c) = (app.add_cell(), app.add_cell(), app.add_cell())
   app.file(a, app.slow, :add(1))
   app.file(b, app.middle, :add(5))
   app.file(c, app.fast, :add(2))
   app.settle(a, [app.slow], [a])
   expect app.values([a, b, c]) == [2, 1, 1]
-  app.show([app.fast])
-  expect app.values([b, c]) == [1, 3]
-  app.show([app.middle])
-  expect app.values([b]) == [6]
+  expect app.shows([app.fast]) and app.values([b, c]) == [1, 3]
+  expect app.shows([app.middle]) and app.values([b]) == [6]
 }
 
 test "settling brings back nothing that was replaced or withdrawn" {
-  var app = App.new()
+  var app = new_app()
   a = app.add_cell()
   app.file(a, app.slow, each(Change.times(10), Change.forbidden))
   app.replace(a, app.slow, :times(7))
@@ -58,7 +56,7 @@ test "settling brings back nothing that was replaced or withdrawn" {
 }
 
 test "a lane that goes on waiting keeps its deadline" {
-  var app = App.new()
+  var app = new_app()
   (a, b, c) = (app.add_cell(), app.add_cell(), app.add_cell())
   app.file(b, app.slow, :add(1))
   app.now += 4s
@@ -67,12 +65,11 @@ test "a lane that goes on waiting keeps its deadline" {
   expect app.values([a, b]) == [3, 1]
   app.now += 1s
   app.file(c, app.fast, :add(2))
-  app.show([app.slow])
-  expect app.values([b, c]) == [2, 1]
+  expect app.shows([app.slow]) and app.values([b, c]) == [2, 1]
 }
 
 test "a lane that was shown starts a fresh wait" {
-  var app = App.new()
+  var app = new_app()
   (a, b) = (app.add_cell(), app.add_cell())
   app.file(a, app.slow, :add(1))
   app.now += 4s
@@ -81,23 +78,21 @@ test "a lane that was shown starts a fresh wait" {
   app.file(a, app.slow, :add(5))
   app.now += 2s
   app.file(b, app.fast, :add(2))
-  app.show([app.fast])
-  expect app.values([a, b]) == [2, 3]
+  expect app.shows([app.fast]) and app.values([a, b]) == [2, 3]
 }
 
 test "a lane appears in all of its cells, and the other lanes in those go on waiting" {
-  var app = App.new()
+  var app = new_app()
   (a, b, c) = (app.add_cell(), app.add_cell(), app.add_cell())
   for cell in [b, c] { app.file(cell, app.middle, :times(10)) }
   for cell in [a, b] { app.file(cell, app.slow, :add(1)) }
   app.settle(a, [app.slow], [a, b])
   expect app.values([a, b, c]) == [2, 2, 1]
-  app.show([app.middle])
-  expect app.values([a, b, c]) == [2, 11, 10]
+  expect app.shows([app.middle]) and app.values([a, b, c]) == [2, 11, 10]
 }
 
 test "a tied lane appears too, and no tie is left afterward" {
-  var app = App.new()
+  var app = new_app()
   (a, b) = (app.add_cell(), app.add_cell())
   app.state.tie(app.slow, app.middle)
   app.file(a, app.slow, :add(1))
@@ -106,12 +101,12 @@ test "a tied lane appears too, and no tie is left afterward" {
   app.settle(a, [app.slow, app.middle, app.fast], [a, b])
   expect app.values([a, b]) == [6, 5]
   for lane in [app.slow, app.middle, app.fast] { app.file(a, lane, :add(1)) }
-  for lane in [app.fast, app.middle, app.slow] { app.show([lane]) }
+  for lane in [app.fast, app.middle, app.slow] { expect app.shows([lane]) }
 }
 
 test "paused work is kept in the cells that settling doesn't work on" {
-  var app = App.new()
-  cells = app.pause_part_way(app.middle)
+  var app = new_app()
+  cells = pause_part_way(edit app, app.middle)
   a = app.add_cell()
   app.file(a, app.slow, :add(4))
   app.settle(a, [app.slow], [a])
@@ -120,8 +115,8 @@ test "paused work is kept in the cells that settling doesn't work on" {
 }
 
 test "in a cell that it does work on, another lane's paused work starts over" {
-  var app = App.new()
-  cells = app.pause_part_way(app.middle)
+  var app = new_app()
+  cells = pause_part_way(edit app, app.middle)
   a = app.add_cell()
   for cell in [a, cells[999]] { app.file(cell, app.slow, :add(4)) }
   app.settle(a, [app.slow], [a, cells[999]])
@@ -130,7 +125,7 @@ test "in a cell that it does work on, another lane's paused work starts over" {
 }
 
 test "overdue work isn't overtaken, so it appears in the same version" {
-  var app = App.new()
+  var app = new_app()
   (a, b, c) = (app.add_cell(), app.add_cell(), app.add_cell())
   app.file(b, app.slow, :add(1))
   app.now += 5s
@@ -141,7 +136,7 @@ test "overdue work isn't overtaken, so it appears in the same version" {
 }
 
 test "settling a settled cell does nothing, even if something is overdue" {
-  var app = App.new()
+  var app = new_app()
   (a, b) = (app.add_cell(), app.add_cell())
   app.file(b, app.slow, :forbidden)
   app.now += 5s
@@ -149,7 +144,7 @@ test "settling a settled cell does nothing, even if something is overdue" {
 }
 
 test "if the cell's lane is overdue too, only overdue work that's ahead of it appears" {
-  var app = App.new()
+  var app = new_app()
   (a, b, c) = (app.add_cell(), app.add_cell(), app.add_cell())
   app.file(c, app.middle, :forbidden)
   app.file(a, app.slow, :add(1))
@@ -159,15 +154,15 @@ test "if the cell's lane is overdue too, only overdue work that's ahead of it ap
 }
 
 test "the paused lane keeps its turn through a settling, and is ahead of all once it's overdue" {
-  var app = App.new()
-  cells = app.pause_part_way(app.slow)
+  var app = new_app()
+  cells = pause_part_way(edit app, app.slow)
   a = app.add_cell()
   app.file(a, app.middle, :add(1))
   app.settle(a, [app.middle], [a])
   app.file(a, app.fast, :add(1))
   app.now += 5s
   match each(0..3) {
-    0 => app.show([app.slow])
+    0 => expect app.shows([app.slow])
     1 => app.settle(cells[0], [app.slow], cells)
     else => app.settle(a, [app.slow, app.fast], cells + [a])
   }

@@ -1,13 +1,14 @@
 // What a tie does to paused work and to the order of lanes, as a caller sees it.
 import deferred { Lane }
-import ./helpers { App }
+import /test/support/app { App }
+import ./helpers { new_app, pause_part_way }
 
 fn App.tie_either_way(edit self, a: Lane, b: Lane) {
   if each(true, false) { @state.tie(a, b) } else { @state.tie(b, a) }
 }
 
 test "a tie keeps paused work, whichever lane is larger or named first" {
-  var app = App.new()
+  var app = new_app()
   rows = List.filled_by(1000, _ => app.add_cell())
   for row in rows { app.file(row, app.middle, :times(10)) }
   for _ in 0..999 { expect app.step() == :paused }
@@ -19,14 +20,14 @@ test "a tie keeps paused work, whichever lane is larger or named first" {
 }
 
 test "a tie keeps the paused work of both lanes" {
-  var app = App.new()
-  cells = app.pause_part_way(app.slow) + app.pause_part_way(app.middle)
+  var app = new_app()
+  cells = pause_part_way(edit app, app.slow) + pause_part_way(edit app, app.middle)
   app.tie_either_way(app.slow, app.middle)
   expect app.count_steps() == 800 and app.values(cells).all(value => value == 10)
 }
 
 test "it's kept in a cell where the other lane waits, if it hasn't got that far" {
-  var app = App.new()
+  var app = new_app()
   a = app.add_cell()
   app.file(a, app.middle, :add(2))
   app.file(a, app.slow, :times(10))
@@ -37,7 +38,7 @@ test "it's kept in a cell where the other lane waits, if it hasn't got that far"
 }
 
 test "paused work starts over where it skipped an update that's now to appear with it" {
-  var app = App.new()
+  var app = new_app()
   a = app.add_cell()
   app.file(a, app.slow, :times(10))
   app.file(a, app.middle, :add(2))
@@ -49,20 +50,18 @@ test "paused work starts over where it skipped an update that's now to appear wi
 }
 
 test "a keystroke waits for less urgent work that's tied to a more urgent lane" {
-  var app = App.new()
+  var app = new_app()
   (a, b, c) = (app.add_cell(), app.add_cell(), app.add_cell())
   app.file(a, app.slow, :add(1))
   app.file(c, app.fast, :add(2))
   app.tie_either_way(app.slow, app.fast)
   app.file(b, app.middle, :add(5))
-  app.show([app.slow, app.fast])
-  expect app.values([a, b, c]) == [2, 1, 3]
-  app.show([app.middle])
-  expect app.values([a, b, c]) == [2, 6, 3]
+  expect app.shows([app.slow, app.fast]) and app.values([a, b, c]) == [2, 1, 3]
+  expect app.shows([app.middle]) and app.values([a, b, c]) == [2, 6, 3]
 }
 
 test "a newcomer that's tied to the paused lane goes ahead of overdue work, for one version only" {
-  var app = App.new()
+  var app = new_app()
   (a, b, c) = (app.add_cell(), app.add_cell(), app.add_cell())
   app.file(a, app.slow, :add(1))
   for _ in 0..2 { app.file(b, app.middle, :add(1)) }
@@ -71,19 +70,17 @@ test "a newcomer that's tied to the paused lane goes ahead of overdue work, for 
   app.file(c, app.fast, :add(2))
   app.tie_either_way(app.fast, app.middle)
   app.now += 1s
-  app.show([app.middle, app.fast])
-  expect app.values([a, b, c]) == [1, 3, 3]
+  expect app.shows([app.middle, app.fast]) and app.values([a, b, c]) == [1, 3, 3]
 
   app.file(b, app.middle, :add(1))
   app.file(c, app.fast, :add(2))
   app.tie_either_way(app.fast, app.middle)
   app.now += 1s
-  app.show([app.slow])
-  expect app.values([a, b, c]) == [2, 3, 3]
+  expect app.shows([app.slow]) and app.values([a, b, c]) == [2, 3, 3]
 }
 
 test "a tie outlasts the withdrawal of both lanes, and a settling that shows nothing" {
-  var app = App.new()
+  var app = new_app()
   a = app.add_cell()
   app.state.tie(app.slow, app.middle)
   app.file(a, app.slow, :add(1))
@@ -95,12 +92,11 @@ test "a tie outlasts the withdrawal of both lanes, and a settling that shows not
     and Set.of(version.lanes) == Set.of([app.slow, app.middle])
   expect app.values([a]) == [6]
   app.file(a, app.slow, :add(1))
-  app.show([app.slow])
-  expect app.values([a]) == [7]
+  expect app.shows([app.slow]) and app.values([a]) == [7]
 }
 
 test "withdrawing the middle of three tied lanes leaves the other two tied" {
-  var app = App.new()
+  var app = new_app()
   (a, b) = (app.add_cell(), app.add_cell())
   app.file(a, app.slow, :add(1))
   app.file(a, app.middle, :times(3))
@@ -110,15 +106,15 @@ test "withdrawing the middle of three tied lanes leaves the other two tied" {
   app.state.tie(app.slow, app.middle)
   app.state.tie(app.middle, app.fast)
   expect app.state.withdraw(app.middle) == [a, b]
-  expect app.state.work(app.now, () => false) is :shown(version)
+  expect app.work() is :shown(version)
     and Set.of(version.lanes) == Set.of([app.slow, app.middle, app.fast])
     and version.cells == [a]
   expect app.values([a, b]) == [4, 1]
 }
 
 test "a tie keeps a third lane's paused work in the cells where the tied lanes wait" {
-  var app = App.new()
-  cells = app.pause_part_way(app.fast)
+  var app = new_app()
+  cells = pause_part_way(edit app, app.fast)
   for cell in cells {
     app.file(cell, app.slow, :add(1))
     app.file(cell, app.middle, :add(2))
@@ -126,6 +122,5 @@ test "a tie keeps a third lane's paused work in the cells where the tied lanes w
 
   app.tie_either_way(app.slow, app.middle)
   expect app.count_steps() == 400 and app.values(cells).all(value => value == 10)
-  app.show([app.slow, app.middle])
-  expect app.values(cells).all(value => value == 13)
+  expect app.shows([app.slow, app.middle]) and app.values(cells).all(value => value == 13)
 }
