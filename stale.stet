@@ -5,8 +5,8 @@ import ./history {
 }
 import ./skips { are_skips_true }
 
-// Searches back from `from` for an entry that waits under `origin`. All of those wait in the
-// leader's lane, and none is before `start`.
+// Searches back from `from` to `start`, for an entry that waits under `origin`. It may skip those
+// that aren't in the leader's lane.
 internal inline fn newest<Update: Owned>(
   queue: [Entry<Update>],
   leader: Size,
@@ -15,19 +15,19 @@ internal inline fn newest<Update: Owned>(
   origin: Size,
 ) -> Size? {
   proved require from < queue.size and are_skips_true(queue)
-  proved require every i, entry in queue {
-    if is_stale(entry, origin) { entry.leader == leader and start <= i }
-  }
-
   claim if result is some(last) { start <= last <= from and is_stale(queue[last], origin) }
   claim every i, entry in queue {
-    if i <= from and is_stale(entry, origin) { result is some(last) and i <= last }
+    if start <= i <= from and is_stale(entry, origin) and entry.leader == leader {
+      result is some(last) and i <= last
+    }
   }
 
   var at = from
   while at >= start {
-    invariant at <= from
-      and every i, entry in queue { not (at < i <= from and is_stale(entry, origin)) }
+    invariant at <= from and every i, entry in queue {
+      not (at < i <= from and is_stale(entry, origin) and entry.leader == leader)
+    }
+
     decreases at
 
     if queue[at].waits_under(origin) { return at }

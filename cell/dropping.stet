@@ -3,9 +3,8 @@
 part of cell
 
 // Whether any of the updates that wait in the leader's lane was filed under `origin`.
-internal fn CellState.has_waiting(self, leader: Size, origin: Size) -> Bool {
-  proved require @has_all_in(leader, origin)
-  claim result == @waits_under(origin)
+pub fn CellState.has_waiting(self, leader: Size, origin: Size) -> Bool {
+  claim if @has_all_in(leader, origin) { result == @waits_under(origin) }
 
   proof @queue_is_in_history()
   span = @spans.first_where(other => other.leader == leader) else return false

@@ -108,13 +108,15 @@ spec fn ranks_cover(lanes: [LaneState], waiting: [Filing]) -> Bool {
   }
 }
 
-// Each part of a batch's rank comes from one of its updates.
 spec fn ranks_are_earned(lanes: [LaneState], waiting: [Filing]) -> Bool {
-  every index, state in lanes {
-    is_earned(state.batch.rank, waiting, filing => {
-      if is_led_by(lanes, filing.lane, index) { filing.rank } else { none }
-    })
-  }
+  every leader in 0..lanes.size { is_batch_rank_earned(lanes, waiting, leader) }
+}
+
+// Each part of the batch's rank comes from one of its updates.
+spec fn is_batch_rank_earned(lanes: [LaneState], waiting: [Filing], leader: Int) -> Bool {
+  is_earned(lanes.get(leader)?.batch.rank, waiting, filing => {
+    if is_led_by(lanes, filing.lane, leader) { filing.rank } else { none }
+  })
 }
 
 // A lane's own rank covers each of its filings, and each part of it comes from one of them.
@@ -286,4 +288,11 @@ proof fn rejoins_ranks(
   }
 
   claim ranks_cover(after, waiting) and ranks_are_earned(after, waiting)
+
+  // Taking the leader's batch apart from the others keeps the search short in an importer.
+  unfold are_own_ranks_exact(after, waiting)
+  prove is_batch_rank_earned(after, waiting, leader)
+  prove every index in 0..after.size {
+    index == leader or is_batch_rank_earned(after, waiting, index)
+  }
 }
