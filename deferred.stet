@@ -469,6 +469,15 @@ pub fn Scheduler.settle(edit self, cell: Cell, now: MonotonicTime) -> Version? {
 
   version = @show_together(needed)
   proof showing_settles(old self, self, needed, cell)
+
+  // Overdue work that's left is in a lane that wasn't needed.
+  prove if @has_overdue(now) {
+    any filing in old @waiting {
+      filing.rank.deadline <= now
+        and not (old self).is_needed_for((old self).leader_of(filing.lane), cell, now)
+    }
+  }
+
   version
 }
 

@@ -91,3 +91,22 @@ spec fn are_partly_moved<Value: Owned + Copy, Update: Owned>(
     }
   }
 }
+
+// Moving one more leader's updates to the first is as good as having moved them all at once.
+proof fn moves_add_up<Value: Owned + Copy, Update: Owned>(
+  before: [CellState<Value, Update>],
+  so_far: [CellState<Value, Update>],
+  after: [CellState<Value, Update>],
+  leaders: [Size],
+  at: Size,
+) {
+  require 0 < at < leaders.size and has_no_repeats(leaders)
+  require are_moved(before, so_far, leaders[..at], leaders[0])
+  require are_moved(so_far, after, [leaders[at]], leaders[0])
+  claim are_moved(before, after, leaders[..at + 1], leaders[0])
+
+  prove not leaders[..at].has(leaders[at])
+  prove every leader: Size {
+    leaders[..at + 1].has(leader) == (leaders[..at].has(leader) or leader == leaders[at])
+  }
+}

@@ -69,14 +69,19 @@ spec fn Scheduler.goes_next(self, leader: Size, now: MonotonicTime) -> Bool {
     is_led_by(@lanes, best.lane, leader) and @has_best_right(best, now)
   })
     and any oldest in @waiting {
-      is_led_by(@lanes, oldest.lane, leader) and every rival in @waiting {
-        every other in @waiting {
-          if @has_best_right(rival, now) and @are_tied(other.lane, rival.lane) {
-            oldest.rank.filed_after <= other.rank.filed_after
-          }
-        }
+      is_led_by(@lanes, oldest.lane, leader) and @has_no_rival_before(oldest.rank.filed_after, now)
+    }
+}
+
+// No update that has the best right, or is tied to one that does, was filed before this point.
+spec fn Scheduler.has_no_rival_before(self, filed_after: Size, now: MonotonicTime) -> Bool {
+  every rival in @waiting {
+    if @has_best_right(rival, now) {
+      every other in @waiting {
+        if @are_tied(other.lane, rival.lane) { filed_after <= other.rank.filed_after }
       }
     }
+  }
 }
 
 // The update has the earliest deadline if anything is overdue, and the highest priority if not.
@@ -159,13 +164,22 @@ proof fn Scheduler.ranks_speak_for_updates(self, ranks: [Rank?], leader: Size, n
     }
   }
 
-  // Any other with as good a right is in a batch that's no older.
+  // Any other with as good a right is in a batch that's no older, and so is all that's tied to it.
   prove if not @is_paused_and_overdue(now) and ranks[leader] is some(rank) {
     every rival in @waiting {
       if @has_best_right(rival, now) {
         ranks[@leader_of(rival.lane)] is some(other) and rank.filed_after <= other.filed_after
       }
     }
+  }
+
+  // The lane has its age from one of its updates.
+  prove ranks[leader] is some(rank) and any oldest in @waiting {
+    is_led_by(@lanes, oldest.lane, leader) and oldest.rank.filed_after == rank.filed_after
+  }
+
+  prove if not @is_paused_and_overdue(now) and ranks[leader] is some(rank) {
+    @has_no_rival_before(rank.filed_after, now)
   }
 
   unfold @goes_next(leader, now)

@@ -230,6 +230,35 @@ proof fn drafting_keeps_ranks(before: [LaneState], after: [LaneState], waiting: 
   claim are_own_ranks_exact(after, waiting) and ranks_are_earned(after, waiting)
 }
 
+// Two batches that become one have the joint rank of their updates.
+proof fn merging_keeps_ranks(
+  before: [LaneState],
+  after: [LaneState],
+  waiting: [Filing],
+  source: Size,
+  target: Size,
+) {
+  require ranks_cover(before, waiting) and ranks_are_earned(before, waiting)
+  require source != target and source < before.size and target < before.size
+  require after.size == before.size and every index, was in before {
+    after[index].leader == (if was.leader == source { target } else { was.leader })
+      and (index == target
+        or after[index].batch.rank == if index == source { none } else { was.batch.rank })
+  }
+
+  spec own = before[target].batch.rank
+
+  require after[target].batch.rank
+    == if before[source].batch.rank is some(moved) { moved.joined(own) } else { own }
+
+  claim ranks_cover(after, waiting) and ranks_are_earned(after, waiting)
+
+  // Taking the target's batch apart from the others keeps the search short in an importer.
+  prove is_batch_rank_earned(before, waiting, source)
+    and is_batch_rank_earned(before, waiting, target)
+  prove is_batch_rank_earned(after, waiting, target)
+}
+
 // Showing one batch leaves the others with the updates that gave them their ranks.
 proof fn keeps_other_ranks(
   before: [LaneState],

@@ -16,7 +16,9 @@ fn Scheduler.merge(edit self, leaders: [Size]) -> Size {
   for at in 1..leaders.size {
     invariant is_merge_after(old self, self, leaders[..at], leaders[0])
 
+    spec so_far = @cells
     @move_batch(leaders[at], leaders[0])
+    proof moves_add_up(old @cells, so_far, @cells, leaders, at)
   }
 
   leaders[0]
@@ -37,7 +39,11 @@ fn Scheduler.move_batch(edit self, source: Size, target: Size) {
   batch.followers.extend(joining)
   if moved.rank is some(rank) { batch.add_rank(rank) }
   batch.move_cells(edit @cells, moved.cells, source, target)
-  proof moving_keeps_origins(old @cells, @cells, old @lanes, @lanes, source, target)
+  proof {
+    merging_keeps_ties(old @lanes, @lanes, source, target)
+    moving_keeps_origins(old @cells, @cells, old @lanes, @lanes, source, target)
+    merging_keeps_ranks(old @lanes, @lanes, @waiting, source, target)
+  }
 }
 
 // Gives each of the members a leader, which is itself if there's none.
@@ -156,5 +162,18 @@ proof fn ties_stay_sound(before: [LaneState], after: [LaneState]) {
       and (was.leader == index or after[index].batch.rank is none)
   }
 
+  claim are_ties_sound(after)
+}
+
+proof fn merging_keeps_ties(before: [LaneState], after: [LaneState], source: Size, target: Size) {
+  require are_ties_sound(before) and are_leaders([source, target], before)
+  require after.size == before.size and every index, was in before {
+    after[index].leader == (if was.leader == source { target } else { was.leader })
+      and (index == source or index == target or identical(after[index].batch, was.batch))
+  }
+
+  require after[source].batch.rank is none and after[source].batch.followers.is_empty()
+  require after[target].batch.followers
+    == before[target].batch.followers + (before[source].batch.followers + [Lane { index: source }])
   claim are_ties_sound(after)
 }
