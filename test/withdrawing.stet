@@ -1,46 +1,29 @@
 // Withdraws behind many keystrokes that are kept for replay, and panics if they slow it down.
-import deferred { Cell, Lane, Scheduler }
+import deferred { Lane }
 import random
 import unix { Process }
+import ./support/app { App }
 
 const keys = 100_000
 
 fn add(edit value: Int, number: Int) { value = value +% number }
 
-type App {
-  state: Scheduler<Int, Int>,
-  a: Cell,
-  b: Cell,
-  slow: Lane,
-  middle: Lane,
-  fast: Lane,
-  now: MonotonicTime,
+type Numbers = App<Int, Int>
+
+// Two cells that start at 1. The keystrokes go to the first.
+fn new_app() -> Numbers {
+  var app = Numbers.new(add, initial: 1)
+  for _ in 0..2 { _ = app.add_cell() }
+  app
 }
 
-fn App.new() -> App {
-  var state = Scheduler<Int, Int>.new(add)
-  (a, b) = (state.add_cell(1), state.add_cell(1))
-  slow = state.add_lane(priority: 1, max_wait: 5s)
-  middle = state.add_lane(priority: 2, max_wait: 1h)
-  fast = state.add_lane(priority: 3, max_wait: 250ms)
-  App { state, a, b, slow, middle, fast, now: Clock.monotonic() }
+fn press_key(edit app: Numbers) {
+  app.file(app.cells[0], app.fast, 1)
+  _ = app.work()
 }
 
-fn App.file(edit self, cell: Cell, lane: Lane, number: Int) {
-  @state.file(cell, lane, number, @now)
-}
-
-fn App.press_key(edit self) {
-  @file(@a, @fast, 1)
-  _ = @state.work(@now, () => false)
-}
-
-fn App.finish(edit self) {
-  while @state.work(@now, () => false) is not :idle {}
-}
-
-fn App.check(self, a: Int, b: Int) {
-  if @state.get(@a) != a or @state.get(@b) != b { panic("a cell shows the wrong value") }
+fn check(app: Numbers, values: [Int]) {
+  if app.values(app.cells) != values { panic("a cell shows the wrong value") }
 }
 
 // Other scripts run beside this one, so the clock would count their time too.
@@ -61,73 +44,73 @@ fn check_quick(title: Str, run: fn()) {
 }
 
 fn withdraw_on_each_key() {
-  var app = App.new()
-  app.file(app.a, app.slow, 1000)
+  var app = new_app()
+  app.file(app.cells[0], app.slow, 1000)
   app.state.tie(app.slow, app.middle)
   check_quick("withdrawing on each key", () => {
     for _ in 0..keys {
-      app.press_key()
+      press_key(edit app)
       _ = app.state.withdraw(app.middle)
-      app.file(app.a, app.middle, 5)
+      app.file(app.cells[0], app.middle, 5)
     }
   })
 
-  app.check(100_001, 1)
+  check(app, [100_001, 1])
   app.finish()
-  app.check(101_006, 1)
+  check(app, [101_006, 1])
 }
 
 fn withdraw_from_another_cell() {
-  var app = App.new()
-  app.file(app.a, app.slow, 1000)
+  var app = new_app()
+  app.file(app.cells[0], app.slow, 1000)
   app.state.tie(app.slow, app.middle)
-  for _ in 0..keys { app.press_key() }
-  app.file(app.a, app.slow, 1000)
+  for _ in 0..keys { press_key(edit app) }
+  app.file(app.cells[0], app.slow, 1000)
   check_quick("withdrawing from another cell", () => {
     for _ in 0..keys {
       _ = app.state.withdraw(app.middle)
-      app.file(app.b, app.middle, 5)
+      app.file(app.cells[1], app.middle, 5)
     }
   })
 
   app.finish()
-  app.check(102_001, 6)
+  check(app, [102_001, 6])
 }
 
-// Builds up cell a's queue by any calls, with runs of keystrokes among the waiting updates.
-fn App.play(edit self, lanes: [Lane], edit rng: random.Rng) {
-  untied = @state.add_lane(priority: 0, max_wait: 1h)
+// Builds up the first cell's queue by any calls, with runs of keystrokes among the waiting updates.
+fn play(edit app: Numbers, lanes: [Lane], edit rng: random.Rng) {
+  untied = app.state.add_lane(priority: 0, max_wait: 1h)
   for _ in 0..16 {
     lane = lanes[rng.below(lanes.size)]
     match rng.below(12) {
-      0 => for _ in 0..keys { @press_key() }
+      0 => for _ in 0..keys { press_key(edit app) }
       1 => {
-        for _ in 0..keys { @file(@a, @fast, 1) }
-        @press_key()
+        for _ in 0..keys { app.file(app.cells[0], app.fast, 1) }
+        press_key(edit app)
       }
       2 => for _ in 0..keys {
-        @file(@a, untied, 1)
-        @press_key()
+        app.file(app.cells[0], untied, 1)
+        press_key(edit app)
       }
-      3..=4 => @state.tie(lane, lanes[rng.below(lanes.size)])
-      5 => @state.replace(@a, lane, 1, @now)
-      6 => _ = @state.withdraw(lane)
+      3..=4 => app.state.tie(lane, lanes[rng.below(lanes.size)])
+      5 => app.replace(app.cells[0], lane, 1)
+      6 => _ = app.state.withdraw(lane)
       7 => for _ in 0..keys {
-        @press_key()
-        @state.replace(@a, lane, 1, @now)
+        press_key(edit app)
+        app.replace(app.cells[0], lane, 1)
       }
-      else => @file(@a, lane, 1)
+      else => app.file(app.cells[0], lane, 1)
     }
   }
 }
 
 fn withdraw_after_drawn_story(seed: Int) {
-  var app = App.new(), rng = random.new(seed)
+  var app = new_app(), rng = random.new(seed)
   lanes = [app.slow, app.middle, app.state.add_lane(priority: 1, max_wait: 1h)]
-  app.play(lanes, edit rng)
+  play(edit app, lanes, edit rng)
   check_quick("withdrawing after story {seed}", () => {
     for _ in 0..30_000 {
-      app.file(if rng.below(2) == 0 { app.a } else { app.b }, app.middle, 1)
+      app.file(app.cells[rng.below(2)], app.middle, 1)
       _ = app.state.withdraw(app.middle)
     }
   })
