@@ -280,6 +280,56 @@ fn Trial.finish(edit self) {
   }
 }
 
+// How often a long run takes each action, relative to the others.
+data Odds {
+  add_cell: Int = 0,
+  add_lane: Int = 0,
+  file: Int = 0,
+  replace: Int = 0,
+  withdraw: Int = 0,
+  tie: Int = 0,
+  work: Int = 0,
+  settle: Int = 0,
+  wait: Int = 0,
+  go_back: Int = 0,
+}
+
+// How many cells and lanes a long run picks from, and the most that one slice or one wait takes.
+data Limits { cells: Int = 3, lanes: Int = 5, steps: Few = 2, ticks: Few = 2 }
+
+fn draw(edit rng: random.Rng, odds: Odds, limits: Limits) -> Action {
+  cell = rng.below(limits.cells)
+  lane = rng.below(limits.lanes)
+  choices: List<(Int, Action)> = [
+    (odds.add_cell, :add_cell),
+    (odds.add_lane, :add_lane(rng.below(6) - 1, rng.below(12))),
+    (odds.file, :file(cell, lane)),
+    (odds.replace, :replace(cell, lane)),
+    (odds.withdraw, :withdraw(lane)),
+
+    // A run that keeps to a few lanes may still tie them to any of the usual ones.
+    (odds.tie, :tie(lane, rng.below(max(limits.lanes, usual_settings.size)))),
+    (odds.work, :work(1 + rng.below(limits.steps))),
+    (odds.settle, :settle(cell)),
+    (odds.wait, :wait(1 + rng.below(limits.ticks))),
+    (odds.go_back, :go_back(1)),
+  ]
+
+  var left = rng.below(choices.sum(choice => choice.0))
+  for (weight, action) in choices {
+    if left < weight { return action }
+    left -= weight
+  }
+
+  panic("the weights add up to more than was drawn")
+}
+
+fn Trial.run(edit self, seed: Int, odds: Odds, limits: Limits) {
+  var rng = random.new(seed)
+  for _ in 0..120 { @act(draw(edit rng, odds, limits)) }
+  @finish()
+}
+
 test "every version is the one that the model gives" (actions: List<Action>) {
   var trial = each(Trial.usual(), Trial.empty())
   for action in actions { trial.act(action) }
@@ -288,68 +338,27 @@ test "every version is the one that the model gives" (actions: List<Action>) {
 
 // In the lists above, time passes and lanes are tied so often that little is left to interrupt.
 test "long runs with many interruptions agree with the model" (seed: Int) {
-  var rng = random.new(seed), trial = Trial.usual()
-  for _ in 0..120 {
-    trial.act(match rng.below(32) {
-      0 => :tie(rng.below(5), rng.below(5))
-      1 => :wait(1 + rng.below(2))
-      2..=17 => :work(1 + rng.below(3))
-      else => :file(rng.below(3), rng.below(5))
-    })
-  }
-
-  trial.finish()
+  var trial = Trial.usual()
+  trial.run(seed, Odds { file: 14, tie: 1, work: 16, wait: 1 }, Limits { steps: 3 })
 }
 
 test "long runs that add lanes and cells as they go agree with the model" (seed: Int) {
-  var rng = random.new(seed), trial = Trial.empty()
-  for _ in 0..120 {
-    trial.act(match rng.below(32) {
-      0..=1 => :add_cell
-      2..=4 => :add_lane(rng.below(6) - 1, rng.below(12))
-      5..=6 => :tie(rng.below(12), rng.below(12))
-      7 => :wait(1 + rng.below(4))
-      8 => :go_back(1)
-      9..=18 => :work(1 + rng.below(2))
-      else => :file(rng.below(12), rng.below(12))
-    })
-  }
-
-  trial.finish()
+  var trial = Trial.empty()
+  odds = Odds { add_cell: 2, add_lane: 3, file: 13, tie: 2, work: 10, wait: 1, go_back: 1 }
+  trial.run(seed, odds, Limits { cells: 12, lanes: 12, ticks: 4 })
 }
 
 // Nearly every slice here pauses, so most ties are made in the middle of work.
 test "long runs that tie paused lanes agree with the model" (seed: Int) {
-  var rng = random.new(seed), trial = Trial.usual()
-  for _ in 0..120 {
-    trial.act(match rng.below(32) {
-      0..=4 => :tie(rng.below(5), rng.below(5))
-      5..=20 => :work(1)
-      else => :file(rng.below(3), rng.below(5))
-    })
-  }
-
-  trial.finish()
+  var trial = Trial.usual()
+  trial.run(seed, Odds { file: 11, tie: 5, work: 16 }, Limits { steps: 1 })
 }
 
 // With fewer cells and lanes, more of what's dropped is in paused work, in a tie or overtaken.
 test "long runs that drop updates agree with the model" (seed: Int, cells: Few, lanes: Few) {
-  var rng = random.new(seed), trial = Trial.usual()
-  for _ in 0..120 {
-    cell = rng.below(cells)
-    lane = rng.below(lanes + 1)
-    trial.act(match rng.below(32) {
-      0..=1 => :tie(lane, rng.below(5))
-      2 => :wait(1 + rng.below(2))
-      3 => :go_back(1)
-      4..=13 => :work(1 + rng.below(2))
-      14..=21 => :file(cell, lane)
-      22..=24 => :withdraw(lane)
-      else => :replace(cell, lane)
-    })
-  }
-
-  trial.finish()
+  var trial = Trial.usual()
+  odds = Odds { file: 8, replace: 7, withdraw: 3, tie: 2, work: 10, wait: 1, go_back: 1 }
+  trial.run(seed, odds, Limits { cells, lanes: lanes + 1 })
 }
 
 // A search only skips from one of a lane's updates to the next if there are many entries between.
@@ -375,24 +384,10 @@ test "long runs that drop updates among runs of keystrokes agree with the model"
 
 // With more cells, a settled cell's lanes are seldom all that waits.
 test "long runs that settle cells agree with the model" (seed: Int, more_cells: Few) {
-  var rng = random.new(seed), trial = Trial.usual()
+  var trial = Trial.usual()
   for _ in 0..more_cells { trial.act(:add_cell) }
-  for _ in 0..120 {
-    cell = rng.below(trial.cells.size)
-    lane = rng.below(5)
-    trial.act(match rng.below(32) {
-      0 => :tie(lane, rng.below(5))
-      1..=3 => :wait(1 + rng.below(4))
-      4 => :go_back(1)
-      5..=9 => :work(1 + rng.below(2))
-      10..=13 => :settle(cell)
-      14 => :withdraw(lane)
-      15..=17 => :replace(cell, lane)
-      else => :file(cell, lane)
-    })
-  }
-
-  trial.finish()
+  odds = Odds { file: 14, replace: 3, withdraw: 1, tie: 1, work: 5, settle: 4, wait: 3, go_back: 1 }
+  trial.run(seed, odds, Limits { cells: trial.cells.size, ticks: 4 })
 }
 
 // It only matters which lane was paused once that's overdue and another has an earlier deadline,
