@@ -13,6 +13,11 @@ fn new_cell(initial: Str) -> CellState<Text, Char> {
   CellState<Text, Char>.new(initial, proof_only(spelling()))
 }
 
+// A lane that isn't tied is its own leader.
+fn CellState.file_under(edit self, origin: Size, take update: Update) {
+  @file(origin, origin, update)
+}
+
 // Builds and shows a lane, and returns how many updates that applied.
 fn finish(edit cell: CellState<Text, Char>, leader: Size) -> Int {
   var steps = 0
@@ -27,8 +32,8 @@ fn finish(edit cell: CellState<Text, Char>, leader: Size) -> Int {
 
 test "an update that was shown early is replayed over the one that it overtook" {
   var cell = new_cell(">")
-  cell.file(slow, slow, 'a')
-  cell.file(fast, fast, 'b')
+  cell.file_under(slow, 'a')
+  cell.file_under(fast, 'b')
   _ = finish(edit cell, fast)
   expect cell.shown == ">b" and not cell.is_settled()
   _ = finish(edit cell, slow)
@@ -37,9 +42,9 @@ test "an update that was shown early is replayed over the one that it overtook" 
 
 test "a shown update stays while an older one is still skipped" {
   var cell = new_cell("")
-  cell.file(slowest, slowest, 'a')
-  cell.file(slow, slow, 'b')
-  cell.file(fast, fast, 'c')
+  cell.file_under(slowest, 'a')
+  cell.file_under(slow, 'b')
+  cell.file_under(fast, 'c')
   _ = finish(edit cell, fast)
   _ = finish(edit cell, slow)
   expect cell.shown == "bc"
@@ -49,9 +54,9 @@ test "a shown update stays while an older one is still skipped" {
 
 test "updates before the first skipped one are retired, and never applied again" {
   var cell = new_cell("")
-  cell.file(fast, fast, 'a')
-  cell.file(slow, slow, 'b')
-  cell.file(fast, fast, 'c')
+  cell.file_under(fast, 'a')
+  cell.file_under(slow, 'b')
+  cell.file_under(fast, 'c')
   expect finish(edit cell, fast) == 2 and cell.queue.size == 2
   expect finish(edit cell, slow) == 2 and cell.shown == "abc"
   expect cell.queue.is_empty() and cell.base is none
@@ -59,9 +64,9 @@ test "updates before the first skipped one are retired, and never applied again"
 
 test "each keystroke takes one step, however many are kept for replay" {
   var cell = new_cell("")
-  cell.file(slow, slow, 'a')
+  cell.file_under(slow, 'a')
   for _ in 0..5 {
-    cell.file(fast, fast, 'k')
+    cell.file_under(fast, 'k')
     expect finish(edit cell, fast) == 1
   }
 
@@ -70,27 +75,27 @@ test "each keystroke takes one step, however many are kept for replay" {
 
 test "a draft isn't visible, and another lane's draft takes nothing from it" {
   var cell = new_cell("")
-  cell.file(slow, slow, 'a')
+  cell.file_under(slow, 'a')
   cell.step(slow, spelling())
   expect cell.ready_leader() == slow and cell.shown == ""
-  cell.file(fast, fast, 'b')
+  cell.file_under(fast, 'b')
   _ = finish(edit cell, fast)
   expect cell.shown == "b" and cell.ready_leader() is none
 }
 
 test "a draft carries on when its lane gets another update" {
   var cell = new_cell("")
-  cell.file(slow, slow, 'a')
+  cell.file_under(slow, 'a')
   cell.step(slow, spelling())
-  cell.file(slow, slow, 'b')
+  cell.file_under(slow, 'b')
   expect finish(edit cell, slow) == 1 and cell.shown == "ab"
 }
 
 test "updates that move to another lane are shown with it, in their own order" {
   var cell = new_cell("")
-  cell.file(slow, slow, 'a')
-  cell.file(slowest, slowest, 'b')
-  cell.file(fast, fast, 'c')
+  cell.file_under(slow, 'a')
+  cell.file_under(slowest, 'b')
+  cell.file_under(fast, 'c')
   cell.step(each(fast, slow), spelling())
   cell.move(slow, fast)
   expect cell.ready_leader() is none and not cell.is_waiting_in(slow)
@@ -100,8 +105,8 @@ test "updates that move to another lane are shown with it, in their own order" {
 
 test "a move keeps a draft, unless that skipped an update of the other lane's" {
   var cell = new_cell("")
-  cell.file(slow, slow, 'a')
-  cell.file(fast, fast, 'b')
+  cell.file_under(slow, 'a')
+  cell.file_under(fast, 'b')
   (drafted, steps) = each((slow, 1), (fast, 2))
   (source, target) = each((slow, fast), (fast, slow))
   cell.step(drafted, spelling())
@@ -111,46 +116,46 @@ test "a move keeps a draft, unless that skipped an update of the other lane's" {
 
 test "dropping an update leaves the rest in order, wherever it was in the queue" {
   var cell = new_cell("")
-  cell.file(slow, slow, 'x')
-  cell.file(slowest, slowest, 'a')
-  cell.file(slow, slow, 'y')
-  cell.file(fast, fast, 'b')
-  cell.file(slowest, slowest, 'c')
-  cell.file(slow, slow, 'z')
+  cell.file_under(slow, 'x')
+  cell.file_under(slowest, 'a')
+  cell.file_under(slow, 'y')
+  cell.file_under(fast, 'b')
+  cell.file_under(slowest, 'c')
+  cell.file_under(slow, 'z')
   _ = finish(edit cell, fast)
-  cell.drop(slow, slow)
+  cell.drop(leader: slow, origin: slow)
   expect cell.shown == "b" and cell.queue.size == 3 and not cell.is_waiting_in(slow)
   expect finish(edit cell, slowest) == 3 and cell.shown == "abc" and cell.is_settled()
 }
 
 test "only the updates that were filed under the lane are dropped, and not those that joined it" {
   var cell = new_cell("")
-  cell.file(slow, slow, 'x')
-  cell.file(fast, fast, 'a')
-  cell.file(slow, slow, 'y')
+  cell.file_under(slow, 'x')
+  cell.file_under(fast, 'a')
+  cell.file_under(slow, 'y')
   cell.move(fast, slow)
-  cell.drop(slow, slow)
+  cell.drop(leader: slow, origin: slow)
   expect finish(edit cell, slow) == 1 and cell.shown == "a"
 }
 
 test "shown updates are retired once the one that they overtook is dropped" {
   var cell = new_cell("")
-  cell.file(slow, slow, 'x')
-  cell.file(fast, fast, 'a')
+  cell.file_under(slow, 'x')
+  cell.file_under(fast, 'a')
   _ = finish(edit cell, fast)
-  cell.replace(slow, slow, 'b')
+  cell.replace(leader: slow, origin: slow, update: 'b')
   expect cell.shown == "a" and cell.queue.size == 1 and cell.base is none
   expect finish(edit cell, slow) == 1 and cell.shown == "ab" and cell.queue.is_empty()
 }
 
 test "they're kept while an update that they overtook still waits" {
   var cell = new_cell("")
-  cell.file(slow, slow, 'x')
-  cell.file(fast, fast, 'a')
-  cell.file(slowest, slowest, 'b')
-  cell.file(fast, fast, 'c')
+  cell.file_under(slow, 'x')
+  cell.file_under(fast, 'a')
+  cell.file_under(slowest, 'b')
+  cell.file_under(fast, 'c')
   _ = finish(edit cell, fast)
-  cell.drop(slow, slow)
+  cell.drop(leader: slow, origin: slow)
   expect cell.shown == "ac"
   expect finish(edit cell, slowest) == 3 and cell.shown == "abc" and cell.queue.is_empty()
 }
@@ -175,7 +180,7 @@ test "whatever is done, each waiting update skips nearly to the one before it" (
       }
       5..=8 => cell.file(leader, origin, 'u')
       else => {
-        cell.file(fast, fast, 'k')
+        cell.file_under(fast, 'k')
         if rng.below(2) == 0 { _ = finish(edit cell, fast) }
       }
     }
@@ -185,7 +190,7 @@ test "whatever is done, each waiting update skips nearly to the one before it" (
       earlier =
         cell.queue[..at].find_last_where(other => other.leader == entry.leader) else continue
       between = at - earlier - 1
-      expect entry.skip == between or entry.skip == 0 and between < 8
+      expect entry.skip == between or entry.skip == 0 and between < skips.shortest
     }
   }
 }

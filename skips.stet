@@ -4,7 +4,7 @@
 import ./history { Entry }
 
 // It's quicker to look at a few entries than to keep a skip over them.
-const shortest = 8
+internal const shortest = 8
 
 // The skip over this many entries. A search just looks at any that it leaves out.
 internal fn over(count: Size) -> u32 {
