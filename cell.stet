@@ -5,7 +5,8 @@
 //
 // The functions that have a `proved require` are `internal`. If they were `pub`, every importer's
 // release would have to prove much of the package again. One that has a claim does so anyway, so
-// run slow/importers.sh after you change a proof.
+// run slow/importers.sh after you change a proof. An `internal` name can't be used from the folder
+// above, which is why skips.stet and stale.stet aren't in cell/.
 
 part cell/spans, cell/drafts, cell/moving, cell/dropping, cell/retiring
 

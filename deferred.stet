@@ -34,7 +34,7 @@ pub type Outcome = idle | paused | shown(Version)
 type Wait = Duration where it >= 0s
 
 // Tied lanes all use the batch of one of them, their leader. Any other lane is its own leader.
-// In a cell, an update always waits in its leader's lane.
+// An update's origin is the lane that it was filed under, and it waits in that one's leader.
 type LaneState {
   priority: Int,
   max_wait: Wait,
@@ -79,8 +79,8 @@ pub type Scheduler<Value: Owned + Copy, Update: Owned> {
   claim ranks_cover(@lanes, @waiting) and ranks_are_earned(@lanes, @waiting)
   // So is each lane's own rank, of just the updates that were filed under it.
   claim are_own_ranks_exact(@lanes, @waiting)
-  // An update waits under the leader of the lane that it was filed under. A lane has a rank of its
-  // own just when it has such an update.
+  // An update waits in the lane that leads its origin. A lane has a rank of its own just when an
+  // update that was filed under it still waits.
   claim are_origins_sound(@cells, @lanes)
   claim are_numbered(@waiting, @filed_count)
   claim every method { keeps_settings(old @lanes, @lanes) }
@@ -377,8 +377,8 @@ pub fn Scheduler.work(edit self, now: MonotonicTime, should_pause: fn() -> Bool)
   claim (result is :paused) == (wants_pause returned true)
   claim (result is :paused) == (@paused is not none)
 
-  // Every slice gets further. The law that all lanes finish rests on these three, so it needs the
-  // first and the last although they follow from the claims above.
+  // Every slice gets further. The first and last of these are weaker than the claims above, but
+  // they're in the form that `finish` in proved.stet needs to show that all lanes finish.
   claim if result is :shown(_) { @waiting.size < old @waiting.size }
   claim if @paused is some(lane) {
     0 < @steps_left(lane.index) < (old self).steps_left(lane.index)

@@ -57,12 +57,12 @@ fn join<Update: Owned>(edit queue: List<Entry<Update>>, source: Span, target: Sp
 }
 
 // Changes the lane of every update that waits in the span's lane.
-fn relabel<Update: Owned>(edit queue: List<Entry<Update>>, span: Span, leader: Size?) {
+fn relabel<Update: Owned>(edit queue: List<Entry<Update>>, span: Span, target: Size?) {
   proved require span.fits(queue)
-  claim is_relabeled(old queue, queue, [span.leader], leader)
+  claim is_relabeled(old queue, queue, [span.leader], target)
 
   for at in span.start..span.end {
-    if queue[at].leader == span.leader { queue[at].leader = leader }
+    if queue[at].leader == span.leader { queue[at].leader = target }
   }
 }
 

@@ -109,7 +109,7 @@ spec fn outranks_the_rest(lanes: [LaneState], leader: Size) -> Bool {
   }
 }
 
-// The cell waits under this leader, or can't be settled without going ahead of its overdue work.
+// The cell waits in this leader's lane, or settling it would go ahead of that lane's overdue work.
 spec fn Scheduler.is_needed_for(self, leader: Size, cell: Cell, now: MonotonicTime) -> Bool {
   leader < @lanes.size and cell.index < @cells.size and any own, state in @lanes {
     @cells[cell.index].waits_in(own)

@@ -37,7 +37,7 @@ proof fn Scheduler.origins_follow_leader(self, lane: Lane) {
   claim (@lanes[lane.index].own_rank is not none) == any filing in @waiting { filing.lane == lane }
 }
 
-// If a cell waits under a leader, one of that leader's lanes has a rank to give it.
+// If a cell waits in a leader's lane, one of the lanes that it leads has a rank to give it.
 proof fn waiting_gives_rank<Value: Owned + Copy, Update: Owned>(
   states: [CellState<Value, Update>],
   lanes: [LaneState],
