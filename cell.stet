@@ -117,6 +117,7 @@ pub proof fn CellState.shows_history(self) {
   spec all = @history()
   claim identical(@shown, replayed(@past.rule, @past.initial, all, all.size, none))
 
+  // Hints make no difference to a value.
   same_updates(@past.rule, @past.initial, all.size, all, none, @past.retired + @queue, none)
 }
 

@@ -136,6 +136,8 @@ pub fn Scheduler.get(self, cell: Cell) -> read Value {
   }
 
   @check_cell(cell)
+
+  // The cell's own claims say the same of its queue.
   proof @cells[cell.index].shows_history()
   @cells[cell.index].shown
 }

@@ -24,6 +24,7 @@ internal inline fn newest<Update: Owned>(
 
   var at = from
   while at >= start {
+    // The part that has been searched has none.
     invariant at <= from and every i, entry in queue {
       not (at < i <= from and is_stale(entry, origin) and entry.leader == leader)
     }
@@ -63,6 +64,7 @@ internal fn oldest<Update: Owned>(
 
   // A tied lane may have many more entries, and steady replacing mustn't go through them each time.
   while not queue[found].has_replaced {
+    // What's been found is one of them, and each pass finds an older one.
     invariant start <= found < end and is_stale(queue[found], origin)
     decreases found
 

@@ -76,11 +76,13 @@ fn Draft.advance<Value: Owned + Copy, Update: Owned>(
   while queue[@at].leader is some(other) and other != @leader {
     invariant @is_sound(past, queue) and old @at <= @at < @end
 
+    // An entry that's skipped leaves the value as it is.
     proof past.one_more(queue, @at, @leader)
     if 0 < @retirable == @at { @next_base = @value }
     @at += 1
   }
 
+  // One that's included is applied to it.
   proof past.one_more(queue, @at, @leader)
   apply_update(rule, edit @value, queue[@at].update)
   if @retirable == @at { @retirable += 1 }

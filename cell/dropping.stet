@@ -6,7 +6,6 @@ part of cell
 pub fn CellState.has_waiting(self, leader: Size, origin: Size) -> Bool {
   claim if @has_all_in(leader, origin) { result == @waits_under(origin) }
 
-  proof @queue_is_in_history()
   span = @spans.first_where(other => other.leader == leader) else return false
   stale.newest(@queue, leader, span.start, span.end - 1, origin) is not none
 }
@@ -95,7 +94,6 @@ fn CellState.mark_newest(edit self) {
     and not @has_draft()
 
   @queue[@queue.size - 1].has_replaced = true
-  proof history.is_without_hints(@past.retired + @queue, (old self).history())
 }
 
 // An update that was filed under this lane is waiting here.

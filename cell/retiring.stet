@@ -36,6 +36,8 @@ inline fn CellState.retire(edit self, count: Size, take base: Value?) {
   @past = proof_only(Past { ..@past, retired: @past.retired + @queue[..count] })
   size_before = @queue.size
   @queue.remove_range(0, count)
+
+  // The entries have only gone from the queue to the past.
   prove identical(@past.retired + @queue, old @past.retired + old @queue)
   shift(edit @spans, count)
 

@@ -106,7 +106,4 @@ proof fn moves_add_up<Value: Owned + Copy, Update: Owned>(
   claim are_moved(before, after, leaders[..at + 1], leaders[0])
 
   prove not leaders[..at].has(leaders[at])
-  prove every leader: Size {
-    leaders[..at + 1].has(leader) == (leaders[..at].has(leader) or leader == leaders[at])
-  }
 }

@@ -143,8 +143,6 @@ proof fn Scheduler.ranks_speak_for_updates(self, ranks: [Rank?], leader: Size, n
   filings_give_deadline(@lanes, @waiting, leader, now)
 
   prove @has_overdue(now) == is_late(ranks[leader], now)
-  prove @is_paused_and_overdue(now)
-    == (@paused is some(paused) and is_late(ranks[@leader_of(paused)], now))
 
   // No update has a better right than the lane.
   prove if not @has_overdue(now) {
@@ -181,8 +179,6 @@ proof fn Scheduler.ranks_speak_for_updates(self, ranks: [Rank?], leader: Size, n
   prove if not @is_paused_and_overdue(now) and ranks[leader] is some(rank) {
     @has_no_rival_before(rank.filed_after, now)
   }
-
-  unfold @goes_next(leader, now)
 }
 
 // What the needed lanes have to do with the updates that are overdue.

@@ -25,7 +25,6 @@ fn Scheduler.replace_waiting(
   claim @waiting == old @waiting + [filing] and postpones_nothing(old self, self)
 
   leader = @leader_of(lane)
-  proof @origins_follow_leader(lane)
   rank_filing(edit @lanes, lane, now, @filed_count)
   @cells[cell.index].replace(leader, lane.index, update)
   @filed_count += 1
@@ -35,7 +34,6 @@ fn Scheduler.replace_waiting(
     filing_keeps_own_ranks(old @lanes, old @waiting, @lanes, filing)
     filing_keeps_ranks(old @lanes, old @waiting, @lanes, filing, leader)
     batches_follow_cell(old @cells, @cells, old @lanes, @lanes, cell)
-    ties_stay_sound(old @lanes, @lanes)
   }
 }
 

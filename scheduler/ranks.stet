@@ -256,7 +256,6 @@ proof fn merging_keeps_ranks(
   // Taking the target's batch apart from the others keeps the search short in an importer.
   prove is_batch_rank_earned(before, waiting, source)
     and is_batch_rank_earned(before, waiting, target)
-  prove is_batch_rank_earned(after, waiting, target)
 }
 
 // Showing one batch leaves the others with the updates that gave them their ranks.
@@ -321,7 +320,4 @@ proof fn rejoins_ranks(
   // Taking the leader's batch apart from the others keeps the search short in an importer.
   unfold are_own_ranks_exact(after, waiting)
   prove is_batch_rank_earned(after, waiting, leader)
-  prove every index in 0..after.size {
-    index == leader or is_batch_rank_earned(after, waiting, index)
-  }
 }

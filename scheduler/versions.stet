@@ -51,7 +51,6 @@ fn Scheduler.step(edit self, leader: Size, cell: Cell) {
   proof {
     drafting_keeps_origins(old @cells, @cells, old @lanes, @lanes)
     drafting_keeps_ranks(old @lanes, @lanes, @waiting)
-    unfold touches_only(old @cells, @cells, leader)
     batches_follow_cell(old @cells, @cells, old @lanes, @lanes, cell)
     ties_stay_sound(old @lanes, @lanes)
   }
